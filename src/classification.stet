@@ -1,0 +1,98 @@
+// The tree of taxa, and the revisions that curators make to it.
+import error
+import unicode
+import server/store
+import ./history { History }
+
+// A taxon keeps its id when it's renamed or moved.
+pub type TaxonId = Text
+
+// From the widest to the narrowest. A parent's rank is wider than its child's, and a taxon's rank
+// never changes, so the tree can't have a cycle.
+pub type Rank = kingdom | phylum | class | order | family | genus | species
+
+// One folder's name. For a species it's the epithet alone, so that it follows its genus.
+pub type Name = Text
+  where is_name(it),
+    "must be 1 to 200 bytes with no /, _, ~ or backslash, no dot first and no space at either end"
+
+// Paths write a space as _, and mark the folders that aren't taxa with ~.
+fn is_name(text: Str) -> Bool {
+  is_tidy(text)
+    and not text.starts_with(".")
+    and not text.bytes.any(byte => byte is '/' | '\\' | '_' | '~')
+}
+
+// Returns whether this is a short line with nothing invisible in it or around it.
+pub fn is_tidy(text: Str) -> Bool {
+  1 <= text.size <= 200
+    and unicode.trim(text) == text
+    and not text.char_list().any(char => char.is_unsafe_to_print())
+}
+
+// A taxon with no parent is at the top of the tree.
+pub data Taxon { rank: Rank, name: Name, parent: TaxonId? }
+
+// `place` has the parent and the name of every version of a taxon, current or not.
+data TaxonIndexes { place: store.Index<(Text, Text)> }
+
+TaxonIndexes is store.Indexes<(TaxonId, Moment), Taxon> {
+  fn add_keys(edit self, _key: (TaxonId, Moment), taxon: Taxon) {
+    @place.add(place_key(taxon.parent, taxon.name))
+  }
+}
+
+fn place_key(parent: TaxonId?, name: Str) -> (Text, Text) {
+  (parent else "", unicode.name_key(name))
+}
+
+pub type Classification { taxa: History<TaxonId, Taxon, TaxonIndexes> = store.Table() }
+pub Classification is store.Tables
+
+pub fn Classification.new() -> Classification { Classification {} }
+
+// Returns whether all that differs from `before` is new rows that are dated in `span`.
+pub fn Classification.only_grew(self, before: Classification, span: history.Span) -> Bool {
+  Classification { taxa } = self  // A new table won't compile until it's listed here.
+  history.only_grew(before.taxa, taxa, span)
+}
+
+pub fn Classification.taxon(self, id: TaxonId, at: Moment) -> Taxon? {
+  history.value_at(@taxa, id, at)
+}
+
+// Returns the taxa that had this parent and this name, in any case of letters.
+fn Classification.taxa_named(
+  self,
+  parent: TaxonId?,
+  name: Str,
+  at: Moment,
+) -> List<(TaxonId, Taxon)> {
+  var found = List<(TaxonId, Taxon)>()
+  for (id, since) in @taxa.all_with_key(it => it.place, place_key(parent, name)).keys() {
+    if history.row_at(@taxa, id, at) is some((recorded, taxon)) and recorded == since {
+      found.push((id, taxon))
+    }
+  }
+
+  found
+}
+
+// Fails unless the taxon may stand where it says, with a name that no sibling has.
+fn Classification.check_place(self, id: TaxonId, taxon: Taxon, at: Moment) {
+  if taxon.parent is some(parent_id) {
+    parent = error.check_field("parent", @taxon(parent_id, at), "isn't a known taxon")
+    if Int(parent.rank) >= Int(taxon.rank) {
+      fail error.conflict("a parent must have a wider rank", code: "wrong_rank")
+    }
+  }
+
+  if @taxa_named(taxon.parent, taxon.name, at).any(((other, _)) => other != id) {
+    fail error.conflict("another taxon there has that name", code: "name_taken")
+  }
+}
+
+pub fn Classification.add(edit self, id: TaxonId, take taxon: Taxon, at: Moment) {
+  @check_place(id, taxon, at)
+  @taxa.insert((id, at), taxon)
+}

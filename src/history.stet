@@ -1,0 +1,49 @@
+// Tables that remember their past. A row's key is its subject and the moment when it was recorded,
+// and it holds until that subject's next row. Rows are only ever added, so reading such a table as
+// of a moment that has passed always gives the same answer.
+import server/store
+
+pub type History<K: store.SavedKey, V: Copy + Owned, By: store.Indexes<(
+  K,
+  Moment,
+), V> = store.NoIndexes> = store.Table<(K, Moment), V, store.InMemory, By>
+
+// Returns the row that held for `subject` at a moment, and when it was recorded.
+pub fn row_at<K: store.SavedKey, V: Copy + Owned, By: store.Indexes<(K, Moment), V>>(
+  rows: History<K, V, By>,
+  subject: K,
+  at: Moment,
+) -> (Moment, V)? {
+  for row in rows.all().under(subject).through((subject, at)).reversed() {
+    return (row.key().1, row.value())
+  }
+
+  none
+}
+
+// Returns what held for `subject` at a moment, or none if nothing had been recorded yet.
+pub fn value_at<K: store.SavedKey, V: Copy + Owned, By: store.Indexes<(K, Moment), V>>(
+  rows: History<K, V, By>,
+  subject: K,
+  at: Moment,
+) -> V? {
+  for row in rows.all().under(subject).through((subject, at)).reversed() { return row.value() }
+  none
+}
+
+pub data Span { after: Moment, through: Moment }
+
+// No row can be dated in this span, so a table that only grew in it hasn't changed at all.
+pub const no_time = Span { after: Moment.epoch(), through: Moment.epoch() }
+
+// Returns whether a change left every old row alone, and dated its new ones in `span`.
+pub fn only_grew<K: store.SavedKey, V: Copy + Owned + Equal, By: store.Indexes<(K, Moment), V>>(
+  before: History<K, V, By>,
+  after: History<K, V, By>,
+  span: Span,
+) -> Bool {
+  after.all_changes(
+    before,
+    ((_, at), old_row, _) => old_row is none and span.after < at <= span.through,
+  )
+}

@@ -1,0 +1,47 @@
+// Serves a museum's specimen images in folders by species. NOTES.md lists the rules that it keeps.
+import cores
+import settings
+import system
+import server/auth
+import server/config
+import server/http
+import server/members
+import server/saved_state
+import ./roles
+import ./state { database }
+import ./routes/staff
+import ./routes/taxa
+
+fn add_routes(edit router: http.Router<Text>) {
+  staff.add_routes(edit router)
+  taxa.add_routes(edit router)
+  router.health("/healthz", () => true)
+}
+
+fn sign_in(request: http.SignInRequest) -> auth.SignIn<Text> {
+  members.identify_caller(request, database.members())
+}
+
+pub fn main() {
+  system.private_file_modes()
+  host = settings.host("HOST") else "127.0.0.1"
+  port = settings.port("PORT") else 8080
+  http_config = http.Config { max_body: 65_536, logged_params: ["id"] }
+
+  // Check the settings first, since opening the data may upgrade it, and that can't be undone.
+  http_config.validate(host)
+  with saved_state.Store = database.open() {
+    members.add_admin_from_env("ADMIN_NAME", "ADMIN_PASSWORD", database, role: roles.admin)
+    cores.each(config.core_count(port), _ => {
+      http.serve(
+        host,
+        port,
+        http_config,
+        sign_in,
+        http.coded_errors,
+        add_routes,
+        store: database.upkeep(),
+      )
+    })
+  }
+}

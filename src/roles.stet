@@ -1,0 +1,8 @@
+// Who may do what. A higher role includes the lower ones, and researchers need no account.
+import server/verbs
+
+pub const photographer = 1
+pub const curator = 2
+pub const admin = 3
+
+pub type Curator = verbs.HasRole<Text, curator>
