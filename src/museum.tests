@@ -7,9 +7,20 @@ pub fn with_server(scene: fn()) {
   scenarios.run(main.main, settings: ["ADMIN_NAME=root", "ADMIN_PASSWORD=root password"], scene)
 }
 
-pub fn log_in(name: Str) -> TestClient {
+pub fn signed_in(name: Str) -> TestClient {
   as_user(name)
     .with_login(anonymous().post("/login", "name={name}&password={name}+password", :form))
+}
+
+pub fn post_account(admin: TestClient, name: Str, role: Str) -> Reply {
+  account = json.object().put("name", name).put("password", "{name} password").put("role", role)
+  admin.post("/staff", account.finish())
+}
+
+// Returns a new member of staff, who is logged in.
+pub fn hire(name: Str, role: Str) -> TestClient {
+  expect post_account(signed_in("root"), name, role).status() == 201
+  signed_in(name)
 }
 
 pub fn post_taxon(curator: TestClient, rank: Str, name: Str, parent: Str? = none) -> Reply {

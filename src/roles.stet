@@ -1,4 +1,5 @@
 // Who may do what. A higher role includes the lower ones, and researchers need no account.
+import server/http
 import server/verbs
 
 pub const photographer = 1
@@ -6,3 +7,4 @@ pub const curator = 2
 pub const admin = 3
 
 pub type Curator = verbs.HasRole<Text, curator>
+pub type Admin = http.Staff<Text>  // main sets the server's `staff_role` to `admin`.

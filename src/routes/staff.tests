@@ -1,0 +1,46 @@
+import server/scenarios { anonymous }
+import /src/museum { hire, signed_in, post_account, post_taxon, with_server }
+
+with scenarios
+
+test "only an admin makes accounts, and only a curator classifies" {
+  with_server(() => {
+    (cat, pat) = (hire("cat", "curator"), hire("pat", "photographer"))
+    expect post_account(cat, "eve", "admin").status() == 403
+    expect post_account(anonymous(), "eve", "admin").status() == 401
+    expect post_account(signed_in("root"), "cat", "admin").status() == 409
+    expect post_taxon(pat, "genus", "Aus").status() == 403
+    expect post_taxon(cat, "genus", "Aus").status() == 201
+    expect signed_in("root").get("/staff").text_at("staff.2.role") == "photographer"
+  })
+}
+
+test "a curator who is demoted or disabled loses their rights at once" {
+  with_server(() => {
+    root = signed_in("root")
+    path = "/staff/{post_account(root, "cat", "curator").text_at("id")}"
+    cat = signed_in("cat")
+    expect root.patch(path, `{"role":"photographer"}`).status() == 200
+    expect post_taxon(cat, "genus", "Aus").status() == 403
+    expect root.patch(path, `{"role":"curator","disabled":true}`).status() == 200
+    expect post_taxon(cat, "genus", "Aus").status() == 401
+    expect root.patch(path, `{"disabled":false}`).status() == 200
+    expect post_taxon(signed_in("cat"), "genus", "Aus").status() == 201
+    expect root.patch("/staff/nobody", `{}`).status() == 404
+  })
+}
+
+test "a password is changed by its owner, or reset by an admin" {
+  with_server(() => {
+    root = signed_in("root")
+    path = "/staff/{post_account(root, "cat", "curator").text_at("id")}"
+    passwords = `{"old_password":"cat password","password":"a better secret"}`
+    expect signed_in("cat").put("/me/password", passwords).status() == 200
+    expect anonymous().post("/login", "name=cat&password=cat+password", :form).status() == 401
+
+    expect root.patch(path, `{"password":"cat password"}`).status() == 200
+    cat = signed_in("cat")
+    expect cat.post("/logout", "").status() == 204
+    expect post_taxon(cat, "genus", "Aus").status() == 401
+  })
+}
