@@ -61,6 +61,30 @@ pub fn Classification.taxon(self, id: TaxonId, at: Moment) -> Taxon? {
   history.value_at(@taxa, id, at)
 }
 
+// Like `taxon`, for an id that a stored row of that time refers to.
+pub fn Classification.known(self, id: TaxonId, at: Moment) -> Taxon {
+  @taxon(id, at) else panic("a row refers only to taxa that were added before it")
+}
+
+pub fn Classification.versions(self, id: TaxonId, at: Moment) -> List<(Moment, Taxon)> {
+  history.rows_through(@taxa, id, at)
+}
+
+// The taxon's own part of a path.
+pub fn Taxon.folder_name(self) -> Text { @name.replace(" ", "_") }
+
+// Returns the path of a taxon's folder, such as "Nymphalidae/Bicyclus/safitza".
+pub fn Classification.path(self, id: TaxonId, at: Moment) -> Text {
+  var names = List<Text>(), next: TaxonId? = id
+  while next is some(current) {
+    taxon = @known(current, at)
+    names.push(taxon.folder_name())
+    next = taxon.parent
+  }
+
+  names.reversed().join("/")
+}
+
 // Returns the taxa that had this parent and this name, in any case of letters.
 fn Classification.taxa_named(
   self,
@@ -93,6 +117,14 @@ fn Classification.check_place(self, id: TaxonId, taxon: Taxon, at: Moment) {
 }
 
 pub fn Classification.add(edit self, id: TaxonId, take taxon: Taxon, at: Moment) {
+  @check_place(id, taxon, at)
+  @taxa.insert((id, at), taxon)
+}
+
+// Renames a taxon, moves it, or both. All that's below it goes along.
+pub fn Classification.revise(edit self, id: TaxonId, name: Name?, parent: TaxonId??, at: Moment) {
+  was = error.found(@taxon(id, at))
+  taxon = Taxon { ..was, name: name else was.name, parent: parent else was.parent }
   @check_place(id, taxon, at)
   @taxa.insert((id, at), taxon)
 }

@@ -31,7 +31,18 @@ pub fn value_at<K: store.SavedKey, V: Copy + Owned, By: store.Indexes<(K, Moment
   none
 }
 
+// Returns every row that `subject` had by a moment, oldest first.
+pub fn rows_through<K: store.SavedKey, V: Copy + Owned, By: store.Indexes<(K, Moment), V>>(
+  rows: History<K, V, By>,
+  subject: K,
+  at: Moment,
+) -> List<(Moment, V)> {
+  rows.all().under(subject).through((subject, at)).map(row => (row.key().1, row.value()))
+}
+
 pub data Span { after: Moment, through: Moment }
+
+pub fn Span.has(self, at: Moment) -> Bool { @after < at <= @through }
 
 // No row can be dated in this span, so a table that only grew in it hasn't changed at all.
 pub const no_time = Span { after: Moment.epoch(), through: Moment.epoch() }
@@ -42,8 +53,5 @@ pub fn only_grew<K: store.SavedKey, V: Copy + Owned + Equal, By: store.Indexes<(
   after: History<K, V, By>,
   span: Span,
 ) -> Bool {
-  after.all_changes(
-    before,
-    ((_, at), old_row, _) => old_row is none and span.after < at <= span.through,
-  )
+  after.all_changes(before, ((_, at), old_row, _) => old_row is none and span.has(at))
 }

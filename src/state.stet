@@ -5,9 +5,16 @@ import ./classification { Classification }
 import ./history
 import ./roles
 
+// Why a change was made, such as the paper that a revision follows.
+pub type Note = Text where it.size <= 4_000
+
+// `by` is an account's name.
+pub data Signature { by: Text, note: Note }
+
 pub type State {
   // The moment of the last change. Each change has a later one than all those before it.
   pub readonly latest: Moment = Moment.epoch(),
+  signatures: store.Table<Moment, Signature> = store.Table(),
   pub taxa: Classification = Classification(),
 }
 
@@ -17,9 +24,20 @@ pub const database = saved_state.Database<State>.new()
 
 // Begins a change, and returns the moment to record its rows under. That's `now`, unless the clock
 // has stood still or gone back.
-pub fn State.begin_change(edit self, now: Moment) -> Moment {
+pub fn State.begin_change(edit self, now: Moment, take signature: Signature) -> Moment {
   @latest = max(now, @latest + 1us)
+  @signatures.insert(@latest, signature)
   @latest
+}
+
+// Begins a route's change, in the name of its caller.
+pub fn State.sign(edit self, tx: Tx, note: Note) -> Moment {
+  member = tx.members.get(tx.user_id) else panic("an account is never removed")
+  @begin_change(tx.now, Signature { by: member.name, note })
+}
+
+pub fn State.signature(self, at: Moment) -> Signature {
+  @signatures.get(at) else panic("every change is signed")
 }
 
 pub State is saved_state.Stored {
@@ -27,10 +45,12 @@ pub State is saved_state.Stored {
 
   fn rules(before: State, after: State, edit tx: Tx) {
     // A new table won't compile until it's listed here.
-    State { latest, taxa } = after
+    State { latest, signatures, taxa } = after
 
     span = history.Span { after: before.latest, through: latest }
-    past_is_kept = before.latest <= latest and taxa.only_grew(before.taxa, span)
+    past_is_kept = before.latest <= latest
+      and signatures.all_changes(before.signatures, (at, was, _) => was is none and span.has(at))
+      and taxa.only_grew(before.taxa, span)
     tx.guard_rule("the past is never rewritten", past_is_kept)
 
     only_curators = tx.role >= roles.curator or taxa.only_grew(before.taxa, history.no_time)

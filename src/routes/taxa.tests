@@ -1,4 +1,4 @@
-import server/scenarios { anonymous, kill, start }
+import server/scenarios { anonymous, day, kill, start, wait }
 import /src/museum { add_taxon, signed_in, post_taxon, with_server }
 
 with scenarios
@@ -37,6 +37,48 @@ test "a name that would confuse a path is refused" {
 
     for name in ["sp. nov. 2", "× Isoëtes", "a".repeat(200)] {
       expect post_taxon(curator, "genus", name).status() == 201
+    }
+  })
+}
+
+// A scene begins on 2027-03-01.
+test "a species follows its genus, and each date keeps the path that it had" {
+  with_server(() => {
+    curator = signed_in("root")
+    family = add_taxon(curator, "family", "Aidae")
+    aus = add_taxon(curator, "genus", "Aus", family)
+    alba = add_taxon(curator, "species", "sp. 1", aus)
+    wait(day)
+    renamed = curator.patch("/taxa/{alba}", `{"name":"alba","note":"Smith 2027"}`)
+    expect renamed.text_at("history.1.recorded.note") == "Smith 2027"
+    expect renamed.text_at("history.1.recorded.by") == "root"
+    wait(day)
+    expect curator.patch("/taxa/{aus}", `{"name":"Bus","parent":null}`).status() == 200
+
+    kill()
+    start([])
+    guest = anonymous()
+    expect guest.get("/taxa/{alba}?as_of=2027-02-28").status() == 404
+    expect guest.get("/taxa/{alba}?as_of=2027-03-01").text_at("path") == "Aidae/Aus/sp._1"
+    expect guest.get("/taxa/{alba}?as_of=2027-03-02").text_at("path") == "Aidae/Aus/alba"
+    expect guest.get("/taxa/{alba}?as_of=2027-03-03").text_at("path") == "Bus/alba"
+    expect guest.get("/taxa/{alba}?as_of=2027-03-04").text_at("error") == "future_date"
+    expect guest.get("/taxa/{alba}?as_of=yesterday").status() == 400
+  })
+}
+
+test "a rename frees the old name, and can't take a sibling's or make a cycle" {
+  with_server(() => {
+    curator = signed_in("root")
+    aus = add_taxon(curator, "genus", "Aus")
+    alba = add_taxon(curator, "species", "alba", aus)
+    _ = add_taxon(curator, "species", "nigra", aus)
+    expect curator.patch("/taxa/{alba}", `{"name":"nigra"}`).text_at("error") == "name_taken"
+    expect curator.patch("/taxa/{alba}", `{"name":"Alba"}`).status() == 200
+    expect curator.patch("/taxa/{alba}", `{"name":"rubra"}`).status() == 200
+    expect post_taxon(curator, "species", "alba", aus).status() == 201
+    for parent in [aus, alba] {
+      expect curator.patch("/taxa/{aus}", "\{\"parent\":\"{parent}\"}").status() == 409
     }
   })
 }

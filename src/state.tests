@@ -1,0 +1,40 @@
+// These tests break each rule in `State.rules` on purpose, since the routes never do.
+import error
+import ./classification { Taxon }
+
+const noon = Moment.from_seconds(1_800_000_000)
+const unsigned = Signature { by: "cat", note: "" }
+
+fn add_genus(edit state: State, name: classification.Name, at: Moment) {
+  state.taxa.add(name, Taxon { rank: :genus, name, parent: none }, at)
+}
+
+// Returns whether the rules let someone in this role make an edit, in a change that has begun.
+fn is_allowed(role: Int, make_edit: fn(edit State, Moment) fails error.Error) -> Bool {
+  var before = State {}
+  add_genus(edit before, "Aus", before.begin_change(noon, unsigned))
+  var after = copy before, tx = saved_state.fake_tx("cat", noon, role)
+  at = after.begin_change(noon + 1h, unsigned)
+  make_edit(edit after, at)
+  saved_state.run_rules(before, after, edit tx)
+  tx.broken_rule is none
+}
+
+test "nothing can be backdated or postdated" {
+  expect is_allowed(roles.curator, (state, at) => add_genus(edit state, "Bus", at))
+  expect not is_allowed(roles.admin, (state, _) => add_genus(edit state, "Bus", noon))
+  expect not is_allowed(roles.admin, (state, at) => add_genus(edit state, "Bus", at + 1us))
+  expect not is_allowed(roles.admin, (state, _) => state.signatures.remove(noon))
+}
+
+test "only curators classify" {
+  expect not is_allowed(roles.photographer, (state, at) => add_genus(edit state, "Bus", at))
+}
+
+test "changes keep their order when the clock stands still or goes back" {
+  var state = State {}
+  expect state.begin_change(noon, unsigned) == noon
+  expect state.begin_change(noon, unsigned) == noon + 1us
+  expect state.begin_change(noon - 48h, unsigned) == noon + 2us
+  expect state.begin_change(noon + 1s, unsigned) == noon + 1s
+}
