@@ -30,15 +30,27 @@ pub fn is_tidy(text: Str) -> Bool {
     and not text.char_list().any(char => char.is_unsafe_to_print())
 }
 
-// A taxon with no parent is at the top of the tree.
-pub data Taxon { rank: Rank, name: Name, parent: TaxonId? }
+// A merge or a split ends a species for good, and names species that are accepted at that moment.
+// So following successors always leads forward in time, and comes to an end.
+pub type Fate = accepted | merged(TaxonId) | split(List<TaxonId>)
 
-// `place` has the parent and the name of every version of a taxon, current or not.
+// A taxon with no parent is at the top of the tree.
+pub data Taxon { rank: Rank, name: Name, parent: TaxonId?, fate: Fate = :accepted }
+
+pub fn Taxon.successors(self) -> List<TaxonId> {
+  match @fate {
+    :accepted => []
+    :merged(into) => [into]
+    :split(into) => into
+  }
+}
+
+// `place` has the parent and the folder name of every version of a taxon, current or not.
 data TaxonIndexes { place: store.Index<(Text, Text)> }
 
 TaxonIndexes is store.Indexes<(TaxonId, Moment), Taxon> {
   fn add_keys(edit self, _key: (TaxonId, Moment), taxon: Taxon) {
-    @place.add(place_key(taxon.parent, taxon.name))
+    @place.add(place_key(taxon.parent, taxon.folder_name()))
   }
 }
 
@@ -70,8 +82,16 @@ pub fn Classification.versions(self, id: TaxonId, at: Moment) -> List<(Moment, T
   history.rows_through(@taxa, id, at)
 }
 
-// The taxon's own part of a path.
-pub fn Taxon.folder_name(self) -> Text { @name.replace(" ", "_") }
+// The taxon's own part of a path. A species that was split keeps a folder for its unresolved
+// specimens, and its name is free for one of the parts. One that was merged has no folder.
+pub fn Taxon.folder_name(self) -> Text {
+  name = @name.replace(" ", "_")
+  match @fate {
+    :accepted => name
+    :merged(_) => "{name}~merged"
+    :split(_) => "{name}~unresolved"
+  }
+}
 
 // Returns the path of a taxon's folder, such as "Nymphalidae/Bicyclus/safitza".
 pub fn Classification.path(self, id: TaxonId, at: Moment) -> Text {
@@ -85,7 +105,7 @@ pub fn Classification.path(self, id: TaxonId, at: Moment) -> Text {
   names.reversed().join("/")
 }
 
-// Returns the taxa that had this parent and this name, in any case of letters.
+// Returns the taxa that had this parent and this folder name, in any case of letters.
 fn Classification.taxa_named(
   self,
   parent: TaxonId?,
@@ -111,9 +131,28 @@ fn Classification.check_place(self, id: TaxonId, taxon: Taxon, at: Moment) {
     }
   }
 
-  if @taxa_named(taxon.parent, taxon.name, at).any(((other, _)) => other != id) {
+  if @taxa_named(taxon.parent, taxon.folder_name(), at).any(((other, _)) => other != id) {
     fail error.conflict("another taxon there has that name", code: "name_taken")
   }
+}
+
+// Returns a taxon that hasn't been merged or split, or fails.
+fn Classification.accepted(self, id: TaxonId, at: Moment) -> Taxon {
+  taxon = @taxon(id, at) else fail error.not_found("there's no such taxon")
+  if taxon.fate is not :accepted {
+    fail error.conflict("that species has been merged or split", code: "not_accepted")
+  }
+
+  taxon
+}
+
+pub fn Classification.accepted_species(self, id: TaxonId, at: Moment) -> Taxon {
+  taxon = @accepted(id, at)
+  if taxon.rank is not :species {
+    fail error.conflict("that isn't a species", code: "wrong_rank")
+  }
+
+  taxon
 }
 
 pub fn Classification.add(edit self, id: TaxonId, take taxon: Taxon, at: Moment) {
@@ -123,8 +162,41 @@ pub fn Classification.add(edit self, id: TaxonId, take taxon: Taxon, at: Moment)
 
 // Renames a taxon, moves it, or both. All that's below it goes along.
 pub fn Classification.revise(edit self, id: TaxonId, name: Name?, parent: TaxonId??, at: Moment) {
-  was = error.found(@taxon(id, at))
+  was = @accepted(id, at)
   taxon = Taxon { ..was, name: name else was.name, parent: parent else was.parent }
   @check_place(id, taxon, at)
   @taxa.insert((id, at), taxon)
+}
+
+pub fn Classification.merge(edit self, id: TaxonId, into: TaxonId, at: Moment) {
+  was = @accepted_species(id, at)
+  _ = @accepted_species(into, at)
+  if into == id {
+    fail error.bad_request("a species can't succeed itself", code: "bad_successors")
+  }
+
+  @taxa.insert((id, at), Taxon { ..was, fate: :merged(into) })
+}
+
+// A species that a split leads to. With a `new_name` it's added beside the one that's split, and
+// otherwise it has to exist.
+pub data Part { id: TaxonId, new_name: Name? = none }
+
+// A part that keeps the old name is still a new species, since an identification that was made
+// before the split doesn't tell it from the others.
+pub fn Classification.split(edit self, id: TaxonId, parts: [Part], at: Moment) {
+  was = @accepted_species(id, at)
+  into = parts.map(part => part.id)
+  if into.size < 2 or into.has(id) or Set.of(into).size < into.size {
+    fail error.bad_request("a split needs two or more other species", code: "bad_successors")
+  }
+
+  @taxa.insert((id, at), Taxon { ..was, fate: :split(into) })
+  for part in parts {
+    if part.new_name is some(name) {
+      @add(part.id, Taxon { rank: :species, name, parent: was.parent }, at)
+    } else {
+      _ = @accepted_species(part.id, at)
+    }
+  }
 }

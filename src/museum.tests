@@ -32,3 +32,21 @@ pub fn post_taxon(curator: TestClient, rank: Str, name: Str, parent: Str? = none
 pub fn add_taxon(curator: TestClient, rank: Str, name: Str, parent: Str? = none) -> Text {
   post_taxon(curator, rank, name, parent).text_at("id")
 }
+
+pub fn rename(curator: TestClient, id: Str, name: Str) {
+  expect curator.patch("/taxa/{id}", json.object().put("name", name).finish()).status() == 200
+}
+
+pub fn post_merge(curator: TestClient, id: Str, into: Str) -> Reply {
+  curator.post("/taxa/{id}/merge", json.object().put("into", into).finish())
+}
+
+pub fn post_split(curator: TestClient, id: Str, first: Str, second: Str) -> Reply {
+  curator.post("/taxa/{id}/split", "\{\"into\":[\{\"name\":\"{first}\"},\{\"name\":\"{second}\"}]}")
+}
+
+// Returns the ids of the two new species.
+pub fn split_in_two(curator: TestClient, id: Str, first: Str, second: Str) -> (Text, Text) {
+  reply = post_split(curator, id, first, second)
+  (reply.text_at("successors.0.id"), reply.text_at("successors.1.id"))
+}

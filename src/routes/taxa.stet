@@ -3,16 +3,18 @@ import error
 import json { Json }
 import server/http { Anyone, Request, Response }
 import server/verbs { Verbs }
-import /src/classification { Name, Rank, Taxon, TaxonId }
+import /src/classification { Fate, Name, Part, Rank, Taxon, TaxonId }
 import /src/dates { AsOf }
 import /src/roles { Curator }
 import /src/state { database, Note, State }
-import ./views { Signed }
+import ./views { Signed, TaxonLink }
 
 pub fn add_routes(edit router: http.Router<Text>) {
   router.read("GET /taxa/:id", get)
   router.write("POST /taxa", add)
   router.write("PATCH /taxa/:id", revise)
+  router.write("POST /taxa/:id/merge", merge)
+  router.write("POST /taxa/:id/split", split)
 }
 
 data TaxonView is Json {
@@ -21,18 +23,37 @@ data TaxonView is Json {
   name: Name,
   parent: TaxonId?,
   path: Text,
+  status: Status,
+  successors: List<TaxonLink>,
   history: List<Version>,
 }
 
-data Version is Json { path: Text, recorded: Signed }
+type Status = accepted | merged | split
+data Version is Json { path: Text, status: Status, recorded: Signed }
+
+table status_of(fate: Fate) -> Status {
+  :accepted  => :accepted
+  :merged(_) => :merged
+  :split(_)  => :split
+}
 
 fn show(state: State, id: TaxonId, at: Moment) -> TaxonView {
-  Taxon { rank, name, parent } = error.found(state.taxa.taxon(id, at))
-  history = state.taxa.versions(id, at).map(((since, _)) => {
-    Version { path: state.taxa.path(id, since), recorded: views.signed(state, since) }
+  taxon = error.found(state.taxa.taxon(id, at))
+  history = state.taxa.versions(id, at).map(((since, version)) => {
+    path = state.taxa.path(id, since)
+    Version { path, status: status_of(version.fate), recorded: views.signed(state, since) }
   })
 
-  TaxonView { id, rank, name, parent, path: state.taxa.path(id, at), history }
+  TaxonView {
+    id,
+    rank: taxon.rank,
+    name: taxon.name,
+    parent: taxon.parent,
+    path: state.taxa.path(id, at),
+    status: status_of(taxon.fate),
+    successors: taxon.successors().map(successor => views.taxon_link(state, successor, at)),
+    history,
+  }
 }
 
 fn get(_: Anyone, request: Request, id: Str, as_of: AsOf) -> TaxonView {
@@ -57,6 +78,33 @@ fn revise(curator: Curator, request: Request, id: Str, revision: Revision) -> Re
   database.write(request, curator.caller, (state, tx) => {
     at = state.sign(tx, revision.note)
     state.taxa.revise(id, revision.name, revision.parent, at)
+    http.json_of(200, show(state, id, at))
+  })
+}
+
+data Merger is Json { into: TaxonId, note: Note = "" }
+
+fn merge(curator: Curator, request: Request, id: Str, merger: Merger) -> Response {
+  database.write(request, curator.caller, (state, tx) => {
+    at = state.sign(tx, merger.note)
+    state.taxa.merge(id, merger.into, at)
+    http.json_of(200, show(state, id, at))
+  })
+}
+
+// This is {"name": …} for a new species, or {"id": …} for one that exists.
+type Successor = name(Name) | id(TaxonId)
+data Division is Json { into: List<Successor>, note: Note = "" }
+
+fn split(curator: Curator, request: Request, id: Str, division: Division) -> Response {
+  database.write(request, curator.caller, (state, tx) => {
+    parts = division.into.map(successor => match successor {
+      :name(name) => Part { id: tx.new_id(), new_name: name }
+      :id(existing) => Part { id: existing }
+    })
+
+    at = state.sign(tx, division.note)
+    state.taxa.split(id, parts, at)
     http.json_of(200, show(state, id, at))
   })
 }

@@ -1,5 +1,6 @@
+import tasks
 import server/scenarios { anonymous, day, kill, start, wait }
-import /src/museum { add_taxon, signed_in, post_taxon, with_server }
+import /src/museum { add_taxon, post_merge, post_split, signed_in, post_taxon, with_server }
 
 with scenarios
 
@@ -80,5 +81,58 @@ test "a rename frees the old name, and can't take a sibling's or make a cycle" {
     for parent in [aus, alba] {
       expect curator.patch("/taxa/{aus}", "\{\"parent\":\"{parent}\"}").status() == 409
     }
+  })
+}
+
+test "a merge ends a species, so it can't be revised or merged into" {
+  with_server(() => {
+    curator = signed_in("root")
+    aus = add_taxon(curator, "genus", "Aus")
+    alba = add_taxon(curator, "species", "alba", aus)
+    nigra = add_taxon(curator, "species", "nigra", aus)
+    expect post_merge(curator, alba, alba).text_at("error") == "bad_successors"
+    expect post_merge(curator, alba, aus).text_at("error") == "wrong_rank"
+    expect post_merge(curator, aus, alba).text_at("error") == "wrong_rank"
+    expect post_merge(curator, alba, nigra).text_at("successors.0.path") == "Aus/nigra"
+    expect post_merge(curator, nigra, alba).text_at("error") == "not_accepted"
+    expect curator.patch("/taxa/{alba}", `{"name":"rubra"}`).text_at("error") == "not_accepted"
+    expect post_taxon(curator, "species", "alba", aus).status() == 201
+  })
+}
+
+test "a split may reuse the old name, and saves all of its parts or none" {
+  with_server(() => {
+    curator = signed_in("root")
+    aus = add_taxon(curator, "genus", "Aus")
+    alba = add_taxon(curator, "species", "alba", aus)
+    nigra = add_taxon(curator, "species", "nigra", aus)
+    (own, other) = (json.object().put("id", alba).finish(), json.object().put("id", nigra).finish())
+    for parts in ["", other, "{other},{other}", "{own},{other}"] {
+      expect curator.post("/taxa/{alba}/split", "\{\"into\":[{parts}]}").text_at("error")
+        == "bad_successors"
+    }
+
+    expect post_split(curator, alba, "rubra", "nigra").text_at("error") == "name_taken"
+    expect post_split(curator, alba, "rubra", "Rubra").text_at("error") == "name_taken"
+    expect curator.get("/taxa/{alba}").text_at("status") == "accepted"
+
+    parts = "\{\"name\":\"alba\"},\{\"name\":\"rubra\"},{other}"
+    done = curator.post("/taxa/{alba}/split", "\{\"into\":[{parts}]}")
+    expect done.text_at("path") == "Aus/alba~unresolved"
+    expect done.text_at("successors.0.path") == "Aus/alba"
+      and done.text_at("successors.0.id") != alba
+    expect done.text_at("successors.2.id") == nigra
+  })
+}
+
+test "when two curators merge a pair in opposite directions, only one succeeds" {
+  with_server(() => {
+    curator = signed_in("root")
+    pair = ["alba", "nigra"].map(name => add_taxon(curator, "species", name))
+    statuses = simulate(only: [], () => {
+      tasks.map_index(2, i => post_merge(curator, pair[i], pair[1 - i]).status())
+    })
+
+    expect statuses.sorted() == [200, 409]
   })
 }
