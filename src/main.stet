@@ -9,12 +9,14 @@ import server/members
 import server/saved_state
 import ./roles
 import ./state { database }
+import ./routes/specimens
 import ./routes/staff
 import ./routes/taxa
 
 fn add_routes(edit router: http.Router<Text>) {
   staff.add_routes(edit router)
   taxa.add_routes(edit router)
+  specimens.add_routes(edit router)
   router.health("/healthz", () => true)
 }
 

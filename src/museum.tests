@@ -50,3 +50,18 @@ pub fn split_in_two(curator: TestClient, id: Str, first: Str, second: Str) -> (T
   reply = post_split(curator, id, first, second)
   (reply.text_at("successors.0.id"), reply.text_at("successors.1.id"))
 }
+
+pub fn post_identification(curator: TestClient, number: Str, species: Str) -> Reply {
+  body = json.object().put("species", species).finish()
+  curator.post("/specimens/{number.percent_encode()}/identifications", body)
+}
+
+pub fn identify_as(curator: TestClient, number: Str, species: Str) {
+  expect post_identification(curator, number, species).status() == 201
+}
+
+// Returns a specimen's status and its folder, such as "identified Aus/alba".
+pub fn whereabouts(number: Str, query: Str = "") -> Text {
+  reply = anonymous().get("/specimens/{number.percent_encode()}{query}")
+  "{reply.text_at("status")} {reply.text_at("folder")}"
+}

@@ -4,6 +4,7 @@ import server/store
 import ./classification { Classification }
 import ./history
 import ./roles
+import ./specimens { Specimens }
 
 // Why a change was made, such as the paper that a revision follows.
 pub type Note = Text where it.size <= 4_000
@@ -16,6 +17,7 @@ pub type State {
   pub readonly latest: Moment = Moment.epoch(),
   signatures: store.Table<Moment, Signature> = store.Table(),
   pub taxa: Classification = Classification(),
+  pub specimens: Specimens = Specimens(),
 }
 
 pub State is store.Tables
@@ -45,15 +47,17 @@ pub State is saved_state.Stored {
 
   fn rules(before: State, after: State, edit tx: Tx) {
     // A new table won't compile until it's listed here.
-    State { latest, signatures, taxa } = after
+    State { latest, signatures, taxa, specimens: records } = after
 
     span = history.Span { after: before.latest, through: latest }
     past_is_kept = before.latest <= latest
       and signatures.all_changes(before.signatures, (at, was, _) => was is none and span.has(at))
       and taxa.only_grew(before.taxa, span)
+      and records.only_grew(before.specimens, span)
     tx.guard_rule("the past is never rewritten", past_is_kept)
 
-    only_curators = tx.role >= roles.curator or taxa.only_grew(before.taxa, history.no_time)
-    tx.guard_rule("only curators classify", only_curators)
+    classifies_nothing = taxa.only_grew(before.taxa, history.no_time)
+      and records.only_grew(before.specimens, history.no_time)
+    tx.guard_rule("only curators classify", tx.role >= roles.curator or classifies_nothing)
   }
 }

@@ -9,6 +9,8 @@ fn add_genus(edit state: State, name: classification.Name, at: Moment) {
   state.taxa.add(name, Taxon { rank: :genus, name, parent: none }, at)
 }
 
+fn withdraw(edit state: State, at: Moment) { state.specimens.identify(state.taxa, "S1", none, at) }
+
 // Returns whether the rules let someone in this role make an edit, in a change that has begun.
 fn is_allowed(role: Int, make_edit: fn(edit State, Moment) fails error.Error) -> Bool {
   var before = State {}
@@ -25,10 +27,13 @@ test "nothing can be backdated or postdated" {
   expect not is_allowed(roles.admin, (state, _) => add_genus(edit state, "Bus", noon))
   expect not is_allowed(roles.admin, (state, at) => add_genus(edit state, "Bus", at + 1us))
   expect not is_allowed(roles.admin, (state, _) => state.signatures.remove(noon))
+  expect not is_allowed(roles.admin, (state, _) => withdraw(edit state, noon))
 }
 
 test "only curators classify" {
   expect not is_allowed(roles.photographer, (state, at) => add_genus(edit state, "Bus", at))
+  expect not is_allowed(roles.photographer, (state, at) => withdraw(edit state, at))
+  expect is_allowed(roles.curator, (state, at) => withdraw(edit state, at))
 }
 
 test "changes keep their order when the clock stands still or goes back" {

@@ -1,0 +1,29 @@
+// Where a specimen belongs. That's never stored. It's worked out from the specimen's identification
+// and the revisions since, so a revision writes a few rows however many specimens it moves.
+import ./classification { TaxonId }
+import ./state { State }
+
+pub type Status = unidentified | identified | unresolved
+
+// `species` is none for an unidentified specimen, and the species that was split for an unresolved
+// one.
+pub data Placement { status: Status, species: TaxonId? }
+
+pub fn place(state: State, number: Str, at: Moment) -> Placement {
+  var species = state.specimens.identified_as(number, at)
+    else return Placement { status: :unidentified, species: none }
+  loop {
+    match state.taxa.known(species, at).fate {
+      :accepted => return Placement { status: :identified, species }
+      :merged(into) => species = into
+      :split(_) => return Placement { status: :unresolved, species }
+    }
+  }
+}
+
+pub const unidentified_folder = "~unidentified"
+
+// Returns the path of the folder that a specimen with this placement is filed in.
+pub fn Placement.path(self, state: State, at: Moment) -> Text {
+  if @species is some(id) { state.taxa.path(id, at) } else { unidentified_folder }
+}

@@ -1,0 +1,74 @@
+// The routes that read specimens, and record what curators find out about them.
+import error
+import json { Json }
+import server/http { Anyone, Request, Response, WithSlashes }
+import server/verbs { Verbs }
+import /src/classification { TaxonId }
+import /src/dates { AsOf }
+import /src/placement { Status }
+import /src/roles { Curator }
+import /src/specimens { Number }
+import /src/state { database, Note, State }
+import ./views { Signed, TaxonLink }
+
+pub fn add_routes(edit router: http.Router<Text>) {
+  router.read("GET /specimens/:number*", get)
+  router.write("POST /specimens/:number*/identifications", identify)
+}
+
+data SpecimenView is Json {
+  number: Text,
+  status: Status,
+  folder: Text,
+  species: TaxonLink?,
+  identifications: List<IdentificationView>,
+}
+
+// `species` has the name and the path that it had when the identification was made.
+data IdentificationView is Json { species: TaxonLink?, recorded: Signed }
+
+fn show(state: State, number: Str, at: Moment) -> SpecimenView {
+  identifications = state.specimens.identifications_of(number, at)
+    .map(((since, identification)) => {
+      species = identification.species.map(id => views.taxon_link(state, id, since))
+      IdentificationView { species, recorded: views.signed(state, since) }
+    })
+
+  if identifications.is_empty() { fail error.not_found() }
+
+  placed = placement.place(state, number, at)
+  SpecimenView {
+    number,
+    status: placed.status,
+    folder: placed.path(state, at),
+    species: placed.species.map(id => views.taxon_link(state, id, at)),
+    identifications,
+  }
+}
+
+fn read_number(segment: WithSlashes) -> Number {
+  Number.of(segment.text) else fail error.not_found("that can't be a specimen's number")
+}
+
+fn get(_: Anyone, request: Request, number: WithSlashes, as_of: AsOf) -> SpecimenView {
+  (specimen, at) = (read_number(number), as_of.moment(Clock.now()))
+  database.read(request, state => show(state, specimen, at))
+}
+
+// `species` has to be sent, and null withdraws the last identification.
+data NewIdentification is Json { species: TaxonId??, note: Note = "" }
+
+fn identify(
+  curator: Curator,
+  request: Request,
+  number: WithSlashes,
+  new: NewIdentification,
+) -> Response {
+  specimen = read_number(number)
+  species = error.check_field("species", new.species, "is needed")
+  database.write(request, curator.caller, (state, tx) => {
+    at = state.sign(tx, new.note)
+    state.specimens.identify(state.taxa, specimen, species, at)
+    http.json_of(201, show(state, specimen, at))
+  })
+}

@@ -1,0 +1,66 @@
+import tasks
+import server/scenarios { anonymous, day, wait }
+import /src/museum {
+  add_taxon, identify_as, post_identification, post_merge, post_split, rename, signed_in,
+  split_in_two, whereabouts, with_server,
+}
+
+with scenarios
+
+test "a specimen follows a rename and a merge, and its label keeps the name that it was given" {
+  with_server(() => {
+    curator = signed_in("root")
+    (alba, nigra) = (add_taxon(curator, "species", "alba"), add_taxon(curator, "species", "nigra"))
+    identify_as(curator, "NHM 1901/3", alba)
+    rename(curator, alba, "albida")
+    expect whereabouts("NHM 1901/3") == "identified albida"
+    wait(day)
+    expect post_merge(curator, alba, nigra).status() == 200
+    expect whereabouts("NHM 1901/3") == "identified nigra"
+    expect whereabouts("NHM 1901/3", "?as_of=2027-03-01") == "identified albida"
+
+    specimen = "/specimens/NHM%201901%2F3"
+    expect anonymous().get(specimen).text_at("identifications.0.species.name") == "alba"
+    expect anonymous().get("{specimen}?as_of=2027-02-28").status() == 404
+    expect curator.post("{specimen}/identifications", `{}`).status() == 400
+    expect curator.post("{specimen}/identifications", `{"species":null}`).status() == 201
+    expect whereabouts("NHM 1901/3") == "unidentified ~unidentified"
+  })
+}
+
+test "after a split a specimen is unresolved until it's identified again" {
+  with_server(() => {
+    curator = signed_in("root")
+    (alba, nigra) = (add_taxon(curator, "species", "alba"), add_taxon(curator, "species", "nigra"))
+    identify_as(curator, "S1", alba)
+    identify_as(curator, "S2", nigra)
+    expect post_merge(curator, nigra, alba).status() == 200
+    (narrow_alba, rubra) = split_in_two(curator, alba, "alba", "rubra")
+    for number in ["S1", "S2"] { expect whereabouts(number) == "unresolved alba~unresolved" }
+
+    expect post_identification(curator, "S1", alba).text_at("error") == "not_accepted"
+    identify_as(curator, "S1", narrow_alba)
+    expect whereabouts("S1") == "identified alba"
+
+    // Even when only one part is left, nobody has said that S2 belongs to it.
+    expect post_merge(curator, rubra, narrow_alba).status() == 200
+    expect whereabouts("S2") == "unresolved alba~unresolved"
+  })
+}
+
+test "an identification that races a split is refused or ends up unresolved" {
+  with_server(() => {
+    curator = signed_in("root")
+    alba = add_taxon(curator, "species", "alba")
+    statuses = simulate(only: [], () => tasks.map_index(2, i => {
+      if i == 0 { return post_split(curator, alba, "alba", "rubra").status() }
+      post_identification(curator, "S1", alba).status()
+    }))
+
+    if statuses == [200, 201] {
+      expect whereabouts("S1") == "unresolved alba~unresolved"
+    } else {
+      expect statuses == [200, 409] and anonymous().get("/specimens/S1").status() == 404
+    }
+  })
+}
