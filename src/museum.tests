@@ -65,3 +65,17 @@ pub fn whereabouts(number: Str, query: Str = "") -> Text {
   reply = anonymous().get("/specimens/{number.percent_encode()}{query}")
   "{reply.text_at("status")} {reply.text_at("folder")}"
 }
+
+// Here and below, a locality is written as "Kenya/Coast".
+fn with_locality(places: Str) -> json.Writer {
+  json.object().put("locality", places.split('/').map(place => copy place))
+}
+
+pub fn collected_at(curator: TestClient, number: Str, places: Str) {
+  path = "/specimens/{number.percent_encode()}/locality"
+  expect curator.put(path, with_locality(places).finish()).status() == 200
+}
+
+pub fn post_rule(curator: TestClient, split: Str, places: Str, species: Str) -> Reply {
+  curator.post("/taxa/{split}/rules", with_locality(places).put("species", species).finish())
+}

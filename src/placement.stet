@@ -3,7 +3,8 @@
 import ./classification { TaxonId }
 import ./state { State }
 
-pub type Status = unidentified | identified | unresolved
+// A specimen is `placed_by_rule` if it got past a split by its locality, with nobody looking at it.
+pub type Status = unidentified | identified | placed_by_rule | unresolved
 
 // `species` is none for an unidentified specimen, and the species that was split for an unresolved
 // one.
@@ -12,11 +13,17 @@ pub data Placement { status: Status, species: TaxonId? }
 pub fn place(state: State, number: Str, at: Moment) -> Placement {
   var species = state.specimens.identified_as(number, at)
     else return Placement { status: :unidentified, species: none }
+  var status = Status.identified
   loop {
     match state.taxa.known(species, at).fate {
-      :accepted => return Placement { status: :identified, species }
+      :accepted => return Placement { status, species }
       :merged(into) => species = into
-      :split(_) => return Placement { status: :unresolved, species }
+      :split(_) => {
+        locality = state.specimens.locality_of(number, at) else []
+        species = state.specimens.ruling(species, locality, at)
+          else return Placement { status: :unresolved, species }
+        status = :placed_by_rule
+      }
     }
   }
 }

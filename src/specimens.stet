@@ -1,5 +1,7 @@
 // What curators have recorded about specimens. A specimen needs no registering: it's known from
 // the first record that has its number.
+import error
+import unicode
 import server/store
 import ./classification { Classification, TaxonId }
 import ./history { History }
@@ -12,15 +14,34 @@ pub type Number = Text
 // An identification with no species withdraws the one before it.
 pub data Identification { species: TaxonId? }
 
-pub type Specimens { identifications: History<Text, Identification> = store.Table() }
+pub type PlaceName = Text
+  where classification.is_tidy(it), "must be 1 to 200 bytes, with no space at either end"
+
+// Places from the widest to the narrowest, such as ["Kenya", "Coast", "Kilifi"]. It's empty if
+// nobody knows where the specimen was collected.
+pub type Locality = List<PlaceName> where it.size <= 12, "can have at most 12 places"
+
+// Says that the specimens of a split species from this locality, or from anywhere inside it, belong
+// to one of the split's parts. A rule with no species withdraws the one before it.
+pub data Rule { locality: Locality, species: TaxonId? }
+
+pub type Specimens {
+  identifications: History<Text, Identification> = store.Table(),
+  localities: History<Text, Locality> = store.Table(),
+  rules: History<Text, Rule> = store.Table(),  // by `rule_key`
+}
+
 pub Specimens is store.Tables
 
 pub fn Specimens.new() -> Specimens { Specimens {} }
 
 // Returns whether all that differs from `before` is new rows that are dated in `span`.
 pub fn Specimens.only_grew(self, before: Specimens, span: history.Span) -> Bool {
-  Specimens { identifications } = self  // A new table won't compile until it's listed here.
+  // A new table won't compile until it's listed here.
+  Specimens { identifications, localities, rules } = self
   history.only_grew(before.identifications, identifications, span)
+    and history.only_grew(before.localities, localities, span)
+    and history.only_grew(before.rules, rules, span)
 }
 
 // Returns the species in the specimen's latest identification, whatever has become of it since.
@@ -45,4 +66,58 @@ pub fn Specimens.identify(
 ) {
   if species is some(id) { _ = taxa.accepted_species(id, at) }
   @identifications.insert((number, at), Identification { species })
+}
+
+// Returns none if no locality has been recorded.
+pub fn Specimens.locality_of(self, number: Str, at: Moment) -> Locality? {
+  history.value_at(@localities, number, at)
+}
+
+pub fn Specimens.set_locality(edit self, number: Number, take locality: Locality, at: Moment) {
+  @localities.insert((number, at), locality)
+}
+
+// A History's subject is a single text. Neither an id nor a place's name has a line break, so these
+// can't run together. Places match whatever the case of their letters.
+fn rule_key(split: TaxonId, area: [PlaceName]) -> Text {
+  "{split}\n{area.map(place => unicode.name_key(place)).join("\n")}"
+}
+
+// Returns the species that a split's rule for exactly this area names.
+pub fn Specimens.rule_for(self, split: TaxonId, area: [PlaceName], at: Moment) -> TaxonId? {
+  (try history.value_at(@rules, rule_key(split, area), at)).species
+}
+
+// Returns the species that the narrowest rule around a locality names.
+pub fn Specimens.ruling(self, split: TaxonId, locality: [PlaceName], at: Moment) -> TaxonId? {
+  for last in reverse 0..locality.size {
+    if @rule_for(split, locality[..last + 1], at) is some(species) { return species }
+  }
+
+  none
+}
+
+// Returns the rules of a split that were in force, and when each was recorded.
+pub fn Specimens.rules_of(self, split: TaxonId, at: Moment) -> List<(Moment, Rule)> {
+  var newest = Map<Text, (Moment, Rule)>()
+  for row in @rules.all().with_prefix(rule_key(split, [])) {
+    (key, since) = row.key()
+    if since <= at { newest[key] = (since, row.value()) }
+  }
+
+  newest.values().filter(((_, rule)) => rule.species is not none)
+}
+
+pub fn Specimens.set_rule(edit self, taxa: Classification, split: TaxonId, rule: Rule, at: Moment) {
+  :split(parts) = error.found(taxa.taxon(split, at)).fate
+    else fail error.conflict("that species hasn't been split", code: "not_split")
+  if rule.locality.is_empty() {
+    fail error.bad_request("a rule needs a locality", code: "no_locality")
+  }
+
+  if rule.species is some(species) and not parts.has(species) {
+    fail error.conflict("that species isn't one of the split's parts", code: "not_a_part")
+  }
+
+  @rules.insert((rule_key(split, rule.locality), at), rule)
 }

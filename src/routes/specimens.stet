@@ -7,13 +7,14 @@ import /src/classification { TaxonId }
 import /src/dates { AsOf }
 import /src/placement { Status }
 import /src/roles { Curator }
-import /src/specimens { Number }
+import /src/specimens { Locality, Number }
 import /src/state { database, Note, State }
 import ./views { Signed, TaxonLink }
 
 pub fn add_routes(edit router: http.Router<Text>) {
   router.read("GET /specimens/:number*", get)
   router.write("POST /specimens/:number*/identifications", identify)
+  router.write("PUT /specimens/:number*/locality", set_locality)
 }
 
 data SpecimenView is Json {
@@ -21,6 +22,7 @@ data SpecimenView is Json {
   status: Status,
   folder: Text,
   species: TaxonLink?,
+  locality: Locality,
   identifications: List<IdentificationView>,
 }
 
@@ -34,7 +36,8 @@ fn show(state: State, number: Str, at: Moment) -> SpecimenView {
       IdentificationView { species, recorded: views.signed(state, since) }
     })
 
-  if identifications.is_empty() { fail error.not_found() }
+  locality = state.specimens.locality_of(number, at)
+  if identifications.is_empty() and locality is none { fail error.not_found() }
 
   placed = placement.place(state, number, at)
   SpecimenView {
@@ -42,6 +45,7 @@ fn show(state: State, number: Str, at: Moment) -> SpecimenView {
     status: placed.status,
     folder: placed.path(state, at),
     species: placed.species.map(id => views.taxon_link(state, id, at)),
+    locality: locality else [],
     identifications,
   }
 }
@@ -70,5 +74,21 @@ fn identify(
     at = state.sign(tx, new.note)
     state.specimens.identify(state.taxa, specimen, species, at)
     http.json_of(201, show(state, specimen, at))
+  })
+}
+
+data NewLocality is Json { locality: Locality, note: Note = "" }
+
+fn set_locality(
+  curator: Curator,
+  request: Request,
+  number: WithSlashes,
+  new: NewLocality,
+) -> Response {
+  specimen = read_number(number)
+  database.write(request, curator.caller, (state, tx) => {
+    at = state.sign(tx, new.note)
+    state.specimens.set_locality(specimen, new.locality, at)
+    http.json_of(200, show(state, specimen, at))
   })
 }

@@ -1,8 +1,8 @@
 import tasks
 import server/scenarios { anonymous, day, wait }
 import /src/museum {
-  add_taxon, identify_as, post_identification, post_merge, post_split, rename, signed_in,
-  split_in_two, whereabouts, with_server,
+  add_taxon, collected_at, post_rule, identify_as, post_identification, post_merge, post_split,
+  rename, signed_in, split_in_two, whereabouts, with_server,
 }
 
 with scenarios
@@ -62,5 +62,58 @@ test "an identification that races a split is refused or ends up unresolved" {
     } else {
       expect statuses == [200, 409] and anonymous().get("/specimens/S1").status() == 404
     }
+  })
+}
+
+test "the narrowest rule around a locality places a specimen, until it's withdrawn" {
+  with_server(() => {
+    curator = signed_in("root")
+    alba = add_taxon(curator, "species", "alba")
+    for number in ["S1", "S2", "S3", "S4", "S5"] { identify_as(curator, number, alba) }
+    collected_at(curator, "S1", "Kenya/Nairobi")
+    collected_at(curator, "S2", "KENYA/coast/Kilifi")
+    collected_at(curator, "S3", "Kenyatta/Coast")
+    collected_at(curator, "S4", "Kenya/Coast")
+    (inland, coastal) = split_in_two(curator, alba, "alba", "rubra")
+    identify_as(curator, "S4", inland)
+
+    wait(day)
+    expect post_rule(curator, alba, "Kenya/Coast", coastal).status() == 200
+    expect post_rule(curator, alba, "Kenya", inland).int_at("rules.size") == 2
+    expect whereabouts("S1") == "placed_by_rule alba"
+    expect whereabouts("S2") == "placed_by_rule rubra"
+    expect whereabouts("S3") == "unresolved alba~unresolved"
+    expect whereabouts("S4") == "identified alba"  // An identification outranks any rule.
+    expect whereabouts("S5") == "unresolved alba~unresolved"
+    expect whereabouts("S2", "?as_of=2027-03-01") == "unresolved alba~unresolved"
+    expect curator.get("/taxa/{alba}?as_of=2027-03-01").int_at("rules.size") == 0
+
+    withdrawn = curator.post("/taxa/{alba}/rules", `{"locality":["kenya"],"species":null}`)
+    expect withdrawn.int_at("rules.size") == 1
+    expect whereabouts("S1") == "unresolved alba~unresolved"
+    collected_at(curator, "S1", "Kenya/Coast")
+    expect whereabouts("S1") == "placed_by_rule rubra"
+
+    // A rule belongs to one split, and says nothing about the next.
+    _ = split_in_two(curator, coastal, "rubra", "rosea")
+    expect whereabouts("S1") == "unresolved rubra~unresolved"
+    expect curator.get("/taxa/{coastal}").int_at("rules.size") == 0
+  })
+}
+
+test "a rule needs a split, a locality and one of the split's parts" {
+  with_server(() => {
+    curator = signed_in("root")
+    (alba, nigra) = (add_taxon(curator, "species", "alba"), add_taxon(curator, "species", "nigra"))
+    expect post_rule(curator, alba, "Kenya", nigra).text_at("error") == "not_split"
+    (_, rubra) = split_in_two(curator, alba, "alba", "rubra")
+    for other in [alba, nigra] {
+      expect post_rule(curator, alba, "Kenya", other).text_at("error") == "not_a_part"
+    }
+
+    everywhere = "\{\"locality\":[],\"species\":\"{rubra}\"}"
+    expect curator.post("/taxa/{alba}/rules", everywhere).text_at("error") == "no_locality"
+    expect post_rule(curator, alba, "Kenya/", rubra).status() == 400
+    expect post_rule(curator, "nothing", "Kenya", rubra).status() == 404
   })
 }

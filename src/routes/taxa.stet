@@ -6,6 +6,7 @@ import server/verbs { Verbs }
 import /src/classification { Fate, Name, Part, Rank, Taxon, TaxonId }
 import /src/dates { AsOf }
 import /src/roles { Curator }
+import /src/specimens { Locality, Rule }
 import /src/state { database, Note, State }
 import ./views { Signed, TaxonLink }
 
@@ -15,6 +16,7 @@ pub fn add_routes(edit router: http.Router<Text>) {
   router.write("PATCH /taxa/:id", revise)
   router.write("POST /taxa/:id/merge", merge)
   router.write("POST /taxa/:id/split", split)
+  router.write("POST /taxa/:id/rules", set_rule)
 }
 
 data TaxonView is Json {
@@ -25,11 +27,13 @@ data TaxonView is Json {
   path: Text,
   status: Status,
   successors: List<TaxonLink>,
+  rules: List<RuleView>,
   history: List<Version>,
 }
 
 type Status = accepted | merged | split
 data Version is Json { path: Text, status: Status, recorded: Signed }
+data RuleView is Json { locality: Locality, species: TaxonId?, recorded: Signed }
 
 table status_of(fate: Fate) -> Status {
   :accepted  => :accepted
@@ -44,6 +48,14 @@ fn show(state: State, id: TaxonId, at: Moment) -> TaxonView {
     Version { path, status: status_of(version.fate), recorded: views.signed(state, since) }
   })
 
+  rules = state.specimens.rules_of(id, at).map(((since, rule)) => {
+    RuleView {
+      locality: rule.locality,
+      species: rule.species,
+      recorded: views.signed(state, since),
+    }
+  })
+
   TaxonView {
     id,
     rank: taxon.rank,
@@ -52,6 +64,7 @@ fn show(state: State, id: TaxonId, at: Moment) -> TaxonView {
     path: state.taxa.path(id, at),
     status: status_of(taxon.fate),
     successors: taxon.successors().map(successor => views.taxon_link(state, successor, at)),
+    rules,
     history,
   }
 }
@@ -105,6 +118,18 @@ fn split(curator: Curator, request: Request, id: Str, division: Division) -> Res
 
     at = state.sign(tx, division.note)
     state.taxa.split(id, parts, at)
+    http.json_of(200, show(state, id, at))
+  })
+}
+
+// `species` has to be sent, and null withdraws the rule for that locality.
+data NewRule is Json { locality: Locality, species: TaxonId??, note: Note = "" }
+
+fn set_rule(curator: Curator, request: Request, id: Str, new: NewRule) -> Response {
+  species = error.check_field("species", new.species, "is needed")
+  database.write(request, curator.caller, (state, tx) => {
+    at = state.sign(tx, new.note)
+    state.specimens.set_rule(state.taxa, id, Rule { locality: new.locality, species }, at)
     http.json_of(200, show(state, id, at))
   })
 }
