@@ -106,20 +106,8 @@ pub fn Classification.path(self, id: TaxonId, at: Moment) -> Text {
 }
 
 // Returns the taxa that had this parent and this folder name, in any case of letters.
-fn Classification.taxa_named(
-  self,
-  parent: TaxonId?,
-  name: Str,
-  at: Moment,
-) -> List<(TaxonId, Taxon)> {
-  var found = List<(TaxonId, Taxon)>()
-  for (id, since) in @taxa.all_with_key(it => it.place, place_key(parent, name)).keys() {
-    if history.row_at(@taxa, id, at) is some((recorded, taxon)) and recorded == since {
-      found.push((id, taxon))
-    }
-  }
-
-  found
+fn Classification.taxa_named(self, parent: TaxonId?, name: Str, at: Moment) -> List<TaxonId> {
+  history.subjects_at(@taxa, @taxa.all_with_key(it => it.place, place_key(parent, name)).keys(), at)
 }
 
 // Fails unless the taxon may stand where it says, with a name that no sibling has.
@@ -131,7 +119,7 @@ fn Classification.check_place(self, id: TaxonId, taxon: Taxon, at: Moment) {
     }
   }
 
-  if @taxa_named(taxon.parent, taxon.folder_name(), at).any(((other, _)) => other != id) {
+  if @taxa_named(taxon.parent, taxon.folder_name(), at).any(other => other != id) {
     fail error.conflict("another taxon there has that name", code: "name_taken")
   }
 }

@@ -8,17 +8,26 @@ pub type History<K: store.SavedKey, V: Copy + Owned, By: store.Indexes<(
   Moment,
 ), V> = store.NoIndexes> = store.Table<(K, Moment), V, store.InMemory, By>
 
-// Returns the row that held for `subject` at a moment, and when it was recorded.
-pub fn row_at<K: store.SavedKey, V: Copy + Owned, By: store.Indexes<(K, Moment), V>>(
+// Returns when the row that held for `subject` at a moment was recorded.
+fn recorded_at<K: store.SavedKey, V: Copy + Owned, By: store.Indexes<(K, Moment), V>>(
   rows: History<K, V, By>,
   subject: K,
   at: Moment,
-) -> (Moment, V)? {
-  for row in rows.all().under(subject).through((subject, at)).reversed() {
-    return (row.key().1, row.value())
-  }
-
+) -> Moment? {
+  for row in rows.all().under(subject).through((subject, at)).reversed() { return row.key().1 }
   none
+}
+
+// An index finds rows of every age. Given their keys, this returns the subjects of those that held
+// at a moment.
+pub fn subjects_at<K: store.SavedKey, V: Copy + Owned, By: store.Indexes<(K, Moment), V>>(
+  rows: History<K, V, By>,
+  keys: [(K, Moment)],
+  at: Moment,
+) -> List<K> {
+  keys.filter_map(((subject, since)) => {
+    if recorded_at(rows, subject, at) == since { some(subject) } else { none }
+  })
 }
 
 // Returns what held for `subject` at a moment, or none if nothing had been recorded yet.

@@ -2,6 +2,7 @@
 import cores
 import settings
 import system
+import server/attachments
 import server/auth
 import server/config
 import server/http
@@ -9,14 +10,22 @@ import server/members
 import server/saved_state
 import ./roles
 import ./state { database }
+import ./routes/images
 import ./routes/specimens
 import ./routes/staff
 import ./routes/taxa
+
+// Only staff upload, and one photographer may shoot a whole collection, so the disk is the limit.
+const uploads = attachments.Options {
+  max_bytes_per_owner: system.no_limit,
+  max_files_per_owner: 10_000_000,
+}
 
 fn add_routes(edit router: http.Router<Text>) {
   staff.add_routes(edit router)
   taxa.add_routes(edit router)
   specimens.add_routes(edit router)
+  images.add_routes(edit router)
   router.health("/healthz", () => true)
 }
 
@@ -32,7 +41,7 @@ pub fn main() {
 
   // Check the settings first, since opening the data may upgrade it, and that can't be undone.
   http_config.validate(host)
-  with saved_state.Store = database.open() {
+  with saved_state.Store = database.open(saved_state.Options { files: uploads }) {
     members.add_admin_from_env("ADMIN_NAME", "ADMIN_PASSWORD", database, role: roles.admin)
     cores.each(config.core_count(port), _ => {
       http.serve(

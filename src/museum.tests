@@ -79,3 +79,23 @@ pub fn collected_at(curator: TestClient, number: Str, places: Str) {
 pub fn post_rule(curator: TestClient, split: Str, places: Str, species: Str) -> Reply {
   curator.post("/taxa/{split}/rules", with_locality(places).put("species", species).finish())
 }
+
+// Returns bytes that begin as a PNG does.
+pub fn png(contents: Str) -> List<u8> {
+  signature: List<u8> = [0x89, 'P', 'N', 'G', 13, 10, 26, 10]
+  concat([signature, contents.bytes])
+}
+
+// `numbers` is written as "S1,S2".
+pub fn post_image(photographer: TestClient, numbers: Str, bytes: [u8]) -> Reply {
+  photographer.call_with_bytes(
+    "POST",
+    "/images?specimen={numbers.replace(",", "&specimen=")}",
+    bytes,
+  )
+}
+
+// Uploads `png(numbers)`, and returns its name.
+pub fn photograph(photographer: TestClient, numbers: Str) -> Text {
+  post_image(photographer, numbers, png(numbers)).text_at("name")
+}

@@ -6,5 +6,6 @@ pub const photographer = 1
 pub const curator = 2
 pub const admin = 3
 
+pub type Photographer = verbs.HasRole<Text, photographer>
 pub type Curator = verbs.HasRole<Text, curator>
 pub type Admin = http.Staff<Text>  // main sets the server's `staff_role` to `admin`.

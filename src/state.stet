@@ -3,6 +3,7 @@ import server/saved_state { Tx }
 import server/store
 import ./classification { Classification }
 import ./history
+import ./images { Images }
 import ./roles
 import ./specimens { Specimens }
 
@@ -18,6 +19,7 @@ pub type State {
   signatures: store.Table<Moment, Signature> = store.Table(),
   pub taxa: Classification = Classification(),
   pub specimens: Specimens = Specimens(),
+  pub images: Images = Images(),
 }
 
 pub State is store.Tables
@@ -44,20 +46,25 @@ pub fn State.signature(self, at: Moment) -> Signature {
 
 pub State is saved_state.Stored {
   keeps_members = true
+  keeps_files = true
 
   fn rules(before: State, after: State, edit tx: Tx) {
     // A new table won't compile until it's listed here.
-    State { latest, signatures, taxa, specimens: records } = after
+    State { latest, signatures, taxa, specimens: records, images: photos } = after
 
     span = history.Span { after: before.latest, through: latest }
     past_is_kept = before.latest <= latest
       and signatures.all_changes(before.signatures, (at, was, _) => was is none and span.has(at))
       and taxa.only_grew(before.taxa, span)
       and records.only_grew(before.specimens, span)
+      and photos.only_grew(before.images, span)
     tx.guard_rule("the past is never rewritten", past_is_kept)
 
     classifies_nothing = taxa.only_grew(before.taxa, history.no_time)
       and records.only_grew(before.specimens, history.no_time)
     tx.guard_rule("only curators classify", tx.role >= roles.curator or classifies_nothing)
+
+    adds_no_image = photos.only_grew(before.images, history.no_time)
+    tx.guard_rule("only staff add images", tx.role >= roles.photographer or adds_no_image)
   }
 }

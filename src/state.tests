@@ -1,5 +1,6 @@
 // These tests break each rule in `State.rules` on purpose, since the routes never do.
 import error
+import server/attachments
 import ./classification { Taxon }
 
 const noon = Moment.from_seconds(1_800_000_000)
@@ -42,4 +43,19 @@ test "changes keep their order when the clock stands still or goes back" {
   expect state.begin_change(noon, unsigned) == noon + 1us
   expect state.begin_change(noon - 48h, unsigned) == noon + 2us
   expect state.begin_change(noon + 1s, unsigned) == noon + 1s
+}
+
+fn add_image(edit state: State, at: Moment) {
+  _ = state.images.add(
+    "1",
+    images.Image { file: attachments.fake_file(), format: :png },
+    ["S1"],
+    at,
+  )
+}
+
+test "only staff add images, and never in the past" {
+  expect is_allowed(roles.photographer, (state, at) => add_image(edit state, at))
+  expect not is_allowed(0, (state, at) => add_image(edit state, at))
+  expect not is_allowed(roles.admin, (state, _) => add_image(edit state, noon))
 }

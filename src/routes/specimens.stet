@@ -23,6 +23,7 @@ data SpecimenView is Json {
   folder: Text,
   species: TaxonLink?,
   locality: Locality,
+  images: List<Text>,
   identifications: List<IdentificationView>,
 }
 
@@ -37,7 +38,10 @@ fn show(state: State, number: Str, at: Moment) -> SpecimenView {
     })
 
   locality = state.specimens.locality_of(number, at)
-  if identifications.is_empty() and locality is none { fail error.not_found() }
+  images = state.images.showing(number, at)
+  if identifications.is_empty() and images.is_empty() and locality is none {
+    fail error.not_found()
+  }
 
   placed = placement.place(state, number, at)
   SpecimenView {
@@ -46,6 +50,7 @@ fn show(state: State, number: Str, at: Moment) -> SpecimenView {
     folder: placed.path(state, at),
     species: placed.species.map(id => views.taxon_link(state, id, at)),
     locality: locality else [],
+    images,
     identifications,
   }
 }

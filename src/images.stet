@@ -1,0 +1,78 @@
+// The photographs, and the specimens that each one shows.
+import error
+import server/attachments
+import server/store
+import ./history { History }
+import ./specimens { Number }
+
+// An image's file name, which is its id and an extension. It's the last part of each of its paths,
+// and no other image ever has it, so a path can't come to mean other bytes.
+pub type ImageName = Text
+
+pub table Format | extension: Str | media_type: Str {
+  jpeg           | "jpg"          | "image/jpeg"
+  png            | "png"          | "image/png"
+  gif            | "gif"          | "image/gif"
+  webp           | "webp"         | "image/webp"
+  tiff           | "tif"          | "image/tiff"
+}
+
+pub data Image { file: attachments.File, format: Format }
+
+pub type Numbers = List<Number> where it.size <= 5_000, "can have at most 5,000 specimens"
+
+// `specimen` has the numbers in every version of an image's list, current or not.
+data ListIndexes { specimen: store.Index<Text> }
+
+ListIndexes is store.Indexes<(ImageName, Moment), Numbers> {
+  fn add_keys(edit self, _key: (ImageName, Moment), numbers: Numbers) {
+    for number in numbers { @specimen.add(number) }
+  }
+}
+
+pub type Images {
+  files: store.Table<ImageName, Image> = store.Table(),
+  shown: History<ImageName, Numbers, ListIndexes> = store.Table(),
+}
+
+pub Images is store.Tables
+
+pub fn Images.new() -> Images { Images {} }
+
+// Returns whether all that differs from `before` is new images, and new lists dated in `span`.
+pub fn Images.only_grew(self, before: Images, span: history.Span) -> Bool {
+  Images { files, shown } = self  // A new table won't compile until it's listed here.
+  files.all_changes(before.files, (_, old_image, _) => old_image is none)
+    and history.only_grew(before.shown, shown, span)
+}
+
+pub fn Images.get(self, name: Str) -> Image? { @files.get(name) }
+
+pub fn Images.add(
+  edit self,
+  id: Str,
+  take image: Image,
+  numbers: Numbers,
+  at: Moment,
+) -> ImageName {
+  name = "{id}.{image.format.extension}"
+  @files.insert(name, image)
+  @set_specimens(name, numbers, at)
+  name
+}
+
+// Replaces an image's list of specimens. With none, it's in no folder from then on.
+pub fn Images.set_specimens(edit self, name: ImageName, numbers: Numbers, at: Moment) {
+  if not @files.has(name) { fail error.not_found() }
+  @shown.insert((name, at), Set.of(numbers).keys().sorted())
+}
+
+// Returns each list of specimens that an image has had. The first is dated at its upload.
+pub fn Images.lists_of(self, name: ImageName, at: Moment) -> List<(Moment, Numbers)> {
+  history.rows_through(@shown, name, at)
+}
+
+// Returns the images that showed a specimen, oldest first.
+pub fn Images.showing(self, number: Str, at: Moment) -> List<ImageName> {
+  history.subjects_at(@shown, @shown.all_with_key(it => it.specimen, number).keys(), at)
+}

@@ -1,0 +1,132 @@
+// The routes that take photographs, and say what's in them.
+import error
+import json { Json }
+import server/attachments
+import server/http { Anyone, Request, Response }
+import server/rules
+import server/saved_state { Tx }
+import server/verbs { Verbs }
+import /src/dates { AsOf }
+import /src/images { Format, Image, ImageName, Numbers }
+import /src/placement { Status }
+import /src/roles { Photographer }
+import /src/specimens { Number }
+import /src/state { database, Note, State }
+import ./views { Signed }
+
+const max_image_bytes = 1 << 30
+
+pub fn add_routes(edit router: http.Router<Text>) {
+  router.read("GET /images/:id", get)
+  router.stream("GET /images/:id/file", download)
+  router.with(http.Options { max_body: max_image_bytes, stream_body: true }, group => {
+    group.write_stream("POST /images", upload)
+  })
+
+  // This has room for the longest list of the longest numbers.
+  router.with(http.Options { max_body: 2 << 20 }, group => {
+    group.write("PUT /images/:id/specimens", set_specimens)
+  })
+}
+
+data ImageView is Json {
+  name: ImageName,
+  media_type: Text,
+  size: Int,
+  sha256: Text,
+  uploaded: Signed,
+  specimens: List<Pictured>,
+}
+
+data Pictured is Json { number: Number, status: Status, folder: Text }
+
+fn show(state: State, name: ImageName, at: Moment) -> ImageView {
+  image = error.found(state.images.get(name))
+  lists = state.images.lists_of(name, at)
+  ((uploaded, _), (_, numbers)) = (error.found(lists.first()), error.found(lists.last()))
+  specimens = numbers.map(number => {
+    placed = placement.place(state, number, at)
+    Pictured { number, status: placed.status, folder: placed.path(state, at) }
+  })
+
+  ImageView {
+    name,
+    media_type: image.format.media_type,
+    size: image.file.blob.size,
+    sha256: image.file.sha256,
+    uploaded: views.signed(state, uploaded),
+    specimens,
+  }
+}
+
+fn get(_: Anyone, request: Request, id: Str, as_of: AsOf) -> ImageView {
+  at = as_of.moment(Clock.now())
+  database.read(request, state => show(state, id, at))
+}
+
+pub fn send(request: Request, image: Image, edit out: http.Stream) {
+  attachments.show(request, database.upload_folder(), image.file, image.format.media_type, edit out)
+}
+
+fn download(_: Anyone, edit out: http.Stream, request: Request, id: Str) {
+  send(request, error.found(database.state().images.get(id)), edit out)
+}
+
+data Label is http.Query { specimen: Numbers = [], note: Note = "" }
+
+fn save(edit state: State, edit tx: Tx, take image: Image, label: Label) -> Response {
+  (id, at) = (tx.new_id(), state.sign(tx, label.note))
+  name = state.images.add(id, image, label.specimen, at)
+  http.json_of(201, show(state, name, at))
+}
+
+// The body is the image. Its first bytes decide its format, except that the library can't
+// recognize a TIFF, so that's taken on the word of the Content-Type.
+fn upload(photographer: Photographer, edit out: http.Stream, request: Request, label: Label) {
+  if label.specimen.is_empty() {
+    fail error.bad_request("an image needs a specimen number", code: "no_specimen")
+  }
+
+  (by, folder) = (rules.caller(photographer.caller), database.upload_folder())
+  if request.header("content-type") == Format.tiff.media_type {
+    return attachments.receive(
+      request,
+      by,
+      folder,
+      max_image_bytes,
+      edit out,
+      database,
+      (_, tx) => tx.user_id,
+      (state, tx, file) => {
+        if file.blob.size == 0 { fail error.new(415, "the image is empty", code: "bad_type") }
+        save(edit state, edit tx, Image { file, format: :tiff }, label)
+      },
+    )
+  }
+
+  attachments.receive_only(
+    [:jpeg, :png, :gif, :webp],
+    request,
+    by,
+    folder,
+    max_image_bytes,
+    edit out,
+    database,
+    (_, tx) => tx.user_id,
+    (state, tx, file, kind) => {
+      format = Format.all.first_where(format => format.media_type == kind.media_type)
+        else panic("each type that's allowed has a Format")
+      save(edit state, edit tx, Image { file, format }, label)
+    },
+  )
+}
+
+data NewList is Json { specimens: Numbers, note: Note = "" }
+
+fn set_specimens(photographer: Photographer, request: Request, id: Str, new: NewList) -> Response {
+  database.write(request, photographer.caller, (state, tx) => {
+    at = state.sign(tx, new.note)
+    state.images.set_specimens(id, new.specimens, at)
+    http.json_of(200, show(state, id, at))
+  })
+}

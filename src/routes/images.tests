@@ -1,0 +1,50 @@
+import server/scenarios { anonymous, day, power_loss, start, wait }
+import /src/museum { hire, photograph, png, post_image, whereabouts, with_server }
+
+with scenarios
+
+test "an upload outlasts a power failure, and its specimens wait to be identified" {
+  with_server(() => {
+    name = photograph(hire("pat", "photographer"), "S2,S1,S2")
+    power_loss()
+    start([])
+    file = anonymous().get("/images/{name}/file")
+    expect file.bytes() == png("S2,S1,S2") and file.header("content-type") == "image/png"
+
+    image = anonymous().get("/images/{name}")
+    expect image.int_at("specimens.size") == 2 and image.text_at("uploaded.by") == "pat"
+    expect anonymous().get("/images/{name}?as_of=2027-02-28").status() == 404
+    expect anonymous().get("/specimens/S1").text_at("images.0") == name
+    expect whereabouts("S1") == "unidentified ~unidentified"
+  })
+}
+
+test "an upload needs a photographer, a specimen and an image" {
+  with_server(() => {
+    pat = hire("pat", "photographer")
+    expect post_image(anonymous(), "S1", png("")).status() == 401
+    expect pat.call_with_bytes("POST", "/images", png("")).text_at("error") == "no_specimen"
+    expect post_image(pat, "S1,%20S2", png("")).status() == 400
+    expect post_image(pat, "S1", "<html>").status() == 415
+
+    scanner = pat.with_header("content-type", "image/tiff")
+    expect post_image(scanner, "S1", "").status() == 415
+    name = post_image(scanner, "S1", "II*\0").text_at("name")
+    expect name.ends_with(".tif")
+    expect pat.get("/images/{name}/file").header("content-type") == "image/tiff"
+  })
+}
+
+test "a mistyped number is corrected from that day on" {
+  with_server(() => {
+    pat = hire("pat", "photographer")
+    name = photograph(pat, "S1,S22")
+    wait(day)
+    expect pat.put("/images/{name}/specimens", `{"specimens":["S1","S2"]}`).status() == 200
+    expect pat.put("/images/other.png/specimens", `{"specimens":["S1"]}`).status() == 404
+    expect pat.get("/specimens/S1").int_at("images.size") == 1
+    expect pat.get("/specimens/S22").status() == 404
+    expect pat.get("/specimens/S22?as_of=2027-03-01").text_at("images.0") == name
+    expect pat.get("/images/{name}?as_of=2027-03-01").text_at("specimens.1.number") == "S22"
+  })
+}
