@@ -45,12 +45,13 @@ pub fn Taxon.successors(self) -> List<TaxonId> {
   }
 }
 
-// `place` has the parent and the folder name of every version of a taxon, current or not.
-data TaxonIndexes { place: store.Index<(Text, Text)> }
+// These find every version of a taxon, current or not. `place` is its parent and its folder name.
+data TaxonIndexes { place: store.Index<(Text, Text)>, successor: store.Index<TaxonId> }
 
 TaxonIndexes is store.Indexes<(TaxonId, Moment), Taxon> {
   fn add_keys(edit self, _key: (TaxonId, Moment), taxon: Taxon) {
     @place.add(place_key(taxon.parent, taxon.folder_name()))
+    for successor in taxon.successors() { @successor.add(successor) }
   }
 }
 
@@ -106,8 +107,35 @@ pub fn Classification.path(self, id: TaxonId, at: Moment) -> Text {
 }
 
 // Returns the taxa that had this parent and this folder name, in any case of letters.
-fn Classification.taxa_named(self, parent: TaxonId?, name: Str, at: Moment) -> List<TaxonId> {
+pub fn Classification.taxa_named(self, parent: TaxonId?, name: Str, at: Moment) -> List<TaxonId> {
   history.subjects_at(@taxa, @taxa.all_with_key(it => it.place, place_key(parent, name)).keys(), at)
+}
+
+pub fn Classification.children(self, parent: TaxonId?, at: Moment) -> List<TaxonId> {
+  history.subjects_at(@taxa, @taxa.all_by(it => it.place).under(parent else "").keys(), at)
+}
+
+// Returns a taxon and all that were below it.
+pub fn Classification.subtree(self, top: TaxonId, at: Moment) -> List<TaxonId> {
+  var found: List<TaxonId> = [top], done = 0
+  while done < found.size {
+    found.append(@children(found[done], at))
+    done += 1
+  }
+
+  found
+}
+
+// Returns these taxa, and every species that has ever led to one of them by merges and splits.
+pub fn Classification.with_predecessors(self, taxa: Set<TaxonId>) -> Set<TaxonId> {
+  var found = taxa, waiting = taxa.keys()
+  while waiting.pop() is some(id) {
+    for (predecessor, _) in @taxa.all_with_key(it => it.successor, id).keys() {
+      if found.add(predecessor) { waiting.push(predecessor) }
+    }
+  }
+
+  found
 }
 
 // Fails unless the taxon may stand where it says, with a name that no sibling has.

@@ -76,3 +76,13 @@ pub fn Images.lists_of(self, name: ImageName, at: Moment) -> List<(Moment, Numbe
 pub fn Images.showing(self, number: Str, at: Moment) -> List<ImageName> {
   history.subjects_at(@shown, @shown.all_with_key(it => it.specimen, number).keys(), at)
 }
+
+// Calls `visit` once with each number that an image has ever shown, in order.
+pub fn Images.each_number(self, visit: fn(Text)) {
+  var last = ""
+  for row in @shown.all_by(it => it.specimen) {
+    number = row.walk_key()
+    if number != last { visit(number) }
+    last = number
+  }
+}

@@ -10,6 +10,7 @@ import server/members
 import server/saved_state
 import ./roles
 import ./state { database }
+import ./routes/folders
 import ./routes/images
 import ./routes/specimens
 import ./routes/staff
@@ -26,6 +27,7 @@ fn add_routes(edit router: http.Router<Text>) {
   taxa.add_routes(edit router)
   specimens.add_routes(edit router)
   images.add_routes(edit router)
+  folders.add_routes(edit router)
   router.health("/healthz", () => true)
 }
 

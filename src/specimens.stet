@@ -25,8 +25,17 @@ pub type Locality = List<PlaceName> where it.size <= 12, "can have at most 12 pl
 // to one of the split's parts. A rule with no species withdraws the one before it.
 pub data Rule { locality: Locality, species: TaxonId? }
 
+// `species` finds every identification, current or not.
+data IdentificationIndexes { species: store.Index<TaxonId> }
+
+IdentificationIndexes is store.Indexes<(Text, Moment), Identification> {
+  fn add_keys(edit self, _key: (Text, Moment), identification: Identification) {
+    if identification.species is some(id) { @species.add(id) }
+  }
+}
+
 pub type Specimens {
-  identifications: History<Text, Identification> = store.Table(),
+  identifications: History<Text, Identification, IdentificationIndexes> = store.Table(),
   localities: History<Text, Locality> = store.Table(),
   rules: History<Text, Rule> = store.Table(),  // by `rule_key`
 }
@@ -47,6 +56,12 @@ pub fn Specimens.only_grew(self, before: Specimens, span: history.Span) -> Bool 
 // Returns the species in the specimen's latest identification, whatever has become of it since.
 pub fn Specimens.identified_as(self, number: Str, at: Moment) -> TaxonId? {
   (try history.value_at(@identifications, number, at)).species
+}
+
+// Returns the specimens whose latest identification named this very species.
+pub fn Specimens.labeled(self, species: TaxonId, at: Moment) -> List<Text> {
+  keys = @identifications.all_with_key(it => it.species, species).keys()
+  history.subjects_at(@identifications, keys, at)
 }
 
 pub fn Specimens.identifications_of(

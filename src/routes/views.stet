@@ -1,5 +1,6 @@
 // The parts that several routes' responses share.
 import json { Json }
+import server/http
 import /src/classification { Name, TaxonId }
 import /src/state { State }
 
@@ -17,3 +18,8 @@ pub data TaxonLink is Json { id: TaxonId, name: Name, path: Text }
 pub fn taxon_link(state: State, id: TaxonId, at: Moment) -> TaxonLink {
   TaxonLink { id, name: state.taxa.known(id, at).name, path: state.taxa.path(id, at) }
 }
+
+pub type PageSize = Int where 1 <= it <= 1_000
+
+// `after` is the `next` of the page before.
+pub data Paging is http.Query { after: Text = "", limit: PageSize = 100 }

@@ -1,0 +1,127 @@
+// The folder tree, which is derived from the records for whichever moment is asked for.
+import ./classification { Rank, TaxonId }
+import ./images { ImageName }
+import ./placement { unidentified_folder }
+import ./state { State }
+import ./tally { Tally }
+
+// A folder holds either other folders or images.
+pub type Folder =
+  | top
+  | group(TaxonId)
+  | species(TaxonId)
+  | unresolved(List<TaxonId>)  // A name that was reused and split again has one folder for all.
+  | unidentified
+
+// Returns the folder that had this path, where "" is the top.
+pub fn find(state: State, path: Str, at: Moment) -> Folder? {
+  if path == "" { return :top }
+  if path == unidentified_folder { return :unidentified }
+
+  var folder = Folder.top
+  for name in path.split('/') {
+    parent: TaxonId? = match folder {
+      :top => none
+      :group(id) => id
+      else => return none
+    }
+
+    ids = state.taxa.taxa_named(parent, name, at)
+      .filter(id => state.taxa.known(id, at).folder_name() == name)
+    taxon = state.taxa.known(try ids.first(), at)
+    folder = match taxon.fate {
+      :accepted => if taxon.rank is :species { :species(ids[0]) } else { :group(ids[0]) }
+      :split(_) => :unresolved(ids)
+      :merged(_) => return none
+    }
+  }
+
+  folder
+}
+
+// `taxon` is none for a folder of unresolved or unidentified specimens.
+pub data Subfolder { name: Text, taxon: (TaxonId, Rank)?, total: Size }
+
+// An image, and those of its specimens that put it in this folder.
+pub data Filed { image: ImageName, specimens: List<Text> }
+
+// The subfolders are in order of name, and the files in order of upload.
+pub data Contents { total: Size, subfolders: List<Subfolder> = [], files: List<Filed> = [] }
+
+pub fn contents(state: State, folder: Folder, at: Moment) -> Contents {
+  match folder {
+    :top => subfolders_of(state, none, at)
+    :group(id) => subfolders_of(state, id, at)
+    :species(id) => files_of(state, [id], at)
+    :unresolved(ids) => files_of(state, ids, at)
+    :unidentified => {
+      var files = Map<ImageName, List<Text>>()
+      each_unidentified(state, at, (number, image) => files.get_or_insert(image, []).push(number))
+      listed(files)
+    }
+  }
+}
+
+fn files_of(state: State, species: [TaxonId], at: Moment) -> Contents {
+  var files = Map<ImageName, List<Text>>()
+  each_placed(state, Set.of(species), at, (_, number, image) => {
+    files.get_or_insert(image, []).push(number)
+  })
+
+  listed(files)
+}
+
+fn listed(files: Map<ImageName, List<Text>>) -> Contents {
+  var list = files.map((image, numbers) => Filed { image, specimens: numbers.sorted() })
+  list.sort_by(file => file.image[..])
+  Contents { total: files.size, files: list }
+}
+
+fn subfolders_of(state: State, parent: TaxonId?, at: Moment) -> Contents {
+  var taxa = Map<Text, (TaxonId, Rank)?>(), subfolder_of = Map<TaxonId, Text>()
+  for child in state.taxa.children(parent, at) {
+    taxon = state.taxa.known(child, at)
+    name = taxon.folder_name()
+    taxa[name] = if taxon.fate is :accepted { some((child, taxon.rank)) } else { none }
+    for id in state.taxa.subtree(child, at) { subfolder_of[id] = name }
+  }
+
+  var tally = Tally()
+  each_placed(state, Set.of(subfolder_of.keys()), at, (species, _, image) => {
+    tally.add(subfolder_of[species], image)
+  })
+
+  if parent is none {
+    taxa[unidentified_folder] = none
+    each_unidentified(state, at, (_, image) => tally.add(unidentified_folder, image))
+  }
+
+  // An accepted taxon is listed even if it's empty, so that curators can find it.
+  subfolders = taxa
+    .map((name, taxon) => Subfolder { name, taxon, total: tally.total_of(name) })
+    .filter(subfolder => subfolder.taxon is not none or subfolder.total > 0)
+  Contents {
+    total: tally.total(),
+    subfolders: subfolders.sorted_by(subfolder => subfolder.name[..]),
+  }
+}
+
+// Calls `visit` with the species, the number and each image of every specimen that was placed in
+// one of `taxa`. Such a specimen was identified as one of them, or as something that led to one.
+fn each_placed(state: State, taxa: Set<TaxonId>, at: Moment, visit: fn(TaxonId, Text, ImageName)) {
+  for source in state.taxa.with_predecessors(taxa) {
+    for number in state.specimens.labeled(source, at) {
+      if placement.place(state, number, at).species is some(species) and taxa.has(species) {
+        for image in state.images.showing(number, at) { visit(species, number, image) }
+      }
+    }
+  }
+}
+
+fn each_unidentified(state: State, at: Moment, visit: fn(Text, ImageName)) {
+  state.images.each_number(number => {
+    if state.specimens.identified_as(number, at) is none {
+      for image in state.images.showing(number, at) { visit(number, image) }
+    }
+  })
+}

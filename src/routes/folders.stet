@@ -1,0 +1,83 @@
+// The routes that browse the folders.
+import error
+import json { Json }
+import server/http { Anyone, Request, Response }
+import server/verbs { Verbs }
+import /src/classification { Rank, TaxonId }
+import /src/dates { AsOf }
+import /src/folders { Folder }
+import /src/state { database, State }
+import ./views { Paging }
+
+pub fn add_routes(edit router: http.Router<Text>) {
+  // A folder's totals read every specimen below it, which for a large one is slow work.
+  router.with(http.Options { slow: :cut }, group => {
+    group.read("GET /folders", (_: Anyone, request: Request, as_of: AsOf, paging: Paging) => {
+      browse(request, "", as_of, paging)
+    })
+
+    group.read("GET /folders/*", get)
+  })
+}
+
+type Kind = top | group | species | unresolved | unidentified
+
+table kind_of(folder: Folder) -> Kind {
+  :top           => :top
+  :group(_)      => :group
+  :species(_)    => :species
+  :unresolved(_) => :unresolved
+  :unidentified  => :unidentified
+}
+
+data FolderView is Json {
+  path: Text,
+  kind: Kind,
+  total: Int,
+  folders: List<SubfolderView>,
+  files: List<FileView>,
+  next: Text?,
+}
+
+data SubfolderView is Json { name: Text, taxon: TaxonId?, rank: Rank?, total: Int }
+
+// A drawer may show thousands of specimens, so this has the first few. The image lists them all.
+data FileView is Json { name: Text, specimen_count: Int, specimens: List<Text> }
+
+const max_listed_specimens = 20
+
+fn show(state: State, path: Str, folder: Folder, at: Moment, paging: Paging) -> FolderView {
+  contents = folders.contents(state, folder, at)
+  rest = contents.files[contents.files.partition_point(file => file.image <= paging.after)..]
+  files = rest.first_items(paging.limit).map(file => FileView {
+    name: file.image,
+    specimen_count: file.specimens.size,
+    specimens: file.specimens.first_items(max_listed_specimens),
+  })
+
+  FolderView {
+    path,
+    kind: kind_of(folder),
+    total: contents.total,
+    folders: contents.subfolders.map(subfolder => SubfolderView {
+      name: subfolder.name,
+      taxon: subfolder.taxon.map(((id, _)) => id),
+      rank: subfolder.taxon.map(((_, rank)) => rank),
+      total: subfolder.total,
+    }),
+    next: if rest.size > files.size { files.last()?.name } else { none },
+    files,
+  }
+}
+
+fn get(_: Anyone, request: Request, path: http.Rest, as_of: AsOf, paging: Paging) -> Response {
+  browse(request, path.text.trim_suffix("/"), as_of, paging)
+}
+
+fn browse(request: Request, path: Str, as_of: AsOf, paging: Paging) -> Response {
+  at = as_of.moment(Clock.now())
+  database.read(request, state => {
+    folder = error.found(folders.find(state, path, at))
+    http.json_of(200, show(state, path, folder, at, paging))
+  })
+}
