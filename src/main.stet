@@ -10,6 +10,7 @@ import server/members
 import server/saved_state
 import ./roles
 import ./state { database }
+import ./routes/citations
 import ./routes/folders
 import ./routes/images
 import ./routes/specimens
@@ -28,6 +29,7 @@ fn add_routes(edit router: http.Router<Text>) {
   specimens.add_routes(edit router)
   images.add_routes(edit router)
   folders.add_routes(edit router)
+  citations.add_routes(edit router)
   router.health("/healthz", () => true)
 }
 

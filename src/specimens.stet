@@ -88,6 +88,10 @@ pub fn Specimens.locality_of(self, number: Str, at: Moment) -> Locality? {
   history.value_at(@localities, number, at)
 }
 
+pub fn Specimens.localities_of(self, number: Str, at: Moment) -> List<(Moment, Locality)> {
+  history.rows_through(@localities, number, at)
+}
+
 pub fn Specimens.set_locality(edit self, number: Number, take locality: Locality, at: Moment) {
   @localities.insert((number, at), locality)
 }
@@ -110,6 +114,21 @@ pub fn Specimens.ruling(self, split: TaxonId, locality: [PlaceName], at: Moment)
   }
 
   none
+}
+
+// Returns every rule that a split had had around a locality, including those that were replaced.
+pub fn Specimens.rules_around(
+  self,
+  split: TaxonId,
+  locality: [PlaceName],
+  at: Moment,
+) -> List<(Moment, Rule)> {
+  var found = List<(Moment, Rule)>()
+  for last in 0..locality.size {
+    found.append(history.rows_through(@rules, rule_key(split, locality[..last + 1]), at))
+  }
+
+  found
 }
 
 // Returns the rules of a split that were in force, and when each was recorded.

@@ -3,6 +3,7 @@ import error
 import json { Json }
 import server/http { Anyone, Request, Response }
 import server/verbs { Verbs }
+import /src/citations
 import /src/classification { Rank, TaxonId }
 import /src/dates { AsOf }
 import /src/folders { Folder }
@@ -42,15 +43,31 @@ data FolderView is Json {
 data SubfolderView is Json { name: Text, taxon: TaxonId?, rank: Rank?, total: Int }
 
 // A drawer may show thousands of specimens, so this has the first few. The image lists them all.
-data FileView is Json { name: Text, specimen_count: Int, specimens: List<Text> }
+data FileView is Json {
+  name: Text,
+  url: Text,
+  citation: Text,
+  specimen_count: Int,
+  specimens: List<Text>,
+}
 
 const max_listed_specimens = 20
 
-fn show(state: State, path: Str, folder: Folder, at: Moment, paging: Paging) -> FolderView {
+fn show(
+  state: State,
+  path: Str,
+  folder: Folder,
+  at: Moment,
+  now: Moment,
+  paging: Paging,
+) -> FolderView {
+  date = citations.date_to_cite(at, now, state.latest)
   contents = folders.contents(state, folder, at)
   rest = contents.files[contents.files.partition_point(file => file.image <= paging.after)..]
   files = rest.first_items(paging.limit).map(file => FileView {
     name: file.image,
+    url: "/files/{citations.encode_path(path)}/{file.image}",
+    citation: citations.url(date, path, file.image),
     specimen_count: file.specimens.size,
     specimens: file.specimens.first_items(max_listed_specimens),
   })
@@ -75,9 +92,10 @@ fn get(_: Anyone, request: Request, path: http.Rest, as_of: AsOf, paging: Paging
 }
 
 fn browse(request: Request, path: Str, as_of: AsOf, paging: Paging) -> Response {
-  at = as_of.moment(Clock.now())
+  now = Clock.now()
+  at = as_of.moment(now)
   database.read(request, state => {
     folder = error.found(folders.find(state, path, at))
-    http.json_of(200, show(state, path, folder, at, paging))
+    http.json_of(200, show(state, path, folder, at, now, paging))
   })
 }

@@ -6,6 +6,7 @@ import server/http { Anyone, Request, Response }
 import server/rules
 import server/saved_state { Tx }
 import server/verbs { Verbs }
+import /src/citations
 import /src/dates { AsOf }
 import /src/images { Format, Image, ImageName, Numbers }
 import /src/placement { Status }
@@ -38,15 +39,17 @@ data ImageView is Json {
   specimens: List<Pictured>,
 }
 
-data Pictured is Json { number: Number, status: Status, folder: Text }
+data Pictured is Json { number: Number, status: Status, folder: Text, citation: Text }
 
-fn show(state: State, name: ImageName, at: Moment) -> ImageView {
+fn show(state: State, name: ImageName, at: Moment, now: Moment) -> ImageView {
   image = error.found(state.images.get(name))
   lists = state.images.lists_of(name, at)
   ((uploaded, _), (_, numbers)) = (error.found(lists.first()), error.found(lists.last()))
+  date = citations.date_to_cite(at, now, state.latest)
   specimens = numbers.map(number => {
     placed = placement.place(state, number, at)
-    Pictured { number, status: placed.status, folder: placed.path(state, at) }
+    folder = placed.path(state, at)
+    Pictured { number, status: placed.status, folder, citation: citations.url(date, folder, name) }
   })
 
   ImageView {
@@ -60,8 +63,9 @@ fn show(state: State, name: ImageName, at: Moment) -> ImageView {
 }
 
 fn get(_: Anyone, request: Request, id: Str, as_of: AsOf) -> ImageView {
-  at = as_of.moment(Clock.now())
-  database.read(request, state => show(state, id, at))
+  now = Clock.now()
+  at = as_of.moment(now)
+  database.read(request, state => show(state, id, at, now))
 }
 
 pub fn send(request: Request, image: Image, edit out: http.Stream) {
@@ -77,7 +81,7 @@ data Label is http.Query { specimen: Numbers = [], note: Note = "" }
 fn save(edit state: State, edit tx: Tx, take image: Image, label: Label) -> Response {
   (id, at) = (tx.new_id(), state.sign(tx, label.note))
   name = state.images.add(id, image, label.specimen, at)
-  http.json_of(201, show(state, name, at))
+  http.json_of(201, show(state, name, at, tx.now))
 }
 
 // The body is the image. Its first bytes decide its format, except that the library can't
@@ -127,6 +131,6 @@ fn set_specimens(photographer: Photographer, request: Request, id: Str, new: New
   database.write(request, photographer.caller, (state, tx) => {
     at = state.sign(tx, new.note)
     state.images.set_specimens(id, new.specimens, at)
-    http.json_of(200, show(state, id, at))
+    http.json_of(200, show(state, id, at, tx.now))
   })
 }

@@ -1,0 +1,31 @@
+// The routes that send an image by its path.
+import error
+import time { Date }
+import server/http { Anyone, Request }
+import server/verbs { Verbs }
+import /src/citations
+import /src/dates
+import /src/state { database }
+import ./images
+
+pub fn add_routes(edit router: http.Router<Text>) {
+  // Following the path of a drawer may go through the history of each specimen in it.
+  router.with(http.Options { cpu: 10s }, group => {
+    group.stream("GET /files/*", by_path)
+    group.stream("GET /citations/:date/*", by_citation)
+  })
+}
+
+fn by_path(_: Anyone, edit out: http.Stream, request: Request, path: http.Rest) {
+  follow(request, path.text, dates.present, edit out)
+}
+
+// This doesn't compare the date with the clock, so that a wrong clock can't break a citation.
+fn by_citation(_: Anyone, edit out: http.Stream, request: Request, date: Date, path: http.Rest) {
+  follow(request, path.text, dates.end_of(date), edit out)
+}
+
+fn follow(request: Request, path: Str, through: Moment, edit out: http.Stream) {
+  image = database.read(request, state => error.found(citations.resolve(state, path, through)))
+  images.send(request, image, edit out)
+}
