@@ -108,7 +108,12 @@ pub fn Classification.path(self, id: TaxonId, at: Moment) -> Text {
 
 // Returns the taxa that had this parent and this folder name, in any case of letters.
 pub fn Classification.taxa_named(self, parent: TaxonId?, name: Str, at: Moment) -> List<TaxonId> {
-  history.subjects_at(@taxa, @taxa.all_with_key(it => it.place, place_key(parent, name)).keys(), at)
+  history.subjects_at(@taxa, @ever_named(parent, name), at)
+}
+
+// Returns each version of any age that had this parent and this folder name.
+pub fn Classification.ever_named(self, parent: TaxonId?, name: Str) -> List<(TaxonId, Moment)> {
+  @taxa.all_with_key(it => it.place, place_key(parent, name)).keys()
 }
 
 pub fn Classification.children(self, parent: TaxonId?, at: Moment) -> List<TaxonId> {

@@ -39,6 +39,43 @@ pub fn find(state: State, path: Str, at: Moment) -> Folder? {
   folder
 }
 
+// Returns the paths, as of `at`, of what has become of the folders that once had this path.
+pub fn heirs(state: State, path: Str, at: Moment) -> List<Text> {
+  var waiting = former_taxa(state, path, at), seen = Set<TaxonId>(), paths = Set<Text>()
+  while waiting.pop() is some(id) {
+    if not seen.add(id) { continue }
+    taxon = state.taxa.known(id, at)
+    if taxon.fate is not :merged(_) { paths.add(state.taxa.path(id, at)) }
+    waiting.append(taxon.successors())
+  }
+
+  paths.keys().sorted()
+}
+
+fn former_taxa(state: State, path: Str, at: Moment) -> List<TaxonId> {
+  // A path can only begin to exist when one of its parts is given its name or its parent.
+  var moments = Set<Moment>(), parents: List<TaxonId?> = [none]
+  for name in path.split('/') {
+    versions = parents.flat_map(parent => state.taxa.ever_named(parent, name))
+    for (_, since) in versions {
+      if since <= at { moments.add(since) }
+    }
+
+    parents = Set.of(versions.map(((id, _)) => id)).keys().map(id => some(id))
+  }
+
+  var found = List<TaxonId>()
+  for moment in moments {
+    match find(state, path, moment) else continue {
+      :group(id) | :species(id) => found.push(id)
+      :unresolved(ids) => found.append(ids)
+      :top | :unidentified => {}
+    }
+  }
+
+  found
+}
+
 // `taxon` is none for a folder of unresolved or unidentified specimens.
 pub data Subfolder { name: Text, taxon: (TaxonId, Rank)?, total: Size }
 

@@ -91,11 +91,25 @@ fn get(_: Anyone, request: Request, path: http.Rest, as_of: AsOf, paging: Paging
   browse(request, path.text.trim_suffix("/"), as_of, paging)
 }
 
+data Choices is Json { folders: List<Text> }
+
+// Answers for a path that no folder has any longer. The redirect isn't permanent, since the name
+// may be used again.
+fn forward(heirs: List<Text>, as_of: AsOf) -> Response {
+  if heirs.is_empty() { fail error.not_found() }
+  [heir] = heirs else return http.json(300, json.encode(Choices { folders: heirs }))
+  query = if as_of.as_of is some(date) { "?as_of={date}" } else { "" }
+  to = Href.on_this_site("/folders/{citations.encode_path(heir)}{query}")
+    else panic("an encoded path is on this site")
+  http.redirect(to, 307)
+}
+
 fn browse(request: Request, path: Str, as_of: AsOf, paging: Paging) -> Response {
   now = Clock.now()
   at = as_of.moment(now)
   database.read(request, state => {
-    folder = error.found(folders.find(state, path, at))
+    folder =
+      folders.find(state, path, at) else return forward(folders.heirs(state, path, at), as_of)
     http.json_of(200, show(state, path, folder, at, now, paging))
   })
 }

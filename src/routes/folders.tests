@@ -1,7 +1,7 @@
 import server/scenarios { anonymous, day, wait }
 import /src/museum {
-  add_taxon, collected_at, identify_as, photograph, post_merge, post_rule, signed_in, split_in_two,
-  with_server,
+  add_taxon, collected_at, identify_as, photograph, post_merge, post_rule, rename, signed_in,
+  split_in_two, with_server,
 }
 
 with scenarios
@@ -66,5 +66,30 @@ test "each date keeps the folders that it had" {
     expect totals("/folders?as_of=2027-03-04") == "2: alba 1, alba~unresolved 1, rubra 0"
     expect totals("/folders") == "2: alba 0, alba~unresolved 2, rosea 0, rubra 0"
     expect anonymous().get("/folders/alba~unresolved").int_at("files.size") == 2
+  })
+}
+
+test "an old folder's path leads to what has become of it" {
+  with_server(() => {
+    (curator, guest) = (signed_in("root"), anonymous())
+    aus = add_taxon(curator, "genus", "Aus")
+    alba = add_taxon(curator, "species", "alba", aus)
+    nigra = add_taxon(curator, "species", "nigra", aus)
+    rename(curator, aus, "Büs")
+    rename(curator, nigra, "atra")
+    expect guest.get("/folders/Aus").header("location") == "/folders/B%C3%BCs"
+    expect guest.get("/folders/Aus/atra").status() == 404  // Those two names never met.
+
+    expect post_merge(curator, alba, nigra).status() == 200
+    wait(day)
+    _ = split_in_two(curator, nigra, "rosea", "rubra")
+    merged = guest.get("/folders/Aus/alba?as_of=2027-03-01")
+    expect merged.status() == 307
+    expect merged.header("location") == "/folders/B%C3%BCs/atra?as_of=2027-03-01"
+
+    split = guest.get("/folders/Aus/alba")
+    expect split.status() == 300
+    expect split.json_at("folders") == `["Büs/atra~unresolved","Büs/rosea","Büs/rubra"]`
+    expect guest.get("/folders/B%C3%BCs/rosea?as_of=2027-03-01").status() == 404
   })
 }
