@@ -143,6 +143,11 @@ pub fn Classification.with_predecessors(self, taxa: Set<TaxonId>) -> Set<TaxonId
   found
 }
 
+// Returns every species that has ever been merged or split.
+pub fn Classification.ever_ended(self) -> List<TaxonId> {
+  Set.of(@taxa.all_by(it => it.successor).map(row => row.key().0)).keys()
+}
+
 // Fails unless the taxon may stand where it says, with a name that no sibling has.
 fn Classification.check_place(self, id: TaxonId, taxon: Taxon, at: Moment) {
   if taxon.parent is some(parent_id) {

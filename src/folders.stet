@@ -93,7 +93,11 @@ pub fn contents(state: State, folder: Folder, at: Moment) -> Contents {
     :unresolved(ids) => files_of(state, ids, at)
     :unidentified => {
       var files = Map<ImageName, List<Text>>()
-      each_unidentified(state, at, (number, image) => files.get_or_insert(image, []).push(number))
+      placement.each_unidentified(
+        state,
+        at,
+        (number, image) => files.get_or_insert(image, []).push(number),
+      )
       listed(files)
     }
   }
@@ -130,7 +134,7 @@ fn subfolders_of(state: State, parent: TaxonId?, at: Moment) -> Contents {
 
   if parent is none {
     taxa[unidentified_folder] = none
-    each_unidentified(state, at, (_, image) => tally.add(unidentified_folder, image))
+    placement.each_unidentified(state, at, (_, image) => tally.add(unidentified_folder, image))
   }
 
   // An accepted taxon is listed even if it's empty, so that curators can find it.
@@ -153,12 +157,4 @@ fn each_placed(state: State, taxa: Set<TaxonId>, at: Moment, visit: fn(TaxonId, 
       }
     }
   }
-}
-
-fn each_unidentified(state: State, at: Moment, visit: fn(Text, ImageName)) {
-  state.images.each_number(number => {
-    if state.specimens.identified_as(number, at) is none {
-      for image in state.images.showing(number, at) { visit(number, image) }
-    }
-  })
 }

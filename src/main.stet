@@ -13,6 +13,7 @@ import ./state { database }
 import ./routes/citations
 import ./routes/folders
 import ./routes/images
+import ./routes/review
 import ./routes/specimens
 import ./routes/staff
 import ./routes/taxa
@@ -30,6 +31,7 @@ fn add_routes(edit router: http.Router<Text>) {
   images.add_routes(edit router)
   folders.add_routes(edit router)
   citations.add_routes(edit router)
+  review.add_routes(edit router)
   router.health("/healthz", () => true)
 }
 

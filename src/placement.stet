@@ -1,6 +1,7 @@
 // Where a specimen belongs. That's never stored. It's worked out from the specimen's identification
 // and the revisions since, so a revision writes a few rows however many specimens it moves.
 import ./classification { TaxonId }
+import ./images { ImageName }
 import ./state { State }
 
 // A specimen is `placed_by_rule` if it got past a split by its locality, with nobody looking at it.
@@ -33,4 +34,13 @@ pub const unidentified_folder = "~unidentified"
 // Returns the path of the folder that a specimen with this placement is filed in.
 pub fn Placement.path(self, state: State, at: Moment) -> Text {
   if @species is some(id) { state.taxa.path(id, at) } else { unidentified_folder }
+}
+
+// Calls `visit` with the number and each image of every specimen that had no identification.
+pub fn each_unidentified(state: State, at: Moment, visit: fn(Text, ImageName)) {
+  state.images.each_number(number => {
+    if state.specimens.identified_as(number, at) is none {
+      for image in state.images.showing(number, at) { visit(number, image) }
+    }
+  })
 }

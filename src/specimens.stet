@@ -96,6 +96,17 @@ pub fn Specimens.set_locality(edit self, number: Number, take locality: Locality
   @localities.insert((number, at), locality)
 }
 
+// Calls `visit` with the number in each identification and locality that had been recorded.
+pub fn Specimens.each_number(self, at: Moment, visit: fn(Text)) {
+  for row in @identifications.all() {
+    if row.key().1 <= at { visit(row.key().0) }
+  }
+
+  for row in @localities.all() {
+    if row.key().1 <= at { visit(row.key().0) }
+  }
+}
+
 // A History's subject is a single text. Neither an id nor a place's name has a line break, so these
 // can't run together. Places match whatever the case of their letters.
 fn rule_key(split: TaxonId, area: [PlaceName]) -> Text {

@@ -1,0 +1,42 @@
+// The lists of specimens that need another look.
+import json { Json }
+import ./classification { TaxonId }
+import ./placement { Status }
+import ./state { State }
+
+pub table Reason | status: Status {
+  unidentified   | :unidentified
+  unresolved     | :unresolved
+  placed_by_rule | :placed_by_rule
+}
+
+pub Reason is Json
+
+// Returns the specimens on one list, in order of number. With `within`, it has only those that are
+// filed under that taxon.
+pub fn list(state: State, reason: Reason, within: TaxonId?, at: Moment) -> List<Text> {
+  wanted = within.map(id => Set.of(state.taxa.subtree(id, at)))
+  numbers = candidates(state, reason, at).filter(number => {
+    placed = placement.place(state, number, at)
+    taxa = wanted else return placed.status == reason.status
+    placed.status == reason.status and placed.species is some(id) and taxa.has(id)
+  })
+
+  numbers.sorted()
+}
+
+fn candidates(state: State, reason: Reason, at: Moment) -> List<Text> {
+  // Only a specimen whose species has been merged or split can have come to a split.
+  if reason is not :unidentified {
+    return state.taxa.ever_ended().flat_map(id => state.specimens.labeled(id, at))
+  }
+
+  var numbers = Set<Text>()
+  state.specimens.each_number(at, number => {
+    if state.specimens.identified_as(number, at) is none { numbers.add(number) }
+  })
+
+  // A number that was mistyped, and has been taken off its image, is no specimen.
+  placement.each_unidentified(state, at, (number, _) => { numbers.add(number) })
+  numbers.keys()
+}

@@ -1,0 +1,47 @@
+// The route that gives curators their lists of specimens to look at again.
+import error
+import json { Json }
+import server/http { Request }
+import server/verbs { Verbs }
+import /src/classification { TaxonId }
+import /src/dates { present }
+import /src/placement
+import /src/review { Reason }
+import /src/roles { Curator }
+import /src/specimens { Locality }
+import /src/state { database, State }
+import ./views { Paging }
+
+pub fn add_routes(edit router: http.Router<Text>) {
+  router.with(http.Options { slow: :cut }, group => group.read("GET /review/:reason", get))
+}
+
+data ReviewList is Json { total: Int, specimens: List<Entry>, next: Text? }
+
+// For an unresolved specimen, `species` is the one that was split, which lists the parts.
+data Entry is Json { number: Text, folder: Text, species: TaxonId?, locality: Locality }
+
+fn show(state: State, number: Text) -> Entry {
+  placed = placement.place(state, number, present)
+  locality = state.specimens.locality_of(number, present) else []
+  Entry { number, folder: placed.path(state, present), species: placed.species, locality }
+}
+
+data Within is http.Query { taxon: TaxonId? }
+
+fn get(_: Curator, request: Request, reason: Reason, within: Within, paging: Paging) -> ReviewList {
+  database.read(request, state => {
+    if within.taxon is some(id) {
+      _ = error.check_field("taxon", state.taxa.taxon(id, present), "isn't a known taxon")
+    }
+
+    numbers = review.list(state, reason, within.taxon, present)
+    rest = numbers[numbers.partition_point(number => number <= paging.after)..]
+    page = rest.first_items(paging.limit)
+    ReviewList {
+      total: numbers.size,
+      specimens: page.map(number => show(state, number)),
+      next: if rest.size > page.size { page.last() } else { none },
+    }
+  })
+}

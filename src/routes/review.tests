@@ -1,0 +1,48 @@
+import server/scenarios { TestClient, anonymous }
+import /src/museum {
+  add_taxon, collected_at, hire, identify_as, photograph, post_rule, signed_in, split_in_two,
+  with_server,
+}
+
+with scenarios
+
+fn listed(curator: TestClient, list: Str) -> Text {
+  reply = json.decode<ReviewList>(curator.get("/review/{list}").body) catch e { panic("{e}") }
+  reply.specimens.map(entry => entry.number).join(" ")
+}
+
+test "a specimen stays on a list until a curator has identified it" {
+  with_server(() => {
+    curator = signed_in("root")
+    (aus, bus) = (add_taxon(curator, "genus", "Aus"), add_taxon(curator, "genus", "Bus"))
+    alba = add_taxon(curator, "species", "alba", aus)
+    image = photograph(curator, "S1,S2,S33")
+    expect curator.put("/images/{image}/specimens", `{"specimens":["S1","S2","S3"]}`).status()
+      == 200
+    collected_at(curator, "S4", "Kenya")
+    expect listed(curator, "unidentified") == "S1 S2 S3 S4"
+
+    for number in ["S4", "S2", "S1"] { identify_as(curator, number, alba) }
+    (_, rubra) = split_in_two(curator, alba, "alba", "rubra")
+    expect listed(curator, "unidentified") == "S3"
+    expect listed(curator, "unresolved?taxon={aus}") == "S1 S2 S4"
+    expect listed(curator, "unresolved?taxon={bus}") == ""
+    expect curator.get("/review/unresolved?limit=2").text_at("next") == "S2"
+    expect listed(curator, "unresolved?limit=2&after=S2") == "S4"
+
+    expect post_rule(curator, alba, "Kenya", rubra).status() == 200
+    identify_as(curator, "S1", rubra)
+    expect listed(curator, "unresolved") == "S2" and listed(curator, "placed_by_rule") == "S4"
+    identify_as(curator, "S4", rubra)
+    expect listed(curator, "placed_by_rule") == ""
+  })
+}
+
+test "the lists are for curators" {
+  with_server(() => {
+    expect anonymous().get("/review/unresolved").status() == 401
+    expect hire("pat", "photographer").get("/review/unresolved").status() == 403
+    expect signed_in("root").get("/review/identified").status() == 404
+    expect signed_in("root").get("/review/unresolved?taxon=nothing").status() == 400
+  })
+}
