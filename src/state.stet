@@ -26,6 +26,8 @@ pub State is store.Tables
 
 pub const database = saved_state.Database<State>.new()
 
+pub fn State.new() -> State { State {} }
+
 // Begins a change, and returns the moment to record its rows under. That's `now`, unless the clock
 // has stood still or gone back.
 pub fn State.begin_change(edit self, now: Moment, take signature: Signature) -> Moment {
