@@ -1,0 +1,53 @@
+#!/usr/bin/env python3
+"""Fills the built server with a large collection, and times the reads that cover all of it.
+
+Run it in an empty folder, with PROGRAM and PORT set. Its argument is the number of specimens.
+"""
+import os
+import sys
+from concurrent.futures import ThreadPoolExecutor
+
+sys.path.insert(0, os.path.join(os.path.dirname(os.path.abspath(__file__)), "..", "test", "lib"))
+from service import PNG, Service
+
+size = int(sys.argv[1]) if len(sys.argv) > 1 else 200_000
+drawers = size // 100
+
+with Service() as service, ThreadPoolExecutor(32) as pool:
+    def add(rank, name, parent):
+        return service.call("POST", "/taxa", {"rank": rank, "name": name, "parent": parent})["id"]
+
+    families = [add("family", f"F{i}", None) for i in range(20)]
+    genera = list(pool.map(lambda i: add("genus", f"G{i}", families[i % 20]), range(1000)))
+    species = list(pool.map(lambda i: add("species", f"s{i}", genera[i % 1000]), range(10_000)))
+
+    # Each specimen has its own image and is in a drawer's. A quarter of them are one species.
+    def add_drawer(drawer):
+        serials = range(drawer * 100, drawer * 100 + 100)
+        service.call("POST", "/images?" + "&".join(f"specimen=NHM{i:09}" for i in serials), PNG)
+        for i in serials:
+            is_common = i % 4 == 0
+            service.call("POST", f"/images?specimen=NHM{i:09}", PNG)
+            kind = species[0 if is_common else i % len(species)]
+            service.call("POST", f"/specimens/NHM{i:09}/identifications", {"species": kind})
+            if is_common:
+                locality = ["Kenya" if i % 8 == 0 else "Uganda", "Region", f"Town {i}"]
+                service.call("PUT", f"/specimens/NHM{i:09}/locality", {"locality": locality})
+
+    list(pool.map(add_drawer, range(drawers)))
+
+with Service() as service:
+    split = service.timed("POST", f"/taxa/{species[0]}/split", {"into": [{"name": "s0"}, {"name": "new"}]})
+    rule = {"locality": ["Kenya"], "species": split["successors"][1]["id"]}
+    service.timed("POST", f"/taxa/{species[0]}/rules", rule)
+    for _ in range(2):
+        assert service.timed("GET", "/folders")["total"] == drawers * 101
+    for path in ["F1", "F1/G1", "F1/G1/s1", "~unidentified"]:
+        service.timed("GET", f"/folders/{path}")
+    unresolved = service.timed("GET", "/folders/F0/G0/s0~unresolved")
+    assert unresolved["total"] == drawers * 100 // 8 + drawers
+    assert service.timed("GET", "/review/unresolved")["total"] == drawers * 100 // 8
+    assert service.timed("GET", "/review/unidentified")["total"] == 0
+    assert service.open("GET", unresolved["files"][0]["citation"]).read() == PNG
+    with open(f"/proc/{service.process.pid}/status") as status:
+        print(*[line.strip() for line in status if line.startswith("VmHWM")])

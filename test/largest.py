@@ -1,0 +1,51 @@
+#!/usr/bin/env python3
+"""Sends the built server the largest requests that it allows, and reads them back after a kill."""
+import hashlib
+import os
+import sys
+
+sys.path.insert(0, os.path.join(os.path.dirname(os.path.abspath(__file__)), "lib"))
+from service import PNG, Service
+
+GIB = 1 << 30
+BLOCK = PNG + os.urandom((1 << 20) - len(PNG))
+numbers = [f"{i:0200}" for i in range(5000)]
+
+with Service() as service:
+    parent = None
+    for rank in ["kingdom", "phylum", "class", "order", "family", "genus", "species"]:
+        parent = service.call("POST", "/taxa", {"rank": rank, "name": rank[0] * 200, "parent": parent})["id"]
+    species = parent
+
+    blocks = (BLOCK for _ in range(GIB // len(BLOCK)))
+    image = service.call("POST", "/images?specimen=first", blocks, {"content-length": GIB})
+    service.timed("PUT", f"/images/{image['name']}/specimens", {"specimens": numbers})
+    service.call("PUT", f"/images/{image['name']}/specimens", {"specimens": numbers + ["x"]}, statuses=[400])
+
+    locality = [letter * 200 for letter in "abcdefghijkl"]
+    for number in numbers[-100:]:
+        service.call("POST", f"/specimens/{number}/identifications", {"species": species, "note": "n" * 4000})
+        service.call("PUT", f"/specimens/{number}/locality", {"locality": locality})
+    citation = service.timed("GET", f"/images/{image['name']}")["specimens"][-1]["citation"]
+
+    # This is about as many parts as fit in a request.
+    parts = [{"name": f"p{i}"} for i in range(3800)]
+    split = service.timed("POST", f"/taxa/{species}/split", {"into": parts})
+    assert service.timed("GET", "/review/unresolved")["total"] == 100
+    service.timed("POST", f"/taxa/{species}/rules", {"locality": locality, "species": split["successors"][0]["id"]})
+
+with Service() as service:
+    assert service.timed("GET", "/folders")["total"] == 1
+    assert service.timed("GET", "/review/placed_by_rule")["total"] == 100
+    assert service.timed("GET", "/review/unidentified?limit=1000")["total"] == 4900
+    old_folder = split["history"][0]["path"]
+    assert len(service.timed("GET", f"/folders/{old_folder}", statuses=[300])["folders"]) == 3801
+    service.timed("GET", f"/files/nowhere/{image['name']}", statuses=[404])
+
+    sent, received = hashlib.sha256(), hashlib.sha256()
+    response = service.open("GET", citation)
+    for _ in range(GIB // len(BLOCK)):
+        sent.update(BLOCK)
+        received.update(response.read(len(BLOCK)))
+    assert response.read() == b""
+    assert sent.hexdigest() == received.hexdigest() == image["sha256"]
