@@ -1,6 +1,8 @@
 // The routes that browse the folders.
 import error
 import json { Json }
+import time { Date }
+import server/cached
 import server/http { Anyone, Request, Response }
 import server/verbs { Verbs }
 import /src/citations
@@ -12,7 +14,7 @@ import ./views { Paging }
 
 pub fn add_routes(edit router: http.Router<Text>) {
   // A folder's totals read every specimen below it, which for a large one is slow work.
-  router.with(http.Options { slow: :cut }, group => {
+  router.with(http.Options { slow: :cut, memory: 1 << 30 }, group => {
     group.read("GET /folders", (_: Anyone, request: Request, as_of: AsOf, paging: Paging) => {
       browse(request, "", as_of, paging)
     })
@@ -58,16 +60,15 @@ fn show(
   path: Str,
   folder: Folder,
   at: Moment,
-  now: Moment,
+  cited: Date,
   paging: Paging,
 ) -> FolderView {
-  date = citations.date_to_cite(at, now, state.latest)
   contents = folders.contents(state, folder, at)
   rest = contents.files[contents.files.partition_point(file => file.image <= paging.after)..]
   files = rest.first_items(paging.limit).map(file => FileView {
     name: file.image,
     url: "/files/{citations.encode_path(path)}/{file.image}",
-    citation: citations.url(date, path, file.image),
+    citation: citations.url(cited, path, file.image),
     specimen_count: file.specimens.size,
     specimens: file.specimens.first_items(max_listed_specimens),
   })
@@ -104,12 +105,20 @@ fn forward(heirs: List<Text>, as_of: AsOf) -> Response {
   http.redirect(to, 307)
 }
 
+// All that a page depends on. Records up to a change that has been saved never alter, so an answer
+// can't go stale. The moment is in microseconds, since two changes may be that close.
+data Question is Json { path: Text, micros: Int, cited: Date, after: Text, limit: Int }
+
 fn browse(request: Request, path: Str, as_of: AsOf, paging: Paging) -> Response {
-  now = Clock.now()
-  at = as_of.moment(now)
-  database.read(request, state => {
-    folder =
-      folders.find(state, path, at) else return forward(folders.heirs(state, path, at), as_of)
-    http.json_of(200, show(state, path, folder, at, now, paging))
+  (now, latest) = (Clock.now(), database.state().latest)
+  at = min(as_of.moment(now), latest)
+  cited = citations.date_to_cite(as_of.moment(now), now, latest)
+  folder = database.read(request, state => folders.find(state, path, at))
+    else return forward(database.read(request, state => folders.heirs(state, path, at)), as_of)
+  question = Question { path, micros: at.micros(), cited, after: paging.after, limit: paging.limit }
+  view = cached.any_answer("folder", 24h, question, () => {
+    database.read(request, state => show(state, path, folder, at, cited, paging))
   })
+
+  http.json_of(200, view)
 }

@@ -1,4 +1,4 @@
-import server/scenarios { anonymous, day, wait }
+import server/scenarios { anonymous, day, move_clock, wait }
 import /src/museum {
   add_taxon, collected_at, identify_as, photograph, post_merge, post_rule, rename, signed_in,
   split_in_two, with_server,
@@ -91,5 +91,23 @@ test "an old folder's path leads to what has become of it" {
     expect split.status() == 300
     expect split.json_at("folders") == `["Büs/atra~unresolved","Büs/rosea","Büs/rubra"]`
     expect guest.get("/folders/B%C3%BCs/rosea?as_of=2027-03-01").status() == 404
+  })
+}
+
+test "a folder that was just read shows the next change, and the next day's citations" {
+  with_server(() => {
+    curator = signed_in("root")
+    alba = add_taxon(curator, "species", "alba")
+    move_clock(-1h)  // Changes are now a microsecond apart.
+    for count in 1..=3 {
+      _ = photograph(curator, "S{count}")
+      identify_as(curator, "S{count}", alba)
+      expect totals("/folders") == "{count}: alba {count}"
+    }
+
+    expect anonymous().get("/folders/alba").contains("/citations/2027-03-01/")
+    wait(day)
+    expect anonymous().get("/folders/alba").contains("/citations/2027-03-02/")
+    expect anonymous().get("/folders/alba?as_of=2027-03-01").contains("/citations/2027-03-01/")
   })
 }
