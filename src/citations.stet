@@ -25,6 +25,11 @@ pub fn encode_path(path: Str) -> Text {
 
 // Returns the image that had been filed at `path` by a moment.
 pub fn resolve(state: State, path: Str, through: Moment) -> Image? {
+  // Neither the folders nor the date have any say in which bytes are sent.
+  claim if result is some(image) {
+    path.cut_last('/').1 is some(file_name) and identical(state.images.get(file_name), some(image))
+  }
+
   (folder, last) = path.cut_last('/')
   name = try last
   if was_filed(state, name, folder, through) { state.images.get(name) } else { none }

@@ -12,6 +12,32 @@ pub type Status = unidentified | identified | placed_by_rule | unresolved
 pub data Placement { status: Status, species: TaxonId? }
 
 pub fn place(state: State, number: Str, at: Moment) -> Placement {
+  claim (result.status is :unidentified) == (state.specimens.identified_as(number, at) is none)
+  claim (result.status is :unidentified) == (result.species is none)
+
+  // A specimen is never filed under a name that has ended, except as unresolved. And it's
+  // unresolved only at a split that has no rule for it.
+  claim if result.species is some(id) {
+    match state.taxa.known(id, at).fate {
+      :accepted => result.status is :identified | :placed_by_rule
+      :merged(_) => false
+      :split(_) => result.status is :unresolved and ruling(state, id, number, at) is none
+    }
+  }
+
+  // Nothing else gets a specimen past the split of the species that it was identified as.
+  claim if state.specimens.identified_as(number, at) is some(id) {
+    match state.taxa.known(id, at).fate {
+      :accepted => result == Placement { status: :identified, species: id }
+      :merged(_) => true
+      :split(_) => if ruling(state, id, number, at) is none {
+        result == Placement { status: :unresolved, species: id }
+      } else {
+        result.status is not :identified
+      }
+    }
+  }
+
   var species = state.specimens.identified_as(number, at)
     else return Placement { status: :unidentified, species: none }
   var status = Status.identified
@@ -20,13 +46,17 @@ pub fn place(state: State, number: Str, at: Moment) -> Placement {
       :accepted => return Placement { status, species }
       :merged(into) => species = into
       :split(_) => {
-        locality = state.specimens.locality_of(number, at) else []
-        species = state.specimens.ruling(species, locality, at)
+        species = ruling(state, species, number, at)
           else return Placement { status: :unresolved, species }
         status = :placed_by_rule
       }
     }
   }
+}
+
+// Returns the part of a split that its rules give a specimen. One with no locality has none.
+fn ruling(state: State, split: TaxonId, number: Str, at: Moment) -> TaxonId? {
+  state.specimens.ruling(split, try state.specimens.locality_of(number, at), at)
 }
 
 pub const unidentified_folder = "~unidentified"

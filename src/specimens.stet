@@ -120,6 +120,17 @@ pub fn Specimens.rule_for(self, split: TaxonId, area: [PlaceName], at: Moment) -
 
 // Returns the species that the narrowest rule around a locality names.
 pub fn Specimens.ruling(self, split: TaxonId, locality: [PlaceName], at: Moment) -> TaxonId? {
+  claim if result is none {
+    every last in 0..locality.size { @rule_for(split, locality[..last + 1], at) is none }
+  } else {
+    any last in 0..locality.size {
+      @rule_for(split, locality[..last + 1], at) == result
+        and every narrower in last + 1..locality.size {
+          @rule_for(split, locality[..narrower + 1], at) is none
+        }
+    }
+  }
+
   for last in reverse 0..locality.size {
     if @rule_for(split, locality[..last + 1], at) is some(species) { return species }
   }

@@ -31,7 +31,11 @@ pub fn State.new() -> State { State {} }
 // Begins a change, and returns the moment to record its rows under. That's `now`, unless the clock
 // has stood still or gone back.
 pub fn State.begin_change(edit self, now: Moment, take signature: Signature) -> Moment {
-  @latest = max(now, @latest + 1us)
+  claim result > old @latest and result >= now and @latest == result
+
+  next = max(now, @latest + 1us)
+  if next <= @latest { panic("time has reached the end of a Moment's range") }
+  @latest = next
   @signatures.insert(@latest, signature)
   @latest
 }
@@ -60,7 +64,8 @@ pub State is saved_state.Stored {
       and taxa.only_grew(before.taxa, span)
       and records.only_grew(before.specimens, span)
       and photos.only_grew(before.images, span)
-    tx.guard_rule("the past is never rewritten", past_is_kept)
+    kept_past = tx.keeps_rule("the past is never rewritten", past_is_kept)
+    proved require kept_past
 
     classifies_nothing = taxa.only_grew(before.taxa, history.no_time)
       and records.only_grew(before.specimens, history.no_time)
