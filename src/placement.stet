@@ -38,19 +38,59 @@ pub fn place(state: State, number: Str, at: Moment) -> Placement {
     }
   }
 
-  var species = state.specimens.identified_as(number, at)
+  // However many revisions there have been, it got there by merges and rules alone.
+  claim if state.specimens.identified_as(number, at) is some(id) {
+    result.species == lineage(state, id, number, at).last()
+  }
+
+  first = state.specimens.identified_as(number, at)
     else return Placement { status: :unidentified, species: none }
-  var status = Status.identified
-  loop {
-    match state.taxa.known(species, at).fate {
-      :accepted => return Placement { status, species }
-      :merged(into) => species = into
-      :split(_) => {
-        species = ruling(state, species, number, at)
-          else return Placement { status: :unresolved, species }
-        status = :placed_by_rule
-      }
+  passed = lineage(state, first, number, at)
+  species = passed[passed.size - 1]
+  status: Status = if was_split(state, species, at) {
+    :unresolved
+  } else if passed[..passed.size - 1].any(id => was_split(state, id, at)) {
+    :placed_by_rule
+  } else {
+    :identified
+  }
+
+  Placement { status, species }
+}
+
+fn was_split(state: State, species: TaxonId, at: Moment) -> Bool {
+  state.taxa.known(species, at).fate is :split(_)
+}
+
+// Returns each species that a specimen has passed through, from the one that it was identified as.
+fn lineage(state: State, first: TaxonId, number: Str, at: Moment) -> List<TaxonId> {
+  claim result.size >= 1 and result[0] == first
+  claim every i in 0..result.size {
+    match state.taxa.known(result[i], at).fate {
+      :accepted => i == result.size - 1
+      :merged(into) => result.get(i + 1) == into
+      :split(_) => result.get(i + 1) == ruling(state, result[i], number, at)
     }
+  }
+
+  var passed: List<TaxonId> = [first]
+  while next_species(state, passed[passed.size - 1], number, at) is some(next) {
+    invariant passed.size >= 1 and passed[0] == first
+    invariant every i in 0..passed.size - 1 {
+      next_species(state, passed[i], number, at) == passed[i + 1]
+    }
+
+    passed.push(next)
+  }
+
+  passed
+}
+
+fn next_species(state: State, species: TaxonId, number: Str, at: Moment) -> TaxonId? {
+  match state.taxa.known(species, at).fate {
+    :accepted => none
+    :merged(into) => into
+    :split(_) => ruling(state, species, number, at)
   }
 }
 
