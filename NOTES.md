@@ -12,3 +12,18 @@
 4. After a split, my specimen is marked unresolved until an identification or a locality rule places it. Nothing guesses.
 5. A folder's total counts each image once, however many of its specimens appear, and leaves none out.
 6. Only curators change names and identifications, and only the museum's staff add images.
+
+## Other rules
+- A species is named by its epithet alone, so renaming a genus renames its species' paths. A name is unique among its siblings, whatever its case, and a parent has a wider rank.
+- In a path, a space is written as `_`, and case matters. A name can't have `/`, `\`, `_` or `~`, or begin with a dot.
+- Unresolved specimens are filed in `NAME~unresolved`, beside the split's new parts, and unidentified ones in `~unidentified` at the top. Those are listed only while they have images.
+- A part that keeps a split species' name is a new species with a new id. Specimens stay unresolved even if the parts are merged again.
+- Only species are merged, split or given in an identification, and only while they're accepted. A merge or a split can't be undone: add the species again, and identify its specimens.
+- A specimen's latest identification counts, whoever made it, and no rule overrides it. Rules apply only to splits that came after it.
+- A rule covers its locality and all that's inside it, whatever the case of the letters. A specimen from just "Kenya" follows the rule for Kenya, even if the coast has another. One with no locality follows none.
+- A rule keeps applying, so correcting a locality or withdrawing the rule moves the specimen from then on.
+- A specimen needs no registering, and its number has to match exactly. In a URL, a `/` in a number is `%2F`.
+- A citation also works if the image had left that path before its date, or if its date is in the future. Browsing as of a future date is refused.
+- Today's folders can change until the day's last change has been saved. If the server's clock is set back, new records are dated just after the last one, which may add them to a day that had ended. Citations survive that.
+- Any photographer may correct any image's numbers. An admin can't change another admin's account.
+- An image may have 1 GiB and 5,000 specimens. An upload's URL has to fit in 32 KB, so send a longer list afterward. Names, numbers and places may have 200 bytes, a locality 12 places, and a note 4,000 bytes. A folder lists the first 20 of a file's specimens.
