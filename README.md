@@ -7,7 +7,7 @@ An HTTP service that files a museum's specimen images in folders by species, and
     stet build
     ADMIN_NAME=root ADMIN_PASSWORD='a long password' tmp/main
 
-Those two settings make the first admin. It listens on `HOST` (127.0.0.1) and `PORT` (8080), answers to the names in `HOSTS`, and keeps its data in `DATA` (data/).
+Those two settings make the first account, an `owner`, which is an admin who can also manage admins. It listens on `HOST` (127.0.0.1) and `PORT` (8080), answers to the names in `HOSTS`, and keeps its data in `DATA` (data/).
 
 In another shell, with a JPEG called drawer.jpg:
 

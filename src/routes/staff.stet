@@ -43,6 +43,7 @@ table Role     | level: Int {
   photographer | roles.photographer
   curator      | roles.curator
   admin        | roles.admin
+  owner        | roles.owner
 }
 
 data Account is Json { id: Text, name: Text, role: Role, disabled: Bool }

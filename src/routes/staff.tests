@@ -44,3 +44,16 @@ test "a password is changed by its owner, or reset by an admin" {
     expect post_taxon(cat, "genus", "Aus").status() == 401
   })
 }
+
+test "the owner can disable an admin, who can't touch the owner or make another" {
+  with_server(() => {
+    root = signed_in("root")
+    path = "/staff/{post_account(root, "ada", "admin").text_at("id")}"
+    ada = signed_in("ada")
+    owner = ada.get("/staff").text_at("staff.0.id")
+    expect ada.patch("/staff/{owner}", `{"disabled":true}`).status() == 403
+    expect post_account(ada, "eve", "owner").status() == 403
+    expect root.patch(path, `{"disabled":true}`).status() == 200
+    expect ada.get("/staff").status() == 401
+  })
+}
