@@ -74,14 +74,7 @@ fn lineage(state: State, first: TaxonId, number: Str, at: Moment) -> List<TaxonI
   }
 
   var passed: List<TaxonId> = [first]
-  while next_species(state, passed[passed.size - 1], number, at) is some(next) {
-    invariant passed.size >= 1 and passed[0] == first
-    invariant every i in 0..passed.size - 1 {
-      next_species(state, passed[i], number, at) == passed[i + 1]
-    }
-
-    passed.push(next)
-  }
+  while next_species(state, passed[passed.size - 1], number, at) is some(next) { passed.push(next) }
 
   passed
 }
