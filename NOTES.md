@@ -23,6 +23,7 @@
 - A rule covers its locality and all that's inside it, whatever the case of the letters. A specimen from just "Kenya" follows the rule for Kenya, even if the coast has another. One with no locality follows none.
 - A rule keeps applying, so correcting a locality or withdrawing the rule moves the specimen from then on.
 - A specimen needs no registering, and its number has to match exactly. In a URL, a `/` in a number is `%2F`.
+- A new number or name can't have `.` or `..` by itself beside a `/`, `\` or `;`, as in `../x` or `x;.`, since no URL could then reach it. One that was stored before this rule stays in the records: correct the image's numbers, or rename the taxon.
 - A citation also works if the image had left that path before its date, or if its date is in the future. Browsing as of a future date is refused.
 - Today's folders can change until the day's last change has been saved. If the server's clock is set back, new records are dated just after the last one, which may add them to a day that had ended. Citations survive that.
 - Any photographer may correct any image's numbers.

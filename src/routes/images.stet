@@ -8,11 +8,12 @@ import server/saved_state { Tx }
 import server/verbs { Verbs }
 import /src/citations
 import /src/dates { AsOf }
-import /src/images { Format, Image, ImageName, Numbers }
+import /src/images { Format, Image, ImageName }
 import /src/placement { Status }
 import /src/roles { Photographer }
 import /src/specimens { Number }
 import /src/state { database, Note, State }
+import ./inputs { NewNumbers }
 import ./views { Signed }
 
 const max_image_bytes = 1 << 30
@@ -76,7 +77,7 @@ fn download(_: Anyone, edit out: http.Stream, request: Request, id: Str) {
   send(request, error.found(database.state().images.get(id)), edit out)
 }
 
-data Label is http.Query { specimen: Numbers = [], note: Note = "" }
+data Label is http.Query { specimen: NewNumbers = [], note: Note = "" }
 
 fn save(edit state: State, edit tx: Tx, take image: Image, label: Label) -> Response {
   (id, at) = (tx.new_id(), state.sign(tx, label.note))
@@ -125,7 +126,7 @@ fn upload(photographer: Photographer, edit out: http.Stream, request: Request, l
   )
 }
 
-data NewList is Json { specimens: Numbers, note: Note = "" }
+data NewList is Json { specimens: NewNumbers, note: Note = "" }
 
 fn set_specimens(photographer: Photographer, request: Request, id: Str, new: NewList) -> Response {
   database.write(request, photographer.caller, (state, tx) => {

@@ -8,6 +8,7 @@ import /src/dates { AsOf }
 import /src/roles { Curator }
 import /src/specimens { Locality, Rule }
 import /src/state { database, Note, State }
+import ./inputs { NewName }
 import ./views { Signed, TaxonLink }
 
 pub fn add_routes(edit router: http.Router<Text>) {
@@ -74,7 +75,7 @@ fn get(_: Anyone, request: Request, id: Str, as_of: AsOf) -> TaxonView {
   database.read(request, state => show(state, id, at))
 }
 
-data NewTaxon is Json { rank: Rank, name: Name, parent: TaxonId?, note: Note = "" }
+data NewTaxon is Json { rank: Rank, name: NewName, parent: TaxonId?, note: Note = "" }
 
 fn add(curator: Curator, request: Request, new: NewTaxon) -> Response {
   database.write(request, curator.caller, (state, tx) => {
@@ -85,7 +86,7 @@ fn add(curator: Curator, request: Request, new: NewTaxon) -> Response {
 }
 
 // A null parent moves the taxon to the top of the tree.
-data Revision is Json { name: Name?, parent: TaxonId??, note: Note = "" }
+data Revision is Json { name: NewName?, parent: TaxonId??, note: Note = "" }
 
 fn revise(curator: Curator, request: Request, id: Str, revision: Revision) -> Response {
   database.write(request, curator.caller, (state, tx) => {
@@ -106,7 +107,7 @@ fn merge(curator: Curator, request: Request, id: Str, merger: Merger) -> Respons
 }
 
 // This is {"name": …} for a new species, or {"id": …} for one that exists.
-type Successor = name(Name) | id(TaxonId)
+type Successor = name(NewName) | id(TaxonId)
 data Division is Json { into: List<Successor>, note: Note = "" }
 
 fn split(curator: Curator, request: Request, id: Str, division: Division) -> Response {

@@ -1,0 +1,69 @@
+import json
+import server/scenarios { anonymous }
+import /src/museum {
+  add_taxon, collected_at, identify_as, photograph, png, post_identification, post_image,
+  post_split, post_taxon, signed_in, whereabouts, with_server,
+}
+
+with scenarios
+
+// Returns every text of up to three pieces that mean something in a URL.
+fn awkward_texts() -> List<Text> {
+  pieces = ["", "x", ".", "..", "/", "\\", ";", "%2e", "?#&+ é"]
+  Set.of(pieces.flat_map(a => pieces.flat_map(b => pieces.map(c => "{a}{b}{c}")))).keys()
+}
+
+test "an image takes a number exactly if that specimen can be identified and read" {
+  set_time_limit(2m)
+  with_server(() => {
+    curator = signed_in("root")
+    (alba, image) = (add_taxon(curator, "species", "alba"), photograph(curator, "S1"))
+    var taken = Set<Text>()
+    for number in awkward_texts() {
+      uploaded = post_image(curator, number.percent_encode(), png("")).status()
+      list = json.object().put("specimens", [number]).finish()
+      corrected = curator.put("/images/{image}/specimens", list).status()
+      if post_identification(curator, number, alba).status() != 201 {
+        expect (number, uploaded, corrected) == (number, 400, 400)
+        continue
+      }
+
+      expect (number, uploaded, corrected) == (number, 201, 200)
+      collected_at(curator, number, "Kenya")
+      expect whereabouts(number) == "identified alba"
+      taken.add(number)
+    }
+
+    expect curator.get("/review/unidentified").int_at("total") == 0
+    expect ["x/x", "x..", "...", "%2e%2e", "\\"].all(number => taken.has(number))
+    expect not taken.has("../x")
+  })
+}
+
+test "whatever name a species is allowed, its folder and its citations work" {
+  set_time_limit(2m)
+  with_server(() => {
+    curator = signed_in("root")
+    alba = add_taxon(curator, "species", "alba")
+    _ = photograph(curator, "S1")
+    identify_as(curator, "S1", alba)
+    var taken = Set<Text>()
+    for name in awkward_texts() {
+      renamed = curator.patch("/taxa/{alba}", json.object().put("name", name).finish())
+      if renamed.status() == 400 {
+        expect post_taxon(curator, "species", name).status() == 400
+        continue
+      }
+
+      folder = anonymous().get("/folders/{renamed.text_at("path").percent_encode()}")
+      for link in ["files.0.url", "files.0.citation"] {
+        expect anonymous().get(folder.text_at(link)).bytes() == png("S1")
+      }
+
+      taken.add(name)
+    }
+
+    expect taken.has("x.;") and not taken.has("x;.")
+    expect post_split(curator, alba, "rubra", "x;.").status() == 400
+  })
+}
