@@ -25,7 +25,7 @@
 - A specimen needs no registering, and its number has to match exactly. In a URL, a `/` in a number is `%2F`.
 - A new number or name can't have `.` or `..` by itself beside a `/`, `\` or `;`, as in `../x` or `x;.`, since no URL could then reach it. One that was stored before this rule stays in the records: correct the image's numbers, or rename the taxon.
 - A citation also works if the image had left that path before its date, or if its date is in the future. Browsing as of a future date is refused.
-- Today's folders can change until the day's last change has been saved. If the server's clock is set back, new records are dated just after the last one, which may add them to a day that had ended. Citations survive that.
+- Today's folders can change until midnight. The first read as of a day that has ended closes that day for good, and gets 503 `day_not_closed` if that can't be saved. If the server's clock is set back, new records are dated just after the last record or the last closed day, whichever is later.
 - Any photographer may correct any image's numbers.
 - An account can only be changed from a higher role, and nobody can give a role above their own. So only an owner can disable an admin, and nobody can disable an owner.
 - An image may have 1 GiB and 5,000 specimens. An upload's URL has to fit in 32 KB, so send a longer list afterward. Names, numbers and places may have 200 bytes, a locality 12 places, and a note 4,000 bytes. A folder lists the first 20 of a file's specimens.

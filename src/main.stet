@@ -11,6 +11,7 @@ import server/saved_state
 import ./roles
 import ./state { database }
 import ./routes/citations
+import ./routes/days
 import ./routes/folders
 import ./routes/images
 import ./routes/review
@@ -32,6 +33,7 @@ fn add_routes(edit router: http.Router<Text>) {
   folders.add_routes(edit router)
   citations.add_routes(edit router)
   review.add_routes(edit router)
+  days.add_routes(edit router)
   router.health("/healthz", () => true)
 }
 
@@ -47,7 +49,8 @@ pub fn main() {
 
   // Check the settings first, since opening the data may upgrade it, and that can't be undone.
   http_config.validate(host)
-  with saved_state.Store = database.open(saved_state.Options { files: uploads }) {
+  with saved_state.Store = database.open(saved_state.Options { files: uploads }),
+      days.Closings = days.Requests() {
     members.add_admin_from_env("ADMIN_NAME", "ADMIN_PASSWORD", database, role: roles.owner)
     cores.each(config.core_count(port), _ => {
       http.serve(

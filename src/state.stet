@@ -14,7 +14,8 @@ pub type Note = Text where it.size <= 4_000
 pub data Signature { by: Text, note: Note }
 
 pub type State {
-  // The moment of the last change. Each change has a later one than all those before it.
+  // The moment of the last change, or the end of a day that was closed after it. All that follows
+  // is dated later, so the records up to here are final.
   pub readonly latest: Moment = Moment.epoch(),
   signatures: store.Table<Moment, Signature> = store.Table(),
   pub taxa: Classification = Classification(),
@@ -39,6 +40,9 @@ pub fn State.begin_change(edit self, now: Moment, take signature: Signature) -> 
   @signatures.insert(@latest, signature)
   @latest
 }
+
+// Makes sure that no later change is dated at or before `end`.
+pub fn State.close_through(edit self, end: Moment) { @latest = max(@latest, end) }
 
 // Begins a route's change, in the name of its caller.
 pub fn State.sign(edit self, tx: Tx, note: Note) -> Moment {

@@ -3,6 +3,7 @@
 import hashlib
 import os
 import sys
+import time
 
 sys.path.insert(0, os.path.join(os.path.dirname(os.path.abspath(__file__)), "lib"))
 from service import PNG, Service
@@ -12,6 +13,11 @@ BLOCK = PNG + os.urandom((1 << 20) - len(PNG))
 numbers = [f"{i:0200}" for i in range(5000)]
 
 with Service() as service:
+    # This closes a day, which takes a task on one core to answer a reader on another.
+    began = time.monotonic()
+    assert service.timed("GET", "/folders?as_of=2001-01-01")["total"] == 0
+    assert time.monotonic() - began < 9, "the reader wasn't woken, and waited out its time"
+
     parent = None
     for rank in ["kingdom", "phylum", "class", "order", "family", "genus", "species"]:
         parent = service.call("POST", "/taxa", {"rank": rank, "name": rank[0] * 200, "parent": parent})["id"]

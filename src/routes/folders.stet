@@ -7,9 +7,9 @@ import server/http { Anyone, Request, Response }
 import server/verbs { Verbs }
 import /src/citations
 import /src/classification { Rank, TaxonId }
-import /src/dates { AsOf }
 import /src/folders { Folder }
 import /src/state { database, State }
+import ./days { AsOf }
 import ./views { Paging }
 
 pub fn add_routes(edit router: http.Router<Text>) {
@@ -110,9 +110,10 @@ fn forward(heirs: List<Text>, as_of: AsOf) -> Response {
 data Question is Json { path: Text, micros: Int, cited: Date, after: Text, limit: Int }
 
 fn browse(request: Request, path: Str, as_of: AsOf, paging: Paging) -> Response {
-  (now, latest) = (Clock.now(), database.state().latest)
-  at = min(as_of.moment(now), latest)
-  cited = citations.date_to_cite(as_of.moment(now), now, latest)
+  now = Clock.now()
+  asked = as_of.moment(now)
+  latest = database.state().latest
+  (at, cited) = (min(asked, latest), citations.date_to_cite(asked, now, latest))
   folder = database.read(request, state => folders.find(state, path, at))
     else return forward(database.read(request, state => folders.heirs(state, path, at)), as_of)
   question = Question { path, micros: at.micros(), cited, after: paging.after, limit: paging.limit }

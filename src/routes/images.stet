@@ -7,12 +7,12 @@ import server/rules
 import server/saved_state { Tx }
 import server/verbs { Verbs }
 import /src/citations
-import /src/dates { AsOf }
 import /src/images { Format, Image, ImageName }
 import /src/placement { Status }
 import /src/roles { Photographer }
 import /src/specimens { Number }
 import /src/state { database, Note, State }
+import ./days { AsOf }
 import ./inputs { NewNumbers }
 import ./views { Signed }
 

@@ -4,11 +4,11 @@ import json { Json }
 import server/http { Anyone, Request, Response, WithSlashes }
 import server/verbs { Verbs }
 import /src/classification { TaxonId }
-import /src/dates { AsOf }
 import /src/placement { Status }
 import /src/roles { Curator }
 import /src/specimens { Locality, Number }
 import /src/state { database, Note, State }
+import ./days { AsOf }
 import ./views { Signed, TaxonLink }
 
 pub fn add_routes(edit router: http.Router<Text>) {

@@ -4,10 +4,10 @@ import json { Json }
 import server/http { Anyone, Request, Response }
 import server/verbs { Verbs }
 import /src/classification { Fate, Name, Part, Rank, Taxon, TaxonId }
-import /src/dates { AsOf }
 import /src/roles { Curator }
 import /src/specimens { Locality, Rule }
 import /src/state { database, Note, State }
+import ./days { AsOf }
 import ./inputs { NewName }
 import ./views { Signed, TaxonLink }
 

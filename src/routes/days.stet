@@ -1,0 +1,65 @@
+// Reads `as_of`, and closes a day that has ended before anyone is shown it. Otherwise a clock that
+// was set back, or a change that was still being saved at midnight, could add to that day later.
+//
+// A route that reads can't save, so it asks a background task. That closes only the days that are
+// asked for, so a clock that runs ahead for a while leaves no mark by itself.
+import error
+import tasks
+import time { Date }
+import server/http
+import server/rules
+import /src/dates
+import /src/state { database }
+
+pub data AsOf is http.Query { as_of: Date? }
+
+// Returns the moment to read at. A date that hasn't begun is refused, since it's likely a slip.
+pub fn AsOf.moment(self, now: Moment) -> Moment {
+  date = @as_of else return dates.present
+  end = dates.end_of(date)
+  if date.start_of_day() > max(now, database.state().latest) {
+    fail error.bad_request("as_of is in the future", code: "future_date")
+  }
+
+  if end < now and not is_closed(end) {
+    Closings.ask(end)
+    asked.wake_all()
+    _ = answered.wait_until(10s, () => is_closed(end))
+    if not is_closed(end) {
+      fail error.new(503, "a day couldn't be closed", code: "day_not_closed")
+    }
+  }
+
+  end
+}
+
+fn is_closed(end: Moment) -> Bool { end <= database.state().latest }
+
+const asked = tasks.Notify.new()
+const answered = tasks.Notify.new()
+
+// `waiting` is the end of the last day that readers want closed.
+pub port type Requests { waiting: Moment? = none }
+pub locked port Closings = Requests
+
+pub fn Requests.new() -> Requests { Requests {} }
+
+internal fn Requests.ask(edit self, end: Moment) { @waiting = max(end, @waiting else end) }
+
+internal fn Requests.next(edit self) -> Moment? { @waiting.take() }
+
+pub fn add_routes(edit router: http.Router<Text>) { router.background(close_days) }
+
+fn close_days() {
+  while asked.wait_for_item(() => Closings.next()) is :ok(end) {
+    close(end) catch e { Log.line("couldn't close a day: {e}") }
+    answered.wake_all()
+  }
+}
+
+fn close(end: Moment) {
+  database.change(rules.no_caller(), (state, tx) => {
+    tx.allow_when_full()
+    state.close_through(min(end, tx.now))
+  })
+}
