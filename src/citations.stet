@@ -5,6 +5,7 @@
 // on holding, even if it was made this morning and its species is renamed this afternoon.
 import time { Date }
 import ./classification { TaxonId }
+import ./history { Span }
 import ./images { Image, ImageName }
 import ./placement
 import ./state { State }
@@ -36,49 +37,48 @@ pub fn resolve(state: State, path: Str, through: Moment) -> Image? {
 }
 
 fn was_filed(state: State, image: Str, folder: Str, through: Moment) -> Bool {
-  var end = through
-  for _, (since, numbers) in reverse state.images.lists_of(image, through) {
-    if numbers.any(number => was_placed(state, number, folder, since, end)) { return true }
-    end = since - 1us
+  past = Span { after: Moment.epoch(), through }
+  var search = Search { state, folder, past }, rest = copy past
+  while not rest.is_empty() {
+    (stretch, numbers) = state.images.last_list(image, rest)
+    for number in numbers else [] {
+      if search.finds(number, stretch) { return true }
+    }
+
+    rest.through = stretch.after
   }
 
   false
 }
 
-// Returns whether a specimen was in a folder at some moment from `start` through `end`.
-fn was_placed(state: State, number: Str, folder: Str, start: Moment, end: Moment) -> Bool {
-  moments = turning_points(state, number, end).keys().filter(at => at > start) + [start]
-  moments.any(at => placement.place(state, number, at).path(state, at) == folder)
+// Remembers when each species and each specimen was in one folder. A drawer's lists repeat its
+// specimens, and those share their species, so without this the three histories would multiply.
+type Search {
+  state: read State,
+  folder: Str,
+  past: Span,
+  species: Map<TaxonId, List<Span>> = Map(),
+  specimens: Map<Text, List<Span>> = Map(),
 }
 
-// Returns the moment of each record that could have changed a specimen's path. It may have others.
-fn turning_points(state: State, number: Str, end: Moment) -> Set<Moment> {
-  var moments = Set<Moment>(), waiting = List<TaxonId>(), seen = Set<TaxonId>()
-  for (since, identification) in state.specimens.identifications_of(number, end) {
-    moments.add(since)
-    if identification.species is some(id) { waiting.push(id) }
+// Returns whether a specimen was in the folder at some moment of `span`.
+fn Search.finds(edit self, number: Str, span: Span) -> Bool {
+  if not @specimens.has(number) { @specimens[number] = @when_filed(number) }
+  @specimens[number].any(time => not time.overlap(span).is_empty())
+}
+
+fn Search.when_filed(edit self, number: Str) -> List<Span> {
+  var times = List<Span>()
+  for (stay, species) in placement.stays(@state, number, @past) {
+    times.append(@when_at_folder(species, stay))
   }
 
-  localities = state.specimens.localities_of(number, end)
-  for (since, _) in localities { moments.add(since) }
+  times
+}
 
-  while waiting.pop() is some(id) {
-    if not seen.add(id) { continue }
-    for (since, taxon) in state.taxa.versions(id, end) {
-      moments.add(since)
-      if taxon.parent is some(parent) { waiting.push(parent) }
-      match taxon.fate {
-        :accepted => {}
-        :merged(into) => waiting.push(into)
-        :split(_) => for (_, locality) in localities {
-          for (ruled, rule) in state.specimens.rules_around(id, locality, end) {
-            moments.add(ruled)
-            if rule.species is some(part) { waiting.push(part) }
-          }
-        }
-      }
-    }
-  }
-
-  moments
+// Returns the parts of `span` in which the folder was this species', or that of the unidentified.
+fn Search.when_at_folder(edit self, species: TaxonId?, span: Span) -> List<Span> {
+  id = species else return if @folder == placement.unidentified_folder { [span] } else { [] }
+  if not @species.has(id) { @species[id] = @state.taxa.when_at(id, @folder, @past) }
+  @species[id].map(time => time.overlap(span)).filter(time => not time.is_empty())
 }

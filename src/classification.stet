@@ -2,7 +2,7 @@
 import error
 import unicode
 import server/store
-import ./history { History }
+import ./history { History, Span, Timeline }
 
 // A taxon keeps its id when it's renamed or moved.
 pub type TaxonId = Text
@@ -46,12 +46,18 @@ pub fn Taxon.successors(self) -> List<TaxonId> {
 }
 
 // These find every version of a taxon, current or not. `place` is its parent and its folder name.
-data TaxonIndexes { place: store.Index<(Text, Text)>, successor: store.Index<TaxonId> }
+// `ended` is its own id, if it's merged or split.
+data TaxonIndexes {
+  place: store.Index<(Text, Text)>,
+  successor: store.Index<TaxonId>,
+  ended: store.Index<TaxonId>,
+}
 
 TaxonIndexes is store.Indexes<(TaxonId, Moment), Taxon> {
-  fn add_keys(edit self, _key: (TaxonId, Moment), taxon: Taxon) {
+  fn add_keys(edit self, key: (TaxonId, Moment), taxon: Taxon) {
     @place.add(place_key(taxon.parent, taxon.folder_name()))
     for successor in taxon.successors() { @successor.add(successor) }
+    if taxon.fate is not :accepted { @ended.add(key.0) }
   }
 }
 
@@ -65,7 +71,7 @@ pub Classification is store.Tables
 pub fn Classification.new() -> Classification { Classification {} }
 
 // Returns whether all that differs from `before` is new rows that are dated in `span`.
-pub fn Classification.only_grew(self, before: Classification, span: history.Span) -> Bool {
+pub fn Classification.only_grew(self, before: Classification, span: Span) -> Bool {
   Classification { taxa } = self  // A new table won't compile until it's listed here.
   history.only_grew(before.taxa, taxa, span)
 }
@@ -104,6 +110,36 @@ pub fn Classification.path(self, id: TaxonId, at: Moment) -> Text {
   }
 
   names.reversed().join("/")
+}
+
+// Returns the parts of `span` in which a taxon's folder had this path.
+pub fn Classification.when_at(self, id: TaxonId, path: Str, span: Span) -> List<Span> {
+  var times = List<Span>()
+  for (stretch, version) in history.timeline(@taxa, id, span) {
+    taxon = version else continue
+    rest = path.strip_suffix(taxon.folder_name()) else continue
+    if taxon.parent is some(parent) {
+      if rest.strip_suffix("/") is some(above) { times.append(@when_at(parent, above, stretch)) }
+    } else if rest.is_empty() {
+      times.push(stretch)
+    }
+  }
+
+  times
+}
+
+// Returns a species' fate throughout `span`, without reading its renames and moves.
+pub fn Classification.fates(self, id: TaxonId, span: Span) -> Timeline<Fate> {
+  endings = @taxa.all_with_key(it => it.ended, id).keys()
+  var fates = Timeline<Fate>(), rest = span
+  while not rest.is_empty() and endings.any(((_, since)) => since <= rest.through) {
+    (stretch, taxon) = history.last_stretch(@taxa, id, rest)
+    fates.push((stretch, taxon?.fate else :accepted))
+    rest.through = stretch.after
+  }
+
+  if not rest.is_empty() { fates.push((rest, :accepted)) }
+  fates
 }
 
 // Returns the taxa that had this parent and this folder name, in any case of letters.

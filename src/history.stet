@@ -40,6 +40,15 @@ pub fn value_at<K: store.SavedKey, V: Copy + Owned, By: store.Indexes<(K, Moment
   none
 }
 
+// Returns when `subject`'s first row was recorded.
+pub fn first_recorded<K: store.SavedKey, V: Copy + Owned, By: store.Indexes<(K, Moment), V>>(
+  rows: History<K, V, By>,
+  subject: K,
+) -> Moment? {
+  for row in rows.all().under(subject) { return row.key().1 }
+  none
+}
+
 // Returns every row that `subject` had by a moment, oldest first.
 pub fn rows_through<K: store.SavedKey, V: Copy + Owned, By: store.Indexes<(K, Moment), V>>(
   rows: History<K, V, By>,
@@ -52,6 +61,41 @@ pub fn rows_through<K: store.SavedKey, V: Copy + Owned, By: store.Indexes<(K, Mo
 pub data Span { after: Moment, through: Moment }
 
 pub fn Span.has(self, at: Moment) -> Bool { @after < at <= @through }
+
+pub fn Span.is_empty(self) -> Bool { @through <= @after }
+
+// Returns the moments that are in both spans.
+pub fn Span.overlap(self, other: Span) -> Span {
+  Span { after: max(@after, other.after), through: min(@through, other.through) }
+}
+
+// A span that's cut into stretches, in any order, each with what held throughout it.
+pub type Timeline<T> = List<(Span, T)>
+
+// Returns what held for `subject` at the end of `span`, and how much of the span it had held for.
+pub fn last_stretch<K: store.SavedKey, V: Copy + Owned, By: store.Indexes<(K, Moment), V>>(
+  rows: History<K, V, By>,
+  subject: K,
+  span: Span,
+) -> (Span, V?) {
+  since = recorded_at(rows, subject, span.through) else return (span, none)
+  (Span { ..span, after: max(span.after, since - 1us) }, rows.get((subject, since)))
+}
+
+pub fn timeline<K: store.SavedKey, V: Copy + Owned, By: store.Indexes<(K, Moment), V>>(
+  rows: History<K, V, By>,
+  subject: K,
+  span: Span,
+) -> Timeline<V?> {
+  var stretches = Timeline<V?>(), rest = span
+  while not rest.is_empty() {
+    (stretch, value) = last_stretch(rows, subject, rest)
+    stretches.push((stretch, value))
+    rest.through = stretch.after
+  }
+
+  stretches
+}
 
 // No row can be dated in this span, so a table that only grew in it hasn't changed at all.
 pub const no_time = Span { after: Moment.epoch(), through: Moment.epoch() }

@@ -2,7 +2,7 @@
 import error
 import server/attachments
 import server/store
-import ./history { History }
+import ./history { History, Span }
 import ./specimens { Number }
 
 // An image's file name, which is its id and an extension. It's the last part of each of its paths,
@@ -40,7 +40,7 @@ pub Images is store.Tables
 pub fn Images.new() -> Images { Images {} }
 
 // Returns whether all that differs from `before` is new images, and new lists dated in `span`.
-pub fn Images.only_grew(self, before: Images, span: history.Span) -> Bool {
+pub fn Images.only_grew(self, before: Images, span: Span) -> Bool {
   Images { files, shown } = self  // A new table won't compile until it's listed here.
   files.all_changes(before.files, (_, old_image, _) => old_image is none)
     and history.only_grew(before.shown, shown, span)
@@ -67,9 +67,17 @@ pub fn Images.set_specimens(edit self, name: ImageName, numbers: Numbers, at: Mo
   @shown.insert((name, at), Set.of(numbers).keys().sorted())
 }
 
-// Returns each list of specimens that an image has had. The first is dated at its upload.
-pub fn Images.lists_of(self, name: ImageName, at: Moment) -> List<(Moment, Numbers)> {
-  history.rows_through(@shown, name, at)
+pub fn Images.uploaded_at(self, name: ImageName) -> Moment? { history.first_recorded(@shown, name) }
+
+// Returns an image's list of specimens, or none if it hadn't been uploaded.
+pub fn Images.list_at(self, name: ImageName, at: Moment) -> Numbers? {
+  history.value_at(@shown, name, at)
+}
+
+// Returns the list that an image had at the end of `span`, and how much of the span it had had it
+// for. Lists are read one at a time, since all of a drawer's may not fit in a request's memory.
+pub fn Images.last_list(self, name: ImageName, span: Span) -> (Span, Numbers?) {
+  history.last_stretch(@shown, name, span)
 }
 
 // Returns the images that showed a specimen, oldest first.

@@ -1,6 +1,7 @@
 // Where a specimen belongs. That's never stored. It's worked out from the specimen's identification
 // and the revisions since, so a revision writes a few rows however many specimens it moves.
 import ./classification { TaxonId }
+import ./history { Span, Timeline }
 import ./images { ImageName }
 import ./state { State }
 
@@ -90,6 +91,56 @@ fn next_species(state: State, species: TaxonId, number: Str, at: Moment) -> Taxo
 // Returns the part of a split that its rules give a specimen. One with no locality has none.
 fn ruling(state: State, split: TaxonId, number: Str, at: Moment) -> TaxonId? {
   state.specimens.ruling(split, try state.specimens.locality_of(number, at), at)
+}
+
+// Returns the species that `place` gives a specimen throughout `span`.
+pub fn stays(state: State, number: Str, span: Span) -> Timeline<TaxonId?> {
+  var found = Timeline<TaxonId?>()
+  for (stretch, identification) in state.specimens.identifications_in(number, span) {
+    if identification?.species is some(first) {
+      found.append(stays_from(state, first, number, stretch))
+    } else {
+      found.push((stretch, none))
+    }
+  }
+
+  found
+}
+
+fn stays_from(state: State, species: TaxonId, number: Str, span: Span) -> Timeline<TaxonId?> {
+  var found = Timeline<TaxonId?>()
+  for (stretch, successor) in successors(state, species, number, span) {
+    if successor is some(next) {
+      found.append(stays_from(state, next, number, stretch))
+    } else {
+      found.push((stretch, species))
+    }
+  }
+
+  found
+}
+
+// Returns what `next_species` gives throughout `span`.
+fn successors(state: State, species: TaxonId, number: Str, span: Span) -> Timeline<TaxonId?> {
+  var found = Timeline<TaxonId?>()
+  for (stretch, fate) in state.taxa.fates(species, span) {
+    match fate {
+      :accepted => found.push((stretch, none))
+      :merged(into) => found.push((stretch, into))
+      :split(_) => found.append(rulings(state, species, number, stretch))
+    }
+  }
+
+  found
+}
+
+fn rulings(state: State, split: TaxonId, number: Str, span: Span) -> Timeline<TaxonId?> {
+  var found = Timeline<TaxonId?>()
+  for (stretch, locality) in state.specimens.localities_in(number, span) {
+    found.append(state.specimens.rulings(split, locality else [], stretch))
+  }
+
+  found
 }
 
 pub const unidentified_folder = "~unidentified"

@@ -4,7 +4,7 @@ import error
 import unicode
 import server/store
 import ./classification { Classification, TaxonId }
-import ./history { History }
+import ./history { History, Span, Timeline }
 
 // A number is one segment of a URL, which can't be made of dots alone.
 pub type Number = Text
@@ -45,7 +45,7 @@ pub Specimens is store.Tables
 pub fn Specimens.new() -> Specimens { Specimens {} }
 
 // Returns whether all that differs from `before` is new rows that are dated in `span`.
-pub fn Specimens.only_grew(self, before: Specimens, span: history.Span) -> Bool {
+pub fn Specimens.only_grew(self, before: Specimens, span: Span) -> Bool {
   // A new table won't compile until it's listed here.
   Specimens { identifications, localities, rules } = self
   history.only_grew(before.identifications, identifications, span)
@@ -72,6 +72,10 @@ pub fn Specimens.identifications_of(
   history.rows_through(@identifications, number, at)
 }
 
+pub fn Specimens.identifications_in(self, number: Str, span: Span) -> Timeline<Identification?> {
+  history.timeline(@identifications, number, span)
+}
+
 pub fn Specimens.identify(
   edit self,
   taxa: Classification,
@@ -88,8 +92,8 @@ pub fn Specimens.locality_of(self, number: Str, at: Moment) -> Locality? {
   history.value_at(@localities, number, at)
 }
 
-pub fn Specimens.localities_of(self, number: Str, at: Moment) -> List<(Moment, Locality)> {
-  history.rows_through(@localities, number, at)
+pub fn Specimens.localities_in(self, number: Str, span: Span) -> Timeline<Locality?> {
+  history.timeline(@localities, number, span)
 }
 
 pub fn Specimens.set_locality(edit self, number: Number, take locality: Locality, at: Moment) {
@@ -138,19 +142,25 @@ pub fn Specimens.ruling(self, split: TaxonId, locality: [PlaceName], at: Moment)
   none
 }
 
-// Returns every rule that a split had had around a locality, including those that were replaced.
-pub fn Specimens.rules_around(
+// Returns what `ruling` gives throughout `span`.
+pub fn Specimens.rulings(
   self,
   split: TaxonId,
   locality: [PlaceName],
-  at: Moment,
-) -> List<(Moment, Rule)> {
-  var found = List<(Moment, Rule)>()
-  for last in 0..locality.size {
-    found.append(history.rows_through(@rules, rule_key(split, locality[..last + 1]), at))
+  span: Span,
+) -> Timeline<TaxonId?> {
+  if locality.is_empty() { return [(span, none)] }
+
+  var rulings = Timeline<TaxonId?>()
+  for (stretch, rule) in history.timeline(@rules, rule_key(split, locality), span) {
+    if rule?.species is some(species) {
+      rulings.push((stretch, species))
+    } else {
+      rulings.append(@rulings(split, locality[..locality.size - 1], stretch))
+    }
   }
 
-  found
+  rulings
 }
 
 // Returns the rules of a split that were in force, and when each was recorded.

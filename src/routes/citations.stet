@@ -9,8 +9,9 @@ import /src/state { database }
 import ./images
 
 pub fn add_routes(edit router: http.Router<Text>) {
-  // Following the path of a drawer may go through the history of each specimen in it.
-  router.with(http.Options { cpu: 10s }, group => {
+  // Following the path of a drawer may go through the history of each specimen in it. A citation
+  // has to work however long that is, so this is the most CPU time that a route may have.
+  router.with(http.Options { cpu: 60s, memory: 1 << 30 }, group => {
     group.stream("GET /files/*", by_path)
     group.stream("GET /citations/:date/*", by_citation)
   })

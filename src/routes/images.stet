@@ -44,8 +44,8 @@ data Pictured is Json { number: Number, status: Status, folder: Text, citation: 
 
 fn show(state: State, name: ImageName, at: Moment, now: Moment) -> ImageView {
   image = error.found(state.images.get(name))
-  lists = state.images.lists_of(name, at)
-  ((uploaded, _), (_, numbers)) = (error.found(lists.first()), error.found(lists.last()))
+  numbers = error.found(state.images.list_at(name, at))
+  uploaded = error.found(state.images.uploaded_at(name))
   date = citations.date_to_cite(at, now, state.latest)
   specimens = numbers.map(number => {
     placed = placement.place(state, number, at)
