@@ -3,131 +3,63 @@
 import random
 import server/attachments
 import ./citations
+import ./actions { numbers, pick }
 import ./classification { Name, Part, Taxon }
 import ./images { Image }
-import ./model { Kind, Model, range_of }
+import ./model { Action, Listing, Model }
 import ./review { Reason }
-import ./specimens { Locality, Number, Rule }
+import ./specimens { Number, PlaceName, Rule }
 import ./state { Signature }
 
-// There are few of each, so that names are reused and rules overlap.
-const numbers: List<Number> = ["S1", "S2", "S3", "S4"]
-const names: List<Name> = ["a", "b", "c", "d"]
-const areas: List<Locality> = [["K"], ["K", "C"], ["K", "C", "M"], ["KC"], ["T", "C"]]
+fn id_of(kind: Int?) -> TaxonId? { kind.map(index => "{index}") }
 
-type Step = add | rename | move | merge | split | identify | locate | rule | upload | relabel
-
-fn pick<T: Copy + Owned>(edit rng: random.Rng, choices: [T]) -> T {
-  choices[rng.below(choices.size)]
-}
-
-fn written(area: Locality) -> Text { area.map(place => "{place}/").join("") }
-
-// Returns false if the step doesn't apply. A failure leaves both half changed.
-fn take_step(edit state: State, edit model: Model, edit rng: random.Rng, at: Moment) -> Bool {
-  living = range_of(model.kinds.size).filter(kind => not model.kinds[kind].has_ended)
-  species = living.filter(kind => model.kinds[kind].genus is not none)
-  (one, other) = (pick(edit rng, species), pick(edit rng, species))
-  (number, name, area) = (pick(edit rng, numbers), pick(edit rng, names), pick(edit rng, areas))
-  (genus, fresh, is_rare) = (rng.below(2), model.kinds.size, rng.below(6) == 0)
-  shown = numbers.filter(each_number => each_number == number or rng.below(3) == 0)
-  match pick(edit rng, Step.all[..] + [Step.identify, :locate, :rule, :rule]) {
-    :add => add_taxon(edit state, edit model, name, genus, at)
-    :rename => {
-      kind = pick(edit rng, living)
-      model.kinds[kind].name = name
-      state.taxa.revise("{kind}", name, none, at)
+// A new taxon gets the id `fresh`, and a new image `image_id`.
+fn perform(edit state: State, action: Action, fresh: TaxonId, image_id: Str, at: Moment) {
+  match action {
+    :add(kind) => {
+      taxon = Taxon { rank: Rank.all[kind.rank], name: Name(kind.name), parent: id_of(kind.parent) }
+      state.taxa.add(fresh, taxon, at)
     }
-    :move => {
-      model.kinds[one].genus = genus
-      state.taxa.revise("{one}", none, some(some("{genus}")), at)
+    :rename(kind, name) => state.taxa.revise("{kind}", Name(name), none, at)
+    :move(kind, parent) => state.taxa.revise("{kind}", none, some(id_of(parent)), at)
+    :merge(kind, into) => state.taxa.merge("{kind}", "{into}", at)
+    :split(kind, name, other) => {
+      parts = [Part { id: fresh, new_name: Name(name) }, Part { id: "{other}" }]
+      state.taxa.split("{kind}", parts, at)
     }
-    :merge => {
-      if one == other { return false }
-      model.kinds[one].has_ended = true
-      model.events.push(:merged(one, other))
-      state.taxa.merge("{one}", "{other}", at)
+    :identify(number, kind) => state.specimens.identify(state.taxa, Number(number), id_of(kind), at)
+    :locate(number, area) => {
+      state.specimens.set_locality(Number(number), area.map(place => PlaceName(place)), at)
     }
-    :split => {
-      if one == other { return false }
-      parts = [Part { id: "{fresh}", new_name: name }, Part { id: "{other}" }]
-      model.kinds.push(Kind { name, genus: model.kinds[one].genus })
-      model.kinds[one] = Kind {
-        ..model.kinds[one],
-        has_ended: true,
-        was_split: true,
-        parts: [fresh, other],
-      }
-
-      model.events.push(:split(one))
-      state.taxa.split("{one}", parts, at)
-    }
-    :identify => {
-      kind: Int? = if is_rare { none } else { one }
-      model.events.push(:identified(number, kind))
-      state.specimens.identify(state.taxa, number, kind.map(index => "{index}"), at)
-    }
-    :locate => {
-      model.localities[number] = written(area)
-      state.specimens.set_locality(number, area, at)
-    }
-    :rule => {
-      splits = range_of(fresh).filter(kind => model.kinds[kind].was_split)
-      split = rng.choice(splits) else return false
-      part: Int? = if is_rare { none } else { pick(edit rng, model.kinds[split].parts) }
-      key = (split, written(area))
-      if part is some(kind) { model.rules[key] = kind } else { _ = model.rules.swap_remove(key) }
-      rule = Rule { locality: area, species: part.map(index => "{index}") }
+    :rule(split, area, part) => {
+      rule = Rule { locality: area.map(place => PlaceName(place)), species: id_of(part) }
       state.specimens.set_rule(state.taxa, "{split}", rule, at)
     }
-    :upload => {
-      id = "{model.images.size}"
-      model.images["{id}.png"] = shown.map(text => "{text}")
-      _ = state.images.add(
-        id,
-        Image { file: attachments.fake_file("{id}.png"), format: :png },
-        shown,
-        at,
-      )
+    :upload(shown) => {
+      image = Image { file: attachments.fake_file("{image_id}.png"), format: :png }
+      _ = state.images.add(image_id, image, shown.map(number => Number(number)), at)
     }
-    :relabel => {
-      image = copy rng.choice(model.images.keys()) else return false
-      kept = if is_rare { [] } else { shown }
-      model.images[image] = kept.map(text => "{text}")
-      state.images.set_specimens(image, kept, at)
-    }
+    :relabel(image, shown) =>
+      state.images.set_specimens(image, shown.map(number => Number(number)), at)
   }
-
-  true
-}
-
-fn add_taxon(edit state: State, edit model: Model, name: Name, genus: Int?, at: Moment) {
-  id = "{model.kinds.size}"
-  model.kinds.push(Kind { name, genus })
-  rank: Rank = if genus is none { :genus } else { :species }
-  state.taxa.add(id, Taxon { rank, name, parent: genus.map(index => "{index}") }, at)
 }
 
 // Returns the records at the end, and what the model was after each change.
 fn random_history(seed: u64, steps: Size) -> (State, List<(Moment, Model)>) {
   var rng = random.new(seed), state = State(), model = Model {}, past = List<(Moment, Model)>()
-  signature = Signature { by: "cat", note: "" }
   var now = Moment.from_seconds(1_800_000_000)
-  start = state.begin_change(now, signature)
-  for name in names.first_items(2) { add_taxon(edit state, edit model, name, none, start) }
-  for name in names.first_items(3) { add_taxon(edit state, edit model, name, 0, start) }
-  past.push((start, model))
-  for _ in 0..steps {
+  for step in 0..steps {
     now += pick(edit rng, [0s, 1s, 20h, -5h])
-    var next_state = copy state, next_model = copy model
-    at = next_state.begin_change(now, signature)
-    applies = take_step(edit next_state, edit next_model, edit rng, at) catch e {
-      expect e.client_code() == "name_taken" and next_model.has_namesakes()
+    (action, image_id) = (actions.choose(model, edit rng), step.zero_pad(3))
+    next_model = model.after(action, "{image_id}.png")
+    var next_state = copy state
+    at = next_state.begin_change(now, Signature { by: "cat", note: "" })
+    perform(edit next_state, action, "{model.kinds.size}", image_id, at) catch e {
+      expect next_model.fault() == "{e.client_code()}"
       continue
     }
 
-    if not applies { continue }
-    expect not next_model.has_namesakes()
+    expect next_model.fault() is none
     (state, model) = (next_state, next_model)
     past.push((at, model))
   }
@@ -135,9 +67,12 @@ fn random_history(seed: u64, steps: Size) -> (State, List<(Moment, Model)>) {
   (state, past)
 }
 
-fn images_below(files: Set<Text>, folder: Str) -> List<Text> {
-  below = files.keys().filter(path => folder == "" or path.starts_with("{folder}/"))
-  Set.of(below.map(path => "{path.cut_last('/').1 else ""}")).keys().sorted()
+fn listing(found: Contents) -> Listing {
+  Listing {
+    total: found.total,
+    folders: found.subfolders.map(subfolder => (subfolder.name, Int(subfolder.total))),
+    files: found.files.map(file => (file.image, file.specimens)),
+  }
 }
 
 fn all_folders(past: [(Moment, Model)]) -> Set<Text> {
@@ -145,37 +80,24 @@ fn all_folders(past: [(Moment, Model)]) -> Set<Text> {
 }
 
 test "every folder at every past moment agrees with the model" (seed: u64) {
-  (state, past) = random_history(seed, 50)
+  (state, past) = random_history(seed, 60)
   paths = all_folders(past)
-  var earlier_paths = Set<Text>()
-  for (at, model) in past {
-    (existing, files) = (model.folders(), model.files())
-    earlier_paths.add_all(existing)
+  models = past.map(((_, model)) => model)
+  for index, (at, model) in past {
+    existing = model.folders()
     for path in paths {
       expect (find(state, path, at) is not none) == existing.has(path)
-      folder = find(state, path, at) else {
-        expect heirs(state, path, at).is_empty() == not earlier_paths.has(path)
-        expect heirs(state, path, at).all(heir => existing.has(heir))
-        continue
+      if find(state, path, at) is some(folder) {
+        expect listing(contents(state, folder, at)) == model.listing(path)
+      } else {
+        expect heirs(state, path, at) == model.heirs(path, models[..index])
       }
-
-      found = contents(state, folder, at)
-      expect found.total == images_below(files, path).size
-      var listed = Set.of(found.files.map(file => file.image))
-      for subfolder in found.subfolders {
-        below = images_below(files, "{path}/{subfolder.name}".trim_prefix("/"))
-        expect subfolder.total == below.size
-        listed.extend(below)
-      }
-
-      expect listed.keys().sorted() == images_below(files, path)
-      expect found.files.size == found.total or found.files.is_empty()
     }
   }
 }
 
 test "every specimen and review list at every past moment agrees with the model" (seed: u64) {
-  (state, past) = random_history(seed, 80)
+  (state, past) = random_history(seed, 90)
   for (at, model) in past {
     for number in numbers {
       placed = placement.place(state, number, at)
@@ -183,10 +105,10 @@ test "every specimen and review list at every past moment agrees with the model"
     }
 
     for reason in Reason.all {
-      due = numbers.filter(
-        number => model.is_known(number) and model.whereabouts(number).0 == reason.name
-      )
-      expect review.list(state, reason, none, at).join(" ") == due.join(" ")
+      expect review.list(state, reason, none, at) == model.due(numbers, reason.name, none)
+      for kind in 0..model.kinds.size {
+        expect review.list(state, reason, "{kind}", at) == model.due(numbers, reason.name, kind)
+      }
     }
   }
 }
@@ -194,7 +116,7 @@ test "every specimen and review list at every past moment agrees with the model"
 test "a path gives its own file from the moment that it first exists, and never before" (
   seed: u64,
 ) {
-  (state, past) = random_history(seed, 50)
+  (state, past) = random_history(seed, 60)
   (folders, names_of_images) = (all_folders(past), past[past.size - 1].1.images.keys())
   var ever = Set<Text>()
   for index, (at, model) in past {

@@ -1,13 +1,17 @@
 // A slow and plain museum, written from the spec's words, which shares no code with the real one.
 // It knows only the present, so a test keeps a copy of it for each moment of the past.
+import unicode
 
 pub data Kind {
+  rank: Int,  // from 0 for a kingdom to `species_rank`
   name: Text,
-  genus: Int?,
+  parent: Int?,
   has_ended: Bool = false,
   was_split: Bool = false,
-  parts: List<Int> = [],
+  successors: List<Int> = [],
 }
+
+pub const species_rank = 6
 
 // What happened, in order. Taxa are numbered by their position in `kinds`.
 pub type Event = identified(Text, Int?) | merged(Int, Int) | split(Int)
@@ -20,21 +24,80 @@ pub data Model {
   images: Map<Text, List<Text>> = Map(),
 }
 
-pub fn Model.path(self, kind: Int) -> Text {
-  Kind { name, genus, was_split, .. } = @kinds[kind]
-  own = if was_split { "{name}~unresolved" } else { name }
-  if genus is some(parent) { "{@kinds[parent].name}/{own}" } else { own }
+// What staff can ask for. A split has one new part, and one that exists.
+pub type Action =
+  | add(Kind)
+  | rename(Int, Text)
+  | move(Int, Int?)
+  | merge(Int, Int)
+  | split(Int, Text, Int)
+  | identify(Text, Int?)
+  | locate(Text, List<Text>)
+  | rule(Int, List<Text>, Int?)
+  | upload(List<Text>)
+  | relabel(Text, List<Text>)
+
+// Does what's asked, even if it should be refused. An upload gets the name `new_image`.
+pub fn Model.after(self, action: Action, new_image: Str) -> Model {
+  var next = copy self
+  match action {
+    :add(kind) => next.kinds.push(kind)
+    :rename(kind, name) => next.kinds[kind].name = name
+    :move(kind, parent) => next.kinds[kind].parent = parent
+    :merge(kind, into) => {
+      next.kinds[kind] = Kind { ..@kinds[kind], has_ended: true, successors: [into] }
+      next.events.push(:merged(kind, into))
+    }
+    :split(kind, name, other) => {
+      successors: List<Int> = [@kinds.size, other]
+      next.kinds.push(Kind { ..@kinds[kind], name })
+      next.kinds[kind] = Kind { ..@kinds[kind], has_ended: true, was_split: true, successors }
+      next.events.push(:split(kind))
+    }
+    :identify(number, kind) => next.events.push(:identified(number, kind))
+    :locate(number, area) => next.localities[number] = written(area)
+    :rule(split, area, some(part)) => next.rules[(split, written(area))] = part
+    :rule(split, area, none) => _ = next.rules.swap_remove((split, written(area)))
+    :upload(numbers) => next.images[new_image] = numbers
+    :relabel(image, numbers) => next.images[image] = numbers
+  }
+
+  next
 }
 
-pub fn Model.has_namesakes(self) -> Bool {
-  paths = range_of(@kinds.size).filter(kind => not @kinds[kind].has_ended).map(kind => @path(kind))
-  Set.of(paths).size < paths.size
+fn written(area: [Text]) -> Text { area.map(place => "{unicode.lower(place)}/").join("") }
+
+// Returns the error that the change which led here should have got, if any.
+pub fn Model.fault(self) -> Text? {
+  if @kinds.any(kind => kind.parent is some(parent) and @kinds[parent].rank >= kind.rank) {
+    return "wrong_rank"
+  }
+
+  living = range_of(@kinds.size).filter(kind => not @kinds[kind].has_ended)
+  paths = Set.of(living.map(kind => unicode.lower(@path(kind))))
+  if paths.size < living.size { "name_taken" } else { none }
+}
+
+pub fn Model.path(self, kind: Int) -> Text {
+  Kind { name, parent, was_split, .. } = @kinds[kind]
+  own = name.replace(" ", "_") + if was_split { "~unresolved" } else { "" }
+  if parent is some(above) { "{@path(above)}/{own}" } else { own }
+}
+
+fn Model.has_folder(self, kind: Int) -> Bool {
+  @kinds[kind].was_split or not @kinds[kind].has_ended
 }
 
 pub fn range_of(size: Size) -> List<Int> { List.filled_by(size, i => i) }
 
-// Replays all that has happened to a specimen, and returns its status and its folder.
+// Returns a specimen's status and its folder.
 pub fn Model.whereabouts(self, number: Str) -> (Text, Text) {
+  (status, species) = @standing(number)
+  (status, if species is some(kind) { @path(kind) } else { "~unidentified" })
+}
+
+// Replays all that has happened to a specimen, and returns its status and its species.
+fn Model.standing(self, number: Str) -> (Text, Int?) {
   var species: Int? = none, status = "unidentified"
   for event in @events {
     match event {
@@ -57,7 +120,7 @@ pub fn Model.whereabouts(self, number: Str) -> (Text, Text) {
     }
   }
 
-  (status, if species is some(kind) { @path(kind) } else { "~unidentified" })
+  (status, species)
 }
 
 // Returns the path of every file.
@@ -75,11 +138,66 @@ pub fn Model.folders(self) -> Set<Text> {
   var paths = Set<Text>()
   paths.add("")
   paths.add("~unidentified")
-  for index, kind in @kinds {
-    if kind.was_split or not kind.has_ended { paths.add(@path(index)) }
+  for kind in 0..@kinds.size {
+    if @has_folder(kind) { paths.add(@path(kind)) }
   }
 
   paths
+}
+
+fn Model.images_below(self, folder: Str) -> List<Text> {
+  @images.keys()
+    .filter(image => @images[image].any(number => is_in(@whereabouts(number).1, folder)))
+}
+
+fn is_in(path: Str, folder: Str) -> Bool { folder == "" or "{path}/".starts_with("{folder}/") }
+
+// A folder's total, each subfolder's name and total, and each file's name and specimens.
+pub data Listing { total: Int, folders: List<(Text, Int)>, files: List<(Text, List<Text>)> }
+
+pub fn Model.listing(self, folder: Str) -> Listing {
+  below = @images_below(folder)
+  var listing = Listing { total: below.size, folders: [], files: [] }
+  for path in @folders().keys().sorted() {
+    name = path.strip_prefix(if folder == "" { "" } else { "{folder}/" }) else continue
+    if name == "" or name.contains("/") { continue }
+    total = @images_below(path).size
+    if total > 0 or not name.contains("~") { listing.folders.push((name, total)) }
+  }
+
+  for image in below {
+    here = @images[image].filter(number => @whereabouts(number).1 == folder)
+    if not here.is_empty() { listing.files.push((image, here)) }
+  }
+
+  listing
+}
+
+// Returns the folders that a path leads to, given the museum at each moment so far.
+pub fn Model.heirs(self, path: Str, past: [Model]) -> List<Text> {
+  owners = past.flat_map(then => {
+    range_of(then.kinds.size).filter(kind => then.has_folder(kind) and then.path(kind) == path)
+  })
+
+  Set.of(Set.of(owners).keys().flat_map(kind => @legacy(kind))).keys().sorted()
+}
+
+fn Model.legacy(self, kind: Int) -> List<Text> {
+  later = @kinds[kind].successors.flat_map(next => @legacy(next))
+  if @has_folder(kind) { later + [@path(kind)] } else { later }
+}
+
+// Returns those of `numbers` that belong on a review list.
+pub fn Model.due(self, numbers: [Text], status: Str, within: Int?) -> List<Text> {
+  numbers.filter(number => {
+    (own_status, species) = @standing(number)
+    @is_known(number) and own_status == status and @is_under(species, within)
+  })
+}
+
+// This goes by the taxa and not their paths, since a species that has ended may have a namesake.
+fn Model.is_under(self, kind: Int?, top: Int?) -> Bool {
+  kind == top or (kind is some(own) and @is_under(@kinds[own].parent, top))
 }
 
 pub fn Model.is_known(self, number: Str) -> Bool {

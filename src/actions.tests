@@ -1,0 +1,60 @@
+// Chooses what happens next in a random history.
+import random
+import ./model { Action, Kind, Model, range_of, species_rank }
+
+// There are few of each, so that names are reused and rules overlap. Some differ only in case, and
+// some begin or end with another.
+pub const numbers: List<Text> = ["S 1/2", "S1", "S10", "s1"]
+const names: List<Text> = ["a", "A", "b", "a b", "ab", "é", "É", "sp. 1?"]
+const areas: List<List<Text>> = [["K"], ["K", "C"], ["k", "c"], ["K", "C", "M"], ["KC"], ["T", "C"]]
+
+type Step = add | rename | move | merge | split | identify | locate | rule | upload | relabel
+
+pub fn pick<T: Copy + Owned>(edit rng: random.Rng, choices: [T]) -> T {
+  choices[rng.below(choices.size)]
+}
+
+// Returns an action that's valid, unless it has a name that's taken or a parent of the wrong rank.
+pub fn choose(model: Model, edit rng: random.Rng) -> Action {
+  // A history begins with three higher taxa, each inside the last, and three species.
+  count = model.kinds.size
+  if count < 6 {
+    rank = if count < 3 { 2 * count + rng.below(2) } else { species_rank }
+    parent: Int? = if count == 0 { none } else { min(count - 1, 2) }
+    return :add(Kind { rank, name: pick(edit rng, names), parent })
+  }
+
+  loop {
+    step = pick(edit rng, Step.all[..] + [Step.identify, :locate, :rule, :rule])
+    if fill_in(model, step, edit rng) is some(action) { return action }
+  }
+}
+
+// Returns none if the step doesn't apply.
+fn fill_in(model: Model, step: Step, edit rng: random.Rng) -> Action? {
+  kinds = range_of(model.kinds.size)
+  living = kinds.filter(kind => not model.kinds[kind].has_ended)
+  species = living.filter(kind => model.kinds[kind].rank == species_rank)
+  groups = living.filter(kind => not species.has(kind))
+  (one, other, taxon) = (pick(edit rng, species), pick(edit rng, species), pick(edit rng, living))
+  (number, name, area) = (pick(edit rng, numbers), pick(edit rng, names), pick(edit rng, areas))
+  is_rare = rng.below(6) == 0
+  parent: Int? = if is_rare { none } else { pick(edit rng, groups) }
+  shown = numbers.filter(each_number => each_number == number or rng.below(3) == 0)
+  if one == other and step is :merge | :split { return none }
+  match step {
+    :add => Action.add(Kind { rank: min(rng.below(18), species_rank), name, parent })
+    :rename => :rename(taxon, name)
+    :move => :move(taxon, parent)
+    :merge => :merge(one, other)
+    :split => :split(one, name, other)
+    :identify => :identify(number, if is_rare { none } else { one })
+    :locate => :locate(number, if is_rare { [] } else { area })
+    :rule => {
+      split = try rng.choice(kinds.filter(kind => model.kinds[kind].was_split))
+      :rule(split, area, if is_rare { none } else { pick(edit rng, model.kinds[split].successors) })
+    }
+    :upload => :upload(shown)
+    :relabel => :relabel(try rng.choice(model.images.keys()), if is_rare { [] } else { shown })
+  }
+}
