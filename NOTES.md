@@ -16,7 +16,7 @@
 ## Other rules
 - A species is named by its epithet alone, so renaming a genus renames its species' paths. A name is unique among its siblings, whatever its case, and a parent has a wider rank.
 - In a path, a space is written as `_`, and case matters. A name can't have `/`, `\`, `_` or `~`, or begin with a dot.
-- Unresolved specimens are filed in `NAME~unresolved`, beside the split's new parts, and unidentified ones in `~unidentified` at the top. Those are listed only while they have images.
+- Unresolved specimens are filed in `NAME~unresolved`, beside the split's new parts, and unidentified ones in `~unidentified` at the top. Those are listed only while they have images. A merged species' path is shown as `NAME~merged`, and has no folder.
 - A part that keeps a split species' name is a new species with a new id. Specimens stay unresolved even if the parts are merged again.
 - Only species are merged, split or given in an identification, and only while they're accepted. A merge or a split can't be undone: add the species again, and identify its specimens.
 - A specimen's latest identification counts, whoever made it, and no rule overrides it. Rules apply only to splits that came after it.

@@ -79,8 +79,9 @@ pub fn Model.fault(self) -> Text? {
 }
 
 pub fn Model.path(self, kind: Int) -> Text {
-  Kind { name, parent, was_split, .. } = @kinds[kind]
-  own = name.replace(" ", "_") + if was_split { "~unresolved" } else { "" }
+  Kind { name, parent, has_ended, was_split, .. } = @kinds[kind]
+  mark = if was_split { "~unresolved" } else if has_ended { "~merged" } else { "" }
+  own = name.replace(" ", "_") + mark
   if parent is some(above) { "{@path(above)}/{own}" } else { own }
 }
 
