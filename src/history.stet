@@ -8,13 +8,51 @@ pub type History<K: store.SavedKey, V: Copy + Owned, By: store.Indexes<(
   Moment,
 ), V> = store.NoIndexes> = store.Table<(K, Moment), V, store.InMemory, By>
 
+// The moment of `subject`'s last row up to `at`.
+pub spec fn last_recorded<K: store.SavedKey, V: Copy + Owned, By: store.Indexes<(K, Moment), V>>(
+  rows: History<K, V, By>,
+  subject: K,
+  at: Moment,
+) -> Moment? {
+  opaque
+
+  decreases at.micros() + (1 << 59)
+  claim if result is some(since) { since <= at and rows.row((subject, since)) is not none }
+  claim every other: Moment {
+    if other <= at and rows.row((subject, other)) is not none {
+      result is some(since) and other <= since
+    }
+  }
+
+  if rows.row((subject, at)) is not none { return at }
+  if at - 1us < at { last_recorded(rows, subject, at - 1us) } else { none }
+}
+
+// What held for `subject` at a moment. Every claim about the records is in terms of this.
+pub spec fn held<K: store.SavedKey, V: Copy + Owned, By: store.Indexes<(K, Moment), V>>(
+  rows: History<K, V, By>,
+  subject: K,
+  at: Moment,
+) -> V? {
+  opaque
+  rows.row((subject, try last_recorded(rows, subject, at)))
+}
+
 // Returns when the row that held for `subject` at a moment was recorded.
 fn recorded_at<K: store.SavedKey, V: Copy + Owned, By: store.Indexes<(K, Moment), V>>(
   rows: History<K, V, By>,
   subject: K,
   at: Moment,
 ) -> Moment? {
-  for row in rows.all().under(subject).through((subject, at)).reversed() { return row.key().1 }
+  claim result == last_recorded(rows, subject, at)
+
+  for row in rows.all().under(subject).through((subject, at)).reversed() {
+    prove row.key().0 == subject and row.key().1 <= at
+    prove rows.row((subject, row.key().1)) is not none
+    prove last_recorded(rows, subject, at) == row.key().1
+    return row.key().1
+  }
+
   none
 }
 
@@ -36,7 +74,16 @@ pub fn value_at<K: store.SavedKey, V: Copy + Owned, By: store.Indexes<(K, Moment
   subject: K,
   at: Moment,
 ) -> V? {
-  for row in rows.all().under(subject).through((subject, at)).reversed() { return row.value() }
+  claim identical(result, held(rows, subject, at))
+
+  for row in rows.all().under(subject).through((subject, at)).reversed() {
+    prove row.key().0 == subject and row.key().1 <= at
+    prove rows.row((subject, row.key().1)) is not none
+    prove last_recorded(rows, subject, at) == row.key().1
+    return row.value()
+  }
+
+  prove last_recorded(rows, subject, at) is none
   none
 }
 
@@ -72,12 +119,26 @@ pub fn Span.overlap(self, other: Span) -> Span {
 // A span that's cut into stretches, in any order, each with what held throughout it.
 pub type Timeline<T> = List<(Span, T)>
 
+pub spec fn covers<T: Exact>(stretches: [(Span, T)], at: Moment) -> Bool {
+  any (stretch, _) in stretches { stretch.has(at) }
+}
+
+pub spec fn is_during(spans: [Span], at: Moment) -> Bool {
+  any span in spans { span.has(at) }
+}
+
 // Returns what held for `subject` at the end of `span`, and how much of the span it had held for.
 pub fn last_stretch<K: store.SavedKey, V: Copy + Owned, By: store.Indexes<(K, Moment), V>>(
   rows: History<K, V, By>,
   subject: K,
   span: Span,
 ) -> (Span, V?) {
+  claim result.0.through == span.through and result.0.after >= span.after
+  claim result.0.is_empty() == span.is_empty()
+  claim every at: Moment {
+    if result.0.has(at) { identical(result.1, held(rows, subject, at)) }
+  }
+
   since = recorded_at(rows, subject, span.through) else return (span, none)
   (Span { ..span, after: max(span.after, since - 1us) }, rows.get((subject, since)))
 }
@@ -87,8 +148,18 @@ pub fn timeline<K: store.SavedKey, V: Copy + Owned, By: store.Indexes<(K, Moment
   subject: K,
   span: Span,
 ) -> Timeline<V?> {
+  claim every at: Moment { covers(result, at) == span.has(at) }
+  claim every (stretch, value) in result {
+    every at: Moment {
+      if stretch.has(at) { identical(value, held(rows, subject, at)) }
+    }
+  }
+
   var stretches = Timeline<V?>(), rest = span
   while not rest.is_empty() {
+    invariant rest.after == span.after and rest.through <= span.through
+    invariant every at: Moment { covers(stretches, at) == (span.has(at) and not rest.has(at)) }
+
     (stretch, value) = last_stretch(rows, subject, rest)
     stretches.push((stretch, value))
     rest.through = stretch.after
