@@ -55,6 +55,8 @@ data TaxonIndexes {
 
 TaxonIndexes is store.Indexes<(TaxonId, Moment), Taxon> {
   fn add_keys(edit self, key: (TaxonId, Moment), taxon: Taxon) {
+    claim if taxon.fate is not :accepted { @ended.has(key.0) }
+
     @place.add(place_key(taxon.parent, taxon.folder_name()))
     for successor in taxon.successors() { @successor.add(successor) }
     if taxon.fate is not :accepted { @ended.add(key.0) }
@@ -76,12 +78,24 @@ pub fn Classification.only_grew(self, before: Classification, span: Span) -> Boo
   history.only_grew(before.taxa, taxa, span)
 }
 
+pub spec fn Classification.version(self, id: TaxonId, at: Moment) -> Taxon? {
+  history.held(@taxa, id, at)
+}
+
+pub spec fn Classification.fate_of(self, id: TaxonId, at: Moment) -> Fate {
+  @version(id, at)?.fate else :accepted
+}
+
 pub fn Classification.taxon(self, id: TaxonId, at: Moment) -> Taxon? {
+  claim result == @version(id, at)
+
   history.value_at(@taxa, id, at)
 }
 
 // Like `taxon`, for an id that a stored row of that time refers to.
 pub fn Classification.known(self, id: TaxonId, at: Moment) -> Taxon {
+  claim @version(id, at) == result
+
   @taxon(id, at) else panic("a row refers only to taxa that were added before it")
 }
 
@@ -100,22 +114,44 @@ pub fn Taxon.folder_name(self) -> Text {
   }
 }
 
-// Returns the path of a taxon's folder, such as "Nymphalidae/Bicyclus/safitza".
-pub fn Classification.path(self, id: TaxonId, at: Moment) -> Text {
-  var names = List<Text>(), next: TaxonId? = id
-  while next is some(current) {
-    taxon = @known(current, at)
-    names.push(taxon.folder_name())
-    next = taxon.parent
-  }
+// Whether `path` is a taxon's folder name, after its parent's path and a slash if it has a parent.
+pub spec fn Classification.has_path(self, id: TaxonId, path: [u8], at: Moment) -> Bool {
+  decreases path.size
 
-  names.reversed().join("/")
+  taxon = @version(id, at) else return false
+  name = taxon.folder_name()
+  if not path.ends_with(name) { return false }
+  size = path.size - name.size
+  parent = taxon.parent else return size == 0
+  size > 0 and path[size - 1] == '/' and @has_path(parent, path[..size - 1], at)
+}
+
+// Returns the path of a taxon's folder, such as "Nymphalidae/Bicyclus/safitza".
+// allow(may-not-terminate): a parent has a wider rank, so this goes at most seven deep.
+pub fn Classification.path(self, id: TaxonId, at: Moment) -> Text {
+  claim @has_path(id, result, at)
+
+  taxon = @known(id, at)
+  name = taxon.folder_name()
+  if taxon.parent is some(parent) { "{@path(parent, at)}/{name}" } else { name }
 }
 
 // Returns the parts of `span` in which a taxon's folder had this path.
+// allow(deep-input): a parent has a wider rank, so this goes at most seven deep.
 pub fn Classification.when_at(self, id: TaxonId, path: Str, span: Span) -> List<Span> {
+  decreases path.size
+  claim every at: Moment {
+    history.is_during(result, at) == (span.has(at) and @has_path(id, path, at))
+  }
+
+  versions = history.timeline(@taxa, id, span)
   var times = List<Span>()
-  for (stretch, version) in history.timeline(@taxa, id, span) {
+  for done, (stretch, version) in versions {
+    invariant every at: Moment {
+      history.is_during(times, at)
+        == (history.covers(versions[..done], at) and @has_path(id, path, at))
+    }
+
     taxon = version else continue
     rest = path.strip_suffix(taxon.folder_name()) else continue
     if taxon.parent is some(parent) {
@@ -130,9 +166,32 @@ pub fn Classification.when_at(self, id: TaxonId, path: Str, span: Span) -> List<
 
 // Returns a species' fate throughout `span`, without reading its renames and moves.
 pub fn Classification.fates(self, id: TaxonId, span: Span) -> Timeline<Fate> {
+  claim every at: Moment { history.covers(result, at) == span.has(at) }
+  claim every (stretch, fate) in result {
+    every at: Moment {
+      if stretch.has(at) { fate == @fate_of(id, at) }
+    }
+  }
+
   endings = @taxa.all_with_key(it => it.ended, id).keys()
+  prove every at: Moment {
+    if @fate_of(id, at) is not :accepted {
+      any (_, since) in endings { since <= at }
+    }
+  } by {
+    if history.last_recorded(@taxa, id, at) is some(since) {
+      prove @taxa.row((id, since)) == @version(id, at)
+      prove endings.has((id, since))
+    }
+  }
+
   var fates = Timeline<Fate>(), rest = span
   while not rest.is_empty() and endings.any(((_, since)) => since <= rest.through) {
+    invariant rest.after == span.after and rest.through <= span.through
+    invariant every at: Moment {
+      history.covers(fates, at) == (span.has(at) and not rest.has(at))
+    }
+
     (stretch, taxon) = history.last_stretch(@taxa, id, rest)
     fates.push((stretch, taxon?.fate else :accepted))
     rest.through = stretch.after

@@ -46,7 +46,21 @@ pub fn Images.only_grew(self, before: Images, span: Span) -> Bool {
     and history.only_grew(before.shown, shown, span)
 }
 
-pub fn Images.get(self, name: Str) -> Image? { @files.get(name) }
+pub spec fn Images.stored(self, name: ImageName) -> Image? { @files.row(name) }
+
+pub fn Images.get(self, name: Str) -> Image? {
+  claim identical(result, @stored(name))
+
+  @files.get(name)
+}
+
+pub spec fn Images.list(self, name: ImageName, at: Moment) -> Numbers? {
+  history.held(@shown, name, at)
+}
+
+pub spec fn Images.shows(self, name: ImageName, number: Text, at: Moment) -> Bool {
+  @list(name, at) is some(numbers) and any shown in numbers { shown == number }
+}
 
 pub fn Images.add(
   edit self,
@@ -71,12 +85,19 @@ pub fn Images.uploaded_at(self, name: ImageName) -> Moment? { history.first_reco
 
 // Returns an image's list of specimens, or none if it hadn't been uploaded.
 pub fn Images.list_at(self, name: ImageName, at: Moment) -> Numbers? {
+  claim result == @list(name, at)
+
   history.value_at(@shown, name, at)
 }
 
 // Returns the list that an image had at the end of `span`, and how much of the span it had had it
 // for. Lists are read one at a time, since all of a drawer's may not fit in a request's memory.
 pub fn Images.last_list(self, name: ImageName, span: Span) -> (Span, Numbers?) {
+  claim result.0.through == span.through and result.0.after >= span.after
+  claim every at: Moment {
+    if result.0.has(at) { result.1 == @list(name, at) }
+  }
+
   history.last_stretch(@shown, name, span)
 }
 

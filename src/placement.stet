@@ -12,7 +12,84 @@ pub type Status = unidentified | identified | placed_by_rule | unresolved
 // one.
 pub data Placement { status: Status, species: TaxonId? }
 
+// The species that a merge or a rule sends a specimen on to, or none if it stays.
+pub spec fn successor(state: State, species: TaxonId, number: Text, at: Moment) -> TaxonId? {
+  opaque
+  match state.taxa.fate_of(species, at) {
+    :accepted => none
+    :merged(into) => into
+    :split(_) => state.specimens.ruled(species, state.specimens.origin(number, at) else [], at)
+  }
+}
+
+// Where following successors comes to an end, if it does within so many steps.
+pub spec fn followed(
+  state: State,
+  species: TaxonId,
+  number: Text,
+  at: Moment,
+  steps: Int,
+) -> TaxonId? {
+  decreases steps
+
+  next = successor(state, species, number, at) else return species
+  if steps > 0 { followed(state, next, number, at, steps - 1) } else { none }
+}
+
+pub spec data Steps { count: Int }
+
+pub spec fn leads_to(
+  state: State,
+  first: TaxonId,
+  last: TaxonId,
+  number: Text,
+  at: Moment,
+) -> Bool {
+  opaque
+  any steps: Steps { followed(state, first, number, at, steps.count) == last }
+}
+
+// Whether a specimen was filed under this species, where none is for the unidentified.
+pub spec fn is_placed(state: State, number: Text, species: TaxonId?, at: Moment) -> Bool {
+  first = state.specimens.label(number, at) else return species is none
+  species is some(last) and leads_to(state, first, last, number, at)
+}
+
+proof fn leads_on(state: State, first: TaxonId, last: TaxonId, number: Text, at: Moment) {
+  about leads_to(state, first, last, number, at)
+  claim if successor(state, first, number, at) is some(next) {
+    if leads_to(state, next, last, number, at) { leads_to(state, first, last, number, at) }
+  } else {
+    if first == last { leads_to(state, first, last, number, at) }
+  }
+
+  leads_within(state, first, last, number, at, Steps { count: 0 })
+  if successor(state, first, number, at) is some(next) {
+    prove every steps: Steps {
+      if followed(state, next, number, at, steps.count) == last {
+        leads_to(state, first, last, number, at)
+      }
+    } by {
+      leads_within(state, first, last, number, at, Steps { count: max(steps.count, 0) + 1 })
+    }
+  }
+}
+
+proof fn leads_within(
+  state: State,
+  first: TaxonId,
+  last: TaxonId,
+  number: Text,
+  at: Moment,
+  steps: Steps,
+) {
+  claim if followed(state, first, number, at, steps.count) == last {
+    leads_to(state, first, last, number, at)
+  }
+}
+
 pub fn place(state: State, number: Str, at: Moment) -> Placement {
+  claim is_placed(state, number, result.species, at)
   claim (result.status is :unidentified) == (state.specimens.identified_as(number, at) is none)
   claim (result.status is :unidentified) == (result.species is none)
 
@@ -48,6 +125,7 @@ pub fn place(state: State, number: Str, at: Moment) -> Placement {
     else return Placement { status: :unidentified, species: none }
   passed = lineage(state, first, number, at)
   species = passed[passed.size - 1]
+  proof lineage_leads_on(state, passed, number, at)
   status: Status = if was_split(state, species, at) {
     :unresolved
   } else if passed[..passed.size - 1].any(id => was_split(state, id, at)) {
@@ -66,6 +144,7 @@ fn was_split(state: State, species: TaxonId, at: Moment) -> Bool {
 // Returns each species that a specimen has passed through, from the one that it was identified as.
 fn lineage(state: State, first: TaxonId, number: Str, at: Moment) -> List<TaxonId> {
   claim result.size >= 1 and result[0] == first
+  claim every i in 0..result.size { result.get(i + 1) == successor(state, result[i], number, at) }
   claim every i in 0..result.size {
     match state.taxa.known(result[i], at).fate {
       :accepted => i == result.size - 1
@@ -80,7 +159,17 @@ fn lineage(state: State, first: TaxonId, number: Str, at: Moment) -> List<TaxonI
   passed
 }
 
+proof fn lineage_leads_on(state: State, passed: [TaxonId], number: Text, at: Moment) {
+  require passed.size >= 1
+  require every i in 0..passed.size { passed.get(i + 1) == successor(state, passed[i], number, at) }
+  claim leads_to(state, passed[0], passed[passed.size - 1], number, at)
+
+  if passed.size > 1 { lineage_leads_on(state, passed[1..], number, at) }
+}
+
 fn next_species(state: State, species: TaxonId, number: Str, at: Moment) -> TaxonId? {
+  claim result == successor(state, species, number, at)
+
   match state.taxa.known(species, at).fate {
     :accepted => none
     :merged(into) => into
@@ -95,8 +184,20 @@ fn ruling(state: State, split: TaxonId, number: Str, at: Moment) -> TaxonId? {
 
 // Returns the species that `place` gives a specimen throughout `span`.
 pub fn stays(state: State, number: Str, span: Span) -> Timeline<TaxonId?> {
+  claim every at: Moment { history.covers(result, at) == span.has(at) }
+  claim every (stretch, species) in result {
+    every at: Moment {
+      if stretch.has(at) { is_placed(state, number, species, at) }
+    }
+  }
+
+  identifications = state.specimens.identifications_in(number, span)
   var found = Timeline<TaxonId?>()
-  for (stretch, identification) in state.specimens.identifications_in(number, span) {
+  for done, (stretch, identification) in identifications {
+    invariant every at: Moment {
+      history.covers(found, at) == history.covers(identifications[..done], at)
+    }
+
     if identification?.species is some(first) {
       found.append(stays_from(state, first, number, stretch))
     } else {
@@ -107,10 +208,25 @@ pub fn stays(state: State, number: Str, span: Span) -> Timeline<TaxonId?> {
   found
 }
 
+// allow(may-not-terminate): a species ends before its successors do, so they never lead back to it.
 fn stays_from(state: State, species: TaxonId, number: Str, span: Span) -> Timeline<TaxonId?> {
+  claim every at: Moment { history.covers(result, at) == span.has(at) }
+  claim every (stretch, stay) in result {
+    every at: Moment {
+      if stretch.has(at) {
+        stay is some(last) and leads_to(state, species, last, number, at)
+      }
+    }
+  }
+
+  steps = successors(state, species, number, span)
   var found = Timeline<TaxonId?>()
-  for (stretch, successor) in successors(state, species, number, span) {
-    if successor is some(next) {
+  for done, (stretch, onward) in steps {
+    invariant every at: Moment {
+      history.covers(found, at) == history.covers(steps[..done], at)
+    }
+
+    if onward is some(next) {
       found.append(stays_from(state, next, number, stretch))
     } else {
       found.push((stretch, species))
@@ -122,8 +238,20 @@ fn stays_from(state: State, species: TaxonId, number: Str, span: Span) -> Timeli
 
 // Returns what `next_species` gives throughout `span`.
 fn successors(state: State, species: TaxonId, number: Str, span: Span) -> Timeline<TaxonId?> {
+  claim every at: Moment { history.covers(result, at) == span.has(at) }
+  claim every (stretch, next) in result {
+    every at: Moment {
+      if stretch.has(at) { next == successor(state, species, number, at) }
+    }
+  }
+
+  fates = state.taxa.fates(species, span)
   var found = Timeline<TaxonId?>()
-  for (stretch, fate) in state.taxa.fates(species, span) {
+  for done, (stretch, fate) in fates {
+    invariant every at: Moment {
+      history.covers(found, at) == history.covers(fates[..done], at)
+    }
+
     match fate {
       :accepted => found.push((stretch, none))
       :merged(into) => found.push((stretch, into))
@@ -135,8 +263,22 @@ fn successors(state: State, species: TaxonId, number: Str, span: Span) -> Timeli
 }
 
 fn rulings(state: State, split: TaxonId, number: Str, span: Span) -> Timeline<TaxonId?> {
+  claim every at: Moment { history.covers(result, at) == span.has(at) }
+  claim every (stretch, part) in result {
+    every at: Moment {
+      if stretch.has(at) {
+        part == state.specimens.ruled(split, state.specimens.origin(number, at) else [], at)
+      }
+    }
+  }
+
+  localities = state.specimens.localities_in(number, span)
   var found = Timeline<TaxonId?>()
-  for (stretch, locality) in state.specimens.localities_in(number, span) {
+  for done, (stretch, locality) in localities {
+    invariant every at: Moment {
+      history.covers(found, at) == history.covers(localities[..done], at)
+    }
+
     found.append(state.specimens.rulings(split, locality else [], stretch))
   }
 

@@ -53,8 +53,14 @@ pub fn Specimens.only_grew(self, before: Specimens, span: Span) -> Bool {
     and history.only_grew(before.rules, rules, span)
 }
 
+pub spec fn Specimens.label(self, number: Text, at: Moment) -> TaxonId? {
+  history.held(@identifications, number, at)?.species
+}
+
 // Returns the species in the specimen's latest identification, whatever has become of it since.
 pub fn Specimens.identified_as(self, number: Str, at: Moment) -> TaxonId? {
+  claim result == @label(number, at)
+
   (try history.value_at(@identifications, number, at)).species
 }
 
@@ -73,6 +79,13 @@ pub fn Specimens.identifications_of(
 }
 
 pub fn Specimens.identifications_in(self, number: Str, span: Span) -> Timeline<Identification?> {
+  claim every at: Moment { history.covers(result, at) == span.has(at) }
+  claim every (stretch, identification) in result {
+    every at: Moment {
+      if stretch.has(at) { identification?.species == @label(number, at) }
+    }
+  }
+
   history.timeline(@identifications, number, span)
 }
 
@@ -87,12 +100,25 @@ pub fn Specimens.identify(
   @identifications.insert((number, at), Identification { species })
 }
 
+pub spec fn Specimens.origin(self, number: Text, at: Moment) -> Locality? {
+  history.held(@localities, number, at)
+}
+
 // Returns none if no locality has been recorded.
 pub fn Specimens.locality_of(self, number: Str, at: Moment) -> Locality? {
+  claim result == @origin(number, at)
+
   history.value_at(@localities, number, at)
 }
 
 pub fn Specimens.localities_in(self, number: Str, span: Span) -> Timeline<Locality?> {
+  claim every at: Moment { history.covers(result, at) == span.has(at) }
+  claim every (stretch, locality) in result {
+    every at: Moment {
+      if stretch.has(at) { locality == @origin(number, at) }
+    }
+  }
+
   history.timeline(@localities, number, span)
 }
 
@@ -117,13 +143,28 @@ fn rule_key(split: TaxonId, area: [PlaceName]) -> Text {
   "{split}\n{area.map(place => unicode.name_key(place)).join("\n")}"
 }
 
+spec fn Specimens.own_rule(self, split: TaxonId, area: [PlaceName], at: Moment) -> TaxonId? {
+  opaque
+  if area.size > 1 << 48 { return none }
+  history.held(@rules, rule_key(split, area), at)?.species
+}
+
+// The part that's named by the rule for a locality, or else by the rules for the places around it.
+pub spec fn Specimens.ruled(self, split: TaxonId, locality: [PlaceName], at: Moment) -> TaxonId? {
+  if locality.is_empty() { return none }
+  @own_rule(split, locality, at) else @ruled(split, locality[..locality.size - 1], at)
+}
+
 // Returns the species that a split's rule for exactly this area names.
 pub fn Specimens.rule_for(self, split: TaxonId, area: [PlaceName], at: Moment) -> TaxonId? {
+  claim result == @own_rule(split, area, at)
+
   (try history.value_at(@rules, rule_key(split, area), at)).species
 }
 
 // Returns the species that the narrowest rule around a locality names.
 pub fn Specimens.ruling(self, split: TaxonId, locality: [PlaceName], at: Moment) -> TaxonId? {
+  claim result == @ruled(split, locality, at)
   claim if result is none {
     every last in 0..locality.size { @rule_for(split, locality[..last + 1], at) is none }
   } else {
@@ -136,6 +177,8 @@ pub fn Specimens.ruling(self, split: TaxonId, locality: [PlaceName], at: Moment)
   }
 
   for last in reverse 0..locality.size {
+    invariant @ruled(split, locality, at) == @ruled(split, locality[..last], at)
+
     if @rule_for(split, locality[..last + 1], at) is some(species) { return species }
   }
 
@@ -143,16 +186,30 @@ pub fn Specimens.ruling(self, split: TaxonId, locality: [PlaceName], at: Moment)
 }
 
 // Returns what `ruling` gives throughout `span`.
+// allow(deep-input): a locality has at most 12 places.
 pub fn Specimens.rulings(
   self,
   split: TaxonId,
   locality: [PlaceName],
   span: Span,
 ) -> Timeline<TaxonId?> {
+  decreases locality.size
+  claim every at: Moment { history.covers(result, at) == span.has(at) }
+  claim every (stretch, part) in result {
+    every at: Moment {
+      if stretch.has(at) { part == @ruled(split, locality, at) }
+    }
+  }
+
   if locality.is_empty() { return [(span, none)] }
 
+  rules = history.timeline(@rules, rule_key(split, locality), span)
   var rulings = Timeline<TaxonId?>()
-  for (stretch, rule) in history.timeline(@rules, rule_key(split, locality), span) {
+  for done, (stretch, rule) in rules {
+    invariant every at: Moment {
+      history.covers(rulings, at) == history.covers(rules[..done], at)
+    }
+
     if rule?.species is some(species) {
       rulings.push((stretch, species))
     } else {
