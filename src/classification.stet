@@ -78,6 +78,10 @@ pub fn Classification.only_grew(self, before: Classification, span: Span) -> Boo
   history.only_grew(before.taxa, taxa, span)
 }
 
+pub spec fn Classification.keeps(self, before: Classification, end: Moment) -> Bool {
+  history.agree_through(before.taxa, @taxa, end)
+}
+
 pub spec fn Classification.version(self, id: TaxonId, at: Moment) -> Taxon? {
   history.held(@taxa, id, at)
 }

@@ -179,3 +179,22 @@ pub fn only_grew<K: store.SavedKey, V: Copy + Owned + Equal, By: store.Indexes<(
 ) -> Bool {
   after.all_changes(before, ((_, at), old_row, _) => old_row is none and span.has(at))
 }
+
+// Whether two tables have the same rows up to `end`.
+pub spec fn agree_through<K: store.SavedKey, V: Copy + Owned, By: store.Indexes<(K, Moment), V>>(
+  one: History<K, V, By>,
+  other: History<K, V, By>,
+  end: Moment,
+) -> Bool {
+  claim if result {
+    every subject: K {
+      every at: Moment {
+        if at <= end { identical(held(one, subject, at), held(other, subject, at)) }
+      }
+    }
+  }
+
+  every key: (K, Moment) {
+    if key.1 <= end { identical(one.row(key), other.row(key)) }
+  }
+}

@@ -46,6 +46,12 @@ pub fn Images.only_grew(self, before: Images, span: Span) -> Bool {
     and history.only_grew(before.shown, shown, span)
 }
 
+pub spec fn Images.keeps(self, before: Images, end: Moment) -> Bool {
+  history.agree_through(before.shown, @shown, end) and every name: ImageName {
+    before.stored(name) is none or identical(@stored(name), before.stored(name))
+  }
+}
+
 pub spec fn Images.stored(self, name: ImageName) -> Image? { @files.row(name) }
 
 pub fn Images.get(self, name: Str) -> Image? {

@@ -8,6 +8,7 @@ import server/config
 import server/http
 import server/members
 import server/saved_state
+import ./past  // It has only proofs, which are checked because it's imported.
 import ./roles
 import ./state { database }
 import ./routes/citations

@@ -142,7 +142,7 @@ fn was_split(state: State, species: TaxonId, at: Moment) -> Bool {
 }
 
 // Returns each species that a specimen has passed through, from the one that it was identified as.
-fn lineage(state: State, first: TaxonId, number: Str, at: Moment) -> List<TaxonId> {
+pub fn lineage(state: State, first: TaxonId, number: Str, at: Moment) -> List<TaxonId> {
   claim result.size >= 1 and result[0] == first
   claim every i in 0..result.size { result.get(i + 1) == successor(state, result[i], number, at) }
   claim every i in 0..result.size {

@@ -53,6 +53,12 @@ pub fn Specimens.only_grew(self, before: Specimens, span: Span) -> Bool {
     and history.only_grew(before.rules, rules, span)
 }
 
+pub spec fn Specimens.keeps(self, before: Specimens, end: Moment) -> Bool {
+  history.agree_through(before.identifications, @identifications, end)
+    and history.agree_through(before.localities, @localities, end)
+    and history.agree_through(before.rules, @rules, end)
+}
+
 pub spec fn Specimens.label(self, number: Text, at: Moment) -> TaxonId? {
   history.held(@identifications, number, at)?.species
 }
@@ -143,10 +149,14 @@ fn rule_key(split: TaxonId, area: [PlaceName]) -> Text {
   "{split}\n{area.map(place => unicode.name_key(place)).join("\n")}"
 }
 
+pub spec fn Specimens.rule_under(self, key: Text, at: Moment) -> Rule? {
+  history.held(@rules, key, at)
+}
+
 spec fn Specimens.own_rule(self, split: TaxonId, area: [PlaceName], at: Moment) -> TaxonId? {
   opaque
-  if area.size > 1 << 48 { return none }
-  history.held(@rules, rule_key(split, area), at)?.species
+  if area.size > 1 << 48 { return none }  // A proof's lists have no limit, but `rule_key`'s do.
+  @rule_under(rule_key(split, area), at)?.species
 }
 
 // The part that's named by the rule for a locality, or else by the rules for the places around it.

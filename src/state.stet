@@ -54,6 +54,14 @@ pub fn State.signature(self, at: Moment) -> Signature {
   @signatures.get(at) else panic("every change is signed")
 }
 
+// Whether this has all of `before`'s images, and exactly its records up to its latest moment.
+pub spec fn State.continues(self, before: State) -> Bool {
+  before.latest <= @latest
+    and @taxa.keeps(before.taxa, before.latest)
+    and @specimens.keeps(before.specimens, before.latest)
+    and @images.keeps(before.images, before.latest)
+}
+
 pub State is saved_state.Stored {
   keeps_members = true
   keeps_files = true
@@ -70,6 +78,7 @@ pub State is saved_state.Stored {
       and photos.only_grew(before.images, span)
     kept_past = tx.keeps_rule("the past is never rewritten", past_is_kept)
     proved require kept_past
+    proved require after.continues(before)  // past.stet proves what follows from this.
 
     classifies_nothing = taxa.only_grew(before.taxa, history.no_time)
       and records.only_grew(before.specimens, history.no_time)

@@ -8,13 +8,21 @@ import tasks
 import time { Date }
 import server/http
 import server/rules
+import server/saved_state
 import /src/dates
-import /src/state { database }
+import /src/state { database, State }
 
 pub data AsOf is http.Query { as_of: Date? }
 
 // Returns the moment to read at. A date that hasn't begun is refused, since it's likely a slip.
 pub fn AsOf.moment(self, now: Moment) -> Moment {
+  // A day that has ended is read at its last moment, and only once it has been saved as closed.
+  claim if succeeds and @as_of is some(day) {
+    result.micros() == day.start_of_day().micros() + 86_400_000_000 - 1
+      and (result >= now
+        or any saved_state.Database<State>.state(_) returned saved { result <= saved.latest })
+  }
+
   date = @as_of else return dates.present
   end = dates.end_of(date)
   if date.start_of_day() > max(now, database.state().latest) {
