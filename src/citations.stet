@@ -5,14 +5,18 @@
 // on holding, even if it was made this morning and its species is renamed this afternoon.
 import time { Date }
 import ./classification { TaxonId }
-import ./history { Span }
+import ./dates
+import ./history { Span, covers, is_during }
 import ./images { Image, ImageName }
-import ./placement
+import ./placement { has_folder, is_placed }
 import ./state { State }
 
 // Returns the date to cite for what's seen as of `at`. `latest` is the moment of the last change,
 // which is later than `now` if the clock has been set back.
 pub fn date_to_cite(at: Moment, now: Moment, latest: Moment) -> Date {
+  // The date never ends before the records that were seen, unless they're from after the year 9999.
+  claim min(at, latest) <= dates.end_of(result) or result.year == 9999
+
   time.date(min(at, max(now, latest)))
 }
 
@@ -24,11 +28,36 @@ pub fn encode_path(path: Str) -> Text {
   path.split('/').map(name => name.percent_encode()).join("/")
 }
 
+pub spec fn is_in_folder(state: State, number: Text, folder: [u8], at: Moment) -> Bool {
+  opaque
+  any species: TaxonId? {
+    is_placed(state, number, species, at) and has_folder(state, species, folder, at)
+  }
+}
+
+// Whether an image showed a specimen that was in this folder.
+pub spec fn is_filed(state: State, image: ImageName, folder: [u8], at: Moment) -> Bool {
+  state.images.list(image, at) is some(numbers)
+    and any number in numbers { is_in_folder(state, number, folder, at) }
+}
+
+pub spec fn had_been_filed(state: State, image: ImageName, folder: [u8], through: Moment) -> Bool {
+  any at: Moment {
+    Moment.epoch() < at <= through and is_filed(state, image, folder, at)
+  }
+}
+
 // Returns the image that had been filed at `path` by a moment.
 pub fn resolve(state: State, path: Str, through: Moment) -> Image? {
   // Neither the folders nor the date have any say in which bytes are sent.
   claim if result is some(image) {
     path.cut_last('/').1 is some(file_name) and identical(state.images.get(file_name), some(image))
+  }
+
+  // They're sent exactly if the image had been filed there.
+  claim if path.cut_last('/') is (start, some(file_name))
+      and state.images.stored(file_name) is not none {
+    (result is not none) == had_been_filed(state, file_name, start, through)
   }
 
   (folder, last) = path.cut_last('/')
@@ -37,11 +66,25 @@ pub fn resolve(state: State, path: Str, through: Moment) -> Image? {
 }
 
 fn was_filed(state: State, image: Str, folder: Str, through: Moment) -> Bool {
+  claim result == had_been_filed(state, image, folder, through)
+
   past = Span { after: Moment.epoch(), through }
   var search = Search { state, folder, past }, rest = copy past
   while not rest.is_empty() {
-    (stretch, numbers) = state.images.last_list(image, rest)
-    for number in numbers else [] {
+    invariant rest.after == past.after and rest.through <= through
+    invariant every at: Moment {
+      if past.has(at) and not rest.has(at) { not is_filed(state, image, folder, at) }
+    }
+
+    (stretch, list) = state.images.last_list(image, rest)
+    numbers = list else []
+    for done, number in numbers {
+      invariant every i in 0..done {
+        every at: Moment {
+          if stretch.has(at) { not is_in_folder(state, numbers[i], folder, at) }
+        }
+      }
+
       if search.finds(number, stretch) { return true }
     }
 
@@ -60,16 +103,54 @@ type Search {
   species: Map<TaxonId, List<Span>> = Map(),
   specimens: Map<Text, List<Span>> = Map(),
 }
+  claim every id, times in @species {
+    every at: Moment {
+      is_during(times, at) == (@past.has(at) and @state.taxa.has_path(id, @folder, at))
+    }
+  }
+  claim every number, times in @specimens {
+    every at: Moment {
+      is_during(times, at) == (@past.has(at) and is_in_folder(@state, number, @folder, at))
+    }
+  }
 
 // Returns whether a specimen was in the folder at some moment of `span`.
 fn Search.finds(edit self, number: Str, span: Span) -> Bool {
+  claim result == any at: Moment {
+    span.has(at) and @past.has(at) and is_in_folder(@state, number, @folder, at)
+  }
+
   if not @specimens.has(number) { @specimens[number] = @when_filed(number) }
+  prove every time in @specimens[number] {
+    if not time.overlap(span).is_empty() {
+      is_during(@specimens[number], time.overlap(span).through)
+    }
+  }
+
   @specimens[number].any(time => not time.overlap(span).is_empty())
 }
 
 fn Search.when_filed(edit self, number: Str) -> List<Span> {
+  claim every at: Moment {
+    is_during(result, at) == (@past.has(at) and is_in_folder(@state, number, @folder, at))
+  }
+
+  stays = placement.stays(@state, number, @past)
   var times = List<Span>()
-  for (stay, species) in placement.stays(@state, number, @past) {
+  for done, (stay, species) in stays {
+    invariant every at: Moment {
+      is_during(times, at)
+        == (covers(stays[..done], at) and is_in_folder(@state, number, @folder, at))
+    }
+
+    prove every at: Moment {
+      if stay.has(at) {
+        is_in_folder(@state, number, @folder, at) == has_folder(@state, species, @folder, at)
+      }
+    } by {
+      folder_follows_species(@state, number, species, @folder, at)
+    }
+
     times.append(@when_at_folder(species, stay))
   }
 
@@ -78,7 +159,30 @@ fn Search.when_filed(edit self, number: Str) -> List<Span> {
 
 // Returns the parts of `span` in which the folder was this species', or that of the unidentified.
 fn Search.when_at_folder(edit self, species: TaxonId?, span: Span) -> List<Span> {
+  claim every at: Moment {
+    if @past.has(at) or not span.has(at) {
+      is_during(result, at) == (span.has(at) and has_folder(@state, species, @folder, at))
+    }
+  }
+
   id = species else return if @folder == placement.unidentified_folder { [span] } else { [] }
   if not @species.has(id) { @species[id] = @state.taxa.when_at(id, @folder, @past) }
   @species[id].map(time => time.overlap(span)).filter(time => not time.is_empty())
+}
+
+proof fn folder_follows_species(
+  state: State,
+  number: Text,
+  species: TaxonId?,
+  folder: [u8],
+  at: Moment,
+) {
+  require is_placed(state, number, species, at)
+  claim is_in_folder(state, number, folder, at) == has_folder(state, species, folder, at)
+
+  prove every other: TaxonId? {
+    if is_placed(state, number, other, at) { other == species }
+  } by {
+    placement.one_place(state, number, species, other, at)
+  }
 }

@@ -82,6 +82,8 @@ pub spec fn Classification.keeps(self, before: Classification, end: Moment) -> B
   history.agree_through(before.taxa, @taxa, end)
 }
 
+pub spec fn Classification.is_within(self, span: Span) -> Bool { history.is_within(@taxa, span) }
+
 pub spec fn Classification.version(self, id: TaxonId, at: Moment) -> Taxon? {
   history.held(@taxa, id, at)
 }

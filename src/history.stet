@@ -198,3 +198,20 @@ pub spec fn agree_through<K: store.SavedKey, V: Copy + Owned, By: store.Indexes<
     if key.1 <= end { identical(one.row(key), other.row(key)) }
   }
 }
+
+// Whether every row is dated in `span`. Then nothing held before it, and nothing changes after it.
+pub spec fn is_within<K: store.SavedKey, V: Copy + Owned, By: store.Indexes<(K, Moment), V>>(
+  rows: History<K, V, By>,
+  span: Span,
+) -> Bool {
+  claim if result {
+    every subject: K {
+      every at: Moment {
+        identical(held(rows, subject, at), held(rows, subject, min(at, span.through)))
+          and (at > span.after or held(rows, subject, at) is none)
+      }
+    }
+  }
+
+  every key: (K, Moment) { rows.row(key) is none or span.has(key.1) }
+}

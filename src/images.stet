@@ -52,6 +52,8 @@ pub spec fn Images.keeps(self, before: Images, end: Moment) -> Bool {
   }
 }
 
+pub spec fn Images.is_within(self, span: Span) -> Bool { history.is_within(@shown, span) }
+
 pub spec fn Images.stored(self, name: ImageName) -> Image? { @files.row(name) }
 
 pub fn Images.get(self, name: Str) -> Image? {

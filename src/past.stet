@@ -1,8 +1,9 @@
 // Proofs that later changes make no difference to what's read about the past. `State.rules` proves
 // that each change `continues` the state before it, and these hold for any state that does.
+import ./citations { had_been_filed, is_filed, is_in_folder, resolve }
 import ./classification { TaxonId }
 import ./images { ImageName }
-import ./placement { lineage, place, successor }
+import ./placement { Steps, followed, is_placed, leads_to, lineage, place, successor }
 import ./specimens { PlaceName }
 import ./state { State }
 
@@ -10,6 +11,60 @@ import ./state { State }
 pub proof fn changes_add_up(first: State, second: State, third: State) {
   require second.continues(first), third.continues(second)
   claim third.continues(first)
+}
+
+// A path that's made from where one of an image's specimens was leads to that image, with any date
+// from then on.
+pub proof fn citation_works(
+  state: State,
+  name: ImageName,
+  number: Text,
+  at: Moment,
+  path: Text,
+  through: Moment,
+) {
+  require state.is_dated(), state.images.shows(name, number, at), at <= through
+  require not name.bytes.has('/')
+  claim if place(state, number, at) returns placed
+      and placed.path(state, at) returns folder
+      and path == "{folder}/{name}"
+      and resolve(state, path, through) returns found {
+    identical(found, state.images.stored(name))
+  }
+
+  if place(state, number, at) returns placed {
+    if placed.path(state, at) returns folder {
+      prove is_in_folder(state, number, folder, at)
+      prove is_filed(state, name, folder, at)
+      prove had_been_filed(state, name, folder, through)
+    }
+  }
+}
+
+// A citation that has given an image gives the same one for ever, even if its date hadn't ended.
+// So does its path with any later date, or with none.
+pub proof fn citation_lasts(
+  before: State,
+  after: State,
+  path: Text,
+  through: Moment,
+  later: Moment,
+) {
+  require before.is_dated(), after.continues(before), through <= later
+  claim if resolve(before, path, through) returns some(image)
+      and resolve(after, path, later) returns found {
+    identical(found, some(image))
+  }
+
+  if path.cut_last('/') is (folder, some(name)) {
+    prove every at: Moment {
+      if at <= through and is_filed(before, name, folder, at) {
+        had_been_filed(after, name, folder, later)
+      }
+    } by {
+      filing_lasts(before, after, name, folder, at)
+    }
+  }
 }
 
 pub proof fn taxon_stays(before: State, after: State, id: TaxonId, at: Moment) {
@@ -111,4 +166,74 @@ proof fn same_successor(
   claim successor(one, id, number, at) == successor(other, id, number, then)
 
   same_ruling(one, at, other, then, id, one.specimens.origin(number, at) else [])
+}
+
+proof fn same_following(
+  one: State,
+  at: Moment,
+  other: State,
+  then: Moment,
+  first: TaxonId,
+  number: Text,
+  steps: Int,
+) {
+  require alike(one, at, other, then)
+  decreases steps
+  claim followed(one, first, number, at, steps) == followed(other, first, number, then, steps)
+
+  same_successor(one, at, other, then, first, number)
+  if successor(one, first, number, at) is some(next) and steps > 0 {
+    same_following(one, at, other, then, next, number, steps - 1)
+  }
+}
+
+proof fn same_place(one: State, at: Moment, other: State, then: Moment, number: Text) {
+  require alike(one, at, other, then)
+  claim every species: TaxonId? {
+    is_placed(one, number, species, at) == is_placed(other, number, species, then)
+  }
+
+  if one.specimens.label(number, at) is some(first) {
+    prove every steps: Steps {
+      followed(one, first, number, at, steps.count)
+        == followed(other, first, number, then, steps.count)
+    } by {
+      same_following(one, at, other, then, first, number, steps.count)
+    }
+  }
+}
+
+proof fn same_folder(
+  one: State,
+  at: Moment,
+  other: State,
+  then: Moment,
+  number: Text,
+  folder: [u8],
+) {
+  require alike(one, at, other, then)
+  claim if is_in_folder(one, number, folder, at) { is_in_folder(other, number, folder, then) }
+
+  same_place(one, at, other, then, number)
+  prove every id: TaxonId {
+    one.taxa.has_path(id, folder, at) == other.taxa.has_path(id, folder, then)
+  } by {
+    same_path(one, at, other, then, id, folder)
+  }
+}
+
+// A moment after the last change reads just as that change's does, and that one is final.
+proof fn filing_lasts(before: State, after: State, name: ImageName, folder: [u8], at: Moment) {
+  require before.is_dated(), after.continues(before), is_filed(before, name, folder, at)
+  claim min(at, before.latest) > Moment.epoch()
+    and is_filed(after, name, folder, min(at, before.latest))
+
+  then = min(at, before.latest)
+  prove alike(before, at, before, then)
+  records_stay(before, after, then)
+  prove every number: Text {
+    if is_in_folder(before, number, folder, at) { is_in_folder(after, number, folder, then) }
+  } by {
+    same_folder(before, at, after, then, number, folder)
+  }
 }

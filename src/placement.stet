@@ -55,6 +55,39 @@ pub spec fn is_placed(state: State, number: Text, species: TaxonId?, at: Moment)
   species is some(last) and leads_to(state, first, last, number, at)
 }
 
+// A specimen is in only one place at a time.
+pub proof fn one_place(state: State, number: Text, one: TaxonId?, other: TaxonId?, at: Moment) {
+  about is_placed(state, number, one, at), is_placed(state, number, other, at)
+  claim if is_placed(state, number, one, at) and is_placed(state, number, other, at) {
+    one == other
+  }
+
+  if state.specimens.label(number, at) is some(first) {
+    prove every few: Steps {
+      every many: Steps {
+        if followed(state, first, number, at, few.count) is some(a)
+            and followed(state, first, number, at, many.count) is some(b) {
+          a == b
+        }
+      }
+    } by {
+      one_end(state, first, number, at, few.count, many.count)
+    }
+  }
+}
+
+proof fn one_end(state: State, first: TaxonId, number: Text, at: Moment, few: Int, many: Int) {
+  decreases few
+  claim if followed(state, first, number, at, few) is some(a)
+      and followed(state, first, number, at, many) is some(b) {
+    a == b
+  }
+
+  if successor(state, first, number, at) is some(next) and few > 0 {
+    one_end(state, next, number, at, few - 1, many - 1)
+  }
+}
+
 proof fn leads_on(state: State, first: TaxonId, last: TaxonId, number: Text, at: Moment) {
   about leads_to(state, first, last, number, at)
   claim if successor(state, first, number, at) is some(next) {
@@ -287,8 +320,15 @@ fn rulings(state: State, split: TaxonId, number: Str, span: Span) -> Timeline<Ta
 
 pub const unidentified_folder = "~unidentified"
 
+// Whether `path` was that of this species' folder, where none is for the unidentified.
+pub spec fn has_folder(state: State, species: TaxonId?, path: [u8], at: Moment) -> Bool {
+  if species is some(id) { state.taxa.has_path(id, path, at) } else { path == unidentified_folder }
+}
+
 // Returns the path of the folder that a specimen with this placement is filed in.
 pub fn Placement.path(self, state: State, at: Moment) -> Text {
+  claim has_folder(state, @species, result, at)
+
   if @species is some(id) { state.taxa.path(id, at) } else { unidentified_folder }
 }
 

@@ -59,6 +59,12 @@ pub spec fn Specimens.keeps(self, before: Specimens, end: Moment) -> Bool {
     and history.agree_through(before.rules, @rules, end)
 }
 
+pub spec fn Specimens.is_within(self, span: Span) -> Bool {
+  history.is_within(@identifications, span)
+    and history.is_within(@localities, span)
+    and history.is_within(@rules, span)
+}
+
 pub spec fn Specimens.label(self, number: Text, at: Moment) -> TaxonId? {
   history.held(@identifications, number, at)?.species
 }

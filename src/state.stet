@@ -62,6 +62,17 @@ pub spec fn State.continues(self, before: State) -> Bool {
     and @images.keeps(before.images, before.latest)
 }
 
+// Whether every record is dated after 1970 began, and no later than `latest`.
+pub spec fn State.is_dated(self) -> Bool {
+  span = history.Span { after: Moment.epoch(), through: @latest }
+  @latest >= Moment.epoch()
+    and @taxa.is_within(span)
+    and @specimens.is_within(span)
+    and @images.is_within(span)
+}
+
+pub proof fn new_state_is_dated() { claim State {}.is_dated() }
+
 pub State is saved_state.Stored {
   keeps_members = true
   keeps_files = true
@@ -78,7 +89,10 @@ pub State is saved_state.Stored {
       and photos.only_grew(before.images, span)
     kept_past = tx.keeps_rule("the past is never rewritten", past_is_kept)
     proved require kept_past
-    proved require after.continues(before)  // past.stet proves what follows from this.
+
+    // past.stet proves what follows from these.
+    proved require after.continues(before)
+    proved require if before.is_dated() { after.is_dated() }
 
     classifies_nothing = taxa.only_grew(before.taxa, history.no_time)
       and records.only_grew(before.specimens, history.no_time)
