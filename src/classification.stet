@@ -34,6 +34,14 @@ pub fn is_tidy(text: Str) -> Bool {
 // So following successors always leads forward in time, and comes to an end.
 pub type Fate = accepted | merged(TaxonId) | split(List<TaxonId>)
 
+pub spec fn Fate.leads_to(self, id: TaxonId) -> Bool {
+  match self {
+    :accepted => false
+    :merged(into) => into == id
+    :split(into) => into.has(id)
+  }
+}
+
 // A taxon with no parent is at the top of the tree.
 pub data Taxon { rank: Rank, name: Name, parent: TaxonId?, fate: Fate = :accepted }
 
@@ -55,10 +63,20 @@ data TaxonIndexes {
 
 TaxonIndexes is store.Indexes<(TaxonId, Moment), Taxon> {
   fn add_keys(edit self, key: (TaxonId, Moment), taxon: Taxon) {
+    claim every id: TaxonId {
+      if taxon.fate.leads_to(id) { @successor.has(id) }
+    }
+
     claim if taxon.fate is not :accepted { @ended.has(key.0) }
 
     @place.add(place_key(taxon.parent, taxon.folder_name()))
-    for successor in taxon.successors() { @successor.add(successor) }
+    successors = taxon.successors()
+    for done, successor in successors {
+      invariant every i in 0..done { @successor.has(successors[i]) }
+
+      @successor.add(successor)
+    }
+
     if taxon.fate is not :accepted { @ended.add(key.0) }
   }
 }
@@ -234,14 +252,45 @@ pub fn Classification.subtree(self, top: TaxonId, at: Moment) -> List<TaxonId> {
 
 // Returns these taxa, and every species that has ever led to one of them by merges and splits.
 pub fn Classification.with_predecessors(self, taxa: Set<TaxonId>) -> Set<TaxonId> {
+  claim every id in taxa { result.has(id) }
+  claim every id in result { @has_predecessors(result, id) }
+
   var found = taxa, waiting = taxa.keys()
   while waiting.pop() is some(id) {
-    for (predecessor, _) in @taxa.all_with_key(it => it.successor, id).keys() {
+    invariant every other in found { waiting.has(other) or @has_predecessors(found, other) }
+
+    predecessors = @predecessors(id)
+    for done, predecessor in predecessors {
+      invariant every other in found {
+        other == id or waiting.has(other) or @has_predecessors(found, other)
+      }
+
+      invariant every i in 0..done { found.has(predecessors[i]) }
+
       if found.add(predecessor) { waiting.push(predecessor) }
     }
   }
 
   found
+}
+
+// Whether `taxa` has each species that was ever merged or split into this one.
+pub spec fn Classification.has_predecessors(self, taxa: Set<TaxonId>, id: TaxonId) -> Bool {
+  every other: TaxonId {
+    every at: Moment {
+      if @fate_of(other, at).leads_to(id) { taxa.has(other) }
+    }
+  }
+}
+
+fn Classification.predecessors(self, id: TaxonId) -> List<TaxonId> {
+  claim every other: TaxonId {
+    every at: Moment {
+      if @fate_of(other, at).leads_to(id) { result.has(other) }
+    }
+  }
+
+  @taxa.all_with_key(it => it.successor, id).keys().map(((predecessor, _)) => predecessor)
 }
 
 // Returns every species that has ever been merged or split.

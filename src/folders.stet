@@ -1,7 +1,7 @@
 // The folder tree, which is derived from the records for whichever moment is asked for.
 import ./classification { Rank, TaxonId }
 import ./images { ImageName }
-import ./placement { unidentified_folder }
+import ./placement { is_placed, unidentified_folder }
 import ./state { State }
 import ./tally { Tally }
 
@@ -89,25 +89,25 @@ pub fn contents(state: State, folder: Folder, at: Moment) -> Contents {
   match folder {
     :top => subfolders_of(state, none, at)
     :group(id) => subfolders_of(state, id, at)
-    :species(id) => files_of(state, [id], at)
-    :unresolved(ids) => files_of(state, ids, at)
-    :unidentified => {
-      var files = Map<ImageName, List<Text>>()
-      placement.each_unidentified(
-        state,
-        at,
-        (number, image) => files.get_or_insert(image, []).push(number),
-      )
-      listed(files)
-    }
+    :species(id) => files_of(state, specimens_of(state, [id], at), at)
+    :unresolved(ids) => files_of(state, specimens_of(state, ids, at), at)
+    :unidentified => files_of(state, placement.unidentified(state, at), at)
   }
 }
 
-fn files_of(state: State, species: [TaxonId], at: Moment) -> Contents {
+fn specimens_of(state: State, species: [TaxonId], at: Moment) -> List<Text> {
+  claim every number: Text {
+    result.has(number) == any id in species { is_placed(state, number, id, at) }
+  }
+
+  placement.placed_in(state, Set.of(species), at).map(((number, _)) => number)
+}
+
+fn files_of(state: State, numbers: [Text], at: Moment) -> Contents {
   var files = Map<ImageName, List<Text>>()
-  each_placed(state, Set.of(species), at, (_, number, image) => {
-    files.get_or_insert(image, []).push(number)
-  })
+  for number in numbers {
+    for image in state.images.showing(number, at) { files.get_or_insert(image, []).push(number) }
+  }
 
   listed(files)
 }
@@ -128,13 +128,15 @@ fn subfolders_of(state: State, parent: TaxonId?, at: Moment) -> Contents {
   }
 
   var tally = Tally()
-  each_placed(state, Set.of(subfolder_of.keys()), at, (species, _, image) => {
-    tally.add(subfolder_of[species], image)
-  })
+  for (number, species) in placement.placed_in(state, Set.of(subfolder_of.keys()), at) {
+    for image in state.images.showing(number, at) { tally.add(subfolder_of[species], image) }
+  }
 
   if parent is none {
     taxa[unidentified_folder] = none
-    placement.each_unidentified(state, at, (_, image) => tally.add(unidentified_folder, image))
+    for number in placement.unidentified(state, at) {
+      for image in state.images.showing(number, at) { tally.add(unidentified_folder, image) }
+    }
   }
 
   // An accepted taxon is listed even if it's empty, so that curators can find it.
@@ -144,17 +146,5 @@ fn subfolders_of(state: State, parent: TaxonId?, at: Moment) -> Contents {
   Contents {
     total: tally.total(),
     subfolders: subfolders.sorted_by(subfolder => subfolder.name[..]),
-  }
-}
-
-// Calls `visit` with the species, the number and each image of every specimen that was placed in
-// one of `taxa`. Such a specimen was identified as one of them, or as something that led to one.
-fn each_placed(state: State, taxa: Set<TaxonId>, at: Moment, visit: fn(TaxonId, Text, ImageName)) {
-  for source in state.taxa.with_predecessors(taxa) {
-    for number in state.specimens.labeled(source, at) {
-      if placement.place(state, number, at).species is some(species) and taxa.has(species) {
-        for image in state.images.showing(number, at) { visit(species, number, image) }
-      }
-    }
   }
 }

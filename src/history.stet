@@ -58,11 +58,16 @@ fn recorded_at<K: store.SavedKey, V: Copy + Owned, By: store.Indexes<(K, Moment)
 
 // An index finds rows of every age. Given their keys, this returns the subjects of those that held
 // at a moment.
-pub fn subjects_at<K: store.SavedKey, V: Copy + Owned, By: store.Indexes<(K, Moment), V>>(
+pub fn subjects_at<K: store.SavedKey + Equal, V: Copy + Owned, By: store.Indexes<(K, Moment), V>>(
   rows: History<K, V, By>,
   keys: [(K, Moment)],
   at: Moment,
 ) -> List<K> {
+  claim every subject: K {
+    result.has(subject)
+      == (last_recorded(rows, subject, at) is some(since) and keys.has((subject, since)))
+  }
+
   keys.filter_map(((subject, since)) => {
     if recorded_at(rows, subject, at) == since { some(subject) } else { none }
   })

@@ -26,6 +26,10 @@ data ListIndexes { specimen: store.Index<Text> }
 
 ListIndexes is store.Indexes<(ImageName, Moment), Numbers> {
   fn add_keys(edit self, _key: (ImageName, Moment), numbers: Numbers) {
+    claim every key: Text {
+      @specimen.has(key) == ((old @specimen).has(key) or any number in numbers { number == key })
+    }
+
     for number in numbers { @specimen.add(number) }
   }
 }
@@ -111,15 +115,29 @@ pub fn Images.last_list(self, name: ImageName, span: Span) -> (Span, Numbers?) {
 
 // Returns the images that showed a specimen, oldest first.
 pub fn Images.showing(self, number: Str, at: Moment) -> List<ImageName> {
+  claim every name: ImageName { result.has(name) == @shows(name, number, at) }
+
   history.subjects_at(@shown, @shown.all_with_key(it => it.specimen, number).keys(), at)
 }
 
-// Calls `visit` once with each number that an image has ever shown, in order.
-pub fn Images.each_number(self, visit: fn(Text)) {
-  var last = ""
-  for row in @shown.all_by(it => it.specimen) {
-    number = row.walk_key()
-    if number != last { visit(number) }
-    last = number
+// Returns each number that an image has ever shown.
+pub fn Images.ever_shown(self) -> Set<Text> {
+  claim every name: ImageName {
+    every at: Moment {
+      every number in @list(name, at) else [] { result.has(number) }
+    }
   }
+
+  var found = Set<Text>()
+  for row in @shown.all() {
+    invariant every key: (ImageName, Moment) {
+      if @shown.row(key) is some(numbers) and _rest.rows_left().get(key) is none {
+        every number in numbers { found.has(number) }
+      }
+    }
+
+    for number in row.value() { found.add(number) }
+  }
+
+  found
 }

@@ -18,7 +18,10 @@ pub spec fn successor(state: State, species: TaxonId, number: Text, at: Moment) 
   match state.taxa.fate_of(species, at) {
     :accepted => none
     :merged(into) => into
-    :split(_) => state.specimens.ruled(species, state.specimens.origin(number, at) else [], at)
+    :split(parts) => {
+      named = try state.specimens.ruled(species, state.specimens.origin(number, at) else [], at)
+      if parts.has(named) { named } else { none }
+    }
   }
 }
 
@@ -73,6 +76,47 @@ pub proof fn one_place(state: State, number: Text, one: TaxonId?, other: TaxonId
     } by {
       one_end(state, first, number, at, few.count, many.count)
     }
+  }
+}
+
+// So a folder's specimens can be found from their identifications.
+pub proof fn comes_from(
+  state: State,
+  taxa: Set<TaxonId>,
+  number: Text,
+  species: TaxonId,
+  at: Moment,
+) {
+  require every id in taxa { state.taxa.has_predecessors(taxa, id) }
+  require taxa.has(species), is_placed(state, number, species, at)
+  claim state.specimens.label(number, at) is some(first) and taxa.has(first)
+
+  if state.specimens.label(number, at) is some(first) {
+    prove every steps: Steps {
+      if followed(state, first, number, at, steps.count) == species { taxa.has(first) }
+    } by {
+      follows_from(state, taxa, first, number, at, steps.count)
+    }
+  }
+}
+
+proof fn follows_from(
+  state: State,
+  taxa: Set<TaxonId>,
+  first: TaxonId,
+  number: Text,
+  at: Moment,
+  steps: Int,
+) {
+  require every id in taxa { state.taxa.has_predecessors(taxa, id) }
+  decreases steps
+  claim if followed(state, first, number, at, steps) is some(last) and taxa.has(last) {
+    taxa.has(first)
+  }
+
+  if successor(state, first, number, at) is some(next) and steps > 0 {
+    follows_from(state, taxa, next, number, at, steps - 1)
+    prove state.taxa.fate_of(first, at).leads_to(next)
   }
 }
 
@@ -132,7 +176,7 @@ pub fn place(state: State, number: Str, at: Moment) -> Placement {
     match state.taxa.known(id, at).fate {
       :accepted => result.status is :identified | :placed_by_rule
       :merged(_) => false
-      :split(_) => result.status is :unresolved and ruling(state, id, number, at) is none
+      :split(parts) => result.status is :unresolved and ruling(state, id, parts, number, at) is none
     }
   }
 
@@ -141,7 +185,7 @@ pub fn place(state: State, number: Str, at: Moment) -> Placement {
     match state.taxa.known(id, at).fate {
       :accepted => result == Placement { status: :identified, species: id }
       :merged(_) => true
-      :split(_) => if ruling(state, id, number, at) is none {
+      :split(parts) => if ruling(state, id, parts, number, at) is none {
         result == Placement { status: :unresolved, species: id }
       } else {
         result.status is not :identified
@@ -182,7 +226,7 @@ pub fn lineage(state: State, first: TaxonId, number: Str, at: Moment) -> List<Ta
     match state.taxa.known(result[i], at).fate {
       :accepted => i == result.size - 1
       :merged(into) => result.get(i + 1) == into
-      :split(_) => result.get(i + 1) == ruling(state, result[i], number, at)
+      :split(parts) => result.get(i + 1) == ruling(state, result[i], parts, number, at)
     }
   }
 
@@ -206,13 +250,19 @@ fn next_species(state: State, species: TaxonId, number: Str, at: Moment) -> Taxo
   match state.taxa.known(species, at).fate {
     :accepted => none
     :merged(into) => into
-    :split(_) => ruling(state, species, number, at)
+    :split(parts) => ruling(state, species, parts, number, at)
   }
 }
 
 // Returns the part of a split that its rules give a specimen. One with no locality has none.
-fn ruling(state: State, split: TaxonId, number: Str, at: Moment) -> TaxonId? {
-  state.specimens.ruling(split, try state.specimens.locality_of(number, at), at)
+fn ruling(state: State, split: TaxonId, parts: [TaxonId], number: Str, at: Moment) -> TaxonId? {
+  among(parts, state.specimens.ruling(split, try state.specimens.locality_of(number, at), at))
+}
+
+// A rule counts only if it names one of the split's parts. `set_rule` refuses any other, and with
+// this the proofs needn't trust that of the stored rules.
+fn among(parts: [TaxonId], named: TaxonId?) -> TaxonId? {
+  if parts.has(try named) { named } else { none }
 }
 
 // Returns the species that `place` gives a specimen throughout `span`.
@@ -288,7 +338,10 @@ fn successors(state: State, species: TaxonId, number: Str, span: Span) -> Timeli
     match fate {
       :accepted => found.push((stretch, none))
       :merged(into) => found.push((stretch, into))
-      :split(_) => found.append(rulings(state, species, number, stretch))
+      :split(parts) => {
+        ruled = rulings(state, species, number, stretch)
+        found.append(ruled.map(((time, named)) => (time, among(parts, named))))
+      }
     }
   }
 
@@ -332,11 +385,57 @@ pub fn Placement.path(self, state: State, at: Moment) -> Text {
   if @species is some(id) { state.taxa.path(id, at) } else { unidentified_folder }
 }
 
-// Calls `visit` with the number and each image of every specimen that had no identification.
-pub fn each_unidentified(state: State, at: Moment, visit: fn(Text, ImageName)) {
-  state.images.each_number(number => {
-    if state.specimens.identified_as(number, at) is none {
-      for image in state.images.showing(number, at) { visit(number, image) }
+// Returns the numbers that had no identification, of those that an image has ever shown.
+pub fn unidentified(state: State, at: Moment) -> List<Text> {
+  claim every number in result { is_placed(state, number, none, at) }
+  claim every image: ImageName {
+    every number: Text {
+      if state.images.shows(image, number, at) and is_placed(state, number, none, at) {
+        result.has(number)
+      }
     }
-  })
+  }
+
+  state.images.ever_shown()
+    .keys()
+    .filter(number => state.specimens.identified_as(number, at) is none)
+}
+
+// Returns the number and the species of every specimen that was placed in one of `taxa`. Such a
+// specimen was identified as one of them, or as something that led to one.
+pub fn placed_in(state: State, taxa: Set<TaxonId>, at: Moment) -> List<(Text, TaxonId)> {
+  claim every (number, species) in result {
+    taxa.has(species) and is_placed(state, number, species, at)
+  }
+
+  claim every number: Text {
+    every species in taxa {
+      if is_placed(state, number, species, at) { result.has((number, species)) }
+    }
+  }
+
+  sources = state.taxa.with_predecessors(taxa)
+  numbers = sources.keys().flat_map(source => state.specimens.labeled(source, at))
+  prove every number: Text {
+    every species in taxa {
+      if is_placed(state, number, species, at) { numbers.has(number) }
+    }
+  } by {
+    comes_from(state, sources, number, species, at)
+  }
+
+  var found = List<(Text, TaxonId)>()
+  for done, number in numbers {
+    invariant every i in 0..done {
+      every species in taxa {
+        if is_placed(state, numbers[i], species, at) { found.has((numbers[i], species)) }
+      }
+    }
+
+    if place(state, number, at).species is some(species) and taxa.has(species) {
+      found.push((number, species))
+    }
+  }
+
+  found
 }

@@ -37,6 +37,9 @@ fn candidates(state: State, reason: Reason, at: Moment) -> List<Text> {
   })
 
   // A number that was mistyped, and has been taken off its image, is no specimen.
-  placement.each_unidentified(state, at, (number, _) => { numbers.add(number) })
+  for number in placement.unidentified(state, at) {
+    if not state.images.showing(number, at).is_empty() { numbers.add(number) }
+  }
+
   numbers.keys()
 }

@@ -78,6 +78,8 @@ pub fn Specimens.identified_as(self, number: Str, at: Moment) -> TaxonId? {
 
 // Returns the specimens whose latest identification named this very species.
 pub fn Specimens.labeled(self, species: TaxonId, at: Moment) -> List<Text> {
+  claim every number: Text { result.has(number) == (@label(number, at) == species) }
+
   keys = @identifications.all_with_key(it => it.species, species).keys()
   history.subjects_at(@identifications, keys, at)
 }
