@@ -57,12 +57,17 @@ pub fn Taxon.successors(self) -> List<TaxonId> {
 // `ended` is its own id, if it's merged or split.
 data TaxonIndexes {
   place: store.Index<(Text, Text)>,
+  parent: store.Index<Text>,
   successor: store.Index<TaxonId>,
   ended: store.Index<TaxonId>,
 }
 
 TaxonIndexes is store.Indexes<(TaxonId, Moment), Taxon> {
   fn add_keys(edit self, key: (TaxonId, Moment), taxon: Taxon) {
+    claim every id: Text {
+      @parent.has(id) == ((old @parent).has(id) or id == (taxon.parent else ""))
+    }
+
     claim every id: TaxonId {
       if taxon.fate.leads_to(id) { @successor.has(id) }
     }
@@ -77,6 +82,7 @@ TaxonIndexes is store.Indexes<(TaxonId, Moment), Taxon> {
       @successor.add(successor)
     }
 
+    @parent.add(taxon.parent else "")
     if taxon.fate is not :accepted { @ended.add(key.0) }
   }
 }
@@ -235,19 +241,119 @@ pub fn Classification.ever_named(self, parent: TaxonId?, name: Str) -> List<(Tax
   @taxa.all_with_key(it => it.place, place_key(parent, name)).keys()
 }
 
+// Whether a taxon was directly below `parent`, or at the top if that's none. No taxon's id is "".
+pub spec fn Classification.is_child(self, id: TaxonId, parent: TaxonId?, at: Moment) -> Bool {
+  @version(id, at) is some(taxon) and (taxon.parent else "") == (parent else "")
+}
+
 pub fn Classification.children(self, parent: TaxonId?, at: Moment) -> List<TaxonId> {
-  history.subjects_at(@taxa, @taxa.all_by(it => it.place).under(parent else "").keys(), at)
+  claim every id: TaxonId { result.has(id) == @is_child(id, parent, at) }
+
+  history.subjects_at(@taxa, @taxa.all_with_key(it => it.parent, parent else "").keys(), at)
+}
+
+pub spec data Steps { count: Int }
+
+// Whether going up from a taxon comes to `top` within so many steps.
+pub spec fn Classification.climbs_to(
+  self,
+  id: TaxonId,
+  top: TaxonId,
+  at: Moment,
+  steps: Int,
+) -> Bool {
+  decreases steps
+
+  id == top
+    or (steps > 0
+      and @version(id, at) is some(taxon)
+      and @climbs_to(taxon.parent else "", top, at, steps - 1))
+}
+
+// Whether a taxon was `top`, or anywhere below it.
+pub spec fn Classification.is_under(self, id: TaxonId, top: TaxonId, at: Moment) -> Bool {
+  opaque
+  any steps: Steps { @climbs_to(id, top, at, steps.count) }
 }
 
 // Returns a taxon and all that were below it.
 pub fn Classification.subtree(self, top: TaxonId, at: Moment) -> List<TaxonId> {
+  claim every id: TaxonId { result.has(id) == @is_under(id, top, at) }
+
   var found: List<TaxonId> = [top], done = 0
+  proof climbs_within(self, top, top, at, Steps { count: 0 })
   while done < found.size {
-    found.append(@children(found[done], at))
+    invariant found.has(top)
+    invariant every id in found { @is_under(id, top, at) }
+    invariant every i in 0..done {
+      every id: TaxonId {
+        if @is_child(id, found[i], at) { found.has(id) }
+      }
+    }
+
+    children = @children(found[done], at)
+    prove every id in children { @is_under(id, top, at) } by {
+      child_is_under(self, id, found[done], top, at)
+    }
+
+    found.append(children)
     done += 1
   }
 
+  prove every id: TaxonId {
+    every steps: Steps {
+      if @climbs_to(id, top, at, steps.count) { found.has(id) }
+    }
+  } by {
+    has_climbers(self, found, id, top, at, steps.count)
+  }
+
   found
+}
+
+proof fn climbs_within(taxa: Classification, id: TaxonId, top: TaxonId, at: Moment, steps: Steps) {
+  claim if taxa.climbs_to(id, top, at, steps.count) { taxa.is_under(id, top, at) }
+}
+
+proof fn child_is_under(
+  taxa: Classification,
+  id: TaxonId,
+  parent: TaxonId,
+  top: TaxonId,
+  at: Moment,
+) {
+  require taxa.is_child(id, parent, at), taxa.is_under(parent, top, at)
+  claim taxa.is_under(id, top, at)
+
+  prove every steps: Steps {
+    if taxa.climbs_to(parent, top, at, steps.count) { taxa.is_under(id, top, at) }
+  } by {
+    climbs_within(taxa, id, top, at, Steps { count: max(steps.count, 0) + 1 })
+  }
+}
+
+proof fn has_climbers(
+  taxa: Classification,
+  found: [TaxonId],
+  id: TaxonId,
+  top: TaxonId,
+  at: Moment,
+  steps: Int,
+) {
+  require found.has(top)
+  require every parent in found {
+    every child: TaxonId {
+      if taxa.is_child(child, parent, at) { found.has(child) }
+    }
+  }
+
+  decreases steps
+  claim if taxa.climbs_to(id, top, at, steps) { found.has(id) }
+
+  if taxa.version(id, at) is some(taxon) and steps > 0 {
+    has_climbers(taxa, found, taxon.parent else "", top, at, steps - 1)
+    prove taxa.is_child(id, taxon.parent else "", at)
+  }
 }
 
 // Returns these taxa, and every species that has ever led to one of them by merges and splits.

@@ -3,7 +3,7 @@ import ./classification { Rank, TaxonId }
 import ./images { ImageName }
 import ./placement { is_placed, unidentified_folder }
 import ./state { State }
-import ./tally { Tally }
+import ./tally { Tally, counts, is_count }
 
 // A folder holds either other folders or images.
 pub type Folder =
@@ -85,7 +85,74 @@ pub data Filed { image: ImageName, specimens: List<Text> }
 // The subfolders are in order of name, and the files in order of upload.
 pub data Contents { total: Size, subfolders: List<Subfolder> = [], files: List<Filed> = [] }
 
+// Whether a specimen was in a folder, or anywhere below it.
+pub spec fn has_specimen(state: State, folder: Folder, number: Text, at: Moment) -> Bool {
+  match folder {
+    :top => any name: Text { is_in_subfolder(state, none, name, number, at) }
+    :group(id) => any name: Text { is_in_subfolder(state, id, name, number, at) }
+    :species(id) => is_placed(state, number, id, at)
+    :unresolved(ids) => any id in ids { is_placed(state, number, id, at) }
+    :unidentified => is_placed(state, number, none, at)
+  }
+}
+
+// Whether a specimen was in or below the subfolder of `parent` that had this name.
+pub spec fn is_in_subfolder(
+  state: State,
+  parent: TaxonId?,
+  name: Text,
+  number: Text,
+  at: Moment,
+) -> Bool {
+  opaque
+  (parent is none and name == unidentified_folder and is_placed(state, number, none, at))
+    or any id: TaxonId {
+      is_placed(state, number, id, at) and is_in_branch(state, parent, name, id, at)
+    }
+}
+
+// The same, for a taxon.
+pub spec fn is_in_branch(
+  state: State,
+  parent: TaxonId?,
+  name: Text,
+  id: TaxonId,
+  at: Moment,
+) -> Bool {
+  opaque
+  any child: TaxonId {
+    state.taxa.is_child(child, parent, at)
+      and is_named(state, child, name, at)
+      and state.taxa.is_under(id, child, at)
+  }
+}
+
+pub spec fn is_named(state: State, id: TaxonId, name: Text, at: Moment) -> Bool {
+  state.taxa.version(id, at) is some(taxon) and taxon.folder_name() == name
+}
+
+pub spec fn has_image(state: State, folder: Folder, image: ImageName, at: Moment) -> Bool {
+  any number: Text {
+    state.images.shows(image, number, at) and has_specimen(state, folder, number, at)
+  }
+}
+
+pub spec fn subfolder_has_image(
+  state: State,
+  parent: TaxonId?,
+  name: Text,
+  image: ImageName,
+  at: Moment,
+) -> Bool {
+  any number: Text {
+    state.images.shows(image, number, at) and is_in_subfolder(state, parent, name, number, at)
+  }
+}
+
 pub fn contents(state: State, folder: Folder, at: Moment) -> Contents {
+  // The total counts each image once, however many of its specimens appear, and leaves none out.
+  claim is_count(result.total, image => has_image(state, folder, image, at))
+
   match folder {
     :top => subfolders_of(state, none, at)
     :group(id) => subfolders_of(state, id, at)
@@ -104,40 +171,63 @@ fn specimens_of(state: State, species: [TaxonId], at: Moment) -> List<Text> {
 }
 
 fn files_of(state: State, numbers: [Text], at: Moment) -> Contents {
+  claim is_count(result.total, image => any number in numbers {
+    state.images.shows(image, number, at)
+  })
+
   var files = Map<ImageName, List<Text>>()
-  for number in numbers {
-    for image in state.images.showing(number, at) { files.get_or_insert(image, []).push(number) }
+  for done, number in numbers {
+    invariant every image: ImageName {
+      files.has(image) == any i in 0..done { state.images.shows(image, numbers[i], at) }
+    }
+
+    file_under(edit files, state.images.showing(number, at), number)
   }
 
   listed(files)
 }
 
+fn file_under(edit files: Map<ImageName, List<Text>>, images: [ImageName], number: Text) {
+  claim every image: ImageName {
+    files.has(image) == ((old files).has(image) or images.has(image))
+  }
+
+  for image in images { files.get_or_insert(image, []).push(number) }
+}
+
 fn listed(files: Map<ImageName, List<Text>>) -> Contents {
+  claim is_count(result.total, image => files.has(image))
+
   var list = files.map((image, numbers) => Filed { image, specimens: numbers.sorted() })
   list.sort_by(file => file.image[..])
+  proof counts(files.keys(), image => files.has(image))
   Contents { total: files.size, files: list }
 }
 
 fn subfolders_of(state: State, parent: TaxonId?, at: Moment) -> Contents {
-  var taxa = Map<Text, (TaxonId, Rank)?>(), subfolder_of = Map<TaxonId, Text>()
+  claim is_count(result.total, image => any name: Text {
+    subfolder_has_image(state, parent, name, image, at)
+  })
+
+  claim every subfolder in result.subfolders {
+    is_count(
+      subfolder.total,
+      image => subfolder_has_image(state, parent, subfolder.name, image, at),
+    )
+  }
+
+  var taxa = Map<Text, (TaxonId, Rank)?>()
   for child in state.taxa.children(parent, at) {
     taxon = state.taxa.known(child, at)
-    name = taxon.folder_name()
-    taxa[name] = if taxon.fate is :accepted { some((child, taxon.rank)) } else { none }
-    for id in state.taxa.subtree(child, at) { subfolder_of[id] = name }
-  }
-
-  var tally = Tally()
-  for (number, species) in placement.placed_in(state, Set.of(subfolder_of.keys()), at) {
-    for image in state.images.showing(number, at) { tally.add(subfolder_of[species], image) }
-  }
-
-  if parent is none {
-    taxa[unidentified_folder] = none
-    for number in placement.unidentified(state, at) {
-      for image in state.images.showing(number, at) { tally.add(unidentified_folder, image) }
+    taxa[taxon.folder_name()] = if taxon.fate is :accepted {
+      some((child, taxon.rank))
+    } else {
+      none
     }
   }
+
+  if parent is none { taxa[unidentified_folder] = none }
+  tally = tally_below(state, parent, at)
 
   // An accepted taxon is listed even if it's empty, so that curators can find it.
   subfolders = taxa
@@ -146,5 +236,114 @@ fn subfolders_of(state: State, parent: TaxonId?, at: Moment) -> Contents {
   Contents {
     total: tally.total(),
     subfolders: subfolders.sorted_by(subfolder => subfolder.name[..]),
+  }
+}
+
+fn tally_below(state: State, parent: TaxonId?, at: Moment) -> Tally {
+  claim every name: Text {
+    every image: ImageName {
+      result.has_in(name, image) == subfolder_has_image(state, parent, name, image, at)
+    }
+  }
+
+  specimens = specimens_below(state, parent, at)
+  var tally = Tally()
+  for done, (number, subfolder) in specimens {
+    invariant every name: Text {
+      every image: ImageName {
+        tally.has_in(name, image) == any i in 0..done {
+          specimens[i].1 == name and state.images.shows(image, specimens[i].0, at)
+        }
+      }
+    }
+
+    tally.add_all(subfolder, state.images.showing(number, at))
+  }
+
+  tally
+}
+
+// Returns the number of each specimen that was below `parent`, and the name of its subfolder. It
+// may leave out one that had no image.
+fn specimens_below(state: State, parent: TaxonId?, at: Moment) -> List<(Text, Text)> {
+  claim every (number, name) in result { is_in_subfolder(state, parent, name, number, at) }
+  claim every number: Text {
+    every name: Text {
+      every image: ImageName {
+        if state.images.shows(image, number, at)
+            and is_in_subfolder(state, parent, name, number, at) {
+          result.has((number, name))
+        }
+      }
+    }
+  }
+
+  placed = placed_below(state, parent, at)
+  if parent is not none { return placed }
+  numbers = placement.unidentified(state, at)
+  others = numbers.map(number => (number, copy unidentified_folder))
+  prove every number in numbers { others.has((number, unidentified_folder)) }
+  placed + others
+}
+
+// Like `specimens_below`, but without the unidentified.
+fn placed_below(state: State, parent: TaxonId?, at: Moment) -> List<(Text, Text)> {
+  claim every (number, name) in result { is_in_subfolder(state, parent, name, number, at) }
+  claim every number: Text {
+    every name: Text {
+      every id: TaxonId {
+        if is_placed(state, number, id, at) and is_in_branch(state, parent, name, id, at) {
+          result.has((number, name))
+        }
+      }
+    }
+  }
+
+  subfolder_of = branches(state, parent, at)
+  placement.placed_in(state, Set.of(subfolder_of.keys()), at)
+    .map(((number, species)) => (number, subfolder_of[species]))
+}
+
+// Returns each taxon that was below `parent`, with the name of its subfolder.
+fn branches(state: State, parent: TaxonId?, at: Moment) -> Map<TaxonId, Text> {
+  claim every id: TaxonId {
+    every name: Text {
+      (result.get(id) == name) == is_in_branch(state, parent, name, id, at)
+    }
+  }
+
+  children = state.taxa.children(parent, at)
+  var subfolder_of = Map<TaxonId, Text>()
+  for done, child in children {
+    invariant every id: TaxonId {
+      every name: Text {
+        (subfolder_of.get(id) == name) == any i in 0..done {
+          is_named(state, children[i], name, at) and state.taxa.is_under(id, children[i], at)
+        }
+      }
+    }
+
+    assign(
+      edit subfolder_of,
+      state.taxa.subtree(child, at),
+      state.taxa.known(child, at).folder_name(),
+    )
+  }
+
+  subfolder_of
+}
+
+fn assign(edit subfolder_of: Map<TaxonId, Text>, taxa: [TaxonId], subfolder: Text) {
+  claim every id: TaxonId {
+    every name: Text {
+      (subfolder_of.get(id) == name)
+        == ((old subfolder_of).get(id) == name or (name == subfolder and taxa.has(id)))
+    }
+  }
+
+  for id in taxa {
+    if subfolder_of.get_or_insert(id, subfolder) != subfolder {
+      panic("a taxon has only one parent")
+    }
   }
 }

@@ -1,9 +1,9 @@
 // Proofs that later changes make no difference to what's read about the past. `State.rules` proves
 // that each change `continues` the state before it, and these hold for any state that does.
 import ./citations { had_been_filed, is_filed, is_in_folder, resolve }
-import ./classification { TaxonId }
+import ./classification { Steps, TaxonId }
 import ./images { ImageName }
-import ./placement { Steps, followed, is_placed, leads_to, lineage, place, successor }
+import ./placement { followed, is_placed, leads_to, lineage, place, successor }
 import ./specimens { PlaceName }
 import ./state { State }
 
@@ -103,6 +103,8 @@ pub proof fn specimen_stays(before: State, after: State, number: Text, at: Momen
     if lineage(before, first, number, at) returns was {
       if lineage(after, first, number, at) returns now {
         prove every i in 0..was.size + 1 { was.get(i) == now.get(i) }
+        prove was.size == now.size
+        prove every i in 0..was.size { was[i] == now[i] }
         prove was == now
       }
     }

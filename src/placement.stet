@@ -1,6 +1,6 @@
 // Where a specimen belongs. That's never stored. It's worked out from the specimen's identification
 // and the revisions since, so a revision writes a few rows however many specimens it moves.
-import ./classification { TaxonId }
+import ./classification { Steps, TaxonId }
 import ./history { Span, Timeline }
 import ./images { ImageName }
 import ./state { State }
@@ -38,8 +38,6 @@ pub spec fn followed(
   next = successor(state, species, number, at) else return species
   if steps > 0 { followed(state, next, number, at, steps - 1) } else { none }
 }
-
-pub spec data Steps { count: Int }
 
 pub spec fn leads_to(
   state: State,

@@ -8,8 +8,31 @@ pub type Tally { images: Set<ImageName> = Set(), subfolders: Map<Text, Set<Image
   claim every _, below in @subfolders {
     every image in below { @images.has(image) }
   }
+  // And it has no others.
+  claim every image in @images {
+    any name: Text { @subfolders.get(name) is some(below) and below.has(image) }
+  }
 
 pub fn Tally.new() -> Tally { Tally {} }
+
+// Whether `total` is the number of different images that pass.
+pub spec fn is_count(total: Int, passes: fn(ImageName) -> Bool) -> Bool {
+  any images: List<ImageName> { images.size == total and lists_once(images, passes) }
+}
+
+pub spec fn lists_once(images: [ImageName], passes: fn(ImageName) -> Bool) -> Bool {
+  images.all_distinct(image => image)
+    and every image: ImageName { images.has(image) == passes(image) }
+}
+
+pub proof fn counts(images: List<ImageName>, passes: fn(ImageName) -> Bool) {
+  require lists_once(images, passes), images.size <= 1 << 48
+  claim is_count(images.size, passes)
+}
+
+pub spec fn Tally.has_in(self, subfolder: Text, image: ImageName) -> Bool {
+  @subfolders.get(subfolder) is some(below) and below.has(image)
+}
 
 // Notes that an image shows a specimen that's somewhere below a subfolder.
 pub fn Tally.add(edit self, subfolder: Text, image: ImageName) {
@@ -19,11 +42,39 @@ pub fn Tally.add(edit self, subfolder: Text, image: ImageName) {
   }
 
   claim @subfolders.get(subfolder) is some(below) and below.has(image)
+  claim every name: Text {
+    every other: ImageName {
+      @has_in(name, other)
+        == ((name == subfolder and other == image) or (old self).has_in(name, other))
+    }
+  }
 
   @images.add(image)
   @subfolders.get_or_insert(subfolder, Set()).add(image)
 }
 
-pub fn Tally.total(self) -> Size { @images.size }
+pub fn Tally.add_all(edit self, subfolder: Text, images: [ImageName]) {
+  claim every name: Text {
+    every image: ImageName {
+      @has_in(name, image)
+        == ((name == subfolder and images.has(image)) or (old self).has_in(name, image))
+    }
+  }
 
-pub fn Tally.total_of(self, subfolder: Str) -> Size { @subfolders.get(subfolder)?.size else 0 }
+  for image in images { @add(subfolder, image) }
+}
+
+pub fn Tally.total(self) -> Size {
+  claim is_count(result, image => any name: Text { @has_in(name, image) })
+
+  proof counts(@images.keys(), image => any name: Text { @has_in(name, image) })
+  @images.size
+}
+
+pub fn Tally.total_of(self, subfolder: Text) -> Size {
+  claim is_count(result, image => @has_in(subfolder, image))
+
+  spec below = @subfolders.get(subfolder) else Set()
+  proof counts(below.keys(), image => @has_in(subfolder, image))
+  @subfolders.get(subfolder)?.size else 0
+}
