@@ -149,9 +149,60 @@ pub spec fn subfolder_has_image(
   }
 }
 
+// Whether `subfolders` has each subfolder that was an accepted taxon's or had an image, with its
+// total, and no other.
+pub spec fn lists_subfolders(
+  state: State,
+  parent: TaxonId?,
+  at: Moment,
+  subfolders: [Subfolder],
+) -> Bool {
+  (every name: Text {
+    (any subfolder in subfolders { subfolder.name == name }) == is_listed(state, parent, name, at)
+  })
+    and every subfolder in subfolders {
+      is_count(
+        subfolder.total,
+        image => subfolder_has_image(state, parent, subfolder.name, image, at),
+      )
+    }
+}
+
+pub spec fn is_listed(state: State, parent: TaxonId?, name: Text, at: Moment) -> Bool {
+  has_accepted(state, parent, name, at)
+    or any image: ImageName { subfolder_has_image(state, parent, name, image, at) }
+}
+
+pub spec fn has_accepted(state: State, parent: TaxonId?, name: Text, at: Moment) -> Bool {
+  any id: TaxonId {
+    state.taxa.is_child(id, parent, at)
+      and is_named(state, id, name, at)
+      and state.taxa.fate_of(id, at) is :accepted
+  }
+}
+
+pub spec fn is_in_order(files: [Filed]) -> Bool {
+  every later in 0..files.size {
+    every earlier in 0..later { files[earlier].image < files[later].image }
+  }
+}
+
+pub spec fn has_file(files: [Filed], image: ImageName) -> Bool {
+  any file in files { file.image == image }
+}
+
 pub fn contents(state: State, folder: Folder, at: Moment) -> Contents {
   // The total counts each image once, however many of its specimens appear, and leaves none out.
   claim is_count(result.total, image => has_image(state, folder, image, at))
+  claim match folder {
+    :top => lists_subfolders(state, none, at, result.subfolders) and result.files.is_empty()
+    :group(id) => lists_subfolders(state, id, at, result.subfolders) and result.files.is_empty()
+    else => result.subfolders.is_empty() and every image: ImageName {
+      has_file(result.files, image) == has_image(state, folder, image, at)
+    }
+  }
+
+  claim is_in_order(result.files)
 
   match folder {
     :top => subfolders_of(state, none, at)
@@ -175,6 +226,12 @@ fn files_of(state: State, numbers: [Text], at: Moment) -> Contents {
     state.images.shows(image, number, at)
   })
 
+  claim every image: ImageName {
+    has_file(result.files, image) == any number in numbers { state.images.shows(image, number, at) }
+  }
+
+  claim is_in_order(result.files) and result.subfolders.is_empty()
+
   var files = Map<ImageName, List<Text>>()
   for done, number in numbers {
     invariant every image: ImageName {
@@ -197,6 +254,8 @@ fn file_under(edit files: Map<ImageName, List<Text>>, images: [ImageName], numbe
 
 fn listed(files: Map<ImageName, List<Text>>) -> Contents {
   claim is_count(result.total, image => files.has(image))
+  claim every image: ImageName { has_file(result.files, image) == files.has(image) }
+  claim is_in_order(result.files) and result.subfolders.is_empty()
 
   var list = files.map((image, numbers) => Filed { image, specimens: numbers.sorted() })
   list.sort_by(file => file.image[..])
@@ -209,34 +268,37 @@ fn subfolders_of(state: State, parent: TaxonId?, at: Moment) -> Contents {
     subfolder_has_image(state, parent, name, image, at)
   })
 
-  claim every subfolder in result.subfolders {
-    is_count(
-      subfolder.total,
-      image => subfolder_has_image(state, parent, subfolder.name, image, at),
-    )
-  }
+  claim lists_subfolders(state, parent, at, result.subfolders) and result.files.is_empty()
 
-  var taxa = Map<Text, (TaxonId, Rank)?>()
-  for child in state.taxa.children(parent, at) {
-    taxon = state.taxa.known(child, at)
-    taxa[taxon.folder_name()] = if taxon.fate is :accepted {
-      some((child, taxon.rank))
-    } else {
-      none
-    }
-  }
-
-  if parent is none { taxa[unidentified_folder] = none }
   tally = tally_below(state, parent, at)
 
   // An accepted taxon is listed even if it's empty, so that curators can find it.
-  subfolders = taxa
-    .map((name, taxon) => Subfolder { name, taxon, total: tally.total_of(name) })
-    .filter(subfolder => subfolder.taxon is not none or subfolder.total > 0)
-  Contents {
-    total: tally.total(),
-    subfolders: subfolders.sorted_by(subfolder => subfolder.name[..]),
+  accepted = accepted_children(state, parent, at)
+  names = Set.of(accepted.keys() + tally.subfolder_names()).keys().sorted()
+  prove every name: Text { names.has(name) == is_listed(state, parent, name, at) }
+  subfolders =
+    names.map(name => Subfolder { name, taxon: accepted.get(name), total: tally.total_of(name) })
+  Contents { total: tally.total(), subfolders }
+}
+
+// Returns them by the names of their folders.
+fn accepted_children(state: State, parent: TaxonId?, at: Moment) -> Map<Text, (TaxonId, Rank)> {
+  claim every name: Text { result.has(name) == has_accepted(state, parent, name, at) }
+
+  children = state.taxa.children(parent, at)
+  var accepted = Map<Text, (TaxonId, Rank)>()
+  for done, child in children {
+    invariant every name: Text {
+      accepted.has(name) == any i in 0..done {
+        is_named(state, children[i], name, at) and state.taxa.fate_of(children[i], at) is :accepted
+      }
+    }
+
+    taxon = state.taxa.known(child, at)
+    if taxon.fate is :accepted { accepted[taxon.folder_name()] = (child, taxon.rank) }
   }
+
+  accepted
 }
 
 fn tally_below(state: State, parent: TaxonId?, at: Moment) -> Tally {

@@ -2,10 +2,15 @@
 // that each change `continues` the state before it, and these hold for any state that does.
 import ./citations { had_been_filed, is_filed, is_in_folder, resolve }
 import ./classification { Steps, TaxonId }
+import ./folders {
+  Folder, contents, has_file, has_image, is_in_branch, is_in_subfolder, is_listed, lists_subfolders,
+  subfolder_has_image, Subfolder,
+}
 import ./images { ImageName }
 import ./placement { followed, is_placed, leads_to, lineage, place, successor }
 import ./specimens { PlaceName }
 import ./state { State }
+import ./tally { same_count }
 
 // So they hold after any number of changes.
 pub proof fn changes_add_up(first: State, second: State, third: State) {
@@ -64,6 +69,41 @@ pub proof fn citation_lasts(
     } by {
       filing_lasts(before, after, name, folder, at)
     }
+  }
+}
+
+// A folder keeps its total, its files, and its subfolders with their totals.
+pub proof fn folder_stays(before: State, after: State, folder: Folder, at: Moment) {
+  require after.continues(before), at <= before.latest
+  claim if contents(before, folder, at) returns was and contents(after, folder, at) returns now {
+    now.total == was.total
+      and (every image: ImageName { has_file(now.files, image) == has_file(was.files, image) })
+      and has_all(now.subfolders, was.subfolders)
+      and has_all(was.subfolders, now.subfolders)
+  }
+
+  records_stay(before, after, at)
+  same_images(before, after, folder, at)
+  if contents(before, folder, at) returns was {
+    if contents(after, folder, at) returns now {
+      same_count(
+        was.total,
+        image => has_image(before, folder, image, at),
+        now.total,
+        image => has_image(after, folder, image, at),
+      )
+      if folder is :top | :group(_) {
+        parent: TaxonId? = if folder is :group(id) { id } else { none }
+        same_subfolders(before, after, parent, at, was.subfolders, now.subfolders)
+        same_subfolders(after, before, parent, at, now.subfolders, was.subfolders)
+      }
+    }
+  }
+}
+
+pub spec fn has_all(listed: [Subfolder], wanted: [Subfolder]) -> Bool {
+  every one in wanted {
+    any other in listed { other.name == one.name and other.total == one.total }
   }
 }
 
@@ -237,5 +277,102 @@ proof fn filing_lasts(before: State, after: State, name: ImageName, folder: [u8]
     if is_in_folder(before, number, folder, at) { is_in_folder(after, number, folder, then) }
   } by {
     same_folder(before, at, after, then, number, folder)
+  }
+}
+
+proof fn same_climb(one: State, other: State, id: TaxonId, top: TaxonId, at: Moment, steps: Int) {
+  require alike(one, at, other, at)
+  claim one.taxa.climbs_to(id, top, at, steps) == other.taxa.climbs_to(id, top, at, steps)
+}
+
+proof fn same_branch(
+  one: State,
+  other: State,
+  parent: TaxonId?,
+  name: Text,
+  id: TaxonId,
+  at: Moment,
+) {
+  require alike(one, at, other, at)
+  claim is_in_branch(one, parent, name, id, at) == is_in_branch(other, parent, name, id, at)
+
+  prove every top: TaxonId {
+    one.taxa.is_under(id, top, at) == other.taxa.is_under(id, top, at)
+  } by {
+    prove every steps: Steps {
+      one.taxa.climbs_to(id, top, at, steps.count) == other.taxa.climbs_to(id, top, at, steps.count)
+    } by {
+      same_climb(one, other, id, top, at, steps.count)
+    }
+  }
+}
+
+proof fn same_specimens(one: State, other: State, parent: TaxonId?, at: Moment) {
+  require alike(one, at, other, at)
+  claim every name: Text {
+    every number: Text {
+      is_in_subfolder(one, parent, name, number, at)
+        == is_in_subfolder(other, parent, name, number, at)
+    }
+  } by {
+    same_place(one, at, other, at, number)
+    prove every id: TaxonId {
+      is_in_branch(one, parent, name, id, at) == is_in_branch(other, parent, name, id, at)
+    } by {
+      same_branch(one, other, parent, name, id, at)
+    }
+  }
+}
+
+proof fn same_images(one: State, other: State, folder: Folder, at: Moment) {
+  require alike(one, at, other, at)
+  claim every image: ImageName {
+    has_image(one, folder, image, at) == has_image(other, folder, image, at)
+  }
+
+  prove every number: Text {
+    folders.has_specimen(one, folder, number, at) == folders.has_specimen(other, folder, number, at)
+  } by {
+    same_place(one, at, other, at, number)
+    same_specimens(one, other, if folder is :group(id) { id } else { none }, at)
+  }
+}
+
+proof fn same_subfolders(
+  one: State,
+  other: State,
+  parent: TaxonId?,
+  at: Moment,
+  these: [Subfolder],
+  those: [Subfolder],
+) {
+  require alike(one, at, other, at)
+  require lists_subfolders(one, parent, at, these), lists_subfolders(other, parent, at, those)
+  claim has_all(those, these)
+
+  prove every name: Text {
+    every image: ImageName {
+      subfolder_has_image(one, parent, name, image, at)
+        == subfolder_has_image(other, parent, name, image, at)
+    }
+  } by {
+    same_specimens(one, other, parent, at)
+  }
+
+  prove every name: Text {
+    is_listed(one, parent, name, at) == is_listed(other, parent, name, at)
+  }
+
+  prove every this in these {
+    every that in those {
+      if this.name == that.name { this.total == that.total }
+    }
+  } by {
+    same_count(
+      this.total,
+      image => subfolder_has_image(one, parent, this.name, image, at),
+      that.total,
+      image => subfolder_has_image(other, parent, that.name, image, at),
+    )
   }
 }

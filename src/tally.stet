@@ -12,6 +12,9 @@ pub type Tally { images: Set<ImageName> = Set(), subfolders: Map<Text, Set<Image
   claim every image in @images {
     any name: Text { @subfolders.get(name) is some(below) and below.has(image) }
   }
+  claim every _, below in @subfolders {
+    any image: ImageName { below.has(image) }
+  }
 
 pub fn Tally.new() -> Tally { Tally {} }
 
@@ -28,6 +31,26 @@ pub spec fn lists_once(images: [ImageName], passes: fn(ImageName) -> Bool) -> Bo
 pub proof fn counts(images: List<ImageName>, passes: fn(ImageName) -> Bool) {
   require lists_once(images, passes), images.size <= 1 << 48
   claim is_count(images.size, passes)
+}
+
+pub proof fn same_count(
+  one: Int,
+  passes: fn(ImageName) -> Bool,
+  other: Int,
+  also_passes: fn(ImageName) -> Bool,
+) {
+  require is_count(one, passes), is_count(other, also_passes)
+  require every image: ImageName { passes(image) == also_passes(image) }
+  claim one == other
+
+  prove every these: List<ImageName> {
+    every those: List<ImageName> {
+      if lists_once(these, passes) and lists_once(those, also_passes) { these.size == those.size }
+    }
+  } by {
+    pigeonhole(these, image => image, those)
+    pigeonhole(those, image => image, these)
+  }
 }
 
 pub spec fn Tally.has_in(self, subfolder: Text, image: ImageName) -> Bool {
@@ -77,4 +100,13 @@ pub fn Tally.total_of(self, subfolder: Text) -> Size {
   spec below = @subfolders.get(subfolder) else Set()
   proof counts(below.keys(), image => @has_in(subfolder, image))
   @subfolders.get(subfolder)?.size else 0
+}
+
+// Returns the subfolders that have an image.
+pub fn Tally.subfolder_names(self) -> List<Text> {
+  claim every name: Text {
+    result.has(name) == any image: ImageName { @has_in(name, image) }
+  }
+
+  @subfolders.keys()
 }
