@@ -64,6 +64,11 @@ data TaxonIndexes {
 
 TaxonIndexes is store.Indexes<(TaxonId, Moment), Taxon> {
   fn add_keys(edit self, key: (TaxonId, Moment), taxon: Taxon) {
+    claim every place: (Text, Text) {
+      @place.has(place)
+        == ((old @place).has(place) or place == place_key(taxon.parent, taxon.folder_name()))
+    }
+
     claim every id: Text {
       @parent.has(id) == ((old @parent).has(id) or id == (taxon.parent else ""))
     }
@@ -231,8 +236,77 @@ pub fn Classification.fates(self, id: TaxonId, span: Span) -> Timeline<Fate> {
   fates
 }
 
+pub spec fn Classification.is_named(self, id: TaxonId, name: [u8], at: Moment) -> Bool {
+  opaque
+  @version(id, at) is some(taxon) and taxon.folder_name() == name
+}
+
+// The taxa whose folder had exactly this parent and this name, in order of id.
+pub spec fn Classification.owners(self, parent: TaxonId?, name: [u8], at: Moment) -> List<TaxonId> {
+  opaque
+
+  claim every id: TaxonId {
+    result.has(id) == (@is_child(id, parent, at) and @is_named(id, name, at))
+  }
+
+  claim result.strictly_sorted((one, other) => one < other)
+
+  keys = @taxa.entries().map(entry => entry.0)
+  current = keys.filter(key => history.last_recorded(@taxa, key.0, at) == key.1)
+  prove every id: TaxonId {
+    if history.last_recorded(@taxa, id, at) is some(since) {
+      keys.has((id, since)) and current.has((id, since))
+    }
+  }
+
+  prove keys.strictly_sorted((one, other) => one < other)
+  prove current.strictly_sorted((one, other) => one < other)
+  ids = current.map(key => key.0)
+  prove ids.strictly_sorted((one, other) => one < other)
+  prove every id: TaxonId {
+    if @version(id, at) is not none { ids.has(id) }
+  }
+
+  ids.filter(id => @is_child(id, parent, at) and @is_named(id, name, at))
+}
+
+pub fn Classification.find_owners(self, parent: TaxonId?, name: Str, at: Moment) -> List<TaxonId> {
+  claim result == @owners(parent, name, at)
+
+  candidates = @taxa_named(parent, name, at)
+  var found = Set<TaxonId>()
+  for done, candidate in candidates {
+    invariant every id: TaxonId {
+      found.has(id)
+        == (candidates[..done].has(id) and @is_child(id, parent, at) and @is_named(id, name, at))
+    }
+
+    taxon = @known(candidate, at)
+    if (taxon.parent else "") == (parent else "") and taxon.folder_name() == name {
+      found.add(candidate)
+    }
+  }
+
+  ids = found.keys().sorted()
+  prove every later in 0..ids.size {
+    every earlier in 0..later { ids[earlier] < ids[later] }
+  }
+
+  prove every id: TaxonId {
+    ids.has(id) == (@is_child(id, parent, at) and @is_named(id, name, at))
+  }
+
+  prove every id: TaxonId { ids.has(id) == @owners(parent, name, at).has(id) }
+  proof same_members_sorted(ids, @owners(parent, name, at), (one, other) => one < other)
+  ids
+}
+
 // Returns the taxa that had this parent and this folder name, in any case of letters.
-pub fn Classification.taxa_named(self, parent: TaxonId?, name: Str, at: Moment) -> List<TaxonId> {
+fn Classification.taxa_named(self, parent: TaxonId?, name: Str, at: Moment) -> List<TaxonId> {
+  claim every id: TaxonId {
+    if @is_child(id, parent, at) and @is_named(id, name, at) { result.has(id) }
+  }
+
   history.subjects_at(@taxa, @ever_named(parent, name), at)
 }
 

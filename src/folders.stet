@@ -1,5 +1,5 @@
 // The folder tree, which is derived from the records for whichever moment is asked for.
-import ./classification { Rank, TaxonId }
+import ./classification { Rank, Taxon, TaxonId }
 import ./images { ImageName }
 import ./placement { is_placed, unidentified_folder }
 import ./state { State }
@@ -15,28 +15,69 @@ pub type Folder =
 
 // Returns the folder that had this path, where "" is the top.
 pub fn find(state: State, path: Str, at: Moment) -> Folder? {
+  claim result == folder_at(state, path, at)
+
   if path == "" { return :top }
   if path == unidentified_folder { return :unidentified }
 
+  names = path.split('/').list()
   var folder = Folder.top
-  for name in path.split('/') {
+  for done, name in names {
+    invariant reached(state, path.parts('/'), done, at) == folder
+
+    proof stays_lost(state, path.parts('/'), done + 1, names.size, at)
+    prove name == path.parts('/')[done]
     parent: TaxonId? = match folder {
       :top => none
       :group(id) => id
       else => return none
     }
 
-    ids = state.taxa.taxa_named(parent, name, at)
-      .filter(id => state.taxa.known(id, at).folder_name() == name)
-    taxon = state.taxa.known(try ids.first(), at)
-    folder = match taxon.fate {
-      :accepted => if taxon.rank is :species { :species(ids[0]) } else { :group(ids[0]) }
-      :split(_) => :unresolved(ids)
-      :merged(_) => return none
-    }
+    ids = state.taxa.find_owners(parent, name, at)
+    folder = try folder_of(state.taxa.known(try ids.first(), at), ids)
   }
 
   folder
+}
+
+// Returns the folder that these taxa share, given the first of them.
+fn folder_of(first: Taxon, ids: [TaxonId]) -> Folder? {
+  id = try ids.first()
+  match first.fate {
+    :accepted => if first.rank is :species { Folder.species(id) } else { :group(id) }
+    :split(_) => :unresolved(ids)
+    :merged(_) => none
+  }
+}
+
+pub spec fn folder_at(state: State, path: [u8], at: Moment) -> Folder? {
+  if path == "" { return :top }
+  if path == unidentified_folder { return :unidentified }
+  reached(state, path.parts('/'), path.parts('/').size, at)
+}
+
+// The folder that the first `count` names lead to.
+pub spec fn reached(state: State, names: [[u8]], count: Int, at: Moment) -> Folder? {
+  decreases count
+
+  if count <= 0 { return :top }
+  parent: TaxonId? = match try reached(state, names, count - 1, at) {
+    :top => none
+    :group(id) => id
+    else => return none
+  }
+
+  ids = state.taxa.owners(parent, try names.get(count - 1), at)
+  if ids.size > 1 << 48 { return none }  // A proof's lists have no limit, but a Folder's do.
+  folder_of(try state.taxa.version(try ids.first(), at), ids)
+}
+
+proof fn stays_lost(state: State, names: [[u8]], few: Int, many: Int, at: Moment) {
+  require 0 <= few <= many
+  decreases many
+  claim if reached(state, names, few, at) is none { reached(state, names, many, at) is none }
+
+  if few < many { stays_lost(state, names, few, many - 1, at) }
 }
 
 // Returns the paths, as of `at`, of what has become of the folders that once had this path.
@@ -122,13 +163,9 @@ pub spec fn is_in_branch(
   opaque
   any child: TaxonId {
     state.taxa.is_child(child, parent, at)
-      and is_named(state, child, name, at)
+      and state.taxa.is_named(child, name, at)
       and state.taxa.is_under(id, child, at)
   }
-}
-
-pub spec fn is_named(state: State, id: TaxonId, name: Text, at: Moment) -> Bool {
-  state.taxa.version(id, at) is some(taxon) and taxon.folder_name() == name
 }
 
 pub spec fn has_image(state: State, folder: Folder, image: ImageName, at: Moment) -> Bool {
@@ -176,7 +213,7 @@ pub spec fn is_listed(state: State, parent: TaxonId?, name: Text, at: Moment) ->
 pub spec fn has_accepted(state: State, parent: TaxonId?, name: Text, at: Moment) -> Bool {
   any id: TaxonId {
     state.taxa.is_child(id, parent, at)
-      and is_named(state, id, name, at)
+      and state.taxa.is_named(id, name, at)
       and state.taxa.fate_of(id, at) is :accepted
   }
 }
@@ -290,7 +327,8 @@ fn accepted_children(state: State, parent: TaxonId?, at: Moment) -> Map<Text, (T
   for done, child in children {
     invariant every name: Text {
       accepted.has(name) == any i in 0..done {
-        is_named(state, children[i], name, at) and state.taxa.fate_of(children[i], at) is :accepted
+        state.taxa.is_named(children[i], name, at)
+          and state.taxa.fate_of(children[i], at) is :accepted
       }
     }
 
@@ -380,7 +418,7 @@ fn branches(state: State, parent: TaxonId?, at: Moment) -> Map<TaxonId, Text> {
     invariant every id: TaxonId {
       every name: Text {
         (subfolder_of.get(id) == name) == any i in 0..done {
-          is_named(state, children[i], name, at) and state.taxa.is_under(id, children[i], at)
+          state.taxa.is_named(children[i], name, at) and state.taxa.is_under(id, children[i], at)
         }
       }
     }

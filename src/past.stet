@@ -72,6 +72,18 @@ pub proof fn citation_lasts(
   }
 }
 
+// A path goes on naming the same folder, or none.
+pub proof fn path_stays(before: State, after: State, path: Text, at: Moment) {
+  require after.continues(before), at <= before.latest
+  claim if folders.find(before, path, at) returns was
+      and folders.find(after, path, at) returns now {
+    now == was
+  }
+
+  records_stay(before, after, at)
+  same_way_down(before, after, path.parts('/'), path.parts('/').size, at)
+}
+
 // A folder keeps its total, its files, and its subfolders with their totals.
 pub proof fn folder_stays(before: State, after: State, folder: Folder, at: Moment) {
   require after.continues(before), at <= before.latest
@@ -374,5 +386,24 @@ proof fn same_subfolders(
       that.total,
       image => subfolder_has_image(other, parent, that.name, image, at),
     )
+  }
+}
+
+proof fn same_way_down(one: State, other: State, names: [[u8]], count: Int, at: Moment) {
+  require alike(one, at, other, at)
+  decreases count
+  claim folders.reached(one, names, count, at) == folders.reached(other, names, count, at)
+
+  if count > 0 { same_way_down(one, other, names, count - 1, at) }
+  if names.get(count - 1) is some(name) {
+    prove every parent: TaxonId? {
+      one.taxa.owners(parent, name, at) == other.taxa.owners(parent, name, at)
+    } by {
+      same_members_sorted(
+        one.taxa.owners(parent, name, at),
+        other.taxa.owners(parent, name, at),
+        (first, second) => first < second,
+      )
+    }
   }
 }
