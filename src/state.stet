@@ -94,6 +94,11 @@ pub State is saved_state.Stored {
     proved require after.continues(before)
     proved require if before.is_dated() { after.is_dated() }
 
+    // Nothing can undo a step of `latest`, and any reader can cause one by closing a day.
+    is_timely =
+      tx.keeps_rule("no change runs ahead of the clock", latest <= max(tx.now, before.latest + 1us))
+    proved require is_timely
+
     classifies_nothing = taxa.only_grew(before.taxa, history.no_time)
       and records.only_grew(before.specimens, history.no_time)
     tx.guard_rule("only curators classify", tx.role >= roles.curator or classifies_nothing)

@@ -16,7 +16,7 @@ fn withdraw(edit state: State, at: Moment) { state.specimens.identify(state.taxa
 fn is_allowed(role: Int, make_edit: fn(edit State, Moment) fails error.Error) -> Bool {
   var before = State {}
   add_genus(edit before, "Aus", before.begin_change(noon, unsigned))
-  var after = copy before, tx = saved_state.fake_tx("cat", noon, role)
+  var after = copy before, tx = saved_state.fake_tx("cat", noon + 1h, role)
   at = after.begin_change(noon + 1h, unsigned)
   make_edit(edit after, at)
   saved_state.run_rules(before, after, edit tx)
@@ -29,6 +29,11 @@ test "nothing can be backdated or postdated" {
   expect not is_allowed(roles.admin, (state, at) => add_genus(edit state, "Bus", at + 1us))
   expect not is_allowed(roles.admin, (state, _) => state.signatures.remove(noon))
   expect not is_allowed(roles.admin, (state, _) => withdraw(edit state, noon))
+}
+
+test "anyone can close the past, but nobody the future" {
+  expect is_allowed(0, (state, at) => state.close_through(at))
+  expect not is_allowed(roles.admin, (state, at) => state.close_through(at + 1us))
 }
 
 test "only curators classify" {

@@ -1,6 +1,7 @@
 // The routes that send an image by its path.
 import error
 import time { Date }
+import server/attachments
 import server/http { Anyone, Request }
 import server/verbs { Verbs }
 import /src/citations
@@ -23,6 +24,17 @@ fn by_path(_: Anyone, edit out: http.Stream, request: Request, path: http.Rest) 
 
 // This doesn't compare the date with the clock, so that a wrong clock can't break a citation.
 fn by_citation(_: Anyone, edit out: http.Stream, request: Request, date: Date, path: http.Rest) {
+  // The only bytes that are sent are those that `resolve` gives for this path and date.
+  claim before citations.resolve(_, asked, through) {
+    asked == path.text and through == dates.end_of(date)
+  }
+
+  claim before attachments.show(_, _, file, _, _) {
+    any citations.resolve(_, _, _) returned found {
+      found is some(image) and identical(image.file, file)
+    }
+  }
+
   follow(request, path.text, dates.end_of(date), edit out)
 }
 
