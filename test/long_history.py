@@ -46,7 +46,7 @@ with Service() as service, ThreadPoolExecutor(16) as pool:
         slowest = max(seconds_for(f"/files/nowhere/species/{image}", 404), *(seconds_for(url, 200) for url in urls))
         print(f"{slowest:7.3f} s  after {CHANGES} {history}", flush=True)
         assert slowest < MAX_SECONDS
-        citations.append(show(numbers))
+        assert service.timed("GET", "/folders")["total"] == 1
 
     citations.append(show(numbers))
     service.call("PATCH", f"/taxa/{species}", {"name": "renamed"})
@@ -54,11 +54,13 @@ with Service() as service, ThreadPoolExecutor(16) as pool:
         show(numbers[:-i])
     check("corrections")
 
+    citations.append(show(numbers))
     for i in range(CHANGES):
         service.call("PATCH", f"/taxa/{species}", {"name": f"s{i}"})
         service.call("PATCH", f"/taxa/{kingdom}", {"name": f"k{i}"})
     check("renames of the species and of its kingdom")
 
+    citations.append(show(numbers))
     for i in range(CHANGES // 2):
         merged, species = species, add("species", f"m{i}", genus)
         service.call("POST", f"/taxa/{merged}/merge", {"into": species})
