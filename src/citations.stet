@@ -143,14 +143,6 @@ fn Search.when_filed(edit self, number: Str) -> List<Span> {
         == (covers(stays[..done], at) and is_in_folder(@state, number, @folder, at))
     }
 
-    prove every at: Moment {
-      if stay.has(at) {
-        is_in_folder(@state, number, @folder, at) == has_folder(@state, species, @folder, at)
-      }
-    } by {
-      folder_follows_species(@state, number, species, @folder, at)
-    }
-
     times.append(@when_at_folder(species, stay))
   }
 
@@ -168,21 +160,4 @@ fn Search.when_at_folder(edit self, species: TaxonId?, span: Span) -> List<Span>
   id = species else return if @folder == placement.unidentified_folder { [span] } else { [] }
   if not @species.has(id) { @species[id] = @state.taxa.when_at(id, @folder, @past) }
   @species[id].map(time => time.overlap(span)).filter(time => not time.is_empty())
-}
-
-proof fn folder_follows_species(
-  state: State,
-  number: Text,
-  species: TaxonId?,
-  folder: [u8],
-  at: Moment,
-) {
-  require is_placed(state, number, species, at)
-  claim is_in_folder(state, number, folder, at) == has_folder(state, species, folder, at)
-
-  prove every other: TaxonId? {
-    if is_placed(state, number, other, at) { other == species }
-  } by {
-    placement.one_place(state, number, species, other, at)
-  }
 }

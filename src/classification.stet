@@ -213,11 +213,6 @@ pub fn Classification.fates(self, id: TaxonId, span: Span) -> Timeline<Fate> {
     if @fate_of(id, at) is not :accepted {
       any (_, since) in endings { since <= at }
     }
-  } by {
-    if history.last_recorded(@taxa, id, at) is some(since) {
-      prove @taxa.row((id, since)) == @version(id, at)
-      prove endings.has((id, since))
-    }
   }
 
   var fates = Timeline<Fate>(), rest = span
@@ -355,10 +350,10 @@ pub fn Classification.subtree(self, top: TaxonId, at: Moment) -> List<TaxonId> {
   claim every id: TaxonId { result.has(id) == @is_under(id, top, at) }
 
   var found: List<TaxonId> = [top], done = 0
-  proof climbs_within(self, top, top, at, Steps { count: 0 })
   while done < found.size {
-    invariant found.has(top)
     invariant every id in found { @is_under(id, top, at) }
+
+    // None is left out, since the children of each that's done have been found.
     invariant every i in 0..done {
       every id: TaxonId {
         if @is_child(id, found[i], at) { found.has(id) }
@@ -426,7 +421,6 @@ proof fn has_climbers(
 
   if taxa.version(id, at) is some(taxon) and steps > 0 {
     has_climbers(taxa, found, taxon.parent else "", top, at, steps - 1)
-    prove taxa.is_child(id, taxon.parent else "", at)
   }
 }
 

@@ -26,7 +26,6 @@ pub fn find(state: State, path: Str, at: Moment) -> Folder? {
     invariant reached(state, path.parts('/'), done, at) == folder
 
     proof stays_lost(state, path.parts('/'), done + 1, names.size, at)
-    prove name == path.parts('/')[done]
     parent: TaxonId? = match folder {
       :top => none
       :group(id) => id
@@ -380,10 +379,7 @@ fn specimens_below(state: State, parent: TaxonId?, at: Moment) -> List<(Text, Te
 
   placed = placed_below(state, parent, at)
   if parent is not none { return placed }
-  numbers = placement.unidentified(state, at)
-  others = numbers.map(number => (number, copy unidentified_folder))
-  prove every number in numbers { others.has((number, unidentified_folder)) }
-  placed + others
+  placed + placement.unidentified(state, at).map(number => (number, copy unidentified_folder))
 }
 
 // Like `specimens_below`, but without the unidentified.

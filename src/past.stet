@@ -38,11 +38,7 @@ pub proof fn citation_works(
   }
 
   if place(state, number, at) returns placed {
-    if placed.path(state, at) returns folder {
-      prove is_in_folder(state, number, folder, at)
-      prove is_filed(state, name, folder, at)
-      prove had_been_filed(state, name, folder, through)
-    }
+    if placed.path(state, at) returns folder { prove is_in_folder(state, number, folder, at) }
   }
 }
 
@@ -80,7 +76,6 @@ pub proof fn path_stays(before: State, after: State, path: Text, at: Moment) {
     now == was
   }
 
-  records_stay(before, after, at)
   same_way_down(before, after, path.parts('/'), path.parts('/').size, at)
 }
 
@@ -94,7 +89,6 @@ pub proof fn folder_stays(before: State, after: State, folder: Folder, at: Momen
       and has_all(was.subfolders, now.subfolders)
   }
 
-  records_stay(before, after, at)
   same_images(before, after, folder, at)
   if contents(before, folder, at) returns was {
     if contents(after, folder, at) returns now {
@@ -126,7 +120,6 @@ pub proof fn taxon_stays(before: State, after: State, id: TaxonId, at: Moment) {
     now == was
   }
 
-  records_stay(before, after, at)
   if before.taxa.path(id, at) returns was {
     same_path(before, at, after, at, id, was)
     if after.taxa.path(id, at) returns now { one_path(after, id, was, now, at) }
@@ -283,8 +276,6 @@ proof fn filing_lasts(before: State, after: State, name: ImageName, folder: [u8]
     and is_filed(after, name, folder, min(at, before.latest))
 
   then = min(at, before.latest)
-  prove alike(before, at, before, then)
-  records_stay(before, after, then)
   prove every number: Text {
     if is_in_folder(before, number, folder, at) { is_in_folder(after, number, folder, then) }
   } by {

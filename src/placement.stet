@@ -114,7 +114,6 @@ proof fn follows_from(
 
   if successor(state, first, number, at) is some(next) and steps > 0 {
     follows_from(state, taxa, next, number, at, steps - 1)
-    prove state.taxa.fate_of(first, at).leads_to(next)
   }
 }
 
