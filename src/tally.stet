@@ -12,6 +12,7 @@ pub type Tally { images: Set<ImageName> = Set(), subfolders: Map<Text, Set<Image
   claim every image in @images {
     any name: Text { @subfolders.get(name) is some(below) and below.has(image) }
   }
+  // No subfolder is empty.
   claim every _, below in @subfolders {
     any image: ImageName { below.has(image) }
   }
