@@ -64,16 +64,22 @@ Files and review lists come in pages: pass `limit` (100, and at most 1,000), and
 
 ## How far it's checked
 
-**Proved**
-- No route changes or removes a record or an image, and each new record is dated after all the earlier ones. That's also checked at every save.
-- If a path or a citation is resolved to an image, it's the one that's stored under the path's file name.
-- A specimen gets from the species that it was identified as to the one that it's filed under by merges and locality rules alone. It's unresolved exactly when it comes to a split with no rule for it, and the narrowest rule around its locality wins. Finding the records that held at a date, and matching the names of places, are only tested.
-- Counting an image again doesn't raise the total of a folder of folders, a new image raises it by one, and the total includes every image that's counted for a subfolder. Finding the images, and the other totals, are only tested.
+**Proved,** with where each proof stops:
+- **Records.** No route changes or removes a record or an image. Each new record is dated after all the earlier ones and every closed day, and no further ahead of the clock than that takes. This is also checked at every save.
+- **Citations and old paths.** One is resolved exactly if its image had been filed at that path by that date, and only to the image that's stored under its file name. Once it has given an image, it gives the same one after any number of changes, even if its date hadn't ended. The route for citations sends no other stored file. Writing a path into a URL and reading it back, the bytes on disk, and answering in time are only tested.
+- **Past dates.** `as_of` accepts a day that has ended only once that day has been saved as closed. As of a closed moment, no later change alters which folder a path names, that folder's total and files, its subfolders' names and totals, a taxon or its path, a specimen's status, species or locality, or an image's list of specimens (src/past.stet). Where an old folder's path leads, the specimens that are listed beside a file, a specimen's lists of images and identifications, and a taxon's history and rules are only tested.
+- **Splits.** A specimen gets from the species that it was identified as to the one that it's filed under by the merges and locality rules that held at that moment, and nothing else. It's unresolved exactly when it comes to a split with no rule that gives it one of the parts, and the narrowest rule around its locality wins. Matching the names of places is only tested.
+- **Totals.** Every folder's total, and each subfolder's, is the number of different images that show a specimen in or below it. A folder of files lists each of those images once. A folder of folders lists its accepted taxa and any other subfolder that has an image.
+
+These are about the functions that the routes call, and cover the calls that return, so they don't rule out a panic or a request that runs out of time. They take the store library's word for how its tables behave. They share with the code how a name is spelled in a path, so only tests would notice a release that spelled it differently.
 
 **Checked at every save:** only curators change taxa, identifications, localities and rules, and only staff change images.
 
 **Only tested**
-- A citation or an old path goes on working, a past date's folders stay as they were, and the totals and review lists are right. These are compared with a plain model, at every moment of random histories.
-- The routes' responses, the cache of folders' pages, and what survives crashes, disk faults, races and a clock that's set back.
+- That the routes record what they're sent and show what those functions return, with paging, redirects, the review lists and the cache of folders' pages. The functions are compared with a plain model at every moment of random histories, and the routes on each of several days, with the clock set back and after a power failure.
+- That each number and name that's accepted can be used in a URL.
+- Which role may call each route, and what survives crashes, disk faults and races.
 
-**Size.** Records are kept in memory, and images on disk. With 200,000 specimens and as many images (slow/collection.py), it used about 220 MB. The top folder then took 2 to 3 s for its first read after any change, a family's under 0.1 s, and a repeat 1 ms. A busy server may answer a read that long with 429 or 503.
+**Size.** Records are kept in memory, and images on disk. With 200,000 specimens and as many images (slow/collection.py), it used about 245 MB. The top folder then took about 2 s for its first read after any change, a family's under 0.1 s, and a repeat 1 ms. A busy server may answer a read that long with 429 or 503.
+
+A citation may use 60 s of CPU time. For an image of 5,000 specimens (test/long_history.py), one took under 0.1 s after 300 corrections of its list and 600 renames. It took about 2 s after a further 300 merges and rules that each moved all 5,000, so several thousand of those would reach the limit.
