@@ -1,7 +1,5 @@
 import server/scenarios { anonymous, day, move_clock, power_loss, set_disk_fault, start, wait }
-import /src/museum {
-  add_taxon, identify_as, photograph, png, post_image, rename, signed_in, with_server,
-}
+import /src/museum { add_taxon, identify_as, photograph, rename, signed_in, with_server }
 
 with scenarios
 
@@ -28,22 +26,17 @@ test "a day that has been read stays as it was, however far the clock is set bac
   })
 }
 
-test "readers after midnight agree with later ones, though uploads were still being saved" {
+test "readers just after midnight see a change that was still being saved" {
   with_server(() => {
-    root = signed_in("root")
-    wait(dates.end_of(time.date(Clock.now())) - Clock.now() - 1s)
-    totals = simulate(only: [], () => tasks.map_index(4, i => {
-      _ = tasks.sleep(if i < 2 { 999ms } else { 1001ms })
-      if i >= 2 {
-        return some(anonymous().get("/folders{first_day}").int_at("total"))
-      }
-
-      _ = photograph(root, "S{i}")
-      none
+    curator = signed_in("root")
+    alba = add_taxon(curator, "species", "alba")
+    move_clock(dates.end_of(time.date(Clock.now())) - Clock.now() - 1s)
+    set_disk_fault(:slow(3s))
+    simulate(only: [], () => tasks.each_index(3, i => {
+      if i == 0 { return rename(curator, alba, "nigra") }
+      _ = tasks.sleep(1.5s)
+      expect anonymous().get("/taxa/{alba}{first_day}").text_at("name") == "nigra"
     }))
-
-    total = anonymous().get("/folders{first_day}").int_at("total")
-    expect totals[2] == total and totals[3] == total
   })
 }
 
