@@ -1,4 +1,5 @@
 import server/scenarios { anonymous, day, move_clock, power_loss, start, wait }
+import /src/classification { Rank }
 import /src/museum {
   add_taxon, collected_at, identify_as, photograph, png, post_merge, post_rule, rename, signed_in,
   split_in_two, with_server,
@@ -90,5 +91,19 @@ test "a citation outlasts a clock that's set back" {
     rename(curator, alba, "nigra")
     expect cite(image) == "/citations/2027-03-04/nigra/{image}"
     expect is_file(before, "S1") and is_file(cite(image), "S1")
+  })
+}
+
+test "a citation works when every rank has a long name that isn't ASCII" {
+  with_server(() => {
+    curator = signed_in("root")
+    var taxon: Text? = none
+    for rank in Rank.all {
+      taxon = add_taxon(curator, rank.name, "é".repeat(100), taxon)
+    }
+
+    image = photograph(curator, "S1")
+    identify_as(curator, "S1", taxon else panic("there are ranks"))
+    expect is_file(cite(image), "S1")
   })
 }
