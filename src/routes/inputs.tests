@@ -1,5 +1,7 @@
 import json
 import server/scenarios { anonymous }
+import /src/citations { encode_path }
+import /src/classification { Name, Rank }
 import /src/museum {
   add_taxon, collected_at, identify_as, photograph, png, post_identification, post_image,
   post_split, post_taxon, signed_in, whereabouts, with_server,
@@ -65,5 +67,33 @@ test "whatever name a species is allowed, its folder and its citations work" {
 
     expect taken.has("x.;") and not taken.has("x;.")
     expect post_split(curator, alba, "rubra", "x;.").status() == 400
+  })
+}
+
+fn longest_name(letter: Str) -> Text {
+  var name = copy letter
+  while Name.of(name + letter) is not none { name.add(letter) }
+  name
+}
+
+test "the deepest path of the longest names works in every kind of link" {
+  name = longest_name(each("x", "%", "é", "蝶", "𝔞"))
+  with_server(() => {
+    curator = signed_in("root")
+    var species = ""
+    for rank in Rank.all {
+      species = add_taxon(curator, rank.name, name, if species == "" { none } else { species })
+    }
+
+    _ = photograph(curator, "S1")
+    identify_as(curator, "S1", species)
+    expect post_split(curator, species, name, "rubra").status() == 200  // This adds a suffix.
+
+    path = anonymous().get("/specimens/S1").text_at("folder")
+    folder = anonymous().get("/folders/{encode_path(path)}/?as_of=2027-03-01")
+    expect folder.status() == 200
+    for link in ["files.0.url", "files.0.citation"] {
+      expect anonymous().get(folder.text_at(link)).bytes() == png("S1")
+    }
   })
 }
