@@ -26,6 +26,9 @@ const uploads = attachments.Options {
   max_files_per_owner: 10_000_000,
 }
 
+// A citation has up to seven names of 200 bytes, and a URL may write each byte as three.
+const max_path_bytes = 8_192
+
 fn add_routes(edit router: http.Router<Text>) {
   staff.add_routes(edit router)
   taxa.add_routes(edit router)
@@ -46,7 +49,12 @@ pub fn main() {
   system.private_file_modes()
   host = settings.host("HOST") else "127.0.0.1"
   port = settings.port("PORT") else 8080
-  http_config = http.Config { max_body: 65_536, staff_role: roles.admin, logged_params: ["id"] }
+  http_config = http.Config {
+    max_body: 65_536,
+    max_path_bytes,
+    staff_role: roles.admin,
+    logged_params: ["id"],
+  }
 
   // Check the settings first, since opening the data may upgrade it, and that can't be undone.
   http_config.validate(host)
