@@ -94,6 +94,21 @@ test "an old folder's path leads to what has become of it" {
   })
 }
 
+test "paging by an old path goes on from where it was" {
+  with_server(() => {
+    curator = signed_in("root")
+    alba = add_taxon(curator, "species", "alba")
+    identify_as(curator, "S1", alba)
+    photos = List.filled_by(3, _ => photograph(curator, "S1"))
+    next = anonymous().get("/folders/alba?limit=1").text_at("next")
+    rename(curator, alba, "nigra")
+
+    moved = anonymous().get("/folders/alba?limit=1&after={next}")
+    second = anonymous().get(moved.header("location"))
+    expect second.text_at("files.0.name") == photos[1] and second.int_at("files.size") == 1
+  })
+}
+
 test "a folder that was just read shows the next change, and the next day's citations" {
   with_server(() => {
     curator = signed_in("root")
