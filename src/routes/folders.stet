@@ -96,13 +96,12 @@ data Choices is Json { folders: List<Text> }
 
 // Answers for a path that no folder has any longer. The redirect isn't permanent, since the name
 // may be used again.
-fn forward(heirs: List<Text>, as_of: AsOf) -> Response {
+fn forward(request: Request, heirs: List<Text>) -> Response {
   if heirs.is_empty() { fail error.not_found() }
   [heir] = heirs else return http.json(300, json.encode(Choices { folders: heirs }))
-  query = if as_of.as_of is some(date) { "?as_of={date}" } else { "" }
-  to = Href.on_this_site("/folders/{citations.encode_path(heir)}{query}")
+  to = Href.on_this_site("/folders/{citations.encode_path(heir)}")
     else panic("an encoded path is on this site")
-  http.redirect(to, 307)
+  http.redirect_with_query(to, request, 307)
 }
 
 // All that a page depends on. Records up to a change that has been saved never alter, so an answer
@@ -115,7 +114,7 @@ fn browse(request: Request, path: Str, as_of: AsOf, paging: Paging) -> Response 
   latest = database.state().latest
   (at, cited) = (min(asked, latest), citations.date_to_cite(asked, now, latest))
   folder = database.read(request, state => folders.find(state, path, at))
-    else return forward(database.read(request, state => folders.heirs(state, path, at)), as_of)
+    else return forward(request, database.read(request, state => folders.heirs(state, path, at)))
   question = Question { path, micros: at.micros(), cited, after: paging.after, limit: paging.limit }
   view = cached.any_answer("folder", 24h, question, () => {
     database.read(request, state => show(state, path, folder, at, cited, paging))
