@@ -1,5 +1,5 @@
 import server/scenarios { anonymous, day, power_loss, start, wait }
-import /src/museum { hire, photograph, png, post_image, whereabouts, with_server }
+import /src/museum { hire, photograph, png, post_image, signed_in, whereabouts, with_server }
 
 with scenarios
 
@@ -46,5 +46,13 @@ test "a mistyped number is corrected from that day on" {
     expect pat.get("/specimens/S22").status() == 404
     expect pat.get("/specimens/S22?as_of=2027-03-01").text_at("images.0") == name
     expect pat.get("/images/{name}?as_of=2027-03-01").text_at("specimens.1.number") == "S22"
+  })
+}
+
+test "a TIFF is taken however its media type is written" {
+  with_server(() => {
+    written = each("image/TIFF", "image/tiff; charset=binary", "image/tiff;application=geotiff")
+    reply = post_image(signed_in("root").with_header("content-type", written), "S1", "II*\0")
+    expect reply.status() == 201 and reply.text_at("media_type") == "image/tiff"
   })
 }
