@@ -93,7 +93,7 @@ fn upload(photographer: Photographer, edit out: http.Stream, request: Request, l
   }
 
   (by, folder) = (rules.caller(photographer.caller), database.upload_folder())
-  if request.header("content-type") == Format.tiff.media_type {
+  if request.media_type() == Format.tiff.media_type {
     return attachments.receive(
       request,
       by,
