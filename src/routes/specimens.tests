@@ -117,3 +117,17 @@ test "a rule needs a split, a locality and one of the split's parts" {
     expect post_rule(curator, "nothing", "Kenya", rubra).status() == 404
   })
 }
+
+test "a character that nobody can see doesn't hide a specimen from its rule" {
+  with_server(() => {
+    curator = signed_in("root")
+    alba = add_taxon(curator, "species", "alba")
+    identify_as(curator, "S1", alba)
+    (inland, coastal) = split_in_two(curator, alba, "alba", "rubra")
+    expect post_rule(curator, alba, "Kenya", inland).status() == 200
+    expect post_rule(curator, alba, "Kenya/Coast", coastal).status() == 200
+
+    pasted = curator.put("/specimens/S1/locality", `{"locality":["Kenya","Coast\u200b"]}`)
+    expect whereabouts("S1") == "unresolved alba~unresolved" and pasted.status() == 400
+  })
+}
