@@ -1,10 +1,10 @@
 import json
-import server/scenarios { anonymous }
+import server/scenarios { TestClient, anonymous }
 import /src/citations { encode_path }
 import /src/classification { Name, Rank }
 import /src/museum {
-  add_taxon, collected_at, identify_as, photograph, png, post_identification, post_image,
-  post_split, post_taxon, signed_in, whereabouts, with_server,
+  add_taxon, collected_at, identify_as, photograph, png, post_identification, post_image, post_rule,
+  post_split, post_taxon, split_in_two, signed_in, whereabouts, with_server,
 }
 
 with scenarios
@@ -95,5 +95,44 @@ test "the deepest path of the longest names works in every kind of link" {
     for link in ["files.0.url", "files.0.citation"] {
       expect anonymous().get(folder.text_at(link)).bytes() == png("S1")
     }
+  })
+}
+
+// Gives `text` to each route that takes a name, a number or a place, and returns their statuses.
+fn statuses_for(curator: TestClient, text: Str) -> Set<Int> {
+  [to_rename, to_split, was_split] = ["Aus", "Bus", "Cus"].map(genus => {
+    add_taxon(curator, "species", "alba", add_taxon(curator, "genus", genus))
+  }) else panic("there are three")
+
+  (part, _) = split_in_two(curator, was_split, "alba", "rubra")
+  image = photograph(curator, "S1")
+  at = json.object().put("locality", ["Kenya", text]).finish()
+  replies = [
+    post_taxon(curator, "genus", text),
+    curator.patch("/taxa/{to_rename}", json.object().put("name", text).finish()),
+    post_split(curator, to_split, "rubra", text),
+    post_image(curator, text.percent_encode(), png("")),
+    curator.put("/images/{image}/specimens", json.object().put("specimens", [text]).finish()),
+    curator.put("/specimens/{text.percent_encode()}/locality", `{"locality":["Kenya"]}`),
+    curator.post("/specimens/{text.percent_encode()}/identifications", `{"species":null}`),
+    post_identification(curator, text, part),
+    curator.put("/specimens/S1/locality", at),
+    curator.post("/taxa/{was_split}/rules", at.replace("}", `,"species":null}`)),
+    post_rule(curator, was_split, "Kenya/{text}", part),
+  ]
+
+  Set.of(replies.map(reply => Int(reply.status())))
+}
+
+test "no route takes a text that reads as another because part of it is invisible" {
+  invisible = each("\u{ad}", "\u{200b}", "\u{200c}", "\u{200d}", "\u{2060}", "\u{fe0f}", "\u{feff}")
+  text = each("{invisible}Coast", "Co{invisible}ast", "Coast{invisible}", "é\u{200b}")
+  with_server(() => { expect statuses_for(signed_in("root"), text).keys() == [400] })
+}
+
+test "every route takes the joiners and selectors that some scripts are spelled with" {
+  text = each("Coast", "خرم\u{200c}آباد", "ශ්\u{200d}රී", "葛\u{e0100}城", "ᠬᠠᠨ\u{180e}ᠠ")
+  with_server(() => {
+    expect statuses_for(signed_in("root"), text).keys().sorted() == [200, 201]
   })
 }
