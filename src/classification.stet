@@ -25,7 +25,7 @@ fn is_name(text: Str) -> Bool {
     and not text.bytes.any(byte => byte is '/' | '\\' | '_' | '~')
 }
 
-// Returns whether this is a short line with nothing invisible in it or around it.
+// Returns whether this is a short line with no control character in it, and no space around it.
 pub fn is_tidy(text: Str) -> Bool {
   1 <= text.size <= 200
     and unicode.trim(text) == text

@@ -9,6 +9,7 @@ import /src/roles { Curator }
 import /src/specimens { Locality, Number }
 import /src/state { database, Note, State }
 import ./days { AsOf }
+import ./inputs { NewLocality }
 import ./views { Signed, TaxonLink }
 
 pub fn add_routes(edit router: http.Router<Text>) {
@@ -59,6 +60,11 @@ fn read_number(segment: WithSlashes) -> Number {
   Number.of(segment.text) else fail error.not_found("that can't be a specimen's number")
 }
 
+// An older specimen's identification can be changed or withdrawn, whatever is in its number.
+fn check_if_new(state: State, number: Number, at: Moment) {
+  if state.specimens.identified_as(number, at) is none { inputs.check_visible(number) }
+}
+
 fn get(_: Anyone, request: Request, number: WithSlashes, as_of: AsOf) -> SpecimenView {
   (specimen, at) = (read_number(number), as_of.moment(Clock.now()))
   database.read(request, state => show(state, specimen, at))
@@ -77,22 +83,19 @@ fn identify(
   species = error.check_field("species", new.species, "is needed")
   database.write(request, curator.caller, (state, tx) => {
     at = state.sign(tx, new.note)
+    check_if_new(state, specimen, at)
     state.specimens.identify(state.taxa, specimen, species, at)
     http.json_of(201, show(state, specimen, at))
   })
 }
 
-data NewLocality is Json { locality: Locality, note: Note = "" }
+data Origin is Json { locality: NewLocality, note: Note = "" }
 
-fn set_locality(
-  curator: Curator,
-  request: Request,
-  number: WithSlashes,
-  new: NewLocality,
-) -> Response {
+fn set_locality(curator: Curator, request: Request, number: WithSlashes, new: Origin) -> Response {
   specimen = read_number(number)
   database.write(request, curator.caller, (state, tx) => {
     at = state.sign(tx, new.note)
+    check_if_new(state, specimen, at)
     state.specimens.set_locality(specimen, new.locality, at)
     http.json_of(200, show(state, specimen, at))
   })

@@ -130,6 +130,12 @@ fn set_rule(curator: Curator, request: Request, id: Str, new: NewRule) -> Respon
   species = error.check_field("species", new.species, "is needed")
   database.write(request, curator.caller, (state, tx) => {
     at = state.sign(tx, new.note)
+
+    // An older rule can be changed or withdrawn, whatever is in its places' names.
+    if state.specimens.rule_for(id, new.locality, at) is none {
+      for place in new.locality { inputs.check_visible(place) }
+    }
+
     state.specimens.set_rule(state.taxa, id, Rule { locality: new.locality, species }, at)
     http.json_of(200, show(state, id, at))
   })
