@@ -66,7 +66,7 @@ Files and review lists come in pages: pass `limit` (100, and at most 1,000), and
 
 **Proved,** with where each proof stops:
 - **Records.** No route changes or removes a record or an image. Each new record is dated after all the earlier ones and every closed day, and no further ahead of the clock than that takes. This is also checked at every save.
-- **Citations and old paths.** One is resolved exactly if its image had been filed at that path by that date, and only to the image that's stored under its file name. Once it has given an image, it gives the same one after any number of changes, even if its date hadn't ended. The route for citations sends no other stored file. Writing a path into a URL and reading it back, the bytes on disk, and answering in time are only tested.
+- **Citations and old paths.** One is resolved exactly if its image had been filed at that path by that date, and only to the image that's stored under its file name. Once it has given an image, it gives the same one after any number of changes, even if its date hadn't ended. The routes for citations and old paths send no other stored file. Writing a path into a URL and reading it back, the bytes on disk, and answering in time are only tested.
 - **Past dates.** `as_of` accepts a day that has ended only once that day has been saved as closed. As of a closed moment, no later change alters which folder a path names, that folder's total and files, its subfolders' names and totals, a taxon or its path, a specimen's status, species or locality, or an image's list of specimens (src/past.stet). Where an old folder's path leads, the specimens that are listed beside a file, a specimen's lists of images and identifications, and a taxon's history and rules are only tested.
 - **Splits.** A specimen gets from the species that it was identified as to the one that it's filed under by the merges and locality rules that held at that moment, and nothing else. It's unresolved exactly when it comes to a split with no rule that gives it one of the parts, and the narrowest rule around its locality wins. Matching the names of places is only tested.
 - **Totals.** Every folder's total, and each subfolder's, is the number of different images that show a specimen in or below it. A folder of files lists each of those images once. A folder of folders lists its accepted taxa and any other subfolder that has an image.

@@ -19,26 +19,32 @@ pub fn add_routes(edit router: http.Router<Text>) {
 }
 
 fn by_path(_: Anyone, edit out: http.Stream, request: Request, path: http.Rest) {
+  claim before follow(_, asked, through, _) { asked == path.text and through == dates.present }
+  claim never uses files except [follow]
+
   follow(request, path.text, dates.present, edit out)
 }
 
 // This doesn't compare the date with the clock, so that a wrong clock can't break a citation.
 fn by_citation(_: Anyone, edit out: http.Stream, request: Request, date: Date, path: http.Rest) {
-  // The only bytes that are sent are those that `resolve` gives for this path and date.
-  claim before citations.resolve(_, asked, through) {
-    asked == path.text and through == dates.end_of(date)
-  }
+  claim before follow(_, asked, through, _) { asked == path.text and through == dates.end_of(date) }
+  claim never uses files except [follow]
 
+  follow(request, path.text, dates.end_of(date), edit out)
+}
+
+fn follow(request: Request, path: Str, through: Moment, edit out: http.Stream) {
+  // The only file that's read is the one that `resolve` gives for this path and moment.
+  claim before citations.resolve(_, asked, until) { asked == path and until == through }
   claim before attachments.show(_, _, file, _, _) {
     any citations.resolve(_, _, _) returned found {
       found is some(image) and identical(image.file, file)
     }
   }
 
-  follow(request, path.text, dates.end_of(date), edit out)
-}
+  claim never uses files except [attachments.show]
+  claim if succeeds { attachments.show returned _ }
 
-fn follow(request: Request, path: Str, through: Moment, edit out: http.Stream) {
   image = database.read(request, state => error.found(citations.resolve(state, path, through)))
   images.send(request, image, edit out)
 }
