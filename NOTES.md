@@ -2,8 +2,14 @@
 
 ## Open questions
 - **May an image ever be destroyed?** The spec says that a citation always returns its file, so nothing can be deleted, even for a legal takedown. An image can only be taken out of today's folders.
-- **Is anything embargoed?** The spec names no secrets, so anyone may read images, localities, notes, and the account name of whoever recorded them. Don't record a locality more exactly than may be published.
+- **Is anything embargoed?** The spec names no secrets, so anyone may read images and localities, and the note and account name on an upload, an identification, a revision or a rule. Don't record a locality more exactly than may be published.
 - **Is a past date what the museum knew then, or what had been published by then?** It's taken as what had been recorded here. Nothing can be backdated, since that would change old citations.
+- **Should a vague locality be placed by a rule?** With a rule for Kenya and another for its coast, a specimen from just "Kenya" follows Kenya's, though it may be from the coast. It's listed as `placed_by_rule`. It could stay unresolved instead, but only for new records, or past dates would change.
+- **Should writes stop when the clock jumps ahead?** If it's a year ahead during one write, or one read as of a date in that year, later records and their citations are dated a year ahead until time catches up. Browsing as of the true date then leaves them out, and nothing can undo it. The server could refuse a large jump until an operator confirms it.
+- **Who can remove an owner?** Nobody can disable one or reset their password, even if they've left or it has leaked. Until that's decided, give daily work to admins.
+- **Should corrections be shown?** The note and the author of a locality, a corrected list of numbers or a withdrawn rule are saved, but no route shows them. So nobody can see who took an image out of the folders.
+- **How is a curator's mistyped number taken back?** Withdrawing its identification leaves it on the `unidentified` list for good. The list could leave out a number that has no image, identification or locality, but would then drop some real specimens too.
+- **Should a TIFF be checked?** Any bytes that are sent as `image/tiff` are kept and cited as one, even an error page. The library can't recognize a TIFF, and reading the upload here would lose its `Idempotency-Key`.
 
 ## Rules that always hold
 1. A dated citation that has returned a file returns that same file for ever.
@@ -18,9 +24,11 @@
 - In a path, a space is written as `_`, and case matters. A name can't have `/`, `\`, `_` or `~`, or begin with a dot.
 - Unresolved specimens are filed in `NAME~unresolved`, beside the split's new parts, and unidentified ones in `~unidentified` at the top. Those are listed only while they have images. A merged species' path is shown as `NAME~merged`, and has no folder.
 - A part that keeps a split species' name is a new species with a new id. Specimens stay unresolved even if the parts are merged again.
+- An old folder's path is redirected, with its query, only while no folder has it. Once the name is used again, as by a part of a split, the old folder needs `as_of`.
+- A review list's `taxon` is where its specimens are filed now. So those that a rule has placed are under a part, or the genus, and not under the species that was split.
 - Only species are merged, split or given in an identification, and only while they're accepted. A merge or a split can't be undone: add the species again, and identify its specimens.
 - A specimen's latest identification counts, whoever made it, and no rule overrides it. Rules apply only to splits that came after it.
-- A rule covers its locality and all that's inside it, whatever the case of the letters. A specimen from just "Kenya" follows the rule for Kenya, even if the coast has another. One with no locality follows none.
+- A rule covers its locality and all that's inside it, whatever the case of the letters. A specimen with no locality follows none.
 - A rule keeps applying, so correcting a locality or withdrawing the rule moves the specimen from then on.
 - A specimen needs no registering, and its number has to match exactly. In a URL, a `/` in a number is `%2F`.
 - A new number or name can't have `.` or `..` by itself beside a `/`, `\` or `;`, as in `../x` or `x;.`, since no URL could then reach it. One that was stored before this rule stays in the records: correct the image's numbers, or rename the taxon.
@@ -29,4 +37,5 @@
 - Today's folders can change until midnight. The first read as of a day that has ended closes that day for good, and gets 503 `day_not_closed` if that can't be saved. If the server's clock is set back, new records are dated just after the last record or the last closed day, whichever is later.
 - Any photographer may correct any image's numbers.
 - An account can only be changed from a higher role, and nobody can give a role above their own. So only an owner can disable an admin, and nobody can disable an owner.
+- An `Idempotency-Key` is kept for a day. An account may use 100,000 in that time, and then gets 429. If the first reply was over 1 MiB, as for a drawer of some 4,000 specimens, a repeat gets 409 `already_done`.
 - An image may have 1 GiB and 5,000 specimens. An upload's URL has to fit in 32 KB, so send a longer list afterward. Names, numbers and places may have 200 bytes, a locality 12 places, and a note 4,000 bytes. A folder lists the first 20 of a file's specimens.
