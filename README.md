@@ -82,4 +82,4 @@ These are about the functions that the routes call, and cover the calls that ret
 
 **Size.** Records are kept in memory, and images on disk. With 200,000 specimens and as many images (slow/collection.py), it used about 245 MB. The top folder then took about 2 s for its first read after any change, a family's under 0.1 s, and a repeat 1 ms. A busy server may answer a read that long with 429, 503 or 504. Each page of a folder or a review list works out the whole list, which took about 0.5 s for 100,000 entries, so walk a long one with `limit=1000`.
 
-A citation may use 60 s of CPU time. For an image of 5,000 specimens (test/long_history.py), one took under 0.1 s after 300 corrections of its list and 600 renames. It took about 2 s after a further 300 merges and rules that each moved all 5,000, so several thousand of those would reach the limit. Correcting such a list has about 1 s: it worked when all 5,000 had been through 40 splits, and got 422 after 100.
+A citation may use 60 s of CPU time. For an image of 5,000 specimens (test/long_history.py), one took under 0.1 s after 300 corrections of its list and 600 renames. It took about 2 s after a further 300 merges and rules that each moved all 5,000, so several thousand of those would reach the limit. A correction of such a list may use about 1 s. It took 0.6 s when all 5,000 had been through 20 splits, and got 422 after 100.
