@@ -1,15 +1,9 @@
 # Notes
 
 ## Open questions
-- **May an image ever be destroyed?** The spec says that a citation always returns its file, so nothing can be deleted, even for a legal takedown. An image can only be taken out of today's folders.
-- **Is anything embargoed?** The spec names no secrets, so anyone may read images and localities, and the note and account name on an upload, an identification, a revision or a rule. Don't record a locality more exactly than may be published.
-- **Is a past date what the museum knew then, or what had been published by then?** It's taken as what had been recorded here. Nothing can be backdated, since that would change old citations.
-- **Should a vague locality be placed by a rule?** With a rule for Kenya and another for its coast, a specimen from just "Kenya" follows Kenya's, though it may be from the coast. It's listed as `placed_by_rule`. It could stay unresolved instead, but only for new records, or past dates would change.
 - **Should writes stop when the clock jumps ahead?** If it's a year ahead during one write, or one read as of a date in that year, later records and their citations are dated a year ahead until time catches up. Browsing as of the true date then leaves them out, and nothing can undo it. The server could refuse a large jump until an operator confirms it.
 - **Who can remove an owner?** Nobody can disable one or reset their password, even if they've left or it has leaked. Until that's decided, give daily work to admins.
-- **Should corrections be shown?** The note and the author of a locality, a corrected list of numbers or a withdrawn rule are saved, but no route shows them. So nobody can see who took an image out of the folders.
 - **How is a curator's mistyped number taken back?** Withdrawing its identification leaves it on the `unidentified` list for good. The list could leave out a number that has no image, identification or locality, but would then drop some real specimens too.
-- **Should a TIFF be checked?** Any bytes that are sent as `image/tiff` are kept and cited as one, even an error page. The library can't recognize a TIFF, and reading the upload here would lose its `Idempotency-Key`.
 
 ## Rules that always hold
 1. A dated citation that has returned a file returns that same file for ever.
@@ -20,6 +14,11 @@
 6. Only curators change names and identifications, and only the museum's staff add images.
 
 ## Other rules
+- No image is ever destroyed. One can only be taken out of today's folders.
+- Nothing is embargoed: anyone may read images and localities, and the note and account name on an upload, an identification, a revision or a rule. Don't record a locality more exactly than may be published.
+- A past date means what had been recorded here by then. Nothing can be backdated.
+- The note and the author of a locality, a corrected list of numbers or a withdrawn rule are saved, and no route shows them.
+- Any bytes that are sent as `image/tiff` are kept and cited as a TIFF, on the sender's word.
 - A species is named by its epithet alone, so renaming a genus renames its species' paths. A name is unique among its siblings, whatever its case, and a parent has a wider rank.
 - In a path, a space is written as `_`, and case matters. A name can't have `/`, `\`, `_` or `~`, or begin with a dot.
 - Unresolved specimens are filed in `NAME~unresolved`, beside the split's new parts, and unidentified ones in `~unidentified` at the top. Those are listed only while they have images. A merged species' path is shown as `NAME~merged`, and has no folder.
@@ -29,6 +28,7 @@
 - Only species are merged, split or given in an identification, and only while they're accepted. A merge or a split can't be undone: add the species again, and identify its specimens.
 - A specimen's latest identification counts, whoever made it, and no rule overrides it. Rules apply only to splits that came after it.
 - A rule covers its locality and all that's inside it, whatever the case of the letters. A specimen with no locality follows none.
+- A specimen from just "Kenya" follows Kenya's rule, even if the coast has another. A curator checks it on the `placed_by_rule` list.
 - A rule keeps applying, so correcting a locality or withdrawing the rule moves the specimen from then on.
 - A specimen needs no registering, and its number has to match exactly. In a URL, a `/` in a number is `%2F`.
 - A new number or name can't have `.` or `..` by itself beside a `/`, `\` or `;`, as in `../x` or `x;.`, since no URL could then reach it. One that was stored before this rule stays in the records: correct the image's numbers, or rename the taxon.
