@@ -38,6 +38,24 @@ test "a specimen stays on a list until a curator has identified it" {
   })
 }
 
+test "a mistyped number is listed only while it has an image or a locality" {
+  with_server(() => {
+    curator = signed_in("root")
+    identify_as(curator, "NHM-l", add_taxon(curator, "species", "alba"))
+    expect curator.post("/specimens/NHM-l/identifications", `{"species":null}`).status() == 201
+    expect listed(curator, "unidentified") == ""
+    expect anonymous().get("/specimens/NHM-l").int_at("identifications.size") == 2
+
+    collected_at(curator, "NHM-l", "Kenya")
+    expect listed(curator, "unidentified") == "NHM-l"
+    expect curator.put("/specimens/NHM-l/locality", `{"locality":[]}`).status() == 200
+    expect listed(curator, "unidentified") == ""
+
+    _ = photograph(curator, "NHM-l")
+    expect listed(curator, "unidentified") == "NHM-l"
+  })
+}
+
 test "the lists are for curators" {
   with_server(() => {
     expect anonymous().get("/review/unresolved").status() == 401
