@@ -192,7 +192,9 @@ fn Model.legacy(self, kind: Int) -> List<Text> {
 pub fn Model.due(self, numbers: [Text], status: Str, within: Int?) -> List<Text> {
   numbers.filter(number => {
     (own_status, species) = @standing(number)
-    @is_known(number) and own_status == status and @is_under(species, within)
+    is_blank =
+      not @is_pictured(number) and species is none and (@localities.get(number) else "") == ""
+    not is_blank and own_status == status and @is_under(species, within)
   })
 }
 
@@ -201,8 +203,11 @@ fn Model.is_under(self, kind: Int?, top: Int?) -> Bool {
   kind == top or (kind is some(own) and @is_under(@kinds[own].parent, top))
 }
 
+fn Model.is_pictured(self, number: Str) -> Bool { @images.any((_, numbers) => numbers.has(number)) }
+
+// Whether a number has a page of its own.
 pub fn Model.is_known(self, number: Str) -> Bool {
   @localities.has(number)
-    or @images.any((_, numbers) => numbers.has(number))
+    or @is_pictured(number)
     or @events.any(event => event is :identified(specimen, _) and specimen == number)
 }
