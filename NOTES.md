@@ -3,7 +3,6 @@
 ## Open questions
 - **Should writes stop when the clock jumps ahead?** If it's a year ahead during one write, or one read as of a date in that year, later records and their citations are dated a year ahead until time catches up. Browsing as of the true date then leaves them out, and nothing can undo it. The server could refuse a large jump until an operator confirms it.
 - **Who can remove an owner?** Nobody can disable one or reset their password, even if they've left or it has leaked. Until that's decided, give daily work to admins.
-- **How is a curator's mistyped number taken back?** Withdrawing its identification leaves it on the `unidentified` list for good. The list could leave out a number that has no image, identification or locality, but would then drop some real specimens too.
 
 ## Rules that always hold
 1. A dated citation that has returned a file returns that same file for ever.
@@ -25,6 +24,7 @@
 - A part that keeps a split species' name is a new species with a new id. Specimens stay unresolved even if the parts are merged again.
 - An old folder's path is redirected, with its query, only while no folder has it. Once the name is used again, as by a part of a split, the old folder needs `as_of`.
 - A review list's `taxon` is where its specimens are filed now. So those that a rule has placed are under a part, or the genus, and not under the species that was split.
+- The `unidentified` list leaves out a number that now has no image, no identification, and no locality or an empty one. Its own page stays.
 - Only species are merged, split or given in an identification, and only while they're accepted. A merge or a split can't be undone: add the species again, and identify its specimens.
 - A specimen's latest identification counts, whoever made it, and no rule overrides it. Rules apply only to splits that came after it.
 - A rule covers its locality and all that's inside it, whatever the case of the letters. A specimen with no locality follows none.

@@ -31,12 +31,16 @@ fn candidates(state: State, reason: Reason, at: Moment) -> List<Text> {
     return state.taxa.ever_ended().flat_map(id => state.specimens.labeled(id, at))
   }
 
+  // A number with no locality and no image is no specimen. It was mistyped, and has been taken
+  // back.
   var numbers = Set<Text>()
-  state.specimens.each_number(at, number => {
-    if state.specimens.identified_as(number, at) is none { numbers.add(number) }
+  state.specimens.each_ever_located(number => {
+    if state.specimens.identified_as(number, at) is none
+        and state.specimens.is_located(number, at) {
+      numbers.add(number)
+    }
   })
 
-  // A number that was mistyped, and has been taken off its image, is no specimen.
   for number in placement.unidentified(state, at) {
     if not state.images.showing(number, at).is_empty() { numbers.add(number) }
   }

@@ -140,15 +140,14 @@ pub fn Specimens.set_locality(edit self, number: Number, take locality: Locality
   @localities.insert((number, at), locality)
 }
 
-// Calls `visit` with the number in each identification and locality that had been recorded.
-pub fn Specimens.each_number(self, at: Moment, visit: fn(Text)) {
-  for row in @identifications.all() {
-    if row.key().1 <= at { visit(row.key().0) }
-  }
+// Returns whether a specimen had a locality that wasn't empty.
+pub fn Specimens.is_located(self, number: Str, at: Moment) -> Bool {
+  @locality_of(number, at) is some(locality) and not locality.is_empty()
+}
 
-  for row in @localities.all() {
-    if row.key().1 <= at { visit(row.key().0) }
-  }
+// Calls `visit` with the number in each locality that has ever been recorded.
+pub fn Specimens.each_ever_located(self, visit: fn(Text)) {
+  for row in @localities.all() { visit(row.key().0) }
 }
 
 // A History's subject is a single text. Neither an id nor a place's name has a line break, so these
