@@ -136,3 +136,20 @@ test "every route takes the joiners and selectors that some scripts are spelled 
     expect statuses_for(signed_in("root"), text).keys().sorted() == [200, 201]
   })
 }
+
+test "an odd space can't file a specimen under the wrong species" {
+  with_server(() => {
+    curator = signed_in("root")
+    alba = add_taxon(curator, "species", "alba")
+    identify_as(curator, "S1", alba)
+    (nigra, rubra) = split_in_two(curator, alba, "nigra", "rubra")
+    expect post_rule(curator, alba, "Brazil", nigra).status() == 200
+    expect post_rule(curator, alba, "Brazil/São Paulo", rubra).status() == 200
+    pasted = json.object().put("locality", ["Brazil", each("São\u{a0}Paulo", "São  Paulo")])
+    reply = curator.put("/specimens/S1/locality", pasted.finish())
+    expect whereabouts("S1") == "unresolved alba~unresolved" and reply.status() == 400
+
+    collected_at(curator, "S1", "Brazil/São Paulo")
+    expect whereabouts("S1") == "placed_by_rule rubra"
+  })
+}
