@@ -1,5 +1,5 @@
 import json
-import server/scenarios { TestClient, anonymous }
+import server/scenarios { TestClient, anonymous, stored_rows }
 import /src/citations { encode_path }
 import /src/classification { Name, Rank }
 import /src/museum {
@@ -107,6 +107,7 @@ fn statuses_for(curator: TestClient, text: Str) -> Set<Int> {
   (part, _) = split_in_two(curator, was_split, "alba", "rubra")
   image = photograph(curator, "S1")
   at = json.object().put("locality", ["Kenya", text]).finish()
+  records = stored_rows("signatures").size
   replies = [
     post_taxon(curator, "genus", text),
     curator.patch("/taxa/{to_rename}", json.object().put("name", text).finish()),
@@ -121,6 +122,7 @@ fn statuses_for(curator: TestClient, text: Str) -> Set<Int> {
     post_rule(curator, was_split, "Kenya/{text}", part),
   ]
 
+  expect stored_rows("signatures").size == records + replies.count(reply => reply.status() < 300)
   Set.of(replies.map(reply => Int(reply.status())))
 }
 
@@ -151,5 +153,33 @@ test "an odd space can't file a specimen under the wrong species" {
 
     collected_at(curator, "S1", "Brazil/São Paulo")
     expect whereabouts("S1") == "placed_by_rule rubra"
+  })
+}
+
+// This is all of Unicode's White_Space but the ordinary space.
+const odd_spaces = "\t\n\u{b}\u{c}\r\u{85}\u{a0}\u{1680}\u{2000}\u{2001}\u{2002}\u{2003}\u{2004}"
+  + "\u{2005}\u{2006}\u{2007}\u{2008}\u{2009}\u{200a}\u{2028}\u{2029}\u{202f}\u{205f}\u{3000}"
+
+test "no route takes two spaces in a row, or any other white space, anywhere in a text" {
+  set_time_limit(2m)
+  gaps = odd_spaces.char_list().map(char => "{char}") + ["  ", "   ", " \u{a0}"]
+  gap = gaps[each(0..gaps.size)]
+  text = each("São{gap}Paulo", "{gap}São Paulo", "São Paulo{gap}")
+  with_server(() => { expect statuses_for(signed_in("root"), text).keys() == [400] })
+}
+
+test "every route takes single spaces between words" {
+  text = each("São Paulo", "Rio de la Plata")
+  with_server(() => {
+    expect statuses_for(signed_in("root"), text).keys().sorted() == [200, 201]
+  })
+}
+
+test "a note may have any white space" {
+  with_server(() => {
+    note = "São  Paulo{odd_spaces}"
+    taxon = json.object().put("rank", "genus").put("name", "Aus").put("note", note)
+    expect signed_in("root").post("/taxa", taxon.finish()).text_at("history.0.recorded.note")
+      == note
   })
 }
