@@ -77,7 +77,7 @@ These are about the functions that the routes call, and cover the calls that ret
 
 **Only tested**
 - That the routes record what they're sent and show what those functions return, with paging, redirects, the review lists and the cache of folders' pages. The functions are compared with a plain model at every moment of random histories, and the routes on each of several days, with the clock set back and after a power failure.
-- That each number and name that's accepted can be used in a URL, even in the longest path, and that no new number, name or place hides an invisible character.
+- That each number and name that's accepted can be used in a URL, even in the longest path, and that no new number, name or place hides an invisible character or an odd space.
 - Which role may call each route, and what survives crashes, disk faults and races.
 
 **Size.** Records are kept in memory, and images on disk. With 200,000 specimens and as many images (slow/collection.py), it used about 245 MB. The top folder then took about 2 s for its first read after any change, a family's under 0.1 s, and a repeat 1 ms. A busy server may answer a read that long with 429, 503 or 504. Each page of a folder or a review list works out the whole list, which took about 0.5 s for 100,000 entries, so walk a long one with `limit=1000`.

@@ -60,9 +60,15 @@ fn read_number(segment: WithSlashes) -> Number {
   Number.of(segment.text) else fail error.not_found("that can't be a specimen's number")
 }
 
+// Some white space, such as a tab, is in no stored number, and so is refused before `check_if_new`.
+fn number_to_record(segment: WithSlashes) -> Number {
+  if Number.of(segment.text) is none { inputs.check_spaces(segment.text) }
+  read_number(segment)
+}
+
 // An older specimen's identification can be changed or withdrawn, whatever is in its number.
 fn check_if_new(state: State, number: Number, at: Moment) {
-  if state.specimens.identified_as(number, at) is none { inputs.check_visible(number) }
+  if state.specimens.identified_as(number, at) is none { inputs.check_new(number) }
 }
 
 fn get(_: Anyone, request: Request, number: WithSlashes, as_of: AsOf) -> SpecimenView {
@@ -79,7 +85,7 @@ fn identify(
   number: WithSlashes,
   new: NewIdentification,
 ) -> Response {
-  specimen = read_number(number)
+  specimen = number_to_record(number)
   species = error.check_field("species", new.species, "is needed")
   database.write(request, curator.caller, (state, tx) => {
     at = state.sign(tx, new.note)
@@ -92,7 +98,7 @@ fn identify(
 data Origin is Json { locality: NewLocality, note: Note = "" }
 
 fn set_locality(curator: Curator, request: Request, number: WithSlashes, new: Origin) -> Response {
-  specimen = read_number(number)
+  specimen = number_to_record(number)
   database.write(request, curator.caller, (state, tx) => {
     at = state.sign(tx, new.note)
     check_if_new(state, specimen, at)

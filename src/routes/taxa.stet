@@ -133,7 +133,7 @@ fn set_rule(curator: Curator, request: Request, id: Str, new: NewRule) -> Respon
 
     // An older rule can be changed or withdrawn, whatever is in its places' names.
     if state.specimens.rule_for(id, new.locality, at) is none {
-      for place in new.locality { inputs.check_visible(place) }
+      for place in new.locality { inputs.check_new(place) }
     }
 
     state.specimens.set_rule(state.taxa, id, Rule { locality: new.locality, species }, at)
