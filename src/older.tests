@@ -1,0 +1,89 @@
+// Scenes on data that an earlier release saved, and that no route would save today.
+import json
+import server/attachments
+import server/members
+import server/saved_state
+import server/scenarios { anonymous, run_command, start }
+import ./classification { Part, Taxon }
+import ./main
+import ./museum { post_identification, post_rule, post_taxon, signed_in, whereabouts }
+import ./roles
+import ./specimens { Number, PlaceName, Rule }
+import ./state { database, Signature, State }
+
+with scenarios
+
+const odd_texts: List<Text> = ["A\u{200b}B", "A\u{a0}B", "A  B"]
+
+// Each odd text is a place with a rule, and ends the numbers of two specimens from there. Only the
+// one that begins with "named" has an identification.
+fn add_older_records(edit state: State, now: Moment) {
+  unsigned = Signature { by: "root", note: "" }
+  named = state.begin_change(now - 1s, unsigned)
+  state.taxa.add("alba", Taxon { rank: :species, name: "alba", parent: none }, named)
+  for text in odd_texts {
+    state.specimens.identify(state.taxa, Number("named {text}"), "alba", named)
+    for number in ["named {text}", "found {text}"] {
+      state.specimens.set_locality(Number(number), [PlaceName(text)], named)
+    }
+  }
+
+  split = state.begin_change(now, unsigned)
+  parts = [Part { id: "nigra", new_name: "nigra" }, Part { id: "rubra", new_name: "rubra" }]
+  state.taxa.split("alba", parts, split)
+  for text in odd_texts {
+    rule = Rule { locality: [PlaceName(text)], species: "rubra" }
+    state.specimens.set_rule(state.taxa, "alba", rule, split)
+  }
+}
+
+fn save_older_data() {
+  with saved_state.Store = database.open() {
+    members.add_admin_from_env_with(
+      "ADMIN_NAME",
+      "ADMIN_PASSWORD",
+      database,
+      roles.owner,
+      (draft, _) => { add_older_records(edit draft.state, draft.tx.now) },
+    )
+  }
+}
+
+// With no argument, this is the server.
+fn either_release() -> u8 {
+  if Env.args().is_empty() { return main.main() }
+  save_older_data() catch e {
+    Log.line("{e}")
+    return 1
+  }
+
+  0
+}
+
+// The server hasn't been started when `scene` begins.
+fn with_older_data(scene: fn()) {
+  settings = ["ADMIN_NAME=root", "ADMIN_PASSWORD=root password", "DATA=data"]
+  scenarios.run(either_release, autostart: false, settings: settings, () => {
+    expect run_command("older").exit_code == 0
+    scene()
+  })
+}
+
+test "a stored number or place that would now be refused reads the same, and can be withdrawn" {
+  text = odd_texts[each(0..3)]
+  with_older_data(() => {
+    start([])
+    (curator, number) = (signed_in("root"), "named {text}")
+    expect whereabouts(number) == "placed_by_rule rubra"
+    expect post_rule(curator, "alba", text, "nigra").status() == 200
+    expect whereabouts(number) == "placed_by_rule nigra"
+    withdrawal = json.object().put("locality", [text]).raw("species", "null").finish()
+    expect curator.post("/taxa/alba/rules", withdrawal).status() == 200
+    expect post_rule(curator, "alba", text, "nigra").status() == 400
+
+    expect post_identification(curator, number, "rubra").status() == 201
+    path = "/specimens/{number.percent_encode()}/identifications"
+    expect curator.post(path, `{"species":null}`).status() == 201
+    expect post_identification(curator, number, "rubra").status() == 400
+  })
+}
