@@ -87,3 +87,16 @@ test "a stored number or place that would now be refused reads the same, and can
     expect post_identification(curator, number, "rubra").status() == 400
   })
 }
+
+test "a stored number that would now be refused can be taken off the unidentified list" {
+  path = "/specimens/{"found {odd_texts[each(0..3)]}".percent_encode()}/locality"
+  with_older_data(() => {
+    start([])
+    curator = signed_in("root")
+    expect curator.get("/review/unidentified").int_at("total") == 3
+    expect curator.put(path, `{"locality":["Kenya"]}`).status() == 400
+    expect curator.put(path, `{"locality":[]}`).status() == 200
+    expect curator.get("/review/unidentified").int_at("total") == 2
+    expect curator.put(path, `{"locality":[]}`).status() == 400
+  })
+}
