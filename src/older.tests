@@ -1,6 +1,5 @@
 // Scenes on data that an earlier release saved, and that no route would save today.
 import json
-import server/attachments
 import server/members
 import server/saved_state
 import server/scenarios { anonymous, run_command, start }

@@ -101,7 +101,8 @@ fn set_locality(curator: Curator, request: Request, number: WithSlashes, new: Or
   specimen = number_to_record(number)
   database.write(request, curator.caller, (state, tx) => {
     at = state.sign(tx, new.note)
-    check_if_new(state, specimen, at)
+    is_withdrawal = new.locality.is_empty() and state.specimens.is_located(specimen, at)
+    if not is_withdrawal { check_if_new(state, specimen, at) }
     state.specimens.set_locality(specimen, new.locality, at)
     http.json_of(200, show(state, specimen, at))
   })
