@@ -1,5 +1,5 @@
-import server/scenarios { anonymous }
-import /src/museum { hire, signed_in, post_account, post_taxon, with_server }
+import server/scenarios { anonymous, start }
+import /src/museum { add_taxon, hire, signed_in, post_account, post_taxon, with_server }
 
 with scenarios
 
@@ -55,5 +55,35 @@ test "the owner can disable an admin, who can't touch the owner or make another"
     expect post_account(ada, "eve", "owner").status() == 403
     expect root.patch(path, `{"disabled":true}`).status() == 200
     expect ada.get("/staff").status() == 401
+  })
+}
+
+// Restarts the server as whoever runs it does to add an owner.
+fn start_with_owner(name: Str) {
+  start(["ADMIN_NAME={name}", "ADMIN_PASSWORD={name} password"])
+}
+
+test "an owner who's added at a restart shuts out the earlier ones, whose records keep their names" {
+  with_server(() => {
+    root = signed_in("root")
+    aus = add_taxon(root, "genus", "Aus")
+    expect post_account(root, "second", "owner").status() == 201
+    start_with_owner("rescue")
+    rescue = signed_in("rescue")
+    staff = rescue.get("/staff")
+    expect staff.int_at("staff.size") == 3
+    for i in 0..3 { expect staff.text_at("staff.{i}.role") == "owner" }
+
+    paths = List.filled_by(3, i => "/staff/{staff.text_at("staff.{i}.id")}")
+    expect root.patch(paths[2], `{"disabled":true}`).status() == 403
+    for path in paths[..2] {
+      expect rescue.patch(path, `{"disabled":true}`).status() == 200
+    }
+
+    expect root.get("/staff").status() == 401
+
+    start_with_owner("root")
+    expect anonymous().post("/login", "name=root&password=root+password", :form).status() == 403
+    expect anonymous().get("/taxa/{aus}").text_at("history.0.recorded.by") == "root"
   })
 }
