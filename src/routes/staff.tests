@@ -1,4 +1,6 @@
+import random
 import server/scenarios { anonymous, start }
+import /src/actions { pick }
 import /src/museum { add_taxon, hire, signed_in, post_account, post_taxon, with_server }
 
 with scenarios
@@ -85,5 +87,75 @@ test "an owner who's added at a restart shuts out the earlier ones, whose record
     start_with_owner("root")
     expect anonymous().post("/login", "name=root&password=root+password", :form).status() == 403
     expect anonymous().get("/taxa/{aus}").text_at("history.0.recorded.by") == "root"
+  })
+}
+
+// `restart` counts the restarts up to the one that added an owner. It's 0 for everyone else, and
+// once they've been demoted.
+data Person { name: Text, role: Role, restart: Int = 0, is_disabled: Bool = false }
+
+fn Person.may_change(self, other: Person) -> Bool {
+  @role is :admin | :owner and (Int(@role), @restart) > (Int(other.role), other.restart)
+}
+
+// Sends one random change from `actor`, and returns what should have become of the account.
+fn try_change(actor: Person, path: Str, target: Person, edit rng: random.Rng) -> Person {
+  role = pick(edit rng, [Role.curator, :admin, :owner, :owner])
+  (change, changed) = pick(edit rng, [
+    ("\{\"disabled\":true}", Person { ..target, is_disabled: true }),
+    ("\{\"disabled\":false}", Person { ..target, is_disabled: false }),
+    ("\{\"password\":\"{target.name} password\"}", copy target),
+    (
+      "\{\"role\":\"{role.name}\"}",
+      Person { ..target, role, restart: if role is :owner { target.restart } else { 0 } },
+    ),
+  ])
+
+  is_allowed = actor.may_change(target) and Int(changed.role) <= Int(actor.role)
+  expect signed_in(actor.name).patch(path, change).status() == if is_allowed { 200 } else { 403 }
+  if is_allowed { changed } else { target }
+}
+
+fn everyone(owner: Str) -> List<Account> {
+  (json.decode<Accounts>(signed_in(owner).get("/staff").body) catch e { panic("{e}") }).staff
+}
+
+test "whatever staff do, none changes a higher account, and a new owner can shut them all out" (
+  seed: u64,
+) {
+  set_time_limit(5m)
+  with_server(() => {
+    var rng = random.new(seed), people: List<Person> = [Person { name: "root", role: :owner }]
+    var newest: Text = "root"
+    for step in 1..=30 {
+      (name, actor) = ("p{step}", pick(edit rng, people.filter(person => not person.is_disabled)))
+      match rng.below(8) {
+        0 => {
+          start_with_owner(name)
+          people.push(Person { name, role: :owner, restart: step })
+          newest = name
+        }
+        1 => start_with_owner(pick(edit rng, people).name)  // A name that's in use gains nothing.
+        2 | 3 => if actor.role is :admin | :owner {
+          expect post_account(signed_in(actor.name), name, actor.role.name).status() == 201
+          people.push(Person { name, role: actor.role })
+        }
+        else => {
+          i = rng.below(people.size)
+          people[i] = try_change(actor, "/staff/{everyone(newest)[i].id}", people[i], edit rng)
+        }
+      }
+
+      expect everyone(newest).map(shown => (shown.name, shown.role, shown.disabled))
+        == people.map(person => (person.name, person.role, person.is_disabled))
+    }
+
+    sessions = people.filter(person => not person.is_disabled).map(person => signed_in(person.name))
+    start_with_owner("last")
+    for shown in everyone("last")[..people.size] {
+      expect signed_in("last").patch("/staff/{shown.id}", `{"disabled":true}`).status() == 200
+    }
+
+    for session in sessions { expect session.post("/logout", "").status() == 401 }
   })
 }
