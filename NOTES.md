@@ -2,7 +2,6 @@
 
 ## Open questions
 - **Should writes stop when the clock jumps ahead?** If it's a year ahead during one write, or one read as of a date in that year, later records and their citations are dated a year ahead until time catches up. Browsing as of the true date then leaves them out, and nothing can undo it. The server could refuse a large jump until an operator confirms it.
-- **Who can remove an owner?** Nobody can disable one or reset their password, even if they've left or it has leaked. Until that's decided, give daily work to admins.
 
 ## Rules that always hold
 1. A dated citation that has returned a file returns that same file for ever.
@@ -11,6 +10,7 @@
 4. After a split, my specimen is marked unresolved until an identification or a locality rule places it. Nothing guesses.
 5. A folder's total counts each image once, however many of its specimens appear, and leaves none out.
 6. Only curators change names and identifications, and only the museum's staff add images.
+7. Whoever runs the server can shut out any account, and no staff member can change an account of a higher role.
 
 ## Other rules
 - No image is ever destroyed. One can only be taken out of today's folders.
@@ -36,6 +36,7 @@
 - A citation also works if the image had left that path before its date, or if its date is in the future. Browsing as of a future date is refused.
 - Today's folders can change until midnight. The first read as of a day that has ended closes that day for good, and gets 503 `day_not_closed` if that can't be saved. If the server's clock is set back, new records are dated just after the last record or the last closed day, whichever is later.
 - Any photographer may correct any image's numbers.
-- An account can only be changed from a higher role, and nobody can give a role above their own. So only an owner can disable an admin, and nobody can disable an owner.
+- An account can only be changed from a higher role, and nobody can give a role above their own. So only an owner can disable an admin.
+- An owner who's added by `ADMIN_NAME` ranks above every account that there was then, until they're demoted. Owners who are made through `/staff` rank with the first owner, whoever made them, and so do any that an earlier release added by `ADMIN_NAME`.
 - An `Idempotency-Key` is kept for a day. An account may use 100,000 in that time, and then gets 429. If the first reply was over 1 MiB, as for a drawer of some 4,000 specimens, a repeat gets 409 `already_done`.
 - An image may have 1 GiB and 5,000 specimens. An upload's URL has to fit in 32 KB, so send a longer list afterward. Names, numbers and places may have 200 bytes, a locality 12 places, and a note 4,000 bytes. A folder lists the first 20 of a file's specimens.

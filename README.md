@@ -29,6 +29,13 @@ send $url/review/unresolved                 # NHM-1 needs another look.
 curl -s $url$citation | cmp - drawer.jpg    # The citation still gives the same bytes.
 ```
 
+### If an owner has left, or their password has leaked
+
+1. Restart the server with an `ADMIN_NAME` that no account has ever had, and a new `ADMIN_PASSWORD`. That adds an owner who can change every earlier account, and whom none of them can change. A name that's in use adds nobody and resets nothing.
+2. Log in as the new owner, and find the old one's `id` in `GET /staff`.
+3. Send `PATCH /staff/ID` with `{"disabled": true}`, a lower `role` or a new `password`. Disabling an account or resetting its password ends its sessions, and its records keep its name.
+4. Read `GET /staff` again, and do the same for any account that they may have added, or whose password they may have reset.
+
 ## Routes
 
 Anyone may read these. The first four take `?as_of=2027-01-31`, which means the end of that day in UTC.
@@ -78,7 +85,7 @@ These are about the functions that the routes call, and cover the calls that ret
 **Only tested**
 - That the routes record what they're sent and show what those functions return, with paging, redirects, the review lists and the cache of folders' pages. The functions are compared with a plain model at every moment of random histories, and the routes on each of several days, with the clock set back and after a power failure.
 - That each number and name that's accepted can be used in a URL, even in the longest path, and that no new number, name or place hides an invisible character or an odd space.
-- Which role may call each route, and what survives crashes, disk faults and races.
+- Which role may call each route, who may change whose account, and what survives crashes, disk faults and races.
 
 **Size.** Records are kept in memory, and images on disk. With 200,000 specimens and as many images (slow/collection.py), it used about 245 MB. The top folder then took about 2 s for its first read after any change, a family's under 0.1 s, and a repeat 1 ms. A busy server may answer a read that long with 429, 503 or 504. Each page of a folder or a review list works out the whole list, which took about 0.5 s for 100,000 entries, so walk a long one with `limit=1000`.
 

@@ -50,7 +50,7 @@ data Account is Json { id: Text, name: Text, role: Role, disabled: Bool }
 data Accounts is Json { staff: List<Account> }
 
 fn show(member: Member) -> Account {
-  role = Role.all.first_where(role => role.level == member.role)
+  role = Role.all.first_where(role => role.level == min(member.role, roles.owner))
     else panic("every account is given a role as it's made")
   Account { id: member.id, name: member.name, role, disabled: member.disabled }
 }
@@ -90,7 +90,10 @@ fn change(admin: Admin, request: Request, id: Str, changes: Changes) -> Response
 
     // This comes last, since an admin can't change someone whom they've made their equal.
     if changes.role is some(role) {
-      members.set_role(edit tx, id, role.level, permission, database)
+      // An owner who stays one keeps their place above the earlier owners.
+      member = error.found(tx.members.get(id))
+      level = if show(member).role == role { member.role } else { role.level }
+      members.set_role(edit tx, id, level, permission, database)
     }
 
     http.json_of(200, show(error.found(tx.members.get(id))))
