@@ -1,8 +1,16 @@
 // What the server does when its clock can't be trusted.
+import json
+import random
 import time { Date }
-import server/scenarios { Reply, anonymous, move_clock, start }
+import server/scenarios {
+  Reply, anonymous, day, move_clock, power_loss, send_sigterm, start, stored_rows, wait,
+}
+import ./actions { pick }
 import ./main
-import ./museum { png, post_image, signed_in }
+import ./museum {
+  add_taxon, photograph, png, post_identification, post_image, post_merge, post_rule, post_split,
+  post_taxon, signed_in, split_in_two,
+}
 
 with scenarios
 
@@ -41,5 +49,126 @@ test "a clock that's a year ahead for a while postdates nothing" {
     set_clock(noon("2027-01-08") + 1h)
     expect upload("C").text_at("specimens.0.citation").starts_with("/citations/2027-01-08/")
     expect anonymous().get("/folders?as_of=2027-01-08").int_at("total") == 2
+  })
+}
+
+fn confirm(today: Str) -> Reply {
+  signed_in("root").post("/clock", json.object().put("today", today).finish())
+}
+
+test "on hold, no route records anything or closes a day" {
+  in_january(() => {
+    root = signed_in("root")
+    (alba, nigra) = (add_taxon(root, "species", "alba"), add_taxon(root, "species", "nigra"))
+    (rubra, rosea) = split_in_two(root, alba, "rubra", "rosea")
+    image = photograph(root, "S1")
+    (records, files) = (stored_rows("signatures").size, anonymous().get("/folders/~unidentified"))
+    move_clock(8 * day)
+    for reply in [
+      upload("S2"),
+      root.with_header("content-type", "image/tiff")
+        .call_with_bytes("POST", "/images?specimen=S2", "II*".bytes),
+      root.put("/images/{image}/specimens", `{"specimens":[]}`),
+      post_taxon(root, "genus", "Aus"),
+      root.patch("/taxa/{nigra}", `{"name":"atra"}`),
+      post_merge(root, nigra, rubra),
+      post_split(root, nigra, "atra", "fusca"),
+      post_rule(root, alba, "Kenya", rosea),
+      post_identification(root, "S1", nigra),
+      root.put("/specimens/S1/locality", `{"locality":["Kenya"]}`),
+    ] {
+      expect is_held(reply)
+    }
+
+    for path in ["/folders", "/folders/nigra", "/taxa/{alba}", "/specimens/S1", "/images/{image}"] {
+      for date in ["2027-01-08", "2027-01-15"] {
+        expect is_held(anonymous().get("{path}?as_of={date}"))
+      }
+
+      for query in ["", "?as_of=2027-01-07", "?as_of=2027-01-16"] {
+        expect anonymous().get("{path}{query}").status()
+          == if query.ends_with("07") and path != "/folders" { 404 } else { 200 }
+      }
+    }
+
+    for url in [files.text_at("files.0.url"), "/images/{image}/file", "/review/unidentified"] {
+      expect root.get(url).status() == 200
+    }
+
+    expect stored_rows("signatures").size == records
+    move_clock(-8 * day)
+    expect upload("S3").text_at("specimens.0.citation").starts_with("/citations/2027-01-08/")
+  })
+}
+
+// The ticket's rule, in a plain model. `settled` is the last record or closed day, and `answers`
+// has what each citation and past date gave.
+type Timekeeper { trusted: Moment, settled: Moment, answers: Map<Text, List<u8>> = Map() }
+
+fn Timekeeper.is_on_hold(self) -> Bool { Clock.now() > @trusted + 7 * day }
+
+// Does something to the clock or the server, and then lets it run. The clock is never left within
+// a day of the limit, where either answer would do.
+fn Timekeeper.disturb(edit self, edit rng: random.Rng) {
+  to = @trusted + pick(edit rng, [-400, -2, 0, 3, 5, 9, 30, 400]) * day
+  match rng.below(5) {
+    0 | 1 => set_clock(to)
+    2 => {
+      if rng.below(2) == 0 { send_sigterm() } else { power_loss() }
+      set_clock(to)
+      start([])
+    }
+    3 => start([])
+    else => {
+      is_right = rng.below(2) == 0
+      reply = confirm("{time.date(Clock.now() + if is_right { 0s } else { day })}")
+      expect reply.status() == if is_right { 200 } else { 409 }
+      if is_right { @trusted = max(@trusted, Clock.now()) }
+    }
+  }
+
+  was_on_hold = @is_on_hold()
+  wait(pick(edit rng, [1, 1, 10]) * day, jumps: 12)
+  if not was_on_hold { @trusted = max(@trusted, Clock.now()) }
+}
+
+fn Timekeeper.try_upload(edit self) {
+  reply = upload("S1")
+  if @is_on_hold() {
+    expect is_held(reply)
+    return
+  }
+
+  @settled = max(@settled + 1us, Clock.now())
+  cited = reply.text_at("specimens.0.citation")
+  expect cited.starts_with("/citations/{time.date(@settled)}/")
+  @answers[cited] = png("S1")
+}
+
+fn Timekeeper.try_yesterday(edit self) {
+  url = "/folders/~unidentified?as_of={time.date(Clock.now() - day)}"
+  (reply, end) = (anonymous().get(url), time.date(Clock.now()).start_of_day() - 1us)
+  if @is_on_hold() and end > @settled {
+    expect is_held(reply)
+    return
+  }
+
+  expect reply.status() == 200
+  @settled = max(@settled, end)
+  _ = @answers.get_or_insert(url, reply.bytes())
+}
+
+test "whatever the clock does, only a trusted one dates anything, and no answer changes" (
+  seed: u64,
+) {
+  set_time_limit(5m)
+  in_january(() => {
+    var rng = random.new(seed), model = Timekeeper { trusted: Clock.now(), settled: Moment.epoch() }
+    for _ in 0..12 {
+      model.disturb(edit rng)
+      if rng.below(2) == 0 { model.try_upload() }
+      if rng.below(2) == 0 { model.try_yesterday() }
+      for url, answer in model.answers { expect anonymous().get(url).bytes() == answer }
+    }
   })
 }
