@@ -1,16 +1,17 @@
 # Notes
 
 ## Open questions
-- **Should writes stop when the clock jumps ahead?** If it's a year ahead during one write, or one read as of a date in that year, later records and their citations are dated a year ahead until time catches up. Browsing as of the true date then leaves them out, and nothing can undo it. The server could refuse a large jump until an operator confirms it.
+- **Should a citation that's given out on hold bear the clock's date?** A read on hold works as it did, so its citations are dated by the clock, even if that's a year ahead. They always give the right file, and nothing is recorded. They could bear the last trusted date instead.
 
 ## Rules that always hold
-1. A dated citation that has returned a file returns that same file for ever.
+1. A dated citation that has returned a file returns that same file for ever. This and the next two hold whether or not the clock is on hold, and also on older data.
 2. A path never leads to another image's bytes, and still leads to its own after any revision.
 3. What I saw as of a past date is what I'll see as of that date next year.
 4. After a split, my specimen is marked unresolved until an identification or a locality rule places it. Nothing guesses.
 5. A folder's total counts each image once, however many of its specimens appear, and leaves none out.
 6. Only curators change names and identifications, and only the museum's staff add images.
 7. Whoever runs the server can shut out any account, and no staff member can change an account of a higher role.
+8. No record is dated, and no day is closed, by a clock that's on hold.
 
 ## Other rules
 - No image is ever destroyed. One can only be taken out of today's folders.
@@ -35,6 +36,8 @@
 - A new name, number or place can't have an invisible character, such as a zero-width space or a soft hyphen, except a joiner or a variation selector after a character that isn't ASCII. Nor can it have two spaces in a row, or any white space but the ordinary space. Those get 400. An identification or a rule that was stored with one of them can still be changed or withdrawn, and such a number's locality can be emptied.
 - A citation also works if the image had left that path before its date, or if its date is in the future. Browsing as of a future date is refused.
 - Today's folders can change until midnight. The first read as of a day that has ended closes that day for good, and gets 503 `day_not_closed` if that can't be saved. If the server's clock is set back, new records are dated just after the last record or the last closed day, whichever is later.
+- The trusted time never goes back, even if an admin confirms an earlier date. It's saved at each start and every hour, so a week in which nothing can be saved, as on a full disk, brings a hold just as a long stop does.
+- Older data with no record and no closed day trusts the clock, as new data does.
 - Any photographer may correct any image's numbers.
 - An account can only be changed from a higher role, and nobody can give a role above their own. So only an owner can disable an admin.
 - An owner who's added by `ADMIN_NAME` ranks above every account that there was then, until they're demoted. Owners who are made through `/staff` rank with the first owner, whoever made them, and so do any that an earlier release added by `ADMIN_NAME`.

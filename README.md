@@ -29,6 +29,18 @@ send $url/review/unresolved                 # NHM-1 needs another look.
 curl -s $url$citation | cmp - drawer.jpg    # The citation still gives the same bytes.
 ```
 
+### If the clock is on hold
+
+A record's date can't be undone, so the service goes on hold while its clock is more than seven days past the latest time that it has trusted. It trusts the time that passes while it runs off hold, and remembers that across restarts. So a jump or a long stop brings a hold, and a quiet month doesn't. **A jump of seven days or less goes unnoticed,** and can still postdate records by that much. New data trusts the clock. Data from an earlier release starts from its last record or closed day, so it may be on hold as soon as you upgrade.
+
+On hold, a change to images, taxa, specimens or rules gets 503 `clock_unconfirmed` and records nothing. So does a read as of a day that has ended but isn't closed yet, since that would close it. Logging in, accounts, citations and all other reads still work.
+
+Neither waiting nor restarting ends a hold. If the clock is wrong, put it right, and the hold ends once it's back within the seven days. If it's right, have an admin send today's date in UTC, taken from a calendar and not from the server:
+
+    send $url/clock --json '{"today": "2027-02-08"}'
+
+That gets 200 if it's the clock's date, on hold or not, and otherwise 409 `wrong_date`.
+
 ### If an owner has left, or their password has leaked
 
 1. Restart the server with an `ADMIN_NAME` that no account has ever had, and a new `ADMIN_PASSWORD`. That adds an owner who can change every earlier account, and whom none of them can change. A name that's in use adds nobody and resets nothing.
@@ -66,6 +78,7 @@ Staff send the token from `POST /login {name, password}`. Each role can do what 
 | | `PUT /specimens/NUMBER/locality {locality}` | Records where it's from, widest place first: `["Kenya", "Coast"]` |
 | | `GET /review/LIST?taxon=ID` | Lists the specimens that are `unidentified`, `unresolved` or `placed_by_rule`. The taxon is optional. |
 | admin | `GET /staff`, `POST /staff {name, password, role}`, `PATCH /staff/ID {role?, disabled?, password?}` | Manages accounts |
+| | `POST /clock {today}` | Confirms the clock's date, which ends a hold |
 
 Files and review lists come in pages: pass `limit` (100, and at most 1,000), and the last page's `next` as `after`. [NOTES.md](NOTES.md) has the finer rules.
 

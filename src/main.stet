@@ -12,6 +12,7 @@ import ./past  // It has only proofs, which are checked because it's imported.
 import ./roles
 import ./state { database }
 import ./routes/citations
+import ./routes/clock
 import ./routes/days
 import ./routes/folders
 import ./routes/images
@@ -38,6 +39,7 @@ fn add_routes(edit router: http.Router<Text>) {
   citations.add_routes(edit router)
   review.add_routes(edit router)
   days.add_routes(edit router)
+  clock.add_routes(edit router)
   router.health("/healthz", () => true)
 }
 
@@ -60,6 +62,9 @@ pub fn main() {
   http_config.validate(host)
   with saved_state.Store = database.open(saved_state.Options { files: uploads }),
       days.Closings = days.Requests() {
+    // This comes before any request, which would leave new data with a `latest` to go by.
+    clock.tick() catch e { Log.line("couldn't save the time: {e}") }
+
     role = roles.next_owner(database.members().list().items.map(member => member.role))
     members.add_admin_from_env("ADMIN_NAME", "ADMIN_PASSWORD", database, role)
     cores.each(config.core_count(port), _ => {

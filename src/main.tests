@@ -98,6 +98,8 @@ fn set_up_team(name: Str) -> Customer {
     expect curator.get(url).status() == 200
   }
 
+  expect signed_in("root").post("/clock", `{"today":"2027-03-01"}`).status() == 200
+
   passwords =
     json.object().put("old_password", "{name}-new password").put("password", "a better secret")
   expect hire("{name}-new", "photographer").put("/me/password", passwords.finish()).status() == 200
@@ -105,7 +107,7 @@ fn set_up_team(name: Str) -> Customer {
   Customer {
     people: [curator, photographer],
     staff: [signed_in("root")],
-    staff_only: ["/staff/*"],
+    staff_only: ["/staff/*", "/clock"],
     refused: [
       (photographer, "POST PUT PATCH DELETE /taxa/* /specimens/*"),
       (photographer, "GET /review/*"),

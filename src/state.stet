@@ -1,4 +1,5 @@
 // The stored data, and the rules that every change to it has to pass.
+import error
 import server/saved_state { Tx }
 import server/store
 import ./classification { Classification }
@@ -17,6 +18,9 @@ pub type State {
   // The moment of the last change, or the end of a day that was closed after it. All that follows
   // is dated later, so the records up to here are final.
   pub readonly latest: Moment = Moment.epoch(),
+  // The latest time on the clock that has been believed. It's apart from `latest`, since believing
+  // the clock closes no day, and so a small jump leaves no mark on the records by itself.
+  trusted: Moment = Moment.epoch(),
   signatures: store.Table<Moment, Signature> = store.Table(),
   pub taxa: Classification = Classification(),
   pub specimens: Specimens = Specimens(),
@@ -28,6 +32,31 @@ pub State is store.Tables
 pub const database = saved_state.Database<State>.new()
 
 pub fn State.new() -> State { State {} }
+
+const max_unconfirmed_time = 7 * 24h
+
+// Returns whether the clock is too far ahead to date a record or close a day. Data from an earlier
+// release has only `latest` to go by, and new data has nothing, so it takes the clock's word.
+pub fn State.is_on_hold(self, now: Moment) -> Bool {
+  last_trusted = max(@trusted, @latest)
+  last_trusted > Moment.epoch() and now > last_trusted + max_unconfirmed_time
+}
+
+pub fn State.check_clock(self, now: Moment) {
+  if @is_on_hold(now) {
+    fail error.new(
+      503,
+      "the clock is on hold: put it right, or POST /clock",
+      code: "clock_unconfirmed",
+    )
+  }
+}
+
+pub fn State.trust(edit self, now: Moment) {
+  claim not @is_on_hold(now)
+
+  @trusted = max(@trusted, now)
+}
 
 // Begins a change, and returns the moment to record its rows under. That's `now`, unless the clock
 // has stood still or gone back.
@@ -46,6 +75,7 @@ pub fn State.close_through(edit self, end: Moment) { @latest = max(@latest, end)
 
 // Begins a route's change, in the name of its caller.
 pub fn State.sign(edit self, tx: Tx, note: Note) -> Moment {
+  @check_clock(tx.now)
   member = tx.members.get(tx.user_id) else panic("an account is never removed")
   @begin_change(tx.now, Signature { by: member.name, note })
 }
@@ -79,7 +109,7 @@ pub State is saved_state.Stored {
 
   fn rules(before: State, after: State, edit tx: Tx) {
     // A new table won't compile until it's listed here.
-    State { latest, signatures, taxa, specimens: records, images: photos } = after
+    State { latest, trusted, signatures, taxa, specimens: records, images: photos } = after
 
     span = history.Span { after: before.latest, through: latest }
     past_is_kept = before.latest <= latest
@@ -98,6 +128,22 @@ pub State is saved_state.Stored {
     is_timely =
       tx.keeps_rule("no change runs ahead of the clock", latest <= max(tx.now, before.latest + 1us))
     proved require is_timely
+
+    // A record is dated by a step of `latest`, just as a day is closed.
+    is_held = before.is_on_hold(tx.now)
+    kept_hold =
+      tx.keeps_rule("a clock on hold dates nothing", not is_held or latest == before.latest)
+    proved require kept_hold
+
+    trusts_only_clock = tx.keeps_rule(
+      "only the clock's time is trusted",
+      before.trusted <= trusted <= max(before.trusted, tx.now),
+    )
+    proved require trusts_only_clock
+    tx.guard_rule(
+      "only an admin ends a hold",
+      tx.role >= roles.admin or not is_held or trusted == before.trusted,
+    )
 
     classifies_nothing = taxa.only_grew(before.taxa, history.no_time)
       and records.only_grew(before.specimens, history.no_time)

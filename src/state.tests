@@ -64,3 +64,26 @@ test "only staff add images, and never in the past" {
   expect not is_allowed(0, (state, at) => add_image(edit state, at))
   expect not is_allowed(roles.admin, (state, _) => add_image(edit state, noon))
 }
+
+// Returns whether the rules let someone in this role make an edit, this long after the last change.
+fn is_allowed_after(gap: Duration, role: Int, make_edit: fn(edit State, Moment)) -> Bool {
+  var before = State {}
+  _ = before.begin_change(noon, unsigned)
+  var after = copy before, tx = saved_state.fake_tx("cat", noon + gap, role)
+  make_edit(edit after, noon + gap)
+  saved_state.run_rules(before, after, edit tx)
+  tx.broken_rule is none
+}
+
+test "past seven days, nothing is dated or closed, and only an admin can trust the clock" {
+  (gap, is_off_hold) = each((168h, true), (168h + 1us, false))
+  expect is_allowed_after(gap, roles.owner, (state, now) => {
+    _ = state.begin_change(now, unsigned)
+  }) == is_off_hold
+
+  expect is_allowed_after(gap, roles.owner, (state, _) => state.close_through(noon + 1h))
+    == is_off_hold
+  expect is_allowed_after(gap, roles.curator, (state, now) => state.trust(now)) == is_off_hold
+  expect is_allowed_after(gap, roles.admin, (state, now) => state.trust(now))
+  expect not is_allowed_after(gap, roles.admin, (state, now) => state.trust(now + 1us))
+}

@@ -30,6 +30,7 @@ pub fn AsOf.moment(self, now: Moment) -> Moment {
   }
 
   if end < now and not is_closed(end) {
+    database.state().check_clock(now)
     Closings.ask(end)
     asked.wake_all()
     _ = answered.wait_until(10s, () => is_closed(end))
@@ -68,6 +69,7 @@ fn close_days() {
 fn close(end: Moment) {
   database.change(rules.no_caller(), (state, tx) => {
     tx.allow_when_full()
+    state.check_clock(tx.now)
     state.close_through(min(end, tx.now))
   })
 }

@@ -78,9 +78,11 @@ test "while nothing can be saved, only a day that's still to be closed is refuse
 test "reading today, or a past date while the clock is ahead, doesn't postdate later records" {
   with_server(() => {
     expect anonymous().get("/folders{first_day}").int_at("total") == 0
-    move_clock(400 * day)
-    expect anonymous().get("/folders?as_of=2027-02-28").int_at("total") == 0
-    move_clock(-400 * day)
+    (jump, field, answer) =
+      each((6 * day, "total", "0"), (400 * day, "error", `"clock_unconfirmed"`))
+    move_clock(jump)
+    expect anonymous().get("/folders?as_of=2027-02-28").json_at(field) == answer
+    move_clock(-jump)
     _ = photograph(signed_in("root"), "S1")
     expect anonymous().get("/folders{first_day}").int_at("total") == 1
   })
