@@ -1,15 +1,18 @@
 // What the server does when its clock can't be trusted.
 import json
 import random
+import sim
+import tasks
 import time { Date }
 import server/scenarios {
-  Reply, anonymous, day, move_clock, power_loss, send_sigterm, start, stored_rows, wait,
+  Reply, anonymous, day, move_clock, power_loss, send_sigterm, set_disk_fault, start, stored_rows,
+  wait,
 }
 import ./actions { pick }
 import ./main
 import ./museum {
-  add_taxon, photograph, png, post_identification, post_image, post_merge, post_rule, post_split,
-  post_taxon, signed_in, split_in_two,
+  add_taxon, hire, photograph, png, post_identification, post_image, post_merge, post_rule,
+  post_split, post_taxon, signed_in, split_in_two,
 }
 
 with scenarios
@@ -101,7 +104,103 @@ test "on hold, no route records anything or closes a day" {
   })
 }
 
-// The ticket's rule, in a plain model. `settled` is the last record or closed day, and `answers`
+test "after a long stop, only an admin who knows the date ends the hold, and it stays ended" {
+  in_january(() => {
+    alba = add_taxon(signed_in("root"), "species", "alba")
+    send_sigterm()
+    set_clock(noon("2027-02-08"))
+    start([])
+    curator = hire("cat", "curator").with_header("idempotency-key", "key-1")
+    expect is_held(post_identification(curator, "S1", alba))
+    expect signed_in("cat").post("/clock", `{"today":"2027-02-08"}`).status() == 403
+    refused = confirm("2027-02-07")
+    expect refused.status() == 409 and refused.text_at("error") == "wrong_date"
+    expect confirm("soon").status() == 400 and is_held(upload("S1"))
+    expect confirm("2027-02-08").status() == 200
+
+    power_loss()
+    start([])
+    expect post_identification(curator, "S1", alba).status() == 201
+    expect anonymous().get("/folders?as_of=2027-01-31").status() == 200
+  })
+}
+
+test "on hold, an owner can be added and an account shut out" {
+  in_january(() => {
+    set_clock(noon("2028-01-08"))
+    root = signed_in("root")
+    start(["ADMIN_NAME=rescue", "ADMIN_PASSWORD=rescue password"])
+    rescue = signed_in("rescue")
+    path = "/staff/{rescue.get("/staff").text_at("staff.0.id")}"
+    expect rescue.patch(path, `{"disabled":true}`).status() == 200
+    expect root.get("/staff").status() == 401 and is_held(post_taxon(rescue, "genus", "Aus"))
+  })
+}
+
+test "a quiet month and a short stop bring no hold" {
+  in_january(() => {
+    wait(30 * day)
+    if each(true, false) { send_sigterm() } else { power_loss() }
+    move_clock(3 * day)
+    start([])
+    expect upload("A").status() == 201
+  })
+}
+
+test "waiting doesn't end a hold, even on data that has no record yet" {
+  in_january(() => {
+    if each(true, false) { expect upload("A").status() == 201 }
+    move_clock(30 * day)
+    wait(10 * day)
+    expect is_held(upload("B"))
+  })
+}
+
+test "time is trusted again once a full disk has room" {
+  in_january(() => {
+    set_disk_fault(:full)
+    wait(5 * day)
+    set_disk_fault(:ok)
+    wait(5 * day)
+    expect upload("A").status() == 201
+  })
+}
+
+test "a jump while callers are waiting to save dates nothing by the new time" {
+  in_january(() => {
+    root = signed_in("root")
+    wait(day)
+    set_disk_fault(:slow(1s))
+    simulate(only: [], () => tasks.each_index(5, i => {
+      _ = tasks.sleep(Sim.below(4) * 400ms)
+      match i {
+        0 => move_clock(20 * day)
+        1 => _ = anonymous().get("/folders?as_of={each("2027-01-08", "2027-01-20")}")
+        else => {
+          reply = post_taxon(root, "genus", "G{i}")
+          expect is_held(reply) or reply.text_at("history.0.recorded.at").starts_with("2027-01-09")
+        }
+      }
+    }))
+
+    set_disk_fault(:ok)
+    move_clock(-20 * day)
+    expect upload("A").text_at("specimens.0.citation").starts_with("/citations/2027-01-09/")
+  })
+}
+
+test "whatever fails, a hold that an admin was told had ended stays ended" {
+  set_time_limit(5m)
+  in_january(() => {
+    set_clock(noon("2027-02-08"))
+    root = signed_in("root")
+    reply = simulate(() => root.post("/clock", `{"today":"2027-02-08"}`))
+    if reply.end is not :status(200) { expect confirm("2027-02-08").status() == 200 }
+    expect upload("A").status() == 201
+  })
+}
+
+// The hold's rule, in a plain model. `settled` is the last record or closed day, and `answers`
 // has what each citation and past date gave.
 type Timekeeper { trusted: Moment, settled: Moment, answers: Map<Text, List<u8>> = Map() }
 

@@ -2,7 +2,7 @@
 import json
 import server/members
 import server/saved_state
-import server/scenarios { anonymous, run_command, start }
+import server/scenarios { anonymous, day, move_clock, run_command, start }
 import ./classification { Part, Taxon }
 import ./main
 import ./museum { post_identification, post_rule, post_taxon, signed_in, whereabouts }
@@ -97,5 +97,15 @@ test "a stored number that would now be refused can be taken off the unidentifie
     expect curator.put(path, `{"locality":[]}`).status() == 200
     expect curator.get("/review/unidentified").int_at("total") == 2
     expect curator.put(path, `{"locality":[]}`).status() == 400
+  })
+}
+
+test "older data is trusted as far as its last record" {
+  (stop, status) = each((6 * day, 201), (8 * day, 503))
+  with_older_data(() => {
+    move_clock(stop)
+    start([])
+    expect whereabouts("named A  B") == "placed_by_rule rubra"
+    expect post_taxon(signed_in("root"), "genus", "Aus").status() == status
   })
 }
