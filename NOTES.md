@@ -33,7 +33,7 @@
 - A rule keeps applying, so correcting a locality or withdrawing the rule moves the specimen from then on.
 - A specimen needs no registering, and its number has to match exactly. In a URL, a `/` in a number is `%2F`.
 - A new number or name can't have `.` or `..` by itself beside a `/`, `\` or `;`, as in `../x` or `x;.`, since no URL could then reach it. One that was stored before this rule stays in the records: correct the image's numbers, or rename the taxon.
-- A new name, number or place can't have an invisible character, such as a zero-width space or a soft hyphen, except a joiner or a variation selector after a character that isn't ASCII. Nor can it have two spaces in a row, or any white space but the ordinary space. Those get 400. An identification or a rule that was stored with one of them can still be changed or withdrawn, and such a number's locality can be emptied.
+- A new number, place or name of a taxon can't have an invisible character, such as a zero-width space or a soft hyphen, except a joiner or a variation selector after a character that isn't ASCII. Nor can it have two spaces in a row, or any white space but the ordinary space. Those get 400. An identification or a rule that was stored with one of them can still be changed or withdrawn, and such a number's locality can be emptied.
 - A citation also works if the image had left that path before its date, or if its date is in the future. Browsing as of a future date is refused.
 - Today's folders can change until midnight. The first read as of a day that has ended closes that day for good, and gets 503 `day_not_closed` if that can't be saved. If the server's clock is set back, new records are dated just after the last record or the last closed day, whichever is later.
 - The trusted time never goes back, even if an admin confirms an earlier date. It's saved at each start and every hour, so a week in which nothing can be saved, as on a full disk, brings a hold just as a long stop does.

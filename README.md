@@ -86,6 +86,7 @@ Files and review lists come in pages: pass `limit` (100, and at most 1,000), and
 
 **Proved,** with where each proof stops:
 - **Records.** No route changes or removes a record or an image. Each new record is dated after all the earlier ones and every closed day, and no further ahead of the clock than that takes. This is also checked at every save.
+- **Holds.** No change adds a record or closes a day while the clock is on hold, and none trusts a time that the clock hasn't reached. These are also checked at every save. The proof shares with the code the test of whether it's on hold, so when a hold begins and ends is only tested.
 - **Citations and old paths.** One is resolved exactly if its image had been filed at that path by that date, and only to the image that's stored under its file name. Once it has given an image, it gives the same one after any number of changes, even if its date hadn't ended. The routes for citations and old paths send no other stored file. Writing a path into a URL and reading it back, the bytes on disk, and answering in time are only tested.
 - **Past dates.** `as_of` accepts a day that has ended only once that day has been saved as closed. As of a closed moment, no later change alters which folder a path names, that folder's total and files, its subfolders' names and totals, a taxon or its path, a specimen's status, species or locality, or an image's list of specimens (src/past.stet). Where an old folder's path leads, the specimens that are listed beside a file, a specimen's lists of images and identifications, and a taxon's history and rules are only tested.
 - **Splits.** A specimen gets from the species that it was identified as to the one that it's filed under by the merges and locality rules that held at that moment, and nothing else. It's unresolved exactly when it comes to a split with no rule that gives it one of the parts, and the narrowest rule around its locality wins. Matching the names of places is only tested, and so is whether a placed specimen shows as `identified` or `placed_by_rule`.
@@ -93,11 +94,12 @@ Files and review lists come in pages: pass `limit` (100, and at most 1,000), and
 
 These are about the functions that the routes call, and cover the calls that return, so they don't rule out a panic or a request that runs out of time. They take the store library's word for how its tables behave. They share with the code how a name is spelled in a path, so only tests would notice a release that spelled it differently.
 
-**Checked at every save:** only curators change taxa, identifications, localities and rules, and only staff change images.
+**Checked at every save:** only curators change taxa, identifications, localities and rules, only staff change images, and only an admin's change ends a hold.
 
 **Only tested**
 - That the routes record what they're sent and show what those functions return, with paging, redirects, the review lists and the cache of folders' pages. The functions are compared with a plain model at every moment of random histories, and the routes on each of several days, with the clock set back and after a power failure.
 - That each number and name that's accepted can be used in a URL, even in the longest path, and that no new number, name or place hides an invisible character or an odd space.
+- That jumps, stops and quiet months bring a hold or don't, which is compared with a plain model over random histories of the clock, and that citations and past dates answer the same throughout.
 - Which role may call each route, who may change whose account, and what survives crashes, disk faults and races.
 
 **Size.** Records are kept in memory, and images on disk. With 200,000 specimens and as many images (slow/collection.py), it used about 245 MB. The top folder then took about 2 s for its first read after any change, a family's under 0.1 s, and a repeat 1 ms. A busy server may answer a read that long with 429, 503 or 504. Each page of a folder or a review list works out the whole list, which took about 0.5 s for 100,000 entries, so walk a long one with `limit=1000`.
