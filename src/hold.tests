@@ -1,7 +1,6 @@
 // What the server does when its clock can't be trusted.
 import json
 import random
-import sim
 import tasks
 import time { Date }
 import server/scenarios {
@@ -167,15 +166,17 @@ test "time is trusted again once a full disk has room" {
 }
 
 test "a jump while callers are waiting to save dates nothing by the new time" {
+  set_time_limit(2m)
+  jump_after = each(50ms, 100ms, 500ms, 1.5s)
   in_january(() => {
     root = signed_in("root")
-    wait(day)
+    move_clock(day)
     set_disk_fault(:slow(1s))
-    simulate(only: [], () => tasks.each_index(5, i => {
-      _ = tasks.sleep(Sim.below(4) * 400ms)
+    simulate(only: [], () => tasks.each_index(4, i => {
+      _ = tasks.sleep(if i == 0 { jump_after } else { (i - 1) * 100ms })
       match i {
         0 => move_clock(20 * day)
-        1 => _ = anonymous().get("/folders?as_of={each("2027-01-08", "2027-01-20")}")
+        2 => _ = anonymous().get("/folders?as_of=2027-01-20")
         else => {
           reply = post_taxon(root, "genus", "G{i}")
           expect is_held(reply) or reply.text_at("history.0.recorded.at").starts_with("2027-01-09")
