@@ -62,7 +62,8 @@ pub fn main() {
   http_config.validate(host)
   with saved_state.Store = database.open(saved_state.Options { files: uploads }),
       days.Closings = days.Requests() {
-    // This comes before any request, which would leave new data with a `latest` to go by.
+    // This can't wait for the background task. If a reader closed some distant day first, new data
+    // would look like older data that ends there, and be on hold.
     clock.tick() catch e { Log.line("couldn't save the time: {e}") }
 
     role = roles.next_owner(database.members().list().items.map(member => member.role))
