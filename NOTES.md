@@ -1,7 +1,8 @@
 # Notes
 
 ## Open questions
-- **Should a citation that's given out on hold bear the clock's date?** A read on hold works as it did, so its citations are dated by the clock, even if that's a year ahead. They always give the right file, and nothing is recorded. They could bear the last trusted date instead.
+- **Should a bare epithet identify a species that once stood in no genus?** That was its full name then, so it does, for ever, even if `GET /names` also finds other species by that epithet. It could be refused as ambiguous instead.
+- **Should `~undetermined` exist as of a date before it was introduced?** It does, with a total of 0, where an earlier release gave 404 for that path. It's in no listing or total of those dates.
 
 ## Rules that always hold
 1. A dated citation that has returned a file returns that same file for ever. This and the next two hold whether or not the clock is on hold, and also on older data.
@@ -12,6 +13,8 @@
 6. Only curators change names and identifications, and only the museum's staff add images.
 7. Whoever runs the server can shut out any account, and no staff member can change an account of a higher role.
 8. No record is dated, and no day is closed, by a clock that's on hold.
+9. Every name that a taxon has had finds it for ever, and each specimen that's identified as it is in or below one of its `folders`.
+10. A name that fits several taxa never identifies a specimen.
 
 ## Other rules
 - No image is ever destroyed. One can only be taken out of today's folders.
@@ -21,13 +24,17 @@
 - Any bytes that are sent as `image/tiff` are kept and cited as a TIFF, on the sender's word.
 - A species is named by its epithet alone, so renaming a genus renames its species' paths. A name is unique among its siblings, whatever its case, and a parent has a wider rank.
 - In a path, a space is written as `_`, and case matters. A name can't have `/`, `\`, `_` or `~`, or begin with a dot.
-- Unresolved specimens are filed in `NAME~unresolved`, beside the split's new parts, and unidentified ones in `~unidentified` at the top. Those are listed only while they have images. A merged species' path is shown as `NAME~merged`, and has no folder.
+- Unresolved specimens are filed in `NAME~unresolved`, beside the split's new parts, undetermined ones in `~undetermined` inside their genus or wider taxon, and unidentified ones in `~unidentified` at the top. Those are listed only while they have images, and otherwise have a total of 0. A species has no `~undetermined`, and nor has the top. A merged species' path is shown as `NAME~merged`, and has no folder.
 - A part that keeps a split species' name is a new species with a new id. Specimens stay unresolved even if the parts are merged again.
-- An old folder's path is redirected, with its query, only while no folder has it. Once the name is used again, as by a part of a split, the old folder needs `as_of`.
+- An old folder's path is redirected, with its query, only while no folder has it. Once the name is used again, as by a part of a split, the new folder's `see_also` says where the path would have led. That of `NAME~unresolved` has what has become of the split's parts.
+- A species that has been merged or split stays in its genus, so it gets a new full name when that's renamed.
+- When names are matched, accents and invisible characters count, and `_` isn't a space. It makes no difference whether an accented letter is one character or two.
+- An identification by name is of that taxon for good, whatever takes the name later. One whose `name` is blank or null gets 400, and one by id has no `as_written`.
+- After a split that keeps the name, that full name is ambiguous for ever, so its specimens are identified by id.
 - A review list's `taxon` is where its specimens are filed now. So those that a rule has placed are under a part, or the genus, and not under the species that was split.
 - The `unidentified` list leaves out a number that now has no image, no identification, and no locality or an empty one. Its own page stays.
-- Only species are merged, split or given in an identification, and only while they're accepted. A merge or a split can't be undone: add the species again, and identify its specimens.
-- A specimen's latest identification counts, whoever made it, and no rule overrides it. Rules apply only to splits that came after it.
+- Only species are merged or split, and only while they're accepted. An identification may give any taxon. A merge or a split can't be undone: add the species again, and identify its specimens.
+- A specimen's latest identification counts, whoever made it and even if it's less exact. No rule overrides one that gives a species that's still accepted. One that gives a merged or split species is filed as if it had been made before those revisions.
 - A rule covers its locality and all that's inside it, whatever the case of the letters. A specimen with no locality follows none.
 - A specimen from just "Kenya" follows Kenya's rule, even if the coast has another. A curator checks it on the `placed_by_rule` list.
 - A rule keeps applying, so correcting a locality or withdrawing the rule moves the specimen from then on.
@@ -36,6 +43,7 @@
 - A new number, place or name of a taxon can't have an invisible character, such as a zero-width space or a soft hyphen, except a joiner or a variation selector after a character that isn't ASCII. Nor can it have two spaces in a row, or any white space but the ordinary space. Those get 400. An identification or a rule that was stored with one of them can still be changed or withdrawn, and such a number's locality can be emptied.
 - A citation also works if the image had left that path before its date, or if its date is in the future. Browsing as of a future date is refused.
 - Today's folders can change until midnight. The first read as of a day that has ended closes that day for good, and gets 503 `day_not_closed` if that can't be saved. If the server's clock is set back, new records are dated just after the last record or the last closed day, whichever is later.
+- A citation that's given out on hold bears the clock's date, even if that's a year ahead.
 - The trusted time never goes back, even if an admin confirms an earlier date. It's saved at each start and every hour, so a week in which nothing can be saved, as on a full disk, brings a hold just as a long stop does.
 - Older data with no record and no closed day trusts the clock, as new data does.
 - Any photographer may correct any image's numbers.
