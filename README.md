@@ -50,11 +50,12 @@ That gets 200 if it's the clock's date, on hold or not, and otherwise 409 `wrong
 
 ## Routes
 
-Anyone may read these. The first four take `?as_of=2027-01-31`, which means the end of that day in UTC.
+Anyone may read these. The first five take `?as_of=2027-01-31`, which means the end of that day in UTC.
 
 | Route | Gives |
 |-|-|
 | `GET /folders/PATH` | A folder's total, and its subfolders or its files, each with a `url` and a `citation`. An old path gets a 307 to the folder that took its place, or a 300 that lists several. |
+| `GET /names?name=Mycalesis%20safitza` | The `matches` for a name, old or current, in order of id. Each has its `id`, `rank`, `path` and `status`, and the `folders` of itself and of all that it has been merged or split into. |
 | `GET /taxa/ID` | A taxon, its history, its successors and its locality rules |
 | `GET /specimens/NUMBER` | A specimen's status, folder, locality, images and identifications |
 | `GET /images/NAME` | An image's SHA-256, and each of its specimens' status, folder and citation. NAME is the last part of any of its paths, so this tells what an old citation showed then, and what that's called now. |
@@ -80,7 +81,9 @@ Staff send the token from `POST /login {name, password}`. Each role can do what 
 | admin | `GET /staff`, `POST /staff {name, password, role}`, `PATCH /staff/ID {role?, disabled?, password?}` | Manages accounts |
 | | `POST /clock {today}` | Confirms the clock's date, which ends a hold |
 
-Files and review lists come in pages: pass `limit` (100, and at most 1,000), and the last page's `next` as `after`. [NOTES.md](NOTES.md) has the finer rules.
+A species' full name is its genus's name and its epithet, as they stood together at one moment. For any other taxon, or a species in no genus, it's its own name. `GET /names` finds a taxon by any full name that it has had, and a species by an epithet alone too. Names are matched whole, whatever their case and spacing. **Abbreviations and authors aren't understood,** so neither "M. safitza" nor "Mycalesis safitza Westwood, 1850" finds anything.
+
+Files, matches and review lists come in pages: pass `limit` (100, and at most 1,000), and the last page's `next` as `after`. [NOTES.md](NOTES.md) has the finer rules.
 
 ## How far it's checked
 

@@ -5,7 +5,7 @@ import ./model { Action, Kind, Model, range_of, species_rank }
 // There are few of each, so that names are reused and rules overlap. Some differ only in case, and
 // some begin or end with another.
 pub const numbers: List<Text> = ["S 1/2", "S1", "S10", "s1"]
-const names: List<Text> = ["a", "A", "b", "a b", "ab", "é", "É", "sp. 1?"]
+pub const names: List<Text> = ["a", "A", "b", "a b", "ab", "é", "É", "sp. 1?"]
 const areas: List<List<Text>> = [["K"], ["K", "C"], ["k", "c"], ["K", "C", "M"], ["KC"], ["T", "C"]]
 
 type Step = add | rename | move | merge | split | identify | locate | rule | upload | relabel

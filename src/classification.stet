@@ -56,12 +56,14 @@ pub fn Taxon.successors(self) -> List<TaxonId> {
 }
 
 // These find every version of a taxon, current or not. `place` is its parent and its folder name.
-// `ended` is its own id, if it's merged or split.
+// `ended` is its own id, if it's merged or split. `last_word` is that of its name, which is also
+// the last of its full name, whatever its genus is called.
 data TaxonIndexes {
   place: store.Index<(Text, Text)>,
   parent: store.Index<Text>,
   successor: store.Index<TaxonId>,
   ended: store.Index<TaxonId>,
+  last_word: store.Index<Text>,
 }
 
 TaxonIndexes is store.Indexes<(TaxonId, Moment), Taxon> {
@@ -91,12 +93,20 @@ TaxonIndexes is store.Indexes<(TaxonId, Moment), Taxon> {
 
     @parent.add(taxon.parent else "")
     if taxon.fate is not :accepted { @ended.add(key.0) }
+    @last_word.add(last_word(match_key(taxon.name)))
   }
 }
 
 fn place_key(parent: TaxonId?, name: Str) -> (Text, Text) {
   (parent else "", unicode.name_key(name))
 }
+
+// Two names match if they have the same key, which ignores case and how the words are spaced.
+pub fn match_key(name: Str) -> Text {
+  unicode.words(name).map(word => unicode.name_key(word)).join(" ")
+}
+
+fn last_word(key: Str) -> Str { key.cut_last(' ').1 else key }
 
 pub type Classification { taxa: History<TaxonId, Taxon, TaxonIndexes> = store.Table() }
 pub Classification is store.Tables
@@ -138,6 +148,16 @@ pub fn Classification.known(self, id: TaxonId, at: Moment) -> Taxon {
 
 pub fn Classification.versions(self, id: TaxonId, at: Moment) -> List<(Moment, Taxon)> {
   history.rows_through(@taxa, id, at)
+}
+
+pub fn Classification.timeline(self, id: TaxonId, span: Span) -> Timeline<Taxon?> {
+  history.timeline(@taxa, id, span)
+}
+
+// Returns each taxon whose name has ever ended with the same word as this key.
+pub fn Classification.ever_ending_like(self, key: Str) -> List<TaxonId> {
+  versions = @taxa.all_with_key(it => it.last_word, last_word(key)).keys()
+  Set.of(versions.map(((id, _)) => id)).keys()
 }
 
 // The taxon's own part of a path. A species that was split keeps a folder for its unresolved

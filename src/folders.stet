@@ -81,7 +81,12 @@ proof fn stays_lost(state: State, names: [[u8]], few: Int, many: Int, at: Moment
 
 // Returns the paths, as of `at`, of what has become of the folders that once had this path.
 pub fn heirs(state: State, path: Str, at: Moment) -> List<Text> {
-  var waiting = former_taxa(state, path, at), seen = Set<TaxonId>(), paths = Set<Text>()
+  legacy(state, former_taxa(state, path, at), at)
+}
+
+// Returns the paths of these taxa's folders, and of all that they've led to by merges and splits.
+pub fn legacy(state: State, taxa: [TaxonId], at: Moment) -> List<Text> {
+  var waiting = copy taxa, seen = Set<TaxonId>(), paths = Set<Text>()
   while waiting.pop() is some(id) {
     if not seen.add(id) { continue }
     taxon = state.taxa.known(id, at)

@@ -7,6 +7,7 @@ import ./actions { numbers, pick }
 import ./classification { Name, Part, Taxon }
 import ./images { Image }
 import ./model { Action, Listing, Model }
+import ./names
 import ./review { Reason }
 import ./specimens { Number, PlaceName, Rule }
 import ./state { Signature }
@@ -109,6 +110,20 @@ test "every specimen and review list at every past moment agrees with the model"
       for kind in 0..model.kinds.size {
         expect review.list(state, reason, "{kind}", at) == model.due(numbers, reason.name, kind)
       }
+    }
+  }
+}
+
+test "every name at every past moment finds what it does in the model" (seed: u64) {
+  (state, past) = random_history(seed, 60)
+  asked = actions.names + actions.names.flat_map(one => actions.names.map(two => "{one} {two}"))
+  for (at, model) in past {
+    for name in asked {
+      expect names.find(state.taxa, name, at) == model.matches(name).map(kind => "{kind}").sorted()
+    }
+
+    for kind in 0..model.kinds.size {
+      expect legacy(state, ["{kind}"], at) == model.folders_of(kind)
     }
   }
 }

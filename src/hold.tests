@@ -8,29 +8,12 @@ import server/scenarios {
   wait,
 }
 import ./actions { pick }
-import ./main
 import ./museum {
-  add_taxon, hire, photograph, png, post_identification, post_image, post_merge, post_rule,
-  post_split, post_taxon, signed_in, split_in_two,
+  add_taxon, hire, in_january, noon, set_clock, photograph, png, post_identification, post_image,
+  post_merge, post_rule, post_split, post_taxon, signed_in, split_in_two,
 }
 
 with scenarios
-
-fn noon(date: Str) -> Moment {
-  (Date.parse(date) else panic("that's no date")).start_of_day() + 12h
-}
-
-fn set_clock(to: Moment) { move_clock(to - Clock.now()) }
-
-// Runs a scene on new data, on 2027-01-08.
-fn in_january(scene: fn()) {
-  settings = ["ADMIN_NAME=root", "ADMIN_PASSWORD=root password"]
-  scenarios.run(main.main, autostart: false, settings: settings, () => {
-    set_clock(noon("2027-01-08"))
-    start([])
-    scene()
-  })
-}
 
 fn upload(number: Str) -> Reply { post_image(signed_in("root"), number, png(number)) }
 
@@ -97,6 +80,8 @@ test "on hold, no route records anything or closes a day" {
       expect root.get(url).status() == 200
     }
 
+    expect is_held(anonymous().get("/names?name=nigra&as_of=2027-01-15"))
+    expect anonymous().get("/names?name=nigra").int_at("total") == 1
     expect stored_rows("signatures").size == records
     move_clock(-8 * day)
     expect upload("S3").text_at("specimens.0.citation").starts_with("/citations/2027-01-08/")

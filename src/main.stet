@@ -16,6 +16,7 @@ import ./routes/clock
 import ./routes/days
 import ./routes/folders
 import ./routes/images
+import ./routes/names
 import ./routes/review
 import ./routes/specimens
 import ./routes/staff
@@ -33,6 +34,7 @@ const max_path_bytes = 8_192
 fn add_routes(edit router: http.Router<Text>) {
   staff.add_routes(edit router)
   taxa.add_routes(edit router)
+  names.add_routes(edit router)
   specimens.add_routes(edit router)
   images.add_routes(edit router)
   folders.add_routes(edit router)

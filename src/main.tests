@@ -93,6 +93,7 @@ fn set_up_team(name: Str) -> Customer {
     listed.text_at("files.0.url"),
     listed.text_at("files.0.citation"),
     "/images/{image}/file",
+    "/names?name={name}%20nigra",
     "/review/placed_by_rule",
   ] {
     expect curator.get(url).status() == 200
@@ -125,6 +126,7 @@ test "each route refuses the roles that may not use it" {
     :shared_reply("GET /files/*"),
     :shared_reply("GET /citations/*"),
     :shared_reply("GET /images/*"),
+    :shared_reply("GET /names"),
     :shared_reply("GET /specimens/*"),
     :shared_reply("GET /taxa/*"),
   ])

@@ -11,6 +11,7 @@ pub data Kind {
   successors: List<Int> = [],
 }
 
+const genus_rank = 5
 pub const species_rank = 6
 
 // What happened, in order. Taxa are numbered by their position in `kinds`.
@@ -22,6 +23,8 @@ pub data Model {
   localities: Map<Text, Text> = Map(),  // such as "Kenya/Coast/"
   rules: Map<(Int, Text), Int> = Map(),
   images: Map<Text, List<Text>> = Map(),
+  full_names: Set<(Int, Text)> = Set(),  // each that a taxon has had, in lower case
+  epithets: Set<(Int, Text)> = Set(),
 }
 
 // What staff can ask for. A split has one new part, and one that exists.
@@ -62,8 +65,30 @@ pub fn Model.after(self, action: Action, new_image: Str) -> Model {
     :relabel(image, numbers) => next.images[image] = numbers
   }
 
+  for kind in 0..next.kinds.size {
+    Kind { rank, name, .. } = next.kinds[kind]
+    next.full_names.add((kind, unicode.lower(next.full_name(kind))))
+    if rank == species_rank { next.epithets.add((kind, unicode.lower(name))) }
+  }
+
   next
 }
+
+pub fn Model.full_name(self, kind: Int) -> Text {
+  Kind { rank, name, parent, .. } = @kinds[kind]
+  above = @kinds[parent else return name]
+  if rank == species_rank and above.rank == genus_rank { "{above.name} {name}" } else { name }
+}
+
+// Returns the taxa that a search for a name should find.
+pub fn Model.matches(self, name: Str) -> List<Int> {
+  range_of(@kinds.size).filter(kind => {
+    @full_names.has((kind, unicode.lower(name))) or @epithets.has((kind, unicode.lower(name)))
+  })
+}
+
+// Returns the folders that a match should have.
+pub fn Model.folders_of(self, kind: Int) -> List<Text> { Set.of(@legacy(kind)).keys().sorted() }
 
 fn written(area: [Text]) -> Text { area.map(place => "{unicode.lower(place)}/").join("") }
 

@@ -1,10 +1,27 @@
 // Steps that the scenes share.
 import json
-import server/scenarios { Reply, TestClient, anonymous, as_user }
+import time { Date }
+import server/scenarios { Reply, TestClient, anonymous, as_user, move_clock, start }
 import ./main
 
 pub fn with_server(scene: fn()) {
   scenarios.run(main.main, settings: ["ADMIN_NAME=root", "ADMIN_PASSWORD=root password"], scene)
+}
+
+pub fn noon(date: Str) -> Moment {
+  (Date.parse(date) else panic("that's no date")).start_of_day() + 12h
+}
+
+pub fn set_clock(to: Moment) { move_clock(to - Clock.now()) }
+
+// Runs a scene on new data, on 2027-01-08.
+pub fn in_january(scene: fn()) {
+  settings = ["ADMIN_NAME=root", "ADMIN_PASSWORD=root password"]
+  scenarios.run(main.main, autostart: false, settings: settings, () => {
+    set_clock(noon("2027-01-08"))
+    start([])
+    scene()
+  })
 }
 
 pub fn signed_in(name: Str) -> TestClient {

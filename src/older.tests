@@ -3,7 +3,7 @@ import json
 import server/members
 import server/saved_state
 import server/scenarios { anonymous, day, move_clock, run_command, start }
-import ./classification { Part, Taxon }
+import ./classification { Name, Part, Taxon }
 import ./main
 import ./museum { post_identification, post_rule, post_taxon, signed_in, whereabouts }
 import ./roles
@@ -15,7 +15,7 @@ with scenarios
 const odd_texts: List<Text> = ["A\u{200b}B", "A\u{a0}B", "A  B"]
 
 // Each odd text is a place with a rule, and ends the numbers of two specimens from there. Only the
-// one that begins with "named" has an identification.
+// one that begins with "named" has an identification. Each is also a genus, with one species.
 fn add_older_records(edit state: State, now: Moment) {
   unsigned = Signature { by: "root", note: "" }
   named = state.begin_change(now - 1s, unsigned)
@@ -25,6 +25,16 @@ fn add_older_records(edit state: State, now: Moment) {
     for number in ["named {text}", "found {text}"] {
       state.specimens.set_locality(Number(number), [PlaceName(text)], named)
     }
+  }
+
+  for i, text in odd_texts {
+    genus = Taxon { rank: :genus, name: Name(text), parent: none }
+    state.taxa.add("genus {i}", genus, named)
+    state.taxa.add(
+      "species {i}",
+      Taxon { rank: :species, name: "atra", parent: "genus {i}" },
+      named,
+    )
   }
 
   split = state.begin_change(now, unsigned)
@@ -97,6 +107,21 @@ test "a stored number that would now be refused can be taken off the unidentifie
     expect curator.put(path, `{"locality":[]}`).status() == 200
     expect curator.get("/review/unidentified").int_at("total") == 2
     expect curator.put(path, `{"locality":[]}`).status() == 400
+  })
+}
+
+test "a stored name that would now be refused is found, as it's stored or with a plain space" {
+  with_older_data(() => {
+    start([])
+    for (name, ids) in [
+      ("A\u{200b}B atra", ["species 0"][..]),
+      ("A\u{a0}B atra", ["species 1", "species 2"][..]),
+      ("a b", ["genus 1", "genus 2"][..]),
+    ] {
+      reply = anonymous().get("/names?name={name.percent_encode()}")
+      expect reply.int_at("total") == ids.size
+      for i, id in ids { expect reply.text_at("matches.{i}.id") == id }
+    }
   })
 }
 

@@ -86,6 +86,8 @@ data Subfolder { name: Text, total: Int }
 data File { name: Text, url: Text, citation: Text, specimens: List<Text> }
 data ReviewPage is Json { total: Int, specimens: List<Specimen>, next: Text? }
 data Specimen { number: Text }
+data MatchPage is Json { total: Int, matches: List<Match>, next: Text? }
+data Match { id: Text, path: Text, folders: List<Text> }
 
 fn parsed<T: Json + Owned>(reply: Reply) -> T {
   json.decode<T>(reply.body) catch e { panic("{e}") }
@@ -115,6 +117,24 @@ fn browse(path: Str, date: Date, edit links: Map<Text, Text>) -> Listing {
   }
 }
 
+// Reads a name's matches two at a time.
+fn Replay.check_name(self, name: Str, date: Date, then: Model) {
+  expected = then.matches(name).map(kind => {
+    Match { id: @ids[kind], path: then.path(kind), folders: then.folders_of(kind) }
+  })
+
+  url = "/names?name={name.percent_encode()}&as_of={date}&limit=2"
+  var listed = List<Match>(), next: Text? = ""
+  while next is some(after) {
+    page = parsed<MatchPage>(anonymous().get("{url}&after={after}"))
+    expect page.total == expected.size and page.matches.size == min(expected.size - listed.size, 2)
+    listed.append(page.matches)
+    next = page.next
+  }
+
+  expect listed == expected.sorted_by(found => found.id[..])
+}
+
 // Checks all that can be read as of a date, by the end of which there had been `count` changes.
 fn Replay.check_date(self, date: Date, count: Int, edit links: Map<Text, Text>) {
   (then, query) = (@past[count - 1], "?as_of={date}")
@@ -139,6 +159,10 @@ fn Replay.check_date(self, date: Date, count: Int, edit links: Map<Text, Text>) 
     } else {
       reply.status() == 404
     }
+  }
+
+  for name in Set.of(@model.full_names.union(@model.epithets).map(((_, text)) => text)) {
+    @check_name(name, date, then)
   }
 
   for number in numbers {

@@ -24,6 +24,9 @@ pub type NewLocality = Locality
     it.all(place => has_plain_spaces(place)),
     "can't have two spaces in a row, or any other kind of white space"
 
+// A name to look up. It may be copied from anywhere, and has to reach older names too.
+pub type WrittenName = Text where not unicode.trim(it).is_empty(), "can't be blank"
+
 // This is for a field that may also name an older record, and so can't have a stricter type.
 pub fn check_new(text: Str) {
   check_spaces(text)

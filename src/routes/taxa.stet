@@ -3,13 +3,13 @@ import error
 import json { Json }
 import server/http { Anyone, Request, Response }
 import server/verbs { Verbs }
-import /src/classification { Fate, Name, Part, Rank, Taxon, TaxonId }
+import /src/classification { Name, Part, Rank, Taxon, TaxonId }
 import /src/roles { Curator }
 import /src/specimens { Locality, Rule }
 import /src/state { database, Note, State }
 import ./days { AsOf }
 import ./inputs { NewName }
-import ./views { Signed, TaxonLink }
+import ./views { Signed, TaxonLink, TaxonStatus }
 
 pub fn add_routes(edit router: http.Router<Text>) {
   router.read("GET /taxa/:id", get)
@@ -26,27 +26,20 @@ data TaxonView is Json {
   name: Name,
   parent: TaxonId?,
   path: Text,
-  status: Status,
+  status: TaxonStatus,
   successors: List<TaxonLink>,
   rules: List<RuleView>,
   history: List<Version>,
 }
 
-type Status = accepted | merged | split
-data Version is Json { path: Text, status: Status, recorded: Signed }
+data Version is Json { path: Text, status: TaxonStatus, recorded: Signed }
 data RuleView is Json { locality: Locality, species: TaxonId?, recorded: Signed }
-
-table status_of(fate: Fate) -> Status {
-  :accepted  => :accepted
-  :merged(_) => :merged
-  :split(_)  => :split
-}
 
 fn show(state: State, id: TaxonId, at: Moment) -> TaxonView {
   taxon = error.found(state.taxa.taxon(id, at))
   history = state.taxa.versions(id, at).map(((since, version)) => {
     path = state.taxa.path(id, since)
-    Version { path, status: status_of(version.fate), recorded: views.signed(state, since) }
+    Version { path, status: views.status_of(version.fate), recorded: views.signed(state, since) }
   })
 
   rules = state.specimens.rules_of(id, at).map(((since, rule)) => {
@@ -63,7 +56,7 @@ fn show(state: State, id: TaxonId, at: Moment) -> TaxonView {
     name: taxon.name,
     parent: taxon.parent,
     path: state.taxa.path(id, at),
-    status: status_of(taxon.fate),
+    status: views.status_of(taxon.fate),
     successors: taxon.successors().map(successor => views.taxon_link(state, successor, at)),
     rules,
     history,

@@ -1,7 +1,7 @@
 // The parts that several routes' responses share.
 import json { Json }
 import server/http
-import /src/classification { Name, TaxonId }
+import /src/classification { Fate, Name, TaxonId }
 import /src/state { State }
 
 // When a record was made, by whom and why.
@@ -17,6 +17,14 @@ pub data TaxonLink is Json { id: TaxonId, name: Name, path: Text }
 
 pub fn taxon_link(state: State, id: TaxonId, at: Moment) -> TaxonLink {
   TaxonLink { id, name: state.taxa.known(id, at).name, path: state.taxa.path(id, at) }
+}
+
+pub type TaxonStatus = accepted | merged | split
+
+pub table status_of(fate: Fate) -> TaxonStatus {
+  :accepted  => :accepted
+  :merged(_) => :merged
+  :split(_)  => :split
 }
 
 pub type PageSize = Int where 1 <= it <= 1_000
