@@ -48,7 +48,10 @@ fn fill_in(model: Model, step: Step, edit rng: random.Rng) -> Action? {
     :move => :move(taxon, parent)
     :merge => :merge(one, other)
     :split => :split(one, name, other)
-    :identify => :identify(number, if is_rare { none } else { one })
+    :identify => {
+      ever_species = kinds.filter(kind => model.kinds[kind].rank == species_rank)
+      :identify(number, if is_rare { none } else { pick(edit rng, ever_species) })
+    }
     :locate => :locate(number, if is_rare { [] } else { area })
     :rule => {
       split = try rng.choice(kinds.filter(kind => model.kinds[kind].was_split))

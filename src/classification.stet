@@ -474,7 +474,7 @@ fn Classification.accepted(self, id: TaxonId, at: Moment) -> Taxon {
   taxon
 }
 
-pub fn Classification.accepted_species(self, id: TaxonId, at: Moment) -> Taxon {
+fn Classification.accepted_species(self, id: TaxonId, at: Moment) -> Taxon {
   taxon = @accepted(id, at)
   if taxon.rank is not :species {
     fail error.conflict("that isn't a species", code: "wrong_rank")

@@ -122,15 +122,20 @@ pub fn Model.whereabouts(self, number: Str) -> (Text, Text) {
   (status, if species is some(kind) { @path(kind) } else { "~unidentified" })
 }
 
-// Replays all that has happened to a specimen, and returns its status and its species.
+// Returns the taxon in a specimen's latest identification.
+pub fn Model.label(self, number: Str) -> Int? {
+  latest = try @events.last_where(event => event is :identified(specimen, _) and specimen == number)
+  if latest is :identified(_, kind) { kind } else { none }
+}
+
+// Takes a specimen through every revision, as if its latest identification had come before them
+// all, and returns its status and its species.
 fn Model.standing(self, number: Str) -> (Text, Int?) {
-  var species: Int? = none, status = "unidentified"
+  var species = @label(number) else return ("unidentified", none)
+  var status = "identified"
   for event in @events {
     match event {
-      :identified(specimen, kind) => if specimen == number {
-        species = kind
-        status = if kind is none { "unidentified" } else { "identified" }
-      }
+      :identified(_, _) => {}
       :merged(kind, into) => if species == kind { species = into }
       :split(kind) => if species == kind {
         locality = @localities.get(number) else ""

@@ -110,7 +110,13 @@ pub fn Specimens.identify(
   species: TaxonId?,
   at: Moment,
 ) {
-  if species is some(id) { _ = taxa.accepted_species(id, at) }
+  if species is some(id) {
+    taxon = taxa.taxon(id, at) else fail error.not_found("there's no such taxon")
+    if taxon.rank is not :species {
+      fail error.conflict("that isn't a species", code: "wrong_rank")
+    }
+  }
+
   @identifications.insert((number, at), Identification { species })
 }
 

@@ -1,8 +1,8 @@
 import tasks
 import server/scenarios { anonymous, day, wait }
 import /src/museum {
-  add_taxon, collected_at, post_rule, identify_as, post_identification, post_merge, post_split,
-  rename, signed_in, split_in_two, whereabouts, with_server,
+  add_taxon, collected_at, photograph, post_rule, identify_as, post_identification, post_merge,
+  post_split, rename, signed_in, split_in_two, whereabouts, with_server,
 }
 
 with scenarios
@@ -38,7 +38,7 @@ test "after a split a specimen is unresolved until it's identified again" {
     (narrow_alba, rubra) = split_in_two(curator, alba, "alba", "rubra")
     for number in ["S1", "S2"] { expect whereabouts(number) == "unresolved alba~unresolved" }
 
-    expect post_identification(curator, "S1", alba).text_at("error") == "not_accepted"
+    expect post_identification(curator, "S1", alba).text_at("status") == "unresolved"
     identify_as(curator, "S1", narrow_alba)
     expect whereabouts("S1") == "identified alba"
 
@@ -48,7 +48,7 @@ test "after a split a specimen is unresolved until it's identified again" {
   })
 }
 
-test "an identification that races a split is refused or ends up unresolved" {
+test "an identification that races a split ends up unresolved, whichever is first" {
   with_server(() => {
     curator = signed_in("root")
     alba = add_taxon(curator, "species", "alba")
@@ -57,11 +57,32 @@ test "an identification that races a split is refused or ends up unresolved" {
       post_identification(curator, "S1", alba).status()
     }))
 
-    if statuses == [200, 201] {
-      expect whereabouts("S1") == "unresolved alba~unresolved"
-    } else {
-      expect statuses == [200, 409] and anonymous().get("/specimens/S1").status() == 404
+    expect statuses == [200, 201] and whereabouts("S1") == "unresolved alba~unresolved"
+  })
+}
+
+test "a specimen that's identified as a superseded species is filed like an earlier one" {
+  with_server(() => {
+    curator = signed_in("root")
+    (alba, nigra) = (add_taxon(curator, "species", "alba"), add_taxon(curator, "species", "nigra"))
+    identify_as(curator, "early", nigra)
+    expect post_merge(curator, nigra, alba).status() == 200
+    (_, rubra) = split_in_two(curator, alba, "alba", "rubra")
+    expect post_rule(curator, alba, "Kenya", rubra).status() == 200
+    image = photograph(curator, "late")
+    identify_as(curator, "late", nigra)
+    for number in ["early", "late"] {
+      expect whereabouts(number) == "unresolved alba~unresolved"
+      collected_at(curator, number, "Kenya")
+      expect whereabouts(number) == "placed_by_rule rubra"
     }
+
+    // It was never in the folders that had gone by then.
+    for folder in ["nigra", "nigra~merged", "alba"] {
+      expect anonymous().get("/files/{folder}/{image}").status() == 404
+    }
+
+    expect post_identification(curator, "late", "nothing").status() == 404
   })
 }
 
