@@ -50,7 +50,8 @@ fn fill_in(model: Model, step: Step, edit rng: random.Rng) -> Action? {
     :split => :split(one, name, other)
     :identify => {
       ever_species = kinds.filter(kind => model.kinds[kind].rank == species_rank)
-      :identify(number, if is_rare { none } else { pick(edit rng, ever_species) })
+      choices = if rng.below(4) == 0 { groups } else { ever_species }
+      :identify(number, if is_rare { none } else { pick(edit rng, choices) })
     }
     :locate => :locate(number, if is_rare { [] } else { area })
     :rule => {

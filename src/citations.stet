@@ -105,7 +105,7 @@ type Search {
 }
   claim every id, times in @species {
     every at: Moment {
-      is_during(times, at) == (@past.has(at) and @state.taxa.has_path(id, @folder, at))
+      is_during(times, at) == (@past.has(at) and @state.taxa.files_at(id, @folder, at))
     }
   }
   claim every number, times in @specimens {
@@ -158,6 +158,9 @@ fn Search.when_at_folder(edit self, species: TaxonId?, span: Span) -> List<Span>
   }
 
   id = species else return if @folder == placement.unidentified_folder { [span] } else { [] }
-  if not @species.has(id) { @species[id] = @state.taxa.when_at(id, @folder, @past) }
+  if not @species.has(id) {
+    @species[id] = @state.taxa.when_filing_at(id, @folder, @past)
+  }
+
   @species[id].map(time => time.overlap(span)).filter(time => not time.is_empty())
 }

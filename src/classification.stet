@@ -195,7 +195,7 @@ pub fn Classification.path(self, id: TaxonId, at: Moment) -> Text {
 
 // Returns the parts of `span` in which a taxon's folder had this path.
 // allow(deep-input): a parent has a wider rank, so this goes at most seven deep.
-pub fn Classification.when_at(self, id: TaxonId, path: Str, span: Span) -> List<Span> {
+fn Classification.when_at(self, id: TaxonId, path: Str, span: Span) -> List<Span> {
   decreases path.size
   claim every at: Moment {
     history.is_during(result, at) == (span.has(at) and @has_path(id, path, at))
@@ -216,6 +216,48 @@ pub fn Classification.when_at(self, id: TaxonId, path: Str, span: Span) -> List<
     } else if rest.is_empty() {
       times.push(stretch)
     }
+  }
+
+  times
+}
+
+pub const undetermined_folder = "~undetermined"
+
+// What follows a taxon's path in that of its own specimens. Only a species has them in its folder.
+pub fn Taxon.filing_suffix(self) -> Text {
+  if @rank is :species { "" } else { "/{undetermined_folder}" }
+}
+
+// Whether `path` is where the specimens that are placed in this very taxon are filed.
+pub spec fn Classification.files_at(self, id: TaxonId, path: [u8], at: Moment) -> Bool {
+  taxon = @version(id, at) else return false
+  suffix = taxon.filing_suffix()
+  path.ends_with(suffix) and @has_path(id, path[..path.size - suffix.size], at)
+}
+
+pub fn Classification.filing_path(self, id: TaxonId, at: Moment) -> Text {
+  claim @files_at(id, result, at)
+
+  @path(id, at) + @known(id, at).filing_suffix()
+}
+
+// Returns the parts of `span` in which a taxon's own specimens were filed at this path.
+pub fn Classification.when_filing_at(self, id: TaxonId, path: Str, span: Span) -> List<Span> {
+  claim every at: Moment {
+    history.is_during(result, at) == (span.has(at) and @files_at(id, path, at))
+  }
+
+  versions = history.timeline(@taxa, id, span)
+  var times = List<Span>()
+  for done, (stretch, version) in versions {
+    invariant every at: Moment {
+      history.is_during(times, at)
+        == (history.covers(versions[..done], at) and @files_at(id, path, at))
+    }
+
+    taxon = version else continue
+    own = path.strip_suffix(taxon.filing_suffix()) else continue
+    times.append(@when_at(id, own, stretch))
   }
 
   times
@@ -448,6 +490,16 @@ fn Classification.predecessors(self, id: TaxonId) -> List<TaxonId> {
 // Returns every species that has ever been merged or split.
 pub fn Classification.ever_ended(self) -> List<TaxonId> {
   Set.of(@taxa.all_by(it => it.successor).map(row => row.key().0)).keys()
+}
+
+// Returns every genus and wider taxon.
+pub fn Classification.groups(self) -> List<TaxonId> {
+  var ids = Set<TaxonId>()
+  for row in @taxa.all() {
+    if row.value().rank is not :species { ids.add(row.key().0) }
+  }
+
+  ids.keys()
 }
 
 // Fails unless the taxon may stand where it says, with a name that no sibling has.

@@ -1,5 +1,5 @@
 // The folder tree, which is derived from the records for whichever moment is asked for.
-import ./classification { Rank, Taxon, TaxonId }
+import ./classification { Rank, Taxon, TaxonId, undetermined_folder }
 import ./images { ImageName }
 import ./placement { is_placed, unidentified_folder }
 import ./state { State }
@@ -11,6 +11,7 @@ pub type Folder =
   | group(TaxonId)
   | species(TaxonId)
   | unresolved(List<TaxonId>)  // A name that was reused and split again has one folder for all.
+  | undetermined(TaxonId)
   | unidentified
 
 // Returns the folder that had this path, where "" is the top.
@@ -30,6 +31,11 @@ pub fn find(state: State, path: Str, at: Moment) -> Folder? {
       :top => none
       :group(id) => id
       else => return none
+    }
+
+    if parent is some(id) and name == undetermined_folder {
+      folder = :undetermined(id)
+      continue
     }
 
     ids = state.taxa.find_owners(parent, name, at)
@@ -66,7 +72,9 @@ pub spec fn reached(state: State, names: [[u8]], count: Int, at: Moment) -> Fold
     else => return none
   }
 
-  ids = state.taxa.owners(parent, try names.get(count - 1), at)
+  name = try names.get(count - 1)
+  if parent is some(id) and name == undetermined_folder { return :undetermined(id) }
+  ids = state.taxa.owners(parent, name, at)
   if ids.size > 1 << 48 { return none }  // A proof's lists have no limit, but a Folder's do.
   folder_of(try state.taxa.version(try ids.first(), at), ids)
 }
@@ -81,7 +89,18 @@ proof fn stays_lost(state: State, names: [[u8]], few: Int, many: Int, at: Moment
 
 // Returns the paths, as of `at`, of what has become of the folders that once had this path.
 pub fn heirs(state: State, path: Str, at: Moment) -> List<Text> {
-  legacy(state, former_taxa(state, path, at), at)
+  var taxa = List<TaxonId>(), paths = Set<Text>()
+  for folder in former_folders(state, path, at) {
+    match folder {
+      :group(id) | :species(id) => taxa.push(id)
+      :unresolved(ids) => taxa.append(ids)
+      :undetermined(id) => paths.add(state.taxa.filing_path(id, at))
+      :top | :unidentified => {}
+    }
+  }
+
+  paths.extend(legacy(state, taxa, at))
+  paths.keys().sorted()
 }
 
 // Returns the paths of these taxa's folders, and of all that they've led to by merges and splits.
@@ -97,7 +116,7 @@ pub fn legacy(state: State, taxa: [TaxonId], at: Moment) -> List<Text> {
   paths.keys().sorted()
 }
 
-fn former_taxa(state: State, path: Str, at: Moment) -> List<TaxonId> {
+fn former_folders(state: State, path: Str, at: Moment) -> List<Folder> {
   // A path can only begin to exist when one of its parts is given its name or its parent.
   var moments = Set<Moment>(), parents: List<TaxonId?> = [none]
   for name in path.split('/') {
@@ -109,19 +128,10 @@ fn former_taxa(state: State, path: Str, at: Moment) -> List<TaxonId> {
     parents = Set.of(versions.map(((id, _)) => id)).keys().map(id => some(id))
   }
 
-  var found = List<TaxonId>()
-  for moment in moments {
-    match find(state, path, moment) else continue {
-      :group(id) | :species(id) => found.push(id)
-      :unresolved(ids) => found.append(ids)
-      :top | :unidentified => {}
-    }
-  }
-
-  found
+  moments.keys().filter_map(moment => find(state, path, moment))
 }
 
-// `taxon` is none for a folder of unresolved or unidentified specimens.
+// `taxon` is none for a folder of unresolved, undetermined or unidentified specimens.
 pub data Subfolder { name: Text, taxon: (TaxonId, Rank)?, total: Size }
 
 // An image, and those of its specimens that put it in this folder.
@@ -135,7 +145,7 @@ pub spec fn has_specimen(state: State, folder: Folder, number: Text, at: Moment)
   match folder {
     :top => any name: Text { is_in_subfolder(state, none, name, number, at) }
     :group(id) => any name: Text { is_in_subfolder(state, id, name, number, at) }
-    :species(id) => is_placed(state, number, id, at)
+    :species(id) | :undetermined(id) => is_placed(state, number, id, at)
     :unresolved(ids) => any id in ids { is_placed(state, number, id, at) }
     :unidentified => is_placed(state, number, none, at)
   }
@@ -151,6 +161,7 @@ pub spec fn is_in_subfolder(
 ) -> Bool {
   opaque
   (parent is none and name == unidentified_folder and is_placed(state, number, none, at))
+    or (parent is not none and name == undetermined_folder and is_placed(state, number, parent, at))
     or any id: TaxonId {
       is_placed(state, number, id, at) and is_in_branch(state, parent, name, id, at)
     }
@@ -248,7 +259,7 @@ pub fn contents(state: State, folder: Folder, at: Moment) -> Contents {
   match folder {
     :top => subfolders_of(state, none, at)
     :group(id) => subfolders_of(state, id, at)
-    :species(id) => files_of(state, specimens_of(state, [id], at), at)
+    :species(id) | :undetermined(id) => files_of(state, specimens_of(state, [id], at), at)
     :unresolved(ids) => files_of(state, specimens_of(state, ids, at), at)
     :unidentified => files_of(state, placement.unidentified(state, at), at)
   }
@@ -383,11 +394,14 @@ fn specimens_below(state: State, parent: TaxonId?, at: Moment) -> List<(Text, Te
   }
 
   placed = placed_below(state, parent, at)
-  if parent is not none { return placed }
+  if parent is some(id) {
+    return placed + specimens_of(state, [id], at).map(number => (number, copy undetermined_folder))
+  }
+
   placed + placement.unidentified(state, at).map(number => (number, copy unidentified_folder))
 }
 
-// Like `specimens_below`, but without the unidentified.
+// Like `specimens_below`, but only for the subfolders that are taxa's.
 fn placed_below(state: State, parent: TaxonId?, at: Moment) -> List<(Text, Text)> {
   claim every (number, name) in result { is_in_subfolder(state, parent, name, number, at) }
   claim every number: Text {

@@ -1,7 +1,9 @@
 // One small classification, asked for by the names that labels and papers give.
 import json { Json }
-import server/scenarios { Reply, TestClient, anonymous, day, wait }
-import ./museum { add_taxon, in_january, post_merge, rename, signed_in }
+import server/scenarios { Reply, TestClient, anonymous, day, start, wait }
+import ./museum {
+  add_taxon, identify_as, in_january, photograph, png, post_merge, rename, signed_in, whereabouts,
+}
 
 with scenarios
 
@@ -75,5 +77,81 @@ test "a genus's name goes only with the epithets that stood in it at the time" {
 
     expect search("Mycalesis safitza").text_at("matches.0.id") == ids.safitza
     expect matches("Culapa safitza").is_empty()
+  })
+}
+
+fn folder(path: Str) -> Reply { anonymous().get("/folders/Nymphalidae/{path}") }
+
+data Names is Json { folders: List<Subfolder> = [], specimens: List<Listed> = [] }
+data Subfolder { name: Text }
+data Listed { number: Text }
+
+// Returns the subfolders in a folder's page, or the specimens in a review list's.
+fn listed(page: Reply) -> List<Text> {
+  expect page.status() == 200
+  names = json.decode<Names>(page.body) catch e { panic("{e}") }
+  names.folders.map(subfolder => subfolder.name) + names.specimens.map(entry => entry.number)
+}
+
+// Uploads a drawer whose specimens are known to their genus, their family and their species.
+fn add_mixed_drawer(curator: TestClient, ids: Butterflies) {
+  _ = photograph(curator, "D,E,F")
+  identify_as(curator, "D", ids.bicyclus)
+  identify_as(curator, "E", ids.family)
+  identify_as(curator, "F", ids.safitza)
+}
+
+test "a specimen that's known only to a wider taxon is filed there, and its image counts once" {
+  with_butterflies((curator, ids) => {
+    add_mixed_drawer(curator, ids)
+    expect whereabouts("D") == "undetermined Nymphalidae/Bicyclus/~undetermined"
+    expect whereabouts("E") == "undetermined Nymphalidae/~undetermined"
+    expect anonymous().get("/specimens/D").text_at("species.path") == "Nymphalidae/Bicyclus"
+    for path in ["Bicyclus/~undetermined", "Bicyclus/safitza", "Bicyclus", "~undetermined", ""] {
+      expect folder(path).int_at("total") == 1
+    }
+
+    top = anonymous().get("/folders")
+    expect top.int_at("total") == 1 and listed(top) == ["Nymphalidae"]
+    expect listed(folder("Bicyclus")) == ["safitza", "~undetermined"]
+    expect listed(folder("Mycalesis")).is_empty()
+    expect folder("Mycalesis/~undetermined").int_at("total") == 0
+    expect folder("Mycalesis/~undetermined").text_at("kind") == "undetermined"
+    for path in ["Bicyclus/safitza/~undetermined", "~undetermined/~undetermined"] {
+      expect folder(path).status() == 404
+    }
+
+    expect anonymous().get("/folders/~undetermined").status() == 404
+
+    expect listed(curator.get("/review/undetermined")) == ["D", "E"]
+    expect listed(curator.get("/review/undetermined?taxon={ids.family}")) == ["D", "E"]
+    expect listed(curator.get("/review/undetermined?taxon={ids.bicyclus}")) == ["D"]
+
+    identify_as(curator, "F", ids.mycalesis)
+    expect whereabouts("F") == "undetermined Nymphalidae/Mycalesis/~undetermined"
+  })
+}
+
+test "the folder of the undetermined follows its taxon, and its old paths and citations last" {
+  with_butterflies((curator, ids) => {
+    add_mixed_drawer(curator, ids)
+    kept = folder("Bicyclus/~undetermined")
+
+    wait(day)
+    rename(curator, ids.bicyclus, "Dichothyris")
+    moved = folder("Bicyclus/~undetermined")
+    expect moved.status() == 307
+    expect moved.header("location") == "/folders/Nymphalidae/Dichothyris/~undetermined"
+    identify_as(curator, "D", ids.safitza)
+    expect listed(folder("Dichothyris")) == ["safitza"]
+
+    start([])
+    for link in ["files.0.url", "files.0.citation"] {
+      expect anonymous().get(kept.text_at(link)).bytes() == png("D,E,F")
+    }
+
+    expect whereabouts("D", "?as_of=2027-01-09")
+      == "undetermined Nymphalidae/Bicyclus/~undetermined"
+    expect folder("Bicyclus/~undetermined?as_of=2027-01-09").int_at("total") == 1
   })
 }

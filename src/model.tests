@@ -119,6 +119,10 @@ pub fn range_of(size: Size) -> List<Int> { List.filled_by(size, i => i) }
 // Returns a specimen's status and its folder.
 pub fn Model.whereabouts(self, number: Str) -> (Text, Text) {
   (status, species) = @standing(number)
+  if status == "undetermined" and species is some(kind) {
+    return (status, "{@path(kind)}/~undetermined")
+  }
+
   (status, if species is some(kind) { @path(kind) } else { "~unidentified" })
 }
 
@@ -132,6 +136,7 @@ pub fn Model.label(self, number: Str) -> Int? {
 // all, and returns its status and its species.
 fn Model.standing(self, number: Str) -> (Text, Int?) {
   var species = @label(number) else return ("unidentified", none)
+  if @kinds[species].rank != species_rank { return ("undetermined", species) }
   var status = "identified"
   for event in @events {
     match event {
@@ -171,6 +176,7 @@ pub fn Model.folders(self) -> Set<Text> {
   paths.add("~unidentified")
   for kind in 0..@kinds.size {
     if @has_folder(kind) { paths.add(@path(kind)) }
+    if @kinds[kind].rank != species_rank { paths.add("{@path(kind)}/~undetermined") }
   }
 
   paths
@@ -210,7 +216,14 @@ pub fn Model.heirs(self, path: Str, past: [Model]) -> List<Text> {
     range_of(then.kinds.size).filter(kind => then.has_folder(kind) and then.path(kind) == path)
   })
 
-  Set.of(Set.of(owners).keys().flat_map(kind => @legacy(kind))).keys().sorted()
+  groups = past.flat_map(then => {
+    range_of(then.kinds.size).filter(kind => {
+      then.kinds[kind].rank != species_rank and "{then.path(kind)}/~undetermined" == path
+    })
+  })
+
+  moved = groups.map(kind => "{@path(kind)}/~undetermined")
+  Set.of(Set.of(owners).keys().flat_map(kind => @legacy(kind)) + moved).keys().sorted()
 }
 
 fn Model.legacy(self, kind: Int) -> List<Text> {

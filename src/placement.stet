@@ -8,10 +8,11 @@ import ./images { ImageName }
 import ./state { State }
 
 // A specimen is `placed_by_rule` if it got past a split by its locality, with nobody looking at it.
-pub type Status = unidentified | identified | placed_by_rule | unresolved
+// It's `undetermined` if it's known only to a genus or a wider taxon.
+pub type Status = unidentified | undetermined | identified | placed_by_rule | unresolved
 
-// `species` is none for an unidentified specimen, and the species that was split for an unresolved
-// one.
+// `species` is none for an unidentified specimen, the species that was split for an unresolved
+// one, and the wider taxon for an undetermined one.
 pub data Placement { status: Status, species: TaxonId? }
 
 // The species that a merge or a rule sends a specimen on to, or none if it stays.
@@ -67,7 +68,11 @@ pub fn place(state: State, number: Str, at: Moment) -> Placement {
   // unresolved only at a split that has no rule for it.
   claim if result.species is some(id) {
     match state.taxa.known(id, at).fate {
-      :accepted => result.status is :identified | :placed_by_rule
+      :accepted => if state.taxa.known(id, at).rank is :species {
+        result.status is :identified | :placed_by_rule
+      } else {
+        result.status is :undetermined
+      }
       :merged(_) => false
       :split(parts) => result.status is :unresolved and ruling(state, id, parts, number, at) is none
     }
@@ -76,7 +81,7 @@ pub fn place(state: State, number: Str, at: Moment) -> Placement {
   // Nothing else gets a specimen past the split of the species that it was identified as.
   claim if state.specimens.identified_as(number, at) is some(id) {
     match state.taxa.known(id, at).fate {
-      :accepted => result == Placement { status: :identified, species: id }
+      :accepted => result.species == id and result.status is :identified | :undetermined
       :merged(_) => true
       :split(parts) => if ruling(state, id, parts, number, at) is none {
         result == Placement { status: :unresolved, species: id }
@@ -96,8 +101,11 @@ pub fn place(state: State, number: Str, at: Moment) -> Placement {
   passed = lineage(state, first, number, at)
   species = passed[passed.size - 1]
   proof lineage_leads_on(state, passed, number, at)
-  status: Status = if was_split(state, species, at) {
+  taxon = state.taxa.known(species, at)
+  status: Status = if taxon.fate is :split(_) {
     :unresolved
+  } else if taxon.rank is not :species {
+    :undetermined
   } else if passed[..passed.size - 1].any(id => was_split(state, id, at)) {
     :placed_by_rule
   } else {
@@ -258,16 +266,17 @@ fn rulings(state: State, split: TaxonId, number: Str, span: Span) -> Timeline<Ta
 
 pub const unidentified_folder = "~unidentified"
 
-// Whether `path` was that of this species' folder, where none is for the unidentified.
+// Whether `path` was where this taxon's own specimens were filed, where none is for the
+// unidentified.
 pub spec fn has_folder(state: State, species: TaxonId?, path: [u8], at: Moment) -> Bool {
-  if species is some(id) { state.taxa.has_path(id, path, at) } else { path == unidentified_folder }
+  if species is some(id) { state.taxa.files_at(id, path, at) } else { path == unidentified_folder }
 }
 
 // Returns the path of the folder that a specimen with this placement is filed in.
 pub fn Placement.path(self, state: State, at: Moment) -> Text {
   claim has_folder(state, @species, result, at)
 
-  if @species is some(id) { state.taxa.path(id, at) } else { unidentified_folder }
+  if @species is some(id) { state.taxa.filing_path(id, at) } else { unidentified_folder }
 }
 
 // Returns the numbers that had no identification, of those that an image has ever shown.

@@ -215,7 +215,7 @@ test "the routes agree with the model on each day, and about that day ever after
 
       days.push((today, replay.past.size))
       replay.check_date(today, replay.past.size, edit links)
-      for status in ["unidentified", "unresolved", "placed_by_rule"] {
+      for status in ["unidentified", "undetermined", "unresolved", "placed_by_rule"] {
         replay.check_list(status, none)
         replay.check_list(status, rng.below(replay.ids.size))
       }

@@ -6,6 +6,7 @@ import ./state { State }
 
 pub table Reason | status: Status {
   unidentified   | :unidentified
+  undetermined   | :undetermined
   unresolved     | :unresolved
   placed_by_rule | :placed_by_rule
 }
@@ -26,6 +27,10 @@ pub fn list(state: State, reason: Reason, within: TaxonId?, at: Moment) -> List<
 }
 
 fn candidates(state: State, reason: Reason, at: Moment) -> List<Text> {
+  if reason is :undetermined {
+    return state.taxa.groups().flat_map(id => state.specimens.labeled(id, at))
+  }
+
   // Only a specimen whose species has been merged or split can have come to a split.
   if reason is not :unidentified {
     return state.taxa.ever_ended().flat_map(id => state.specimens.labeled(id, at))

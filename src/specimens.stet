@@ -11,7 +11,7 @@ pub type Number = Text
   where classification.is_tidy(it) and it != "." and it != "..",
     "must be 1 to 200 bytes, with no space at either end"
 
-// An identification with no species withdraws the one before it.
+// `species` may also be a genus or a wider taxon. With none, this withdraws the one before it.
 pub data Identification { species: TaxonId? }
 
 pub type PlaceName = Text
@@ -110,11 +110,8 @@ pub fn Specimens.identify(
   species: TaxonId?,
   at: Moment,
 ) {
-  if species is some(id) {
-    taxon = taxa.taxon(id, at) else fail error.not_found("there's no such taxon")
-    if taxon.rank is not :species {
-      fail error.conflict("that isn't a species", code: "wrong_rank")
-    }
+  if species is some(id) and taxa.taxon(id, at) is none {
+    fail error.not_found("there's no such taxon")
   }
 
   @identifications.insert((number, at), Identification { species })

@@ -23,14 +23,15 @@ pub fn add_routes(edit router: http.Router<Text>) {
   })
 }
 
-type Kind = top | group | species | unresolved | unidentified
+type Kind = top | group | species | unresolved | undetermined | unidentified
 
 table kind_of(folder: Folder) -> Kind {
-  :top           => :top
-  :group(_)      => :group
-  :species(_)    => :species
-  :unresolved(_) => :unresolved
-  :unidentified  => :unidentified
+  :top             => :top
+  :group(_)        => :group
+  :species(_)      => :species
+  :unresolved(_)   => :unresolved
+  :undetermined(_) => :undetermined
+  :unidentified    => :unidentified
 }
 
 data FolderView is Json {
