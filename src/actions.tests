@@ -8,13 +8,25 @@ pub const numbers: List<Text> = ["S 1/2", "S1", "S10", "s1"]
 pub const names: List<Text> = ["a", "A", "b", "a b", "ab", "é", "É", "sp. 1?"]
 const areas: List<List<Text>> = [["K"], ["K", "C"], ["k", "c"], ["K", "C", "M"], ["KC"], ["T", "C"]]
 
-type Step = add | rename | move | merge | split | identify | locate | rule | upload | relabel
+type Step =
+  | add
+  | rename
+  | move
+  | merge
+  | split
+  | identify
+  | label
+  | locate
+  | rule
+  | upload
+  | relabel
 
 pub fn pick<T: Copy + Owned>(edit rng: random.Rng, choices: [T]) -> T {
   choices[rng.below(choices.size)]
 }
 
-// Returns an action that's valid, unless it has a name that's taken or a parent of the wrong rank.
+// Returns an action that's valid, unless it has a name that's taken, unknown or ambiguous, or a
+// parent of the wrong rank.
 pub fn choose(model: Model, edit rng: random.Rng) -> Action {
   // A history begins with three higher taxa, each inside the last, and three species.
   count = model.kinds.size
@@ -53,6 +65,7 @@ fn fill_in(model: Model, step: Step, edit rng: random.Rng) -> Action? {
       choices = if rng.below(4) == 0 { groups } else { ever_species }
       :identify(number, if is_rare { none } else { pick(edit rng, choices) })
     }
+    :label => :label(number, if is_rare { name } else { pick(edit rng, model.full_names.keys()).1 })
     :locate => :locate(number, if is_rare { [] } else { area })
     :rule => {
       split = try rng.choice(kinds.filter(kind => model.kinds[kind].was_split))

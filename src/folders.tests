@@ -29,6 +29,7 @@ fn perform(edit state: State, action: Action, fresh: TaxonId, image_id: Str, at:
       state.taxa.split("{kind}", parts, at)
     }
     :identify(number, kind) => state.specimens.identify(state.taxa, Number(number), id_of(kind), at)
+    :label(number, name) => state.specimens.identify_by_name(state.taxa, Number(number), name, at)
     :locate(number, area) => {
       state.specimens.set_locality(Number(number), area.map(place => PlaceName(place)), at)
     }
@@ -56,11 +57,11 @@ fn random_history(seed: u64, steps: Size) -> (State, List<(Moment, Model)>) {
     var next_state = copy state
     at = next_state.begin_change(now, Signature { by: "cat", note: "" })
     perform(edit next_state, action, "{model.kinds.size}", image_id, at) catch e {
-      expect next_model.fault() == "{e.client_code()}"
+      expect model.refusal(action) == "{e.client_code()}"
       continue
     }
 
-    expect next_model.fault() is none
+    expect model.refusal(action) is none
     (state, model) = (next_state, next_model)
     past.push((at, model))
   }

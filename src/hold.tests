@@ -10,7 +10,7 @@ import server/scenarios {
 import ./actions { pick }
 import ./museum {
   add_taxon, hire, in_january, noon, set_clock, photograph, png, post_identification, post_image,
-  post_merge, post_rule, post_split, post_taxon, signed_in, split_in_two,
+  post_label, post_merge, post_rule, post_split, post_taxon, signed_in, split_in_two,
 }
 
 with scenarios
@@ -60,6 +60,7 @@ test "on hold, no route records anything or closes a day" {
       post_split(root, nigra, "atra", "fusca"),
       post_rule(root, alba, "Kenya", rosea),
       post_identification(root, "S1", nigra),
+      post_label(root, "S1", "nigra"),
       root.put("/specimens/S1/locality", `{"locality":["Kenya"]}`),
     ] {
       expect is_held(reply)

@@ -1,8 +1,10 @@
 // One small classification, asked for by the names that labels and papers give.
 import json { Json }
+import tasks
 import server/scenarios { Reply, TestClient, anonymous, day, start, wait }
 import ./museum {
-  add_taxon, identify_as, in_january, photograph, png, post_merge, rename, signed_in, whereabouts,
+  add_taxon, collected_at, hire, post_label, post_rule, post_taxon, split_in_two, identify_as,
+  in_january, photograph, png, post_merge, rename, signed_in, whereabouts,
 }
 
 with scenarios
@@ -96,9 +98,9 @@ fn listed(page: Reply) -> List<Text> {
 // Uploads a drawer whose specimens are known to their genus, their family and their species.
 fn add_mixed_drawer(curator: TestClient, ids: Butterflies) {
   _ = photograph(curator, "D,E,F")
-  identify_as(curator, "D", ids.bicyclus)
+  expect post_label(curator, "D", "Bicyclus").status() == 201
   identify_as(curator, "E", ids.family)
-  identify_as(curator, "F", ids.safitza)
+  expect post_label(curator, "F", "Bicyclus safitza").status() == 201
 }
 
 test "a specimen that's known only to a wider taxon is filed there, and its image counts once" {
@@ -142,7 +144,7 @@ test "the folder of the undetermined follows its taxon, and its old paths and ci
     moved = folder("Bicyclus/~undetermined")
     expect moved.status() == 307
     expect moved.header("location") == "/folders/Nymphalidae/Dichothyris/~undetermined"
-    identify_as(curator, "D", ids.safitza)
+    expect post_label(curator, "D", "Bicyclus safitza").status() == 201
     expect listed(folder("Dichothyris")) == ["safitza"]
 
     start([])
@@ -153,5 +155,102 @@ test "the folder of the undetermined follows its taxon, and its old paths and ci
     expect whereabouts("D", "?as_of=2027-01-09")
       == "undetermined Nymphalidae/Bicyclus/~undetermined"
     expect folder("Bicyclus/~undetermined?as_of=2027-01-09").int_at("total") == 1
+  })
+}
+
+fn is_conflict(reply: Reply, code: Str) -> Bool {
+  reply.status() == 409 and reply.text_at("error") == code
+}
+
+test "a merged species' name identifies a specimen, and is kept as it was written" {
+  written = each("mycalesis evenus", " Mycalesis\t\u{a0}EVENUS\n")
+  with_butterflies((curator, ids) => {
+    reply = post_label(curator, "A", written)
+    expect reply.status() == 201 and reply.text_at("identifications.0.species.id") == ids.evenus
+    identify_as(curator, "B", ids.evenus)
+
+    start([])
+    for number in ["A", "B"] {
+      expect whereabouts(number) == "identified Nymphalidae/Bicyclus/safitza"
+    }
+
+    expect anonymous().get("/specimens/A").text_at("identifications.0.as_written") == written
+    expect not anonymous().get("/specimens/B").contains("as_written")
+  })
+}
+
+test "an identification needs a curator, and either a full name or an id" {
+  with_butterflies((curator, ids) => {
+    for name in ["safitza", "Bicyclus anynana", "Bicyclus evenus"] {
+      expect is_conflict(post_label(curator, "A", name), "unknown_name")
+    }
+
+    for body in [
+      `{"name":"Bicyclus","species":null}`,
+      json.object().put("name", "Bicyclus").put("species", ids.bicyclus).finish(),
+      json.object().raw("name", "null").put("species", ids.bicyclus).finish(),
+      `{"name":null}`,
+      `{"name":" "}`,
+      `{"note":"neither"}`,
+    ] {
+      expect curator.post("/specimens/A/identifications", body).status() == 400
+    }
+
+    expect post_label(hire("pat", "photographer"), "A", "Bicyclus safitza").status() == 403
+    expect anonymous().get("/specimens/A").status() == 404
+  })
+}
+
+test "after a split that keeps a name, the name finds both species and identifies nothing" {
+  with_butterflies((curator, ids) => {
+    (narrow, aethiops) = split_in_two(curator, ids.safitza, "safitza", "aethiops")
+    expect post_rule(curator, ids.safitza, "Ethiopia", aethiops).status() == 200
+    expect matches("Bicyclus safitza") == [
+      found(ids.safitza, "split", [
+        "Bicyclus/aethiops", "Bicyclus/safitza", "Bicyclus/safitza~unresolved",
+      ]),
+      found(narrow, "accepted", ["Bicyclus/safitza"]),
+    ]
+
+    expect is_conflict(post_label(curator, "C", "Bicyclus safitza"), "ambiguous_name")
+    expect anonymous().get("/specimens/C").status() == 404
+    expect post_label(curator, "C", "Mycalesis evenus").status() == 201
+    expect whereabouts("C") == "unresolved Nymphalidae/Bicyclus/safitza~unresolved"
+    expect listed(curator.get("/review/unresolved")) == ["C"]
+    collected_at(curator, "C", "Ethiopia")
+    expect whereabouts("C") == "placed_by_rule Nymphalidae/Bicyclus/aethiops"
+  })
+}
+
+test "an identification stays with its taxon when another takes the name" {
+  with_butterflies((curator, ids) => {
+    expect post_label(curator, "G", "Bicyclus safitza").status() == 201
+    rename(curator, ids.safitza, "injusta")
+    namesake = add_taxon(curator, "species", "safitza", ids.bicyclus)
+    expect whereabouts("G") == "identified Nymphalidae/Bicyclus/injusta"
+    expect matches("Bicyclus safitza").map(each_match => each_match.id) == [ids.safitza, namesake]
+
+    first = search("Bicyclus safitza", "&limit=1")
+    expect first.int_at("matches.size") == 1 and first.text_at("matches.0.id") == ids.safitza
+    second = search("Bicyclus safitza", "&limit=1&after={first.text_at("next")}")
+    expect second.text_at("matches.0.id") == namesake and not second.contains("next")
+  })
+}
+
+test "a name that races its namesake is of the first taxon, or is refused" {
+  with_butterflies((curator, ids) => {
+    statuses = simulate(only: [], () => tasks.map_index(2, i => {
+      if i == 0 {
+        return post_taxon(curator, "species", "safitza", ids.mycalesis).status()
+      }
+
+      post_label(curator, "A", "Mycalesis safitza").status()
+    }))
+
+    if statuses == [201, 201] {
+      expect whereabouts("A") == "identified Nymphalidae/Bicyclus/safitza"
+    } else {
+      expect statuses == [201, 409] and anonymous().get("/specimens/A").status() == 404
+    }
   })
 }

@@ -5,8 +5,8 @@ import server/access_test { Customer }
 import server/request_search
 import server/scenarios { Reply, TestClient, anonymous, kill, move_clock, start }
 import ./museum {
-  add_taxon, collected_at, hire, identify_as, photograph, png, post_image, post_merge, post_rule,
-  post_split, rename, signed_in, split_in_two, whereabouts, with_server,
+  add_taxon, collected_at, hire, identify_as, photograph, png, post_image, post_label, post_merge,
+  post_rule, post_split, rename, signed_in, split_in_two, whereabouts, with_server,
 }
 
 with scenarios
@@ -82,6 +82,7 @@ fn set_up_team(name: Str) -> Customer {
   nigra = add_taxon(curator, "species", "nigra", genus)
   number = "{name}-1"
   image = photograph(photographer, number)
+  expect post_label(curator, number, name).status() == 201
   identify_as(curator, number, nigra)
   collected_at(curator, number, "Kenya/Coast")
   rename(curator, nigra, "atra")

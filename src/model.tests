@@ -35,6 +35,7 @@ pub type Action =
   | merge(Int, Int)
   | split(Int, Text, Int)
   | identify(Text, Int?)
+  | label(Text, Text)  // identifies a specimen by a name
   | locate(Text, List<Text>)
   | rule(Int, List<Text>, Int?)
   | upload(List<Text>)
@@ -58,6 +59,7 @@ pub fn Model.after(self, action: Action, new_image: Str) -> Model {
       next.events.push(:split(kind))
     }
     :identify(number, kind) => next.events.push(:identified(number, kind))
+    :label(number, name) => next.events.push(:identified(number, @bearers(name).first()))
     :locate(number, area) => next.localities[number] = written(area)
     :rule(split, area, some(part)) => next.rules[(split, written(area))] = part
     :rule(split, area, none) => _ = next.rules.swap_remove((split, written(area)))
@@ -74,10 +76,14 @@ pub fn Model.after(self, action: Action, new_image: Str) -> Model {
   next
 }
 
-pub fn Model.full_name(self, kind: Int) -> Text {
+fn Model.full_name(self, kind: Int) -> Text {
   Kind { rank, name, parent, .. } = @kinds[kind]
   above = @kinds[parent else return name]
   if rank == species_rank and above.rank == genus_rank { "{above.name} {name}" } else { name }
+}
+
+fn Model.bearers(self, name: Str) -> List<Int> {
+  range_of(@kinds.size).filter(kind => @full_names.has((kind, unicode.lower(name))))
 }
 
 // Returns the taxa that a search for a name should find.
@@ -92,8 +98,18 @@ pub fn Model.folders_of(self, kind: Int) -> List<Text> { Set.of(@legacy(kind)).k
 
 fn written(area: [Text]) -> Text { area.map(place => "{unicode.lower(place)}/").join("") }
 
+// Returns the error that an action should get, if any.
+pub fn Model.refusal(self, action: Action) -> Text? {
+  :label(_, name) = action else return @after(action, "").fault()
+  match @bearers(name).size {
+    0 => "unknown_name"
+    1 => none
+    else => "ambiguous_name"
+  }
+}
+
 // Returns the error that the change which led here should have got, if any.
-pub fn Model.fault(self) -> Text? {
+fn Model.fault(self) -> Text? {
   if @kinds.any(kind => kind.parent is some(parent) and @kinds[parent].rank >= kind.rank) {
     return "wrong_rank"
   }
@@ -127,7 +143,7 @@ pub fn Model.whereabouts(self, number: Str) -> (Text, Text) {
 }
 
 // Returns the taxon in a specimen's latest identification.
-pub fn Model.label(self, number: Str) -> Int? {
+fn Model.identified_as(self, number: Str) -> Int? {
   latest = try @events.last_where(event => event is :identified(specimen, _) and specimen == number)
   if latest is :identified(_, kind) { kind } else { none }
 }
@@ -135,7 +151,7 @@ pub fn Model.label(self, number: Str) -> Int? {
 // Takes a specimen through every revision, as if its latest identification had come before them
 // all, and returns its status and its species.
 fn Model.standing(self, number: Str) -> (Text, Int?) {
-  var species = @label(number) else return ("unidentified", none)
+  var species = @identified_as(number) else return ("unidentified", none)
   if @kinds[species].rank != species_rank { return ("undetermined", species) }
   var status = "identified"
   for event in @events {

@@ -77,6 +77,11 @@ pub fn identify_as(curator: TestClient, number: Str, species: Str) {
   expect post_identification(curator, number, species).status() == 201
 }
 
+pub fn post_label(curator: TestClient, number: Str, name: Str) -> Reply {
+  body = json.object().put("name", name).finish()
+  curator.post("/specimens/{number.percent_encode()}/identifications", body)
+}
+
 // Returns a specimen's status and its folder, such as "identified Aus/alba".
 pub fn whereabouts(number: Str, query: Str = "") -> Text {
   reply = anonymous().get("/specimens/{number.percent_encode()}{query}")

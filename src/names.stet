@@ -1,4 +1,5 @@
 // Finding taxa by the names that labels and papers give them, however old those are.
+import error
 import ./classification { Classification, Taxon, TaxonId, match_key }
 import ./history { Span }
 
@@ -9,6 +10,18 @@ pub fn find(taxa: Classification, name: Str, through: Moment) -> List<TaxonId> {
   taxa.ever_ending_like(key)
     .filter(id => had_own_name(taxa, id, key, past) or had_full_name(taxa, id, key, past))
     .sorted()
+}
+
+// Returns the only taxon that had had this full name by a moment, or fails. A current name doesn't
+// outrank an old one, since a label may be of any age.
+pub fn sole_bearer(taxa: Classification, name: Str, through: Moment) -> TaxonId {
+  (key, past) = (match_key(name), Span { after: Moment.epoch(), through })
+  match taxa.ever_ending_like(key).filter(id => had_full_name(taxa, id, key, past)) {
+    [] => fail error.conflict("no taxon has had that full name", code: "unknown_name")
+    [id] => id
+    else =>
+      fail error.conflict("several taxa have had that name: give an id", code: "ambiguous_name")
+  }
 }
 
 fn had_own_name(taxa: Classification, id: TaxonId, key: Str, span: Span) -> Bool {

@@ -6,7 +6,9 @@ import server/scenarios { Reply, TestClient, anonymous, day, move_clock, power_l
 import ./actions { numbers }
 import ./classification { Rank }
 import ./model { Action, Listing, Model }
-import ./museum { png, post_image, post_merge, post_taxon, signed_in, whereabouts, with_server }
+import ./museum {
+  png, post_image, post_label, post_merge, post_taxon, signed_in, whereabouts, with_server,
+}
 
 with scenarios
 
@@ -45,6 +47,7 @@ fn Replay.send(self, action: Action, file: [u8]) -> Reply {
       body = @with_id("species", kind).finish()
       @curator.post("/specimens/{number.percent_encode()}/identifications", body)
     }
+    :label(number, name) => post_label(@curator, number, name)
     :locate(number, area) => {
       body = json.object().put("locality", area).finish()
       @curator.put("/specimens/{number.percent_encode()}/locality", body)
@@ -64,12 +67,13 @@ fn Replay.send(self, action: Action, file: [u8]) -> Reply {
 fn Replay.perform(edit self, action: Action) {
   file = png("{@files.size}")
   reply = @send(action, file)
-  if @model.after(action, "").fault() is some(code) {
+  if @model.refusal(action) is some(code) {
     expect reply.text_at("error") == code
     return
   }
 
-  expect reply.status() == if action is :add(_) | :identify(_, _) | :upload(_) { 201 } else { 200 }
+  expect reply.status()
+    == if action is :add(_) | :identify(_, _) | :label(_, _) | :upload(_) { 201 } else { 200 }
   match action {
     :add(_) => @ids.push(reply.text_at("id"))
     :split(_, _, _) => @ids.push(reply.text_at("successors.0.id"))

@@ -5,6 +5,7 @@ import unicode
 import server/store
 import ./classification { Classification, TaxonId }
 import ./history { History, Span, Timeline }
+import ./names
 
 // A number is one segment of a URL, which can't be made of dots alone.
 pub type Number = Text
@@ -12,7 +13,8 @@ pub type Number = Text
     "must be 1 to 200 bytes, with no space at either end"
 
 // `species` may also be a genus or a wider taxon. With none, this withdraws the one before it.
-pub data Identification { species: TaxonId? }
+// `as_written` is the name that the curator gave, if they gave no id.
+pub data Identification { species: TaxonId?, as_written: Text? = none }
 
 pub type PlaceName = Text
   where classification.is_tidy(it), "must be 1 to 200 bytes, with no space at either end"
@@ -115,6 +117,18 @@ pub fn Specimens.identify(
   }
 
   @identifications.insert((number, at), Identification { species })
+}
+
+// The name is looked up once, so whatever takes it later doesn't take the specimen.
+pub fn Specimens.identify_by_name(
+  edit self,
+  taxa: Classification,
+  number: Number,
+  name: Str,
+  at: Moment,
+) {
+  species = names.sole_bearer(taxa, name, at)
+  @identifications.insert((number, at), Identification { species, as_written: name })
 }
 
 pub spec fn Specimens.origin(self, number: Text, at: Moment) -> Locality? {

@@ -9,7 +9,7 @@ import /src/roles { Curator }
 import /src/specimens { Locality, Number }
 import /src/state { database, Note, State }
 import ./days { AsOf }
-import ./inputs { NewLocality }
+import ./inputs { NewLocality, WrittenName }
 import ./views { Signed, TaxonLink }
 
 pub fn add_routes(edit router: http.Router<Text>) {
@@ -29,13 +29,17 @@ data SpecimenView is Json {
 }
 
 // `species` has the name and the path that it had when the identification was made.
-data IdentificationView is Json { species: TaxonLink?, recorded: Signed }
+data IdentificationView is Json { species: TaxonLink?, as_written: Text?, recorded: Signed }
 
 fn show(state: State, number: Str, at: Moment) -> SpecimenView {
   identifications = state.specimens.identifications_of(number, at)
     .map(((since, identification)) => {
       species = identification.species.map(id => views.taxon_link(state, id, since))
-      IdentificationView { species, recorded: views.signed(state, since) }
+      IdentificationView {
+        species,
+        as_written: identification.as_written,
+        recorded: views.signed(state, since),
+      }
     })
 
   locality = state.specimens.locality_of(number, at)
@@ -76,8 +80,20 @@ fn get(_: Anyone, request: Request, number: WithSlashes, as_of: AsOf) -> Specime
   database.read(request, state => show(state, specimen, at))
 }
 
-// `species` has to be sent, and null withdraws the last identification.
-data NewIdentification is Json { species: TaxonId??, note: Note = "" }
+// One of `species` and `name` has to be sent. A null species withdraws the last identification.
+data NewIdentification { species: TaxonId??, name: WrittenName?, note: Note = "" }
+NewIdentification is Json { null_is_none = false }
+
+type Given = id(TaxonId?) | name(Text)
+
+fn NewIdentification.given(self) -> Given {
+  name = @name else return :id(error.check_field("species", @species, "is needed, or else a name"))
+  if @species is not none {
+    fail error.bad_request("give a species or a name, and not both")
+  }
+
+  :name(name)
+}
 
 fn identify(
   curator: Curator,
@@ -86,11 +102,15 @@ fn identify(
   new: NewIdentification,
 ) -> Response {
   specimen = number_to_record(number)
-  species = error.check_field("species", new.species, "is needed")
+  given = new.given()
   database.write(request, curator.caller, (state, tx) => {
     at = state.sign(tx, new.note)
     check_if_new(state, specimen, at)
-    state.specimens.identify(state.taxa, specimen, species, at)
+    match given {
+      :id(species) => state.specimens.identify(state.taxa, specimen, species, at)
+      :name(name) => state.specimens.identify_by_name(state.taxa, specimen, name, at)
+    }
+
     http.json_of(201, show(state, specimen, at))
   })
 }
