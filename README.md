@@ -54,7 +54,7 @@ Anyone may read these. The first five take `?as_of=2027-01-31`, which means the 
 
 | Route | Gives |
 |-|-|
-| `GET /folders/PATH` | A folder's total, and its subfolders or its files, each with a `url` and a `citation`. An old path gets a 307 to the folder that took its place, or a 300 that lists several. |
+| `GET /folders/PATH` | A folder's total, and its subfolders or its files, each with a `url` and a `citation`. An old path gets a 307 to the folder that took its place, or a 300 that lists several. If a folder has that path again, its `see_also` lists those others. |
 | `GET /names?name=Mycalesis%20safitza` | The `matches` for a name, old or current, in order of id. Each has its `id`, `rank`, `path` and `status`, and the `folders` of itself and of all that it has been merged or split into. |
 | `GET /taxa/ID` | A taxon, its history, its successors and its locality rules |
 | `GET /specimens/NUMBER` | A specimen's status, folder, locality, images and identifications |

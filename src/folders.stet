@@ -103,6 +103,11 @@ pub fn heirs(state: State, path: Str, at: Moment) -> List<Text> {
   paths.keys().sorted()
 }
 
+// Returns where else a folder's path would lead, if it were only an old one.
+pub fn see_also(state: State, path: Str, at: Moment) -> List<Text> {
+  heirs(state, path, at).filter(heir => heir != path)
+}
+
 // Returns the paths of these taxa's folders, and of all that they've led to by merges and splits.
 pub fn legacy(state: State, taxa: [TaxonId], at: Moment) -> List<Text> {
   var waiting = copy taxa, seen = Set<TaxonId>(), paths = Set<Text>()

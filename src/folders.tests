@@ -91,6 +91,7 @@ test "every folder at every past moment agrees with the model" (seed: u64) {
       expect (find(state, path, at) is not none) == existing.has(path)
       if find(state, path, at) is some(folder) {
         expect listing(contents(state, folder, at)) == model.listing(path)
+        expect see_also(state, path, at) == model.see_also(path, models[..=index])
       } else {
         expect heirs(state, path, at) == model.heirs(path, models[..index])
       }

@@ -84,6 +84,10 @@ test "a genus's name goes only with the epithets that stood in it at the time" {
 
 fn folder(path: Str) -> Reply { anonymous().get("/folders/Nymphalidae/{path}") }
 
+fn has_see_also(path: Str, others: [Str]) -> Bool {
+  folder(path).json_at("see_also") == json.encode(in_family(others))
+}
+
 data Names is Json { folders: List<Subfolder> = [], specimens: List<Listed> = [] }
 data Subfolder { name: Text }
 data Listed { number: Text }
@@ -219,6 +223,10 @@ test "after a split that keeps a name, the name finds both species and identifie
     expect listed(curator.get("/review/unresolved")) == ["C"]
     collected_at(curator, "C", "Ethiopia")
     expect whereabouts("C") == "placed_by_rule Nymphalidae/Bicyclus/aethiops"
+
+    expect has_see_also("Bicyclus/safitza", ["Bicyclus/aethiops", "Bicyclus/safitza~unresolved"])
+    expect has_see_also("Bicyclus/aethiops", [])
+    expect has_see_also("Bicyclus/safitza~unresolved", ["Bicyclus/aethiops", "Bicyclus/safitza"])
   })
 }
 
@@ -228,6 +236,7 @@ test "an identification stays with its taxon when another takes the name" {
     rename(curator, ids.safitza, "injusta")
     namesake = add_taxon(curator, "species", "safitza", ids.bicyclus)
     expect whereabouts("G") == "identified Nymphalidae/Bicyclus/injusta"
+    expect has_see_also("Bicyclus/safitza", ["Bicyclus/injusta"])
     expect matches("Bicyclus safitza").map(each_match => each_match.id) == [ids.safitza, namesake]
 
     first = search("Bicyclus safitza", "&limit=1")
@@ -251,6 +260,22 @@ test "a name that races its namesake is of the first taxon, or is refused" {
       expect whereabouts("A") == "identified Nymphalidae/Bicyclus/safitza"
     } else {
       expect statuses == [201, 409] and anonymous().get("/specimens/A").status() == 404
+    }
+  })
+}
+
+test "a genus's path that's used again points to the old folders, from that day on" {
+  with_butterflies((curator, ids) => {
+    expect has_see_also("Mycalesis", [])
+    wait(day)
+    rename(curator, ids.mycalesis, "Culapa")
+    rename(curator, ids.bicyclus, "Mycalesis")
+    expect has_see_also("Mycalesis", ["Culapa"])
+    expect has_see_also("Mycalesis/~undetermined", ["Culapa/~undetermined"])
+    expect has_see_also("Mycalesis/safitza", [])  // It was this same species' path.
+    expect has_see_also("Mycalesis?as_of=2027-01-09", [])
+    for path in ["/folders", "/folders/~unidentified"] {
+      expect anonymous().get(path).json_at("see_also") == "[]"
     }
   })
 }

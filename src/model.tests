@@ -226,6 +226,10 @@ pub fn Model.listing(self, folder: Str) -> Listing {
   listing
 }
 
+pub fn Model.see_also(self, path: Str, past: [Model]) -> List<Text> {
+  @heirs(path, past).filter(other => other != path)
+}
+
 // Returns the folders that a path leads to, given the museum at each moment so far.
 pub fn Model.heirs(self, path: Str, past: [Model]) -> List<Text> {
   owners = past.flat_map(then => {

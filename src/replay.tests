@@ -145,6 +145,8 @@ fn Replay.check_date(self, date: Date, count: Int, edit links: Map<Text, Text>) 
   for path in Set.of(@past.flat_map(model => model.folders().keys())) {
     if then.folders().has(path) {
       expect browse(path, date, edit links) == then.listing(path)
+      expect anonymous().get(folder_url(path, date)).json_at("see_also")
+        == json.encode(then.see_also(path, @past[..count]))
       continue
     }
 

@@ -40,6 +40,7 @@ data FolderView is Json {
   total: Int,
   folders: List<SubfolderView>,
   files: List<FileView>,
+  see_also: List<Text>,
   next: Text?,
 }
 
@@ -84,6 +85,7 @@ fn show(
       rank: subfolder.taxon.map(((_, rank)) => rank),
       total: subfolder.total,
     }),
+    see_also: folders.see_also(state, path, at),
     next: if rest.size > files.size { files.last()?.name } else { none },
     files,
   }
