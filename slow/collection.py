@@ -49,5 +49,16 @@ with Service() as service:
     assert service.timed("GET", "/review/unresolved")["total"] == drawers * 100 // 8
     assert service.timed("GET", "/review/unidentified")["total"] == 0
     assert service.open("GET", unresolved["files"][0]["citation"]).read() == PNG
+
+    # Every genus gets a species of one epithet, and an eighth of the specimens go back to a genus.
+    with ThreadPoolExecutor(32) as pool:
+        list(pool.map(lambda genus: add("species", "sp. 1", genus), genera))
+        numbers = [f"NHM{i:09}" for i in range(1, drawers * 100, 8)]
+        list(pool.map(lambda number: service.call("POST", f"/specimens/{number}/identifications", {"name": "G1"}), numbers))
+    assert service.timed("GET", "/names?name=sp.+1&limit=1000")["total"] == 1000
+    assert service.timed("POST", "/specimens/new/identifications", {"name": "G7 sp. 1"})["folder"] == "F7/G7/sp._1"
+    assert service.timed("GET", "/review/undetermined")["total"] == len(numbers)
+    assert service.timed("GET", "/folders/F1/G1/~undetermined")["total"] == len(numbers) + drawers
+    assert service.timed("GET", "/folders")["total"] == drawers * 101
     with open(f"/proc/{service.process.pid}/status") as status:
         print(*[line.strip() for line in status if line.startswith("VmHWM")])

@@ -46,6 +46,23 @@ with Service() as service:
     assert service.timed("GET", "/review/unidentified?limit=1000")["total"] == 4900
     old_folder = split["history"][0]["path"]
     assert len(service.timed("GET", f"/folders/{old_folder}", statuses=[300])["folders"]) == 3801
+    [match] = service.timed("GET", f"/names?name={'G' * 200}+{'S' * 200}")["matches"]
+    assert len(match["folders"]) == 3801
+    service.call("PATCH", f"/taxa/{split['successors'][0]['id']}", {"name": "s" * 200})
+    for _ in range(2):
+        assert len(service.timed("GET", f"/folders/{old_folder}")["see_also"]) == 3800
+
+    # These are about the longest names that fit in a URL and in a body.
+    for name in ["x" * 32_000, "x+" * 16_000 + "p1"]:
+        assert service.timed("GET", f"/names?name={name}")["matches"] == []
+    label = f"/specimens/{numbers[0]}/identifications"
+    for name in ["x" * 65_000, "x " * 32_500 + "p1"]:
+        assert service.timed("POST", label, {"name": name}, statuses=[409])["error"] == "unknown_name"
+    padded = "g" * 200 + " " * 65_000
+    assert service.timed("POST", label, {"name": padded})["identifications"][0]["as_written"] == padded
+    undetermined = service.timed("GET", "/review/undetermined")["specimens"][0]["folder"]
+    assert service.timed("GET", f"/folders/{undetermined}")["total"] == 1
+
     service.timed("GET", f"/files/nowhere/{image['name']}", statuses=[404])
 
     sent, received = hashlib.sha256(), hashlib.sha256()

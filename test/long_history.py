@@ -68,3 +68,12 @@ with Service() as service, ThreadPoolExecutor(16) as pool:
     for i in range(CHANGES // 2):
         service.call("POST", f"/taxa/{species}/rules", {"locality": ["Kenya"], "species": parts[i % 2]["id"]})
     check("merges and rules, each of which moved every specimen")
+
+    # A folder's see_also looks at each time that its path came into use.
+    for i in range(CHANGES):
+        for name in ["other", "genus"]:
+            service.call("PATCH", f"/taxa/{genus}", {"name": name})
+    folder = service.call("GET", f"/taxa/{parts[0]['id']}")["path"]
+    assert service.timed("GET", f"/folders/{folder}")["see_also"] == []
+    assert len(service.timed("GET", "/names?name=other+renamed")["matches"]) == 0
+    assert len(service.timed("GET", "/names?name=genus+renamed")["matches"][0]["folders"]) == 3
