@@ -263,9 +263,13 @@ proof fn same_folder(
 
   same_place(one, at, other, then, number)
   prove every id: TaxonId {
-    one.taxa.has_path(id, folder, at) == other.taxa.has_path(id, folder, then)
+    one.taxa.files_at(id, folder, at) == other.taxa.files_at(id, folder, then)
   } by {
-    same_path(one, at, other, then, id, folder)
+    if one.taxa.version(id, at) is some(taxon) {
+      if folder.ends_with(taxon.filing_suffix()) {
+        same_path(one, at, other, then, id, folder[..folder.size - taxon.filing_suffix().size])
+      }
+    }
   }
 }
 
