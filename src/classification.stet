@@ -82,6 +82,7 @@ TaxonIndexes is store.Indexes<(TaxonId, Moment), Taxon> {
     }
 
     claim if taxon.fate is not :accepted { @ended.has(key.0) }
+    claim @last_word.has(last_word(match_key(taxon.name)))
 
     @place.add(place_key(taxon.parent, taxon.folder_name()))
     successors = taxon.successors()
@@ -106,7 +107,7 @@ pub fn match_key(name: Str) -> Text {
   unicode.words(name).map(word => unicode.name_key(word)).join(" ")
 }
 
-fn last_word(key: Str) -> Str { key.cut_last(' ').1 else key }
+pub fn last_word(key: Str) -> Str { key.cut_last(' ').1 else key }
 
 pub type Classification { taxa: History<TaxonId, Taxon, TaxonIndexes> = store.Table() }
 pub Classification is store.Tables
@@ -151,11 +152,27 @@ pub fn Classification.versions(self, id: TaxonId, at: Moment) -> List<(Moment, T
 }
 
 pub fn Classification.timeline(self, id: TaxonId, span: Span) -> Timeline<Taxon?> {
+  claim every at: Moment { history.covers(result, at) == span.has(at) }
+  claim every (stretch, taxon) in result {
+    not stretch.is_empty() and every at: Moment {
+      if stretch.has(at) { taxon == @version(id, at) }
+    }
+  }
+
   history.timeline(@taxa, id, span)
 }
 
 // Returns each taxon whose name has ever ended with the same word as this key.
 pub fn Classification.ever_ending_like(self, key: Str) -> List<TaxonId> {
+  claim result.all_distinct(id => id)
+  claim every id: TaxonId {
+    every at: Moment {
+      if @version(id, at) is some(taxon) and last_word(match_key(taxon.name)) == last_word(key) {
+        result.has(id)
+      }
+    }
+  }
+
   versions = @taxa.all_with_key(it => it.last_word, last_word(key)).keys()
   Set.of(versions.map(((id, _)) => id)).keys()
 }

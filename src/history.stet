@@ -154,6 +154,7 @@ pub fn timeline<K: store.SavedKey, V: Copy + Owned, By: store.Indexes<(K, Moment
   span: Span,
 ) -> Timeline<V?> {
   claim every at: Moment { covers(result, at) == span.has(at) }
+  claim every (stretch, _) in result { not stretch.is_empty() }
   claim every (stretch, value) in result {
     every at: Moment {
       if stretch.has(at) { identical(value, held(rows, subject, at)) }

@@ -1,12 +1,13 @@
 // Proofs that later changes make no difference to what's read about the past. `State.rules` proves
 // that each change `continues` the state before it, and these hold for any state that does.
 import ./citations { had_been_filed, is_filed, is_in_folder, resolve }
-import ./classification { Steps, TaxonId }
+import ./classification { Steps, TaxonId, match_key }
 import ./folders {
   Folder, contents, has_file, has_image, is_in_branch, is_in_subfolder, is_listed, lists_subfolders,
   subfolder_has_image, Subfolder,
 }
 import ./images { ImageName }
+import ./names { has_epithet, has_full_name, is_match }
 import ./placement { followed, is_placed, leads_to, lineage, place, successor }
 import ./specimens { PlaceName }
 import ./state { State }
@@ -64,6 +65,50 @@ pub proof fn citation_lasts(
       }
     } by {
       filing_lasts(before, after, name, folder, at)
+    }
+  }
+}
+
+// A name that has found a taxon finds it for ever, as of that moment or any later one.
+pub proof fn name_lasts(before: State, after: State, name: Text, through: Moment, later: Moment) {
+  require before.is_dated(), after.continues(before), through <= later
+  claim if names.find(before.taxa, name, through) returns was
+      and names.find(after.taxa, name, later) returns now {
+    every id in was { now.has(id) }
+  }
+
+  if match_key(name) returns key {
+    prove every id: TaxonId {
+      every at: Moment {
+        if at <= through
+            and (has_full_name(before.taxa, id, key, at) or has_epithet(before.taxa, id, key, at)) {
+          is_match(after.taxa, id, key, later)
+        }
+      }
+    } by {
+      naming_lasts(before, after, id, key, at)
+    }
+  }
+}
+
+// A name goes on finding the same taxa.
+pub proof fn matches_stay(before: State, after: State, name: Text, through: Moment) {
+  require after.continues(before), through <= before.latest
+  claim if names.find(before.taxa, name, through) returns was
+      and names.find(after.taxa, name, through) returns now {
+    every id: TaxonId { now.has(id) == was.has(id) }
+  }
+
+  if match_key(name) returns key {
+    prove every id: TaxonId {
+      every at: Moment {
+        if at <= through {
+          has_full_name(before.taxa, id, key, at) == has_full_name(after.taxa, id, key, at)
+            and has_epithet(before.taxa, id, key, at) == has_epithet(after.taxa, id, key, at)
+        }
+      }
+    } by {
+      same_names(before, at, after, at, id, key)
     }
   }
 }
@@ -285,6 +330,22 @@ proof fn filing_lasts(before: State, after: State, name: ImageName, folder: [u8]
   } by {
     same_folder(before, at, after, then, number, folder)
   }
+}
+
+proof fn same_names(one: State, at: Moment, other: State, then: Moment, id: TaxonId, key: [u8]) {
+  require alike(one, at, other, then)
+  claim has_full_name(one.taxa, id, key, at) == has_full_name(other.taxa, id, key, then)
+  claim has_epithet(one.taxa, id, key, at) == has_epithet(other.taxa, id, key, then)
+}
+
+proof fn naming_lasts(before: State, after: State, id: TaxonId, key: [u8], at: Moment) {
+  require before.is_dated(), after.continues(before)
+  require has_full_name(before.taxa, id, key, at) or has_epithet(before.taxa, id, key, at)
+  claim min(at, before.latest) > Moment.epoch()
+  claim has_full_name(after.taxa, id, key, min(at, before.latest))
+    or has_epithet(after.taxa, id, key, min(at, before.latest))
+
+  same_names(before, at, after, min(at, before.latest), id, key)
 }
 
 proof fn same_climb(one: State, other: State, id: TaxonId, top: TaxonId, at: Moment, steps: Int) {

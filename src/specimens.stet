@@ -127,6 +127,15 @@ pub fn Specimens.identify_by_name(
   name: Str,
   at: Moment,
 ) {
+  // A name that fits several taxa never identifies a specimen.
+  claim if succeeds {
+    @label(number, at) is some(given) and every id: TaxonId {
+      names.is_bearer(taxa, id, classification.match_key(name), at) == (id == given)
+    }
+  }
+
+  claim if fails { identical(self, old self) }
+
   species = names.sole_bearer(taxa, name, at)
   @identifications.insert((number, at), Identification { species, as_written: name })
 }
