@@ -504,6 +504,42 @@ fn Classification.predecessors(self, id: TaxonId) -> List<TaxonId> {
   @taxa.all_with_key(it => it.successor, id).keys().map(((predecessor, _)) => predecessor)
 }
 
+// Returns these taxa, and every species that they had led to by merges and splits.
+pub fn Classification.with_successors(self, taxa: [TaxonId], at: Moment) -> Set<TaxonId> {
+  claim every id in taxa { result.has(id) }
+  claim every id in result { @has_successors(result, id, at) }
+
+  var found = Set.of(taxa), waiting = copy taxa
+  while waiting.pop() is some(id) {
+    invariant every other in found { waiting.has(other) or @has_successors(found, other, at) }
+
+    successors = @known(id, at).successors()
+    for done, successor in successors {
+      invariant every other in found {
+        other == id or waiting.has(other) or @has_successors(found, other, at)
+      }
+
+      invariant every i in 0..done { found.has(successors[i]) }
+
+      if found.add(successor) { waiting.push(successor) }
+    }
+  }
+
+  found
+}
+
+// Whether `taxa` has each species that this one had been merged or split into.
+pub spec fn Classification.has_successors(
+  self,
+  taxa: Set<TaxonId>,
+  id: TaxonId,
+  at: Moment,
+) -> Bool {
+  every other: TaxonId {
+    if @fate_of(id, at).leads_to(other) { taxa.has(other) }
+  }
+}
+
 // Returns every species that has ever been merged or split.
 pub fn Classification.ever_ended(self) -> List<TaxonId> {
   Set.of(@taxa.all_by(it => it.successor).map(row => row.key().0)).keys()

@@ -110,15 +110,66 @@ pub fn see_also(state: State, path: Str, at: Moment) -> List<Text> {
 
 // Returns the paths of these taxa's folders, and of all that they've led to by merges and splits.
 pub fn legacy(state: State, taxa: [TaxonId], at: Moment) -> List<Text> {
-  var waiting = copy taxa, seen = Set<TaxonId>(), paths = Set<Text>()
-  while waiting.pop() is some(id) {
-    if not seen.add(id) { continue }
-    taxon = state.taxa.known(id, at)
-    if taxon.fate is not :merged(_) { paths.add(state.taxa.path(id, at)) }
-    waiting.append(taxon.successors())
+  // Wherever a specimen that's identified as one of them has been placed, that's in the list.
+  claim every number: Text {
+    every id: TaxonId {
+      if state.specimens.label(number, at) is some(first)
+          and taxa.has(first)
+          and is_placed(state, number, id, at) {
+        any path in result { state.taxa.has_path(id, path, at) }
+      }
+    }
+  }
+
+  reach = state.taxa.with_successors(taxa, at)
+  prove every number: Text {
+    every id: TaxonId {
+      if state.specimens.label(number, at) is some(first)
+          and reach.has(first)
+          and is_placed(state, number, id, at) {
+        reach.has(id) and state.taxa.fate_of(id, at) is not :merged(_)
+      }
+    }
+  } by {
+    placement.stays_among(state, reach, number, id, at)
+  }
+
+  ids = reach.keys()
+  var paths = Set<Text>()
+  for done, id in ids {
+    invariant every i in 0..done {
+      state.taxa.fate_of(ids[i], at) is :merged(_)
+        or any path in paths { state.taxa.has_path(ids[i], path, at) }
+    }
+
+    if state.taxa.known(id, at).fate is not :merged(_) { paths.add(state.taxa.path(id, at)) }
   }
 
   paths.keys().sorted()
+}
+
+// Each specimen that's identified as a taxon is filed in or below one of that taxon's folders.
+pub proof fn legacy_has_specimens(state: State, id: TaxonId, number: Text, at: Moment) {
+  require state.specimens.label(number, at) == id
+  claim if placement.place(state, number, at) returns placed
+      and placed.path(state, at) returns filed
+      and legacy(state, [id], at) returns paths {
+    any path in paths { filed == path or filed == "{path}/{undetermined_folder}" }
+  }
+
+  if placement.place(state, number, at) returns placed {
+    if placed.species is some(last) {
+      prove every one: Text {
+        every other: List<u8> {
+          if state.taxa.has_path(last, one, at) and state.taxa.has_path(last, other, at) {
+            one == other
+          }
+        }
+      } by {
+        classification.one_path(state.taxa, last, one, other, at)
+      }
+    }
+  }
 }
 
 fn former_folders(state: State, path: Str, at: Moment) -> List<Folder> {

@@ -167,7 +167,7 @@ pub proof fn taxon_stays(before: State, after: State, id: TaxonId, at: Moment) {
 
   if before.taxa.path(id, at) returns was {
     same_path(before, at, after, at, id, was)
-    if after.taxa.path(id, at) returns now { one_path(after, id, was, now, at) }
+    if after.taxa.path(id, at) returns now { classification.one_path(after.taxa, id, was, now, at) }
   }
 }
 
@@ -226,12 +226,6 @@ proof fn same_path(one: State, at: Moment, other: State, then: Moment, id: Taxon
   require alike(one, at, other, then)
   decreases path.size
   claim one.taxa.has_path(id, path, at) == other.taxa.has_path(id, path, then)
-}
-
-proof fn one_path(state: State, id: TaxonId, one: [u8], other: [u8], at: Moment) {
-  require state.taxa.has_path(id, one, at), state.taxa.has_path(id, other, at)
-  decreases one.size
-  claim one == other
 }
 
 proof fn same_ruling(

@@ -44,3 +44,9 @@ proof fn has_climbers(
     has_climbers(taxa, found, taxon.parent else "", top, at, steps - 1)
   }
 }
+
+pub proof fn one_path(taxa: Classification, id: TaxonId, one: [u8], other: [u8], at: Moment) {
+  require taxa.has_path(id, one, at), taxa.has_path(id, other, at)
+  decreases one.size
+  claim one == other
+}

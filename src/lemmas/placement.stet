@@ -62,6 +62,49 @@ proof fn follows_from(
   }
 }
 
+// So a taxon's successors have all of its specimens.
+pub proof fn stays_among(
+  state: State,
+  taxa: Set<TaxonId>,
+  number: Text,
+  species: TaxonId,
+  at: Moment,
+) {
+  require every id in taxa { state.taxa.has_successors(taxa, id, at) }
+  require state.specimens.label(number, at) is some(first) and taxa.has(first)
+  require is_placed(state, number, species, at)
+  claim taxa.has(species) and state.taxa.fate_of(species, at) is not :merged(_)
+
+  if state.specimens.label(number, at) is some(first) {
+    prove every steps: Steps {
+      if followed(state, first, number, at, steps.count) == species {
+        taxa.has(species) and state.taxa.fate_of(species, at) is not :merged(_)
+      }
+    } by {
+      follows_among(state, taxa, first, number, at, steps.count)
+    }
+  }
+}
+
+proof fn follows_among(
+  state: State,
+  taxa: Set<TaxonId>,
+  first: TaxonId,
+  number: Text,
+  at: Moment,
+  steps: Int,
+) {
+  require taxa.has(first), every id in taxa { state.taxa.has_successors(taxa, id, at) }
+  decreases steps
+  claim if followed(state, first, number, at, steps) is some(last) {
+    taxa.has(last) and state.taxa.fate_of(last, at) is not :merged(_)
+  }
+
+  if successor(state, first, number, at) is some(next) and steps > 0 {
+    follows_among(state, taxa, next, number, at, steps - 1)
+  }
+}
+
 proof fn one_end(state: State, first: TaxonId, number: Text, at: Moment, few: Int, many: Int) {
   decreases few
   claim if followed(state, first, number, at, few) is some(a)
