@@ -112,11 +112,7 @@ fn had_epithet(taxa: Classification, id: TaxonId, key: Str, span: Span) -> Bool 
   claim result == any at: Moment { span.has(at) and has_epithet(taxa, id, key, at) }
 
   versions = taxa.timeline(id, span)
-  for done, (stretch, version) in versions {
-    invariant every at: Moment {
-      if history.covers(versions[..done], at) { not has_epithet(taxa, id, key, at) }
-    }
-
+  for (stretch, version) in versions {
     if version is some(taxon) and taxon.rank is :species and match_key(taxon.name) == key {
       prove span.has(stretch.through) and has_epithet(taxa, id, key, stretch.through)
       return true

@@ -98,19 +98,6 @@ pub proof fn matches_stay(before: State, after: State, name: Text, through: Mome
       and names.find(after.taxa, name, through) returns now {
     every id: TaxonId { now.has(id) == was.has(id) }
   }
-
-  if match_key(name) returns key {
-    prove every id: TaxonId {
-      every at: Moment {
-        if at <= through {
-          has_full_name(before.taxa, id, key, at) == has_full_name(after.taxa, id, key, at)
-            and has_epithet(before.taxa, id, key, at) == has_epithet(after.taxa, id, key, at)
-        }
-      }
-    } by {
-      same_names(before, at, after, at, id, key)
-    }
-  }
 }
 
 // A path goes on naming the same folder, or none.
@@ -186,7 +173,6 @@ pub proof fn specimen_stays(before: State, after: State, number: Text, at: Momen
     same_successor(before, at, after, at, id, number)
   }
 
-  prove every id: TaxonId { after.taxa.fate_of(id, at) == before.taxa.fate_of(id, at) }
   prove after.specimens.label(number, at) == before.specimens.label(number, at)
 
   if before.specimens.label(number, at) is some(first) {
@@ -326,20 +312,12 @@ proof fn filing_lasts(before: State, after: State, name: ImageName, folder: [u8]
   }
 }
 
-proof fn same_names(one: State, at: Moment, other: State, then: Moment, id: TaxonId, key: [u8]) {
-  require alike(one, at, other, then)
-  claim has_full_name(one.taxa, id, key, at) == has_full_name(other.taxa, id, key, then)
-  claim has_epithet(one.taxa, id, key, at) == has_epithet(other.taxa, id, key, then)
-}
-
 proof fn naming_lasts(before: State, after: State, id: TaxonId, key: [u8], at: Moment) {
   require before.is_dated(), after.continues(before)
   require has_full_name(before.taxa, id, key, at) or has_epithet(before.taxa, id, key, at)
   claim min(at, before.latest) > Moment.epoch()
   claim has_full_name(after.taxa, id, key, min(at, before.latest))
     or has_epithet(after.taxa, id, key, min(at, before.latest))
-
-  same_names(before, at, after, min(at, before.latest), id, key)
 }
 
 proof fn same_climb(one: State, other: State, id: TaxonId, top: TaxonId, at: Moment, steps: Int) {
