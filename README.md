@@ -25,6 +25,7 @@ citation=$(curl -s $url/folders/Bicyclus/safitza | field '["files"][0]["citation
 
 send $url/taxa/$species/split --json '{"into": [{"name": "safitza"}, {"name": "aethiops"}]}'
 curl -s $url/folders/Bicyclus               # The drawer is now in safitza~unresolved.
+curl -s "$url/names?name=Bicyclus+safitza"  # The name now finds the old species and the new.
 send $url/review/unresolved                 # NHM-1 needs another look.
 curl -s $url$citation | cmp - drawer.jpg    # The citation still gives the same bytes.
 ```
@@ -92,8 +93,9 @@ Files, matches and review lists come in pages: pass `limit` (100, and at most 1,
 - **Records.** No route changes or removes a record or an image. Each new record is dated after all the earlier ones and every closed day, and no further ahead of the clock than that takes. This is also checked at every save.
 - **Holds.** No change adds a record or closes a day while the clock is on hold, and none trusts a time that the clock hasn't reached. These are also checked at every save. The proof shares with the code the test of whether it's on hold, so when a hold begins and ends is only tested.
 - **Citations and old paths.** One is resolved exactly if its image had been filed at that path by that date, and only to the image that's stored under its file name. Once it has given an image, it gives the same one after any number of changes, even if its date hadn't ended. The routes for citations and old paths send no other stored file. Writing a path into a URL and reading it back, the bytes on disk, and answering in time are only tested.
-- **Past dates.** `as_of` accepts a day that has ended only once that day has been saved as closed. As of a closed moment, no later change alters which folder a path names, that folder's total and files, its subfolders' names and totals, a taxon or its path, a specimen's status, species or locality, or an image's list of specimens (src/past.stet). Where an old folder's path leads, the specimens that are listed beside a file, a specimen's lists of images and identifications, and a taxon's history and rules are only tested.
-- **Splits.** A specimen gets from the species that it was identified as to the one that it's filed under by the merges and locality rules that held at that moment, and nothing else. It's unresolved exactly when it comes to a split with no rule that gives it one of the parts, and the narrowest rule around its locality wins. Matching the names of places is only tested, and so is whether a placed specimen shows as `identified` or `placed_by_rule`.
+- **Past dates.** `as_of` accepts a day that has ended only once that day has been saved as closed. As of a closed moment, no later change alters which folder a path names, that folder's total and files, its subfolders' names and totals, a taxon or its path, which taxa a name finds, a specimen's status, species or locality, or an image's list of specimens (src/past.stet). Where an old folder's path leads, `see_also`, a match's `folders`, the specimens that are listed beside a file, a specimen's lists of images and identifications, and a taxon's history and rules are only tested.
+- **Names.** A name finds exactly the taxa that had had it as a full name or an epithet, once each and in order of id, and goes on finding them after any number of changes. An identification by name is recorded only if exactly one taxon has had that full name, and is of that taxon. Each specimen that's identified as a taxon is filed in one of its `folders`, or in that folder's `~undetermined`. The proofs share with the code how case and spacing are ignored, so that's only tested. So are which 409 a refused name gets, `as_written`, and that `folders` has no path too many.
+- **Splits.** A specimen gets from the species that it was identified as to the one that it's filed under by the merges and locality rules that held at that moment, and nothing else. It's unresolved exactly when it comes to a split with no rule that gives it one of the parts, and the narrowest rule around its locality wins. One that's under an accepted taxon is `undetermined` exactly if that isn't a species. Matching the names of places is only tested, and so is whether a placed specimen shows as `identified` or `placed_by_rule`.
 - **Totals.** Every folder's total, and each subfolder's, is the number of different images that show a specimen in or below it. A folder of files lists each of those images once. A folder of folders lists its accepted taxa and any other subfolder that has an image.
 
 These are about the functions that the routes call, and cover the calls that return, so they don't rule out a panic or a request that runs out of time. They take the store library's word for how its tables behave. They share with the code how a name is spelled in a path, so only tests would notice a release that spelled it differently.
@@ -101,11 +103,11 @@ These are about the functions that the routes call, and cover the calls that ret
 **Checked at every save:** only curators change taxa, identifications, localities and rules, only staff change images, and only an admin's change ends a hold.
 
 **Only tested**
-- That the routes record what they're sent and show what those functions return, with paging, redirects, the review lists and the cache of folders' pages. The functions are compared with a plain model at every moment of random histories, and the routes on each of several days, with the clock set back and after a power failure.
+- That the routes record what they're sent and show what those functions return, with paging, redirects, `see_also`, the review lists and the cache of folders' pages. The functions are compared with a plain model at every moment of random histories, and the routes on each of several days, with the clock set back and after a power failure.
 - That each number and name that's accepted can be used in a URL, even in the longest path, and that no new number, name or place hides an invisible character or an odd space.
 - That jumps, stops and quiet months bring a hold or don't, which is compared with a plain model over random histories of the clock, and that citations and past dates answer the same throughout.
 - Which role may call each route, who may change whose account, and what survives crashes, disk faults and races.
 
-**Size.** Records are kept in memory, and images on disk. With 200,000 specimens and as many images (slow/collection.py), it used about 245 MB. The top folder then took about 2 s for its first read after any change, a family's under 0.1 s, and a repeat 1 ms. A busy server may answer a read that long with 429, 503 or 504. Each page of a folder or a review list works out the whole list, which took about 0.5 s for 100,000 entries, so walk a long one with `limit=1000`.
+**Size.** Records are kept in memory, and images on disk. With 200,000 specimens and as many images (slow/collection.py), it used about 260 MB. The top folder then took about 2 s for its first read after any change, a family's under 0.1 s, and a repeat 1 ms. A busy server may answer a read that long with 429, 503 or 504. Each page of a folder or a review list works out the whole list, which took about 0.5 s for 100,000 entries, so walk a long one with `limit=1000`. Finding a name took under 0.01 s, even for an epithet that's in 1,000 genera. A folder's `see_also` takes longer each time that its path comes back into use, and added 0.03 s after 300 times.
 
 A citation may use 60 s of CPU time. For an image of 5,000 specimens (test/long_history.py), one took under 0.1 s after 300 corrections of its list and 600 renames. It took about 2 s after a further 300 merges and rules that each moved all 5,000, so several thousand of those would reach the limit. A correction of such a list may use about 1 s. It took 0.6 s when all 5,000 had been through 20 splits, and got 422 after 100.
