@@ -4,7 +4,7 @@ import tasks
 import server/scenarios { Reply, TestClient, anonymous, day, start, wait }
 import ./museum {
   add_taxon, collected_at, hire, post_label, post_rule, post_taxon, split_in_two, identify_as,
-  in_january, photograph, png, post_merge, rename, signed_in, whereabouts,
+  in_january, photograph, png, post_merge, rename, signed_in, whereabouts, with_server,
 }
 
 with scenarios
@@ -247,17 +247,16 @@ test "an identification stays with its taxon when another takes the name" {
 }
 
 test "a name that races its namesake is of the first taxon, or is refused" {
-  with_butterflies((curator, ids) => {
+  with_server(() => {
+    curator = signed_in("root")
+    rename(curator, add_taxon(curator, "genus", "Mycalesis"), "Culapa")
     statuses = simulate(only: [], () => tasks.map_index(2, i => {
-      if i == 0 {
-        return post_taxon(curator, "species", "safitza", ids.mycalesis).status()
-      }
-
-      post_label(curator, "A", "Mycalesis safitza").status()
+      if i == 0 { return post_taxon(curator, "genus", "Mycalesis").status() }
+      post_label(curator, "A", "Mycalesis").status()
     }))
 
     if statuses == [201, 201] {
-      expect whereabouts("A") == "identified Nymphalidae/Bicyclus/safitza"
+      expect whereabouts("A") == "undetermined Culapa/~undetermined"
     } else {
       expect statuses == [201, 409] and anonymous().get("/specimens/A").status() == 404
     }
