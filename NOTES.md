@@ -1,8 +1,7 @@
 # Notes
 
 ## Open questions
-- **Should a bare epithet identify a species that once stood in no genus?** That was its full name then, so it does, for ever, even if `GET /names` also finds other species by that epithet. It could be refused as ambiguous instead.
-- **Should `~undetermined` exist as of a date before it was introduced?** It does, with a total of 0, where an earlier release gave 404 for that path. It's in no listing or total of those dates.
+- **Should an identification from before labels had dates outrank every older label?** It has no date, so it counts as made on the day when it was recorded, even if it was typed from a label of 1957. A label of 1998 that's added now doesn't displace it. To date such a specimen's labels, withdraw its identification and type them again.
 
 ## Rules that always hold
 1. A dated citation that has returned a file returns that same file for ever. This and the next two hold whether or not the clock is on hold, and also on older data.
@@ -15,26 +14,32 @@
 8. No record is dated, and no day is closed, by a clock that's on hold.
 9. Every name that a taxon has had finds it for ever, and each specimen that's identified as it is in or below one of its `folders`.
 10. A name that fits several taxa never identifies a specimen.
+11. If a specimen's labels have different dates, and I withdraw none, the newest counts in whatever order I type them.
+12. A specimen whose identifications have no dates is filed by the one that was recorded last.
 
 ## Other rules
 - No image is ever destroyed. One can only be taken out of today's folders.
 - Nothing is embargoed: anyone may read images and localities, and the note and account name on an upload, an identification, a revision or a rule. Don't record a locality more exactly than may be published.
-- A past date means what had been recorded here by then. Nothing can be backdated.
+- A past date means what had been recorded here by then. Nothing can be backdated: a label's date decides which identification counts from when it's recorded, and changes no earlier day.
 - The note and the author of a locality, a corrected list of numbers or a withdrawn rule are saved, and no route shows them.
 - Any bytes that are sent as `image/tiff` are kept and cited as a TIFF, on the sender's word.
 - A species is named by its epithet alone, so renaming a genus renames its species' paths. A name is unique among its siblings, whatever its case, and a parent has a wider rank.
 - In a path, a space is written as `_`, and case matters. A name can't have `/`, `\`, `_` or `~`, or begin with a dot.
-- Unresolved specimens are filed in `NAME~unresolved`, beside the split's new parts, undetermined ones in `~undetermined` inside their genus or wider taxon, and unidentified ones in `~unidentified` at the top. Those are listed only while they have images, and otherwise have a total of 0. A species has no `~undetermined`, and nor has the top. A merged species' path is shown as `NAME~merged`, and has no folder.
+- Unresolved specimens are filed in `NAME~unresolved`, beside the split's new parts, undetermined ones in `~undetermined` inside their genus or wider taxon, and unidentified ones in `~unidentified` at the top. Those are listed only while they have images, and otherwise have a total of 0, as `~undetermined` does on dates before it was introduced. A species has no `~undetermined`, and nor has the top. A merged species' path is shown as `NAME~merged`, and has no folder.
 - A part that keeps a split species' name is a new species with a new id. Specimens stay unresolved even if the parts are merged again.
 - An old folder's path is redirected, with its query, only while no folder has it. Once the name is used again, as by a part of a split, the new folder's `see_also` says where the path would have led. That of `NAME~unresolved` has what has become of the split's parts.
 - A species that has been merged or split stays in its genus, so it gets a new full name when that's renamed.
 - When names are matched, accents and invisible characters count, and `_` isn't a space. It makes no difference whether an accented letter is one character or two.
 - An identification by name is of that taxon for good, whatever takes the name later. One whose `name` is blank or null gets 400, and one by id has no `as_written`.
+- A bare epithet that has been a species' full name is ambiguous once another species has had that epithet, even one that has since been renamed, merged or split. No other full name is made ambiguous by an epithet.
 - After a split that keeps the name, that full name is ambiguous for ever, so its specimens are identified by id.
 - A review list's `taxon` is where its specimens are filed now. So those that a rule has placed are under a part, or the genus, and not under the species that was split.
 - The `unidentified` list leaves out a number that now has no image, no identification, and no locality or an empty one. Its own page stays.
 - Only species are merged or split, and only while they're accepted. An identification may give any taxon. A merge or a split can't be undone: add the species again, and identify its specimens.
-- A specimen's latest identification counts, whoever made it and even if it's less exact. No rule overrides one that gives a species that's still accepted. One that gives a merged or split species is filed as if it had been made before those revisions.
+- Of a specimen's identifications since its last withdrawal, the one with the latest date counts, whoever made it and even if it's less exact. On a tie, it's the one recorded last. No rule overrides one that gives a species that's still accepted. One that gives a merged or split species is filed as if it had been made before those revisions.
+- A label's date is from 1700 to today in UTC, by the server's clock. A year or a month counts as its first day. A null `determined_on` gets 400, and so does a withdrawal that has a date.
+- An identification with no date counts as made on the day of its `recorded.at`. If the clock has been set back, that may be after today, and until then no dated label displaces it.
+- As of a past date, `current` marks the identification that counted then.
 - A rule covers its locality and all that's inside it, whatever the case of the letters. A specimen with no locality follows none.
 - A specimen from just "Kenya" follows Kenya's rule, even if the coast has another. A curator checks it on the `placed_by_rule` list.
 - A rule keeps applying, so correcting a locality or withdrawing the rule moves the specimen from then on.
