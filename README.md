@@ -77,7 +77,7 @@ Staff send the token from `POST /login {name, password}`. Each role can do what 
 | | `POST /taxa/ID/split {into: [{name} or {id}, …]}` | Splits a species into new or existing ones |
 | | `POST /taxa/ID/rules {locality, species}` | Gives a split species' specimens from a locality to one of its parts. A null species withdraws the rule. |
 | | `POST /specimens/NUMBER/identifications {species}` | Identifies a specimen. Null makes it unidentified. If the species has been merged or split, the specimen follows those revisions and their rules. If it's a genus or a wider taxon, the specimen is `undetermined`, and is filed in that taxon's subfolder `~undetermined`. |
-| | `POST /specimens/NUMBER/identifications {name}` | The same, by a full name, old or current, which is kept in `as_written`. It gets 409 `unknown_name` if no taxon has had it, and 409 `ambiguous_name` if several have: pick an id from `GET /names`. |
+| | `POST /specimens/NUMBER/identifications {name}` | The same, by a full name, old or current, which is kept in `as_written`. It gets 409 `unknown_name` if no taxon has had it, and 409 `ambiguous_name` if several have, or if it's a bare epithet that another species has had too: pick an id from `GET /names`. |
 | | `PUT /specimens/NUMBER/locality {locality}` | Records where it's from, widest place first: `["Kenya", "Coast"]` |
 | | `GET /review/LIST?taxon=ID` | Lists the specimens that are `unidentified`, `undetermined`, `unresolved` or `placed_by_rule`. The taxon is optional. |
 | admin | `GET /staff`, `POST /staff {name, password, role}`, `PATCH /staff/ID {role?, disabled?, password?}` | Manages accounts |

@@ -246,6 +246,39 @@ test "an identification stays with its taxon when another takes the name" {
   })
 }
 
+test "a bare epithet identifies a species in no genus only until another has that epithet" {
+  in_january(() => {
+    curator = signed_in("root")
+    bicyclus = add_taxon(curator, "genus", "Bicyclus")
+    for name in ["safitza", "evenus"] { _ = add_taxon(curator, "species", name, bicyclus) }
+    _ = add_taxon(curator, "species", "alba")
+    expect post_label(curator, "H", "alba").status() == 201
+    namesake = add_taxon(curator, "species", "alba", bicyclus)
+    expect is_conflict(post_label(curator, "J", "alba"), "ambiguous_name")
+    expect anonymous().get("/specimens/J").status() == 404
+    expect post_label(curator, "J", "Bicyclus alba").status() == 201
+    expect whereabouts("H") == "identified alba" and whereabouts("J") == "identified Bicyclus/alba"
+
+    _ = add_taxon(curator, "species", "bicyclus", bicyclus)
+    expect post_label(curator, "K", "Bicyclus").status() == 201
+    expect whereabouts("K") == "undetermined Bicyclus/~undetermined"
+
+    rename(curator, namesake, "albida")
+    expect is_conflict(post_label(curator, "L", " ALBA"), "ambiguous_name")
+  })
+}
+
+test "a name with its genus isn't made ambiguous by having been mistyped as an epithet" {
+  with_butterflies((curator, ids) => {
+    for id in [ids.safitza, add_taxon(curator, "species", "anynana", ids.bicyclus)] {
+      rename(curator, id, "Bicyclus safitza")
+      rename(curator, id, if id == ids.safitza { "safitza" } else { "anynana" })
+    }
+
+    expect post_label(curator, "A", "Bicyclus safitza").text_at("species.id") == ids.safitza
+  })
+}
+
 test "a name that races its namesake is of the first taxon, or is refused" {
   with_server(() => {
     curator = signed_in("root")

@@ -25,6 +25,7 @@ pub data Model {
   images: Map<Text, List<Text>> = Map(),
   full_names: Set<(Int, Text)> = Set(),  // each that a taxon has had, in lower case
   epithets: Set<(Int, Text)> = Set(),
+  bare_epithets: Set<Text> = Set(),  // those that have been a species' full name
 }
 
 // What staff can ask for. A split has one new part, and one that exists.
@@ -70,7 +71,9 @@ pub fn Model.after(self, action: Action, new_image: Str) -> Model {
   for kind in 0..next.kinds.size {
     Kind { rank, name, .. } = next.kinds[kind]
     next.full_names.add((kind, unicode.lower(next.full_name(kind))))
-    if rank == species_rank { next.epithets.add((kind, unicode.lower(name))) }
+    if rank != species_rank { continue }
+    next.epithets.add((kind, unicode.lower(name)))
+    if next.full_name(kind) == name { next.bare_epithets.add(unicode.lower(name)) }
   }
 
   next
@@ -101,6 +104,11 @@ fn written(area: [Text]) -> Text { area.map(place => "{unicode.lower(place)}/").
 // Returns the error that an action should get, if any.
 pub fn Model.refusal(self, action: Action) -> Text? {
   :label(_, name) = action else return @after(action, "").fault()
+  if @bare_epithets.has(unicode.lower(name))
+      and @epithets.count(((_, epithet)) => epithet == unicode.lower(name)) > 1 {
+    return "ambiguous_name"
+  }
+
   match @bearers(name).size {
     0 => "unknown_name"
     1 => none

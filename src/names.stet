@@ -34,6 +34,25 @@ pub spec fn is_match(taxa: Classification, id: TaxonId, key: [u8], through: Mome
   }
 }
 
+// Whether this had been a species' epithet and all of its full name, and another's epithet too.
+pub spec fn is_shared_epithet(
+  taxa: Classification,
+  id: TaxonId,
+  key: [u8],
+  through: Moment,
+) -> Bool {
+  (any at: Moment {
+    Moment.epoch() < at <= through
+      and has_epithet(taxa, id, key, at)
+      and has_full_name(taxa, id, key, at)
+  })
+    and any other: TaxonId {
+      other != id and any at: Moment {
+        Moment.epoch() < at <= through and has_epithet(taxa, other, key, at)
+      }
+    }
+}
+
 // Returns each taxon that had had this full name by a moment, and each species that had had this
 // epithet, in order of id.
 pub fn find(taxa: Classification, name: Str, through: Moment) -> List<TaxonId> {
@@ -60,7 +79,8 @@ pub fn find(taxa: Classification, name: Str, through: Moment) -> List<TaxonId> {
 }
 
 // Returns the only taxon that had had this full name by a moment, or fails. A current name doesn't
-// outrank an old one, since a label may be of any age.
+// outrank an old one, since a label may be of any age. And a bare epithet may be short for the name
+// of any species that has had it.
 pub fn sole_bearer(taxa: Classification, name: Str, through: Moment) -> TaxonId {
   claim if succeeds {
     every id: TaxonId {
@@ -68,11 +88,15 @@ pub fn sole_bearer(taxa: Classification, name: Str, through: Moment) -> TaxonId 
     }
   }
 
-  // It fails only if there's no such taxon, or a second one.
+  claim if succeeds {
+    not is_shared_epithet(taxa, result, match_key(name), through)
+  }
+
+  // It fails only if there's no such taxon, or a second one, or for a shared epithet.
   claim if fails {
     every id: TaxonId {
       if is_bearer(taxa, id, match_key(name), through) {
-        any other: TaxonId {
+        is_shared_epithet(taxa, id, match_key(name), through) or any other: TaxonId {
           other != id and is_bearer(taxa, other, match_key(name), through)
         }
       }
@@ -82,10 +106,22 @@ pub fn sole_bearer(taxa: Classification, name: Str, through: Moment) -> TaxonId 
   (key, past) = (match_key(name), Span { after: Moment.epoch(), through })
   match candidates(taxa, key).filter(id => had_full_name(taxa, id, key, past)) {
     [] => fail error.conflict("no taxon has had that full name", code: "unknown_name")
-    [id] => id
+    [id] if not shares_epithet(taxa, id, key, past) => id
     else =>
       fail error.conflict("several taxa have had that name: give an id", code: "ambiguous_name")
   }
+}
+
+fn shares_epithet(taxa: Classification, id: TaxonId, key: Str, span: Span) -> Bool {
+  had_bare_epithet(taxa, id, key, span)
+    and candidates(taxa, key).any(other => other != id and had_epithet(taxa, other, key, span))
+}
+
+// Returns whether a species had this epithet while it stood in no genus.
+fn had_bare_epithet(taxa: Classification, id: TaxonId, key: Str, span: Span) -> Bool {
+  taxa.timeline(id, span).any(((stretch, _)) => {
+    had_epithet(taxa, id, key, stretch) and had_full_name(taxa, id, key, stretch)
+  })
 }
 
 fn candidates(taxa: Classification, key: Str) -> List<TaxonId> {
