@@ -39,7 +39,7 @@ pub spec fn held<K: store.SavedKey, V: Copy + Owned, By: store.Indexes<(K, Momen
 }
 
 // Returns when the row that held for `subject` at a moment was recorded.
-fn recorded_at<K: store.SavedKey, V: Copy + Owned, By: store.Indexes<(K, Moment), V>>(
+pub fn recorded_at<K: store.SavedKey, V: Copy + Owned, By: store.Indexes<(K, Moment), V>>(
   rows: History<K, V, By>,
   subject: K,
   at: Moment,

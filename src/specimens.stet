@@ -94,6 +94,12 @@ pub fn Specimens.identifications_of(
   history.rows_through(@identifications, number, at)
 }
 
+// Returns when the identification that counted was recorded, or none if none counted.
+pub fn Specimens.current_since(self, number: Str, at: Moment) -> Moment? {
+  _ = try @identified_as(number, at)
+  history.recorded_at(@identifications, number, at)
+}
+
 pub fn Specimens.identifications_in(self, number: Str, span: Span) -> Timeline<Identification?> {
   claim every at: Moment { history.covers(result, at) == span.has(at) }
   claim every (stretch, identification) in result {

@@ -29,15 +29,22 @@ data SpecimenView is Json {
 }
 
 // `species` has the name and the path that it had when the identification was made.
-data IdentificationView is Json { species: TaxonLink?, as_written: Text?, recorded: Signed }
+data IdentificationView is Json {
+  species: TaxonLink?,
+  as_written: Text?,
+  current: Bool,
+  recorded: Signed,
+}
 
 fn show(state: State, number: Str, at: Moment) -> SpecimenView {
+  current_since = state.specimens.current_since(number, at)
   identifications = state.specimens.identifications_of(number, at)
     .map(((since, identification)) => {
       species = identification.species.map(id => views.taxon_link(state, id, since))
       IdentificationView {
         species,
         as_written: identification.as_written,
+        current: since == current_since,
         recorded: views.signed(state, since),
       }
     })
