@@ -58,7 +58,7 @@ Anyone may read these. The first five take `?as_of=2027-01-31`, which means the 
 | `GET /folders/PATH` | A folder's total, and its subfolders or its files, each with a `url` and a `citation`. An old path gets a 307 to the folder that took its place, or a 300 that lists several. If a folder has that path again, its `see_also` lists those others. |
 | `GET /names?name=Mycalesis%20safitza` | The `matches` for a name, old or current, in order of id. Each has its `id`, `rank`, `path` and `status`, and the `folders` of itself and of all that it has been merged or split into. |
 | `GET /taxa/ID` | A taxon, its history, its successors and its locality rules |
-| `GET /specimens/NUMBER` | A specimen's status, folder, locality, images and identifications |
+| `GET /specimens/NUMBER` | A specimen's status, folder, locality, images and identifications. Those are in the order in which they were recorded, and the one that counts is `current`. |
 | `GET /images/NAME` | An image's SHA-256, and each of its specimens' status, folder and citation. NAME is the last part of any of its paths, so this tells what an old citation showed then, and what that's called now. |
 | `GET /citations/DATE/PATH/NAME` | The image, if it had been filed at that path by that date |
 | `GET /files/PATH/NAME` | The image, if it has ever been filed at that path |
@@ -78,10 +78,13 @@ Staff send the token from `POST /login {name, password}`. Each role can do what 
 | | `POST /taxa/ID/rules {locality, species}` | Gives a split species' specimens from a locality to one of its parts. A null species withdraws the rule. |
 | | `POST /specimens/NUMBER/identifications {species}` | Identifies a specimen. Null makes it unidentified. If the species has been merged or split, the specimen follows those revisions and their rules. If it's a genus or a wider taxon, the specimen is `undetermined`, and is filed in that taxon's subfolder `~undetermined`. |
 | | `POST /specimens/NUMBER/identifications {name}` | The same, by a full name, old or current, which is kept in `as_written`. It gets 409 `unknown_name` if no taxon has had it, and 409 `ambiguous_name` if several have, or if it's a bare epithet that another species has had too: pick an id from `GET /names`. |
+| | Either of those with `determined_on` | Gives the date on the label, as `"1957"`, `"1957-06"` or `"1957-06-14"`, from 1700 to today in UTC |
 | | `PUT /specimens/NUMBER/locality {locality}` | Records where it's from, widest place first: `["Kenya", "Coast"]` |
 | | `GET /review/LIST?taxon=ID` | Lists the specimens that are `unidentified`, `undetermined`, `unresolved` or `placed_by_rule`. The taxon is optional. |
 | admin | `GET /staff`, `POST /staff {name, password, role}`, `PATCH /staff/ID {role?, disabled?, password?}` | Manages accounts |
 | | `POST /clock {today}` | Confirms the clock's date, which ends a hold |
+
+Of a specimen's identifications, the one with the latest date counts, and on a tie the one recorded last. The others are kept. A year or a month counts as its first day. **One with no date counts as made on the day when it was recorded,** so it outranks any label from before that day. To correct a date, or to date labels that were typed without one, send a null `species` and type them again: only the identifications after a withdrawal can count.
 
 A species' full name is its genus's name and its epithet, as they stood together at one moment. For any other taxon, or a species in no genus, it's its own name. `GET /names` finds a taxon by any full name that it has had, and a species by an epithet alone too. Names are matched whole, whatever their case and spacing. **Abbreviations and authors aren't understood,** so neither "M. safitza" nor "Mycalesis safitza Westwood, 1850" finds anything.
 

@@ -1,9 +1,11 @@
 // What curators have recorded about specimens. A specimen needs no registering: it's known from
 // the first record that has its number.
 import error
+import time { Date }
 import unicode
 import server/store
 import ./classification { Classification, TaxonId }
+import ./dates { LabelDate }
 import ./history { History, Span, Timeline }
 import ./names
 
@@ -12,9 +14,17 @@ pub type Number = Text
   where classification.is_tidy(it) and it != "." and it != "..",
     "must be 1 to 200 bytes, with no space at either end"
 
-// `species` may also be a genus or a wider taxon. With none, this withdraws the one before it.
+// `species` may also be a genus or a wider taxon. With none, this withdraws all those before it.
 // `as_written` is the name that the curator gave, if they gave no id.
-pub data Identification { species: TaxonId?, as_written: Text? = none }
+pub data Identification {
+  species: TaxonId?,
+  as_written: Text? = none,
+  determined_on: LabelDate? = none,
+}
+
+fn Identification.made_on(self, recorded: Moment) -> Date {
+  @determined_on?.first_day else time.date(recorded)
+}
 
 pub type PlaceName = Text
   where classification.is_tidy(it), "must be 1 to 200 bytes, with no space at either end"
@@ -37,7 +47,11 @@ IdentificationIndexes is store.Indexes<(Text, Moment), Identification> {
 }
 
 pub type Specimens {
+  // The withdrawals, and the identifications that counted when they were recorded.
   identifications: History<Text, Identification, IdentificationIndexes> = store.Table(),
+  // Those that were older than the one that counted. They never can count, since that one only
+  // gives way to a newer one or a withdrawal, so filing a specimen needn't read them.
+  outranked: History<Text, Identification> = store.Table(),
   localities: History<Text, Locality> = store.Table(),
   rules: History<Text, Rule> = store.Table(),  // by `rule_key`
 }
@@ -49,20 +63,23 @@ pub fn Specimens.new() -> Specimens { Specimens {} }
 // Returns whether all that differs from `before` is new rows that are dated in `span`.
 pub fn Specimens.only_grew(self, before: Specimens, span: Span) -> Bool {
   // A new table won't compile until it's listed here.
-  Specimens { identifications, localities, rules } = self
+  Specimens { identifications, outranked, localities, rules } = self
   history.only_grew(before.identifications, identifications, span)
+    and history.only_grew(before.outranked, outranked, span)
     and history.only_grew(before.localities, localities, span)
     and history.only_grew(before.rules, rules, span)
 }
 
 pub spec fn Specimens.keeps(self, before: Specimens, end: Moment) -> Bool {
   history.agree_through(before.identifications, @identifications, end)
+    and history.agree_through(before.outranked, @outranked, end)
     and history.agree_through(before.localities, @localities, end)
     and history.agree_through(before.rules, @rules, end)
 }
 
 pub spec fn Specimens.is_within(self, span: Span) -> Bool {
   history.is_within(@identifications, span)
+    and history.is_within(@outranked, span)
     and history.is_within(@localities, span)
     and history.is_within(@rules, span)
 }
@@ -71,14 +88,14 @@ pub spec fn Specimens.label(self, number: Text, at: Moment) -> TaxonId? {
   history.held(@identifications, number, at)?.species
 }
 
-// Returns the species in the specimen's latest identification, whatever has become of it since.
+// Returns the species in the identification that counted, whatever has become of it since.
 pub fn Specimens.identified_as(self, number: Str, at: Moment) -> TaxonId? {
   claim result == @label(number, at)
 
   (try history.value_at(@identifications, number, at)).species
 }
 
-// Returns the specimens whose latest identification named this very species.
+// Returns the specimens whose current identification named this very species.
 pub fn Specimens.labeled(self, species: TaxonId, at: Moment) -> List<Text> {
   claim every number: Text { result.has(number) == (@label(number, at) == species) }
 
@@ -86,18 +103,21 @@ pub fn Specimens.labeled(self, species: TaxonId, at: Moment) -> List<Text> {
   history.subjects_at(@identifications, keys, at)
 }
 
+// Returns all of a specimen's identifications, in the order in which they were recorded.
 pub fn Specimens.identifications_of(
   self,
   number: Str,
   at: Moment,
 ) -> List<(Moment, Identification)> {
-  history.rows_through(@identifications, number, at)
+  counted = history.rows_through(@identifications, number, at)
+  (counted + history.rows_through(@outranked, number, at)).sorted_by(((since, _)) => since)
 }
 
-// Returns when the identification that counted was recorded, or none if none counted.
-pub fn Specimens.current_since(self, number: Str, at: Moment) -> Moment? {
-  _ = try @identified_as(number, at)
-  history.recorded_at(@identifications, number, at)
+// Returns the identification that counted, if any did, and when it was recorded.
+pub fn Specimens.current(self, number: Str, at: Moment) -> (Moment, Identification)? {
+  since = try history.recorded_at(@identifications, number, at)
+  last = try @identifications.get((number, since))
+  if last.species is none { none } else { (since, last) }
 }
 
 pub fn Specimens.identifications_in(self, number: Str, span: Span) -> Timeline<Identification?> {
@@ -117,12 +137,13 @@ pub fn Specimens.identify(
   number: Number,
   species: TaxonId?,
   at: Moment,
+  determined_on: LabelDate? = none,
 ) {
   if species is some(id) and taxa.taxon(id, at) is none {
     fail error.not_found("there's no such taxon")
   }
 
-  @identifications.insert((number, at), Identification { species })
+  @record(number, Identification { species, determined_on }, at)
 }
 
 // The name is looked up once, so whatever takes it later doesn't take the specimen.
@@ -132,10 +153,11 @@ pub fn Specimens.identify_by_name(
   number: Number,
   name: Str,
   at: Moment,
+  determined_on: LabelDate? = none,
 ) {
   // A name that fits several taxa never identifies a specimen.
   claim if succeeds {
-    @label(number, at) is some(given) and every id: TaxonId {
+    @entry(number, at)?.species is some(given) and every id: TaxonId {
       names.is_bearer(taxa, id, classification.match_key(name), at) == (id == given)
     }
   }
@@ -143,7 +165,22 @@ pub fn Specimens.identify_by_name(
   claim if fails { identical(self, old self) }
 
   species = names.sole_bearer(taxa, name, at)
-  @identifications.insert((number, at), Identification { species, as_written: name })
+  @record(number, Identification { species, as_written: name, determined_on }, at)
+}
+
+// The identification or the withdrawal that was recorded at this very moment.
+pub spec fn Specimens.entry(self, number: Text, at: Moment) -> Identification? {
+  @identifications.row((number, at)) else @outranked.row((number, at))
+}
+
+fn Specimens.record(edit self, number: Str, take new: Identification, at: Moment) {
+  if new.species is not none
+      and @current(number, at) is some((since, current))
+      and new.made_on(at) < current.made_on(since) {
+    @outranked.insert((number, at), new)
+  } else {
+    @identifications.insert((number, at), new)
+  }
 }
 
 pub spec fn Specimens.origin(self, number: Text, at: Moment) -> Locality? {

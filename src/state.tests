@@ -1,7 +1,9 @@
 // These tests break each rule in `State.rules` on purpose, since the routes never do.
 import error
+import time
 import server/attachments
 import ./classification { Taxon }
+import ./dates
 
 const noon = Moment.from_seconds(1_800_000_000)
 const unsigned = Signature { by: "cat", note: "" }
@@ -40,6 +42,22 @@ test "only curators classify" {
   expect not is_allowed(roles.photographer, (state, at) => add_genus(edit state, "Bus", at))
   expect not is_allowed(roles.photographer, (state, at) => withdraw(edit state, at))
   expect is_allowed(roles.curator, (state, at) => withdraw(edit state, at))
+}
+
+test "a label that doesn't count is under the same rules as one that does" {
+  var before = State {}
+  first = before.begin_change(noon, unsigned)
+  add_genus(edit before, "Aus", first)
+  before.specimens.identify(before.taxa, "S1", "Aus", first)
+  before.close_through(noon + 1s)
+
+  (role, at) = (each(roles.photographer, roles.curator), each(noon + 1s, noon + 1h))
+  var after = copy before, tx = saved_state.fake_tx("cat", noon + 1h, role)
+  _ = after.begin_change(noon + 1h, unsigned)
+  date = dates.read_label_date("1957", time.date(noon))
+  after.specimens.identify(after.taxa, "S1", "Aus", at, date)
+  saved_state.run_rules(before, after, edit tx)
+  expect (tx.broken_rule is none) == (role == roles.curator and at == noon + 1h)
 }
 
 test "changes keep their order when the clock stands still or goes back" {

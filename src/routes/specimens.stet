@@ -1,9 +1,11 @@
 // The routes that read specimens, and record what curators find out about them.
 import error
 import json { Json }
+import time
 import server/http { Anyone, Request, Response, WithSlashes }
 import server/verbs { Verbs }
 import /src/classification { TaxonId }
+import /src/dates
 import /src/placement { Status }
 import /src/roles { Curator }
 import /src/specimens { Locality, Number }
@@ -28,22 +30,24 @@ data SpecimenView is Json {
   identifications: List<IdentificationView>,
 }
 
-// `species` has the name and the path that it had when the identification was made.
+// `species` has the name and the path that it had when the identification was recorded.
 data IdentificationView is Json {
   species: TaxonLink?,
   as_written: Text?,
+  determined_on: Text?,
   current: Bool,
   recorded: Signed,
 }
 
 fn show(state: State, number: Str, at: Moment) -> SpecimenView {
-  current_since = state.specimens.current_since(number, at)
+  current_since = state.specimens.current(number, at).map(((since, _)) => since)
   identifications = state.specimens.identifications_of(number, at)
     .map(((since, identification)) => {
       species = identification.species.map(id => views.taxon_link(state, id, since))
       IdentificationView {
         species,
         as_written: identification.as_written,
+        determined_on: identification.determined_on?.as_sent,
         current: since == current_since,
         recorded: views.signed(state, since),
       }
@@ -87,13 +91,23 @@ fn get(_: Anyone, request: Request, number: WithSlashes, as_of: AsOf) -> Specime
   database.read(request, state => show(state, specimen, at))
 }
 
-// One of `species` and `name` has to be sent. A null species withdraws the last identification.
-data NewIdentification { species: TaxonId??, name: WrittenName?, note: Note = "" }
+// One of `species` and `name` has to be sent. A null species withdraws all the earlier ones.
+data NewIdentification {
+  species: TaxonId??,
+  name: WrittenName?,
+  determined_on: Text?,
+  note: Note = "",
+}
+
 NewIdentification is Json { null_is_none = false }
 
 type Given = id(TaxonId?) | name(Text)
 
 fn NewIdentification.given(self) -> Given {
+  if @species is some(none) and @determined_on is not none {
+    fail error.bad_request("a withdrawal can't have a date")
+  }
+
   name = @name else return :id(error.check_field("species", @species, "is needed, or else a name"))
   if @species is not none {
     fail error.bad_request("give a species or a name, and not both")
@@ -111,11 +125,12 @@ fn identify(
   specimen = number_to_record(number)
   given = new.given()
   database.write(request, curator.caller, (state, tx) => {
+    date = new.determined_on.map(text => dates.read_label_date(text, time.date(tx.now)))
     at = state.sign(tx, new.note)
     check_if_new(state, specimen, at)
     match given {
-      :id(species) => state.specimens.identify(state.taxa, specimen, species, at)
-      :name(name) => state.specimens.identify_by_name(state.taxa, specimen, name, at)
+      :id(species) => state.specimens.identify(state.taxa, specimen, species, at, date)
+      :name(name) => state.specimens.identify_by_name(state.taxa, specimen, name, at, date)
     }
 
     http.json_of(201, show(state, specimen, at))
