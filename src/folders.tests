@@ -1,10 +1,12 @@
 // Takes the real records and the model through the same random history, and then compares all that
 // can be asked about each moment of it.
 import random
+import time
 import server/attachments
 import ./citations
 import ./actions { numbers, pick }
 import ./classification { Name, Part, Taxon }
+import ./dates { LabelDate }
 import ./images { Image }
 import ./model { Action, Listing, Model }
 import ./names
@@ -13,6 +15,10 @@ import ./specimens { Number, PlaceName, Rule }
 import ./state { Signature }
 
 fn id_of(kind: Int?) -> TaxonId? { kind.map(index => "{index}") }
+
+fn read_date(date: Text?, at: Moment) -> LabelDate? {
+  dates.read_label_date(try date, time.date(at))
+}
 
 // A new taxon gets the id `fresh`, and a new image `image_id`.
 fn perform(edit state: State, action: Action, fresh: TaxonId, image_id: Str, at: Moment) {
@@ -28,8 +34,10 @@ fn perform(edit state: State, action: Action, fresh: TaxonId, image_id: Str, at:
       parts = [Part { id: fresh, new_name: Name(name) }, Part { id: "{other}" }]
       state.taxa.split("{kind}", parts, at)
     }
-    :identify(number, kind) => state.specimens.identify(state.taxa, Number(number), id_of(kind), at)
-    :label(number, name) => state.specimens.identify_by_name(state.taxa, Number(number), name, at)
+    :identify(number, kind, date) =>
+      state.specimens.identify(state.taxa, Number(number), id_of(kind), at, read_date(date, at))
+    :label(number, name, date) =>
+      state.specimens.identify_by_name(state.taxa, Number(number), name, at, read_date(date, at))
     :locate(number, area) => {
       state.specimens.set_locality(Number(number), area.map(place => PlaceName(place)), at)
     }
@@ -52,10 +60,10 @@ fn random_history(seed: u64, steps: Size) -> (State, List<(Moment, Model)>) {
   var now = Moment.from_seconds(1_800_000_000)
   for step in 0..steps {
     now += pick(edit rng, [0s, 1s, 20h, -5h])
-    (action, image_id) = (actions.choose(model, edit rng), step.zero_pad(3))
-    next_model = model.after(action, "{image_id}.png")
+    (action, image_id) = (actions.choose(model, now, edit rng), step.zero_pad(3))
     var next_state = copy state
     at = next_state.begin_change(now, Signature { by: "cat", note: "" })
+    next_model = model.after(action, "{image_id}.png", "{time.date(at)}")
     perform(edit next_state, action, "{model.kinds.size}", image_id, at) catch e {
       expect model.refusal(action) == "{e.client_code()}"
       continue

@@ -15,7 +15,10 @@ const genus_rank = 5
 pub const species_rank = 6
 
 // What happened, in order. Taxa are numbered by their position in `kinds`.
-pub type Event = identified(Text, Int?) | merged(Int, Int) | split(Int)
+pub type Event = identified(Text, Determination) | merged(Int, Int) | split(Int)
+
+// `kind` is none for a withdrawal. `day` is the one that it counts as made on, as in "1957-06-01".
+pub data Determination { kind: Int?, date: Text?, day: Text }
 
 pub data Model {
   kinds: List<Kind> = [],
@@ -28,22 +31,27 @@ pub data Model {
   bare_epithets: Set<Text> = Set(),  // those that have been a species' full name
 }
 
-// What staff can ask for. A split has one new part, and one that exists.
+// What staff can ask for. A split has one new part, and one that exists. An identification ends
+// with its label's date, if it has one.
 pub type Action =
   | add(Kind)
   | rename(Int, Text)
   | move(Int, Int?)
   | merge(Int, Int)
   | split(Int, Text, Int)
-  | identify(Text, Int?)
-  | label(Text, Text)  // identifies a specimen by a name
+  | identify(Text, Int?, Text?)
+  | label(Text, Text, Text?)  // identifies a specimen by a name
   | locate(Text, List<Text>)
   | rule(Int, List<Text>, Int?)
   | upload(List<Text>)
   | relabel(Text, List<Text>)
 
+fn determination(kind: Int?, date: Text?, today: Str) -> Determination {
+  Determination { kind, date, day: "{date else today}-01-01".first_bytes(10) }
+}
+
 // Does what's asked, even if it should be refused. An upload gets the name `new_image`.
-pub fn Model.after(self, action: Action, new_image: Str) -> Model {
+pub fn Model.after(self, action: Action, new_image: Str, today: Str) -> Model {
   var next = copy self
   match action {
     :add(kind) => next.kinds.push(kind)
@@ -59,8 +67,10 @@ pub fn Model.after(self, action: Action, new_image: Str) -> Model {
       next.kinds[kind] = Kind { ..@kinds[kind], has_ended: true, was_split: true, successors }
       next.events.push(:split(kind))
     }
-    :identify(number, kind) => next.events.push(:identified(number, kind))
-    :label(number, name) => next.events.push(:identified(number, @bearers(name).first()))
+    :identify(number, kind, date) =>
+      next.events.push(:identified(number, determination(kind, date, today)))
+    :label(number, name, date) =>
+      next.events.push(:identified(number, determination(@bearers(name).first(), date, today)))
     :locate(number, area) => next.localities[number] = written(area)
     :rule(split, area, some(part)) => next.rules[(split, written(area))] = part
     :rule(split, area, none) => _ = next.rules.swap_remove((split, written(area)))
@@ -103,7 +113,7 @@ fn written(area: [Text]) -> Text { area.map(place => "{unicode.lower(place)}/").
 
 // Returns the error that an action should get, if any.
 pub fn Model.refusal(self, action: Action) -> Text? {
-  :label(_, name) = action else return @after(action, "").fault()
+  :label(_, name, _) = action else return @after(action, "", "").fault()
   if @bare_epithets.has(unicode.lower(name))
       and @epithets.count(((_, epithet)) => epithet == unicode.lower(name)) > 1 {
     return "ambiguous_name"
@@ -150,14 +160,32 @@ pub fn Model.whereabouts(self, number: Str) -> (Text, Text) {
   (status, if species is some(kind) { @path(kind) } else { "~unidentified" })
 }
 
-// Returns the taxon in a specimen's latest identification.
-fn Model.identified_as(self, number: Str) -> Int? {
-  latest = try @events.last_where(event => event is :identified(specimen, _) and specimen == number)
-  if latest is :identified(_, kind) { kind } else { none }
+fn Model.determinations(self, number: Str) -> List<Determination> {
+  @events.filter_map(event => {
+    if event is :identified(specimen, made) and specimen == number { some(made) } else { none }
+  })
 }
 
-// Takes a specimen through every revision, as if its latest identification had come before them
-// all, and returns its status and its species.
+// Returns the position of the one that counts.
+fn counting(made: [Determination]) -> Int? {
+  since_withdrawal =
+    range_of(made.size).filter(i => made[i..].all(each_one => each_one.kind is not none))
+  since_withdrawal.max_by(i => (made[i].day[..], i))
+}
+
+// Returns the date of each of a specimen's identifications, and whether it's the one that counts.
+pub fn Model.identifications(self, number: Str) -> List<(Text?, Bool)> {
+  made = @determinations(number)
+  range_of(made.size).map(i => (made[i].date, i == counting(made)))
+}
+
+fn Model.identified_as(self, number: Str) -> Int? {
+  made = @determinations(number)
+  made[try counting(made)].kind
+}
+
+// Takes a specimen through every revision, as if the identification that counts had come before
+// them all, and returns its status and its species.
 fn Model.standing(self, number: Str) -> (Text, Int?) {
   var species = @identified_as(number) else return ("unidentified", none)
   if @kinds[species].rank != species_rank { return ("undetermined", species) }

@@ -6,9 +6,7 @@ import server/scenarios { Reply, TestClient, anonymous, day, move_clock, power_l
 import ./actions { numbers }
 import ./classification { Rank }
 import ./model { Action, Listing, Model }
-import ./museum {
-  png, post_image, post_label, post_merge, post_taxon, signed_in, whereabouts, with_server,
-}
+import ./museum { png, post_image, post_merge, post_taxon, signed_in, whereabouts, with_server }
 
 with scenarios
 
@@ -29,6 +27,11 @@ fn Replay.with_id(self, field: Str, kind: Int?) -> json.Writer {
   }
 }
 
+fn Replay.identify(self, number: Str, take body: json.Writer, date: Text?) -> Reply {
+  dated = if date is some(text) { body.put("determined_on", text) } else { body }
+  @curator.post("/specimens/{number.percent_encode()}/identifications", dated.finish())
+}
+
 fn Replay.send(self, action: Action, file: [u8]) -> Reply {
   match action {
     :add(kind) => {
@@ -43,11 +46,8 @@ fn Replay.send(self, action: Action, file: [u8]) -> Reply {
       parts = "\{\"name\":\"{name}\"},\{\"id\":\"{@ids[other]}\"}"
       @curator.post("/taxa/{@ids[kind]}/split", "\{\"into\":[{parts}]}")
     }
-    :identify(number, kind) => {
-      body = @with_id("species", kind).finish()
-      @curator.post("/specimens/{number.percent_encode()}/identifications", body)
-    }
-    :label(number, name) => post_label(@curator, number, name)
+    :identify(number, kind, date) => @identify(number, @with_id("species", kind), date)
+    :label(number, name, date) => @identify(number, json.object().put("name", name), date)
     :locate(number, area) => {
       body = json.object().put("locality", area).finish()
       @curator.put("/specimens/{number.percent_encode()}/locality", body)
@@ -64,7 +64,8 @@ fn Replay.send(self, action: Action, file: [u8]) -> Reply {
   }
 }
 
-fn Replay.perform(edit self, action: Action) {
+// `today` is the day of the record, which the clock may have been set back from.
+fn Replay.perform(edit self, action: Action, today: Date) {
   file = png("{@files.size}")
   reply = @send(action, file)
   if @model.refusal(action) is some(code) {
@@ -73,7 +74,7 @@ fn Replay.perform(edit self, action: Action) {
   }
 
   expect reply.status()
-    == if action is :add(_) | :identify(_, _) | :label(_, _) | :upload(_) { 201 } else { 200 }
+    == if action is :add(_) | :identify(_, _, _) | :label(_, _, _) | :upload(_) { 201 } else { 200 }
   match action {
     :add(_) => @ids.push(reply.text_at("id"))
     :split(_, _, _) => @ids.push(reply.text_at("successors.0.id"))
@@ -81,7 +82,7 @@ fn Replay.perform(edit self, action: Action) {
     else => {}
   }
 
-  @model = @model.after(action, @files.keys().last() else "")
+  @model = @model.after(action, @files.keys().last() else "", "{today}")
   @past.push(@model)
 }
 
@@ -90,6 +91,8 @@ data Subfolder { name: Text, total: Int }
 data File { name: Text, url: Text, citation: Text, specimens: List<Text> }
 data ReviewPage is Json { total: Int, specimens: List<Specimen>, next: Text? }
 data Specimen { number: Text }
+data SpecimenPage is Json { identifications: List<Identification> }
+data Identification { determined_on: Text?, current: Bool }
 data MatchPage is Json { total: Int, matches: List<Match>, next: Text? }
 data Match { id: Text, path: Text, folders: List<Text> }
 
@@ -172,11 +175,14 @@ fn Replay.check_date(self, date: Date, count: Int, edit links: Map<Text, Text>) 
   }
 
   for number in numbers {
+    reply = anonymous().get("/specimens/{number.percent_encode()}{query}")
     if then.is_known(number) {
       (status, folder) = then.whereabouts(number)
       expect whereabouts(number, query) == "{status} {folder}"
+      listed = parsed<SpecimenPage>(reply).identifications
+      expect listed.map(made => (made.determined_on, made.current)) == then.identifications(number)
     } else {
-      expect anonymous().get("/specimens/{number.percent_encode()}{query}").status() == 404
+      expect reply.status() == 404
     }
   }
 
@@ -216,7 +222,10 @@ test "the routes agree with the model on each day, and about that day ever after
       today = time.date(Clock.now())
       set_back = if days.is_empty() { 0s } else { rng.below(3) * day }
       move_clock(-set_back)
-      for _ in 0..20 { replay.perform(actions.choose(replay.model, edit rng)) }
+      for _ in 0..20 {
+        replay.perform(actions.choose(replay.model, Clock.now(), edit rng), today)
+      }
+
       move_clock(set_back)
 
       days.push((today, replay.past.size))
