@@ -106,19 +106,26 @@ pub fn sole_bearer(taxa: Classification, name: Str, through: Moment) -> TaxonId 
   (key, past) = (match_key(name), Span { after: Moment.epoch(), through })
   match candidates(taxa, key).filter(id => had_full_name(taxa, id, key, past)) {
     [] => fail error.conflict("no taxon has had that full name", code: "unknown_name")
-    [id] if not shares_epithet(taxa, id, key, past) => id
+    [id] if not shares_epithet(taxa, id, key, through) => id
     else =>
       fail error.conflict("several taxa have had that name: give an id", code: "ambiguous_name")
   }
 }
 
-fn shares_epithet(taxa: Classification, id: TaxonId, key: Str, span: Span) -> Bool {
-  had_bare_epithet(taxa, id, key, span)
-    and candidates(taxa, key).any(other => other != id and had_epithet(taxa, other, key, span))
+fn shares_epithet(taxa: Classification, id: TaxonId, key: Str, through: Moment) -> Bool {
+  claim result == is_shared_epithet(taxa, id, key, through)
+
+  past = Span { after: Moment.epoch(), through }
+  had_bare_epithet(taxa, id, key, past)
+    and candidates(taxa, key).any(other => other != id and had_epithet(taxa, other, key, past))
 }
 
 // Returns whether a species had this epithet while it stood in no genus.
 fn had_bare_epithet(taxa: Classification, id: TaxonId, key: Str, span: Span) -> Bool {
+  claim result == any at: Moment {
+    span.has(at) and has_epithet(taxa, id, key, at) and has_full_name(taxa, id, key, at)
+  }
+
   taxa.timeline(id, span).any(((stretch, _)) => {
     had_epithet(taxa, id, key, stretch) and had_full_name(taxa, id, key, stretch)
   })

@@ -162,6 +162,10 @@ pub fn Specimens.identify_by_name(
     }
   }
 
+  claim if succeeds and @entry(number, at)?.species is some(given) {
+    not names.is_shared_epithet(taxa, given, classification.match_key(name), at)
+  }
+
   claim if fails { identical(self, old self) }
 
   species = names.sole_bearer(taxa, name, at)
@@ -174,6 +178,9 @@ pub spec fn Specimens.entry(self, number: Text, at: Moment) -> Identification? {
 }
 
 fn Specimens.record(edit self, number: Str, take new: Identification, at: Moment) {
+  require not @identifications.has((number, at)) and not @outranked.has((number, at))
+  claim identical(@entry(number, at), some(new))
+
   if new.species is not none
       and @current(number, at) is some((since, current))
       and new.made_on(at) < current.made_on(since) {
