@@ -1,5 +1,7 @@
 // What curators have recorded about specimens. A specimen needs no registering: it's known from
 // the first record that has its number.
+part lemmas/specimens
+
 import error
 import time { Date }
 import unicode
@@ -23,6 +25,8 @@ pub data Identification {
 }
 
 fn Identification.made_on(self, recorded: Moment) -> Date {
+  claim result.day_number() == day_of(self, recorded)
+
   @determined_on?.first_day else time.date(recorded)
 }
 
@@ -180,6 +184,7 @@ pub spec fn Specimens.entry(self, number: Text, at: Moment) -> Identification? {
 fn Specimens.record(edit self, number: Str, take new: Identification, at: Moment) {
   require not @identifications.has((number, at)) and not @outranked.has((number, at))
   claim identical(@entry(number, at), some(new))
+  claim if (old self).is_ranked() and (old self).is_before(at) { @is_ranked() }
 
   if new.species is not none
       and @current(number, at) is some((since, current))
@@ -188,6 +193,8 @@ fn Specimens.record(edit self, number: Str, take new: Identification, at: Moment
   } else {
     @identifications.insert((number, at), new)
   }
+
+  proof stays_ranked(old self, self, number, at)
 }
 
 pub spec fn Specimens.origin(self, number: Text, at: Moment) -> Locality? {

@@ -1,0 +1,173 @@
+// Which of a specimen's identifications counts. `State.rules` proves that each change keeps the
+// records ranked, and these say what follows from that.
+part of specimens
+
+spec fn day_of(identification: Identification, recorded: Moment) -> Int {
+  if identification.determined_on is some(date) {
+    date.first_day.day_number()
+  } else {
+    time.date(recorded).day_number()
+  }
+}
+
+// The day of the identification that was recorded at `since`, if it hadn't been withdrawn by `at`.
+pub spec fn Specimens.standing(self, number: Text, since: Moment, at: Moment) -> Int? {
+  identification = try @entry(number, since)
+  is_withdrawn = any later: Moment {
+    since <= later <= at and @entry(number, later) is some(entry) and entry.species is none
+  }
+
+  if since <= at and not is_withdrawn { day_of(identification, since) } else { none }
+}
+
+// Whether it had the latest day of those that stood, and on a tie was recorded last.
+pub spec fn Specimens.counts(self, number: Text, since: Moment, at: Moment) -> Bool {
+  @standing(number, since, at) is some(day) and every other: Moment {
+    if @standing(number, other, at) is some(other_day) {
+      other_day < day or (other_day == day and other <= since)
+    }
+  }
+}
+
+pub spec fn Specimens.is_ranked(self) -> Bool { are_ranked(@identifications, @outranked) }
+
+// Whether the days in `counted` only go back across a withdrawal, and each of the `outranked` is
+// older than the one that counted then.
+spec fn are_ranked(
+  counted: History<Text, Identification, IdentificationIndexes>,
+  outranked: History<Text, Identification>,
+) -> Bool {
+  opaque
+  (every number: Text {
+    every earlier: Moment {
+      every later: Moment {
+        if earlier < later
+            and counted.row((number, earlier)) is some(one)
+            and counted.row((number, later)) is some(other)
+            and day_of(other, later) < day_of(one, earlier) {
+          any between: Moment {
+            earlier <= between <= later
+              and counted.row((number, between)) is some(entry)
+              and entry.species is none
+          }
+        }
+      }
+    }
+  })
+    and every number: Text {
+      every at: Moment {
+        if outranked.row((number, at)) is some(older) {
+          older.species is not none
+            and history.last_recorded(counted, number, at) is some(since)
+            and since < at
+            and counted.row((number, since)) is some(newer)
+            and newer.species is not none
+            and day_of(older, at) < day_of(newer, since)
+        }
+      }
+    }
+}
+
+spec fn Specimens.is_before(self, at: Moment) -> Bool {
+  every key: (Text, Moment) {
+    key.1 < at or (@identifications.row(key) is none and @outranked.row(key) is none)
+  }
+}
+
+proof fn stays_ranked(before: Specimens, after: Specimens, number: Text, at: Moment) {
+  require after.identifications.differs_only_at(before.identifications, (number, at))
+  require after.outranked.differs_only_at(before.outranked, (number, at))
+  claim if before.is_ranked()
+      and before.is_before(at)
+      and is_in_right_table(before, after, number, at) {
+    after.is_ranked()
+  }
+
+  if before.is_ranked() and before.is_before(at) and is_in_right_table(before, after, number, at) {
+    prove every other: Text {
+      every then: Moment {
+        if then < at {
+          history.last_recorded(after.identifications, other, then)
+            == history.last_recorded(before.identifications, other, then)
+        }
+      }
+    }
+
+    if history.last_recorded(before.identifications, number, at) is some(since)
+        and before.identifications.row((number, since)) is some(last) {
+      prove every earlier: Moment {
+        if before.identifications.row((number, earlier)) is some(one)
+            and day_of(last, since) < day_of(one, earlier) {
+          any between: Moment {
+            earlier <= between <= since
+              and after.identifications.row((number, between)) is some(entry)
+              and entry.species is none
+          }
+        }
+      }
+    }
+  }
+}
+
+// Whether the entry at `at` is in just one table, and is outranked exactly if it's older.
+spec fn is_in_right_table(before: Specimens, after: Specimens, number: Text, at: Moment) -> Bool {
+  new = after.entry(number, at) else return false
+  is_older = new.species is not none
+    and history.last_recorded(before.identifications, number, at) is some(since)
+    and before.identifications.row((number, since)) is some(last)
+    and last.species is not none
+    and day_of(new, at) < day_of(last, since)
+  (after.outranked.row((number, at)) is not none) == is_older
+    and (after.identifications.row((number, at)) is none) == is_older
+}
+
+// So new data starts out ranked, and so does any that an earlier release saved.
+pub proof fn undated_are_ranked(records: Specimens) {
+  require every key: (Text, Moment) {
+    records.outranked.row(key) is none and records.identifications.row(key)?.determined_on is none
+  }
+
+  claim records.is_ranked()
+}
+
+// The one that's current is the one that should count, and it's the specimen's label.
+pub proof fn latest_counts(records: Specimens, number: Text, since: Moment, at: Moment) {
+  require records.is_ranked()
+  claim if records.current(number, at) returns current {
+    records.counts(number, since, at) == (current is some((recorded, _)) and recorded == since)
+  }
+
+  claim if records.counts(number, since, at) {
+    records.label(number, at) == records.entry(number, since)?.species
+  }
+
+  // It's unidentified exactly if none stands.
+  claim if records.standing(number, since, at) is not none { records.label(number, at) is not none }
+  claim if records.label(number, at) is not none {
+    any other: Moment { records.counts(number, other, at) }
+  }
+}
+
+// With no withdrawal, the newest label counts, wherever it was in the order of typing.
+pub proof fn newest_counts(records: Specimens, number: Text, since: Moment, at: Moment) {
+  require records.is_ranked(), since <= at
+  claim if records.entry(number, since) is some(newest) and every other: Moment {
+    if other <= at and records.entry(number, other) is some(entry) {
+      entry.species is not none and (other == since or day_of(entry, other) < day_of(newest, since))
+    }
+  } {
+    records.label(number, at) == newest.species
+  }
+}
+
+// With no dates, the last that was recorded counts, even if the clock has been set back.
+pub proof fn last_undated_counts(records: Specimens, number: Text, since: Moment, at: Moment) {
+  require records.is_ranked(), since <= at
+  require every other: Moment {
+    if other <= at and records.entry(number, other) is some(entry) {
+      other <= since and entry.determined_on is none
+    }
+  }
+
+  claim if records.entry(number, since) is some(last) { records.label(number, at) == last.species }
+}
