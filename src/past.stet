@@ -180,7 +180,6 @@ pub proof fn specimen_stays(before: State, after: State, number: Text, at: Momen
       if lineage(after, first, number, at) returns now {
         prove every i in 0..was.size + 1 { was.get(i) == now.get(i) }
         prove was.size == now.size
-        prove every i in 0..was.size { was[i] == now[i] }
         prove was == now
       }
     }
