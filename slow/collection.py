@@ -60,5 +60,16 @@ with Service() as service:
     assert service.timed("GET", "/review/undetermined")["total"] == len(numbers)
     assert service.timed("GET", "/folders/F1/G1/~undetermined")["total"] == len(numbers) + drawers
     assert service.timed("GET", "/folders")["total"] == drawers * 101
+
+    # Those specimens each get an older label, which moves none of them.
+    older = {"species": species[1], "determined_on": "1957"}
+    with ThreadPoolExecutor(32) as pool:
+        list(pool.map(lambda number: service.call("POST", f"/specimens/{number}/identifications", older), numbers))
+    assert service.timed("GET", "/review/undetermined")["total"] == len(numbers)
+    assert service.timed("GET", "/folders")["total"] == drawers * 101
+
+    # A bare epithet is checked against the species of that name in every genus.
+    add("species", "sp. 1", None)
+    assert service.timed("POST", "/specimens/new/identifications", {"name": "sp. 1"}, statuses=[409])["error"] == "ambiguous_name"
     with open(f"/proc/{service.process.pid}/status") as status:
         print(*[line.strip() for line in status if line.startswith("VmHWM")])

@@ -63,6 +63,15 @@ with Service() as service:
     undetermined = service.timed("GET", "/review/undetermined")["specimens"][0]["folder"]
     assert service.timed("GET", f"/folders/{undetermined}")["total"] == 1
 
+    # One specimen gets a label for each year, and is sent the longest date that fits in a body.
+    label = f"/specimens/{numbers[1]}/identifications"
+    service.timed("POST", label, {"species": species, "determined_on": "1" * 65_000}, statuses=[400])
+    years = [str(1700 + i * 7 % 300) for i in range(300)]
+    for year in years:
+        service.call("POST", label, {"species": species, "determined_on": year, "note": "n" * 4000})
+    entries = service.timed("GET", f"/specimens/{numbers[1]}")["identifications"]
+    assert [(entry["determined_on"], entry["current"]) for entry in entries] == [(year, year == "1999") for year in years]
+
     service.timed("GET", f"/files/nowhere/{image['name']}", statuses=[404])
 
     sent, received = hashlib.sha256(), hashlib.sha256()
