@@ -97,7 +97,8 @@ Files, matches and review lists come in pages: pass `limit` (100, and at most 1,
 - **Holds.** No change adds a record or closes a day while the clock is on hold, and none trusts a time that the clock hasn't reached. These are also checked at every save. The proof shares with the code the test of whether it's on hold, so when a hold begins and ends is only tested.
 - **Citations and old paths.** One is resolved exactly if its image had been filed at that path by that date, and only to the image that's stored under its file name. Once it has given an image, it gives the same one after any number of changes, even if its date hadn't ended. The routes for citations and old paths send no other stored file. Writing a path into a URL and reading it back, the bytes on disk, and answering in time are only tested.
 - **Past dates.** `as_of` accepts a day that has ended only once that day has been saved as closed. As of a closed moment, no later change alters which folder a path names, that folder's total and files, its subfolders' names and totals, a taxon or its path, which taxa a name finds, a specimen's status, species or locality, or an image's list of specimens (src/past.stet). Where an old folder's path leads, `see_also`, a match's `folders`, the specimens that are listed beside a file, a specimen's lists of images and identifications, and a taxon's history and rules are only tested.
-- **Names.** A name finds exactly the taxa that had had it as a full name or an epithet, once each and in order of id, and goes on finding them after any number of changes. An identification by name is recorded only if exactly one taxon has had that full name, and is of that taxon. Each specimen that's identified as a taxon is filed in one of its `folders`, or in that folder's `~undetermined`. The proofs share with the code how case and spacing are ignored, so that's only tested. So are which 409 a refused name gets, `as_written`, and that `folders` has no path too many.
+- **Names.** A name finds exactly the taxa that had had it as a full name or an epithet, once each and in order of id, and goes on finding them after any number of changes. An identification by name is recorded only if exactly one taxon has had that full name, and is of that taxon, and never by a bare epithet that another species has had too. Each specimen that's identified as a taxon is filed in one of its `folders`, or in that folder's `~undetermined`. The proofs share with the code how case and spacing are ignored, so that's only tested. So are which 409 a refused name gets, `as_written`, and that `folders` has no path too many.
+- **Labels' dates.** After any number of changes to new or older data, the identification that a specimen is filed by is the one with the latest date since its last withdrawal, and on a tie the one recorded last. It's unidentified exactly if there's none. So the newest label counts in whatever order they were typed, and with no dates the last one recorded does (src/lemmas/specimens.stet). Which dates are accepted, which day a year or a month counts as, and the list of identifications that's shown, with its `current`, are only tested.
 - **Splits.** A specimen gets from the species that it was identified as to the one that it's filed under by the merges and locality rules that held at that moment, and nothing else. It's unresolved exactly when it comes to a split with no rule that gives it one of the parts, and the narrowest rule around its locality wins. One that's under an accepted taxon is `undetermined` exactly if that isn't a species. Matching the names of places is only tested, and so is whether a placed specimen shows as `identified` or `placed_by_rule`.
 - **Totals.** Every folder's total, and each subfolder's, is the number of different images that show a specimen in or below it. A folder of files lists each of those images once. A folder of folders lists its accepted taxa and any other subfolder that has an image.
 
