@@ -92,19 +92,26 @@ Files, matches and review lists come in pages: pass `limit` (100, and at most 1,
 
 ## How far it's checked
 
-**Proved,** with where each proof stops:
-- **Records.** No route changes or removes a record or an image. Each new record is dated after all the earlier ones and every closed day, and no further ahead of the clock than that takes. This is also checked at every save.
-- **Holds.** No change adds a record or closes a day while the clock is on hold, and none trusts a time that the clock hasn't reached. These are also checked at every save. The proof shares with the code the test of whether it's on hold, so when a hold begins and ends is only tested.
-- **Citations and old paths.** One is resolved exactly if its image had been filed at that path by that date, and only to the image that's stored under its file name. Once it has given an image, it gives the same one after any number of changes, even if its date hadn't ended. The routes for citations and old paths send no other stored file. Writing a path into a URL and reading it back, the bytes on disk, and answering in time are only tested.
-- **Past dates.** `as_of` accepts a day that has ended only once that day has been saved as closed. As of a closed moment, no later change alters which folder a path names, that folder's total and files, its subfolders' names and totals, a taxon or its path, which taxa a name finds, a specimen's status, species or locality, or an image's list of specimens (src/past.stet). Where an old folder's path leads, `see_also`, a match's `folders`, the specimens that are listed beside a file, a specimen's lists of images and identifications, and a taxon's history and rules are only tested.
-- **Names.** A name finds exactly the taxa that had had it as a full name or an epithet, once each and in order of id, and goes on finding them after any number of changes. An identification by name is recorded only if exactly one taxon has had that full name, and is of that taxon, and never by a bare epithet that another species has had too. Each specimen that's identified as a taxon is filed in one of its `folders`, or in that folder's `~undetermined`. The proofs share with the code how case and spacing are ignored, so that's only tested. So are which 409 a refused name gets, `as_written`, and that `folders` has no path too many.
-- **Labels' dates.** After any number of changes to new or older data, the identification that a specimen is filed by is the one with the latest date since its last withdrawal, and on a tie the one recorded last. It's unidentified exactly if there's none. So the newest label counts in whatever order they were typed, and with no dates the last one recorded does (src/lemmas/specimens.stet). Which dates are accepted, which day a year or a month counts as, and the list of identifications that's shown, with its `current`, are only tested.
-- **Splits.** A specimen gets from the species that it was identified as to the one that it's filed under by the merges and locality rules that held at that moment, and nothing else. It's unresolved exactly when it comes to a split with no rule that gives it one of the parts, and the narrowest rule around its locality wins. One that's under an accepted taxon is `undetermined` exactly if that isn't a species. Matching the names of places is only tested, and so is whether a placed specimen shows as `identified` or `placed_by_rule`.
-- **Totals.** Every folder's total, and each subfolder's, is the number of different images that show a specimen in or below it. A folder of files lists each of those images once. A folder of folders lists its accepted taxa and any other subfolder that has an image.
+**Proved.** The proofs are about the functions that store records and work out answers from them. **That a route records what it was sent, and shows what those functions return, is only tested.** The proofs don't rule out a panic, or a request that runs out of time or memory, and they trust the store library. A day is *closed* by the first read as of that day once it has ended, and nothing can be recorded in it after that.
 
-These are about the functions that the routes call, and cover the calls that return, so they don't rule out a panic or a request that runs out of time. They take the store library's word for how its tables behave. They share with the code how a name is spelled in a path, so only tests would notice a release that spelled it differently.
+- **Records.** No route changes or removes a record or an image. Each new record is dated after all the earlier ones and every closed day, and no further ahead of the clock than that takes.
+- **Holds.** While the clock is on hold, nothing adds a record or closes a day. The service never trusts a time that the clock hasn't reached. When a hold begins and ends is only tested.
+- **Citations and old paths.** A citation finds its image exactly if the image had been filed at that path by that date, and an old path if it ever had. Once either has found an image, it finds the same one after any changes, and its route sends no other file. Writing a path into a URL, reading it back and keeping the bytes on disk are only tested.
+- **Past dates.** `as_of` shows a day that has ended only once that day is closed. No later change alters these as of that day (src/past.stet):
+  - which folder a path names, its total, its files, and its subfolders' names and totals
+  - a taxon, its path, and which taxa a name finds
+  - a specimen's status, species and locality, and an image's list of specimens
 
-**Checked at every save:** only curators change taxa, identifications, localities and rules, only staff change images, and only an admin's change ends a hold.
+  The rest of a past answer is only tested: redirects, `see_also`, a match's `folders`, the specimens beside a file, a specimen's images and identifications, and a taxon's history and rules.
+- **Finding a name.** A name finds exactly the taxa that have had it as a full name or an epithet, once each and in order of id, and finds them for ever. Each specimen that's identified as a taxon is in one of its `folders`, or in that folder's `~undetermined`. That `folders` lists no others is only tested.
+- **Identifying by name.** A name identifies a specimen only if exactly one taxon has had that full name, and then as that taxon. A bare epithet never does if another species has had it too. Which 409 a refused name gets, and `as_written`, are only tested.
+- **Labels' dates.** A specimen is filed by the identification with the latest stored date since its last withdrawal, and on a tie by the one recorded last. It's unidentified exactly if there's none. So the newest label counts in whatever order they were typed, and with no dates the last one does (src/lemmas/specimens.stet). Reading `determined_on` and storing the right day for it are only tested, and so is the list of identifications that's shown, with its `current`.
+- **Merges and splits.** Only merges and locality rules move a specimen on from the species that it was identified as. It's `unresolved` exactly when it comes to a split where no rule matches it, and of the rules that match, the narrowest wins. It's `undetermined` exactly when it's identified as a genus or a wider taxon. Which rules match a locality is only tested, and so is whether a placed specimen shows as `identified` or `placed_by_rule`.
+- **Totals.** Each folder's total is the number of different images that show a specimen in or below it. A file that's uploaded twice is two images. A folder of files lists each image once, and a folder of folders lists its accepted taxa and any other subfolder that has an image.
+
+No proof covers how a name is spelled in a path, or how case and spacing are ignored in names and places. **Ignoring case fails for the Turkish ı and İ,** so a specimen from "AĞRI" misses the rule for "Ağrı". [REVIEWS.md](REVIEWS.md) has that and the other known bugs.
+
+**Checked at every save:** only curators change taxa, identifications, localities and rules, only staff change images, and only an admin's change ends a hold. What's proved under Records and Holds is checked then too.
 
 **Only tested**
 - That the routes record what they're sent and show what those functions return, with paging, redirects, `see_also`, the review lists and the cache of folders' pages. The functions are compared with a plain model at every moment of random histories, and the routes on each of several days, with the clock set back and after a power failure.
