@@ -39,3 +39,39 @@ I saw each of these. They follow the rules as written, or no rule covers them, b
 - One epithet in 40,000 genera, a chain of 3,000 merges, 2,000 rules on one split, and a stranger filling the cache of folders' pages.
 
 I didn't try a full disk, or data from an earlier release.
+
+## 2027-01-08, of 99d0f49
+
+This looks where the review above didn't. The code is the same, and I saw its bugs 2 and 3 again. Times are from an idle server on four cores.
+
+### Bugs, worst first
+
+**4. Correcting drawers' lists slows the top folder for good, until a collection of 600 images can't be browsed.**
+- Input: upload 600 drawers, each with one number such as `NHMUK000000000`. Bring each up to 500 specimens a number at a time, with a `PUT /images/NAME/specimens` of its list so far, as a tagging tool would that saves after each one. Identify nothing, and send `GET /folders`.
+- Right answer: 200, with a total of 600. The same 600 lists, sent whole with their uploads, give that in 0.5 s and use 85 MB. Nothing limits how often a list is corrected, and no other route adds a number to an image.
+- It did: 504 after 30 s, and so did `/folders?limit=1`, `/folders/~unidentified` and `/review/unidentified?limit=1`. The server used 4.9 GB. A restart took 48 s, and all four got 504 again. A citation still worked.
+- It starts well before that. With 96 drawers the top folder took 7 s. With 400, which is the 200,000 specimens for which README.md gives 2 s and 260 MB, it took 24 s and 3.3 GB. Sending 400 drawers' lists again unchanged, 60 times over as a nightly sync would, took it from 0.3 s to 8.6 s.
+
+**5. The top folder can't be read in a collection of 3.4 million images.** This is far past the 200,000 that README.md has measured, but nothing limits a collection's size.
+- Input: 50,000 species in one class, under all seven ranks. Upload 3.4 million images of one specimen each, identify those evenly among the species, and send `GET /folders`.
+- Right answer: 200, with the one kingdom and its total. It's where a researcher starts to browse.
+- It did: 504 after 30 s, on each of three tries, one of them with `limit=1`. So did the class's folder. The kingdom's took 29 s, and an order's 3 s. The top folder's first read after a change took 7 s at 600,000 images, and 21 to 29 s at 2 million, where the kingdom's got 504 once.
+
+### For the owner to decide
+
+I saw each of these. They follow the rules as written, or no rule covers them, but they could hurt someone.
+- **Should a clock that's far behind bring a hold too?** After a last record on 8 January, the server ran for 60 quiet days, and was then restarted with its clock in 2000, as after a flat battery. An identification and an upload were both recorded as of 8 January, for good. Once the clock was put right, they showed as of 31 January, and a label of 1 February displaced that identification, which was really made in March. NOTES.md gives this dating, but also says that nothing can be backdated.
+- **Should two spellings of one accented letter be two specimens?** Upload an image of `Göteborg-1` with its ö as two characters, as in many a Mac's file names, and identify the number as it's typed. That gets 201 `identified`, but the species' total stays 0, and a number that looks the same stays on the `unidentified` list. Likewise, a species that's stored with such a `mülleri` gets 404 at its typed path. Names and places match either way.
+- **Should a correction that's made from a stale list be refused?** An image shows A. One caller sends `["A", "B"]`, and another who hasn't seen that sends `["A", "C"]`. Both get 200, and B is gone from the image. `If-Match` is ignored.
+- **Should unresolved specimens be able to follow their parts to another genus?** Split a species, and move both parts to a new genus. Moving the split species gets 409 `not_accepted`, so its `~unresolved` folder stays behind. `/review/unresolved?taxon=` then has a total of 0 for the new genus, as it does for a part, so their curator sees nothing to do.
+- **Should withdrawing a rule that doesn't exist be refused?** With a rule for `["Kenya", "Coast"]`, a null species for `["Coast"]` gets 200, and the rule stays.
+- **Should a photograph that was already cut short be refused?** The first three bytes of a JPEG get 201 and a lasting citation. An upload's wrong `Content-Digest` is ignored too, so the sender has to compare the reply's `sha256`.
+
+### What else I tried, and found right
+- Data from three earlier releases (6a5f433, d4f3aea and b7f4f40), each by itself and all in turn, over 12 random histories. Some 7,600 citations, and every folder, taxon, specimen and image that I compared, answered as before. 6a5f433 refuses today's data, and says why.
+- A full disk in a scene, with a power failure, and a limit on file size and on memory in the built server. Writes got 507 and left nothing, citations kept working, and writes worked again once the disk had room. While the disk is full, logging in gets 507 and an unclosed day 503. With memory full, an owner could still be added and an account disabled, though today's top folder got 503.
+- Starting on an older journal, or on none, three times over: no image's file was deleted. Images on a linked disk, that disk left empty, and two images' files swapped: the reply is the right file or 503.
+- Resuming a download, also of a damaged file, which never gave wrong bytes. A range is sent only with `If-Range`, so `curl -C -` can't resume. A 1 GiB image by `/images/NAME/file`, one sent in 1 KB chunks, and one that's too large.
+- One `Idempotency-Key` for other bytes, another specimen or another species. Missing, null and doubled fields, queries that aren't UTF-8, compressed and partial uploads, 1,300 accounts, and an owner changing their own account.
+- All 8,420 texts of up to three pieces such as `/`, `%2F`, `;` and `.`, as numbers and as names, through paging, redirects and `/names`. Only bug 3 showed.
+- 30 readers of the top folders during uploads, at 200,000 and a million images: nobody was refused. A split into 3,800 parts under a drawer of 5,000, and 45,000 images of one specimen.
