@@ -1,6 +1,6 @@
 // A query that's misspelt is refused, and never answered as if it had asked for something else.
-import server/scenarios { Reply, anonymous }
-import ./museum { in_january, photograph, png, signed_in }
+import server/scenarios { Reply, TestClient, anonymous, day, stored_rows, wait }
+import ./museum { add_taxon, in_january, photograph, png, signed_in }
 
 with scenarios
 
@@ -39,4 +39,67 @@ test "a parameter that's misspelt or empty is refused by name, unless an image i
       expect anonymous().get("{url}?utm_source=x").bytes() == png("A")
     }
   })
+}
+
+// Returns a name, and the slips that could be made in typing it.
+fn near(name: Str) -> List<Text> {
+  slips = [name.upper_ascii(), name.replace("_", ""), name[1..], "{name}s", "{name}[]", " {name}"]
+  slips.map(slip => copy slip) + [copy name]
+}
+
+test "each route that reads its query takes its own parameters, and refuses all others" {
+  set_time_limit(2m)
+  in_january(() => {
+    root = signed_in("root")
+    (alba, image) = (add_taxon(root, "species", "alba"), photograph(root, "A"))
+    wait(day)
+    values = Map.of_pairs([
+      ("as_of", "2027-01-08"),
+      ("limit", "1"),
+      ("after", "x"),
+      ("name", "alba"),
+      ("taxon", alba[..]),
+      ("specimen", "B"),
+      ("note", "x"),
+    ])
+
+    for (path, own) in [
+      ("/folders", "as_of limit after"),
+      ("/folders/alba", "as_of limit after"),
+      ("/names", "name as_of limit after"),
+      ("/taxa/{alba}", "as_of"),
+      ("/specimens/A", "as_of"),
+      ("/images/{image}", "as_of"),
+      ("/review/unidentified", "taxon limit after"),
+      ("/review/placed_by_rule", "taxon limit after"),
+      ("/images", "specimen note"),
+    ] {
+      whole = own.words().map(name => "{name}={values[name]}").join("&")
+      saved = (stored_rows("latest"), stored_rows("signatures"))
+      for stranger in values.keys().flat_map(name => near(name)) + ["utm_source", "é"] {
+        if own.words().has(stranger) { continue }
+        sent = stranger.percent_encode()
+        for query in ["{whole}&{sent}=x", "{sent}=&{whole}", sent] {
+          expect is_refused_for(send(root, path, query), stranger)
+        }
+      }
+
+      for name in own.words().filter(word => word is "as_of" | "taxon") {
+        for empty in ["{name}=", name] {
+          query = whole.replace("{name}={values[name]}", empty)
+          expect is_refused_for(send(root, path, query), name)
+        }
+      }
+
+      expect (stored_rows("latest"), stored_rows("signatures")) == saved
+      for query in [whole, "&{whole.replace("a", "%61")}&"] {
+        expect send(root, path, query).status() == if path == "/images" { 201 } else { 200 }
+      }
+    }
+  })
+}
+
+fn send(staff: TestClient, path: Str, query: Str) -> Reply {
+  url = "{path}?{query}"
+  if path == "/images" { staff.call_with_bytes("POST", url, png("")) } else { staff.get(url) }
 }
