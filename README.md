@@ -88,6 +88,8 @@ Of a specimen's identifications, the one with the latest date counts, and on a t
 
 A species' full name is its genus's name and its epithet, as they stood together at one moment. For any other taxon, or a species in no genus, it's its own name. `GET /names` finds a taxon by any full name that it has had, and a species by an epithet alone too. Names are matched whole, whatever their case and spacing. **Abbreviations and authors aren't understood,** so neither "M. safitza" nor "Mycalesis safitza Westwood, 1850" finds anything.
 
+On an upload, a review list and the five reads that take `as_of`, a query parameter that the route doesn't take gets 400, which names it in `field`. So does an empty `as_of` or `taxon`. The three routes that send an image ignore their query.
+
 Files, matches and review lists come in pages: pass `limit` (100, and at most 1,000), and the last page's `next` as `after`. [NOTES.md](NOTES.md) has the finer rules.
 
 ## How far it's checked
@@ -117,6 +119,7 @@ No proof covers how a name is spelled in a path, or how case and spacing are ign
 - That the routes record what they're sent and show what those functions return, with paging, redirects, `see_also`, the review lists and the cache of folders' pages. The functions are compared with a plain model at every moment of random histories, and the routes on each of several days, with the clock set back and after a power failure.
 - That each number and name that's accepted can be used in a URL, even in the longest path, and that no new number, name or place hides an invisible character or an odd space.
 - That jumps, stops and quiet months bring a hold or don't, which is compared with a plain model over random histories of the clock, and that citations and past dates answer the same throughout.
+- That a misspelt or empty query parameter is refused, and saves nothing.
 - Which role may call each route, who may change whose account, and what survives crashes, disk faults and races.
 
 **Size.** Records are kept in memory, and images on disk. With 200,000 specimens and as many images (slow/collection.py), it used about 260 MB. The top folder then took about 2 s for its first read after any change, a family's under 0.1 s, and a repeat 1 ms. A busy server may answer a read that long with 429, 503 or 504. Each page of a folder or a review list works out the whole list, which took about 0.5 s for 100,000 entries, so walk a long one with `limit=1000`. Finding a name took under 0.01 s, even for an epithet that's in 1,000 genera. A folder's `see_also` takes longer each time that its path comes back into use, and added 0.03 s after 300 times.

@@ -201,7 +201,7 @@ fn Replay.check_date(self, date: Date, count: Int, edit links: Map<Text, Text>) 
 // Reads a review list one specimen at a time.
 fn Replay.check_list(self, status: Str, within: Int?) {
   due = @model.due(numbers, status, within)
-  url = "/review/{status}?limit=1&taxon={within.map(kind => @ids[kind]) else ""}"
+  url = "/review/{status}?limit=1{within.map(kind => "&taxon={@ids[kind]}") else ""}"
   var listed = List<Text>(), next: Text? = ""
   while next is some(after) {
     page = parsed<ReviewPage>(@curator.get("{url}&after={after.percent_encode()}"))

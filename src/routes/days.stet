@@ -12,7 +12,8 @@ import server/saved_state
 import /src/dates
 import /src/state { database, State }
 
-pub data AsOf is http.Query { as_of: Date? }
+pub data AsOf { as_of: Date? }
+pub AsOf is http.Query { null_is_none = false }
 
 // Returns the moment to read at. A date that hasn't begun is refused, since it's likely a slip.
 pub fn AsOf.moment(self, now: Moment) -> Moment {

@@ -10,6 +10,7 @@ import /src/classification { Rank, TaxonId }
 import /src/folders { Folder }
 import /src/state { database, State }
 import ./days { AsOf }
+import ./inputs
 import ./views { Paging }
 
 pub fn add_routes(edit router: http.Router<Text>) {
@@ -112,6 +113,7 @@ fn forward(request: Request, heirs: List<Text>) -> Response {
 data Question is Json { path: Text, micros: Int, cited: Date, after: Text, limit: Int }
 
 fn browse(request: Request, path: Str, as_of: AsOf, paging: Paging) -> Response {
+  inputs.check_query(request, ["as_of", "limit", "after"])
   now = Clock.now()
   asked = as_of.moment(now)
   latest = database.state().latest

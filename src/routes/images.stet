@@ -64,6 +64,7 @@ fn show(state: State, name: ImageName, at: Moment, now: Moment) -> ImageView {
 }
 
 fn get(_: Anyone, request: Request, id: Str, as_of: AsOf) -> ImageView {
+  inputs.check_query(request, ["as_of"])
   now = Clock.now()
   at = as_of.moment(now)
   database.read(request, state => show(state, id, at, now))
@@ -88,6 +89,7 @@ fn save(edit state: State, edit tx: Tx, take image: Image, label: Label) -> Resp
 // The body is the image. Its first bytes decide its format, except that the library can't
 // recognize a TIFF, so that's taken on the word of the Content-Type.
 fn upload(photographer: Photographer, edit out: http.Stream, request: Request, label: Label) {
+  inputs.check_query(request, ["specimen", "note"])
   if label.specimen.is_empty() {
     fail error.bad_request("an image needs a specimen number", code: "no_specimen")
   }

@@ -30,10 +30,19 @@ fn show(state: State, id: TaxonId, at: Moment) -> Match {
 
 data Search is http.Query { name: WrittenName }
 
-fn get(_: Anyone, request: Request, search: Search, as_of: AsOf, paging: Paging) -> MatchList {
+// `search` is read late, so that a misspelt `name` is refused for that, and not for being missing.
+fn get(
+  _: Anyone,
+  request: Request,
+  search: http.Later<Search>,
+  as_of: AsOf,
+  paging: Paging,
+) -> MatchList {
+  inputs.check_query(request, ["name", "as_of", "limit", "after"])
+  name = search.read().name
   at = as_of.moment(Clock.now())
   database.read(request, state => {
-    ids = names.find(state.taxa, search.name, at)
+    ids = names.find(state.taxa, name, at)
     rest = ids[ids.partition_point(id => id <= paging.after)..]
     page = rest.first_items(paging.limit)
     MatchList {

@@ -10,6 +10,7 @@ import /src/review { Reason }
 import /src/roles { Curator }
 import /src/specimens { Locality }
 import /src/state { database, State }
+import ./inputs
 import ./views { Paging }
 
 pub fn add_routes(edit router: http.Router<Text>) {
@@ -27,9 +28,11 @@ fn show(state: State, number: Text) -> Entry {
   Entry { number, folder: placed.path(state, present), species: placed.species, locality }
 }
 
-data Within is http.Query { taxon: TaxonId? }
+data Within { taxon: TaxonId? }
+Within is http.Query { null_is_none = false }
 
 fn get(_: Curator, request: Request, reason: Reason, within: Within, paging: Paging) -> ReviewList {
+  inputs.check_query(request, ["taxon", "limit", "after"])
   database.read(request, state => {
     if within.taxon is some(id) {
       _ = error.check_field("taxon", state.taxa.taxon(id, present), "isn't a known taxon")

@@ -87,6 +87,7 @@ fn check_if_new(state: State, number: Number, at: Moment) {
 }
 
 fn get(_: Anyone, request: Request, number: WithSlashes, as_of: AsOf) -> SpecimenView {
+  inputs.check_query(request, ["as_of"])
   (specimen, at) = (read_number(number), as_of.moment(Clock.now()))
   database.read(request, state => show(state, specimen, at))
 }

@@ -64,6 +64,7 @@ fn show(state: State, id: TaxonId, at: Moment) -> TaxonView {
 }
 
 fn get(_: Anyone, request: Request, id: Str, as_of: AsOf) -> TaxonView {
+  inputs.check_query(request, ["as_of"])
   at = as_of.moment(Clock.now())
   database.read(request, state => show(state, id, at))
 }
