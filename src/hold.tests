@@ -9,8 +9,9 @@ import server/scenarios {
 }
 import ./actions { pick }
 import ./museum {
-  add_taxon, hire, in_january, noon, set_clock, photograph, png, post_identification, post_image,
-  post_label, post_merge, post_rule, post_split, post_taxon, signed_in, split_in_two,
+  add_taxon, from_date, whereabouts, hire, in_january, noon, set_clock, photograph, png,
+  post_identification, post_image, post_label, post_merge, post_rule, post_split, post_taxon,
+  signed_in, split_in_two,
 }
 
 with scenarios
@@ -39,6 +40,76 @@ test "a clock that's a year ahead for a while postdates nothing" {
 
 fn confirm(today: Str) -> Reply {
   signed_in("root").post("/clock", json.object().put("today", today).finish())
+}
+
+test "a refusal on hold says how to end it" {
+  in_january(() => {
+    move_clock(each(8, -8) * day)
+    root = signed_in("root")
+    closing = root.get("/folders?as_of=2026-06-01")
+    for reply in [upload("A"), post_taxon(root, "genus", "Aus"), closing] {
+      expect is_held(reply)
+      expect reply.text_at("message").contains("put the clock right or confirm it")
+    }
+  })
+}
+
+test "a flat battery backdates nothing" {
+  set_time_limit(2m)
+  in_january(() => {
+    cited = upload("A").text_at("specimens.0.citation")
+    species = add_taxon(signed_in("root"), "species", "a")
+    wait(60 * day)
+    send_sigterm()
+    set_clock(noon("2000-01-01"))
+    for _ in 0..2 {
+      start([])
+      expect is_held(upload("B")) and is_held(post_identification(signed_in("root"), "A", species))
+      expect anonymous().get("/folders").int_at("total") == 1
+      expect anonymous().get(cited).bytes() == png("A")
+    }
+
+    set_clock(noon("2027-03-09"))
+    identified = post_identification(signed_in("root"), "A", species)
+    expect identified.status() == 201
+    expect identified.text_at("identifications.0.recorded.at").starts_with("2027-03-09")
+    expect whereabouts("A", "?as_of=2027-01-31") == "unidentified ~unidentified"
+    move_clock(-6 * day)
+    expect upload("B").status() == 201
+  })
+}
+
+test "a confirmation takes the trusted time back, so the next jump is noticed" {
+  from_date("2028-01-08", () => {
+    set_clock(noon("2027-01-08"))
+    expect is_held(upload("A")) and confirm("2027-01-08").status() == 200
+    for _ in 0..2 {
+      expect upload("A").text_at("specimens.0.citation").starts_with("/citations/2027-01-08/")
+      start([])
+    }
+
+    move_clock(330 * day)
+    expect is_held(upload("A"))
+  })
+}
+
+fn uploaded_at(reply: Reply) -> Moment {
+  time.parse(reply.text_at("uploaded.at")) else panic("that's no time")
+}
+
+test "a confirmation ends a hold behind the last record, and the next record follows that one" {
+  from_date("2028-01-08", () => {
+    first = uploaded_at(upload("A"))
+    set_clock(noon("2027-01-08"))
+    expect is_held(upload("B")) and confirm("2027-01-08").status() == 200
+    for _ in 0..2 {
+      expect first <= uploaded_at(upload("B")) <= first + 1ms
+      start([])
+    }
+
+    move_clock(each(-8, 330, 365) * day)
+    expect is_held(upload("C"))
+  })
 }
 
 test "on hold, no route records anything or closes a day" {

@@ -15,10 +15,12 @@ pub fn noon(date: Str) -> Moment {
 pub fn set_clock(to: Moment) { move_clock(to - Clock.now()) }
 
 // Runs a scene on new data, on 2027-01-08.
-pub fn in_january(scene: fn()) {
+pub fn in_january(scene: fn()) { from_date("2027-01-08", scene) }
+
+pub fn from_date(date: Str, scene: fn()) {
   settings = ["ADMIN_NAME=root", "ADMIN_PASSWORD=root password"]
   scenarios.run(main.main, autostart: false, settings: settings, () => {
-    set_clock(noon("2027-01-08"))
+    set_clock(noon(date))
     start([])
     scene()
   })
