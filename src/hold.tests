@@ -113,13 +113,14 @@ test "a confirmation ends a hold behind the last record, and the next record fol
 }
 
 test "on hold, no route records anything or closes a day" {
+  jump = each(8, -8) * day
   in_january(() => {
     root = signed_in("root")
     (alba, nigra) = (add_taxon(root, "species", "alba"), add_taxon(root, "species", "nigra"))
     (rubra, rosea) = split_in_two(root, alba, "rubra", "rosea")
     image = photograph(root, "S1")
     (records, files) = (stored_rows("signatures").size, anonymous().get("/folders/~unidentified"))
-    move_clock(8 * day)
+    move_clock(jump)
     for reply in [
       upload("S2"),
       root.with_header("content-type", "image/tiff")
@@ -132,17 +133,22 @@ test "on hold, no route records anything or closes a day" {
       post_rule(root, alba, "Kenya", rosea),
       post_identification(root, "S1", nigra),
       post_label(root, "S1", "nigra"),
+      root.post("/specimens/S1/identifications", `{"name":"nigra","determined_on":"2027-01-08"}`),
       root.put("/specimens/S1/locality", `{"locality":["Kenya"]}`),
     ] {
       expect is_held(reply)
     }
 
-    for path in ["/folders", "/folders/nigra", "/taxa/{alba}", "/specimens/S1", "/images/{image}"] {
-      for date in ["2027-01-08", "2027-01-15"] {
-        expect is_held(anonymous().get("{path}?as_of={date}"))
-      }
+    // These are the days that have ended by the clock and aren't closed, and those that it shows.
+    (unclosed, shown): (List<Str>, List<Str>) = if jump > 0s {
+      (["2027-01-08", "2027-01-15"], ["2027-01-07", "2027-01-16"])
+    } else {
+      ([], ["2027-01-07", "2027-01-08"])
+    }
 
-      for query in ["", "?as_of=2027-01-07", "?as_of=2027-01-16"] {
+    for path in ["/folders", "/folders/nigra", "/taxa/{alba}", "/specimens/S1", "/images/{image}"] {
+      for date in unclosed { expect is_held(anonymous().get("{path}?as_of={date}")) }
+      for query in shown.map(date => "?as_of={date}") + [""] {
         expect anonymous().get("{path}{query}").status()
           == if query.ends_with("07") and path != "/folders" { 404 } else { 200 }
       }
@@ -152,10 +158,13 @@ test "on hold, no route records anything or closes a day" {
       expect root.get(url).status() == 200
     }
 
-    expect is_held(anonymous().get("/names?name=nigra&as_of=2027-01-15"))
+    for date in unclosed {
+      expect is_held(anonymous().get("/names?name=nigra&as_of={date}"))
+    }
+
     expect anonymous().get("/names?name=nigra").int_at("total") == 1
     expect stored_rows("signatures").size == records
-    move_clock(-8 * day)
+    move_clock(-jump)
     expect upload("S3").text_at("specimens.0.citation").starts_with("/citations/2027-01-08/")
   })
 }
@@ -262,12 +271,14 @@ test "whatever fails, a hold that an admin was told had ended stays ended" {
 // has what each citation and past date gave.
 type Timekeeper { trusted: Moment, settled: Moment, answers: Map<Text, List<u8>> = Map() }
 
-fn Timekeeper.is_on_hold(self) -> Bool { Clock.now() > @trusted + 7 * day }
+fn Timekeeper.is_ahead(self) -> Bool { Clock.now() > @trusted + 7 * day }
+fn Timekeeper.is_on_hold(self) -> Bool { @is_ahead() or Clock.now() < @trusted - 7 * day }
 
 // Does something to the clock or the server, and then lets it run. The clock is never left within
-// a day of the limit, where either answer would do.
+// five hours of a limit, where either answer would do.
 fn Timekeeper.disturb(edit self, edit rng: random.Rng) {
-  to = @trusted + pick(edit rng, [-400, -2, 0, 3, 5, 9, 30, 400]) * day
+  days = pick(edit rng, [-400, -30, -9, -8, -2, 0, 3, 5, 9, 30, 400])
+  to = @trusted + days * day + if days < -7 { 5h + 10m } else { 0s }
   match rng.below(5) {
     0 | 1 => set_clock(to)
     2 => {
@@ -280,13 +291,14 @@ fn Timekeeper.disturb(edit self, edit rng: random.Rng) {
       is_right = rng.below(2) == 0
       reply = confirm("{time.date(Clock.now() + if is_right { 0s } else { day })}")
       expect reply.status() == if is_right { 200 } else { 409 }
-      if is_right { @trusted = max(@trusted, Clock.now()) }
+      if is_right { @trusted = Clock.now() }
     }
   }
 
-  was_on_hold = @is_on_hold()
+  // A clock that's behind catches up by running, and one that's ahead never does.
+  was_ahead = @is_ahead()
   wait(pick(edit rng, [1, 1, 10]) * day, jumps: 12)
-  if not was_on_hold { @trusted = max(@trusted, Clock.now()) }
+  if not was_ahead { @trusted = max(@trusted, Clock.now()) }
 }
 
 fn Timekeeper.try_upload(edit self) {

@@ -132,10 +132,14 @@ pub State is saved_state.Stored {
       tx.keeps_rule("no change runs ahead of the clock", latest <= max(tx.now, before.latest + 1us))
     proved require is_timely
 
-    // A record is dated by a step of `latest`, just as a day is closed.
-    is_held = before.is_on_hold(tx.now)
-    kept_hold =
-      tx.keeps_rule("a clock on hold dates nothing", not is_held or latest == before.latest)
+    // A record is dated by a step of `latest`, just as a day is closed. This doesn't ask
+    // `is_on_hold`, so that it can't share a slip with it.
+    believed = max(before.trusted, before.latest)
+    is_held = believed > Moment.epoch() and not (-168h <= tx.now - believed <= 168h)
+    kept_hold = tx.keeps_rule(
+      "a clock that's over seven days off dates nothing",
+      not is_held or latest == before.latest,
+    )
     proved require kept_hold
 
     trusts_only_clock = tx.keeps_rule(

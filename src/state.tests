@@ -105,3 +105,10 @@ test "past seven days, nothing is dated or closed, and only an admin can trust t
   expect is_allowed_after(gap, roles.admin, (state, now) => state.trust(now))
   expect not is_allowed_after(gap, roles.admin, (state, now) => state.trust(now + 1us))
 }
+
+test "over seven days behind, nothing is dated" {
+  (gap, is_off_hold) = each((-168h, true), (-168h - 1us, false))
+  expect is_allowed_after(gap, roles.owner, (state, now) => {
+    _ = state.begin_change(now, unsigned)
+  }) == is_off_hold
+}
