@@ -11,7 +11,7 @@
 5. A folder's total counts each image once, however many of its specimens appear, and leaves none out.
 6. Only curators change names and identifications, and only the museum's staff add images.
 7. Whoever runs the server can shut out any account, and no staff member can change an account of a higher role.
-8. No record is dated, and no day is closed, by a clock that's on hold.
+8. No record is dated, and no day is closed, by a clock that's unconfirmed and over seven days off, either way.
 9. Every name that a taxon has had finds it for ever, and each specimen that's identified as it is in or below one of its `folders`.
 10. A name that fits several taxa never identifies a specimen.
 11. If a specimen's labels have different dates, and I withdraw none, the newest counts in whatever order I type them.
@@ -48,8 +48,8 @@
 - A new number, place or name of a taxon can't have an invisible character, such as a zero-width space or a soft hyphen, except a joiner or a variation selector after a character that isn't ASCII. Nor can it have two spaces in a row, or any white space but the ordinary space. Those get 400. An identification or a rule that was stored with one of them can still be changed or withdrawn, and such a number's locality can be emptied.
 - A citation also works if the image had left that path before its date, or if its date is in the future. Browsing as of a future date is refused.
 - Today's folders can change until midnight. The first read as of a day that has ended closes that day for good, and gets 503 `day_not_closed` if that can't be saved. If the server's clock is set back, new records are dated just after the last record or the last closed day, whichever is later.
-- A citation that's given out on hold bears the clock's date, even if that's a year ahead.
-- The trusted time never goes back, even if an admin confirms an earlier date. It's saved at each start and every hour, so a week in which nothing can be saved, as on a full disk, brings a hold just as a long stop does.
+- A citation that's given out on hold bears the clock's date, even if that's a year ahead. If the clock is behind the last record or closed day, it bears that one's date, and `as_of` takes no later date.
+- Only a confirmation takes the trusted time back. It's saved at each start, with each record and every hour, so a week in which nothing can be saved, as on a full disk, brings a hold just as a long stop does.
 - Older data with no record and no closed day trusts the clock, as new data does.
 - Any photographer may correct any image's numbers.
 - An account can only be changed from a higher role, and nobody can give a role above their own. So only an owner can disable an admin.

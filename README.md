@@ -32,15 +32,15 @@ curl -s $url$citation | cmp - drawer.jpg    # The citation still gives the same 
 
 ### If the clock is on hold
 
-A record's date can't be undone, so the service goes on hold while its clock is more than seven days past the latest time that it has trusted. It trusts the time that passes while it runs off hold, and remembers that across restarts. So a jump or a long stop brings a hold, and a quiet month doesn't. **A jump of seven days or less goes unnoticed,** and can still postdate records by that much. New data trusts the clock. Data from an earlier release starts from its last record or closed day, so it may be on hold as soon as you upgrade.
+A record's date can't be undone, so the service goes on hold while its clock is more than seven days ahead of the time that it trusts, or behind it. It trusts the time that passes while it runs off hold, and remembers that across restarts. So a jump, a flat battery or a long stop brings a hold, and a quiet month doesn't. **A clock that's wrong by seven days or less goes unnoticed,** and can still misdate records by that much. New data trusts the clock. Data from an earlier release starts from its last record or closed day, so it may be on hold as soon as you upgrade.
 
-On hold, a change to images, taxa, specimens or rules gets 503 `clock_unconfirmed` and records nothing. So does a read as of a day that has ended but isn't closed yet, since that would close it. Logging in, accounts, citations and all other reads still work.
+On hold, a change to images, taxa, specimens or rules gets 503 `clock_unconfirmed` and records nothing. So does a read as of a day that has ended by the clock but isn't closed yet, since that would close it. Logging in, accounts, citations and all other reads still work.
 
-Neither waiting nor restarting ends a hold. If the clock is wrong, put it right, and the hold ends once it's back within the seven days. If it's right, have an admin send today's date in UTC, taken from a calendar and not from the server:
+Restarting doesn't end a hold. If the clock is wrong, put it right, and the hold ends once it's back within the seven days, which one that's behind also reaches by running. If it's right, have an admin send today's date in UTC, taken from a calendar and not from the server:
 
     send $url/clock --json '{"today": "2027-02-08"}'
 
-That gets 200 if it's the clock's date, on hold or not, and otherwise 409 `wrong_date`.
+That gets 200 if it's the clock's date, on hold or not, and otherwise 409 `wrong_date`. The clock's time is then the trusted time, even if that's earlier. New records still come after the last record and the last closed day, so if those were postdated, new ones are too until the clock catches up.
 
 ### If an owner has left, or their password has leaked
 
@@ -97,7 +97,7 @@ Files, matches and review lists come in pages: pass `limit` (100, and at most 1,
 **Proved.** The proofs are about the functions that store records and work out answers from them. **That a route records what it was sent, and shows what those functions return, is only tested.** The proofs don't rule out a panic, or a request that runs out of time or memory, and they trust the store library. A day is *closed* by the first read as of that day once it has ended, and nothing can be recorded in it after that.
 
 - **Records.** No route changes or removes a record or an image. Each new record is dated after all the earlier ones and every closed day, and no further ahead of the clock than that takes.
-- **Holds.** While the clock is on hold, nothing adds a record or closes a day. The service never trusts a time that the clock hasn't reached. When a hold begins and ends is only tested.
+- **Holds.** While the clock is more than seven days from the trusted time, either way, nothing adds a record or closes a day. The only time that's ever saved as trusted is the clock's, and a confirmation makes that the trusted time and ends a hold. That the trusted time keeps up with a running clock is only tested.
 - **Citations and old paths.** A citation finds its image exactly if the image had been filed at that path by that date, and an old path if it ever had. Once either has found an image, it finds the same one after any changes, and its route sends no other file. Writing a path into a URL, reading it back and keeping the bytes on disk are only tested.
 - **Past dates.** `as_of` shows a day that has ended only once that day is closed. No later change alters these as of that day (src/past.stet):
   - which folder a path names, its total, its files, and its subfolders' names and totals
@@ -113,7 +113,7 @@ Files, matches and review lists come in pages: pass `limit` (100, and at most 1,
 
 No proof covers how a name is spelled in a path, or how case and spacing are ignored in names and places. **Ignoring case fails for the Turkish ı and İ,** so a specimen from "AĞRI" misses the rule for "Ağrı". [REVIEWS.md](REVIEWS.md) has that and the other known bugs.
 
-**Checked at every save:** only curators change taxa, identifications, localities and rules, only staff change images, and only an admin's change ends a hold. What's proved under Records and Holds is checked then too.
+**Checked at every save:** only curators change taxa, identifications, localities and rules, only staff change images, and only an admin's change ends a hold or takes the trusted time back. What's proved under Records and Holds is checked then too.
 
 **Only tested**
 - That the routes record what they're sent and show what those functions return, with paging, redirects, `see_also`, the review lists and the cache of folders' pages. The functions are compared with a plain model at every moment of random histories, and the routes on each of several days, with the clock set back and after a power failure.

@@ -126,7 +126,7 @@ test "a stored name that would now be refused is found, as it's stored or with a
 }
 
 test "older data is trusted as far as its last record" {
-  (stop, status) = each((6 * day, 201), (8 * day, 503))
+  (stop, status) = each((6 * day, 201), (8 * day, 503), (-6 * day, 201), (-8 * day, 503))
   with_older_data(() => {
     move_clock(stop)
     start([])

@@ -18,9 +18,13 @@ pub type State {
   // The moment of the last change, or the end of a day that was closed after it. All that follows
   // is dated later, so the records up to here are final.
   pub readonly latest: Moment = Moment.epoch(),
-  // The latest time on the clock that has been believed. It's apart from `latest`, since believing
-  // the clock closes no day, and so a small jump leaves no mark on the records by itself.
+  // The latest time on the clock that has been believed, since it was last confirmed. It's apart
+  // from `latest`, since believing the clock closes no day, and so a small jump leaves no mark on
+  // the records by itself.
   trusted: Moment = Moment.epoch(),
+  // Whether the last confirmation was of a time before `latest`, which then says nothing of the
+  // clock.
+  is_postdated: Bool = false,
   signatures: store.Table<Moment, Signature> = store.Table(),
   pub taxa: Classification = Classification(),
   pub specimens: Specimens = Specimens(),
@@ -35,27 +39,36 @@ pub fn State.new() -> State { State {} }
 
 const max_unconfirmed_time = 7 * 24h
 
-// Returns whether the clock is too far ahead to date a record or close a day. Data from an earlier
-// release has only `latest` to go by, and new data has nothing, so it takes the clock's word.
+// An earlier release didn't always save `trusted`, so its data may have only `latest` to go by.
+fn State.trusted_time(self) -> Moment {
+  if @is_postdated { @trusted } else { max(@trusted, @latest) }
+}
+
+// Returns whether the clock is too far off to date a record or close a day. New data has nothing to
+// go by, so it takes the clock's word.
 pub fn State.is_on_hold(self, now: Moment) -> Bool {
-  last_trusted = max(@trusted, @latest)
-  last_trusted > Moment.epoch() and now > last_trusted + max_unconfirmed_time
+  trusted = @trusted_time()
+  trusted > Moment.epoch()
+    and (now > trusted + max_unconfirmed_time or now < trusted - max_unconfirmed_time)
 }
 
 pub fn State.check_clock(self, now: Moment) {
   if @is_on_hold(now) {
-    fail error.new(
-      503,
-      "the clock is on hold: put it right, or POST /clock",
-      code: "clock_unconfirmed",
+    fail error.with_client_message(
+      error.unavailable("the clock is on hold", code: "clock_unconfirmed"),
+      "the clock is over seven days off: put the clock right or confirm it with POST /clock",
     )
   }
 }
 
-pub fn State.trust(edit self, now: Moment) {
-  claim not @is_on_hold(now)
+pub fn State.trust(edit self, now: Moment) { @trusted = max(@trusted, now) }
 
-  @trusted = max(@trusted, now)
+// Takes an admin's word for the time. That leaves `latest` alone, so records keep their order.
+pub fn State.confirm(edit self, now: Moment) {
+  claim @trusted_time() == now and not @is_on_hold(now)
+
+  @trusted = now
+  @is_postdated = now < @latest
 }
 
 // Begins a change, and returns the moment to record its rows under. That's `now`, unless the clock
@@ -76,6 +89,7 @@ pub fn State.close_through(edit self, end: Moment) { @latest = max(@latest, end)
 // Begins a route's change, in the name of its caller.
 pub fn State.sign(edit self, tx: Tx, note: Note) -> Moment {
   @check_clock(tx.now)
+  @trust(tx.now)
   member = tx.members.get(tx.user_id) else panic("an account is never removed")
   @begin_change(tx.now, Signature { by: member.name, note })
 }
@@ -109,7 +123,8 @@ pub State is saved_state.Stored {
 
   fn rules(before: State, after: State, edit tx: Tx) {
     // A new table won't compile until it's listed here.
-    State { latest, trusted, signatures, taxa, specimens: records, images: photos } = after
+    State { latest, trusted, is_postdated, signatures, taxa, specimens: records, images: photos } =
+      after
 
     span = history.Span { after: before.latest, through: latest }
     past_is_kept = before.latest <= latest
@@ -134,7 +149,7 @@ pub State is saved_state.Stored {
 
     // A record is dated by a step of `latest`, just as a day is closed. This doesn't ask
     // `is_on_hold`, so that it can't share a slip with it.
-    believed = max(before.trusted, before.latest)
+    believed = before.trusted_time()
     is_held = believed > Moment.epoch() and not (-168h <= tx.now - believed <= 168h)
     kept_hold = tx.keeps_rule(
       "a clock that's over seven days off dates nothing",
@@ -144,13 +159,13 @@ pub State is saved_state.Stored {
 
     trusts_only_clock = tx.keeps_rule(
       "only the clock's time is trusted",
-      before.trusted <= trusted <= max(before.trusted, tx.now),
+      trusted == before.trusted or trusted == tx.now,
     )
     proved require trusts_only_clock
-    tx.guard_rule(
-      "only an admin ends a hold",
-      tx.role >= roles.admin or not is_held or trusted == before.trusted,
-    )
+
+    confirms_nothing = is_postdated == before.is_postdated
+      and if is_held { trusted == before.trusted } else { trusted >= before.trusted }
+    tx.guard_rule("only an admin confirms the clock", tx.role >= roles.admin or confirms_nothing)
 
     classifies_nothing = taxa.only_grew(before.taxa, history.no_time)
       and records.only_grew(before.specimens, history.no_time)

@@ -112,3 +112,8 @@ test "over seven days behind, nothing is dated" {
     _ = state.begin_change(now, unsigned)
   }) == is_off_hold
 }
+
+test "only an admin can confirm an earlier time" {
+  (gap, role) = (each(-1us, -169h), each(roles.curator, roles.admin))
+  expect is_allowed_after(gap, role, (state, now) => state.confirm(now)) == (role == roles.admin)
+}

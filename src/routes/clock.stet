@@ -23,7 +23,7 @@ fn confirm(admin: Admin, request: Request, confirmation: Confirmation) -> Respon
       fail error.conflict("that isn't the clock's date in UTC", code: "wrong_date")
     }
 
-    state.trust(tx.now)
+    state.confirm(tx.now)
     http.json_of(200, confirmation)
   })
 }

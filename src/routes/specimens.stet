@@ -126,8 +126,8 @@ fn identify(
   specimen = number_to_record(number)
   given = new.given()
   database.write(request, curator.caller, (state, tx) => {
+    at = state.sign(tx, new.note)  // This comes first, since a clock on hold can't judge a date.
     date = new.determined_on.map(text => dates.read_label_date(text, time.date(tx.now)))
-    at = state.sign(tx, new.note)
     check_if_new(state, specimen, at)
     match given {
       :id(species) => state.specimens.identify(state.taxa, specimen, species, at, date)
