@@ -5,10 +5,13 @@ import server/saved_state
 import server/scenarios { anonymous, day, move_clock, run_command, start }
 import ./classification { Name, Part, Taxon }
 import ./main
-import ./museum { post_identification, post_rule, post_taxon, signed_in, whereabouts }
+import ./museum {
+  collected_at, identify_as, photograph, png, post_identification, post_rule, post_taxon, signed_in,
+  whereabouts,
+}
 import ./roles
 import ./specimens { Number, PlaceName, Rule }
-import ./state { database, Signature, State }
+import ./state { database, Note, Signature, State }
 
 with scenarios
 
@@ -46,14 +49,38 @@ fn add_older_records(edit state: State, now: Moment) {
   }
 }
 
-fn save_older_data() {
+// A split has rules for Turkey and for four of its provinces, and T is from one of those, in
+// capitals. Each record is a second after the last.
+fn add_turkish_records(edit state: State, now: Moment) {
+  unsigned = Signature { by: "root", note: "" }
+  named = state.begin_change(now - 10s, unsigned)
+  state.taxa.add("genus", Taxon { rank: :genus, name: "Polyommatus", parent: none }, named)
+  state.taxa.add("alba", Taxon { rank: :species, name: "alba", parent: "genus" }, named)
+  parts = [Part { id: "west", new_name: "west" }, Part { id: "east", new_name: "east" }]
+  state.taxa.split("alba", parts, state.begin_change(now - 9s, unsigned))
+  for i, places in ["Turkey", "Turkey/Ağrı", "Turkey/İzmir", "Turkey/Mersin", "Turkey/Iğdır"] {
+    at = state.begin_change(now - 8s + i * 1s, Signature { by: "root", note: Note(places) })
+    locality = places.split('/').map(place => PlaceName(place))
+    rule = Rule { locality, species: if i == 0 { "west" } else { "east" } }
+    specimens.add_older_rule(edit state.specimens, "alba", rule, at)
+  }
+
+  at = state.begin_change(now, unsigned)
+  specimens.add_older_specimen(edit state.specimens, "T", "alba", ["Turkey", "AĞRI"], at)
+}
+
+fn save_older_data(is_turkish: Bool) {
   with saved_state.Store = database.open() {
     members.add_admin_from_env_with(
       "ADMIN_NAME",
       "ADMIN_PASSWORD",
       database,
       roles.owner,
-      (draft, _) => { add_older_records(edit draft.state, draft.tx.now) },
+      (draft, _) => if is_turkish {
+        add_turkish_records(edit draft.state, draft.tx.now)
+      } else {
+        add_older_records(edit draft.state, draft.tx.now)
+      },
     )
   }
 }
@@ -61,7 +88,7 @@ fn save_older_data() {
 // With no argument, this is the server.
 fn either_release() -> u8 {
   if Env.args().is_empty() { return main.main() }
-  save_older_data() catch e {
+  save_older_data(Env.args()[0] == "turkish") catch e {
     Log.line("{e}")
     return 1
   }
@@ -70,10 +97,12 @@ fn either_release() -> u8 {
 }
 
 // The server hasn't been started when `scene` begins.
-fn with_older_data(scene: fn()) {
+fn with_older_data(scene: fn()) { with_data("older", scene) }
+
+fn with_data(kind: Str, scene: fn()) {
   settings = ["ADMIN_NAME=root", "ADMIN_PASSWORD=root password", "DATA=data"]
   scenarios.run(either_release, autostart: false, settings: settings, () => {
-    expect run_command("older").exit_code == 0
+    expect run_command(kind).exit_code == 0
     scene()
   })
 }
@@ -132,5 +161,46 @@ test "older data is trusted as far as its last record" {
     start([])
     expect whereabouts("named A  B") == "placed_by_rule rubra"
     expect post_taxon(signed_in("root"), "genus", "Aus").status() == status
+  })
+}
+
+fn rules_of_alba(query: Str) -> List<Text> {
+  reply = anonymous().get("/taxa/alba{query}")
+  List.filled_by(reply.int_at("rules.size"), i => reply.json_at("rules.{i}"))
+}
+
+test "a specimen that was misfiled by its capitals moves, and its past stays as it was" {
+  with_data("turkish", () => {
+    start([])
+    curator = signed_in("root")
+    image = photograph(curator, "T")
+    cited = anonymous().get("/images/{image}").text_at("specimens.0.citation")
+    expect cited == "/citations/2027-03-01/Polyommatus/west/{image}"
+    rules = rules_of_alba("")
+    move_clock(day)
+    if each(true, false) {
+      collected_at(curator, "T", "Turkey/AĞRI")
+    } else {
+      identify_as(curator, "T", "alba")
+    }
+
+    for _ in 0..2 {
+      expect whereabouts("T") == "placed_by_rule Polyommatus/east"
+      expect whereabouts("T", "?as_of=2027-03-01") == "placed_by_rule Polyommatus/west"
+      for (part, total) in [("west", 1), ("east", 0)] {
+        expect anonymous().get("/folders/Polyommatus/{part}?as_of=2027-03-01").int_at("total")
+          == total
+        expect anonymous().get("/files/Polyommatus/{part}/{image}").bytes() == png("T")
+      }
+
+      expect anonymous().get(cited).bytes() == png("T")
+      expect anonymous().get(cited.replace("west", "east")).status() == 404
+
+      // Each rule keeps its spelling, its date and its note.
+      expect rules_of_alba("?as_of=2027-03-01") == rules
+        and rules_of_alba("").sorted() == rules.sorted()
+
+      start([])
+    }
   })
 }

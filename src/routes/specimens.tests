@@ -152,3 +152,31 @@ test "a character that nobody can see doesn't hide a specimen from its rule" {
     expect whereabouts("S1") == "unresolved alba~unresolved" and pasted.status() == 400
   })
 }
+
+test "in a place, I, i, İ and ı are one letter, and other accents count" {
+  with_server(() => {
+    curator = signed_in("root")
+    genus = add_taxon(curator, "genus", "Polyommatus")
+    alba = add_taxon(curator, "species", "alba", genus)
+    (west, east) = split_in_two(curator, alba, "west", "east")
+    expect post_rule(curator, alba, "Turkey", west).status() == 200
+    for place in ["Ağrı", "İzmir", "Mersin", "Iğdır"] {
+      expect post_rule(curator, alba, "Turkey/{place}", east).status() == 200
+    }
+
+    for place in ["AĞRI", "İZMİR", "izmir", "IZMIR", "MERSİN", "IĞDIR", "Agri", "Ízmir"] {
+      identify_as(curator, place, alba)
+      collected_at(curator, place, "Turkey/{place}")
+      part = if place is "Agri" | "Ízmir" { "west" } else { "east" }
+      expect whereabouts(place) == "placed_by_rule Polyommatus/{part}"
+    }
+
+    withdrawal = `{"locality":["TURKEY","AĞRI"],"species":null}`
+    expect curator.post("/taxa/{alba}/rules", withdrawal).int_at("rules.size") == 4
+    expect whereabouts("AĞRI") == "placed_by_rule Polyommatus/west"
+
+    // Taxa's names still tell them apart.
+    for name in ["agri", "agrı"] { _ = add_taxon(curator, "species", name, genus) }
+    expect anonymous().get("/names?name=AGRI").int_at("total") == 1
+  })
+}
