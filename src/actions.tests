@@ -7,7 +7,18 @@ import ./model { Action, Kind, Model, range_of, species_rank }
 // some begin or end with another.
 pub const numbers: List<Text> = ["S 1/2", "S1", "S10", "s1"]
 pub const names: List<Text> = ["a", "A", "b", "a b", "ab", "é", "É", "sp. 1?"]
-const areas: List<List<Text>> = [["K"], ["K", "C"], ["k", "c"], ["K", "C", "M"], ["KC"], ["T", "C"]]
+
+const areas: List<List<Text>> = [
+  ["K"],
+  ["K", "C"],
+  ["k", "c"],
+  ["K", "C", "M"],
+  ["KC"],
+  ["T", "C"],
+  ["K", "ı"],
+  ["k", "İ"],
+]
+
 const old_dates: List<Text> = ["1957", "1957-01-01", "1957-01-31", "1957-02", "1998"]
 
 type Step =

@@ -109,7 +109,9 @@ pub fn Model.matches(self, name: Str) -> List<Int> {
 // Returns the folders that a match should have.
 pub fn Model.folders_of(self, kind: Int) -> List<Text> { Set.of(@legacy(kind)).keys().sorted() }
 
-fn written(area: [Text]) -> Text { area.map(place => "{unicode.lower(place)}/").join("") }
+fn written(area: [Text]) -> Text {
+  area.map(place => "{unicode.lower(place.replace("İ", "i").replace("ı", "i"))}/").join("")
+}
 
 // Returns the error that an action should get, if any.
 pub fn Model.refusal(self, action: Action) -> Text? {
