@@ -42,6 +42,10 @@ Restarting doesn't end a hold. If the clock is wrong, put it right, and the hold
 
 That gets 200 if it's the clock's date, on hold or not, and otherwise 409 `wrong_date`. The clock's time is then the trusted time, even if that's earlier. New records still come after the last record and the last closed day, so if those were postdated, new ones are too until the clock catches up.
 
+### If older data has Turkish places
+
+In places, I, i, İ and ı count as one letter, but earlier releases told them apart. **A specimen that one of those misfiled stays where it is until its locality is sent again,** or until a curator records any other locality, identification or rule. The first such record refiles all of them, from that moment on, so past dates and citations answer as before. If two rules then name one place, the later counts, and the other is no longer listed.
+
 ### If an owner has left, or their password has leaked
 
 1. Restart the server with an `ADMIN_NAME` that no account has ever had, and a new `ADMIN_PASSWORD`. That adds an owner who can change every earlier account, and whom none of them can change. A name that's in use adds nobody and resets nothing.
@@ -111,7 +115,7 @@ Files, matches and review lists come in pages: pass `limit` (100, and at most 1,
 - **Merges and splits.** Only merges and locality rules move a specimen on from the species that it was identified as. It's `unresolved` exactly when it comes to a split where no rule matches it, and of the rules that match, the narrowest wins. It's `undetermined` exactly when it's identified as a genus or a wider taxon. Which rules match a locality is only tested, and so is whether a placed specimen shows as `identified` or `placed_by_rule`.
 - **Totals.** Each folder's total is the number of different images that show a specimen in or below it. A file that's uploaded twice is two images. A folder of files lists each image once, and a folder of folders lists its accepted taxa and any other subfolder that has an image.
 
-No proof covers how a name is spelled in a path, or how case and spacing are ignored in names and places. **Ignoring case fails for the Turkish ı and İ,** so a specimen from "AĞRI" misses the rule for "Ağrı". [REVIEWS.md](REVIEWS.md) has that and the other known bugs.
+No proof covers how a name is spelled in a path, or how case and spacing are ignored in names and places.
 
 **Checked at every save:** only curators change taxa, identifications, localities and rules, only staff change images, and only an admin's change ends a hold or takes the trusted time back. What's proved under Records and Holds is checked then too.
 
@@ -119,6 +123,7 @@ No proof covers how a name is spelled in a path, or how case and spacing are ign
 - That the routes record what they're sent and show what those functions return, with paging, redirects, `see_also`, the review lists and the cache of folders' pages. The functions are compared with a plain model at every moment of random histories, and the routes on each of several days, with the clock set back and after a power failure.
 - That each number and name that's accepted can be used in a URL, even in the longest path, and that no new number, name or place hides an invisible character or an odd space.
 - That jumps, stops and quiet months bring a hold or don't, which is compared with a plain model over random histories of the clock, and that citations and past dates answer the same throughout.
+- That a rule covers its place in any case, which is tried with every letter that has cases, and which of the older rules count once the Turkish i's are one letter.
 - That a misspelt or empty query parameter is refused, and saves nothing.
 - Which role may call each route, who may change whose account, and what survives crashes, disk faults and races.
 

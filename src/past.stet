@@ -193,7 +193,7 @@ pub proof fn image_stays(before: State, after: State, name: ImageName, at: Momen
 
 // Whether the records that held in `one` at `at` are those that held in `other` at `then`.
 spec fn alike(one: State, at: Moment, other: State, then: Moment) -> Bool {
-  every key: Text {
+  one.specimens.has_one_i(at) == other.specimens.has_one_i(then) and every key: Text {
     one.taxa.version(key, at) == other.taxa.version(key, then)
       and one.specimens.label(key, at) == other.specimens.label(key, then)
       and one.specimens.origin(key, at) == other.specimens.origin(key, then)

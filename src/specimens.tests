@@ -28,14 +28,18 @@ fn split_taxa() -> Classification {
   taxa
 }
 
-// Returns a place in each case, by the usual rules and by the Turkish ones.
+// Returns a place in each case, by the usual rules and by the Turkish ones. Its accents are taken
+// apart first, since otherwise `upper` can move one from a Greek vowel to the iota under it.
 fn cases_of(place: Str) -> List<Text> {
-  [unicode.nfc(place), unicode.nfd(place)].flat_map(form => [
-    unicode.upper(form),
-    unicode.lower(form),
-    unicode.upper(form.replace("i", "İ")),
-    unicode.lower(form.replace("I", "ı").replace("İ", "i")),
-  ])
+  apart = unicode.nfd(place)
+  cases = [
+    unicode.upper(apart),
+    unicode.lower(apart),
+    unicode.upper(apart.replace("i", "İ")),
+    unicode.lower(apart.replace("I\u{307}", "i").replace("I", "ı")),
+  ]
+
+  cases.flat_map(written => [written, unicode.nfc(written)])
 }
 
 test "a rule covers its place in any case, whatever the letter, and never with another accent" {
