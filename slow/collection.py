@@ -71,5 +71,4 @@ with Service() as service:
     # A bare epithet is checked against the species of that name in every genus.
     add("species", "sp. 1", None)
     assert service.timed("POST", "/specimens/new/identifications", {"name": "sp. 1"}, statuses=[409])["error"] == "ambiguous_name"
-    with open(f"/proc/{service.process.pid}/status") as status:
-        print(*[line.strip() for line in status if line.startswith("VmHWM")])
+    print(service.peak_megabytes(), "MB at most")

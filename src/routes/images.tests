@@ -1,5 +1,8 @@
 import server/scenarios { anonymous, day, power_loss, start, wait }
-import /src/museum { hire, photograph, png, post_image, signed_in, whereabouts, with_server }
+import /src/museum {
+  add_taxon, identify_as, in_january, hire, photograph, png, post_image, signed_in, whereabouts,
+  with_server,
+}
 
 with scenarios
 
@@ -46,6 +49,33 @@ test "a mistyped number is corrected from that day on" {
     expect pat.get("/specimens/S22").status() == 404
     expect pat.get("/specimens/S22?as_of=2027-03-01").text_at("images.0") == name
     expect pat.get("/images/{name}?as_of=2027-03-01").text_at("specimens.1.number") == "S22"
+  })
+}
+
+test "each day keeps the list that a drawer had, however often that was sent" {
+  in_january(() => {
+    root = signed_in("root")
+    identify_as(root, "A", add_taxon(root, "species", "safitza"))
+    name = photograph(root, "A")
+    for (list, times) in [(`["B"]`, 2), (`["A","B"]`, 1)] {
+      wait(day)
+      for _ in 0..times {
+        expect root.put("/images/{name}/specimens", "\{\"specimens\":{list}}").status() == 200
+      }
+    }
+
+    wait(day)
+    for _ in 0..2 {
+      for (date, identified, unidentified) in [("08", 1, 0), ("09", 0, 1), ("10", 1, 1)] {
+        for (path, total) in [("/safitza", identified), ("/~unidentified", unidentified), ("", 1)] {
+          expect anonymous().get("/folders{path}?as_of=2027-01-{date}").int_at("total") == total
+        }
+      }
+
+      expect anonymous().get("/citations/2027-01-09/~unidentified/{name}").bytes() == png("A")
+      expect anonymous().get("/citations/2027-01-08/~unidentified/{name}").status() == 404
+      start([])
+    }
   })
 }
 

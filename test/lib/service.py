@@ -12,11 +12,14 @@ PNG = b"\x89PNG\r\n\x1a\n"
 class Service:
     """Runs in the current folder, and is killed at the end of its `with`."""
 
+    def __init__(self, program=None):
+        self.program = program or os.environ["PROGRAM"]
+
     def __enter__(self):
         admin = {"ADMIN_NAME": "root", "ADMIN_PASSWORD": "a long password"}
         with open("server.log", "ab") as log:
             self.process = subprocess.Popen(
-                [os.environ["PROGRAM"]], env=os.environ | admin, stdout=subprocess.PIPE, stderr=log
+                [self.program], env=os.environ | admin, stdout=subprocess.PIPE, stderr=log
             )
         self.connections, self.headers = threading.local(), {}
         try:
@@ -31,6 +34,10 @@ class Service:
     def __exit__(self, *_):
         self.process.kill()
         self.process.wait()
+
+    def peak_megabytes(self):
+        with open(f"/proc/{self.process.pid}/status") as status:
+            return next(int(line.split()[1]) >> 10 for line in status if line.startswith("VmHWM"))
 
     def open(self, method, path, body=None, headers={}):
         """Returns the response, unread. A dict is sent as JSON."""
