@@ -10,4 +10,4 @@ import sys
 sys.path.insert(0, os.path.join(os.path.dirname(os.path.abspath(__file__)), "..", "test", "lib"))
 import drawers
 
-drawers.compare(600, [drawers.a_number_at_a_time, drawers.sent_again_unchanged], *sys.argv[1:])
+drawers.compare(600, *sys.argv[1:])

@@ -6,4 +6,4 @@ import sys
 sys.path.insert(0, os.path.join(os.path.dirname(os.path.abspath(__file__)), "lib"))
 import drawers
 
-drawers.compare(10, [drawers.a_number_at_a_time, drawers.sent_again_unchanged])
+drawers.compare(10)

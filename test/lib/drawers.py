@@ -22,6 +22,14 @@ def sent_again_unchanged(numbers):
     return [numbers] * (1 + REPEATS)
 
 
+def through_other_numbers(numbers):
+    return [[f"{number}-{i}" for number in numbers] for i in range(REPEATS)] + [numbers]
+
+
+def a_tenth_off_and_on(numbers):
+    return [numbers] + [numbers[SIZE // 10:], numbers] * REPEATS
+
+
 def record(service, drawers, way):
     def add(drawer):
         first, *later = way([f"NHMUK{drawer * SIZE + i:09}" for i in range(SIZE)])
@@ -48,10 +56,10 @@ def time_reads(service, drawers, title):
     return best
 
 
-def compare(drawers, ways, recorder=None):
+def compare(drawers, recorder=None):
     """With `recorder`, that program records the corrections, and PROGRAM only reads them."""
     usual = None
-    for way in [whole] + ways:
+    for way in [whole, a_number_at_a_time, sent_again_unchanged, through_other_numbers, a_tenth_off_and_on]:
         shutil.rmtree("data", ignore_errors=True)
         found = []
         with Service(recorder) as service:
