@@ -17,6 +17,7 @@
 11. If a specimen's labels have different dates, and I withdraw none, the newest counts in whatever order I type them.
 12. A specimen whose identifications have no dates is filed by the one that was recorded last.
 13. A rule covers its locality whatever the case of the letters.
+14. Browsing takes about as long however the images' lists were arrived at, and new corrections take memory only for what they change.
 
 ## Other rules
 - No image is ever destroyed. One can only be taken out of today's folders.
@@ -54,6 +55,7 @@
 - Only a confirmation takes the trusted time back. It's saved at each start, with each record and every hour, so a week in which nothing can be saved, as on a full disk, brings a hold just as a long stop does.
 - Older data with no record and no closed day trusts the clock, as new data does.
 - Any photographer may correct any image's numbers, and the last correction wins.
+- Sending a list again unchanged gets 200, and saves only its note and its author.
 - An upload is kept as it was sent, even if it's cut short or repeated.
 - An account can only be changed from a higher role, and nobody can give a role above their own. So only an owner can disable an admin.
 - An owner who's added by `ADMIN_NAME` ranks above every account that there was then, until they're demoted. Owners who are made through `/staff` rank with the first owner, whoever made them, and so do any that an earlier release added by `ADMIN_NAME`.

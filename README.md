@@ -98,7 +98,7 @@ Files, matches and review lists come in pages: pass `limit` (100, and at most 1,
 
 ## How far it's checked
 
-**Proved.** The proofs are about the functions that store records and work out answers from them. **That a route records what it was sent, and shows what those functions return, is only tested.** The proofs don't rule out a panic, or a request that runs out of time or memory, and they trust the store library. A day is *closed* by the first read as of that day once it has ended, and nothing can be recorded in it after that.
+**Proved.** The proofs are about the functions that store records and work out answers from them. **That a route records what it was sent, and shows what those functions return, is only tested.** The proofs don't rule out a panic, or a request that runs out of time or memory, and they trust the store library. They count only the lists whose keys the store reads back as they were written, and that it does so for every key is only tested. A day is *closed* by the first read as of that day once it has ended, and nothing can be recorded in it after that.
 
 - **Records.** No route changes or removes a record or an image. Each new record is dated after all the earlier ones and every closed day, and no further ahead of the clock than that takes.
 - **Holds.** While the clock is more than seven days from the trusted time, either way, nothing adds a record or closes a day. The only time that's ever saved as trusted is the clock's, and a confirmation makes that the trusted time and ends a hold. That the trusted time keeps up with a running clock is only tested.
@@ -113,6 +113,7 @@ Files, matches and review lists come in pages: pass `limit` (100, and at most 1,
 - **Identifying by name.** A name identifies a specimen only if exactly one taxon has had that full name, and then as that taxon. A bare epithet never does if another species has had it too. Which 409 a refused name gets, and `as_written`, are only tested.
 - **Labels' dates.** A specimen is filed by the identification with the latest stored date since its last withdrawal, and on a tie by the one recorded last. It's unidentified exactly if there's none. So the newest label counts in whatever order they were typed, and with no dates the last one does (src/lemmas/specimens.stet). Reading `determined_on` and storing the right day for it are only tested, and so is the list of identifications that's shown, with its `current`.
 - **Merges and splits.** Only merges and locality rules move a specimen on from the species that it was identified as. It's `unresolved` exactly when it comes to a split where no rule matches it, and of the rules that match, the narrowest wins. It's `undetermined` exactly when it's identified as a genus or a wider taxon. Which rules match a locality is only tested, and so is whether a placed specimen shows as `identified` or `placed_by_rule`.
+- **Corrections.** After a correction, an image shows exactly the numbers that it was given, whether the whole list is stored or only what changed.
 - **Totals.** Each folder's total is the number of different images that show a specimen in or below it. A file that's uploaded twice is two images. A folder of files lists each image once, and a folder of folders lists its accepted taxa and any other subfolder that has an image.
 
 No proof covers how a name is spelled in a path, or how case and spacing are ignored in names and places.

@@ -37,8 +37,9 @@ pub spec fn is_in_folder(state: State, number: Text, folder: [u8], at: Moment) -
 
 // Whether an image showed a specimen that was in this folder.
 pub spec fn is_filed(state: State, image: ImageName, folder: [u8], at: Moment) -> Bool {
-  state.images.list(image, at) is some(numbers)
-    and any number in numbers { is_in_folder(state, number, folder, at) }
+  any number: Text {
+    state.images.shows(image, number, at) and is_in_folder(state, number, folder, at)
+  }
 }
 
 pub spec fn had_been_filed(state: State, image: ImageName, folder: [u8], through: Moment) -> Bool {
@@ -76,19 +77,22 @@ fn was_filed(state: State, image: Str, folder: Str, through: Moment) -> Bool {
       if past.has(at) and not rest.has(at) { not is_filed(state, image, folder, at) }
     }
 
-    (stretch, list) = state.images.last_list(image, rest)
-    numbers = list else []
-    for done, number in numbers {
+    (since, stays) = state.images.last_stays(image, rest.through) else return false
+    for done, stay in stays {
       invariant every i in 0..done {
         every at: Moment {
-          if stretch.has(at) { not is_in_folder(state, numbers[i], folder, at) }
+          if past.has(at) and stays[i].since <= at <= stays[i].through {
+            not is_in_folder(state, stays[i].number, folder, at)
+          }
         }
       }
 
-      if search.finds(number, stretch) { return true }
+      if search.finds(stay.number, Span { after: stay.since - 1us, through: stay.through }) {
+        return true
+      }
     }
 
-    rest.through = stretch.after
+    rest.through = since - 1us
   }
 
   false

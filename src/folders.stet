@@ -317,7 +317,7 @@ pub fn contents(state: State, folder: Folder, at: Moment) -> Contents {
     :group(id) => subfolders_of(state, id, at)
     :species(id) | :undetermined(id) => files_of(state, specimens_of(state, [id], at), at)
     :unresolved(ids) => files_of(state, specimens_of(state, ids, at), at)
-    :unidentified => files_of(state, placement.unidentified(state, at), at)
+    :unidentified => listed(placement.unidentified(state, at))
   }
 }
 
@@ -431,30 +431,29 @@ fn tally_below(state: State, parent: TaxonId?, at: Moment) -> Tally {
     tally.add_all(subfolder, state.images.showing(number, at))
   }
 
+  if parent is none {
+    tally.add_all(unidentified_folder, placement.unidentified(state, at).keys())
+  }
+
   tally
 }
 
-// Returns the number of each specimen that was below `parent`, and the name of its subfolder. It
-// may leave out one that had no image.
+// Returns the number of each identified specimen that was below `parent`, and the name of its
+// subfolder.
 fn specimens_below(state: State, parent: TaxonId?, at: Moment) -> List<(Text, Text)> {
   claim every (number, name) in result { is_in_subfolder(state, parent, name, number, at) }
   claim every number: Text {
     every name: Text {
-      every image: ImageName {
-        if state.images.shows(image, number, at)
-            and is_in_subfolder(state, parent, name, number, at) {
-          result.has((number, name))
-        }
+      if is_in_subfolder(state, parent, name, number, at) {
+        result.has((number, name))
+          or (parent is none and name == unidentified_folder and is_placed(state, number, none, at))
       }
     }
   }
 
   placed = placed_below(state, parent, at)
-  if parent is some(id) {
-    return placed + specimens_of(state, [id], at).map(number => (number, copy undetermined_folder))
-  }
-
-  placed + placement.unidentified(state, at).map(number => (number, copy unidentified_folder))
+  id = parent else return placed
+  placed + specimens_of(state, [id], at).map(number => (number, copy undetermined_folder))
 }
 
 // Like `specimens_below`, but only for the subfolders that are taxa's.

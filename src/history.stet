@@ -45,6 +45,7 @@ pub fn recorded_at<K: store.SavedKey, V: Copy + Owned, By: store.Indexes<(K, Mom
   at: Moment,
 ) -> Moment? {
   claim result == last_recorded(rows, subject, at)
+  claim if result is some(since) { reads_back((subject, since)) }
 
   for row in rows.all().under(subject).through((subject, at)).reversed() {
     prove row.key().0 == subject and row.key().1 <= at
@@ -71,6 +72,77 @@ pub fn subjects_at<K: store.SavedKey + Equal, V: Copy + Owned, By: store.Indexes
   keys.filter_map(((subject, since)) => {
     if recorded_at(rows, subject, at) == since { some(subject) } else { none }
   })
+}
+
+// Whether the store reads a key back as it was written. It does for every key, but the prover knows
+// that only of one that a walk has given. It needs it to see that a search of an index misses no
+// row.
+pub spec fn reads_back<K: store.SavedKey>(key: (K, Moment)) -> Bool {
+  as_bound<K, store.ByIndex<(K, Moment)>>(key) == key
+}
+
+spec fn as_bound<K: store.SavedKey, O: store.Order<(K, Moment), Bool, store.InMemory>>(
+  key: (K, Moment),
+) -> O.Key? {
+  O.as_bound(key)
+}
+
+pub proof fn every_key_reads_back(key: (Text, Moment)) { tested claim reads_back(key) }
+
+// Like `recorded_at`, for just the rows that have this key in an index.
+pub fn recorded_with<V: Copy + Owned, By: store.Indexes<(Text, Moment), V>>(
+  rows: History<Text, V, By>,
+  by: pure fn(By) -> store.Index<Text>,
+  key: Str,
+  subject: Text,
+  at: Moment,
+) -> Moment? {
+  claim if result is some(since) {
+    since <= at
+      and reads_back((subject, since))
+      and rows.rows_with(by, key).get((subject, since)) is not none
+  }
+
+  claim every other: Moment {
+    if other <= at
+        and reads_back((subject, other))
+        and rows.rows_with(by, key).get((subject, other)) is not none {
+      result is some(since) and other <= since
+    }
+  }
+
+  for row in rows.all_with_key(by, key).under(subject).through((subject, at)).reversed() {
+    prove row.key().0 == subject and row.key().1 <= at
+    return row.key().1
+  }
+
+  none
+}
+
+// Nothing is past an `end` that's none.
+pub spec fn is_before(subject: Text, end: Text?) -> Bool {
+  if end is some(limit) { subject < limit } else { true }
+}
+
+// Returns the last subject that has ever had this key in an index, of those before `end`, or of all
+// if that's none. It takes no longer for a subject that has had the key in many rows.
+pub fn last_subject_with<V: Copy + Owned, By: store.Indexes<(Text, Moment), V>>(
+  rows: History<Text, V, By>,
+  by: pure fn(By) -> store.Index<Text>,
+  key: Str,
+  end: Text?,
+) -> Text? {
+  claim if result is some(last) { is_before(last, end) }
+  claim every other: (Text, Moment) {
+    if is_before(other.0, end)
+        and reads_back(other)
+        and rows.rows_with(by, key).get(other) is not none {
+      result is some(last) and other.0 <= last
+    }
+  }
+
+  for row in rows.all_with_key(by, key).before(end).reversed() { return row.key().0 }
+  none
 }
 
 // Returns what held for `subject` at a moment, or none if nothing had been recorded yet.

@@ -21,7 +21,7 @@ pub data Image { file: attachments.File, format: Format }
 
 pub type Numbers = List<Number> where it.size <= 5_000, "can have at most 5,000 specimens"
 
-// `specimen` has the numbers in every version of an image's list, current or not.
+// `specimen` has the numbers in every whole list, current or not.
 data ListIndexes { specimen: store.Index<Text> }
 
 ListIndexes is store.Indexes<(ImageName, Moment), Numbers> {
@@ -34,9 +34,34 @@ ListIndexes is store.Indexes<(ImageName, Moment), Numbers> {
   }
 }
 
+// The numbers that a correction put on an image's list, and those that it took off.
+data Amendment { added: List<Text>, removed: List<Text> }
+
+fn Amendment.size(self) -> Int { @added.size + @removed.size }
+
+data AmendmentIndexes { added: store.Index<Text>, removed: store.Index<Text> }
+
+AmendmentIndexes is store.Indexes<(ImageName, Moment), Amendment> {
+  fn add_keys(edit self, _key: (ImageName, Moment), amendment: Amendment) {
+    claim every key: Text {
+      @added.has(key) == ((old @added).has(key) or amendment.added.has(key))
+    }
+
+    claim every key: Text {
+      @removed.has(key) == ((old @removed).has(key) or amendment.removed.has(key))
+    }
+
+    for number in amendment.added { @added.add(number) }
+    for number in amendment.removed { @removed.add(number) }
+  }
+}
+
+// An image shows the numbers in its last whole list, as that has been amended since. An earlier
+// release stored every correction as a whole list, so a read of one moment has to skip the others.
 pub type Images {
   files: store.Table<ImageName, Image> = store.Table(),
   shown: History<ImageName, Numbers, ListIndexes> = store.Table(),
+  amended: History<ImageName, Amendment, AmendmentIndexes> = store.Table(),
 }
 
 pub Images is store.Tables
@@ -45,18 +70,23 @@ pub fn Images.new() -> Images { Images {} }
 
 // Returns whether all that differs from `before` is new images, and new lists dated in `span`.
 pub fn Images.only_grew(self, before: Images, span: Span) -> Bool {
-  Images { files, shown } = self  // A new table won't compile until it's listed here.
+  Images { files, shown, amended } = self  // A new table won't compile until it's listed here.
   files.all_changes(before.files, (_, old_image, _) => old_image is none)
     and history.only_grew(before.shown, shown, span)
+    and history.only_grew(before.amended, amended, span)
 }
 
 pub spec fn Images.keeps(self, before: Images, end: Moment) -> Bool {
-  history.agree_through(before.shown, @shown, end) and every name: ImageName {
-    before.stored(name) is none or identical(@stored(name), before.stored(name))
-  }
+  history.agree_through(before.shown, @shown, end)
+    and history.agree_through(before.amended, @amended, end)
+    and every name: ImageName {
+      before.stored(name) is none or identical(@stored(name), before.stored(name))
+    }
 }
 
-pub spec fn Images.is_within(self, span: Span) -> Bool { history.is_within(@shown, span) }
+pub spec fn Images.is_within(self, span: Span) -> Bool {
+  history.is_within(@shown, span) and history.is_within(@amended, span)
+}
 
 pub spec fn Images.stored(self, name: ImageName) -> Image? { @files.row(name) }
 
@@ -66,12 +96,47 @@ pub fn Images.get(self, name: Str) -> Image? {
   @files.get(name)
 }
 
-pub spec fn Images.list(self, name: ImageName, at: Moment) -> Numbers? {
-  history.held(@shown, name, at)
+pub spec fn Images.was_uploaded(self, name: ImageName, at: Moment) -> Bool {
+  history.last_recorded(@shown, name, at) is not none
 }
 
+// Whether a number was in an image's last whole list or had been added since, and had stayed on it.
 pub spec fn Images.shows(self, name: ImageName, number: Text, at: Moment) -> Bool {
-  @list(name, at) is some(numbers) and any shown in numbers { shown == number }
+  opaque
+  since = history.last_recorded(@shown, name, at) else return false
+  (@lists(name, number, since) and @leaves_on(name, number, since, at)) or any added: Moment {
+    since < added <= at and @adds(name, number, added) and @leaves_on(name, number, added, at)
+  }
+}
+
+spec fn Images.lists(self, name: ImageName, number: Text, at: Moment) -> Bool {
+  history.reads_back((name, at))
+    and @shown.row((name, at)) is some(numbers)
+    and any shown in numbers { shown == number }
+}
+
+spec fn Images.adds(self, name: ImageName, number: Text, at: Moment) -> Bool {
+  history.reads_back((name, at))
+    and @amended.row((name, at)) is some(amendment)
+    and amendment.added.has(number)
+}
+
+spec fn Images.removes(self, name: ImageName, number: Text, at: Moment) -> Bool {
+  history.reads_back((name, at))
+    and @amended.row((name, at)) is some(amendment)
+    and amendment.removed.has(number)
+}
+
+spec fn Images.leaves_on(
+  self,
+  name: ImageName,
+  number: Text,
+  after: Moment,
+  through: Moment,
+) -> Bool {
+  every at: Moment {
+    if after < at <= through { not @removes(name, number, at) }
+  }
 }
 
 pub fn Images.add(
@@ -83,61 +148,379 @@ pub fn Images.add(
 ) -> ImageName {
   name = "{id}.{image.format.extension}"
   @files.insert(name, image)
-  @set_specimens(name, numbers, at)
+  @shown.insert((name, at), Set.of(numbers).keys().sorted())
   name
 }
 
 // Replaces an image's list of specimens. With none, it's in no folder from then on.
 pub fn Images.set_specimens(edit self, name: ImageName, numbers: Numbers, at: Moment) {
-  if not @files.has(name) { fail error.not_found() }
-  @shown.insert((name, at), Set.of(numbers).keys().sorted())
+  claim if succeeds
+      and history.reads_back((name, at))
+      and (every later: Moment { later < at or (old @amended).row((name, later)) is none })
+      and (old @shown).row((name, at)) is none {
+    every number: Text {
+      @shows(name, number, at) == any sent in numbers { sent == number }
+    }
+  }
+
+  since = error.found(history.recorded_at(@shown, name, at))
+  (had, has) = (Set.of(@numbers_at(name, at)), Set.of(numbers.map(number => copy number[..])))
+  amendment = Amendment { added: has.difference(had).keys(), removed: had.difference(has).keys() }
+  if amendment.size() == 0 { return }
+
+  // Once amendments would outnumber the list, a whole one takes no more room than they do, and
+  // reading can start from there.
+  earlier = @amended.all().under(name).after((name, since)).values()
+  if earlier.sum(each => each.size()) + amendment.size() > has.size {
+    @shown.insert((name, at), Set.of(numbers).keys().sorted())
+  } else {
+    spec before = self
+    @amended.insert((name, at), amendment)
+    prove every number: Text {
+      @adds(name, number, at)
+        == (history.reads_back((name, at)) and has.has(number) and not had.has(number))
+    }
+
+    prove every number: Text {
+      @removes(name, number, at)
+        == (history.reads_back((name, at)) and had.has(number) and not has.has(number))
+    }
+
+    prove every number: Text {
+      every other: Moment {
+        if other != at {
+          @adds(name, number, other) == before.adds(name, number, other)
+            and @removes(name, number, other) == before.removes(name, number, other)
+        }
+      }
+    }
+  }
 }
 
 pub fn Images.uploaded_at(self, name: ImageName) -> Moment? { history.first_recorded(@shown, name) }
 
 // Returns an image's list of specimens, or none if it hadn't been uploaded.
-pub fn Images.list_at(self, name: ImageName, at: Moment) -> Numbers? {
-  claim result == @list(name, at)
-
-  history.value_at(@shown, name, at)
-}
-
-// Returns the list that an image had at the end of `span`, and how much of the span it had had it
-// for. Lists are read one at a time, since all of a drawer's may not fit in a request's memory.
-pub fn Images.last_list(self, name: ImageName, span: Span) -> (Span, Numbers?) {
-  claim result.0.through == span.through and result.0.after >= span.after
-  claim every at: Moment {
-    if result.0.has(at) { result.1 == @list(name, at) }
+pub fn Images.list_at(self, name: ImageName, at: Moment) -> List<Text>? {
+  claim (result is not none) == @was_uploaded(name, at)
+  claim if result is some(numbers) {
+    numbers.strictly_sorted((one, other) => one < other)
+      and every number: Text { numbers.has(number) == @shows(name, number, at) }
   }
 
-  history.last_stretch(@shown, name, span)
+  _ = try history.recorded_at(@shown, name, at)
+  Set.of(@numbers_at(name, at)).keys().sorted()
+}
+
+// Returns the numbers that an image showed, in no order.
+fn Images.numbers_at(self, name: ImageName, at: Moment) -> List<Text> {
+  claim every number: Text { result.has(number) == @shows(name, number, at) }
+
+  (_, stays) = @last_stays(name, at) else return []
+  stays.filter_map(stay => if stay.through == at { some(stay.number) } else { none })
+}
+
+const max_lists_at_once = 32
+
+// Returns the last few images before `end`, or of all if that's none, each with the numbers that it
+// showed. To go through them all, pass the last that this returned, until there are no more.
+pub fn Images.lists_before(self, end: ImageName?, at: Moment) -> List<(ImageName, List<Text>)> {
+  claim every (name, numbers) in result {
+    every number: Text { numbers.has(number) == @shows(name, number, at) }
+  }
+
+  claim every name: ImageName {
+    if @was_uploaded(name, at) and history.is_before(name, end) {
+      (any (listed, _) in result { listed == name })
+        or (result.last() is some((last, _)) and name < last)
+    }
+  }
+
+  var lists = List<(ImageName, List<Text>)>()
+  for row in @shown.all().before(end).reversed() {
+    invariant every key: (ImageName, Moment) {
+      if @shown.row(key) is not none and history.is_before(key.0, end) {
+        _rest.rows_left().get(key) is not none or any (listed, _) in lists { listed == key.0 }
+      }
+    }
+
+    invariant every key: (ImageName, Moment) {
+      if @shown.row(key) is not none and history.is_before(key.0, end) {
+        if lists.last() is some((last, _)) {
+          if _rest.rows_left().get(key) is not none { key.0 <= last } else { key.0 >= last }
+        } else {
+          _rest.rows_left().get(key) is not none
+        }
+      }
+    }
+
+    invariant every (listed, numbers) in lists {
+      every number: Text { numbers.has(number) == @shows(listed, number, at) }
+    }
+
+    (name, since) = row.key()
+
+    // The next call skips this image's earlier lists, however many there are.
+    if lists.size == max_lists_at_once or (lists.last() is some((last, _)) and last == name) {
+      break
+    }
+
+    is_whole = since <= at and @amended.count_under(name) == 0
+    numbers: List<Text> = if is_whole { row.value() } else { @numbers_at(name, at) }
+    prove every other: Moment {
+      if @shown.row((name, other)) is not none { other <= since }
+    }
+
+    prove if is_whole { history.last_recorded(@shown, name, at) == since }
+    prove if is_whole {
+      every other: Moment { @amended.row((name, other)) is none }
+    }
+
+    prove every number: Text { numbers.has(number) == @shows(name, number, at) }
+    lists.push((name, numbers))
+  }
+
+  lists
+}
+
+// A number, and the first and last moments of a time for which an image showed it.
+pub data Stay { number: Text, since: Moment, through: Moment }
+
+pub spec fn has_stay(stays: [Stay], number: Text, at: Moment) -> Bool {
+  any stay in stays { stay.number == number and stay.since <= at <= stay.through }
+}
+
+// Returns when an image's last whole list up to `end` was recorded, and its numbers' stays from
+// then to `end`. Lists are read one at a time, since all of a drawer's may not fit in a request's
+// memory.
+pub fn Images.last_stays(self, name: ImageName, end: Moment) -> (Moment, List<Stay>)? {
+  claim if result is some((since, stays)) {
+    since <= end
+      and (every stay in stays { since <= stay.since <= stay.through <= end })
+      and every number: Text {
+        every at: Moment {
+          if since <= at <= end { has_stay(stays, number, at) == @shows(name, number, at) }
+        }
+      }
+  } else {
+    every number: Text {
+      every at: Moment {
+        if at <= end { not @shows(name, number, at) }
+      }
+    }
+  }
+
+  since = try history.recorded_at(@shown, name, end)
+  prove every at: Moment {
+    if since <= at <= end { history.last_recorded(@shown, name, at) == since }
+  }
+
+  // This goes back in time. `removals` has when each number was next taken off.
+  var stays = List<Stay>(), removals = Map<Text, Moment>()
+  spec var reached = end
+  for row in @amended.all().under(name).after((name, since)).through((name, end)).reversed() {
+    invariant since <= reached <= end
+    invariant every at: Moment {
+      if @amended.row((name, at)) is not none and since < at <= end {
+        (_rest.rows_left().get((name, at)) is not none) == (at <= reached)
+      }
+    }
+
+    invariant @has_next_removals(removals, name, reached, end)
+    invariant every stay in stays { since <= stay.since <= stay.through <= end }
+    invariant every number: Text {
+      every at: Moment {
+        has_stay(stays, number, at) == any added: Moment {
+          reached < added <= at <= end
+            and @adds(name, number, added)
+            and @leaves_on(name, number, added, at)
+        }
+      }
+    }
+
+    (at, amendment) = (row.key().1, row.value())
+    prove row.key().0 == name and since < at <= reached
+    prove every other: Moment {
+      if at < other <= reached { @amended.row((name, other)) is none }
+    }
+
+    prove @has_next_removals(removals, name, at, end)
+    @add_stays(edit stays, name, amendment.added, at, removals, end)
+    note_removals(edit removals, amendment.removed, at)
+    spec reached = at - 1us
+  }
+
+  prove every other: Moment {
+    if since < other <= reached { @amended.row((name, other)) is none }
+  }
+
+  @add_stays(edit stays, name, @shown.get((name, since)) else [], since, removals, end)
+  (since, stays)
+}
+
+spec fn Images.has_next_removals(
+  self,
+  removals: Map<Text, Moment>,
+  name: ImageName,
+  after: Moment,
+  end: Moment,
+) -> Bool {
+  every number: Text {
+    if removals.get(number) is some(next) {
+      after < next <= end
+        and @removes(name, number, next)
+        and @leaves_on(name, number, after, next - 1us)
+    } else {
+      @leaves_on(name, number, after, end)
+    }
+  }
+}
+
+fn note_removals(edit removals: Map<Text, Moment>, numbers: [Text], at: Moment) {
+  claim every number: Text {
+    removals.get(number) == if numbers.has(number) { some(at) } else { (old removals).get(number) }
+  }
+
+  for number in numbers { removals[number] = at }
+}
+
+fn Images.add_stays(
+  self,
+  edit stays: List<Stay>,
+  name: ImageName,
+  numbers: [Text],
+  since: Moment,
+  removals: Map<Text, Moment>,
+  end: Moment,
+) {
+  proved require since <= end and @has_next_removals(removals, name, since, end)
+  claim every stay in stays {
+    (old stays).has(stay) or (stay.since == since and since <= stay.through <= end)
+  }
+
+  claim every number: Text {
+    every at: Moment {
+      has_stay(stays, number, at)
+        == (has_stay(old stays, number, at)
+          or (numbers.has(number) and since <= at <= end and @leaves_on(name, number, since, at)))
+    }
+  }
+
+  for number in numbers {
+    through = if removals.get(number) is some(next) { next - 1us } else { end }
+    stays.push(Stay { number, since, through })
+  }
 }
 
 // Returns the images that showed a specimen, oldest first.
 pub fn Images.showing(self, number: Str, at: Moment) -> List<ImageName> {
   claim every name: ImageName { result.has(name) == @shows(name, number, at) }
 
-  history.subjects_at(@shown, @shown.all_with_key(it => it.specimen, number).keys(), at)
+  if @sole_lists(number) is some(keys) { return history.subjects_at(@shown, keys, at) }
+
+  var found = List<ImageName>()
+  while @last_showing(number, found.last(), at) is some(name) {
+    invariant every other: ImageName {
+      found.has(other) == (@shows(other, number, at) and not history.is_before(other, found.last()))
+    }
+
+    found.push(name)
+  }
+
+  found.reversed()
 }
 
-// Returns each number that an image has ever shown.
-pub fn Images.ever_shown(self) -> Set<Text> {
-  claim every name: ImageName {
-    every at: Moment {
-      every number in @list(name, at) else [] { result.has(number) }
+// Most numbers are in just one list of each of their images, and in no amendment. For those, this
+// returns the lists' keys, which is much quicker than searching each image's history.
+fn Images.sole_lists(self, number: Str) -> List<(ImageName, Moment)>? {
+  claim if result is some(keys) {
+    every name: ImageName {
+      every at: Moment {
+        keys.has((name, at)) == @lists(name, number, at)
+          and not @adds(name, number, at)
+          and not @removes(name, number, at)
+      }
     }
   }
 
-  var found = Set<Text>()
-  for row in @shown.all() {
-    invariant every key: (ImageName, Moment) {
-      if @shown.row(key) is some(numbers) and _rest.rows_left().get(key) is none {
-        every number in numbers { found.has(number) }
+  if @amended.count_by(it => it.added, number) > 0
+      or @amended.count_by(it => it.removed, number) > 0 {
+    return none
+  }
+
+  var keys = List<(ImageName, Moment)>()
+  for row in @shown.all_with_key(it => it.specimen, number) {
+    invariant every other in keys { @lists(other.0, number, other.1) }
+    invariant every other: (ImageName, Moment) {
+      if @lists(other.0, number, other.1) {
+        keys.has(other) or _rest.rows_left().get(other) is not none
       }
     }
 
-    for number in row.value() { found.add(number) }
+    key = row.key()
+    if keys.last() is some((name, _)) and name == key.0 { return none }
+    keys.push(key)
   }
 
-  found
+  keys
+}
+
+// Returns the last image that showed a specimen, of those before `end`, or of all if that's none.
+pub fn Images.last_showing(self, number: Str, end: ImageName?, at: Moment) -> ImageName? {
+  claim if result is some(last) { history.is_before(last, end) and @shows(last, number, at) }
+  claim every name: ImageName {
+    if history.is_before(name, end) and @shows(name, number, at) {
+      result is some(last) and name <= last
+    }
+  }
+
+  var before = copy end
+  loop {
+    invariant every other: ImageName {
+      if history.is_before(other, before) {
+        history.is_before(other, end)
+      } else if history.is_before(other, end) {
+        not @shows(other, number, at)
+      } else {
+        true
+      }
+    }
+
+    name = try later_of(
+      history.last_subject_with(@shown, it => it.specimen, number, before),
+      history.last_subject_with(@amended, it => it.added, number, before),
+    )
+
+    if @is_showing(name, number, at) { return name }
+    before = name
+  }
+}
+
+fn Images.is_showing(self, name: ImageName, number: Str, at: Moment) -> Bool {
+  claim result == @shows(name, number, at)
+
+  since = history.recorded_at(@shown, name, at) else return false
+  added = history.recorded_with(@amended, it => it.added, number, name, at)
+  removed = history.recorded_with(@amended, it => it.removed, number, name, at)
+  prove if added is some(last) { @adds(name, number, last) }
+  prove if removed is some(last) { @removes(name, number, last) }
+  prove every other: Moment {
+    if other <= at and @adds(name, number, other) { added is some(last) and other <= last }
+  }
+
+  prove every other: Moment {
+    if other <= at and @removes(name, number, other) { removed is some(last) and other <= last }
+  }
+
+  if later_of(added, removed) is some(changed) and changed > since { return added == changed }
+  listed = history.recorded_with(@shown, it => it.specimen, number, name, at)
+  prove every other: Moment {
+    if other <= at and @lists(name, number, other) { listed is some(last) and other <= last }
+  }
+
+  prove if listed is some(last) { @lists(name, number, last) }
+  listed == since
+}
+
+fn later_of<T: Ordered + Copy + Owned>(take one: T?, take other: T?) -> T? {
+  if one is some(a) and other is some(b) and a < b { other } else { one else other }
 }

@@ -45,3 +45,49 @@ test "corrections take memory for what they change, however long the list is" (s
     }
   })
 }
+
+test "each image shows the last list that it was sent, however that was stored" (seed: u64) {
+  var rng = random.new(seed), photos = Images(), sent = Map<ImageName, List<Text>>()
+  var past = List<Map<ImageName, List<Text>>>()
+  (pool, upgrade) = (List.filled_by(12, i => "S{i}"), rng.below(100))
+  for step in 0..120 {
+    // There are more images than are read at once, and three of them get all the corrections.
+    (id, is_upload) = if step % 3 == 0 {
+      (step / 3 * 7 % 40, true)
+    } else {
+      (rng.below(min(step / 3 + 1, 3)) * 7, false)
+    }
+
+    (name, odds) = ("{id}.png", if is_upload { 2 } else { 2 + rng.below(20) })
+    had = sent.get(name) else []
+    sent[name] = pool.filter(number => had.has(number) != (rng.below(odds) == 0)).sorted()
+    numbers = sent[name].map(number => Number(number))
+    if is_upload {
+      _ = add_drawer(edit photos, "{id}", numbers, second(step))
+    } else if step < upgrade {
+      photos.shown.insert((name, second(step)), numbers)
+    } else {
+      photos.set_specimens(name, numbers.reversed(), second(step))
+    }
+
+    past.push(sent)
+  }
+
+  for step, lists in past {
+    var read_lists = List<(ImageName, List<Text>)>()
+    while read_lists.size < sent.size {
+      read_lists += photos.lists_before(read_lists.last().map(((name, _)) => name), second(step))
+    }
+
+    expect read_lists.map(((name, _)) => name) == sent.keys().sorted().reversed()
+    for (name, numbers) in read_lists {
+      expect numbers.sorted() == (lists.get(name) else [])
+      expect photos.list_at(name, second(step)) == lists.get(name)
+    }
+
+    for number in pool {
+      expect photos.showing(number, second(step))
+        == lists.keys().filter(name => lists[name].has(number)).sorted()
+    }
+  }
+}

@@ -188,7 +188,18 @@ pub proof fn specimen_stays(before: State, after: State, number: Text, at: Momen
 
 pub proof fn image_stays(before: State, after: State, name: ImageName, at: Moment) {
   require after.continues(before), at <= before.latest
-  claim after.images.list_at(name, at) == before.images.list_at(name, at)
+  claim if before.images.list_at(name, at) returns was
+      and after.images.list_at(name, at) returns now {
+    now == was
+  }
+
+  records_stay(before, after, at)
+  prove after.images.was_uploaded(name, at) == before.images.was_uploaded(name, at)
+  if before.images.list_at(name, at) returns some(was) {
+    if after.images.list_at(name, at) returns some(now) {
+      same_members_sorted(was, now, (one, other) => one < other)
+    }
+  }
 }
 
 // Whether the records that held in `one` at `at` are those that held in `other` at `then`.
@@ -198,7 +209,9 @@ spec fn alike(one: State, at: Moment, other: State, then: Moment) -> Bool {
       and one.specimens.label(key, at) == other.specimens.label(key, then)
       and one.specimens.origin(key, at) == other.specimens.origin(key, then)
       and one.specimens.rule_under(key, at) == other.specimens.rule_under(key, then)
-      and one.images.list(key, at) == other.images.list(key, then)
+      and every number: Text {
+        one.images.shows(key, number, at) == other.images.shows(key, number, then)
+      }
   }
 }
 

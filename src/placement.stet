@@ -279,20 +279,47 @@ pub fn Placement.path(self, state: State, at: Moment) -> Text {
   if @species is some(id) { state.taxa.filing_path(id, at) } else { unidentified_folder }
 }
 
-// Returns the numbers that had no identification, of those that an image has ever shown.
-pub fn unidentified(state: State, at: Moment) -> List<Text> {
-  claim every number in result { is_placed(state, number, none, at) }
-  claim every image: ImageName {
-    every number: Text {
-      if state.images.shows(image, number, at) and is_placed(state, number, none, at) {
-        result.has(number)
-      }
+pub spec fn shows_unidentified(state: State, image: ImageName, at: Moment) -> Bool {
+  any number: Text {
+    state.images.shows(image, number, at) and is_placed(state, number, none, at)
+  }
+}
+
+// Returns each image that showed specimens with no identification, and their numbers.
+pub fn unidentified(state: State, at: Moment) -> Map<ImageName, List<Text>> {
+  claim every image: ImageName { result.has(image) == shows_unidentified(state, image, at) }
+
+  var found = Map<ImageName, List<Text>>(), end: ImageName? = none
+  loop {
+    invariant every image in found.keys() { shows_unidentified(state, image, at) }
+    invariant every image: ImageName {
+      if shows_unidentified(state, image, at) { found.has(image) or history.is_before(image, end) }
     }
+
+    lists = state.images.lists_before(end, at)
+    (last, _) = lists.last() else return found
+    add_unidentified(edit found, state, lists, at)
+    end = last
+  }
+}
+
+fn add_unidentified(
+  edit found: Map<ImageName, List<Text>>,
+  state: State,
+  lists: [(ImageName, List<Text>)],
+  at: Moment,
+) {
+  claim every image: ImageName {
+    found.has(image)
+      == ((old found).has(image) or any (name, numbers) in lists {
+        name == image and any number in numbers { is_placed(state, number, none, at) }
+      })
   }
 
-  state.images.ever_shown()
-    .keys()
-    .filter(number => state.specimens.identified_as(number, at) is none)
+  for (image, numbers) in lists {
+    waiting = numbers.filter(number => state.specimens.identified_as(number, at) is none)
+    if not waiting.is_empty() { found[image] = waiting }
+  }
 }
 
 // Returns the number and the species of every specimen that was placed in one of `taxa`. Such a

@@ -46,9 +46,7 @@ fn candidates(state: State, reason: Reason, at: Moment) -> List<Text> {
     }
   })
 
-  for number in placement.unidentified(state, at) {
-    if not state.images.showing(number, at).is_empty() { numbers.add(number) }
-  }
+  for _, waiting in placement.unidentified(state, at) { numbers.extend(waiting) }
 
   numbers.keys()
 }

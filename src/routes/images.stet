@@ -10,7 +10,6 @@ import /src/citations
 import /src/images { Format, Image, ImageName }
 import /src/placement { Status }
 import /src/roles { Photographer }
-import /src/specimens { Number }
 import /src/state { database, Note, State }
 import ./days { AsOf }
 import ./inputs { NewNumbers }
@@ -40,7 +39,7 @@ data ImageView is Json {
   specimens: List<Pictured>,
 }
 
-data Pictured is Json { number: Number, status: Status, folder: Text, citation: Text }
+data Pictured is Json { number: Text, status: Status, folder: Text, citation: Text }
 
 fn show(state: State, name: ImageName, at: Moment, now: Moment) -> ImageView {
   image = error.found(state.images.get(name))

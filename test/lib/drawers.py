@@ -42,18 +42,28 @@ def record(service, drawers, way):
         list(pool.map(add, range(drawers)))
 
 
-def time_reads(service, drawers, title):
-    """Returns each read's best time. Each try has its own `after`, so that none is cached."""
-    best = []
-    for path, total in [("/folders", drawers), ("/folders/~unidentified", drawers), ("/review/unidentified", drawers * SIZE)]:
-        times = []
-        for attempt in range(5):
-            began = time.monotonic()
-            assert service.call("GET", f"{path}?limit=1&after={attempt}")["total"] == total
-            times.append(time.monotonic() - began)
-        best.append(min(times))
-    print(*(f"{seconds:7.3f} s" for seconds in best), f"{service.peak_megabytes():6} MB  {title}", flush=True)
-    return best
+def best_time(service, path, total):
+    """Each try has its own `after`, so that none is cached."""
+    times = []
+    for attempt in range(5):
+        began = time.monotonic()
+        assert service.call("GET", f"{path}?limit=1&after={attempt}")["total"] == total
+        times.append(time.monotonic() - began)
+    return min(times)
+
+
+def time_unidentified(service, drawers):
+    totals = {"/folders": drawers, "/folders/~unidentified": drawers, "/review/unidentified": drawers * SIZE}
+    return {path: best_time(service, path, total) for path, total in totals.items()}
+
+
+def time_identified(service, drawers):
+    """A species' folder finds its images by their numbers, so this identifies a tenth of those."""
+    species = service.call("POST", "/taxa", {"rank": "species", "name": "alba"})["id"]
+    urls = [f"/specimens/NHMUK{i:09}/identifications" for i in range(drawers * SIZE) if i % SIZE < SIZE // 10]
+    with ThreadPoolExecutor(8) as pool:
+        list(pool.map(lambda url: service.call("POST", url, {"species": species})["status"], urls))
+    return {"/folders/alba": best_time(service, "/folders/alba", drawers)}
 
 
 def compare(drawers, recorder=None):
@@ -61,14 +71,13 @@ def compare(drawers, recorder=None):
     usual = None
     for way in [whole, a_number_at_a_time, sent_again_unchanged, through_other_numbers, a_tenth_off_and_on]:
         shutil.rmtree("data", ignore_errors=True)
-        found = []
         with Service(recorder) as service:
             record(service, drawers, way)
-            if not recorder:
-                found.append(time_reads(service, drawers, way.__name__))
+            before_restart = {} if recorder else time_unidentified(service, drawers)
         with Service() as service:
-            found.append(time_reads(service, drawers, f"{way.__name__}, after a restart"))
-        usual = usual or found[-1]
-        for times in found:
+            times = time_unidentified(service, drawers) | time_identified(service, drawers)
+            print(*(f"{seconds:7.3f} s" for seconds in times.values()), f"{service.peak_megabytes():6} MB  {way.__name__}", flush=True)
+        usual = usual or times
+        for path, seconds in [*before_restart.items(), *times.items()]:
             # The 20 ms is for a busy machine, where a read this short may wait that long for a core.
-            assert all(seconds < MAX_RATIO * base + 0.02 for seconds, base in zip(times, usual)), way.__name__
+            assert seconds < MAX_RATIO * usual[path] + 0.02, (way.__name__, path, seconds)
