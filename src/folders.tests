@@ -107,6 +107,12 @@ test "every folder at every past moment agrees with the model" (seed: u64) {
   }
 }
 
+fn review_list(state: State, reason: Reason, within: TaxonId?, at: Moment) -> List<Text> {
+  page = review.page(state, reason, within, "", numbers.size, at)
+  expect page.total == page.numbers.size and page.next is none
+  page.numbers
+}
+
 test "every specimen and review list at every past moment agrees with the model" (seed: u64) {
   (state, past) = random_history(seed, 90)
   for (at, model) in past {
@@ -116,9 +122,9 @@ test "every specimen and review list at every past moment agrees with the model"
     }
 
     for reason in Reason.all {
-      expect review.list(state, reason, none, at) == model.due(numbers, reason.name, none)
+      expect review_list(state, reason, none, at) == model.due(numbers, reason.name, none)
       for kind in 0..model.kinds.size {
-        expect review.list(state, reason, "{kind}", at) == model.due(numbers, reason.name, kind)
+        expect review_list(state, reason, "{kind}", at) == model.due(numbers, reason.name, kind)
       }
     }
   }

@@ -1,6 +1,7 @@
 // The lists of specimens that need another look.
 import json { Json }
 import ./classification { TaxonId }
+import ./images { ImageName }
 import ./placement { Status }
 import ./state { State }
 
@@ -13,40 +14,75 @@ pub table Reason | status: Status {
 
 pub Reason is Json
 
-// Returns the specimens on one list, in order of number. With `within`, it has only those that are
-// filed under that taxon.
-pub fn list(state: State, reason: Reason, within: TaxonId?, at: Moment) -> List<Text> {
+// `total` is the size of the whole list, and `next` is the last of `numbers` if more follow it.
+pub data Page { total: Int, numbers: List<Text>, next: Text? }
+
+// Returns the first specimens on one list whose numbers come after `after`, in order of number.
+// With `within`, the list has only those that are filed under that taxon. A list may have millions,
+// so nothing here holds them all.
+pub fn page(
+  state: State,
+  reason: Reason,
+  within: TaxonId?,
+  after: Str,
+  limit: Size,
+  at: Moment,
+) -> Page {
   wanted = within.map(id => Set.of(state.taxa.subtree(id, at)))
-  numbers = candidates(state, reason, at).filter(number => {
+  var total = 0, later = 0, first = List<Text>()
+  each_candidate(state, reason, at, number => {
     placed = placement.place(state, number, at)
-    taxa = wanted else return placed.status == reason.status
-    placed.status == reason.status and placed.species is some(id) and taxa.has(id)
+    if placed.status != reason.status { return }
+    if wanted is some(taxa) and not (placed.species is some(id) and taxa.has(id)) { return }
+    total += 1
+    if number <= after { return }
+    later += 1
+    first.push(number)
+    if first.size > 2 * limit { keep_first(edit first, limit) }
   })
 
-  numbers.sorted()
+  keep_first(edit first, limit)
+  Page { total, next: if later > limit { first.last() } else { none }, numbers: first }
 }
 
-fn candidates(state: State, reason: Reason, at: Moment) -> List<Text> {
-  if reason is :undetermined {
-    return state.taxa.groups().flat_map(id => state.specimens.labeled(id, at))
-  }
+fn keep_first(edit numbers: List<Text>, limit: Size) {
+  numbers.sort()
+  numbers.truncate(limit)
+}
+
+// Calls `visit` once with each specimen that may be on a list, in no order.
+fn each_candidate(state: State, reason: Reason, at: Moment, visit: fn(Text)) {
+  if reason is :unidentified { return each_unidentified(state, at, visit) }
 
   // Only a specimen whose species has been merged or split can have come to a split.
-  if reason is not :unidentified {
-    return state.taxa.ever_ended().flat_map(id => state.specimens.labeled(id, at))
-  }
+  taxa = if reason is :undetermined { state.taxa.groups() } else { state.taxa.ever_ended() }
+  for id in taxa { state.specimens.each_labeled(id, at, visit) }
+}
 
-  // A number with no locality and no image is no specimen. It was mistyped, and has been taken
-  // back.
-  var numbers = Set<Text>()
+// A number with no locality and no image is no specimen. It was mistyped, and has been taken back.
+fn each_unidentified(state: State, at: Moment, visit: fn(Text)) {
   state.specimens.each_ever_located(number => {
     if state.specimens.identified_as(number, at) is none
-        and state.specimens.is_located(number, at) {
-      numbers.add(number)
+        and state.specimens.is_located(number, at)
+        and state.images.last_showing(number, none, at) is none {
+      visit(number)
     }
   })
 
-  for _, waiting in placement.unidentified(state, at) { numbers.extend(waiting) }
+  // One that has images is visited at the first of them.
+  var end: ImageName? = none
+  loop {
+    lists = state.images.lists_before(end, at)
+    (last, _) = lists.last() else return
+    for (image, numbers) in lists {
+      for number in numbers {
+        if state.specimens.identified_as(number, at) is none
+            and state.images.last_showing(number, image, at) is none {
+          visit(number)
+        }
+      }
+    }
 
-  numbers.keys()
+    end = last
+  }
 }

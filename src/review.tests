@@ -61,8 +61,8 @@ test "a page of any list takes memory for that page, and not for the whole list"
 
       // One list's numbers alone would take several times this.
       (total, first) = tasks.isolated(limits: tasks.Limits { memory: 100_000 }, () => {
-        numbers = list(state, reason, wanted, present)
-        (numbers.size, copy numbers[..3])
+        found = page(state, reason, wanted, "", 3, present)
+        (found.total, found.numbers)
       })
 
       expect total == size

@@ -117,6 +117,14 @@ pub fn Specimens.labeled(self, species: TaxonId, at: Moment) -> List<Text> {
   history.subjects_at(@identifications, keys, at)
 }
 
+// Calls `visit` with each of those, without holding them all.
+pub fn Specimens.each_labeled(self, species: TaxonId, at: Moment, visit: fn(Text)) {
+  for row in @identifications.all_with_key(it => it.species, species) {
+    (number, since) = row.key()
+    if history.recorded_at(@identifications, number, at) == since { visit(number) }
+  }
+}
+
 // Returns all of a specimen's identifications, in the order in which they were recorded.
 pub fn Specimens.identifications_of(
   self,
@@ -240,9 +248,14 @@ pub fn Specimens.is_located(self, number: Str, at: Moment) -> Bool {
   @locality_of(number, at) is some(locality) and not locality.is_empty()
 }
 
-// Calls `visit` with the number in each locality that has ever been recorded.
+// Calls `visit` once with each number that has ever had a locality recorded.
 pub fn Specimens.each_ever_located(self, visit: fn(Text)) {
-  for row in @localities.all() { visit(row.key().0) }
+  var last = ""
+  for row in @localities.all() {
+    (number, _) = row.key()
+    if number != last { visit(number) }
+    last = number
+  }
 }
 
 // A History's subject is a single text. Neither an id nor a place's name has a line break, so these

@@ -38,13 +38,11 @@ fn get(_: Curator, request: Request, reason: Reason, within: Within, paging: Pag
       _ = error.check_field("taxon", state.taxa.taxon(id, present), "isn't a known taxon")
     }
 
-    numbers = review.list(state, reason, within.taxon, present)
-    rest = numbers[numbers.partition_point(number => number <= paging.after)..]
-    page = rest.first_items(paging.limit)
+    page = review.page(state, reason, within.taxon, paging.after, paging.limit, present)
     ReviewList {
-      total: numbers.size,
-      specimens: page.map(number => show(state, number)),
-      next: if rest.size > page.size { page.last() } else { none },
+      total: page.total,
+      specimens: page.numbers.map(number => show(state, number)),
+      next: page.next,
     }
   })
 }
