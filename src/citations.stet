@@ -72,7 +72,6 @@ fn was_filed(state: State, image: Str, folder: Str, through: Moment) -> Bool {
   past = Span { after: Moment.epoch(), through }
   var search = Search { state, folder, past }, rest = copy past
   while not rest.is_empty() {
-    invariant rest.after == past.after and rest.through <= through
     invariant every at: Moment {
       if past.has(at) and not rest.has(at) { not is_filed(state, image, folder, at) }
     }

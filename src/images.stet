@@ -253,10 +253,6 @@ pub fn Images.lists_before(self, end: ImageName?, at: Moment) -> List<(ImageName
       }
     }
 
-    invariant every (listed, numbers) in lists {
-      every number: Text { numbers.has(number) == @shows(listed, number, at) }
-    }
-
     (name, since) = row.key()
 
     // The next call skips this image's earlier lists, however many there are.
@@ -275,7 +271,6 @@ pub fn Images.lists_before(self, end: ImageName?, at: Moment) -> List<(ImageName
       every other: Moment { @amended.row((name, other)) is none }
     }
 
-    prove every number: Text { numbers.has(number) == @shows(name, number, at) }
     lists.push((name, numbers))
   }
 

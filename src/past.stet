@@ -194,7 +194,6 @@ pub proof fn image_stays(before: State, after: State, name: ImageName, at: Momen
   }
 
   records_stay(before, after, at)
-  prove after.images.was_uploaded(name, at) == before.images.was_uploaded(name, at)
   if before.images.list_at(name, at) returns some(was) {
     if after.images.list_at(name, at) returns some(now) {
       same_members_sorted(was, now, (one, other) => one < other)

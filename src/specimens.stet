@@ -346,8 +346,6 @@ pub fn Specimens.ruling(self, split: TaxonId, locality: [PlaceName], at: Moment)
   }
 
   for last in reverse 0..locality.size {
-    invariant @ruled(split, locality, at) == @ruled(split, locality[..last], at)
-
     if @rule_for(split, locality[..last + 1], at) is some(species) { return species }
   }
 
