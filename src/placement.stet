@@ -285,13 +285,29 @@ pub spec fn shows_unidentified(state: State, image: ImageName, at: Moment) -> Bo
   }
 }
 
+pub spec fn lists_unidentified(
+  state: State,
+  image: ImageName,
+  numbers: [Text],
+  at: Moment,
+) -> Bool {
+  every number: Text {
+    numbers.has(number)
+      == (state.images.shows(image, number, at) and is_placed(state, number, none, at))
+  }
+}
+
 // Returns each image that showed specimens with no identification, and their numbers.
 pub fn unidentified(state: State, at: Moment) -> Map<ImageName, List<Text>> {
   claim every image: ImageName { result.has(image) == shows_unidentified(state, image, at) }
+  claim every image, numbers in result { lists_unidentified(state, image, numbers, at) }
 
   var found = Map<ImageName, List<Text>>(), end: ImageName? = none
   loop {
-    invariant every image in found.keys() { shows_unidentified(state, image, at) }
+    invariant every image, numbers in found {
+      shows_unidentified(state, image, at) and lists_unidentified(state, image, numbers, at)
+    }
+
     invariant every image: ImageName {
       if shows_unidentified(state, image, at) { found.has(image) or history.is_before(image, end) }
     }
@@ -314,6 +330,14 @@ fn add_unidentified(
       == ((old found).has(image) or any (name, numbers) in lists {
         name == image and any number in numbers { is_placed(state, number, none, at) }
       })
+  }
+
+  claim every image, waiting in found {
+    (old found).get(image) == waiting or any (name, numbers) in lists {
+      name == image and every number: Text {
+        waiting.has(number) == (numbers.has(number) and is_placed(state, number, none, at))
+      }
+    }
   }
 
   for (image, numbers) in lists {
