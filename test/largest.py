@@ -28,7 +28,11 @@ with Service() as service:
     service.timed("PUT", f"/images/{image['name']}/specimens", {"specimens": numbers})
     service.call("PUT", f"/images/{image['name']}/specimens", {"specimens": numbers + ["x"]}, statuses=[400])
 
-    locality = [letter * 200 for letter in "abcdefghijkl"]
+    # The first of these is the largest correction that's stored as what it changes.
+    for shown in [numbers[:2500] + [f"x{number[1:]}" for number in numbers[2500:]], numbers]:
+        assert len(service.timed("PUT", f"/images/{image['name']}/specimens", {"specimens": shown})["specimens"]) == 5000
+
+    locality = [letter * 200 for letter in "abcdefghijk"] + ["İ" * 100]
     for number in numbers[-100:]:
         service.call("POST", f"/specimens/{number}/identifications", {"species": species, "note": "n" * 4000})
         service.call("PUT", f"/specimens/{number}/locality", {"locality": locality})
@@ -38,7 +42,9 @@ with Service() as service:
     parts = [{"name": f"p{i}"} for i in range(3800)]
     split = service.timed("POST", f"/taxa/{species}/split", {"into": parts})
     assert service.timed("GET", "/review/unresolved")["total"] == 100
-    service.timed("POST", f"/taxa/{species}/rules", {"locality": locality, "species": split["successors"][0]["id"]})
+    service.timed("POST", f"/taxa/{species}/rules", {"locality": locality[:-1] + ["ı" * 100], "species": split["successors"][0]["id"]})
+    for query in ["x" * 32_000, "x&" * 16_000, "%FF"]:
+        service.timed("GET", f"/folders?{query}", statuses=[400])
 
 with Service() as service:
     assert service.timed("GET", "/folders")["total"] == 1
