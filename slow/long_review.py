@@ -1,7 +1,7 @@
 #!/usr/bin/env python3
 """Identifies all but six of 2.2 million specimens, splits their species, and reads the review lists.
 
-Run it in an empty folder, with PROGRAM and PORT set. It takes about ten minutes.
+Run it in an empty folder, with PROGRAM and PORT set. It takes about a quarter of an hour.
 """
 import os
 import sys
@@ -24,6 +24,8 @@ with Service() as service, ThreadPoolExecutor(WRITERS) as pool:
             service.call("POST", f"/specimens/{number(serial)}/identifications", {"species": species})
 
     list(pool.map(identify, range(WRITERS)))
+
+with Service() as service:
     long_list.check(service, "unidentified", 0, 6)
 
     service.call("POST", f"/taxa/{species}/split", {"into": [{"name": "alba"}, {"name": "rubra"}]})
