@@ -55,7 +55,7 @@
 - Only a confirmation takes the trusted time back. It's saved at each start, with each record and every hour, so a week in which nothing can be saved, as on a full disk, brings a hold just as a long stop does.
 - Older data with no record and no closed day trusts the clock, as new data does.
 - Any photographer may correct any image's numbers, and the last correction wins.
-- Sending a list again unchanged gets 200, and saves only its note and its author.
+- Sending a list again unchanged gets 200, and saves only its time, its note and its author.
 - An upload is kept as it was sent, even if it's cut short or repeated.
 - An account can only be changed from a higher role, and nobody can give a role above their own. So only an owner can disable an admin.
 - An owner who's added by `ADMIN_NAME` ranks above every account that there was then, until they're demoted. Owners who are made through `/staff` rank with the first owner, whoever made them, and so do any that an earlier release added by `ADMIN_NAME`.

@@ -101,9 +101,9 @@ Files, matches and review lists come in pages: pass `limit` (100, and at most 1,
 **Proved.** The proofs are about the functions that store records and work out answers from them. **That a route records what it was sent, and shows what those functions return, is only tested.** The proofs don't rule out a panic, or a request that runs out of time or memory, and they trust the store library. They count only the lists whose keys the store reads back as they were written, and that it does so for every key is only tested. A day is *closed* by the first read as of that day once it has ended, and nothing can be recorded in it after that.
 
 - **Records.** No route changes or removes a record or an image. Each new record is dated after all the earlier ones and every closed day, and no further ahead of the clock than that takes.
-- **Holds.** While the clock is more than seven days from the trusted time, either way, nothing adds a record or closes a day. The only time that's ever saved as trusted is the clock's, and a confirmation makes that the trusted time and ends a hold. That the trusted time keeps up with a running clock is only tested.
+- **Holds.** While the clock is more than seven days from the trusted time, either way, nothing adds a record or closes a day. The only time that's ever saved as trusted is the clock's, and a confirmation makes that the trusted time and ends a hold. That the trusted time keeps up with a running clock, and starts from older data's last record, is only tested.
 - **Citations and old paths.** A citation finds its image exactly if the image had been filed at that path by that date, and an old path if it ever had. Once either has found an image, it finds the same one after any changes, and its route sends no other file. Writing a path into a URL, reading it back and keeping the bytes on disk are only tested.
-- **Past dates.** `as_of` shows a day that has ended only once that day is closed. No later change alters these as of that day (src/past.stet):
+- **Past dates.** `as_of` shows a day that has ended by the clock only once that day is closed. No later change alters these as of that day (src/past.stet):
   - which folder a path names, its total, its files, and its subfolders' names and totals
   - a taxon, its path, and which taxa a name finds
   - a specimen's status, species and locality, and an image's list of specimens
@@ -118,16 +118,24 @@ Files, matches and review lists come in pages: pass `limit` (100, and at most 1,
 
 No proof covers how a name is spelled in a path, or how case and spacing are ignored in names and places.
 
-**Checked at every save:** only curators change taxa, identifications, localities and rules, only staff change images, and only an admin's change ends a hold or takes the trusted time back. What's proved under Records and Holds is checked then too.
+**Checked at every save:** only curators change taxa, identifications, localities and rules, only staff change images, and only an admin's change ends a hold or takes the trusted time back. What's proved under Records is checked then too, and so is the hold.
 
 **Only tested**
 - That the routes record what they're sent and show what those functions return, with paging, redirects, `see_also`, the review lists and the cache of folders' pages. The functions are compared with a plain model at every moment of random histories, and the routes on each of several days, with the clock set back and after a power failure.
-- That each number and name that's accepted can be used in a URL, even in the longest path, and that no new number, name or place hides an invisible character or an odd space.
+- That each number and name that's accepted can be used in a URL, even in the longest path (but see Known limits), and that no new number, name or place hides an invisible character or an odd space.
 - That jumps, stops and quiet months bring a hold or don't, which is compared with a plain model over random histories of the clock, and that citations and past dates answer the same throughout.
 - That a rule covers its place in any case, which is tried with every letter that has cases, and which of the older rules count once the Turkish i's are one letter.
 - That a misspelt or empty query parameter is refused, and saves nothing.
+- That browsing takes about as long however lists were arrived at, that a correction takes memory only for what it changes, and that a review list takes it only for a page.
 - Which role may call each route, who may change whose account, and what survives crashes, disk faults and races.
 
-**Size.** Records are kept in memory, and images on disk. With 200,000 specimens and as many images (slow/collection.py), it used about 260 MB. The top folder then took about 2 s for its first read after any change, a family's under 0.1 s, and a repeat 1 ms. A busy server may answer a read that long with 429, 503 or 504. Each page of a folder or a review list works out the whole list, which took about 0.5 s for 100,000 entries, so walk a long one with `limit=1000`. Finding a name took under 0.01 s, even for an epithet that's in 1,000 genera. A folder's `see_also` takes longer each time that its path comes back into use, and added 0.03 s after 300 times.
+**Size.** Records are kept in memory, and images on disk. With 200,000 specimens and as many images (slow/collection.py), it used about 260 MB. The top folder then took about 2 s for its first read after any change, a family's under 0.1 s, and a repeat 1 ms. A busy server may answer a read that long with 429, 503 or 504. Each page of a folder or a review list goes through the whole list, which took about 0.5 s for 100,000 entries, so walk a long one with `limit=1000`. Finding a name took under 0.01 s, even for an epithet that's in 1,000 genera. A folder's `see_also` takes longer each time that its path comes back into use, and added 0.03 s after 300 times.
+
+With 600 drawers of 500 unidentified specimens (slow/corrections.py), the top folder took under 0.1 s and the review list about 0.4 s, in about 70 MB, whether the lists came whole, a number at a time or 60 times over. A correction stores only what it changes, until those changes outnumber the list, which is then stored whole again. Corrections that an earlier release stored read about as fast, but keep their memory: 5 GB for those drawers, which took 45 s to start. With 2.2 million specimens in 2,200 images (slow/long_review.py), a page of a review list took 1 to 5 s.
 
 A citation may use 60 s of CPU time. For an image of 5,000 specimens (test/long_history.py), one took under 0.1 s after 300 corrections of its list and 600 renames. It took about 2 s after a further 300 merges and rules that each moved all 5,000, so several thousand of those would reach the limit. A correction of such a list may use about 1 s. It took 0.6 s when all 5,000 had been through 20 splits, and got 422 after 100.
+
+## Known limits
+
+- **The top folder can get 504 from two million images.** Its first read after a change took 21 to 29 s at that size, and a request has 30 s.
+- **A number that's just U+FFFD can't be reached.** An image accepts it, but `/specimens/%EF%BF%BD` gets 404, so it can't be identified. Correct the image's numbers.
