@@ -32,7 +32,7 @@ curl -s $url$citation | cmp - drawer.jpg    # The citation still gives the same 
 
 ### If the clock is on hold
 
-A record's date can't be undone, so the service goes on hold while its clock is more than seven days ahead of the time that it trusts, or behind it. It trusts the time that passes while it runs off hold, and remembers that across restarts. So a jump, a flat battery or a long stop brings a hold, and a quiet month doesn't. **A clock that's wrong by seven days or less goes unnoticed,** and can still misdate records by that much. New data trusts the clock. Data from an earlier release starts from its last record or closed day, so it may be on hold as soon as you upgrade.
+A record's date can't be undone, so the service goes on hold while its clock is more than seven days ahead of the time that it trusts, or behind it. It trusts the time that passes while it runs off hold, and remembers that across restarts. So a jump, a flat battery or a long stop brings a hold, and a quiet month doesn't. **A clock that's wrong by seven days or less goes unnoticed,** and can still misdate records by that much. New data trusts the clock.
 
 On hold, a change to images, taxa, specimens or rules gets 503 `clock_unconfirmed` and records nothing. So does a read as of a day that has ended by the clock but isn't closed yet, since that would close it. Logging in, accounts, citations and all other reads still work.
 
@@ -41,10 +41,6 @@ Restarting doesn't end a hold. If the clock is wrong, put it right, and the hold
     send $url/clock --json '{"today": "2027-02-08"}'
 
 That gets 200 if it's the clock's date, on hold or not, and otherwise 409 `wrong_date`. The clock's time is then the trusted time, even if that's earlier. New records still come after the last record and the last closed day, so if those were postdated, new ones are too until the clock catches up.
-
-### If older data has Turkish places
-
-In places, I, i, İ and ı count as one letter, but earlier releases told them apart. **A specimen that one of those misfiled stays where it is until its locality is sent again,** or until a curator records any other locality, identification or rule. The first such record refiles all of them, from that moment on, so past dates and citations answer as before. If two rules then name one place, the later counts, and the other is no longer listed.
 
 ### If an owner has left, or their password has leaked
 
@@ -95,6 +91,16 @@ A species' full name is its genus's name and its epithet, as they stood together
 On an upload, a review list and the five reads that take `as_of`, a query parameter that the route doesn't take gets 400, which names it in `field`. So does an empty `as_of` or `taxon`. The three routes that send an image ignore their query.
 
 Files, matches and review lists come in pages: pass `limit` (100, and at most 1,000), and the last page's `next` as `after`. [NOTES.md](NOTES.md) has the finer rules.
+
+## Upgrading
+
+Stop the server, back up its data folder, and start the new release on it. **Once the new release has saved anything, an earlier release may refuse the data,** so the backup is your way back. Citations and past dates answer as they did. Data from an earlier release differs in these ways:
+
+- **It may be on hold at once.** If it has no trusted time, it starts from its last record or closed day. With neither, it trusts the clock, as new data does.
+- **It may have misfiled Turkish places.** In places, I, i, İ and ı count as one letter, but earlier releases told them apart. A specimen that was misfiled stays where it is until a curator records any locality, identification or rule, and the first such record refiles all of them from that moment on. If two rules then name one place, the later counts, and the other is no longer listed. An older withdrawal under one spelling, such as "AĞRI", doesn't end the rule under another, such as "Ağrı".
+- **It may have numbers, places or names that would now be refused.** They stay in the records. If one has an invisible character or an odd space, its identification or its rule can still be changed or withdrawn, and such a number's locality can be emptied. If no URL can reach one, correct the image's numbers or rename the taxon.
+- **Its corrections may take more memory.** Earlier releases stored each as a whole list, and those aren't rewritten. They read about as fast, but 600 drawers that were each built up to 500 numbers, one at a time, need 5 GB and take 45 s to start.
+- **Its owners may all rank alike.** Any that an earlier release added by `ADMIN_NAME` at the first owner's rank stay at that rank.
 
 ## How far it's checked
 
