@@ -3,8 +3,8 @@ import json { Json }
 import tasks
 import server/scenarios { Reply, TestClient, anonymous, day, power_loss, start, wait }
 import ./museum {
-  add_taxon, identify_as, in_january, noon, photograph, png, set_clock, signed_in, split_in_two,
-  whereabouts,
+  add_taxon, decoded, identify_as, in_january, noon, photograph, png, send_identification,
+  set_clock, signed_in, split_in_two, whereabouts, withdraw_identifications,
 }
 
 with scenarios
@@ -21,13 +21,13 @@ fn with_bicyclus(scene: fn(TestClient, Bicyclus)) {
   })
 }
 
-fn send(curator: TestClient, number: Str, body: Str) -> Reply {
-  curator.post("/specimens/{number}/identifications", body)
-}
-
 // `field` is "species" or "name".
 fn post_dated(curator: TestClient, number: Str, field: Str, value: Str, date: Str) -> Reply {
-  send(curator, number, json.object().put(field, value).put("determined_on", date).finish())
+  send_identification(
+    curator,
+    number,
+    json.object().put(field, value).put("determined_on", date).finish(),
+  )
 }
 
 // Returns the folder that the specimen is then in.
@@ -37,10 +37,6 @@ fn determine(curator: TestClient, number: Str, species: Str, date: Str) -> Text 
   reply.text_at("folder")
 }
 
-fn withdraw(curator: TestClient, number: Str) {
-  expect send(curator, number, `{"species":null}`).status() == 201
-}
-
 data Specimen is Json { identifications: List<Entry> }
 data Entry { species: Link?, determined_on: Text?, current: Bool }
 data Link { name: Text }
@@ -48,7 +44,7 @@ data Link { name: Text }
 // Returns a specimen's identifications, each as "safitza 1957 current" or "withdrawn".
 fn entries(number: Str, query: Str = "") -> List<Text> {
   reply = anonymous().get("/specimens/{number}{query}")
-  (json.decode<Specimen>(reply.body) catch e { panic("{e}") }).identifications.map(entry => {
+  decoded<Specimen>(reply).identifications.map(entry => {
     mark = if entry.current { " current" } else { "" }
     date = entry.determined_on.map(text => " {text}") else ""
     "{entry.species?.name else "withdrawn"}{date}{mark}"
@@ -62,7 +58,7 @@ test "only the identification that counted at the time is current, and never a w
     wait(day)
     identify_as(curator, "A", ids.evenus)
     expect entries("A") == ["safitza", "safitza", "evenus current"]
-    withdraw(curator, "A")
+    expect withdraw_identifications(curator, "A").status() == 201
     expect entries("A") == ["safitza", "safitza", "evenus", "withdrawn"]
     expect entries("A", "?as_of=2027-01-08") == ["safitza", "safitza current"]
   })
@@ -122,7 +118,7 @@ test "an identification with no date counts as made on the day when it was recor
 test "after a withdrawal, only the identifications that follow it can count" {
   with_bicyclus((curator, ids) => {
     _ = determine(curator, "E", ids.safitza, "1985")
-    withdraw(curator, "E")
+    expect withdraw_identifications(curator, "E").status() == 201
     expect whereabouts("E") == "unidentified ~unidentified"
     expect entries("E") == ["safitza 1985", "withdrawn"]
     expect determine(curator, "E", ids.evenus, "1958") == "Bicyclus/evenus"
@@ -144,10 +140,11 @@ test "a date has to be a real year, month or day from 1700 to today" {
 
     for value in ["1957", "null"] {
       body = json.object().put("species", ids.safitza).raw("determined_on", value).finish()
-      expect send(curator, "F", body).status() == 400
+      expect send_identification(curator, "F", body).status() == 400
     }
 
-    expect send(curator, "F", `{"species":null,"determined_on":"1957"}`).status() == 400
+    expect send_identification(curator, "F", `{"species":null,"determined_on":"1957"}`).status()
+      == 400
     expect anonymous().get("/specimens/F").status() == 404
     for date in ["1700", "1956-02-29", "2027"] { _ = determine(curator, "F", ids.safitza, date) }
   })

@@ -9,9 +9,9 @@ import server/scenarios {
 }
 import ./actions { pick }
 import ./museum {
-  add_taxon, from_date, whereabouts, hire, in_january, noon, set_clock, photograph, png,
-  post_identification, post_image, post_label, post_merge, post_rule, post_split, post_taxon,
-  signed_in, split_in_two,
+  add_taxon, from_date, hire, in_january, noon, photograph, png, post_identification, post_image,
+  post_label, post_merge, post_rule, post_split, post_taxon, put_correction, send_identification,
+  set_clock, signed_in, split_in_two, whereabouts,
 }
 
 with scenarios
@@ -125,7 +125,7 @@ test "on hold, no route records anything or closes a day" {
       upload("S2"),
       root.with_header("content-type", "image/tiff")
         .call_with_bytes("POST", "/images?specimen=S2", "II*".bytes),
-      root.put("/images/{image}/specimens", `{"specimens":[]}`),
+      put_correction(root, image, []),
       post_taxon(root, "genus", "Aus"),
       root.patch("/taxa/{nigra}", `{"name":"atra"}`),
       post_merge(root, nigra, rubra),
@@ -133,7 +133,7 @@ test "on hold, no route records anything or closes a day" {
       post_rule(root, alba, "Kenya", rosea),
       post_identification(root, "S1", nigra),
       post_label(root, "S1", "nigra"),
-      root.post("/specimens/S1/identifications", `{"name":"nigra","determined_on":"2027-01-08"}`),
+      send_identification(root, "S1", `{"name":"nigra","determined_on":"2027-01-08"}`),
       root.put("/specimens/S1/locality", `{"locality":["Kenya"]}`),
     ] {
       expect is_held(reply)

@@ -3,8 +3,9 @@ import json { Json }
 import tasks
 import server/scenarios { Reply, TestClient, anonymous, day, start, wait }
 import ./museum {
-  add_taxon, collected_at, hire, post_label, post_rule, post_taxon, split_in_two, identify_as,
-  in_january, photograph, png, post_merge, rename, signed_in, whereabouts, with_server,
+  add_taxon, collected_at, decoded, hire, identify_as, in_january, in_march, photograph, png,
+  post_label, post_merge, post_rule, post_taxon, rename, send_identification, signed_in,
+  split_in_two, whereabouts,
 }
 
 with scenarios
@@ -39,7 +40,7 @@ data Found is Json { matches: List<Match> }
 data Match { id: Text, status: Text, folders: List<Text> }
 
 fn matches(name: Str, query: Str = "") -> List<Match> {
-  (json.decode<Found>(search(name, query).body) catch e { panic("{e}") }).matches
+  decoded<Found>(search(name, query)).matches
 }
 
 fn found(id: Text, status: Text, folders: [Str]) -> Match {
@@ -95,7 +96,7 @@ data Listed { number: Text }
 // Returns the subfolders in a folder's page, or the specimens in a review list's.
 fn listed(page: Reply) -> List<Text> {
   expect page.status() == 200
-  names = json.decode<Names>(page.body) catch e { panic("{e}") }
+  names = decoded<Names>(page)
   names.folders.map(subfolder => subfolder.name) + names.specimens.map(entry => entry.number)
 }
 
@@ -197,7 +198,7 @@ test "an identification needs a curator, and either a full name or an id" {
       `{"name":" "}`,
       `{"note":"neither"}`,
     ] {
-      expect curator.post("/specimens/A/identifications", body).status() == 400
+      expect send_identification(curator, "A", body).status() == 400
     }
 
     expect post_label(hire("pat", "photographer"), "A", "Bicyclus safitza").status() == 403
@@ -280,7 +281,7 @@ test "a name with its genus isn't made ambiguous by having been mistyped as an e
 }
 
 test "a name that races its namesake is of the first taxon, or is refused" {
-  with_server(() => {
+  in_march(() => {
     curator = signed_in("root")
     rename(curator, add_taxon(curator, "genus", "Mycalesis"), "Culapa")
     statuses = simulate(only: [], () => tasks.map_index(2, i => {

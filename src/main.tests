@@ -5,8 +5,8 @@ import server/access_test { Customer }
 import server/request_search
 import server/scenarios { Reply, TestClient, anonymous, kill, move_clock, start }
 import ./museum {
-  add_taxon, collected_at, hire, identify_as, photograph, png, post_image, post_label, post_merge,
-  post_rule, post_split, rename, signed_in, split_in_two, whereabouts, with_server,
+  add_taxon, collected_at, hire, identify_as, in_march, photograph, png, post_image, post_label,
+  post_merge, post_rule, post_split, rename, signed_in, split_in_two, whereabouts,
 }
 
 with scenarios
@@ -17,7 +17,7 @@ fn upload_once(photographer: TestClient, i: Int) -> Reply {
 
 test "whatever fails, a citation that was given out works, and a retry doesn't upload twice" {
   set_time_limit(5m)
-  with_server(() => {
+  in_march(() => {
     root = signed_in("root")
     replies = simulate(() => tasks.map_index(2, i => upload_once(root, i)))
     for i, reply in replies {
@@ -33,7 +33,7 @@ test "whatever fails, a citation that was given out works, and a retry doesn't u
 
 test "whatever fails, a split is saved whole or not at all" {
   set_time_limit(5m)
-  with_server(() => {
+  in_march(() => {
     curator = signed_in("root")
     alba = add_taxon(curator, "species", "alba")
     identify_as(curator, "S1", alba)
@@ -46,7 +46,7 @@ test "whatever fails, a split is saved whole or not at all" {
 }
 
 test "a citation that's read while its species is renamed still works" {
-  with_server(() => {
+  in_march(() => {
     curator = signed_in("root")
     alba = add_taxon(curator, "species", "alba")
     image = photograph(curator, "S1")
@@ -61,7 +61,7 @@ test "a citation that's read while its species is renamed still works" {
 }
 
 test "changes keep their order across a restart while the clock is behind" {
-  with_server(() => {
+  in_march(() => {
     curator = signed_in("root")
     alba = add_taxon(curator, "species", "alba")
     move_clock(-1h)
@@ -121,7 +121,7 @@ test "each route refuses the roles that may not use it" {
   set_time_limit(5m)
 
   // Researchers have no accounts, so the collection is open to all.
-  access_test.run(with_server, set_up_team, [
+  access_test.run(in_march, set_up_team, [
     :shared("/*"),
     :shared_reply("GET /folders/*"),
     :shared_reply("GET /files/*"),
@@ -135,5 +135,5 @@ test "each route refuses the roles that may not use it" {
 
 test "no sequence of requests breaks a rule or causes a panic" (seed: request_search.Seed) {
   set_time_limit(5m)
-  request_search.run(with_server, seed, set_up_team)
+  request_search.run(in_march, seed, set_up_team)
 }

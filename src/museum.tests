@@ -1,12 +1,10 @@
 // Steps that the scenes share.
-import json
+import json { Json }
 import time { Date }
 import server/scenarios { Reply, TestClient, anonymous, as_user, move_clock, start }
 import ./main
 
-pub fn with_server(scene: fn()) {
-  scenarios.run(main.main, settings: ["ADMIN_NAME=root", "ADMIN_PASSWORD=root password"], scene)
-}
+pub const first_owner = ["ADMIN_NAME=root", "ADMIN_PASSWORD=root password"]
 
 pub fn noon(date: Str) -> Moment {
   (Date.parse(date) else panic("that's no date")).start_of_day() + 12h
@@ -17,13 +15,19 @@ pub fn set_clock(to: Moment) { move_clock(to - Clock.now()) }
 // Runs a scene on new data, on 2027-01-08.
 pub fn in_january(scene: fn()) { from_date("2027-01-08", scene) }
 
+// Runs a scene on new data, on 2027-03-01 just after 09:00, which is when the library starts one.
+pub fn in_march(scene: fn()) { scenarios.run(main.main, settings: first_owner, scene) }
+
 pub fn from_date(date: Str, scene: fn()) {
-  settings = ["ADMIN_NAME=root", "ADMIN_PASSWORD=root password"]
-  scenarios.run(main.main, autostart: false, settings: settings, () => {
+  scenarios.run(main.main, autostart: false, settings: first_owner, () => {
     set_clock(noon(date))
     start([])
     scene()
   })
+}
+
+pub fn decoded<T: Json + Owned>(reply: Reply) -> T {
+  json.decode<T>(reply.body) catch e { panic("{e}") }
 }
 
 pub fn signed_in(name: Str) -> TestClient {
@@ -70,9 +74,12 @@ pub fn split_in_two(curator: TestClient, id: Str, first: Str, second: Str) -> (T
   (reply.text_at("successors.0.id"), reply.text_at("successors.1.id"))
 }
 
-pub fn post_identification(curator: TestClient, number: Str, species: Str) -> Reply {
-  body = json.object().put("species", species).finish()
+pub fn send_identification(curator: TestClient, number: Str, body: Str) -> Reply {
   curator.post("/specimens/{number.percent_encode()}/identifications", body)
+}
+
+pub fn post_identification(curator: TestClient, number: Str, species: Str) -> Reply {
+  send_identification(curator, number, json.object().put("species", species).finish())
 }
 
 pub fn identify_as(curator: TestClient, number: Str, species: Str) {
@@ -80,8 +87,11 @@ pub fn identify_as(curator: TestClient, number: Str, species: Str) {
 }
 
 pub fn post_label(curator: TestClient, number: Str, name: Str) -> Reply {
-  body = json.object().put("name", name).finish()
-  curator.post("/specimens/{number.percent_encode()}/identifications", body)
+  send_identification(curator, number, json.object().put("name", name).finish())
+}
+
+pub fn withdraw_identifications(curator: TestClient, number: Str) -> Reply {
+  send_identification(curator, number, `{"species":null}`)
 }
 
 // Returns a specimen's status and its folder, such as "identified Aus/alba".
@@ -104,6 +114,10 @@ pub fn post_rule(curator: TestClient, split: Str, places: Str, species: Str) -> 
   curator.post("/taxa/{split}/rules", with_locality(places).put("species", species).finish())
 }
 
+pub fn withdraw_rule(curator: TestClient, split: Str, places: Str) -> Reply {
+  curator.post("/taxa/{split}/rules", with_locality(places).raw("species", "null").finish())
+}
+
 // Returns bytes that begin as a PNG does.
 pub fn png(contents: Str) -> List<u8> {
   signature: List<u8> = [0x89, 'P', 'N', 'G', 13, 10, 26, 10]
@@ -122,4 +136,8 @@ pub fn post_image(photographer: TestClient, numbers: Str, bytes: [u8]) -> Reply 
 // Uploads `png(numbers)`, and returns its name.
 pub fn photograph(photographer: TestClient, numbers: Str) -> Text {
   post_image(photographer, numbers, png(numbers)).text_at("name")
+}
+
+pub fn put_correction(photographer: TestClient, image: Str, numbers: List<Text>) -> Reply {
+  photographer.put("/images/{image}/specimens", json.object().put("specimens", numbers).finish())
 }

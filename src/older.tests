@@ -1,13 +1,12 @@
 // Scenes on data that an earlier release saved, and that no route would save today.
-import json
 import server/members
 import server/saved_state
 import server/scenarios { anonymous, day, move_clock, run_command, start }
 import ./classification { Name, Part, Taxon }
 import ./main
 import ./museum {
-  collected_at, identify_as, photograph, png, post_identification, post_rule, post_taxon, signed_in,
-  whereabouts,
+  collected_at, first_owner, identify_as, photograph, png, post_identification, post_rule,
+  post_taxon, signed_in, whereabouts, withdraw_identifications, withdraw_rule,
 }
 import ./roles
 import ./specimens { Number, PlaceName, Rule }
@@ -100,7 +99,7 @@ fn either_release() -> u8 {
 fn with_older_data(scene: fn()) { with_data("older", scene) }
 
 fn with_data(kind: Str, scene: fn()) {
-  settings = ["ADMIN_NAME=root", "ADMIN_PASSWORD=root password", "DATA=data"]
+  settings = first_owner[..] + ["DATA=data"]
   scenarios.run(either_release, autostart: false, settings: settings, () => {
     expect run_command(kind).exit_code == 0
     scene()
@@ -115,13 +114,11 @@ test "a stored number or place that would now be refused reads the same, and can
     expect whereabouts(number) == "placed_by_rule rubra"
     expect post_rule(curator, "alba", text, "nigra").status() == 200
     expect whereabouts(number) == "placed_by_rule nigra"
-    withdrawal = json.object().put("locality", [text]).raw("species", "null").finish()
-    expect curator.post("/taxa/alba/rules", withdrawal).status() == 200
+    expect withdraw_rule(curator, "alba", text).status() == 200
     expect post_rule(curator, "alba", text, "nigra").status() == 400
 
     expect post_identification(curator, number, "rubra").status() == 201
-    path = "/specimens/{number.percent_encode()}/identifications"
-    expect curator.post(path, `{"species":null}`).status() == 201
+    expect withdraw_identifications(curator, number).status() == 201
     expect post_identification(curator, number, "rubra").status() == 400
   })
 }

@@ -6,7 +6,10 @@ import server/scenarios { Reply, TestClient, anonymous, day, move_clock, power_l
 import ./actions { numbers }
 import ./classification { Rank }
 import ./model { Action, Listing, Model }
-import ./museum { png, post_image, post_merge, post_taxon, signed_in, whereabouts, with_server }
+import ./museum {
+  decoded, in_march, png, post_image, post_merge, post_taxon, put_correction, send_identification,
+  signed_in, whereabouts,
+}
 
 with scenarios
 
@@ -29,7 +32,7 @@ fn Replay.with_id(self, field: Str, kind: Int?) -> json.Writer {
 
 fn Replay.identify(self, number: Str, take body: json.Writer, date: Text?) -> Reply {
   dated = if date is some(text) { body.put("determined_on", text) } else { body }
-  @curator.post("/specimens/{number.percent_encode()}/identifications", dated.finish())
+  send_identification(@curator, number, dated.finish())
 }
 
 fn Replay.send(self, action: Action, file: [u8]) -> Reply {
@@ -58,9 +61,7 @@ fn Replay.send(self, action: Action, file: [u8]) -> Reply {
     }
     :upload(shown) =>
       post_image(@curator, shown.map(number => number.percent_encode()).join(","), file)
-    :relabel(image, shown) => {
-      @curator.put("/images/{image}/specimens", json.object().put("specimens", shown).finish())
-    }
+    :relabel(image, shown) => put_correction(@curator, image, shown)
   }
 }
 
@@ -96,10 +97,6 @@ data Identification { determined_on: Text?, current: Bool }
 data MatchPage is Json { total: Int, matches: List<Match>, next: Text? }
 data Match { id: Text, path: Text, folders: List<Text> }
 
-fn parsed<T: Json + Owned>(reply: Reply) -> T {
-  json.decode<T>(reply.body) catch e { panic("{e}") }
-}
-
 fn folder_url(path: Str, date: Date) -> Text {
   names = path.split('/').map(name => name.percent_encode()).join("/")
   "/folders/{names}".trim_suffix("/") + "?as_of={date}"
@@ -108,7 +105,7 @@ fn folder_url(path: Str, date: Date) -> Text {
 // Reads a folder two files at a time, and adds each link that it gives to `links`, with its image.
 fn browse(path: Str, date: Date, edit links: Map<Text, Text>) -> Listing {
   url = "{folder_url(path, date)}&limit=2"
-  var page = parsed<Page>(anonymous().get(url))
+  var page = decoded<Page>(anonymous().get(url))
   folders = page.folders.map(folder => (folder.name, folder.total))
   var listing = Listing { total: page.total, folders, files: [] }
   loop {
@@ -119,7 +116,7 @@ fn browse(path: Str, date: Date, edit links: Map<Text, Text>) -> Listing {
 
     expect page.total == listing.total and page.files.size <= 2
     next = page.next else return listing
-    page = parsed<Page>(anonymous().get("{url}&after={next}"))
+    page = decoded<Page>(anonymous().get("{url}&after={next}"))
     expect not page.files.is_empty()
   }
 }
@@ -133,7 +130,7 @@ fn Replay.check_name(self, name: Str, date: Date, then: Model) {
   url = "/names?name={name.percent_encode()}&as_of={date}&limit=2"
   var listed = List<Match>(), next: Text? = ""
   while next is some(after) {
-    page = parsed<MatchPage>(anonymous().get("{url}&after={after}"))
+    page = decoded<MatchPage>(anonymous().get("{url}&after={after}"))
     expect page.total == expected.size and page.matches.size == min(expected.size - listed.size, 2)
     listed.append(page.matches)
     next = page.next
@@ -179,7 +176,7 @@ fn Replay.check_date(self, date: Date, count: Int, edit links: Map<Text, Text>) 
     if then.is_known(number) {
       (status, folder) = then.whereabouts(number)
       expect whereabouts(number, query) == "{status} {folder}"
-      listed = parsed<SpecimenPage>(reply).identifications
+      listed = decoded<SpecimenPage>(reply).identifications
       expect listed.map(made => (made.determined_on, made.current)) == then.identifications(number)
     } else {
       expect reply.status() == 404
@@ -204,7 +201,7 @@ fn Replay.check_list(self, status: Str, within: Int?) {
   url = "/review/{status}?limit=1{within.map(kind => "&taxon={@ids[kind]}") else ""}"
   var listed = List<Text>(), next: Text? = ""
   while next is some(after) {
-    page = parsed<ReviewPage>(@curator.get("{url}&after={after.percent_encode()}"))
+    page = decoded<ReviewPage>(@curator.get("{url}&after={after.percent_encode()}"))
     expect page.total == due.size and page.specimens.size == min(due.size, 1)
     listed.append(page.specimens.map(specimen => specimen.number))
     next = page.next
@@ -215,7 +212,7 @@ fn Replay.check_list(self, status: Str, within: Int?) {
 
 test "the routes agree with the model on each day, and about that day ever after" (seed: u64) {
   set_time_limit(5m)
-  with_server(() => {
+  in_march(() => {
     var rng = random.new(seed), replay = Replay { curator: signed_in("root") }
     var days = List<(Date, Int)>(), links = Map<Text, Text>()
     for _ in 0..3 {

@@ -1,8 +1,8 @@
 import server/scenarios { anonymous, day, move_clock, power_loss, start, wait }
 import /src/classification { Rank }
 import /src/museum {
-  add_taxon, collected_at, identify_as, photograph, png, post_merge, post_rule, rename, signed_in,
-  split_in_two, with_server,
+  add_taxon, collected_at, identify_as, in_march, photograph, png, post_merge, post_rule,
+  put_correction, rename, signed_in, split_in_two,
 }
 
 with scenarios
@@ -17,7 +17,7 @@ fn is_file(url: Str, numbers: Str) -> Bool {
 }
 
 test "a citation outlasts every kind of revision, even one made the same day" {
-  with_server(() => {
+  in_march(() => {
     curator = signed_in("root")
     aus = add_taxon(curator, "genus", "Aus")
     alba = add_taxon(curator, "species", "sp. é?#%", aus)
@@ -36,7 +36,7 @@ test "a citation outlasts every kind of revision, even one made the same day" {
     collected_at(curator, "S1", "Kenya")
     cited.push(cite(image))
     expect cited.last() == "/citations/2027-03-01/Bus/rubra/{image}" and Set.of(cited).size == 6
-    expect curator.put("/images/{image}/specimens", `{"specimens":[]}`).status() == 200
+    expect put_correction(curator, image, []).status() == 200
     expect anonymous().get("/folders").int_at("total") == 0
 
     wait(400 * day)
@@ -50,7 +50,7 @@ test "a citation outlasts every kind of revision, even one made the same day" {
 }
 
 test "a name that's reused doesn't take over old paths, and a path can't be made up" {
-  with_server(() => {
+  in_march(() => {
     curator = signed_in("root")
     alba = add_taxon(curator, "species", "alba")
     first = photograph(curator, "S1")
@@ -79,7 +79,7 @@ test "a name that's reused doesn't take over old paths, and a path can't be made
 }
 
 test "a citation outlasts a clock that's set back" {
-  with_server(() => {
+  in_march(() => {
     curator = signed_in("root")
     wait(3 * day)
     alba = add_taxon(curator, "species", "alba")
@@ -95,7 +95,7 @@ test "a citation outlasts a clock that's set back" {
 }
 
 test "a citation works when every rank has a long name that isn't ASCII" {
-  with_server(() => {
+  in_march(() => {
     curator = signed_in("root")
     var taxon: Text? = none
     for rank in Rank.all {

@@ -1,12 +1,12 @@
 import server/scenarios { anonymous, day, move_clock, power_loss, set_disk_fault, start, wait }
-import /src/museum { add_taxon, identify_as, photograph, rename, signed_in, with_server }
+import /src/museum { add_taxon, identify_as, in_march, photograph, rename, signed_in }
 
 with scenarios
 
 const first_day = "?as_of=2027-03-01"
 
 test "a day that has been read stays as it was, however far the clock is set back" {
-  with_server(() => {
+  in_march(() => {
     curator = signed_in("root")
     (alba, image) = (add_taxon(curator, "species", "alba"), photograph(curator, "S1"))
     identify_as(curator, "S1", alba)
@@ -27,7 +27,7 @@ test "a day that has been read stays as it was, however far the clock is set bac
 }
 
 test "readers just after midnight see a change that was still being saved" {
-  with_server(() => {
+  in_march(() => {
     curator = signed_in("root")
     alba = add_taxon(curator, "species", "alba")
     move_clock(dates.end_of(time.date(Clock.now())) - Clock.now() - 1s)
@@ -42,7 +42,7 @@ test "readers just after midnight see a change that was still being saved" {
 
 test "whatever fails, a day that was shown stays closed" {
   set_time_limit(5m)
-  with_server(() => {
+  in_march(() => {
     _ = photograph(signed_in("root"), "S1")
     wait(day)
     seen = simulate(() => anonymous().get("/folders{first_day}"))
@@ -57,7 +57,7 @@ test "whatever fails, a day that was shown stays closed" {
 }
 
 test "while nothing can be saved, only a day that's still to be closed is refused" {
-  with_server(() => {
+  in_march(() => {
     _ = photograph(signed_in("root"), "S1")
     wait(2 * day)
     began = Clock.now()
@@ -76,7 +76,7 @@ test "while nothing can be saved, only a day that's still to be closed is refuse
 }
 
 test "reading today, or a past date while the clock is ahead, doesn't postdate later records" {
-  with_server(() => {
+  in_march(() => {
     expect anonymous().get("/folders{first_day}").int_at("total") == 0
     (jump, field, answer) =
       each((6 * day, "total", "0"), (400 * day, "error", `"clock_unconfirmed"`))

@@ -1,19 +1,19 @@
 import server/scenarios { anonymous, day, move_clock, wait }
 import /src/museum {
-  add_taxon, collected_at, identify_as, photograph, post_merge, post_rule, rename, signed_in,
-  split_in_two, with_server,
+  add_taxon, collected_at, decoded, identify_as, in_march, photograph, post_merge, post_rule,
+  rename, signed_in, split_in_two,
 }
 
 with scenarios
 
 // Returns a folder's total and those of its subfolders, such as "3: alba 2, nigra 2".
 fn totals(url: Str) -> Text {
-  view = json.decode<FolderView>(anonymous().get(url).body) catch e { panic("{e}") }
+  view = decoded<FolderView>(anonymous().get(url))
   "{view.total}: {view.folders.map(folder => "{folder.name} {folder.total}").join(", ")}"
 }
 
 test "a drawer is in each of its species' folders, and counts once in every total" {
-  with_server(() => {
+  in_march(() => {
     curator = signed_in("root")
     aus = add_taxon(curator, "genus", "Aus")
     alba = add_taxon(curator, "species", "alba", aus)
@@ -41,7 +41,7 @@ test "a drawer is in each of its species' folders, and counts once in every tota
 }
 
 test "each date keeps the folders that it had" {
-  with_server(() => {
+  in_march(() => {
     curator = signed_in("root")
     (alba, nigra) = (add_taxon(curator, "species", "alba"), add_taxon(curator, "species", "nigra"))
     for (number, id) in [("S1", alba), ("S2", nigra)] {
@@ -70,7 +70,7 @@ test "each date keeps the folders that it had" {
 }
 
 test "an old folder's path leads to what has become of it" {
-  with_server(() => {
+  in_march(() => {
     (curator, guest) = (signed_in("root"), anonymous())
     aus = add_taxon(curator, "genus", "Aus")
     alba = add_taxon(curator, "species", "alba", aus)
@@ -95,7 +95,7 @@ test "an old folder's path leads to what has become of it" {
 }
 
 test "paging by an old path goes on from where it was" {
-  with_server(() => {
+  in_march(() => {
     curator = signed_in("root")
     alba = add_taxon(curator, "species", "alba")
     identify_as(curator, "S1", alba)
@@ -110,7 +110,7 @@ test "paging by an old path goes on from where it was" {
 }
 
 test "a folder that was just read shows the next change, and the next day's citations" {
-  with_server(() => {
+  in_march(() => {
     curator = signed_in("root")
     alba = add_taxon(curator, "species", "alba")
     move_clock(-1h)  // Changes are now a microsecond apart.

@@ -1,13 +1,13 @@
 import server/scenarios { anonymous, day, power_loss, start, wait }
 import /src/museum {
-  add_taxon, identify_as, in_january, hire, photograph, png, post_image, signed_in, whereabouts,
-  with_server,
+  add_taxon, hire, identify_as, in_january, in_march, photograph, png, post_image, put_correction,
+  signed_in, whereabouts,
 }
 
 with scenarios
 
 test "an upload outlasts a power failure, and its specimens wait to be identified" {
-  with_server(() => {
+  in_march(() => {
     name = photograph(hire("pat", "photographer"), "S2,S1,S2")
     power_loss()
     start([])
@@ -23,7 +23,7 @@ test "an upload outlasts a power failure, and its specimens wait to be identifie
 }
 
 test "an upload needs a photographer, a specimen and an image" {
-  with_server(() => {
+  in_march(() => {
     pat = hire("pat", "photographer")
     expect post_image(anonymous(), "S1", png("")).status() == 401
     expect pat.call_with_bytes("POST", "/images", png("")).text_at("error") == "no_specimen"
@@ -39,12 +39,12 @@ test "an upload needs a photographer, a specimen and an image" {
 }
 
 test "a mistyped number is corrected from that day on" {
-  with_server(() => {
+  in_march(() => {
     pat = hire("pat", "photographer")
     name = photograph(pat, "S1,S22")
     wait(day)
-    expect pat.put("/images/{name}/specimens", `{"specimens":["S1","S2"]}`).status() == 200
-    expect pat.put("/images/other.png/specimens", `{"specimens":["S1"]}`).status() == 404
+    expect put_correction(pat, name, ["S1", "S2"]).status() == 200
+    expect put_correction(pat, "other.png", ["S1"]).status() == 404
     expect pat.get("/specimens/S1").int_at("images.size") == 1
     expect pat.get("/specimens/S22").status() == 404
     expect pat.get("/specimens/S22?as_of=2027-03-01").text_at("images.0") == name
@@ -57,11 +57,10 @@ test "each day keeps the list that a drawer had, however often that was sent" {
     root = signed_in("root")
     identify_as(root, "A", add_taxon(root, "species", "safitza"))
     name = photograph(root, "A")
-    for (list, times) in [(`["B"]`, 2), (`["A","B"]`, 1)] {
+    corrections: List<(List<Text>, Int)> = [(["B"], 2), (["A", "B"], 1)]
+    for (list, times) in corrections {
       wait(day)
-      for _ in 0..times {
-        expect root.put("/images/{name}/specimens", "\{\"specimens\":{list}}").status() == 200
-      }
+      for _ in 0..times { expect put_correction(root, name, list).status() == 200 }
     }
 
     wait(day)
@@ -80,7 +79,7 @@ test "each day keeps the list that a drawer had, however often that was sent" {
 }
 
 test "a TIFF is taken however its media type is written" {
-  with_server(() => {
+  in_march(() => {
     written = each("image/TIFF", "image/tiff; charset=binary", "image/tiff;application=geotiff")
     reply = post_image(signed_in("root").with_header("content-type", written), "S1", "II*\0")
     expect reply.status() == 201 and reply.text_at("media_type") == "image/tiff"

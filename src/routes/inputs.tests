@@ -3,8 +3,9 @@ import server/scenarios { TestClient, anonymous, stored_rows }
 import /src/citations { encode_path }
 import /src/classification { Name, Rank }
 import /src/museum {
-  add_taxon, collected_at, identify_as, photograph, png, post_identification, post_image, post_rule,
-  post_split, post_taxon, split_in_two, signed_in, whereabouts, with_server,
+  add_taxon, collected_at, identify_as, in_march, photograph, png, post_identification, post_image,
+  post_rule, post_split, post_taxon, put_correction, signed_in, split_in_two, whereabouts,
+  withdraw_identifications, withdraw_rule,
 }
 
 with scenarios
@@ -17,14 +18,13 @@ fn awkward_texts() -> List<Text> {
 
 test "an image takes a number exactly if that specimen can be identified and read" {
   set_time_limit(2m)
-  with_server(() => {
+  in_march(() => {
     curator = signed_in("root")
     (alba, image) = (add_taxon(curator, "species", "alba"), photograph(curator, "S1"))
     var taken = Set<Text>()
     for number in awkward_texts() {
       uploaded = post_image(curator, number.percent_encode(), png("")).status()
-      list = json.object().put("specimens", [number]).finish()
-      corrected = curator.put("/images/{image}/specimens", list).status()
+      corrected = put_correction(curator, image, [number]).status()
       if post_identification(curator, number, alba).status() != 201 {
         expect (number, uploaded, corrected) == (number, 400, 400)
         continue
@@ -44,7 +44,7 @@ test "an image takes a number exactly if that specimen can be identified and rea
 
 test "whatever name a species is allowed, its folder and its citations work" {
   set_time_limit(2m)
-  with_server(() => {
+  in_march(() => {
     curator = signed_in("root")
     alba = add_taxon(curator, "species", "alba")
     _ = photograph(curator, "S1")
@@ -78,7 +78,7 @@ fn longest_name(letter: Str) -> Text {
 
 test "the deepest path of the longest names works in every kind of link" {
   name = longest_name(each("x", "%", "é", "蝶", "𝔞"))
-  with_server(() => {
+  in_march(() => {
     curator = signed_in("root")
     var species = ""
     for rank in Rank.all {
@@ -113,12 +113,12 @@ fn statuses_for(curator: TestClient, text: Str) -> Set<Int> {
     curator.patch("/taxa/{to_rename}", json.object().put("name", text).finish()),
     post_split(curator, to_split, "rubra", text),
     post_image(curator, text.percent_encode(), png("")),
-    curator.put("/images/{image}/specimens", json.object().put("specimens", [text]).finish()),
+    put_correction(curator, image, [text]),
     curator.put("/specimens/{text.percent_encode()}/locality", `{"locality":["Kenya"]}`),
-    curator.post("/specimens/{text.percent_encode()}/identifications", `{"species":null}`),
+    withdraw_identifications(curator, text),
     post_identification(curator, text, part),
     curator.put("/specimens/S1/locality", at),
-    curator.post("/taxa/{was_split}/rules", at.replace("}", `,"species":null}`)),
+    withdraw_rule(curator, was_split, "Kenya/{text}"),
     post_rule(curator, was_split, "Kenya/{text}", part),
   ]
 
@@ -129,18 +129,18 @@ fn statuses_for(curator: TestClient, text: Str) -> Set<Int> {
 test "no route takes a text that reads as another because part of it is invisible" {
   invisible = each("\u{ad}", "\u{200b}", "\u{200c}", "\u{200d}", "\u{2060}", "\u{fe0f}", "\u{feff}")
   text = each("{invisible}Coast", "Co{invisible}ast", "Coast{invisible}", "é\u{200b}")
-  with_server(() => { expect statuses_for(signed_in("root"), text).keys() == [400] })
+  in_march(() => { expect statuses_for(signed_in("root"), text).keys() == [400] })
 }
 
 test "every route takes the joiners and selectors that some scripts are spelled with" {
   text = each("Coast", "خرم\u{200c}آباد", "ශ්\u{200d}රී", "葛\u{e0100}城", "ᠬᠠᠨ\u{180e}ᠠ")
-  with_server(() => {
+  in_march(() => {
     expect statuses_for(signed_in("root"), text).keys().sorted() == [200, 201]
   })
 }
 
 test "an odd space can't file a specimen under the wrong species" {
-  with_server(() => {
+  in_march(() => {
     curator = signed_in("root")
     alba = add_taxon(curator, "species", "alba")
     identify_as(curator, "S1", alba)
@@ -165,18 +165,18 @@ test "no route takes two spaces in a row, or any other white space, anywhere in 
   gaps = odd_spaces.char_list().map(char => "{char}") + ["  ", "   ", " \u{a0}"]
   gap = gaps[each(0..gaps.size)]
   text = each("São{gap}Paulo", "{gap}São Paulo", "São Paulo{gap}")
-  with_server(() => { expect statuses_for(signed_in("root"), text).keys() == [400] })
+  in_march(() => { expect statuses_for(signed_in("root"), text).keys() == [400] })
 }
 
 test "every route takes single spaces between words" {
   text = each("São Paulo", "Rio de la Plata")
-  with_server(() => {
+  in_march(() => {
     expect statuses_for(signed_in("root"), text).keys().sorted() == [200, 201]
   })
 }
 
 test "a note may have any white space" {
-  with_server(() => {
+  in_march(() => {
     note = "São  Paulo{odd_spaces}"
     taxon = json.object().put("rank", "genus").put("name", "Aus").put("note", note)
     expect signed_in("root").post("/taxa", taxon.finish()).text_at("history.0.recorded.note")

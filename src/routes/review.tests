@@ -1,24 +1,23 @@
 import server/scenarios { TestClient, anonymous }
 import /src/museum {
-  add_taxon, collected_at, hire, identify_as, photograph, post_rule, signed_in, split_in_two,
-  with_server,
+  add_taxon, collected_at, decoded, hire, identify_as, in_march, photograph, post_rule,
+  put_correction, signed_in, split_in_two, withdraw_identifications,
 }
 
 with scenarios
 
 fn listed(curator: TestClient, list: Str) -> Text {
-  reply = json.decode<ReviewList>(curator.get("/review/{list}").body) catch e { panic("{e}") }
+  reply = decoded<ReviewList>(curator.get("/review/{list}"))
   reply.specimens.map(entry => entry.number).join(" ")
 }
 
 test "a specimen stays on a list until a curator has identified it" {
-  with_server(() => {
+  in_march(() => {
     curator = signed_in("root")
     (aus, bus) = (add_taxon(curator, "genus", "Aus"), add_taxon(curator, "genus", "Bus"))
     alba = add_taxon(curator, "species", "alba", aus)
     image = photograph(curator, "S1,S2,S33")
-    expect curator.put("/images/{image}/specimens", `{"specimens":["S1","S2","S3"]}`).status()
-      == 200
+    expect put_correction(curator, image, ["S1", "S2", "S3"]).status() == 200
     collected_at(curator, "S4", "Kenya")
     expect listed(curator, "unidentified") == "S1 S2 S3 S4"
 
@@ -39,10 +38,10 @@ test "a specimen stays on a list until a curator has identified it" {
 }
 
 test "a mistyped number is listed only while it has an image or a locality" {
-  with_server(() => {
+  in_march(() => {
     curator = signed_in("root")
     identify_as(curator, "NHM-l", add_taxon(curator, "species", "alba"))
-    expect curator.post("/specimens/NHM-l/identifications", `{"species":null}`).status() == 201
+    expect withdraw_identifications(curator, "NHM-l").status() == 201
     expect listed(curator, "unidentified") == ""
     expect anonymous().get("/specimens/NHM-l").int_at("identifications.size") == 2
 
@@ -57,7 +56,7 @@ test "a mistyped number is listed only while it has an image or a locality" {
 }
 
 test "the lists are for curators" {
-  with_server(() => {
+  in_march(() => {
     expect anonymous().get("/review/unresolved").status() == 401
     expect hire("pat", "photographer").get("/review/unresolved").status() == 403
     expect signed_in("root").get("/review/identified").status() == 404

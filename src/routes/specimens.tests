@@ -1,14 +1,15 @@
 import tasks
 import server/scenarios { anonymous, day, wait }
 import /src/museum {
-  add_taxon, collected_at, photograph, post_rule, identify_as, post_identification, post_merge,
-  post_split, rename, signed_in, split_in_two, whereabouts, with_server,
+  add_taxon, collected_at, identify_as, in_march, photograph, post_identification, post_merge,
+  post_rule, post_split, rename, signed_in, split_in_two, whereabouts, withdraw_identifications,
+  withdraw_rule,
 }
 
 with scenarios
 
 test "a specimen follows a rename and a merge, and its label keeps the name that it was given" {
-  with_server(() => {
+  in_march(() => {
     curator = signed_in("root")
     (alba, nigra) = (add_taxon(curator, "species", "alba"), add_taxon(curator, "species", "nigra"))
     identify_as(curator, "NHM 1901/3", alba)
@@ -23,13 +24,13 @@ test "a specimen follows a rename and a merge, and its label keeps the name that
     expect anonymous().get(specimen).text_at("identifications.0.species.name") == "alba"
     expect anonymous().get("{specimen}?as_of=2027-02-28").status() == 404
     expect curator.post("{specimen}/identifications", `{}`).status() == 400
-    expect curator.post("{specimen}/identifications", `{"species":null}`).status() == 201
+    expect withdraw_identifications(curator, "NHM 1901/3").status() == 201
     expect whereabouts("NHM 1901/3") == "unidentified ~unidentified"
   })
 }
 
 test "after a split a specimen is unresolved until it's identified again" {
-  with_server(() => {
+  in_march(() => {
     curator = signed_in("root")
     (alba, nigra) = (add_taxon(curator, "species", "alba"), add_taxon(curator, "species", "nigra"))
     identify_as(curator, "S1", alba)
@@ -49,7 +50,7 @@ test "after a split a specimen is unresolved until it's identified again" {
 }
 
 test "an identification that races a split ends up unresolved, whichever is first" {
-  with_server(() => {
+  in_march(() => {
     curator = signed_in("root")
     alba = add_taxon(curator, "species", "alba")
     statuses = simulate(only: [], () => tasks.map_index(2, i => {
@@ -62,7 +63,7 @@ test "an identification that races a split ends up unresolved, whichever is firs
 }
 
 test "a specimen that's identified as a superseded species is filed like an earlier one" {
-  with_server(() => {
+  in_march(() => {
     curator = signed_in("root")
     (alba, nigra) = (add_taxon(curator, "species", "alba"), add_taxon(curator, "species", "nigra"))
     identify_as(curator, "early", nigra)
@@ -87,7 +88,7 @@ test "a specimen that's identified as a superseded species is filed like an earl
 }
 
 test "the narrowest rule around a locality places a specimen, until it's withdrawn" {
-  with_server(() => {
+  in_march(() => {
     curator = signed_in("root")
     alba = add_taxon(curator, "species", "alba")
     for number in ["S1", "S2", "S3", "S4", "S5"] { identify_as(curator, number, alba) }
@@ -109,7 +110,7 @@ test "the narrowest rule around a locality places a specimen, until it's withdra
     expect whereabouts("S2", "?as_of=2027-03-01") == "unresolved alba~unresolved"
     expect curator.get("/taxa/{alba}?as_of=2027-03-01").int_at("rules.size") == 0
 
-    withdrawn = curator.post("/taxa/{alba}/rules", `{"locality":["kenya"],"species":null}`)
+    withdrawn = withdraw_rule(curator, alba, "kenya")
     expect withdrawn.int_at("rules.size") == 1
     expect whereabouts("S1") == "unresolved alba~unresolved"
     collected_at(curator, "S1", "Kenya/Coast")
@@ -123,7 +124,7 @@ test "the narrowest rule around a locality places a specimen, until it's withdra
 }
 
 test "a rule needs a split, a locality and one of the split's parts" {
-  with_server(() => {
+  in_march(() => {
     curator = signed_in("root")
     (alba, nigra) = (add_taxon(curator, "species", "alba"), add_taxon(curator, "species", "nigra"))
     expect post_rule(curator, alba, "Kenya", nigra).text_at("error") == "not_split"
@@ -140,7 +141,7 @@ test "a rule needs a split, a locality and one of the split's parts" {
 }
 
 test "a character that nobody can see doesn't hide a specimen from its rule" {
-  with_server(() => {
+  in_march(() => {
     curator = signed_in("root")
     alba = add_taxon(curator, "species", "alba")
     identify_as(curator, "S1", alba)
@@ -154,7 +155,7 @@ test "a character that nobody can see doesn't hide a specimen from its rule" {
 }
 
 test "in a place, I, i, İ and ı are one letter, and other accents count" {
-  with_server(() => {
+  in_march(() => {
     curator = signed_in("root")
     genus = add_taxon(curator, "genus", "Polyommatus")
     alba = add_taxon(curator, "species", "alba", genus)
@@ -171,8 +172,7 @@ test "in a place, I, i, İ and ı are one letter, and other accents count" {
       expect whereabouts(place) == "placed_by_rule Polyommatus/{part}"
     }
 
-    withdrawal = `{"locality":["TURKEY","AĞRI"],"species":null}`
-    expect curator.post("/taxa/{alba}/rules", withdrawal).int_at("rules.size") == 4
+    expect withdraw_rule(curator, alba, "TURKEY/AĞRI").int_at("rules.size") == 4
     expect whereabouts("AĞRI") == "placed_by_rule Polyommatus/west"
 
     // Taxa's names still tell them apart.

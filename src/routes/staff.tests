@@ -1,12 +1,12 @@
 import random
 import server/scenarios { anonymous, start }
 import /src/actions { pick }
-import /src/museum { add_taxon, hire, signed_in, post_account, post_taxon, with_server }
+import /src/museum { add_taxon, decoded, hire, in_march, post_account, post_taxon, signed_in }
 
 with scenarios
 
 test "only an admin makes accounts, and only a curator classifies" {
-  with_server(() => {
+  in_march(() => {
     (cat, pat) = (hire("cat", "curator"), hire("pat", "photographer"))
     expect post_account(cat, "eve", "admin").status() == 403
     expect post_account(anonymous(), "eve", "admin").status() == 401
@@ -18,7 +18,7 @@ test "only an admin makes accounts, and only a curator classifies" {
 }
 
 test "a curator who is demoted or disabled loses their rights at once" {
-  with_server(() => {
+  in_march(() => {
     root = signed_in("root")
     path = "/staff/{post_account(root, "cat", "curator").text_at("id")}"
     cat = signed_in("cat")
@@ -33,7 +33,7 @@ test "a curator who is demoted or disabled loses their rights at once" {
 }
 
 test "a password is changed by its owner, or reset by an admin" {
-  with_server(() => {
+  in_march(() => {
     root = signed_in("root")
     path = "/staff/{post_account(root, "cat", "curator").text_at("id")}"
     passwords = `{"old_password":"cat password","password":"a better secret"}`
@@ -48,7 +48,7 @@ test "a password is changed by its owner, or reset by an admin" {
 }
 
 test "the owner can disable an admin, who can't touch the owner or make another" {
-  with_server(() => {
+  in_march(() => {
     root = signed_in("root")
     path = "/staff/{post_account(root, "ada", "admin").text_at("id")}"
     ada = signed_in("ada")
@@ -66,7 +66,7 @@ fn start_with_owner(name: Str) {
 }
 
 test "an owner who's added at a restart shuts out the earlier ones, whose records keep their names" {
-  with_server(() => {
+  in_march(() => {
     root = signed_in("root")
     aus = add_taxon(root, "genus", "Aus")
     expect post_account(root, "second", "owner").status() == 201
@@ -116,15 +116,13 @@ fn try_change(actor: Person, path: Str, target: Person, edit rng: random.Rng) ->
   if is_allowed { changed } else { target }
 }
 
-fn everyone(owner: Str) -> List<Account> {
-  (json.decode<Accounts>(signed_in(owner).get("/staff").body) catch e { panic("{e}") }).staff
-}
+fn everyone(owner: Str) -> List<Account> { decoded<Accounts>(signed_in(owner).get("/staff")).staff }
 
 test "whatever staff do, none changes a higher account, and a new owner can shut them all out" (
   seed: u64,
 ) {
   set_time_limit(5m)
-  with_server(() => {
+  in_march(() => {
     var rng = random.new(seed), people: List<Person> = [Person { name: "root", role: :owner }]
     var newest: Text = "root"
     for step in 1..=30 {

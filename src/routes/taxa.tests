@@ -1,11 +1,11 @@
 import tasks
 import server/scenarios { anonymous, day, kill, start, wait }
-import /src/museum { add_taxon, post_merge, post_split, signed_in, post_taxon, with_server }
+import /src/museum { add_taxon, in_march, post_merge, post_split, post_taxon, signed_in }
 
 with scenarios
 
 test "a name is unique among its siblings, even after a crash" {
-  with_server(() => {
+  in_march(() => {
     curator = signed_in("root")
     (aus, bus) = (add_taxon(curator, "genus", "Aus"), add_taxon(curator, "genus", "Bus"))
     expect post_taxon(curator, "species", "alba", aus).status() == 201
@@ -18,7 +18,7 @@ test "a name is unique among its siblings, even after a crash" {
 }
 
 test "a parent has to exist and have a wider rank" {
-  with_server(() => {
+  in_march(() => {
     curator = signed_in("root")
     aus = add_taxon(curator, "genus", "Aus")
     expect post_taxon(curator, "species", "alba", "nothing").status() == 400
@@ -30,7 +30,7 @@ test "a parent has to exist and have a wider rank" {
 }
 
 test "a name that would confuse a path is refused" {
-  with_server(() => {
+  in_march(() => {
     curator = signed_in("root")
     for name in ["", "..", "a/b", "a\\b", "a_b", "a~unresolved", " a", "a\nb", "a".repeat(201)] {
       expect post_taxon(curator, "genus", name).status() == 400
@@ -42,9 +42,8 @@ test "a name that would confuse a path is refused" {
   })
 }
 
-// A scene begins on 2027-03-01.
 test "a species follows its genus, and each date keeps the path that it had" {
-  with_server(() => {
+  in_march(() => {
     curator = signed_in("root")
     family = add_taxon(curator, "family", "Aidae")
     aus = add_taxon(curator, "genus", "Aus", family)
@@ -69,7 +68,7 @@ test "a species follows its genus, and each date keeps the path that it had" {
 }
 
 test "a rename frees the old name, and can't take a sibling's or make a cycle" {
-  with_server(() => {
+  in_march(() => {
     curator = signed_in("root")
     aus = add_taxon(curator, "genus", "Aus")
     alba = add_taxon(curator, "species", "alba", aus)
@@ -85,7 +84,7 @@ test "a rename frees the old name, and can't take a sibling's or make a cycle" {
 }
 
 test "a merge ends a species, so it can't be revised or merged into" {
-  with_server(() => {
+  in_march(() => {
     curator = signed_in("root")
     aus = add_taxon(curator, "genus", "Aus")
     alba = add_taxon(curator, "species", "alba", aus)
@@ -101,7 +100,7 @@ test "a merge ends a species, so it can't be revised or merged into" {
 }
 
 test "a split may reuse the old name, and saves all of its parts or none" {
-  with_server(() => {
+  in_march(() => {
     curator = signed_in("root")
     aus = add_taxon(curator, "genus", "Aus")
     alba = add_taxon(curator, "species", "alba", aus)
@@ -126,7 +125,7 @@ test "a split may reuse the old name, and saves all of its parts or none" {
 }
 
 test "when two curators merge a pair in opposite directions, only one succeeds" {
-  with_server(() => {
+  in_march(() => {
     curator = signed_in("root")
     pair = ["alba", "nigra"].map(name => add_taxon(curator, "species", name))
     statuses = simulate(only: [], () => {
