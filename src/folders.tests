@@ -9,6 +9,7 @@ import ./classification { Name, Part, Taxon }
 import ./dates { LabelDate }
 import ./images { Image }
 import ./model { Action, Listing, Model }
+import ./moments { some_time }
 import ./names
 import ./review { Reason }
 import ./specimens { Number, PlaceName, Rule }
@@ -57,7 +58,7 @@ fn perform(edit state: State, action: Action, fresh: TaxonId, image_id: Str, at:
 // Returns the records at the end, and what the model was after each change.
 fn random_history(seed: u64, steps: Size) -> (State, List<(Moment, Model)>) {
   var rng = random.new(seed), state = State(), model = Model {}, past = List<(Moment, Model)>()
-  var now = Moment.from_seconds(1_800_000_000)
+  var now = some_time
   for step in 0..steps {
     now += pick(edit rng, [0s, 1s, 20h, -5h])
     (action, image_id) = (actions.choose(model, now, edit rng), step.zero_pad(3))

@@ -1,6 +1,7 @@
 import random
 import tasks
 import ./dates
+import ./moments { second }
 
 test "replacing or removing an image's file isn't growth" {
   var before = Images()
@@ -13,8 +14,6 @@ test "replacing or removing an image's file isn't growth" {
   expect not replaced.only_grew(before, all_time)
   expect not removed.only_grew(before, all_time)
 }
-
-fn second(count: Int) -> Moment { Moment.from_seconds(1_800_000_000 + count) }
 
 fn add_drawer(edit photos: Images, id: Str, numbers: Numbers, at: Moment) -> ImageName {
   photos.add(id, Image { file: attachments.fake_file(id), format: :png }, numbers, at)

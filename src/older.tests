@@ -18,7 +18,7 @@ const odd_texts: List<Text> = ["A\u{200b}B", "A\u{a0}B", "A  B"]
 
 // Each odd text is a place with a rule, and ends the numbers of two specimens from there. Only the
 // one that begins with "named" has an identification. Each is also a genus, with one species.
-fn add_older_records(edit state: State, now: Moment) {
+fn add_odd_records(edit state: State, now: Moment) {
   unsigned = Signature { by: "root", note: "" }
   named = state.begin_change(now - 1s, unsigned)
   state.taxa.add("alba", Taxon { rank: :species, name: "alba", parent: none }, named)
@@ -68,26 +68,29 @@ fn add_turkish_records(edit state: State, now: Moment) {
   specimens.add_older_specimen(edit state.specimens, "T", "alba", ["Turkey", "AĞRI"], at)
 }
 
-fn save_older_data(is_turkish: Bool) {
+type OlderData = odd_texts | turkish_places
+
+fn save_older_data(kind: OlderData) {
   with saved_state.Store = database.open() {
     members.add_admin_from_env_with(
       "ADMIN_NAME",
       "ADMIN_PASSWORD",
       database,
       roles.owner,
-      (draft, _) => if is_turkish {
-        add_turkish_records(edit draft.state, draft.tx.now)
-      } else {
-        add_older_records(edit draft.state, draft.tx.now)
+      (draft, _) => match kind {
+        :odd_texts => add_odd_records(edit draft.state, draft.tx.now)
+        :turkish_places => add_turkish_records(edit draft.state, draft.tx.now)
       },
     )
   }
 }
 
-// With no argument, this is the server.
+// With no argument, this is the server. With the name of some older data, it saves that.
 fn either_release() -> u8 {
   if Env.args().is_empty() { return main.main() }
-  save_older_data(Env.args()[0] == "turkish") catch e {
+  kind = OlderData.all.first_where(known => Env.args()[0] == known.name)
+    else panic("there's no such data")
+  save_older_data(kind) catch e {
     Log.line("{e}")
     return 1
   }
@@ -96,19 +99,17 @@ fn either_release() -> u8 {
 }
 
 // The server hasn't been started when `scene` begins.
-fn with_older_data(scene: fn()) { with_data("older", scene) }
-
-fn with_data(kind: Str, scene: fn()) {
+fn with_older_data(kind: OlderData, scene: fn()) {
   settings = first_owner[..] + ["DATA=data"]
   scenarios.run(either_release, autostart: false, settings: settings, () => {
-    expect run_command(kind).exit_code == 0
+    expect run_command(kind.name).exit_code == 0
     scene()
   })
 }
 
 test "a stored number or place that would now be refused reads the same, and can be withdrawn" {
   text = odd_texts[each(0..3)]
-  with_older_data(() => {
+  with_older_data(:odd_texts, () => {
     start([])
     (curator, number) = (signed_in("root"), "named {text}")
     expect whereabouts(number) == "placed_by_rule rubra"
@@ -125,7 +126,7 @@ test "a stored number or place that would now be refused reads the same, and can
 
 test "a stored number that would now be refused can be taken off the unidentified list" {
   path = "/specimens/{"found {odd_texts[each(0..3)]}".percent_encode()}/locality"
-  with_older_data(() => {
+  with_older_data(:odd_texts, () => {
     start([])
     curator = signed_in("root")
     expect curator.get("/review/unidentified").int_at("total") == 3
@@ -137,7 +138,7 @@ test "a stored number that would now be refused can be taken off the unidentifie
 }
 
 test "a stored name that would now be refused is found, as it's stored or with a plain space" {
-  with_older_data(() => {
+  with_older_data(:odd_texts, () => {
     start([])
     for (name, ids) in [
       ("A\u{200b}B atra", ["species 0"][..]),
@@ -153,7 +154,7 @@ test "a stored name that would now be refused is found, as it's stored or with a
 
 test "older data is trusted as far as its last record" {
   (stop, status) = each((6 * day, 201), (8 * day, 503), (-6 * day, 201), (-8 * day, 503))
-  with_older_data(() => {
+  with_older_data(:odd_texts, () => {
     move_clock(stop)
     start([])
     expect whereabouts("named A  B") == "placed_by_rule rubra"
@@ -167,7 +168,7 @@ fn rules_of_alba(query: Str) -> List<Text> {
 }
 
 test "a specimen that was misfiled by its capitals moves, and its past stays as it was" {
-  with_data("turkish", () => {
+  with_older_data(:turkish_places, () => {
     start([])
     curator = signed_in("root")
     image = photograph(curator, "T")

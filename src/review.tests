@@ -3,11 +3,12 @@ import server/attachments
 import ./classification { Part, Taxon }
 import ./dates { present }
 import ./images { Image }
+import ./moments { some_time }
 import ./specimens { Number, Rule }
 import ./state { Signature }
 
 fn begin(edit state: State) -> Moment {
-  state.begin_change(Moment.from_seconds(1_800_000_000), Signature { by: "cat", note: "" })
+  state.begin_change(some_time, Signature { by: "cat", note: "" })
 }
 
 const size = 8_000

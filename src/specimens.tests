@@ -1,5 +1,6 @@
 import random
 import ./classification { Part, Taxon }
+import ./moments { second }
 
 // These write a record just as the release did that told the Turkish i's apart.
 pub fn add_older_specimen(
@@ -17,8 +18,6 @@ pub fn add_older_rule(edit records: Specimens, split: TaxonId, take rule: Rule, 
   key = "{split}\n{rule.locality.map(place => unicode.name_key(place)).join("\n")}"
   records.rules.insert((key, at), rule)
 }
-
-fn second(count: Int) -> Moment { Moment.from_seconds(1_800_000_000 + count) }
 
 // Has "alba" split into "0" and "1".
 fn split_taxa() -> Classification {

@@ -4,8 +4,8 @@ import time
 import server/attachments
 import ./classification { Taxon }
 import ./dates
+import ./moments { some_time }
 
-const noon = Moment.from_seconds(1_800_000_000)
 const unsigned = Signature { by: "cat", note: "" }
 
 fn add_genus(edit state: State, name: classification.Name, at: Moment) {
@@ -14,23 +14,41 @@ fn add_genus(edit state: State, name: classification.Name, at: Moment) {
 
 fn withdraw(edit state: State, at: Moment) { state.specimens.identify(state.taxa, "S1", none, at) }
 
-// Returns whether the rules let someone in this role make an edit, in a change that has begun.
-fn is_allowed(role: Int, make_edit: fn(edit State, Moment) fails error.Error) -> Bool {
-  var before = State {}
-  add_genus(edit before, "Aus", before.begin_change(noon, unsigned))
-  var after = copy before, tx = saved_state.fake_tx("cat", noon + 1h, role)
-  at = after.begin_change(noon + 1h, unsigned)
-  make_edit(edit after, at)
+// Returns whether the rules let someone in this role edit `before`, while the clock says `now`.
+fn passes_rules(
+  before: State,
+  role: Int,
+  now: Moment,
+  make_edit: fn(edit State) fails error.Error,
+) -> Bool {
+  var after = copy before, tx = saved_state.fake_tx("cat", now, role)
+  make_edit(edit after)
   saved_state.run_rules(before, after, edit tx)
   tx.broken_rule is none
 }
 
+// Returns a state whose only change added the genus Aus, at `some_time`.
+fn one_genus() -> State {
+  var state = State {}
+  add_genus(edit state, "Aus", state.begin_change(some_time, unsigned))
+  state
+}
+
+// Tries an edit in a change that has begun, an hour after the last.
+fn is_allowed(role: Int, make_edit: fn(edit State, Moment) fails error.Error) -> Bool {
+  now = some_time + 1h
+  passes_rules(one_genus(), role, now, state => {
+    at = state.begin_change(now, unsigned)
+    make_edit(edit state, at)
+  })
+}
+
 test "nothing can be backdated or postdated" {
   expect is_allowed(roles.curator, (state, at) => add_genus(edit state, "Bus", at))
-  expect not is_allowed(roles.admin, (state, _) => add_genus(edit state, "Bus", noon))
+  expect not is_allowed(roles.admin, (state, _) => add_genus(edit state, "Bus", some_time))
   expect not is_allowed(roles.admin, (state, at) => add_genus(edit state, "Bus", at + 1us))
-  expect not is_allowed(roles.admin, (state, _) => state.signatures.remove(noon))
-  expect not is_allowed(roles.admin, (state, _) => withdraw(edit state, noon))
+  expect not is_allowed(roles.admin, (state, _) => state.signatures.remove(some_time))
+  expect not is_allowed(roles.admin, (state, _) => withdraw(edit state, some_time))
 }
 
 test "anyone can close the past, but nobody the future" {
@@ -45,27 +63,27 @@ test "only curators classify" {
 }
 
 test "a label that doesn't count is under the same rules as one that does" {
-  var before = State {}
-  first = before.begin_change(noon, unsigned)
-  add_genus(edit before, "Aus", first)
-  before.specimens.identify(before.taxa, "S1", "Aus", first)
-  before.close_through(noon + 1s)
+  var before = one_genus()
+  before.specimens.identify(before.taxa, "S1", "Aus", some_time)
+  before.close_through(some_time + 1s)
 
-  (role, at) = (each(roles.photographer, roles.curator), each(noon + 1s, noon + 1h))
-  var after = copy before, tx = saved_state.fake_tx("cat", noon + 1h, role)
-  _ = after.begin_change(noon + 1h, unsigned)
-  date = dates.read_label_date("1957", time.date(noon))
-  after.specimens.identify(after.taxa, "S1", "Aus", at, date)
-  saved_state.run_rules(before, after, edit tx)
-  expect (tx.broken_rule is none) == (role == roles.curator and at == noon + 1h)
+  now = some_time + 1h
+  (role, at) = (each(roles.photographer, roles.curator), each(some_time + 1s, now))
+  date = dates.read_label_date("1957", time.date(some_time))
+  passes = passes_rules(before, role, now, state => {
+    _ = state.begin_change(now, unsigned)
+    state.specimens.identify(state.taxa, "S1", "Aus", at, date)
+  })
+
+  expect passes == (role == roles.curator and at == now)
 }
 
 test "changes keep their order when the clock stands still or goes back" {
   var state = State {}
-  expect state.begin_change(noon, unsigned) == noon
-  expect state.begin_change(noon, unsigned) == noon + 1us
-  expect state.begin_change(noon - 48h, unsigned) == noon + 2us
-  expect state.begin_change(noon + 1s, unsigned) == noon + 1s
+  expect state.begin_change(some_time, unsigned) == some_time
+  expect state.begin_change(some_time, unsigned) == some_time + 1us
+  expect state.begin_change(some_time - 48h, unsigned) == some_time + 2us
+  expect state.begin_change(some_time + 1s, unsigned) == some_time + 1s
 }
 
 fn add_image(edit state: State, at: Moment) {
@@ -80,17 +98,13 @@ fn add_image(edit state: State, at: Moment) {
 test "only staff add images, and never in the past" {
   expect is_allowed(roles.photographer, (state, at) => add_image(edit state, at))
   expect not is_allowed(0, (state, at) => add_image(edit state, at))
-  expect not is_allowed(roles.admin, (state, _) => add_image(edit state, noon))
+  expect not is_allowed(roles.admin, (state, _) => add_image(edit state, some_time))
 }
 
-// Returns whether the rules let someone in this role make an edit, this long after the last change.
+// Tries an edit this long after the last change, without beginning a new one.
 fn is_allowed_after(gap: Duration, role: Int, make_edit: fn(edit State, Moment)) -> Bool {
-  var before = State {}
-  _ = before.begin_change(noon, unsigned)
-  var after = copy before, tx = saved_state.fake_tx("cat", noon + gap, role)
-  make_edit(edit after, noon + gap)
-  saved_state.run_rules(before, after, edit tx)
-  tx.broken_rule is none
+  now = some_time + gap
+  passes_rules(one_genus(), role, now, state => make_edit(edit state, now))
 }
 
 test "past seven days, nothing is dated or closed, and only an admin can trust the clock" {
@@ -99,7 +113,7 @@ test "past seven days, nothing is dated or closed, and only an admin can trust t
     _ = state.begin_change(now, unsigned)
   }) == is_off_hold
 
-  expect is_allowed_after(gap, roles.owner, (state, _) => state.close_through(noon + 1h))
+  expect is_allowed_after(gap, roles.owner, (state, _) => state.close_through(some_time + 1h))
     == is_off_hold
   expect is_allowed_after(gap, roles.curator, (state, now) => state.trust(now)) == is_off_hold
   expect is_allowed_after(gap, roles.admin, (state, now) => state.trust(now))
