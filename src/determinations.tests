@@ -215,3 +215,14 @@ test "of two labels that are typed at the same time, the newer counts" {
     expect entries("A").sorted() == ["evenus 1957", "safitza 1998 current"]
   })
 }
+
+test "a later label of just the same year or month doesn't displace one with no date" {
+  in_january(() => {
+    curator = signed_in("root")
+    (alba, nigra) = (add_taxon(curator, "species", "alba"), add_taxon(curator, "species", "nigra"))
+    identify_as(curator, "A", alba)
+    wait(day)
+    for date in ["2027", "2027-01"] { expect determine(curator, "A", nigra, date) == "alba" }
+    expect determine(curator, "A", nigra, "2027-01-09") == "nigra"
+  })
+}

@@ -9,9 +9,9 @@ import server/scenarios {
 }
 import ./actions { pick }
 import ./museum {
-  add_taxon, from_date, hire, in_january, noon, photograph, png, post_identification, post_image,
-  post_label, post_merge, post_rule, post_split, post_taxon, put_correction, send_identification,
-  set_clock, signed_in, split_in_two, whereabouts,
+  add_taxon, cite, from_date, hire, in_january, noon, photograph, png, post_identification,
+  post_image, post_label, post_merge, post_rule, post_split, post_taxon, put_correction,
+  send_identification, set_clock, signed_in, split_in_two, whereabouts,
 }
 
 with scenarios
@@ -35,6 +35,22 @@ test "a clock that's a year ahead for a while postdates nothing" {
     set_clock(noon("2027-01-08") + 1h)
     expect upload("C").text_at("specimens.0.citation").starts_with("/citations/2027-01-08/")
     expect anonymous().get("/folders?as_of=2027-01-08").int_at("total") == 2
+  })
+}
+
+test "on hold, a citation bears the clock's date, or the last record's if that's later" {
+  in_january(() => {
+    image = photograph(signed_in("root"), "A")
+    set_clock(noon("2028-01-08"))
+    postdated = cite(image)
+    expect postdated == "/citations/2028-01-08/~unidentified/{image}"
+    set_clock(noon("2026-01-08"))
+    expect cite(image) == "/citations/2027-01-08/~unidentified/{image}"
+
+    set_clock(noon("2027-01-08") + 1h)
+    expect anonymous().get(postdated).bytes() == png("A")
+    future = anonymous().get("/folders?as_of=2028-01-08")
+    expect future.status() == 400 and future.text_at("error") == "future_date"
   })
 }
 

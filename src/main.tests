@@ -5,8 +5,8 @@ import server/access_test { Customer }
 import server/request_search
 import server/scenarios { Reply, TestClient, anonymous, kill, move_clock, start }
 import ./museum {
-  add_taxon, collected_at, hire, identify_as, in_march, photograph, png, post_image, post_label,
-  post_merge, post_rule, post_split, rename, signed_in, split_in_two, whereabouts,
+  add_taxon, cite, collected_at, hire, identify_as, in_march, photograph, png, post_image,
+  post_label, post_merge, post_rule, post_split, rename, signed_in, split_in_two, whereabouts,
 }
 
 with scenarios
@@ -53,7 +53,7 @@ test "a citation that's read while its species is renamed still works" {
     identify_as(curator, "S1", alba)
     cited = simulate(only: [], () => tasks.map_index(3, i => {
       if i > 0 { rename(curator, alba, "name {i}") }
-      anonymous().get("/images/{image}").text_at("specimens.0.citation")
+      cite(image)
     }))
 
     for url in cited { expect anonymous().get(url).bytes() == png("S1") }

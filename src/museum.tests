@@ -141,3 +141,8 @@ pub fn photograph(photographer: TestClient, numbers: Str) -> Text {
 pub fn put_correction(photographer: TestClient, image: Str, numbers: List<Text>) -> Reply {
   photographer.put("/images/{image}/specimens", json.object().put("specimens", numbers).finish())
 }
+
+// Returns today's citation for an image's first specimen.
+pub fn cite(image: Str) -> Text {
+  anonymous().get("/images/{image}").text_at("specimens.0.citation")
+}

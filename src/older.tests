@@ -5,7 +5,7 @@ import server/scenarios { anonymous, day, move_clock, run_command, start }
 import ./classification { Name, Part, Taxon }
 import ./main
 import ./museum {
-  collected_at, first_owner, identify_as, photograph, png, post_identification, post_rule,
+  cite, collected_at, first_owner, identify_as, photograph, png, post_identification, post_rule,
   post_taxon, signed_in, whereabouts, withdraw_identifications, withdraw_rule,
 }
 import ./roles
@@ -172,7 +172,7 @@ test "a specimen that was misfiled by its capitals moves, and its past stays as 
     start([])
     curator = signed_in("root")
     image = photograph(curator, "T")
-    cited = anonymous().get("/images/{image}").text_at("specimens.0.citation")
+    cited = cite(image)
     expect cited == "/citations/2027-03-01/Polyommatus/west/{image}"
     rules = rules_of_alba("")
     move_clock(day)

@@ -103,3 +103,14 @@ fn send(staff: TestClient, path: Str, query: Str) -> Reply {
   url = "{path}?{query}"
   if path == "/images" { staff.call_with_bytes("POST", url, png("")) } else { staff.get(url) }
 }
+
+test "a page's limit is from 1 to 1,000" {
+  in_january(() => {
+    root = signed_in("root")
+    for start in ["/folders?", "/names?name=a&", "/review/unidentified?"] {
+      for (limit, status) in [(0, 400), (1, 200), (1_000, 200), (1_001, 400)] {
+        expect root.get("{start}limit={limit}").status() == status
+      }
+    }
+  })
+}

@@ -1,15 +1,11 @@
 import server/scenarios { anonymous, day, move_clock, power_loss, start, wait }
 import /src/classification { Rank }
 import /src/museum {
-  add_taxon, collected_at, identify_as, in_march, photograph, png, post_merge, post_rule,
+  add_taxon, cite, collected_at, identify_as, in_march, photograph, png, post_merge, post_rule,
   put_correction, rename, signed_in, split_in_two,
 }
 
 with scenarios
-
-fn cite(image: Str) -> Text {
-  anonymous().get("/images/{image}").text_at("specimens.0.citation")
-}
 
 fn is_file(url: Str, numbers: Str) -> Bool {
   reply = anonymous().get(url)

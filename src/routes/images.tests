@@ -1,7 +1,7 @@
 import server/scenarios { anonymous, day, power_loss, start, wait }
 import /src/museum {
-  add_taxon, hire, identify_as, in_january, in_march, photograph, png, post_image, put_correction,
-  signed_in, whereabouts,
+  add_taxon, decoded, hire, identify_as, in_january, in_march, photograph, png, post_image,
+  put_correction, signed_in, whereabouts,
 }
 
 with scenarios
@@ -83,5 +83,52 @@ test "a TIFF is taken however its media type is written" {
     written = each("image/TIFF", "image/tiff; charset=binary", "image/tiff;application=geotiff")
     reply = post_image(signed_in("root").with_header("content-type", written), "S1", "II*\0")
     expect reply.status() == 201 and reply.text_at("media_type") == "image/tiff"
+  })
+}
+
+test "a folder lists the first 20 of a drawer's specimens, and its own page lists them all" {
+  in_january(() => {
+    numbers = List.filled_by(25, i => "S{(i + 1).zero_pad(2)}")
+    name = photograph(signed_in("root"), numbers.reversed().join(","))
+    folder = anonymous().get("/folders/~unidentified")
+    expect folder.int_at("total") == 1 and folder.int_at("files.0.specimen_count") == 25
+    expect folder.json_at("files.0.specimens") == json.encode(numbers[..20])
+
+    image = decoded<ImageView>(anonymous().get("/images/{name}"))
+    expect image.specimens.map(specimen => specimen.number) == numbers
+  })
+}
+
+test "an image's first bytes decide its format, and not its Content-Type" {
+  jpeg: List<u8> = [0xff, 0xd8, 0xff, 0xe0]
+  in_january(() => {
+    photographer = signed_in("root").with_header("content-type", "image/png")
+    for (bytes, extension, media_type) in [
+      (jpeg[..], ".jpg", "image/jpeg"),
+      ("GIF89a".bytes, ".gif", "image/gif"),
+      ("RIFF\0\0\0\0WEBPVP8 ".bytes, ".webp", "image/webp"),
+    ] {
+      reply = post_image(photographer, "A", bytes)
+      expect reply.status() == 201 and reply.text_at("name").ends_with(extension)
+      cited = anonymous().get(reply.text_at("specimens.0.citation"))
+      expect cited.bytes() == bytes and cited.header("content-type") == media_type
+    }
+  })
+}
+
+test "a file that's uploaded twice is two images, which keep their bytes and their order" {
+  in_january(() => {
+    root = signed_in("root")
+    (one, other) = (post_image(root, "A", png("A")), post_image(root, "A", png("A")))
+    (first, second) = (one.text_at("name"), other.text_at("name"))
+    expect first != second and one.text_at("sha256") == other.text_at("sha256")
+    expect anonymous().get("/folders").int_at("total") == 2
+
+    expect put_correction(root, first, []).status() == 200
+    expect anonymous().get("/folders").int_at("total") == 1
+    expect anonymous().get("/images/{first}/file").bytes() == png("A")
+
+    expect put_correction(root, first, ["A"]).status() == 200
+    expect anonymous().get("/specimens/A").json_at("images") == json.encode([first, second])
   })
 }

@@ -1,7 +1,7 @@
 import server/scenarios { TestClient, anonymous }
 import /src/museum {
-  add_taxon, collected_at, decoded, hire, identify_as, in_march, photograph, post_rule,
-  put_correction, signed_in, split_in_two, withdraw_identifications,
+  add_taxon, collected_at, decoded, hire, identify_as, in_january, in_march, photograph, post_rule,
+  put_correction, signed_in, split_in_two, whereabouts, withdraw_identifications, withdraw_rule,
 }
 
 with scenarios
@@ -61,5 +61,27 @@ test "the lists are for curators" {
     expect hire("pat", "photographer").get("/review/unresolved").status() == 403
     expect signed_in("root").get("/review/identified").status() == 404
     expect signed_in("root").get("/review/unresolved?taxon=nothing").status() == 400
+  })
+}
+
+test "a locality that nearly matches a rule follows the wider one, and is listed under its part" {
+  in_january(() => {
+    curator = signed_in("root")
+    alba = add_taxon(curator, "species", "alba")
+    (west, east) = split_in_two(curator, alba, "west", "east")
+    expect post_rule(curator, alba, "Kenya", west).status() == 200
+    rules = post_rule(curator, alba, "Kenya/Coast/Kilifi", east).json_at("rules")
+    for (number, places) in [("A", "Kenya/Kilifi"), ("B", "Kenya/Coast/Kilifi")] {
+      identify_as(curator, number, alba)
+      collected_at(curator, number, places)
+    }
+
+    missed = withdraw_rule(curator, alba, "Kilifi")
+    expect missed.status() == 200 and missed.int_at("rules.size") == 2
+    expect missed.json_at("rules") == rules
+    expect whereabouts("A") == "placed_by_rule west" and whereabouts("B") == "placed_by_rule east"
+    for (taxon, total) in [(west, 1), (east, 1), (alba, 0)] {
+      expect curator.get("/review/placed_by_rule?taxon={taxon}").int_at("total") == total
+    }
   })
 }

@@ -1,9 +1,9 @@
 import tasks
 import server/scenarios { anonymous, day, wait }
 import /src/museum {
-  add_taxon, collected_at, identify_as, in_march, photograph, post_identification, post_merge,
-  post_rule, post_split, rename, signed_in, split_in_two, whereabouts, withdraw_identifications,
-  withdraw_rule,
+  add_taxon, collected_at, identify_as, in_january, in_march, photograph, post_identification,
+  post_label, post_merge, post_rule, post_split, rename, signed_in, split_in_two, whereabouts,
+  withdraw_identifications, withdraw_rule,
 }
 
 with scenarios
@@ -178,5 +178,54 @@ test "in a place, I, i, İ and ı are one letter, and other accents count" {
     // Taxa's names still tell them apart.
     for name in ["agri", "agrı"] { _ = add_taxon(curator, "species", name, genus) }
     expect anonymous().get("/names?name=AGRI").int_at("total") == 1
+  })
+}
+
+fn locality_of_size(places: Size, note_bytes: Size) -> Text {
+  locality = List.filled_by(places, i => "P{i}")
+  json.object().put("locality", locality).put("note", "n".repeat(note_bytes)).finish()
+}
+
+test "a locality may have 12 places and a note of 4,000 bytes, which isn't shown" {
+  in_january(() => {
+    curator = signed_in("root")
+    for body in [locality_of_size(13, 0), locality_of_size(1, 4_001)] {
+      expect curator.put("/specimens/A/locality", body).status() == 400
+    }
+
+    expect anonymous().get("/specimens/A").status() == 404
+    expect curator.put("/specimens/A/locality", locality_of_size(12, 4_000)).status() == 200
+    page = anonymous().get("/specimens/A")
+    expect page.int_at("locality.size") == 12 and not page.body.contains("nnn")
+  })
+}
+
+test "a number and a path have to match in how an accent is encoded, and a name doesn't" {
+  in_january(() => {
+    curator = signed_in("root")
+    _ = add_taxon(curator, "species", "m\u{fc}lleri")
+    _ = photograph(curator, "Go\u{308}teborg-1".percent_encode())
+    expect post_label(curator, "G\u{f6}teborg-1", "mu\u{308}lleri").status() == 201
+    expect anonymous().get("/folders/m%C3%BClleri").int_at("total") == 0
+    expect anonymous().get("/folders/~unidentified").int_at("total") == 1
+    expect anonymous().get("/folders/mu%CC%88lleri").status() == 404
+  })
+}
+
+test "a number that can't exist gets 404, unless a write gives it with an odd space" {
+  in_january(() => {
+    curator = signed_in("root")
+    for (number, status) in [
+      ("A\u{a0}", 400),
+      ("  A", 400),
+      (" A", 404),
+      (" A\u{200b}", 404),
+      ("A".repeat(201)[..], 404),
+    ] {
+      path = "/specimens/{number.percent_encode()}"
+      expect anonymous().get(path).status() == 404
+      expect withdraw_identifications(curator, number).status() == status
+      expect curator.put("{path}/locality", locality_of_size(1, 0)).status() == status
+    }
   })
 }
