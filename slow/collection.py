@@ -14,12 +14,9 @@ size = int(sys.argv[1]) if len(sys.argv) > 1 else 200_000
 drawers = size // 100
 
 with Service() as service, ThreadPoolExecutor(32) as pool:
-    def add(rank, name, parent):
-        return service.call("POST", "/taxa", {"rank": rank, "name": name, "parent": parent})["id"]
-
-    families = [add("family", f"F{i}", None) for i in range(20)]
-    genera = list(pool.map(lambda i: add("genus", f"G{i}", families[i % 20]), range(1000)))
-    species = list(pool.map(lambda i: add("species", f"s{i}", genera[i % 1000]), range(10_000)))
+    families = [service.add_taxon("family", f"F{i}") for i in range(20)]
+    genera = list(pool.map(lambda i: service.add_taxon("genus", f"G{i}", families[i % 20]), range(1000)))
+    species = list(pool.map(lambda i: service.add_taxon("species", f"s{i}", genera[i % 1000]), range(10_000)))
 
     # Each specimen has its own image and is in a drawer's. A quarter of them are one species.
     def add_drawer(drawer):
@@ -52,7 +49,7 @@ with Service() as service:
 
     # Every genus gets a species of one epithet, and an eighth of the specimens go back to a genus.
     with ThreadPoolExecutor(32) as pool:
-        list(pool.map(lambda genus: add("species", "sp. 1", genus), genera))
+        list(pool.map(lambda genus: service.add_taxon("species", "sp. 1", genus), genera))
         numbers = [f"NHM{i:09}" for i in range(1, drawers * 100, 8)]
         list(pool.map(lambda number: service.call("POST", f"/specimens/{number}/identifications", {"name": "G1"}), numbers))
     assert service.timed("GET", "/names?name=sp.+1&limit=1000")["total"] == 1000
@@ -69,6 +66,6 @@ with Service() as service:
     assert service.timed("GET", "/folders")["total"] == drawers * 101
 
     # A bare epithet is checked against the species of that name in every genus.
-    add("species", "sp. 1", None)
+    service.add_taxon("species", "sp. 1")
     assert service.timed("POST", "/specimens/new/identifications", {"name": "sp. 1"}, statuses=[409])["error"] == "ambiguous_name"
     print(service.peak_megabytes(), "MB at most")

@@ -17,7 +17,7 @@ WRITERS = 32
 with Service() as service, ThreadPoolExecutor(WRITERS) as pool:
     long_list.upload(service)
     long_list.check(service, "unidentified", 0, TOTAL)
-    species = service.call("POST", "/taxa", {"rank": "species", "name": "alba"})["id"]
+    species = service.add_taxon("species", "alba")
 
     def identify(writer):
         for serial in range(6 + writer, TOTAL, WRITERS):

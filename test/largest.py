@@ -18,10 +18,7 @@ with Service() as service:
     assert service.timed("GET", "/folders?as_of=2001-01-01")["total"] == 0
     assert time.monotonic() - began < 9, "the reader wasn't woken, and waited out its time"
 
-    parent = None
-    for rank in ["kingdom", "phylum", "class", "order", "family", "genus", "species"]:
-        parent = service.call("POST", "/taxa", {"rank": rank, "name": rank[0] * 200, "parent": parent})["id"]
-    species = parent
+    species = service.add_each_rank(lambda rank: rank[0] * 200)["species"]
 
     blocks = (BLOCK for _ in range(GIB // len(BLOCK)))
     image = service.call("POST", "/images?specimen=first", blocks, {"content-length": GIB})

@@ -13,13 +13,8 @@ MAX_SECONDS = 15  # a quarter of the limit in src/routes/citations.stet
 numbers = [f"NHM{i:09}" for i in range(5000)]
 
 with Service() as service, ThreadPoolExecutor(16) as pool:
-    def add(rank, name, parent):
-        return service.call("POST", "/taxa", {"rank": rank, "name": name, "parent": parent})["id"]
-
-    taxa = [None]
-    for rank in ["kingdom", "phylum", "class", "order", "family", "genus", "species"]:
-        taxa.append(add(rank, rank, taxa[-1]))
-    kingdom, genus, species = taxa[1], taxa[-2], taxa[-1]
+    taxa = service.add_each_rank(lambda rank: rank)
+    kingdom, genus, species = taxa["kingdom"], taxa["genus"], taxa["species"]
 
     def register(number):
         service.call("POST", f"/specimens/{number}/identifications", {"species": species})
@@ -62,7 +57,7 @@ with Service() as service, ThreadPoolExecutor(16) as pool:
 
     citations.append(show(numbers))
     for i in range(CHANGES // 2):
-        merged, species = species, add("species", f"m{i}", genus)
+        merged, species = species, service.add_taxon("species", f"m{i}", genus)
         service.call("POST", f"/taxa/{merged}/merge", {"into": species})
     parts = service.call("POST", f"/taxa/{species}/split", {"into": [{"name": "a"}, {"name": "b"}]})["successors"]
     for i in range(CHANGES // 2):

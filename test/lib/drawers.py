@@ -59,7 +59,7 @@ def time_unidentified(service, drawers):
 
 def time_identified(service, drawers):
     """A species' folder finds its images by their numbers, so this identifies a tenth of those."""
-    species = service.call("POST", "/taxa", {"rank": "species", "name": "alba"})["id"]
+    species = service.add_taxon("species", "alba")
     urls = [f"/specimens/NHMUK{i:09}/identifications" for i in range(drawers * SIZE) if i % SIZE < SIZE // 10]
     with ThreadPoolExecutor(8) as pool:
         list(pool.map(lambda url: service.call("POST", url, {"species": species})["status"], urls))

@@ -7,6 +7,7 @@ import threading
 import time
 
 PNG = b"\x89PNG\r\n\x1a\n"
+RANKS = ["kingdom", "phylum", "class", "order", "family", "genus", "species"]
 
 
 class Service:
@@ -60,3 +61,14 @@ class Service:
         reply = self.call(method, path, body, statuses=statuses)
         print(f"{time.monotonic() - start:7.3f} s  {method} {path[:70]}", flush=True)
         return reply
+
+    def add_taxon(self, rank, name, parent=None):
+        """Returns the new taxon's id."""
+        return self.call("POST", "/taxa", {"rank": rank, "name": name, "parent": parent})["id"]
+
+    def add_each_rank(self, name_of):
+        """Adds a taxon of each rank, each inside the last, and returns their ids by rank."""
+        ids, parent = {}, None
+        for rank in RANKS:
+            ids[rank] = parent = self.add_taxon(rank, name_of(rank), parent)
+        return ids
