@@ -219,62 +219,77 @@ fn Images.numbers_at(self, name: ImageName, at: Moment) -> List<Text> {
   stays.filter_map(stay => if stay.through == at { some(stay.number) } else { none })
 }
 
-const max_lists_at_once = 32
+// Goes through every image once, newest first, with the numbers that it showed at a moment.
+pub fn Images.all_lists(self, at: Moment) -> ListWalk {
+  claim identical(result.images, self) and result.at == at and result.reached is none
 
-// Returns the last few images before `end`, or of all if that's none, each with the numbers that it
-// showed. To go through them all, pass the last that this returned, until there are no more.
-pub fn Images.lists_before(self, end: ImageName?, at: Moment) -> List<(ImageName, List<Text>)> {
-  claim every (name, numbers) in result {
-    every number: Text { numbers.has(number) == @shows(name, number, at) }
+  ListWalk { images: self, at, rows: @shown.all().reversed() }
+}
+
+pub type ListWalk {
+  pub readonly images: read Images,
+  pub readonly at: Moment,
+  pub readonly reached: ImageName? = none,  // The images before this one are still to come.
+  rows: store.Iter<(ImageName, Moment), Numbers>,
+}
+  // `rows` goes back through the whole lists.
+  claim @rows.plan.is_exact and @rows.plan.is_reversed and not @rows.plan.is_limited
+  claim every key: (ImageName, Moment) {
+    if @rows.plan.rows.get(key) is some(numbers) { @images.shown.row(key) == numbers }
   }
-
-  claim every name: ImageName {
-    if @was_uploaded(name, at) and history.is_before(name, end) {
-      (any (listed, _) in result { listed == name })
-        or (result.last() is some((last, _)) and name < last)
+  // It has all those of the images to come, and at most some older ones of the image it has
+  // reached.
+  claim every key: (ImageName, Moment) {
+    if @images.shown.row(key) is not none and history.is_before(key.0, @reached) {
+      @rows.rows_left().get(key) is not none
+    }
+  }
+  claim every key: (ImageName, Moment) {
+    if @rows.rows_left().get(key) is not none {
+      history.is_before(key.0, @reached) or key.0 == @reached
     }
   }
 
-  var lists = List<(ImageName, List<Text>)>()
-  for row in @shown.all().before(end).reversed() {
-    invariant every key: (ImageName, Moment) {
-      if @shown.row(key) is not none and history.is_before(key.0, end) {
-        _rest.rows_left().get(key) is not none or any (listed, _) in lists { listed == key.0 }
+pub ListWalk is Iterator {
+  fn next(edit self) -> (ImageName, List<Text>)? {
+    claim identical(@images, old @images) and @at == old @at
+    claim if result is some((name, numbers)) {
+      @reached == name
+        and every number: Text { numbers.has(number) == @images.shows(name, number, @at) }
+    }
+
+    claim every other: ImageName {
+      if @images.was_uploaded(other, @at) and history.is_before(other, old @reached) {
+        result is some((name, _)) and other <= name
       }
     }
 
-    invariant every key: (ImageName, Moment) {
-      if @shown.row(key) is not none and history.is_before(key.0, end) {
-        if lists.last() is some((last, _)) {
-          if _rest.rows_left().get(key) is not none { key.0 <= last } else { key.0 >= last }
-        } else {
-          _rest.rows_left().get(key) is not none
-        }
+    loop {
+      row = try @rows.next()
+      (name, since) = row.key()
+      if name == @reached {
+        // One search skips this image's older lists, however many there are.
+        @rows = @images.shown.all().before(name).reversed()
+        continue
       }
+
+      // Most images have never been amended, so their newest whole list is the answer from when it
+      // was recorded. That's this row, and using it saves searching for it again.
+      is_answer = since <= @at and @images.amended.count_under(name) == 0
+      prove every other: Moment {
+        if @images.shown.row((name, other)) is not none { other <= since }
+      }
+
+      prove if is_answer { history.last_recorded(@images.shown, name, @at) == since }
+      prove if is_answer {
+        every other: Moment { @images.amended.row((name, other)) is none }
+      }
+
+      numbers: List<Text> = if is_answer { row.value() } else { @images.numbers_at(name, @at) }
+      @reached = name
+      return (name, numbers)
     }
-
-    (name, since) = row.key()
-
-    // The next call skips this image's earlier lists, however many there are.
-    if lists.size == max_lists_at_once or (lists.last() is some((last, _)) and last == name) {
-      break
-    }
-
-    is_whole = since <= at and @amended.count_under(name) == 0
-    numbers: List<Text> = if is_whole { row.value() } else { @numbers_at(name, at) }
-    prove every other: Moment {
-      if @shown.row((name, other)) is not none { other <= since }
-    }
-
-    prove if is_whole { history.last_recorded(@shown, name, at) == since }
-    prove if is_whole {
-      every other: Moment { @amended.row((name, other)) is none }
-    }
-
-    lists.push((name, numbers))
   }
-
-  lists
 }
 
 // A number, and the first and last moments of a time for which an image showed it.

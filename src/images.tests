@@ -50,7 +50,7 @@ test "each image shows the last list that it was sent, however that was stored" 
   var past = List<Map<ImageName, List<Text>>>()
   (pool, upgrade) = (List.filled_by(12, i => "S{i}"), rng.below(100))
   for step in 0..120 {
-    // There are more images than are read at once, and three of them get all the corrections.
+    // There are 40 images, and three of them get all the corrections.
     (id, is_upload) = if step % 3 == 0 {
       (step / 3 * 7 % 40, true)
     } else {
@@ -73,11 +73,7 @@ test "each image shows the last list that it was sent, however that was stored" 
   }
 
   for step, lists in past {
-    var read_lists = List<(ImageName, List<Text>)>()
-    while read_lists.size < sent.size {
-      read_lists += photos.lists_before(read_lists.last().map(((name, _)) => name), second(step))
-    }
-
+    read_lists = photos.all_lists(second(step)).list()
     expect read_lists.map(((name, _)) => name) == sent.keys().sorted().reversed()
     for (name, numbers) in read_lists {
       expect numbers.sorted() == (lists.get(name) else [])

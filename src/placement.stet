@@ -302,48 +302,24 @@ pub fn unidentified(state: State, at: Moment) -> Map<ImageName, List<Text>> {
   claim every image: ImageName { result.has(image) == shows_unidentified(state, image, at) }
   claim every image, numbers in result { lists_unidentified(state, image, numbers, at) }
 
-  var found = Map<ImageName, List<Text>>(), end: ImageName? = none
-  loop {
-    invariant every image, numbers in found {
-      shows_unidentified(state, image, at) and lists_unidentified(state, image, numbers, at)
+  var found = Map<ImageName, List<Text>>()
+  for (image, numbers) in state.images.all_lists(at) {
+    invariant identical(_rest.images, state.images) and _rest.at == at
+    invariant every other, listed in found {
+      shows_unidentified(state, other, at) and lists_unidentified(state, other, listed, at)
     }
 
-    invariant every image: ImageName {
-      if shows_unidentified(state, image, at) { found.has(image) or history.is_before(image, end) }
-    }
-
-    lists = state.images.lists_before(end, at)
-    (last, _) = lists.last() else return found
-    add_unidentified(edit found, state, lists, at)
-    end = last
-  }
-}
-
-fn add_unidentified(
-  edit found: Map<ImageName, List<Text>>,
-  state: State,
-  lists: [(ImageName, List<Text>)],
-  at: Moment,
-) {
-  claim every image: ImageName {
-    found.has(image)
-      == ((old found).has(image) or any (name, numbers) in lists {
-        name == image and any number in numbers { is_placed(state, number, none, at) }
-      })
-  }
-
-  claim every image, waiting in found {
-    (old found).get(image) == waiting or any (name, numbers) in lists {
-      name == image and every number: Text {
-        waiting.has(number) == (numbers.has(number) and is_placed(state, number, none, at))
+    invariant every other: ImageName {
+      if shows_unidentified(state, other, at) {
+        found.has(other) or history.is_before(other, _rest.reached)
       }
     }
-  }
 
-  for (image, numbers) in lists {
     waiting = numbers.filter(number => state.specimens.identified_as(number, at) is none)
     if not waiting.is_empty() { found[image] = waiting }
   }
+
+  found
 }
 
 // Returns the number and the species of every specimen that was placed in one of `taxa`. Such a

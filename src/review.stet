@@ -1,7 +1,6 @@
 // The lists of specimens that need another look.
 import json { Json }
 import ./classification { TaxonId }
-import ./images { ImageName }
 import ./placement { Status }
 import ./state { State }
 
@@ -70,19 +69,12 @@ fn each_unidentified(state: State, at: Moment, visit: fn(Text)) {
   })
 
   // One that has images is visited at the first of them.
-  var end: ImageName? = none
-  loop {
-    lists = state.images.lists_before(end, at)
-    (last, _) = lists.last() else return
-    for (image, numbers) in lists {
-      for number in numbers {
-        if state.specimens.identified_as(number, at) is none
-            and state.images.last_showing(number, image, at) is none {
-          visit(number)
-        }
+  for (image, numbers) in state.images.all_lists(at) {
+    for number in numbers {
+      if state.specimens.identified_as(number, at) is none
+          and state.images.last_showing(number, image, at) is none {
+        visit(number)
       }
     }
-
-    end = last
   }
 }
