@@ -76,22 +76,20 @@ fn was_filed(state: State, image: Str, folder: Str, through: Moment) -> Bool {
       if past.has(at) and not rest.has(at) { not is_filed(state, image, folder, at) }
     }
 
-    (since, stays) = state.images.last_stays(image, rest.through) else return false
-    for done, stay in stays {
+    (stretch, appearances) = state.images.last_appearances(image, rest.through) else return false
+    for done, (span, number) in appearances {
       invariant every i in 0..done {
         every at: Moment {
-          if past.has(at) and stays[i].since <= at <= stays[i].through {
-            not is_in_folder(state, stays[i].number, folder, at)
+          if past.has(at) and appearances[i].0.has(at) {
+            not is_in_folder(state, appearances[i].1, folder, at)
           }
         }
       }
 
-      if search.finds(stay.number, Span { after: stay.since - 1us, through: stay.through }) {
-        return true
-      }
+      if search.finds(number, span) { return true }
     }
 
-    rest.through = since - 1us
+    rest.through = stretch.after
   }
 
   false
@@ -138,15 +136,15 @@ fn Search.when_filed(edit self, number: Str) -> List<Span> {
     is_during(result, at) == (@past.has(at) and is_in_folder(@state, number, @folder, at))
   }
 
-  stays = placement.stays(@state, number, @past)
+  placements = placement.taxa_during(@state, number, @past)
   var times = List<Span>()
-  for done, (stay, species) in stays {
+  for done, (stretch, species) in placements {
     invariant every at: Moment {
       is_during(times, at)
-        == (covers(stays[..done], at) and is_in_folder(@state, number, @folder, at))
+        == (covers(placements[..done], at) and is_in_folder(@state, number, @folder, at))
     }
 
-    times.append(@when_at_folder(species, stay))
+    times.append(@when_at_folder(species, stretch))
   }
 
   times

@@ -184,6 +184,9 @@ pub fn rows_through<K: store.SavedKey, V: Copy + Owned, By: store.Indexes<(K, Mo
 
 pub data Span { after: Moment, through: Moment }
 
+// Returns the span whose first moment is `since`.
+pub fn span_from(since: Moment, through: Moment) -> Span { Span { after: since - 1us, through } }
+
 pub fn Span.has(self, at: Moment) -> Bool { @after < at <= @through }
 
 pub fn Span.is_empty(self) -> Bool { @through <= @after }

@@ -215,8 +215,8 @@ pub fn Images.list_at(self, name: ImageName, at: Moment) -> List<Text>? {
 fn Images.numbers_at(self, name: ImageName, at: Moment) -> List<Text> {
   claim every number: Text { result.has(number) == @shows(name, number, at) }
 
-  (_, stays) = @last_stays(name, at) else return []
-  stays.filter_map(stay => if stay.through == at { some(stay.number) } else { none })
+  (_, appearances) = @last_appearances(name, at) else return []
+  appearances.filter_map(((span, number)) => if span.through == at { some(number) } else { none })
 }
 
 // Goes through every image once, newest first, with the numbers that it showed at a moment.
@@ -292,23 +292,28 @@ pub ListWalk is Iterator {
   }
 }
 
-// A number, and the first and last moments of a time for which an image showed it.
-pub data Stay { number: Text, since: Moment, through: Moment }
+// A time for which a number was on an image's list, and that number.
+pub type Appearance = (Span, Text)
 
-pub spec fn has_stay(stays: [Stay], number: Text, at: Moment) -> Bool {
-  any stay in stays { stay.number == number and stay.since <= at <= stay.through }
+pub spec fn appears(appearances: [Appearance], number: Text, at: Moment) -> Bool {
+  any (span, shown) in appearances { shown == number and span.has(at) }
 }
 
-// Returns when an image's last whole list up to `end` was recorded, and its numbers' stays from
-// then to `end`. Lists are read one at a time, since all of a drawer's may not fit in a request's
+pub spec fn appears_until(appearances: [Appearance], number: Text, end: Moment) -> Bool {
+  any (span, shown) in appearances { shown == number and span.through == end }
+}
+
+// Returns the stretch from an image's last whole list up to `end`, and its numbers' appearances
+// in that time. Lists are read one at a time, since all of a drawer's may not fit in a request's
 // memory.
-pub fn Images.last_stays(self, name: ImageName, end: Moment) -> (Moment, List<Stay>)? {
-  claim if result is some((since, stays)) {
-    since <= end
-      and (every stay in stays { since <= stay.since <= stay.through <= end })
+pub fn Images.last_appearances(self, name: ImageName, end: Moment) -> (Span, List<Appearance>)? {
+  claim if result is some((stretch, appearances)) {
+    stretch.after <= end
+      and stretch.through == end
+      and (every (span, _) in appearances { stretch.after <= span.after <= span.through <= end })
       and every number: Text {
-        every at: Moment {
-          if since <= at <= end { has_stay(stays, number, at) == @shows(name, number, at) }
+        appears_until(appearances, number, end) == @shows(name, number, end) and every at: Moment {
+          if stretch.has(at) { appears(appearances, number, at) == @shows(name, number, at) }
         }
       }
   } else {
@@ -325,7 +330,7 @@ pub fn Images.last_stays(self, name: ImageName, end: Moment) -> (Moment, List<St
   }
 
   // This goes back in time. `removals` has when each number was next taken off.
-  var stays = List<Stay>(), removals = Map<Text, Moment>()
+  var appearances = List<Appearance>(), removals = Map<Text, Moment>()
   spec var reached = end
   for row in @amended.all().under(name).after((name, since)).through((name, end)).reversed() {
     invariant since <= reached <= end
@@ -336,10 +341,10 @@ pub fn Images.last_stays(self, name: ImageName, end: Moment) -> (Moment, List<St
     }
 
     invariant @has_next_removals(removals, name, reached, end)
-    invariant every stay in stays { since <= stay.since <= stay.through <= end }
+    invariant every (span, _) in appearances { since <= span.after < span.through <= end }
     invariant every number: Text {
       every at: Moment {
-        has_stay(stays, number, at) == any added: Moment {
+        appears(appearances, number, at) == any added: Moment {
           reached < added <= at <= end
             and @adds(name, number, added)
             and @leaves_on(name, number, added, at)
@@ -354,7 +359,7 @@ pub fn Images.last_stays(self, name: ImageName, end: Moment) -> (Moment, List<St
     }
 
     prove @has_next_removals(removals, name, at, end)
-    @add_stays(edit stays, name, amendment.added, at, removals, end)
+    @add_appearances(edit appearances, name, amendment.added, at, removals, end)
     note_removals(edit removals, amendment.removed, at)
     spec reached = at - 1us
   }
@@ -363,8 +368,8 @@ pub fn Images.last_stays(self, name: ImageName, end: Moment) -> (Moment, List<St
     if since < other <= reached { @amended.row((name, other)) is none }
   }
 
-  @add_stays(edit stays, name, @shown.get((name, since)) else [], since, removals, end)
-  (since, stays)
+  @add_appearances(edit appearances, name, @shown.get((name, since)) else [], since, removals, end)
+  (history.span_from(since, end), appearances)
 }
 
 spec fn Images.has_next_removals(
@@ -393,9 +398,9 @@ fn note_removals(edit removals: Map<Text, Moment>, numbers: [Text], at: Moment) 
   for number in numbers { removals[number] = at }
 }
 
-fn Images.add_stays(
+fn Images.add_appearances(
   self,
-  edit stays: List<Stay>,
+  edit appearances: List<Appearance>,
   name: ImageName,
   numbers: [Text],
   since: Moment,
@@ -403,21 +408,30 @@ fn Images.add_stays(
   end: Moment,
 ) {
   proved require since <= end and @has_next_removals(removals, name, since, end)
-  claim every stay in stays {
-    (old stays).has(stay) or (stay.since == since and since <= stay.through <= end)
+  claim every (span, number) in appearances {
+    (old appearances).has((span, number))
+      or (span.after == since - 1us and since <= span.through <= end)
+  }
+
+  claim every number: Text {
+    appears_until(appearances, number, end)
+      == (appears_until(old appearances, number, end)
+        or (numbers.has(number) and @leaves_on(name, number, since, end)))
   }
 
   claim every number: Text {
     every at: Moment {
-      has_stay(stays, number, at)
-        == (has_stay(old stays, number, at)
-          or (numbers.has(number) and since <= at <= end and @leaves_on(name, number, since, at)))
+      appears(appearances, number, at)
+        == (appears(old appearances, number, at)
+          or (numbers.has(number)
+            and since - 1us < at <= end
+            and @leaves_on(name, number, since, at)))
     }
   }
 
   for number in numbers {
     through = if removals.get(number) is some(next) { next - 1us } else { end }
-    stays.push(Stay { number, since, through })
+    appearances.push((history.span_from(since, through), number))
   }
 }
 

@@ -159,7 +159,7 @@ fn among(parts: [TaxonId], named: TaxonId?) -> TaxonId? {
 }
 
 // Returns the species that `place` gives a specimen throughout `span`.
-pub fn stays(state: State, number: Str, span: Span) -> Timeline<TaxonId?> {
+pub fn taxa_during(state: State, number: Str, span: Span) -> Timeline<TaxonId?> {
   claim every at: Moment { history.covers(result, at) == span.has(at) }
   claim every (stretch, species) in result {
     every at: Moment {
@@ -175,7 +175,7 @@ pub fn stays(state: State, number: Str, span: Span) -> Timeline<TaxonId?> {
     }
 
     if identification?.species is some(first) {
-      found.append(stays_from(state, first, number, stretch))
+      found.append(destinations_during(state, first, number, stretch))
     } else {
       found.push((stretch, none))
     }
@@ -184,18 +184,24 @@ pub fn stays(state: State, number: Str, span: Span) -> Timeline<TaxonId?> {
   found
 }
 
+// Returns where `lineage` ends throughout `span`.
 // allow(may-not-terminate): a species ends before its successors do, so they never lead back to it.
-fn stays_from(state: State, species: TaxonId, number: Str, span: Span) -> Timeline<TaxonId?> {
+fn destinations_during(
+  state: State,
+  species: TaxonId,
+  number: Str,
+  span: Span,
+) -> Timeline<TaxonId?> {
   claim every at: Moment { history.covers(result, at) == span.has(at) }
-  claim every (stretch, stay) in result {
+  claim every (stretch, destination) in result {
     every at: Moment {
       if stretch.has(at) {
-        stay is some(last) and leads_to(state, species, last, number, at)
+        destination is some(last) and leads_to(state, species, last, number, at)
       }
     }
   }
 
-  steps = successors(state, species, number, span)
+  steps = next_species_during(state, species, number, span)
   var found = Timeline<TaxonId?>()
   for done, (stretch, onward) in steps {
     invariant every at: Moment {
@@ -203,7 +209,7 @@ fn stays_from(state: State, species: TaxonId, number: Str, span: Span) -> Timeli
     }
 
     if onward is some(next) {
-      found.append(stays_from(state, next, number, stretch))
+      found.append(destinations_during(state, next, number, stretch))
     } else {
       found.push((stretch, species))
     }
@@ -213,7 +219,12 @@ fn stays_from(state: State, species: TaxonId, number: Str, span: Span) -> Timeli
 }
 
 // Returns what `next_species` gives throughout `span`.
-fn successors(state: State, species: TaxonId, number: Str, span: Span) -> Timeline<TaxonId?> {
+fn next_species_during(
+  state: State,
+  species: TaxonId,
+  number: Str,
+  span: Span,
+) -> Timeline<TaxonId?> {
   claim every at: Moment { history.covers(result, at) == span.has(at) }
   claim every (stretch, next) in result {
     every at: Moment {
