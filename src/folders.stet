@@ -417,7 +417,7 @@ fn tally_below(state: State, parent: TaxonId?, at: Moment) -> Tally {
     }
   }
 
-  specimens = specimens_below(state, parent, at)
+  specimens = specimens_in_branches(state, parent, at)
   var tally = Tally()
   for done, (number, subfolder) in specimens {
     invariant every name: Text {
@@ -431,40 +431,44 @@ fn tally_below(state: State, parent: TaxonId?, at: Moment) -> Tally {
     tally.add_all(subfolder, state.images.showing(number, at))
   }
 
-  if parent is none {
-    tally.add_all(unidentified_folder, placement.unidentified(state, at).keys())
-  }
-
+  tally.add_all(loose_folder(parent), loose_images(state, parent, at))
   tally
 }
 
-// Returns the number of each identified specimen that was below `parent`, and the name of its
-// subfolder.
-fn specimens_below(state: State, parent: TaxonId?, at: Moment) -> List<(Text, Text)> {
-  claim every (number, name) in result { is_in_subfolder(state, parent, name, number, at) }
-  claim every number: Text {
-    every name: Text {
-      if is_in_subfolder(state, parent, name, number, at) {
-        result.has((number, name))
-          or (parent is none and name == unidentified_folder and is_placed(state, number, none, at))
-      }
+// A loose specimen is in none of a folder's branches, since it's placed no further than the folder
+// itself. Those have a subfolder of their own.
+fn loose_folder(parent: TaxonId?) -> Text {
+  if parent is none { unidentified_folder } else { undetermined_folder }
+}
+
+// Returns the images that showed a loose specimen.
+fn loose_images(state: State, parent: TaxonId?, at: Moment) -> List<ImageName> {
+  claim every image: ImageName {
+    result.has(image) == any number: Text {
+      state.images.shows(image, number, at) and is_placed(state, number, parent, at)
     }
   }
 
-  placed = placed_below(state, parent, at)
-  id = parent else return placed
-  placed + specimens_of(state, [id], at).map(number => (number, copy undetermined_folder))
+  id = parent else return placement.unidentified(state, at).keys()
+  numbers = specimens_of(state, [id], at)
+  var found = Set<ImageName>()
+  for done, number in numbers {
+    invariant every image: ImageName {
+      found.has(image) == any i in 0..done { state.images.shows(image, numbers[i], at) }
+    }
+
+    found.extend(state.images.showing(number, at))
+  }
+
+  found.keys()
 }
 
-// Like `specimens_below`, but only for the subfolders that are taxa's.
-fn placed_below(state: State, parent: TaxonId?, at: Moment) -> List<(Text, Text)> {
-  claim every (number, name) in result { is_in_subfolder(state, parent, name, number, at) }
+// Returns the number of each specimen that was in a branch of `parent`, and that branch's name.
+fn specimens_in_branches(state: State, parent: TaxonId?, at: Moment) -> List<(Text, Text)> {
   claim every number: Text {
     every name: Text {
-      every id: TaxonId {
-        if is_placed(state, number, id, at) and is_in_branch(state, parent, name, id, at) {
-          result.has((number, name))
-        }
+      result.has((number, name)) == any id: TaxonId {
+        is_placed(state, number, id, at) and is_in_branch(state, parent, name, id, at)
       }
     }
   }
