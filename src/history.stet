@@ -45,7 +45,7 @@ pub fn recorded_at<K: store.SavedKey, V: Copy + Owned, By: store.Indexes<(K, Mom
   at: Moment,
 ) -> Moment? {
   claim result == last_recorded(rows, subject, at)
-  claim if result is some(since) { reads_back((subject, since)) }
+  claim if result is some(since) { readable_row(rows, (subject, since)) is not none }
 
   for row in rows.all().under(subject).through((subject, at)).reversed() {
     prove row.key().0 == subject and row.key().1 <= at
@@ -74,9 +74,17 @@ pub fn subjects_at<K: store.SavedKey + Equal, V: Copy + Owned, By: store.Indexes
   })
 }
 
-// Whether the store reads a key back as it was written. It does for every key, but the prover knows
-// that only of one that a walk has given. It needs it to see that a search of an index misses no
-// row.
+// The row with this key, if the store reads that key back as it was written. This is the one
+// assumption in the claims about images' lists. It's true of every key, but the store's claims say
+// so only of one that a walk has given, which isn't enough to show that a search of an index misses
+// no row. Walking every row instead would slow a read with each correction, so it's only tested.
+pub spec fn readable_row<K: store.SavedKey, V: Copy + Owned, By: store.Indexes<(K, Moment), V>>(
+  rows: History<K, V, By>,
+  key: (K, Moment),
+) -> V? {
+  if reads_back(key) { rows.row(key) } else { none }
+}
+
 pub spec fn reads_back<K: store.SavedKey>(key: (K, Moment)) -> Bool {
   as_bound<K, store.ByIndex<(K, Moment)>>(key) == key
 }
@@ -89,6 +97,16 @@ spec fn as_bound<K: store.SavedKey, O: store.Order<(K, Moment), Bool, store.InMe
 
 pub proof fn every_key_reads_back(key: (Text, Moment)) { tested claim reads_back(key) }
 
+// Whether the row under `id` has this key in an index.
+pub spec fn is_indexed<V: Copy + Owned, By: store.Indexes<(Text, Moment), V>>(
+  rows: History<Text, V, By>,
+  by: pure fn(By) -> store.Index<Text>,
+  key: Text,
+  id: (Text, Moment),
+) -> Bool {
+  readable_row(rows, id) is not none and rows.rows_with(by, key).get(id) is not none
+}
+
 // Like `recorded_at`, for just the rows that have this key in an index.
 pub fn recorded_with<V: Copy + Owned, By: store.Indexes<(Text, Moment), V>>(
   rows: History<Text, V, By>,
@@ -97,16 +115,10 @@ pub fn recorded_with<V: Copy + Owned, By: store.Indexes<(Text, Moment), V>>(
   subject: Text,
   at: Moment,
 ) -> Moment? {
-  claim if result is some(since) {
-    since <= at
-      and reads_back((subject, since))
-      and rows.rows_with(by, key).get((subject, since)) is not none
-  }
+  claim if result is some(since) { since <= at and is_indexed(rows, by, key, (subject, since)) }
 
   claim every other: Moment {
-    if other <= at
-        and reads_back((subject, other))
-        and rows.rows_with(by, key).get((subject, other)) is not none {
+    if other <= at and is_indexed(rows, by, key, (subject, other)) {
       result is some(since) and other <= since
     }
   }
@@ -134,9 +146,7 @@ pub fn last_subject_with<V: Copy + Owned, By: store.Indexes<(Text, Moment), V>>(
 ) -> Text? {
   claim if result is some(last) { is_before(last, end) }
   claim every other: (Text, Moment) {
-    if is_before(other.0, end)
-        and reads_back(other)
-        and rows.rows_with(by, key).get(other) is not none {
+    if is_before(other.0, end) and is_indexed(rows, by, key, other) {
       result is some(last) and other.0 <= last
     }
   }

@@ -110,21 +110,16 @@ pub spec fn Images.shows(self, name: ImageName, number: Text, at: Moment) -> Boo
 }
 
 spec fn Images.lists(self, name: ImageName, number: Text, at: Moment) -> Bool {
-  history.reads_back((name, at))
-    and @shown.row((name, at)) is some(numbers)
+  history.readable_row(@shown, (name, at)) is some(numbers)
     and any shown in numbers { shown == number }
 }
 
 spec fn Images.adds(self, name: ImageName, number: Text, at: Moment) -> Bool {
-  history.reads_back((name, at))
-    and @amended.row((name, at)) is some(amendment)
-    and amendment.added.has(number)
+  history.readable_row(@amended, (name, at)) is some(amendment) and amendment.added.has(number)
 }
 
 spec fn Images.removes(self, name: ImageName, number: Text, at: Moment) -> Bool {
-  history.reads_back((name, at))
-    and @amended.row((name, at)) is some(amendment)
-    and amendment.removed.has(number)
+  history.readable_row(@amended, (name, at)) is some(amendment) and amendment.removed.has(number)
 }
 
 spec fn Images.leaves_on(
@@ -176,14 +171,13 @@ pub fn Images.set_specimens(edit self, name: ImageName, numbers: Numbers, at: Mo
   } else {
     spec before = self
     @amended.insert((name, at), amendment)
+    spec is_stored = history.readable_row(@amended, (name, at)) is not none
     prove every number: Text {
-      @adds(name, number, at)
-        == (history.reads_back((name, at)) and has.has(number) and not had.has(number))
+      @adds(name, number, at) == (is_stored and has.has(number) and not had.has(number))
     }
 
     prove every number: Text {
-      @removes(name, number, at)
-        == (history.reads_back((name, at)) and had.has(number) and not has.has(number))
+      @removes(name, number, at) == (is_stored and had.has(number) and not has.has(number))
     }
 
     prove every number: Text {
