@@ -8,11 +8,13 @@ import ./actions { numbers, pick }
 import ./classification { Name, Part, Taxon }
 import ./dates { LabelDate }
 import ./images { Image }
+import ./locality_rules { Rule }
 import ./model { Action, Listing, Model }
 import ./moments { some_time }
 import ./names
+import ./places { PlaceName }
 import ./review { Reason }
-import ./specimens { Number, PlaceName, Rule }
+import ./specimens { Number }
 import ./state { Signature }
 
 fn id_of(kind: Int?) -> TaxonId? { kind.map(index => "{index}") }

@@ -3,13 +3,15 @@ import server/members
 import server/saved_state
 import server/scenarios { anonymous, day, move_clock, run_command, start }
 import ./classification { Name, Part, Taxon }
+import ./locality_rules { Rule }
 import ./main
 import ./museum {
   cite, collected_at, first_owner, identify_as, photograph, png, post_identification, post_rule,
   post_taxon, signed_in, whereabouts, withdraw_identifications, withdraw_rule,
 }
+import ./places { PlaceName }
 import ./roles
-import ./specimens { Number, PlaceName, Rule }
+import ./specimens { Number }
 import ./state { database, Note, Signature, State }
 
 with scenarios

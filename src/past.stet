@@ -9,7 +9,7 @@ import ./folders {
 import ./images { ImageName }
 import ./names { has_epithet, has_full_name, is_match }
 import ./placement { followed, is_placed, leads_to, lineage, place, successor }
-import ./specimens { PlaceName }
+import ./places { PlaceName }
 import ./state { State }
 import ./tally { same_count }
 
@@ -203,11 +203,10 @@ pub proof fn image_stays(before: State, after: State, name: ImageName, at: Momen
 
 // Whether the records that held in `one` at `at` are those that held in `other` at `then`.
 spec fn alike(one: State, at: Moment, other: State, then: Moment) -> Bool {
-  one.specimens.has_one_i(at) == other.specimens.has_one_i(then) and every key: Text {
+  one.specimens.rules.are_like(at, other.specimens.rules, then) and every key: Text {
     one.taxa.version(key, at) == other.taxa.version(key, then)
       and one.specimens.label(key, at) == other.specimens.label(key, then)
       and one.specimens.origin(key, at) == other.specimens.origin(key, then)
-      and one.specimens.rule_under(key, at) == other.specimens.rule_under(key, then)
       and every number: Text {
         one.images.shows(key, number, at) == other.images.shows(key, number, then)
       }
@@ -225,7 +224,7 @@ proof fn same_path(one: State, at: Moment, other: State, then: Moment, id: Taxon
   claim one.taxa.has_path(id, path, at) == other.taxa.has_path(id, path, then)
 }
 
-proof fn same_ruling(
+proof fn same_narrowest_match(
   one: State,
   at: Moment,
   other: State,
@@ -234,7 +233,8 @@ proof fn same_ruling(
   area: [PlaceName],
 ) {
   require alike(one, at, other, then)
-  claim one.specimens.ruled(split, area, at) == other.specimens.ruled(split, area, then)
+  claim one.specimens.rules.narrowest_match_spec(split, area, at)
+    == other.specimens.rules.narrowest_match_spec(split, area, then)
 }
 
 proof fn same_successor(
@@ -248,7 +248,7 @@ proof fn same_successor(
   require alike(one, at, other, then)
   claim successor(one, id, number, at) == successor(other, id, number, then)
 
-  same_ruling(one, at, other, then, id, one.specimens.origin(number, at) else [])
+  same_narrowest_match(one, at, other, then, id, one.specimens.origin(number, at) else [])
 }
 
 proof fn same_following(

@@ -22,7 +22,8 @@ pub spec fn successor(state: State, species: TaxonId, number: Text, at: Moment) 
     :accepted => none
     :merged(into) => into
     :split(parts) => {
-      named = try state.specimens.ruled(species, state.specimens.origin(number, at) else [], at)
+      locality = state.specimens.origin(number, at) else []
+      named = try state.specimens.rules.narrowest_match_spec(species, locality, at)
       if parts.has(named) { named } else { none }
     }
   }
@@ -74,7 +75,8 @@ pub fn place(state: State, number: Str, at: Moment) -> Placement {
         result.status is :undetermined
       }
       :merged(_) => false
-      :split(parts) => result.status is :unresolved and ruling(state, id, parts, number, at) is none
+      :split(parts) =>
+        result.status is :unresolved and part_by_locality(state, id, parts, number, at) is none
     }
   }
 
@@ -83,7 +85,7 @@ pub fn place(state: State, number: Str, at: Moment) -> Placement {
     match state.taxa.known(id, at).fate {
       :accepted => result.species == id and result.status is :identified | :undetermined
       :merged(_) => true
-      :split(parts) => if ruling(state, id, parts, number, at) is none {
+      :split(parts) => if part_by_locality(state, id, parts, number, at) is none {
         result == Placement { status: :unresolved, species: id }
       } else {
         result.status is not :identified
@@ -127,7 +129,7 @@ pub fn lineage(state: State, first: TaxonId, number: Str, at: Moment) -> List<Ta
     match state.taxa.known(result[i], at).fate {
       :accepted => i == result.size - 1
       :merged(into) => result.get(i + 1) == into
-      :split(parts) => result.get(i + 1) == ruling(state, result[i], parts, number, at)
+      :split(parts) => result.get(i + 1) == part_by_locality(state, result[i], parts, number, at)
     }
   }
 
@@ -143,13 +145,22 @@ fn next_species(state: State, species: TaxonId, number: Str, at: Moment) -> Taxo
   match state.taxa.known(species, at).fate {
     :accepted => none
     :merged(into) => into
-    :split(parts) => ruling(state, species, parts, number, at)
+    :split(parts) => part_by_locality(state, species, parts, number, at)
   }
 }
 
 // Returns the part of a split that its rules give a specimen. One with no locality has none.
-fn ruling(state: State, split: TaxonId, parts: [TaxonId], number: Str, at: Moment) -> TaxonId? {
-  among(parts, state.specimens.ruling(split, try state.specimens.locality_of(number, at), at))
+fn part_by_locality(
+  state: State,
+  split: TaxonId,
+  parts: [TaxonId],
+  number: Str,
+  at: Moment,
+) -> TaxonId? {
+  among(
+    parts,
+    state.specimens.rules.narrowest_match(split, try state.specimens.locality_of(number, at), at),
+  )
 }
 
 // A rule counts only if it names one of the split's parts. `set_rule` refuses any other, and with
@@ -242,22 +253,27 @@ fn next_species_during(
     match fate {
       :accepted => found.push((stretch, none))
       :merged(into) => found.push((stretch, into))
-      :split(parts) => {
-        ruled = rulings(state, species, number, stretch)
-        found.append(ruled.map(((time, named)) => (time, among(parts, named))))
-      }
+      :split(parts) => found.append(part_by_locality_during(state, species, parts, number, stretch))
     }
   }
 
   found
 }
 
-fn rulings(state: State, split: TaxonId, number: Str, span: Span) -> Timeline<TaxonId?> {
+// Returns what `part_by_locality` gives throughout `span`.
+fn part_by_locality_during(
+  state: State,
+  split: TaxonId,
+  parts: [TaxonId],
+  number: Str,
+  span: Span,
+) -> Timeline<TaxonId?> {
   claim every at: Moment { history.covers(result, at) == span.has(at) }
   claim every (stretch, part) in result {
     every at: Moment {
       if stretch.has(at) {
-        part == state.specimens.ruled(split, state.specimens.origin(number, at) else [], at)
+        locality = state.specimens.origin(number, at) else []
+        part == among(parts, state.specimens.rules.narrowest_match_spec(split, locality, at))
       }
     }
   }
@@ -269,7 +285,8 @@ fn rulings(state: State, split: TaxonId, number: Str, span: Span) -> Timeline<Ta
       history.covers(found, at) == history.covers(localities[..done], at)
     }
 
-    found.append(state.specimens.rulings(split, locality else [], stretch))
+    matches = state.specimens.rules.narrowest_match_during(split, locality else [], stretch)
+    found.append(matches.map(((time, named)) => (time, among(parts, named))))
   }
 
   found

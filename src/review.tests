@@ -3,8 +3,9 @@ import server/attachments
 import ./classification { Part, Taxon }
 import ./dates { present }
 import ./images { Image }
+import ./locality_rules { Rule }
 import ./moments { some_time }
-import ./specimens { Number, Rule }
+import ./specimens { Number }
 import ./state { Signature }
 
 fn begin(edit state: State) -> Moment {

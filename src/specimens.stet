@@ -4,12 +4,13 @@ part lemmas/specimens
 
 import error
 import time { Date }
-import unicode
 import server/store
 import ./classification { Classification, TaxonId }
 import ./dates { LabelDate }
 import ./history { History, Span, Timeline }
+import ./locality_rules { Rule, Rules }
 import ./names
+import ./places { Locality }
 
 // A number is one segment of a URL, which can't be made of dots alone.
 pub type Number = Text
@@ -30,18 +31,6 @@ fn Identification.made_on(self, recorded: Moment) -> Date {
   @determined_on?.first_day else time.date(recorded)
 }
 
-pub type PlaceName = Text
-  where classification.is_tidy(it), "must be 1 to 200 bytes, with no space at either end"
-
-// Places from the widest to the narrowest, such as ["Kenya", "Coast", "Kilifi"]. It's empty if
-// nobody knows where the specimen was collected.
-pub type Locality = List<PlaceName> where it.size <= 12, "can have at most 12 places"
-
-// Says that the specimens of a split species from this locality, or from anywhere inside it, belong
-// to one of the split's parts. A rule with no species withdraws the one before it.
-// `carried_from` is when it was first recorded, if this is a copy that `carry_rules` made.
-pub data Rule { locality: Locality, species: TaxonId?, carried_from: Moment? = none }
-
 // `species` finds every identification, current or not.
 data IdentificationIndexes { species: store.Index<TaxonId> }
 
@@ -58,44 +47,35 @@ pub type Specimens {
   // gives way to a newer one or a withdrawal, so filing a specimen needn't read them.
   outranked: History<Text, Identification> = store.Table(),
   localities: History<Text, Locality> = store.Table(),
-  rules: History<Text, Rule> = store.Table(),  // by `rule_key`
-  // Since when I, i, İ and ı have been one letter in places. An earlier release told them apart,
-  // and what it showed has to stay, so this is dated like a record.
-  one_i_since: Moment? = none,
+  pub readonly rules: Rules = Rules(),
 }
 
-pub Specimens is store.Tables
+pub Specimens is store.Tables { rules as store.flat }
 
 pub fn Specimens.new() -> Specimens { Specimens {} }
 
 // Returns whether all that differs from `before` is new rows that are dated in `span`.
 pub fn Specimens.only_grew(self, before: Specimens, span: Span) -> Bool {
   // A new table won't compile until it's listed here.
-  Specimens { identifications, outranked, localities, rules, one_i_since } = self
+  Specimens { identifications, outranked, localities, rules } = self
   history.only_grew(before.identifications, identifications, span)
     and history.only_grew(before.outranked, outranked, span)
     and history.only_grew(before.localities, localities, span)
-    and history.only_grew(before.rules, rules, span)
-    and (one_i_since == before.one_i_since
-      or (before.one_i_since is none and one_i_since is some(since) and span.has(since)))
+    and rules.only_grew(before.rules, span)
 }
 
 pub spec fn Specimens.keeps(self, before: Specimens, end: Moment) -> Bool {
   history.agree_through(before.identifications, @identifications, end)
     and history.agree_through(before.outranked, @outranked, end)
     and history.agree_through(before.localities, @localities, end)
-    and history.agree_through(before.rules, @rules, end)
-    and every at: Moment {
-      if at <= end { @has_one_i(at) == before.has_one_i(at) }
-    }
+    and @rules.keeps(before.rules, end)
 }
 
 pub spec fn Specimens.is_within(self, span: Span) -> Bool {
   history.is_within(@identifications, span)
     and history.is_within(@outranked, span)
     and history.is_within(@localities, span)
-    and history.is_within(@rules, span)
-    and if @one_i_since is some(since) { span.has(since) } else { true }
+    and @rules.is_within(span)
 }
 
 pub spec fn Specimens.label(self, number: Text, at: Moment) -> TaxonId? {
@@ -204,7 +184,7 @@ fn Specimens.record(edit self, number: Str, take new: Identification, at: Moment
   claim identical(@entry(number, at), some(new))
   claim if (old self).is_ranked() and (old self).is_before(at) { @is_ranked() }
 
-  @begin_one_i(at)
+  @rules.upgrade(at)
   if new.species is not none
       and @current(number, at) is some((since, current))
       and new.made_on(at) < current.made_on(since) {
@@ -240,7 +220,7 @@ pub fn Specimens.localities_in(self, number: Str, span: Span) -> Timeline<Locali
 
 pub fn Specimens.set_locality(edit self, number: Number, take locality: Locality, at: Moment) {
   @localities.insert((number, at), locality)
-  @begin_one_i(at)
+  @rules.upgrade(at)
 }
 
 // Returns whether a specimen had a locality that wasn't empty.
@@ -258,180 +238,7 @@ pub fn Specimens.each_ever_located(self, visit: fn(Text)) {
   }
 }
 
-// A History's subject is a single text. Neither an id nor a place's name has a line break, so these
-// can't run together. Places match whatever the case of their letters.
-fn rule_key(split: TaxonId, area: [PlaceName], has_one_i: Bool) -> Text {
-  key = "{split}\n{area.map(place => unicode.name_key(place)).join("\n")}"
-  if has_one_i { with_one_i(key) } else { key }
-}
-
-// `unicode.name_key` leaves ı as it is, and makes İ an i with a dot above. This makes both an i.
-fn with_one_i(key: Str) -> Text {
-  if key.is_ascii() { return key }
-
-  var plain = "", is_on_i = false
-  for char in unicode.nfd(key.replace("ı", "i")).chars {
-    if unicode.category(char) is not :nonspacing_mark { is_on_i = char == 'i' }
-    if not (is_on_i and char == '\u{307}') { plain.push_char(char) }
-  }
-
-  unicode.nfc(plain)
-}
-
-pub fn Specimens.has_one_i(self, at: Moment) -> Bool { @one_i_since is some(since) and since <= at }
-
-// Each record that could bring a specimen under a rule calls this, and only the first has an
-// effect.
-fn Specimens.begin_one_i(edit self, at: Moment) {
-  if @one_i_since is not none { return }
-  @one_i_since = at
-  for key, rule in carry_rules(@rules_in_force("", at)) {
-    // A rule that's being set at this very moment is the latest of all.
-    if not @rules.has((key, at)) { @rules.insert((key, at), rule) }
-  }
-}
-
-// Returns the rows that move rules to their keys with one i. Where several then have the same key,
-// the last that was recorded counts.
-fn carry_rules(in_force: [(Text, Moment, Rule)]) -> Map<Text, Rule> {
-  var rows = Map<Text, Rule>()
-  for (key, since, rule) in in_force.sorted_by(((_, recorded, _)) => recorded) {
-    new_key = with_one_i(key)
-    if new_key == key {
-      _ = rows.swap_remove(key)
-    } else {
-      rows[key] = Rule { ..rule, species: none }
-      rows[new_key] = Rule { ..rule, carried_from: since }
-    }
-  }
-
-  rows
-}
-
-pub spec fn Specimens.rule_under(self, key: Text, at: Moment) -> Rule? {
-  history.held(@rules, key, at)
-}
-
-spec fn Specimens.own_rule(self, split: TaxonId, area: [PlaceName], at: Moment) -> TaxonId? {
-  opaque
-  if area.size > 1 << 48 { return none }  // A proof's lists have no limit, but `rule_key`'s do.
-  @rule_under(rule_key(split, area, @has_one_i(at)), at)?.species
-}
-
-// The part that's named by the rule for a locality, or else by the rules for the places around it.
-pub spec fn Specimens.ruled(self, split: TaxonId, locality: [PlaceName], at: Moment) -> TaxonId? {
-  if locality.is_empty() { return none }
-  @own_rule(split, locality, at) else @ruled(split, locality[..locality.size - 1], at)
-}
-
-// Returns the species that a split's rule for exactly this area names.
-pub fn Specimens.rule_for(self, split: TaxonId, area: [PlaceName], at: Moment) -> TaxonId? {
-  claim result == @own_rule(split, area, at)
-
-  (try history.value_at(@rules, rule_key(split, area, @has_one_i(at)), at)).species
-}
-
-// Returns the species that the narrowest rule around a locality names.
-pub fn Specimens.ruling(self, split: TaxonId, locality: [PlaceName], at: Moment) -> TaxonId? {
-  claim result == @ruled(split, locality, at)
-  claim if result is none {
-    every last in 0..locality.size { @rule_for(split, locality[..last + 1], at) is none }
-  } else {
-    any last in 0..locality.size {
-      @rule_for(split, locality[..last + 1], at) == result
-        and every narrower in last + 1..locality.size {
-          @rule_for(split, locality[..narrower + 1], at) is none
-        }
-    }
-  }
-
-  for last in reverse 0..locality.size {
-    if @rule_for(split, locality[..last + 1], at) is some(species) { return species }
-  }
-
-  none
-}
-
-// Returns the rule for exactly this area throughout `span`.
-fn Specimens.rules_for(self, split: TaxonId, area: [PlaceName], span: Span) -> Timeline<Rule?> {
-  claim every at: Moment { history.covers(result, at) == span.has(at) }
-  claim every (stretch, rule) in result {
-    every at: Moment {
-      if stretch.has(at) { rule?.species == @own_rule(split, area, at) }
-    }
-  }
-
-  key = rule_key(split, area, false)
-  since = @one_i_since else return history.timeline(@rules, key, span)
-  earlier = Span { ..span, through: min(span.through, since - 1us) }
-  later = Span { ..span, after: max(span.after, since - 1us) }
-  history.timeline(@rules, key, earlier) + history.timeline(@rules, with_one_i(key), later)
-}
-
-// Returns what `ruling` gives throughout `span`.
-// allow(deep-input): a locality has at most 12 places.
-pub fn Specimens.rulings(
-  self,
-  split: TaxonId,
-  locality: [PlaceName],
-  span: Span,
-) -> Timeline<TaxonId?> {
-  decreases locality.size
-  claim every at: Moment { history.covers(result, at) == span.has(at) }
-  claim every (stretch, part) in result {
-    every at: Moment {
-      if stretch.has(at) { part == @ruled(split, locality, at) }
-    }
-  }
-
-  if locality.is_empty() { return [(span, none)] }
-
-  rules = @rules_for(split, locality, span)
-  var rulings = Timeline<TaxonId?>()
-  for done, (stretch, rule) in rules {
-    invariant every at: Moment {
-      history.covers(rulings, at) == history.covers(rules[..done], at)
-    }
-
-    if rule?.species is some(species) {
-      rulings.push((stretch, species))
-    } else {
-      rulings.append(@rulings(split, locality[..locality.size - 1], stretch))
-    }
-  }
-
-  rulings
-}
-
-// Returns the rules of a split that were in force, and when each was recorded.
-pub fn Specimens.rules_of(self, split: TaxonId, at: Moment) -> List<(Moment, Rule)> {
-  @rules_in_force(rule_key(split, [], @has_one_i(at)), at).map(((_, since, rule)) => (since, rule))
-}
-
-// The same, with their keys, for all those that begin with `prefix`.
-fn Specimens.rules_in_force(self, prefix: Str, at: Moment) -> List<(Text, Moment, Rule)> {
-  var newest = Map<Text, (Moment, Rule)>()
-  for row in @rules.all().with_prefix(prefix) {
-    (key, since) = row.key()
-    if since <= at { newest[key] = (since, row.value()) }
-  }
-
-  newest.filter_map((key, (since, rule)) => {
-    if rule.species is none { none } else { some((key, rule.carried_from else since, rule)) }
-  })
-}
-
 pub fn Specimens.set_rule(edit self, taxa: Classification, split: TaxonId, rule: Rule, at: Moment) {
-  :split(parts) = error.found(taxa.taxon(split, at)).fate
-    else fail error.conflict("that species hasn't been split", code: "not_split")
-  if rule.locality.is_empty() {
-    fail error.bad_request("a rule needs a locality", code: "no_locality")
-  }
-
-  if rule.species is some(species) and not parts.has(species) {
-    fail error.conflict("that species isn't one of the split's parts", code: "not_a_part")
-  }
-
-  @rules.insert((rule_key(split, rule.locality, true), at), rule)
-  @begin_one_i(at)
+  @rules.set(taxa, split, rule, at)
+  @rules.upgrade(at)
 }

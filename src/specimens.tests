@@ -1,6 +1,8 @@
 import random
+import unicode
 import ./classification { Part, Taxon }
 import ./moments { second }
+import ./places { PlaceName }
 
 // These write a record just as the release did that told the Turkish i's apart.
 pub fn add_older_specimen(
@@ -15,8 +17,7 @@ pub fn add_older_specimen(
 }
 
 pub fn add_older_rule(edit records: Specimens, split: TaxonId, take rule: Rule, at: Moment) {
-  key = "{split}\n{rule.locality.map(place => unicode.name_key(place)).join("\n")}"
-  records.rules.insert((key, at), rule)
+  locality_rules.insert_older_rule(edit records.rules, split, rule, at)
 }
 
 // Has "alba" split into "0" and "1".
@@ -52,11 +53,13 @@ test "a rule covers its place in any case, whatever the letter, and never with a
       place = "x{letter}{accent}x"
       records.set_rule(taxa, "alba", Rule { locality: [PlaceName(place)], species: "1" }, second(0))
       for written in cases_of(place) {
-        expect (written, records.ruling("alba", [PlaceName(written)], second(0))) == (written, "1")
+        expect (written, records.rules.narrowest_match("alba", [PlaceName(written)], second(0)))
+          == (written, "1")
       }
 
       for other in ["x{letter}{accent}\u{308}x", "x{letter}{accent}x\u{307}"] {
-        expect (other, records.ruling("alba", [PlaceName(other)], second(0))) == (other, none)
+        expect (other, records.rules.narrowest_match("alba", [PlaceName(other)], second(0)))
+          == (other, none)
       }
     }
   }
@@ -106,16 +109,21 @@ test "older rules answer as they did for the past, and from then on a place's la
 
     counting = places.map(place => rules.filter(((_, other, _)) => places[other] == place).last())
     past.push(counting.map(found => found.map(((_, _, id)) => id)))
-    listed = records.rules_of("alba", at).map(((since, kept)) => (since, copy kept.locality[0][..]))
+    listed =
+      records.rules.in_force("alba", at).map(((since, kept)) => (since, copy kept.locality[0][..]))
     expect Set.of(listed)
       == Set.of(counting.filter_map(found => found.map(((since, i, _)) => (since, spellings[i].0))))
   }
 
   for i, (spelling, _, _) in spellings {
     area = [PlaceName(spelling)]
-    timeline = records.rulings("alba", area, Span { after: second(-1), through: second(15) })
+    timeline = records.rules.narrowest_match_during("alba", area, Span {
+      after: second(-1),
+      through: second(15),
+    })
+
     for step, parts in past {
-      expect records.ruling("alba", area, second(step)) == parts[i]
+      expect records.rules.narrowest_match("alba", area, second(step)) == parts[i]
       expect timeline.filter(((span, _)) => span.has(second(step))).map(((_, part)) => part)
         == [parts[i]]
     }

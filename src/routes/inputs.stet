@@ -7,7 +7,7 @@ import url
 import server/http { Request }
 import /src/classification { Name }
 import /src/images { Numbers }
-import /src/specimens { Locality }
+import /src/places { Locality }
 
 pub type NewName = Name
   where fits_in_url(it), "can't have . or .. by itself after a semicolon",

@@ -6,9 +6,9 @@ import server/verbs { Verbs }
 import /src/classification { TaxonId }
 import /src/dates { present }
 import /src/placement
+import /src/places { Locality }
 import /src/review { Reason }
 import /src/roles { Curator }
-import /src/specimens { Locality }
 import /src/state { database, State }
 import ./inputs
 import ./views { Paging }

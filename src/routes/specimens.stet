@@ -7,8 +7,9 @@ import server/verbs { Verbs }
 import /src/classification { TaxonId }
 import /src/dates
 import /src/placement { Status }
+import /src/places { Locality }
 import /src/roles { Curator }
-import /src/specimens { Locality, Number }
+import /src/specimens { Number }
 import /src/state { database, Note, State }
 import ./days { AsOf }
 import ./inputs { NewLocality, WrittenName }

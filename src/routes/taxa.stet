@@ -4,8 +4,9 @@ import json { Json }
 import server/http { Anyone, Request, Response }
 import server/verbs { Verbs }
 import /src/classification { Name, Part, Rank, Taxon, TaxonId }
+import /src/locality_rules { Rule }
+import /src/places { Locality }
 import /src/roles { Curator }
-import /src/specimens { Locality, Rule }
 import /src/state { database, Note, State }
 import ./days { AsOf }
 import ./inputs { NewName }
@@ -42,7 +43,7 @@ fn show(state: State, id: TaxonId, at: Moment) -> TaxonView {
     Version { path, status: views.status_of(version.fate), recorded: views.signed(state, since) }
   })
 
-  rules = state.specimens.rules_of(id, at).map(((since, rule)) => {
+  rules = state.specimens.rules.in_force(id, at).map(((since, rule)) => {
     RuleView {
       locality: rule.locality,
       species: rule.species,
@@ -126,7 +127,7 @@ fn set_rule(curator: Curator, request: Request, id: Str, new: NewRule) -> Respon
     at = state.sign(tx, new.note)
 
     // An older rule can be changed or withdrawn, whatever is in its places' names.
-    if state.specimens.rule_for(id, new.locality, at) is none {
+    if state.specimens.rules.exact_match(id, new.locality, at) is none {
       for place in new.locality { inputs.check_new(place) }
     }
 
