@@ -117,7 +117,7 @@ Stop the server, back up its data folder, and start the new release on it. **Onc
   The rest of a past answer is only tested: redirects, `see_also`, a match's `folders`, the specimens beside a file, a specimen's images and identifications, and a taxon's history and rules.
 - **Finding a name.** A name finds exactly the taxa that have had it as a full name or an epithet, once each and in order of id, and finds them for ever. Each specimen that's identified as a taxon is in one of its `folders`, or in that folder's `~undetermined`. That `folders` lists no others is only tested.
 - **Identifying by name.** A name identifies a specimen only if exactly one taxon has had that full name, and then as that taxon. A bare epithet never does if another species has had it too. Which 409 a refused name gets, and `as_written`, are only tested.
-- **Labels' dates.** A specimen is filed by the identification with the latest stored date since its last withdrawal, and on a tie by the one recorded last. It's unidentified exactly if there's none. So the newest label counts in whatever order they were typed, and with no dates the last one does (src/lemmas/specimens.stet). Reading `determined_on` and storing the right day for it are only tested, and so is the list of identifications that's shown, with its `current`.
+- **Labels' dates.** A specimen is filed by the identification with the latest stored date since its last withdrawal, and on a tie by the one recorded last. It's unidentified exactly if there's none. So the newest label counts in whatever order they were typed, and with no dates the last one does (src/lemmas/identifications.stet). Reading `determined_on` and storing the right day for it are only tested, and so is the list of identifications that's shown, with its `current`.
 - **Merges and splits.** Only merges and locality rules move a specimen on from the species that it was identified as. It's `unresolved` exactly when it comes to a split where no rule matches it, and of the rules that match, the narrowest wins. It's `undetermined` exactly when it's identified as a genus or a wider taxon. Which rules match a locality is only tested, and so is whether a placed specimen shows as `identified` or `placed_by_rule`.
 - **Corrections.** After a correction, an image shows exactly the numbers that it was given, whether the whole list is stored or only what changed.
 - **Totals.** Each folder's total is the number of different images that show a specimen in or below it. A file that's uploaded twice is two images. A folder of files lists each image once, and a folder of folders lists its accepted taxa and any other subfolder that has an image.

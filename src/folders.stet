@@ -113,7 +113,7 @@ pub fn legacy(state: State, taxa: [TaxonId], at: Moment) -> List<Text> {
   // Wherever a specimen that's identified as one of them has been placed, that's in the list.
   claim every number: Text {
     every id: TaxonId {
-      if state.specimens.label(number, at) is some(first)
+      if state.specimens.identifications.held_taxon(number, at) is some(first)
           and taxa.has(first)
           and is_placed(state, number, id, at) {
         any path in result { state.taxa.has_path(id, path, at) }
@@ -124,7 +124,7 @@ pub fn legacy(state: State, taxa: [TaxonId], at: Moment) -> List<Text> {
   reach = state.taxa.with_successors(taxa, at)
   prove every number: Text {
     every id: TaxonId {
-      if state.specimens.label(number, at) is some(first)
+      if state.specimens.identifications.held_taxon(number, at) is some(first)
           and reach.has(first)
           and is_placed(state, number, id, at) {
         reach.has(id) and state.taxa.fate_of(id, at) is not :merged(_)
@@ -150,7 +150,7 @@ pub fn legacy(state: State, taxa: [TaxonId], at: Moment) -> List<Text> {
 
 // Each specimen that's identified as a taxon is filed in or below one of that taxon's folders.
 pub proof fn legacy_has_specimens(state: State, id: TaxonId, number: Text, at: Moment) {
-  require state.specimens.label(number, at) == id
+  require state.specimens.identifications.held_taxon(number, at) == id
   claim if placement.place(state, number, at) returns placed
       and placed.path(state, at) returns filed
       and legacy(state, [id], at) returns paths {

@@ -37,16 +37,26 @@ fn perform(edit state: State, action: Action, fresh: TaxonId, image_id: Str, at:
       parts = [Part { id: fresh, new_name: Name(name) }, Part { id: "{other}" }]
       state.taxa.split("{kind}", parts, at)
     }
-    :identify(number, kind, date) =>
-      state.specimens.identify(state.taxa, Number(number), id_of(kind), at, read_date(date, at))
-    :label(number, name, date) =>
-      state.specimens.identify_by_name(state.taxa, Number(number), name, at, read_date(date, at))
+    :identify(number, kind, date) => state.specimens.record(
+      state.taxa,
+      :identification(Number(number), id_of(kind), read_date(date, at)),
+      at,
+    )
+    :label(number, name, date) => state.specimens.record(
+      state.taxa,
+      :identification_by_name(Number(number), name, read_date(date, at)),
+      at,
+    )
     :locate(number, area) => {
-      state.specimens.set_locality(Number(number), area.map(place => PlaceName(place)), at)
+      state.specimens.record(
+        state.taxa,
+        :locality(Number(number), area.map(place => PlaceName(place))),
+        at,
+      )
     }
     :rule(split, area, part) => {
       rule = Rule { locality: area.map(place => PlaceName(place)), species: id_of(part) }
-      state.specimens.set_rule(state.taxa, "{split}", rule, at)
+      state.specimens.record(state.taxa, :rule("{split}", rule), at)
     }
     :upload(shown) => {
       image = Image { file: attachments.fake_file("{image_id}.png"), format: :png }

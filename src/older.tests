@@ -25,9 +25,9 @@ fn add_odd_records(edit state: State, now: Moment) {
   named = state.begin_change(now - 1s, unsigned)
   state.taxa.add("alba", Taxon { rank: :species, name: "alba", parent: none }, named)
   for text in odd_texts {
-    state.specimens.identify(state.taxa, Number("named {text}"), "alba", named)
+    state.specimens.record(state.taxa, :identification(Number("named {text}"), "alba", none), named)
     for number in ["named {text}", "found {text}"] {
-      state.specimens.set_locality(Number(number), [PlaceName(text)], named)
+      state.specimens.record(state.taxa, :locality(Number(number), [PlaceName(text)]), named)
     }
   }
 
@@ -46,7 +46,7 @@ fn add_odd_records(edit state: State, now: Moment) {
   state.taxa.split("alba", parts, split)
   for text in odd_texts {
     rule = Rule { locality: [PlaceName(text)], species: "rubra" }
-    state.specimens.set_rule(state.taxa, "alba", rule, split)
+    state.specimens.record(state.taxa, :rule("alba", rule), split)
   }
 }
 

@@ -164,7 +164,7 @@ pub proof fn specimen_stays(before: State, after: State, number: Text, at: Momen
     now == was
   }
 
-  claim after.specimens.locality_of(number, at) == before.specimens.locality_of(number, at)
+  claim after.specimens.localities.get(number, at) == before.specimens.localities.get(number, at)
 
   records_stay(before, after, at)
   prove every id: TaxonId {
@@ -173,9 +173,10 @@ pub proof fn specimen_stays(before: State, after: State, number: Text, at: Momen
     same_successor(before, at, after, at, id, number)
   }
 
-  prove after.specimens.label(number, at) == before.specimens.label(number, at)
+  prove after.specimens.identifications.held_taxon(number, at)
+    == before.specimens.identifications.held_taxon(number, at)
 
-  if before.specimens.label(number, at) is some(first) {
+  if before.specimens.identifications.held_taxon(number, at) is some(first) {
     if lineage(before, first, number, at) returns was {
       if lineage(after, first, number, at) returns now {
         prove every i in 0..was.size + 1 { was.get(i) == now.get(i) }
@@ -205,8 +206,9 @@ pub proof fn image_stays(before: State, after: State, name: ImageName, at: Momen
 spec fn alike(one: State, at: Moment, other: State, then: Moment) -> Bool {
   one.specimens.rules.are_like(at, other.specimens.rules, then) and every key: Text {
     one.taxa.version(key, at) == other.taxa.version(key, then)
-      and one.specimens.label(key, at) == other.specimens.label(key, then)
-      and one.specimens.origin(key, at) == other.specimens.origin(key, then)
+      and one.specimens.identifications.held_taxon(key, at)
+        == other.specimens.identifications.held_taxon(key, then)
+      and one.specimens.localities.held(key, at) == other.specimens.localities.held(key, then)
       and every number: Text {
         one.images.shows(key, number, at) == other.images.shows(key, number, then)
       }
@@ -248,7 +250,7 @@ proof fn same_successor(
   require alike(one, at, other, then)
   claim successor(one, id, number, at) == successor(other, id, number, then)
 
-  same_narrowest_match(one, at, other, then, id, one.specimens.origin(number, at) else [])
+  same_narrowest_match(one, at, other, then, id, one.specimens.localities.held(number, at) else [])
 }
 
 proof fn same_following(
@@ -276,7 +278,7 @@ proof fn same_place(one: State, at: Moment, other: State, then: Moment, number: 
     is_placed(one, number, species, at) == is_placed(other, number, species, then)
   }
 
-  if one.specimens.label(number, at) is some(first) {
+  if one.specimens.identifications.held_taxon(number, at) is some(first) {
     prove every steps: Steps {
       followed(one, first, number, at, steps.count)
         == followed(other, first, number, then, steps.count)

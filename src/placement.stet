@@ -22,7 +22,7 @@ pub spec fn successor(state: State, species: TaxonId, number: Text, at: Moment) 
     :accepted => none
     :merged(into) => into
     :split(parts) => {
-      locality = state.specimens.origin(number, at) else []
+      locality = state.specimens.localities.held(number, at) else []
       named = try state.specimens.rules.narrowest_match_spec(species, locality, at)
       if parts.has(named) { named } else { none }
     }
@@ -56,13 +56,14 @@ pub spec fn leads_to(
 
 // Whether a specimen was filed under this species, where none is for the unidentified.
 pub spec fn is_placed(state: State, number: Text, species: TaxonId?, at: Moment) -> Bool {
-  first = state.specimens.label(number, at) else return species is none
+  first = state.specimens.identifications.held_taxon(number, at) else return species is none
   species is some(last) and leads_to(state, first, last, number, at)
 }
 
 pub fn place(state: State, number: Str, at: Moment) -> Placement {
   claim is_placed(state, number, result.species, at)
-  claim (result.status is :unidentified) == (state.specimens.identified_as(number, at) is none)
+  claim (result.status is :unidentified)
+    == (state.specimens.identifications.taxon_of(number, at) is none)
   claim (result.status is :unidentified) == (result.species is none)
 
   // A specimen is never filed under a name that has ended, except as unresolved. And it's
@@ -81,7 +82,7 @@ pub fn place(state: State, number: Str, at: Moment) -> Placement {
   }
 
   // Nothing else gets a specimen past the split of the species that it was identified as.
-  claim if state.specimens.identified_as(number, at) is some(id) {
+  claim if state.specimens.identifications.taxon_of(number, at) is some(id) {
     match state.taxa.known(id, at).fate {
       :accepted => result.species == id and result.status is :identified | :undetermined
       :merged(_) => true
@@ -94,11 +95,11 @@ pub fn place(state: State, number: Str, at: Moment) -> Placement {
   }
 
   // However many revisions there have been, it got there by merges and rules alone.
-  claim if state.specimens.identified_as(number, at) is some(id) {
+  claim if state.specimens.identifications.taxon_of(number, at) is some(id) {
     result.species == lineage(state, id, number, at).last()
   }
 
-  first = state.specimens.identified_as(number, at)
+  first = state.specimens.identifications.taxon_of(number, at)
     else return Placement { status: :unidentified, species: none }
   passed = lineage(state, first, number, at)
   species = passed[passed.size - 1]
@@ -159,7 +160,11 @@ fn part_by_locality(
 ) -> TaxonId? {
   among(
     parts,
-    state.specimens.rules.narrowest_match(split, try state.specimens.locality_of(number, at), at),
+    state.specimens.rules.narrowest_match(
+      split,
+      try state.specimens.localities.get(number, at),
+      at,
+    ),
   )
 }
 
@@ -178,7 +183,7 @@ pub fn taxa_during(state: State, number: Str, span: Span) -> Timeline<TaxonId?> 
     }
   }
 
-  identifications = state.specimens.identifications_in(number, span)
+  identifications = state.specimens.identifications.during(number, span)
   var found = Timeline<TaxonId?>()
   for done, (stretch, identification) in identifications {
     invariant every at: Moment {
@@ -272,13 +277,13 @@ fn part_by_locality_during(
   claim every (stretch, part) in result {
     every at: Moment {
       if stretch.has(at) {
-        locality = state.specimens.origin(number, at) else []
+        locality = state.specimens.localities.held(number, at) else []
         part == among(parts, state.specimens.rules.narrowest_match_spec(split, locality, at))
       }
     }
   }
 
-  localities = state.specimens.localities_in(number, span)
+  localities = state.specimens.localities.during(number, span)
   var found = Timeline<TaxonId?>()
   for done, (stretch, locality) in localities {
     invariant every at: Moment {
@@ -343,7 +348,7 @@ pub fn unidentified(state: State, at: Moment) -> Map<ImageName, List<Text>> {
       }
     }
 
-    waiting = numbers.filter(number => state.specimens.identified_as(number, at) is none)
+    waiting = numbers.filter(number => state.specimens.identifications.taxon_of(number, at) is none)
     if not waiting.is_empty() { found[image] = waiting }
   }
 
@@ -364,7 +369,8 @@ pub fn placed_in(state: State, taxa: Set<TaxonId>, at: Moment) -> List<(Text, Ta
   }
 
   sources = state.taxa.with_predecessors(taxa)
-  numbers = sources.keys().flat_map(source => state.specimens.labeled(source, at))
+  numbers =
+    sources.keys().flat_map(source => state.specimens.identifications.specimens_of(source, at))
   prove every number: Text {
     every species in taxa {
       if is_placed(state, number, species, at) { numbers.has(number) }

@@ -55,14 +55,16 @@ fn each_candidate(state: State, reason: Reason, at: Moment, visit: fn(Text)) {
 
   // Only a specimen whose species has been merged or split can have come to a split.
   taxa = if reason is :undetermined { state.taxa.groups() } else { state.taxa.ever_ended() }
-  for id in taxa { state.specimens.each_labeled(id, at, visit) }
+  for id in taxa {
+    state.specimens.identifications.each_specimen_of(id, at, visit)
+  }
 }
 
 // A number with no locality and no image is no specimen. It was mistyped, and has been taken back.
 fn each_unidentified(state: State, at: Moment, visit: fn(Text)) {
-  state.specimens.each_ever_located(number => {
-    if state.specimens.identified_as(number, at) is none
-        and state.specimens.is_located(number, at)
+  state.specimens.localities.each_number(number => {
+    if state.specimens.identifications.taxon_of(number, at) is none
+        and state.specimens.localities.has(number, at)
         and state.images.last_showing(number, none, at) is none {
       visit(number)
     }
@@ -71,7 +73,7 @@ fn each_unidentified(state: State, at: Moment, visit: fn(Text)) {
   // One that has images is visited at the first of them.
   for (image, numbers) in state.images.all_lists(at) {
     for number in numbers {
-      if state.specimens.identified_as(number, at) is none
+      if state.specimens.identifications.taxon_of(number, at) is none
           and state.images.last_showing(number, image, at) is none {
         visit(number)
       }

@@ -25,7 +25,7 @@ fn large_collection() -> State {
   parts = [Part { id: "a", new_name: "a" }, Part { id: "b", new_name: "b" }]
   state.taxa.split("old", parts, begin(edit state))
   at = begin(edit state)
-  state.specimens.set_rule(state.taxa, "old", Rule { locality: ["Kenya"], species: "a" }, at)
+  state.specimens.record(state.taxa, :rule("old", Rule { locality: ["Kenya"], species: "a" }), at)
   kinds: List<(Text, TaxonId?)> = [
     ("unidentified", none),
     ("undetermined", "Aus"),
@@ -37,8 +37,13 @@ fn large_collection() -> State {
   for (list, species) in kinds {
     numbers = List.filled_by(size, serial => numbered(list, serial))
     for number in numbers {
-      if species is some(id) { state.specimens.identify(state.taxa, number, id, at) }
-      if list != "unresolved" { state.specimens.set_locality(number, ["Kenya"], at) }
+      if species is some(id) {
+        state.specimens.record(state.taxa, :identification(number, id, none), at)
+      }
+
+      if list != "unresolved" {
+        state.specimens.record(state.taxa, :locality(number, ["Kenya"]), at)
+      }
     }
 
     pictured = if species is none { numbers[size / 2..] } else { numbers[..] }

@@ -12,8 +12,8 @@ pub fn add_older_specimen(
   take locality: Locality,
   at: Moment,
 ) {
-  records.identifications.insert((number, at), Identification { species })
-  records.localities.insert((number, at), locality)
+  identifications.insert_undated(edit records.identifications, number, species, at)
+  records.localities.set(number, locality, at)
 }
 
 pub fn add_older_rule(edit records: Specimens, split: TaxonId, take rule: Rule, at: Moment) {
@@ -51,7 +51,11 @@ test "a rule covers its place in any case, whatever the letter, and never with a
     for accent in ["", "\u{301}", "\u{323}"] {
       var records = Specimens()
       place = "x{letter}{accent}x"
-      records.set_rule(taxa, "alba", Rule { locality: [PlaceName(place)], species: "1" }, second(0))
+      records.record(
+        taxa,
+        :rule("alba", Rule { locality: [PlaceName(place)], species: "1" }),
+        second(0),
+      )
       for written in cases_of(place) {
         expect (written, records.rules.narrowest_match("alba", [PlaceName(written)], second(0)))
           == (written, "1")
@@ -96,15 +100,15 @@ test "older rules answer as they did for the past, and from then on a place's la
       if is_older {
         add_older_rule(edit records, "alba", rule, at)
       } else {
-        records.set_rule(taxa, "alba", rule, at)
+        records.record(taxa, :rule("alba", rule), at)
       }
 
       rules.retain(((_, other, _)) => places[other] != places[which])
       if species is some(id) { rules.push((at, which, id)) }
     } else if rng.below(2) == 0 {
-      records.set_locality("S1", [], at)
+      records.record(taxa, :locality("S1", []), at)
     } else {
-      records.identify(taxa, "S1", "alba", at)
+      records.record(taxa, :identification("S1", "alba", none), at)
     }
 
     counting = places.map(place => rules.filter(((_, other, _)) => places[other] == place).last())

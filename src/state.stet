@@ -139,8 +139,10 @@ pub State is saved_state.Stored {
     proved require after.continues(before)
     proved require if before.is_dated() { after.is_dated() }
 
-    // lemmas/specimens.stet proves what follows from this.
-    proved require if before.is_dated() and before.specimens.is_ranked() { records.is_ranked() }
+    // lemmas/identifications.stet proves what follows from this.
+    proved require if before.is_dated() and before.specimens.identifications.is_ranked() {
+      records.identifications.is_ranked()
+    }
 
     // Nothing can undo a step of `latest`, and any reader can cause one by closing a day.
     is_timely =

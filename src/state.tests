@@ -12,7 +12,9 @@ fn add_genus(edit state: State, name: classification.Name, at: Moment) {
   state.taxa.add(name, Taxon { rank: :genus, name, parent: none }, at)
 }
 
-fn withdraw(edit state: State, at: Moment) { state.specimens.identify(state.taxa, "S1", none, at) }
+fn withdraw(edit state: State, at: Moment) {
+  state.specimens.record(state.taxa, :identification("S1", none, none), at)
+}
 
 // Returns whether the rules let someone in this role edit `before`, while the clock says `now`.
 fn passes_rules(
@@ -64,7 +66,7 @@ test "only curators classify" {
 
 test "a label that doesn't count is under the same rules as one that does" {
   var before = one_genus()
-  before.specimens.identify(before.taxa, "S1", "Aus", some_time)
+  before.specimens.record(before.taxa, :identification("S1", "Aus", none), some_time)
   before.close_through(some_time + 1s)
 
   now = some_time + 1h
@@ -72,7 +74,7 @@ test "a label that doesn't count is under the same rules as one that does" {
   date = dates.read_label_date("1957", time.date(some_time))
   passes = passes_rules(before, role, now, state => {
     _ = state.begin_change(now, unsigned)
-    state.specimens.identify(state.taxa, "S1", "Aus", at, date)
+    state.specimens.record(state.taxa, :identification("S1", "Aus", date), at)
   })
 
   expect passes == (role == roles.curator and at == now)

@@ -8,7 +8,7 @@ pub proof fn one_place(state: State, number: Text, one: TaxonId?, other: TaxonId
     one == other
   }
 
-  if state.specimens.label(number, at) is some(first) {
+  if state.specimens.identifications.held_taxon(number, at) is some(first) {
     prove every few: Steps {
       every many: Steps {
         if followed(state, first, number, at, few.count) is some(a)
@@ -32,9 +32,9 @@ pub proof fn comes_from(
 ) {
   require every id in taxa { state.taxa.has_predecessors(taxa, id) }
   require taxa.has(species), is_placed(state, number, species, at)
-  claim state.specimens.label(number, at) is some(first) and taxa.has(first)
+  claim state.specimens.identifications.held_taxon(number, at) is some(first) and taxa.has(first)
 
-  if state.specimens.label(number, at) is some(first) {
+  if state.specimens.identifications.held_taxon(number, at) is some(first) {
     prove every steps: Steps {
       if followed(state, first, number, at, steps.count) == species { taxa.has(first) }
     } by {
@@ -71,11 +71,11 @@ pub proof fn stays_among(
   at: Moment,
 ) {
   require every id in taxa { state.taxa.has_successors(taxa, id, at) }
-  require state.specimens.label(number, at) is some(first) and taxa.has(first)
+  require state.specimens.identifications.held_taxon(number, at) is some(first) and taxa.has(first)
   require is_placed(state, number, species, at)
   claim taxa.has(species) and state.taxa.fate_of(species, at) is not :merged(_)
 
-  if state.specimens.label(number, at) is some(first) {
+  if state.specimens.identifications.held_taxon(number, at) is some(first) {
     prove every steps: Steps {
       if followed(state, first, number, at, steps.count) == species {
         taxa.has(species) and state.taxa.fate_of(species, at) is not :merged(_)

@@ -24,7 +24,7 @@ data Entry is Json { number: Text, folder: Text, species: TaxonId?, locality: Lo
 
 fn show(state: State, number: Text) -> Entry {
   placed = placement.place(state, number, present)
-  locality = state.specimens.locality_of(number, present) else []
+  locality = state.specimens.localities.get(number, present) else []
   Entry { number, folder: placed.path(state, present), species: placed.species, locality }
 }
 

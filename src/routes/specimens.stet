@@ -41,8 +41,8 @@ data IdentificationView is Json {
 }
 
 fn show(state: State, number: Str, at: Moment) -> SpecimenView {
-  current_since = state.specimens.current(number, at).map(((since, _)) => since)
-  identifications = state.specimens.identifications_of(number, at)
+  current_since = state.specimens.identifications.current(number, at).map(((since, _)) => since)
+  identifications = state.specimens.identifications.all_of(number, at)
     .map(((since, identification)) => {
       species = identification.species.map(id => views.taxon_link(state, id, since))
       IdentificationView {
@@ -54,7 +54,7 @@ fn show(state: State, number: Str, at: Moment) -> SpecimenView {
       }
     })
 
-  locality = state.specimens.locality_of(number, at)
+  locality = state.specimens.localities.get(number, at)
   images = state.images.showing(number, at)
   if identifications.is_empty() and images.is_empty() and locality is none {
     fail error.not_found()
@@ -84,7 +84,7 @@ fn number_to_record(segment: WithSlashes) -> Number {
 
 // An older specimen's identification can be changed or withdrawn, whatever is in its number.
 fn check_if_new(state: State, number: Number, at: Moment) {
-  if state.specimens.identified_as(number, at) is none { inputs.check_new(number) }
+  if state.specimens.identifications.taxon_of(number, at) is none { inputs.check_new(number) }
 }
 
 fn get(_: Anyone, request: Request, number: WithSlashes, as_of: AsOf) -> SpecimenView {
@@ -131,8 +131,10 @@ fn identify(
     date = new.determined_on.map(text => dates.read_label_date(text, time.date(tx.now)))
     check_if_new(state, specimen, at)
     match given {
-      :id(species) => state.specimens.identify(state.taxa, specimen, species, at, date)
-      :name(name) => state.specimens.identify_by_name(state.taxa, specimen, name, at, date)
+      :id(species) =>
+        state.specimens.record(state.taxa, :identification(specimen, species, date), at)
+      :name(name) =>
+        state.specimens.record(state.taxa, :identification_by_name(specimen, name, date), at)
     }
 
     http.json_of(201, show(state, specimen, at))
@@ -145,9 +147,9 @@ fn set_locality(curator: Curator, request: Request, number: WithSlashes, new: Or
   specimen = number_to_record(number)
   database.write(request, curator.caller, (state, tx) => {
     at = state.sign(tx, new.note)
-    is_withdrawal = new.locality.is_empty() and state.specimens.is_located(specimen, at)
+    is_withdrawal = new.locality.is_empty() and state.specimens.localities.has(specimen, at)
     if not is_withdrawal { check_if_new(state, specimen, at) }
-    state.specimens.set_locality(specimen, new.locality, at)
+    state.specimens.record(state.taxa, :locality(specimen, new.locality), at)
     http.json_of(200, show(state, specimen, at))
   })
 }

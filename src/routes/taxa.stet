@@ -131,7 +131,7 @@ fn set_rule(curator: Curator, request: Request, id: Str, new: NewRule) -> Respon
       for place in new.locality { inputs.check_new(place) }
     }
 
-    state.specimens.set_rule(state.taxa, id, Rule { locality: new.locality, species }, at)
+    state.specimens.record(state.taxa, :rule(id, Rule { locality: new.locality, species }), at)
     http.json_of(200, show(state, id, at))
   })
 }

@@ -1,6 +1,6 @@
 // Which of a specimen's identifications counts. `State.rules` proves that each change keeps the
 // records ranked, and these say what follows from that.
-part of specimens
+part of identifications
 
 spec fn day_of(identification: Identification, recorded: Moment) -> Int {
   if identification.determined_on is some(date) {
@@ -11,7 +11,7 @@ spec fn day_of(identification: Identification, recorded: Moment) -> Int {
 }
 
 // The day of the identification that was recorded at `since`, if it hadn't been withdrawn by `at`.
-pub spec fn Specimens.standing(self, number: Text, since: Moment, at: Moment) -> Int? {
+pub spec fn Identifications.standing(self, number: Text, since: Moment, at: Moment) -> Int? {
   identification = try @entry(number, since)
   is_withdrawn = any later: Moment {
     since <= later <= at and @entry(number, later) is some(entry) and entry.species is none
@@ -21,7 +21,7 @@ pub spec fn Specimens.standing(self, number: Text, since: Moment, at: Moment) ->
 }
 
 // Whether it had the latest day of those that stood, and on a tie was recorded last.
-pub spec fn Specimens.counts(self, number: Text, since: Moment, at: Moment) -> Bool {
+pub spec fn Identifications.counts(self, number: Text, since: Moment, at: Moment) -> Bool {
   @standing(number, since, at) is some(day) and every other: Moment {
     if @standing(number, other, at) is some(other_day) {
       other_day < day or (other_day == day and other <= since)
@@ -29,7 +29,7 @@ pub spec fn Specimens.counts(self, number: Text, since: Moment, at: Moment) -> B
   }
 }
 
-pub spec fn Specimens.is_ranked(self) -> Bool { are_ranked(@identifications, @outranked) }
+pub spec fn Identifications.is_ranked(self) -> Bool { are_ranked(@counted, @outranked) }
 
 // Whether the days in `counted` only go back across a withdrawal, and each of the `outranked` is
 // older than the one that counted then.
@@ -68,14 +68,14 @@ spec fn are_ranked(
     }
 }
 
-spec fn Specimens.is_before(self, at: Moment) -> Bool {
+spec fn Identifications.is_before(self, at: Moment) -> Bool {
   every key: (Text, Moment) {
-    key.1 < at or (@identifications.row(key) is none and @outranked.row(key) is none)
+    key.1 < at or (@counted.row(key) is none and @outranked.row(key) is none)
   }
 }
 
-proof fn stays_ranked(before: Specimens, after: Specimens, number: Text, at: Moment) {
-  require after.identifications.differs_only_at(before.identifications, (number, at))
+proof fn stays_ranked(before: Identifications, after: Identifications, number: Text, at: Moment) {
+  require after.counted.differs_only_at(before.counted, (number, at))
   require after.outranked.differs_only_at(before.outranked, (number, at))
   claim if before.is_ranked()
       and before.is_before(at)
@@ -87,20 +87,20 @@ proof fn stays_ranked(before: Specimens, after: Specimens, number: Text, at: Mom
     prove every other: Text {
       every then: Moment {
         if then < at {
-          history.last_recorded(after.identifications, other, then)
-            == history.last_recorded(before.identifications, other, then)
+          history.last_recorded(after.counted, other, then)
+            == history.last_recorded(before.counted, other, then)
         }
       }
     }
 
-    if history.last_recorded(before.identifications, number, at) is some(since)
-        and before.identifications.row((number, since)) is some(last) {
+    if history.last_recorded(before.counted, number, at) is some(since)
+        and before.counted.row((number, since)) is some(last) {
       prove every earlier: Moment {
-        if before.identifications.row((number, earlier)) is some(one)
+        if before.counted.row((number, earlier)) is some(one)
             and day_of(last, since) < day_of(one, earlier) {
           any between: Moment {
             earlier <= between <= since
-              and after.identifications.row((number, between)) is some(entry)
+              and after.counted.row((number, between)) is some(entry)
               and entry.species is none
           }
         }
@@ -110,58 +110,71 @@ proof fn stays_ranked(before: Specimens, after: Specimens, number: Text, at: Mom
 }
 
 // Whether the entry at `at` is in just one table, and is outranked exactly if it's older.
-spec fn is_in_right_table(before: Specimens, after: Specimens, number: Text, at: Moment) -> Bool {
+spec fn is_in_right_table(
+  before: Identifications,
+  after: Identifications,
+  number: Text,
+  at: Moment,
+) -> Bool {
   new = after.entry(number, at) else return false
   is_older = new.species is not none
-    and history.last_recorded(before.identifications, number, at) is some(since)
-    and before.identifications.row((number, since)) is some(last)
+    and history.last_recorded(before.counted, number, at) is some(since)
+    and before.counted.row((number, since)) is some(last)
     and last.species is not none
     and day_of(new, at) < day_of(last, since)
   (after.outranked.row((number, at)) is not none) == is_older
-    and (after.identifications.row((number, at)) is none) == is_older
+    and (after.counted.row((number, at)) is none) == is_older
 }
 
 // So new data starts out ranked, and so does any that an earlier release saved.
-pub proof fn undated_are_ranked(records: Specimens) {
+pub proof fn undated_are_ranked(records: Identifications) {
   require every key: (Text, Moment) {
-    records.outranked.row(key) is none and records.identifications.row(key)?.determined_on is none
+    records.outranked.row(key) is none and records.counted.row(key)?.determined_on is none
   }
 
   claim records.is_ranked()
 }
 
-// The one that's current is the one that should count, and it's the specimen's label.
-pub proof fn latest_counts(records: Specimens, number: Text, since: Moment, at: Moment) {
+// The one that's current is the one that should count, and it gives the specimen its taxon.
+pub proof fn latest_counts(records: Identifications, number: Text, since: Moment, at: Moment) {
   require records.is_ranked()
   claim if records.current(number, at) returns current {
     records.counts(number, since, at) == (current is some((recorded, _)) and recorded == since)
   }
 
   claim if records.counts(number, since, at) {
-    records.label(number, at) == records.entry(number, since)?.species
+    records.held_taxon(number, at) == records.entry(number, since)?.species
   }
 
   // It's unidentified exactly if none stands.
-  claim if records.standing(number, since, at) is not none { records.label(number, at) is not none }
-  claim if records.label(number, at) is not none {
+  claim if records.standing(number, since, at) is not none {
+    records.held_taxon(number, at) is not none
+  }
+
+  claim if records.held_taxon(number, at) is not none {
     any other: Moment { records.counts(number, other, at) }
   }
 }
 
 // With no withdrawal, the newest label counts, wherever it was in the order of typing.
-pub proof fn newest_counts(records: Specimens, number: Text, since: Moment, at: Moment) {
+pub proof fn newest_counts(records: Identifications, number: Text, since: Moment, at: Moment) {
   require records.is_ranked(), since <= at
   claim if records.entry(number, since) is some(newest) and every other: Moment {
     if other <= at and records.entry(number, other) is some(entry) {
       entry.species is not none and (other == since or day_of(entry, other) < day_of(newest, since))
     }
   } {
-    records.label(number, at) == newest.species
+    records.held_taxon(number, at) == newest.species
   }
 }
 
 // With no dates, the last that was recorded counts, even if the clock has been set back.
-pub proof fn last_undated_counts(records: Specimens, number: Text, since: Moment, at: Moment) {
+pub proof fn last_undated_counts(
+  records: Identifications,
+  number: Text,
+  since: Moment,
+  at: Moment,
+) {
   require records.is_ranked(), since <= at
   require every other: Moment {
     if other <= at and records.entry(number, other) is some(entry) {
@@ -169,5 +182,7 @@ pub proof fn last_undated_counts(records: Specimens, number: Text, since: Moment
     }
   }
 
-  claim if records.entry(number, since) is some(last) { records.label(number, at) == last.species }
+  claim if records.entry(number, since) is some(last) {
+    records.held_taxon(number, at) == last.species
+  }
 }
