@@ -28,11 +28,11 @@ type Step =
   | merge
   | split
   | identify
-  | label
+  | identify_by_name
   | locate
   | rule
   | upload
-  | relabel
+  | correct
 
 pub fn pick<T: Copy + Owned>(edit rng: random.Rng, choices: [T]) -> T {
   choices[rng.below(choices.size)]
@@ -88,9 +88,9 @@ fn fill_in(model: Model, step: Step, now: Moment, edit rng: random.Rng) -> Actio
       if is_rare { return :identify(number, none, none) }
       :identify(number, pick(edit rng, choices), label_date(edit rng, now))
     }
-    :label => {
+    :identify_by_name => {
       written = if is_rare { name } else { pick(edit rng, model.full_names.keys()).1 }
-      :label(number, written, label_date(edit rng, now))
+      :identify_by_name(number, written, label_date(edit rng, now))
     }
     :locate => :locate(number, if is_rare { [] } else { area })
     :rule => {
@@ -98,6 +98,6 @@ fn fill_in(model: Model, step: Step, now: Moment, edit rng: random.Rng) -> Actio
       :rule(split, area, if is_rare { none } else { pick(edit rng, model.kinds[split].successors) })
     }
     :upload => :upload(shown)
-    :relabel => :relabel(try rng.choice(model.images.keys()), if is_rare { [] } else { shown })
+    :correct => :correct(try rng.choice(model.images.keys()), if is_rare { [] } else { shown })
   }
 }

@@ -30,8 +30,8 @@ pub fn encode_path(path: Str) -> Text {
 
 pub spec fn is_in_folder(state: State, number: Text, folder: [u8], at: Moment) -> Bool {
   opaque
-  any species: TaxonId? {
-    is_placed(state, number, species, at) and has_folder(state, species, folder, at)
+  any taxon: TaxonId? {
+    is_placed(state, number, taxon, at) and has_folder(state, taxon, folder, at)
   }
 }
 
@@ -95,16 +95,16 @@ fn was_filed(state: State, image: Str, folder: Str, through: Moment) -> Bool {
   false
 }
 
-// Remembers when each species and each specimen was in one folder. A drawer's lists repeat its
-// specimens, and those share their species, so without this the three histories would multiply.
+// Remembers when each taxon and each specimen was in one folder. A drawer's lists repeat its
+// specimens, and those share their taxa, so without this the three histories would multiply.
 type Search {
   state: read State,
   folder: Str,
   past: Span,
-  species: Map<TaxonId, List<Span>> = Map(),
+  taxa: Map<TaxonId, List<Span>> = Map(),
   specimens: Map<Text, List<Span>> = Map(),
 }
-  claim every id, times in @species {
+  claim every id, times in @taxa {
     every at: Moment {
       is_during(times, at) == (@past.has(at) and @state.taxa.files_at(id, @folder, at))
     }
@@ -138,30 +138,28 @@ fn Search.when_filed(edit self, number: Str) -> List<Span> {
 
   placements = placement.taxa_during(@state, number, @past)
   var times = List<Span>()
-  for done, (stretch, species) in placements {
+  for done, (stretch, taxon) in placements {
     invariant every at: Moment {
       is_during(times, at)
         == (covers(placements[..done], at) and is_in_folder(@state, number, @folder, at))
     }
 
-    times.append(@when_at_folder(species, stretch))
+    times.append(@when_at_folder(taxon, stretch))
   }
 
   times
 }
 
-// Returns the parts of `span` in which the folder was this species', or that of the unidentified.
-fn Search.when_at_folder(edit self, species: TaxonId?, span: Span) -> List<Span> {
+// Returns the parts of `span` in which the folder was this taxon's, or that of the unidentified.
+fn Search.when_at_folder(edit self, taxon: TaxonId?, span: Span) -> List<Span> {
   claim every at: Moment {
     if @past.has(at) or not span.has(at) {
-      is_during(result, at) == (span.has(at) and has_folder(@state, species, @folder, at))
+      is_during(result, at) == (span.has(at) and has_folder(@state, taxon, @folder, at))
     }
   }
 
-  id = species else return if @folder == placement.unidentified_folder { [span] } else { [] }
-  if not @species.has(id) {
-    @species[id] = @state.taxa.when_filing_at(id, @folder, @past)
-  }
+  id = taxon else return if @folder == placement.unidentified_folder { [span] } else { [] }
+  if not @taxa.has(id) { @taxa[id] = @state.taxa.when_filing_at(id, @folder, @past) }
 
-  @species[id].map(time => time.overlap(span)).filter(time => not time.is_empty())
+  @taxa[id].map(time => time.overlap(span)).filter(time => not time.is_empty())
 }

@@ -158,7 +158,7 @@ pub proof fn legacy_has_specimens(state: State, id: TaxonId, number: Text, at: M
   }
 
   if placement.place(state, number, at) returns placed {
-    if placed.species is some(last) {
+    if placed.taxon is some(last) {
       prove every one: Text {
         every other: List<u8> {
           if state.taxa.has_path(last, one, at) and state.taxa.has_path(last, other, at) {
@@ -321,12 +321,12 @@ pub fn contents(state: State, folder: Folder, at: Moment) -> Contents {
   }
 }
 
-fn specimens_of(state: State, species: [TaxonId], at: Moment) -> List<Text> {
+fn specimens_of(state: State, taxa: [TaxonId], at: Moment) -> List<Text> {
   claim every number: Text {
-    result.has(number) == any id in species { is_placed(state, number, id, at) }
+    result.has(number) == any id in taxa { is_placed(state, number, id, at) }
   }
 
-  placement.placed_in(state, Set.of(species), at).map(((number, _)) => number)
+  placement.placed_in(state, Set.of(taxa), at).map(((number, _)) => number)
 }
 
 fn files_of(state: State, numbers: [Text], at: Moment) -> Contents {
@@ -475,7 +475,7 @@ fn specimens_in_branches(state: State, parent: TaxonId?, at: Moment) -> List<(Te
 
   subfolder_of = branches(state, parent, at)
   placement.placed_in(state, Set.of(subfolder_of.keys()), at)
-    .map(((number, species)) => (number, subfolder_of[species]))
+    .map(((number, taxon)) => (number, subfolder_of[taxon]))
 }
 
 // Returns each taxon that was below `parent`, with the name of its subfolder.

@@ -42,7 +42,7 @@ fn perform(edit state: State, action: Action, fresh: TaxonId, image_id: Str, at:
       :identification(Number(number), id_of(kind), read_date(date, at)),
       at,
     )
-    :label(number, name, date) => state.specimens.record(
+    :identify_by_name(number, name, date) => state.specimens.record(
       state.taxa,
       :identification_by_name(Number(number), name, read_date(date, at)),
       at,
@@ -62,7 +62,7 @@ fn perform(edit state: State, action: Action, fresh: TaxonId, image_id: Str, at:
       image = Image { file: attachments.fake_file("{image_id}.png"), format: :png }
       _ = state.images.add(image_id, image, shown.map(number => Number(number)), at)
     }
-    :relabel(image, shown) =>
+    :correct(image, shown) =>
       state.images.set_specimens(image, shown.map(number => Number(number)), at)
   }
 }

@@ -10,8 +10,8 @@ import server/scenarios {
 import ./actions { pick }
 import ./museum {
   add_taxon, cite, from_date, hire, in_january, noon, photograph, png, post_identification,
-  post_image, post_label, post_merge, post_rule, post_split, post_taxon, put_correction,
-  send_identification, set_clock, signed_in, split_in_two, whereabouts,
+  post_image, post_identification_by_name, post_merge, post_rule, post_split, post_taxon,
+  put_correction, send_identification, set_clock, signed_in, split_in_two, whereabouts,
 }
 
 with scenarios
@@ -148,7 +148,7 @@ test "on hold, no route records anything or closes a day" {
       post_split(root, nigra, "atra", "fusca"),
       post_rule(root, alba, "Kenya", rosea),
       post_identification(root, "S1", nigra),
-      post_label(root, "S1", "nigra"),
+      post_identification_by_name(root, "S1", "nigra"),
       send_identification(root, "S1", `{"name":"nigra","determined_on":"2027-01-08"}`),
       root.put("/specimens/S1/locality", `{"locality":["Kenya"]}`),
     ] {

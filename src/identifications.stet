@@ -9,13 +9,15 @@ import ./dates { LabelDate }
 import ./history { History, Span, Timeline }
 import ./names
 
-// `species` may also be a genus or a wider taxon. With none, this withdraws all those before it.
+// With no taxon, this withdraws all those before it.
 // `as_written` is the name that the curator gave, if they gave no id.
 pub data Identification {
-  species: TaxonId?,
+  taxon: TaxonId?,
   as_written: Text? = none,
   determined_on: LabelDate? = none,
 }
+
+pub Identification is store.Row { taxon as "species" }
 
 fn Identification.made_on(self, recorded: Moment) -> Date {
   claim result.day_number() == day_of(self, recorded)
@@ -23,12 +25,12 @@ fn Identification.made_on(self, recorded: Moment) -> Date {
   @determined_on?.first_day else time.date(recorded)
 }
 
-// `species` finds every identification, current or not.
-data IdentificationIndexes { species: store.Index<TaxonId> }
+// `taxon` finds every identification, current or not.
+data IdentificationIndexes { taxon: store.Index<TaxonId> }
 
 IdentificationIndexes is store.Indexes<(Text, Moment), Identification> {
   fn add_keys(edit self, _key: (Text, Moment), identification: Identification) {
-    if identification.species is some(id) { @species.add(id) }
+    if identification.taxon is some(id) { @taxon.add(id) }
   }
 }
 
@@ -62,27 +64,27 @@ pub spec fn Identifications.is_within(self, span: Span) -> Bool {
 }
 
 pub spec fn Identifications.held_taxon(self, number: Text, at: Moment) -> TaxonId? {
-  history.held(@counted, number, at)?.species
+  history.held(@counted, number, at)?.taxon
 }
 
-// Returns the species in the identification that counted, whatever has become of it since.
+// Returns the taxon in the identification that counted, whatever has become of it since.
 pub fn Identifications.taxon_of(self, number: Str, at: Moment) -> TaxonId? {
   claim result == @held_taxon(number, at)
 
-  (try history.value_at(@counted, number, at)).species
+  (try history.value_at(@counted, number, at)).taxon
 }
 
-// Returns the specimens whose current identification named this very species.
-pub fn Identifications.specimens_of(self, species: TaxonId, at: Moment) -> List<Text> {
-  claim every number: Text { result.has(number) == (@held_taxon(number, at) == species) }
+// Returns the specimens whose current identification named this very taxon.
+pub fn Identifications.specimens_of(self, taxon: TaxonId, at: Moment) -> List<Text> {
+  claim every number: Text { result.has(number) == (@held_taxon(number, at) == taxon) }
 
-  keys = @counted.all_with_key(it => it.species, species).keys()
+  keys = @counted.all_with_key(it => it.taxon, taxon).keys()
   history.subjects_at(@counted, keys, at)
 }
 
 // Calls `visit` with each of those, without holding them all.
-pub fn Identifications.each_specimen_of(self, species: TaxonId, at: Moment, visit: fn(Text)) {
-  for row in @counted.all_with_key(it => it.species, species) {
+pub fn Identifications.each_specimen_of(self, taxon: TaxonId, at: Moment, visit: fn(Text)) {
+  for row in @counted.all_with_key(it => it.taxon, taxon) {
     (number, since) = row.key()
     if history.recorded_at(@counted, number, at) == since { visit(number) }
   }
@@ -98,14 +100,14 @@ pub fn Identifications.all_of(self, number: Str, at: Moment) -> List<(Moment, Id
 pub fn Identifications.current(self, number: Str, at: Moment) -> (Moment, Identification)? {
   since = try history.recorded_at(@counted, number, at)
   last = try @counted.get((number, since))
-  if last.species is none { none } else { (since, last) }
+  if last.taxon is none { none } else { (since, last) }
 }
 
 pub fn Identifications.during(self, number: Str, span: Span) -> Timeline<Identification?> {
   claim every at: Moment { history.covers(result, at) == span.has(at) }
   claim every (stretch, identification) in result {
     every at: Moment {
-      if stretch.has(at) { identification?.species == @held_taxon(number, at) }
+      if stretch.has(at) { identification?.taxon == @held_taxon(number, at) }
     }
   }
 
@@ -116,15 +118,15 @@ pub fn Identifications.identify(
   edit self,
   taxa: Classification,
   number: Str,
-  species: TaxonId?,
+  taxon: TaxonId?,
   at: Moment,
   determined_on: LabelDate?,
 ) {
-  if species is some(id) and taxa.taxon(id, at) is none {
+  if taxon is some(id) and taxa.taxon(id, at) is none {
     fail error.not_found("there's no such taxon")
   }
 
-  @insert(number, Identification { species, determined_on }, at)
+  @insert(number, Identification { taxon, determined_on }, at)
 }
 
 // The name is looked up once, so whatever takes it later doesn't take the specimen.
@@ -138,19 +140,19 @@ pub fn Identifications.identify_by_name(
 ) {
   // A name that fits several taxa never identifies a specimen.
   claim if succeeds {
-    @entry(number, at)?.species is some(given) and every id: TaxonId {
+    @entry(number, at)?.taxon is some(given) and every id: TaxonId {
       names.is_bearer(taxa, id, classification.match_key(name), at) == (id == given)
     }
   }
 
-  claim if succeeds and @entry(number, at)?.species is some(given) {
+  claim if succeeds and @entry(number, at)?.taxon is some(given) {
     not names.is_shared_epithet(taxa, given, classification.match_key(name), at)
   }
 
   claim if fails { identical(self, old self) }
 
-  species = names.sole_bearer(taxa, name, at)
-  @insert(number, Identification { species, as_written: name, determined_on }, at)
+  taxon = names.sole_bearer(taxa, name, at)
+  @insert(number, Identification { taxon, as_written: name, determined_on }, at)
 }
 
 // The identification or the withdrawal that was recorded at this very moment.
@@ -162,7 +164,7 @@ fn Identifications.insert(edit self, number: Str, take new: Identification, at: 
   claim identical(@entry(number, at), some(new))
   claim if (old self).is_ranked() and (old self).is_before(at) { @is_ranked() }
 
-  if new.species is not none
+  if new.taxon is not none
       and @current(number, at) is some((since, current))
       and new.made_on(at) < current.made_on(since) {
     if since == at { panic("a change identifies a specimen only once") }

@@ -1,4 +1,4 @@
 // Stores an identification as the releases did that had no dates, and so ranked none.
-pub fn insert_undated(edit records: Identifications, number: Str, species: TaxonId, at: Moment) {
-  records.counted.insert((number, at), Identification { species })
+pub fn insert_undated(edit records: Identifications, number: Str, taxon: TaxonId, at: Moment) {
+  records.counted.insert((number, at), Identification { taxon })
 }

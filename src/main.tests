@@ -6,7 +6,8 @@ import server/request_search
 import server/scenarios { Reply, TestClient, anonymous, kill, move_clock, start }
 import ./museum {
   add_taxon, cite, collected_at, hire, identify_as, in_march, photograph, png, post_image,
-  post_label, post_merge, post_rule, post_split, rename, signed_in, split_in_two, whereabouts,
+  post_identification_by_name, post_merge, post_rule, post_split, rename, signed_in, split_in_two,
+  whereabouts,
 }
 
 with scenarios
@@ -82,7 +83,7 @@ fn set_up_team(name: Str) -> Customer {
   nigra = add_taxon(curator, "species", "nigra", genus)
   number = "{name}-1"
   image = photograph(photographer, number)
-  expect post_label(curator, number, name).status() == 201
+  expect post_identification_by_name(curator, number, name).status() == 201
   identify_as(curator, number, nigra)
   collected_at(curator, number, "Kenya/Coast")
   rename(curator, nigra, "atra")

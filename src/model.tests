@@ -15,10 +15,10 @@ const genus_rank = 5
 pub const species_rank = 6
 
 // What happened, in order. Taxa are numbered by their position in `kinds`.
-pub type Event = identified(Text, Determination) | merged(Int, Int) | split(Int)
+pub type Event = identified(Text, Identification) | merged(Int, Int) | split(Int)
 
 // `kind` is none for a withdrawal. `day` is the one that it counts as made on, as in "1957-06-01".
-pub data Determination { kind: Int?, date: Text?, day: Text }
+pub data Identification { kind: Int?, date: Text?, day: Text }
 
 pub data Model {
   kinds: List<Kind> = [],
@@ -40,14 +40,14 @@ pub type Action =
   | merge(Int, Int)
   | split(Int, Text, Int)
   | identify(Text, Int?, Text?)
-  | label(Text, Text, Text?)  // identifies a specimen by a name
+  | identify_by_name(Text, Text, Text?)
   | locate(Text, List<Text>)
   | rule(Int, List<Text>, Int?)
   | upload(List<Text>)
-  | relabel(Text, List<Text>)
+  | correct(Text, List<Text>)
 
-fn determination(kind: Int?, date: Text?, today: Str) -> Determination {
-  Determination { kind, date, day: "{date else today}-01-01".first_bytes(10) }
+fn identification(kind: Int?, date: Text?, today: Str) -> Identification {
+  Identification { kind, date, day: "{date else today}-01-01".first_bytes(10) }
 }
 
 // Does what's asked, even if it should be refused. An upload gets the name `new_image`.
@@ -68,14 +68,14 @@ pub fn Model.after(self, action: Action, new_image: Str, today: Str) -> Model {
       next.events.push(:split(kind))
     }
     :identify(number, kind, date) =>
-      next.events.push(:identified(number, determination(kind, date, today)))
-    :label(number, name, date) =>
-      next.events.push(:identified(number, determination(@bearers(name).first(), date, today)))
+      next.events.push(:identified(number, identification(kind, date, today)))
+    :identify_by_name(number, name, date) =>
+      next.events.push(:identified(number, identification(@bearers(name).first(), date, today)))
     :locate(number, area) => next.localities[number] = written(area)
     :rule(split, area, some(part)) => next.rules[(split, written(area))] = part
     :rule(split, area, none) => _ = next.rules.swap_remove((split, written(area)))
     :upload(numbers) => next.images[new_image] = numbers
-    :relabel(image, numbers) => next.images[image] = numbers
+    :correct(image, numbers) => next.images[image] = numbers
   }
 
   for kind in 0..next.kinds.size {
@@ -115,7 +115,7 @@ fn written(area: [Text]) -> Text {
 
 // Returns the error that an action should get, if any.
 pub fn Model.refusal(self, action: Action) -> Text? {
-  :label(_, name, _) = action else return @after(action, "", "").fault()
+  :identify_by_name(_, name, _) = action else return @after(action, "", "").fault()
   if @bare_epithets.has(unicode.lower(name))
       and @epithets.count(((_, epithet)) => epithet == unicode.lower(name)) > 1 {
     return "ambiguous_name"
@@ -154,54 +154,54 @@ pub fn range_of(size: Size) -> List<Int> { List.filled_by(size, i => i) }
 
 // Returns a specimen's status and its folder.
 pub fn Model.whereabouts(self, number: Str) -> (Text, Text) {
-  (status, species) = @standing(number)
-  if status == "undetermined" and species is some(kind) {
+  (status, taxon) = @standing(number)
+  if status == "undetermined" and taxon is some(kind) {
     return (status, "{@path(kind)}/~undetermined")
   }
 
-  (status, if species is some(kind) { @path(kind) } else { "~unidentified" })
+  (status, if taxon is some(kind) { @path(kind) } else { "~unidentified" })
 }
 
-fn Model.determinations(self, number: Str) -> List<Determination> {
+fn Model.identifications(self, number: Str) -> List<Identification> {
   @events.filter_map(event => {
     if event is :identified(specimen, made) and specimen == number { some(made) } else { none }
   })
 }
 
 // Returns the position of the one that counts.
-fn counting(made: [Determination]) -> Int? {
+fn counting(made: [Identification]) -> Int? {
   since_withdrawal =
     range_of(made.size).filter(i => made[i..].all(each_one => each_one.kind is not none))
   since_withdrawal.max_by(i => (made[i].day[..], i))
 }
 
 // Returns the date of each of a specimen's identifications, and whether it's the one that counts.
-pub fn Model.identifications(self, number: Str) -> List<(Text?, Bool)> {
-  made = @determinations(number)
+pub fn Model.dates_shown(self, number: Str) -> List<(Text?, Bool)> {
+  made = @identifications(number)
   range_of(made.size).map(i => (made[i].date, i == counting(made)))
 }
 
 fn Model.identified_as(self, number: Str) -> Int? {
-  made = @determinations(number)
+  made = @identifications(number)
   made[try counting(made)].kind
 }
 
 // Takes a specimen through every revision, as if the identification that counts had come before
-// them all, and returns its status and its species.
+// them all, and returns its status and its taxon.
 fn Model.standing(self, number: Str) -> (Text, Int?) {
-  var species = @identified_as(number) else return ("unidentified", none)
-  if @kinds[species].rank != species_rank { return ("undetermined", species) }
+  var taxon = @identified_as(number) else return ("unidentified", none)
+  if @kinds[taxon].rank != species_rank { return ("undetermined", taxon) }
   var status = "identified"
   for event in @events {
     match event {
       :identified(_, _) => {}
-      :merged(kind, into) => if species == kind { species = into }
-      :split(kind) => if species == kind {
+      :merged(kind, into) => if taxon == kind { taxon = into }
+      :split(kind) => if taxon == kind {
         locality = @localities.get(number) else ""
         covering =
           @rules.keys().filter(((split, area)) => split == kind and locality.starts_with(area))
         if covering.max_by(((_, area)) => area.size) is some(rule) {
-          species = @rules[rule]
+          taxon = @rules[rule]
           status = "placed_by_rule"
         } else {
           status = "unresolved"
@@ -210,7 +210,7 @@ fn Model.standing(self, number: Str) -> (Text, Int?) {
     }
   }
 
-  (status, species)
+  (status, taxon)
 }
 
 // Returns the path of every file.
@@ -292,10 +292,10 @@ fn Model.legacy(self, kind: Int) -> List<Text> {
 // Returns those of `numbers` that belong on a review list.
 pub fn Model.due(self, numbers: [Text], status: Str, within: Int?) -> List<Text> {
   numbers.filter(number => {
-    (own_status, species) = @standing(number)
+    (own_status, taxon) = @standing(number)
     is_blank =
-      not @is_pictured(number) and species is none and (@localities.get(number) else "") == ""
-    not is_blank and own_status == status and @is_under(species, within)
+      not @is_pictured(number) and taxon is none and (@localities.get(number) else "") == ""
+    not is_blank and own_status == status and @is_under(taxon, within)
   })
 }
 

@@ -78,15 +78,15 @@ pub fn send_identification(curator: TestClient, number: Str, body: Str) -> Reply
   curator.post("/specimens/{number.percent_encode()}/identifications", body)
 }
 
-pub fn post_identification(curator: TestClient, number: Str, species: Str) -> Reply {
-  send_identification(curator, number, json.object().put("species", species).finish())
+pub fn post_identification(curator: TestClient, number: Str, taxon: Str) -> Reply {
+  send_identification(curator, number, json.object().put("species", taxon).finish())
 }
 
-pub fn identify_as(curator: TestClient, number: Str, species: Str) {
-  expect post_identification(curator, number, species).status() == 201
+pub fn identify_as(curator: TestClient, number: Str, taxon: Str) {
+  expect post_identification(curator, number, taxon).status() == 201
 }
 
-pub fn post_label(curator: TestClient, number: Str, name: Str) -> Reply {
+pub fn post_identification_by_name(curator: TestClient, number: Str, name: Str) -> Reply {
   send_identification(curator, number, json.object().put("name", name).finish())
 }
 

@@ -274,8 +274,8 @@ proof fn same_following(
 
 proof fn same_place(one: State, at: Moment, other: State, then: Moment, number: Text) {
   require alike(one, at, other, then)
-  claim every species: TaxonId? {
-    is_placed(one, number, species, at) == is_placed(other, number, species, then)
+  claim every taxon: TaxonId? {
+    is_placed(one, number, taxon, at) == is_placed(other, number, taxon, then)
   }
 
   if one.specimens.identifications.held_taxon(number, at) is some(first) {

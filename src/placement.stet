@@ -2,7 +2,7 @@
 // and the revisions since, so a revision writes a few rows however many specimens it moves.
 part lemmas/placement
 
-import ./classification { Steps, TaxonId }
+import ./classification { Steps, Taxon, TaxonId }
 import ./history { Span, Timeline }
 import ./images { ImageName }
 import ./state { State }
@@ -11,19 +11,19 @@ import ./state { State }
 // It's `undetermined` if it's known only to a genus or a wider taxon.
 pub type Status = unidentified | undetermined | identified | placed_by_rule | unresolved
 
-// `species` is none for an unidentified specimen, the species that was split for an unresolved
+// `taxon` is none for an unidentified specimen, the species that was split for an unresolved
 // one, and the wider taxon for an undetermined one.
-pub data Placement { status: Status, species: TaxonId? }
+pub data Placement { status: Status, taxon: TaxonId? }
 
 // The species that a merge or a rule sends a specimen on to, or none if it stays.
-pub spec fn successor(state: State, species: TaxonId, number: Text, at: Moment) -> TaxonId? {
+pub spec fn successor(state: State, taxon: TaxonId, number: Text, at: Moment) -> TaxonId? {
   opaque
-  match state.taxa.fate_of(species, at) {
+  match state.taxa.fate_of(taxon, at) {
     :accepted => none
     :merged(into) => into
     :split(parts) => {
       locality = state.specimens.localities.held(number, at) else []
-      named = try state.specimens.rules.narrowest_match_spec(species, locality, at)
+      named = try state.specimens.rules.narrowest_match_spec(taxon, locality, at)
       if parts.has(named) { named } else { none }
     }
   }
@@ -32,14 +32,14 @@ pub spec fn successor(state: State, species: TaxonId, number: Text, at: Moment) 
 // Where following successors comes to an end, if it does within so many steps.
 pub spec fn followed(
   state: State,
-  species: TaxonId,
+  taxon: TaxonId,
   number: Text,
   at: Moment,
   steps: Int,
 ) -> TaxonId? {
   decreases steps
 
-  next = successor(state, species, number, at) else return species
+  next = successor(state, taxon, number, at) else return taxon
   if steps > 0 { followed(state, next, number, at, steps - 1) } else { none }
 }
 
@@ -54,21 +54,21 @@ pub spec fn leads_to(
   any steps: Steps { followed(state, first, number, at, steps.count) == last }
 }
 
-// Whether a specimen was filed under this species, where none is for the unidentified.
-pub spec fn is_placed(state: State, number: Text, species: TaxonId?, at: Moment) -> Bool {
-  first = state.specimens.identifications.held_taxon(number, at) else return species is none
-  species is some(last) and leads_to(state, first, last, number, at)
+// Whether a specimen was filed under this taxon, where none is for the unidentified.
+pub spec fn is_placed(state: State, number: Text, taxon: TaxonId?, at: Moment) -> Bool {
+  first = state.specimens.identifications.held_taxon(number, at) else return taxon is none
+  taxon is some(last) and leads_to(state, first, last, number, at)
 }
 
 pub fn place(state: State, number: Str, at: Moment) -> Placement {
-  claim is_placed(state, number, result.species, at)
+  claim is_placed(state, number, result.taxon, at)
   claim (result.status is :unidentified)
     == (state.specimens.identifications.taxon_of(number, at) is none)
-  claim (result.status is :unidentified) == (result.species is none)
+  claim (result.status is :unidentified) == (result.taxon is none)
 
   // A specimen is never filed under a name that has ended, except as unresolved. And it's
   // unresolved only at a split that has no rule for it.
-  claim if result.species is some(id) {
+  claim if result.taxon is some(id) {
     match state.taxa.known(id, at).fate {
       :accepted => if state.taxa.known(id, at).rank is :species {
         result.status is :identified | :placed_by_rule
@@ -84,10 +84,10 @@ pub fn place(state: State, number: Str, at: Moment) -> Placement {
   // Nothing else gets a specimen past the split of the species that it was identified as.
   claim if state.specimens.identifications.taxon_of(number, at) is some(id) {
     match state.taxa.known(id, at).fate {
-      :accepted => result.species == id and result.status is :identified | :undetermined
+      :accepted => result.taxon == id and result.status is :identified | :undetermined
       :merged(_) => true
       :split(parts) => if part_by_locality(state, id, parts, number, at) is none {
-        result == Placement { status: :unresolved, species: id }
+        result == Placement { status: :unresolved, taxon: id }
       } else {
         result.status is not :identified
       }
@@ -96,18 +96,18 @@ pub fn place(state: State, number: Str, at: Moment) -> Placement {
 
   // However many revisions there have been, it got there by merges and rules alone.
   claim if state.specimens.identifications.taxon_of(number, at) is some(id) {
-    result.species == lineage(state, id, number, at).last()
+    result.taxon == lineage(state, id, number, at).last()
   }
 
   first = state.specimens.identifications.taxon_of(number, at)
-    else return Placement { status: :unidentified, species: none }
+    else return Placement { status: :unidentified, taxon: none }
   passed = lineage(state, first, number, at)
-  species = passed[passed.size - 1]
+  taxon = passed[passed.size - 1]
   proof lineage_leads_on(state, passed, number, at)
-  taxon = state.taxa.known(species, at)
-  status: Status = if taxon.fate is :split(_) {
+  Taxon { rank, fate, .. } = state.taxa.known(taxon, at)
+  status: Status = if fate is :split(_) {
     :unresolved
-  } else if taxon.rank is not :species {
+  } else if rank is not :species {
     :undetermined
   } else if passed[..passed.size - 1].any(id => was_split(state, id, at)) {
     :placed_by_rule
@@ -115,14 +115,14 @@ pub fn place(state: State, number: Str, at: Moment) -> Placement {
     :identified
   }
 
-  Placement { status, species }
+  Placement { status, taxon }
 }
 
-fn was_split(state: State, species: TaxonId, at: Moment) -> Bool {
-  state.taxa.known(species, at).fate is :split(_)
+fn was_split(state: State, taxon: TaxonId, at: Moment) -> Bool {
+  state.taxa.known(taxon, at).fate is :split(_)
 }
 
-// Returns each species that a specimen has passed through, from the one that it was identified as.
+// Returns each taxon that a specimen has passed through, from the one that it was identified as.
 pub fn lineage(state: State, first: TaxonId, number: Str, at: Moment) -> List<TaxonId> {
   claim result.size >= 1 and result[0] == first
   claim every i in 0..result.size { result.get(i + 1) == successor(state, result[i], number, at) }
@@ -135,18 +135,18 @@ pub fn lineage(state: State, first: TaxonId, number: Str, at: Moment) -> List<Ta
   }
 
   var passed: List<TaxonId> = [first]
-  while next_species(state, passed[passed.size - 1], number, at) is some(next) { passed.push(next) }
+  while next_taxon(state, passed[passed.size - 1], number, at) is some(next) { passed.push(next) }
 
   passed
 }
 
-fn next_species(state: State, species: TaxonId, number: Str, at: Moment) -> TaxonId? {
-  claim result == successor(state, species, number, at)
+fn next_taxon(state: State, taxon: TaxonId, number: Str, at: Moment) -> TaxonId? {
+  claim result == successor(state, taxon, number, at)
 
-  match state.taxa.known(species, at).fate {
+  match state.taxa.known(taxon, at).fate {
     :accepted => none
     :merged(into) => into
-    :split(parts) => part_by_locality(state, species, parts, number, at)
+    :split(parts) => part_by_locality(state, taxon, parts, number, at)
   }
 }
 
@@ -168,18 +168,18 @@ fn part_by_locality(
   )
 }
 
-// A rule counts only if it names one of the split's parts. `set_rule` refuses any other, and with
+// A rule counts only if it names one of the split's parts. `Rules.set` refuses any other, and with
 // this the proofs needn't trust that of the stored rules.
 fn among(parts: [TaxonId], named: TaxonId?) -> TaxonId? {
   if parts.has(try named) { named } else { none }
 }
 
-// Returns the species that `place` gives a specimen throughout `span`.
+// Returns the taxon that `place` gives a specimen throughout `span`.
 pub fn taxa_during(state: State, number: Str, span: Span) -> Timeline<TaxonId?> {
   claim every at: Moment { history.covers(result, at) == span.has(at) }
-  claim every (stretch, species) in result {
+  claim every (stretch, taxon) in result {
     every at: Moment {
-      if stretch.has(at) { is_placed(state, number, species, at) }
+      if stretch.has(at) { is_placed(state, number, taxon, at) }
     }
   }
 
@@ -190,7 +190,7 @@ pub fn taxa_during(state: State, number: Str, span: Span) -> Timeline<TaxonId?> 
       history.covers(found, at) == history.covers(identifications[..done], at)
     }
 
-    if identification?.species is some(first) {
+    if identification?.taxon is some(first) {
       found.append(destinations_during(state, first, number, stretch))
     } else {
       found.push((stretch, none))
@@ -204,7 +204,7 @@ pub fn taxa_during(state: State, number: Str, span: Span) -> Timeline<TaxonId?> 
 // allow(may-not-terminate): a species ends before its successors do, so they never lead back to it.
 fn destinations_during(
   state: State,
-  species: TaxonId,
+  taxon: TaxonId,
   number: Str,
   span: Span,
 ) -> Timeline<TaxonId?> {
@@ -212,12 +212,12 @@ fn destinations_during(
   claim every (stretch, destination) in result {
     every at: Moment {
       if stretch.has(at) {
-        destination is some(last) and leads_to(state, species, last, number, at)
+        destination is some(last) and leads_to(state, taxon, last, number, at)
       }
     }
   }
 
-  steps = next_species_during(state, species, number, span)
+  steps = next_taxon_during(state, taxon, number, span)
   var found = Timeline<TaxonId?>()
   for done, (stretch, onward) in steps {
     invariant every at: Moment {
@@ -227,28 +227,23 @@ fn destinations_during(
     if onward is some(next) {
       found.append(destinations_during(state, next, number, stretch))
     } else {
-      found.push((stretch, species))
+      found.push((stretch, taxon))
     }
   }
 
   found
 }
 
-// Returns what `next_species` gives throughout `span`.
-fn next_species_during(
-  state: State,
-  species: TaxonId,
-  number: Str,
-  span: Span,
-) -> Timeline<TaxonId?> {
+// Returns what `next_taxon` gives throughout `span`.
+fn next_taxon_during(state: State, taxon: TaxonId, number: Str, span: Span) -> Timeline<TaxonId?> {
   claim every at: Moment { history.covers(result, at) == span.has(at) }
   claim every (stretch, next) in result {
     every at: Moment {
-      if stretch.has(at) { next == successor(state, species, number, at) }
+      if stretch.has(at) { next == successor(state, taxon, number, at) }
     }
   }
 
-  fates = state.taxa.fates(species, span)
+  fates = state.taxa.fates(taxon, span)
   var found = Timeline<TaxonId?>()
   for done, (stretch, fate) in fates {
     invariant every at: Moment {
@@ -258,7 +253,7 @@ fn next_species_during(
     match fate {
       :accepted => found.push((stretch, none))
       :merged(into) => found.push((stretch, into))
-      :split(parts) => found.append(part_by_locality_during(state, species, parts, number, stretch))
+      :split(parts) => found.append(part_by_locality_during(state, taxon, parts, number, stretch))
     }
   }
 
@@ -301,15 +296,15 @@ pub const unidentified_folder = "~unidentified"
 
 // Whether `path` was where this taxon's own specimens were filed, where none is for the
 // unidentified.
-pub spec fn has_folder(state: State, species: TaxonId?, path: [u8], at: Moment) -> Bool {
-  if species is some(id) { state.taxa.files_at(id, path, at) } else { path == unidentified_folder }
+pub spec fn has_folder(state: State, taxon: TaxonId?, path: [u8], at: Moment) -> Bool {
+  if taxon is some(id) { state.taxa.files_at(id, path, at) } else { path == unidentified_folder }
 }
 
 // Returns the path of the folder that a specimen with this placement is filed in.
 pub fn Placement.path(self, state: State, at: Moment) -> Text {
-  claim has_folder(state, @species, result, at)
+  claim has_folder(state, @taxon, result, at)
 
-  if @species is some(id) { state.taxa.filing_path(id, at) } else { unidentified_folder }
+  if @taxon is some(id) { state.taxa.filing_path(id, at) } else { unidentified_folder }
 }
 
 pub spec fn shows_unidentified(state: State, image: ImageName, at: Moment) -> Bool {
@@ -355,16 +350,14 @@ pub fn unidentified(state: State, at: Moment) -> Map<ImageName, List<Text>> {
   found
 }
 
-// Returns the number and the species of every specimen that was placed in one of `taxa`. Such a
+// Returns the number and the taxon of every specimen that was placed in one of `taxa`. Such a
 // specimen was identified as one of them, or as something that led to one.
 pub fn placed_in(state: State, taxa: Set<TaxonId>, at: Moment) -> List<(Text, TaxonId)> {
-  claim every (number, species) in result {
-    taxa.has(species) and is_placed(state, number, species, at)
-  }
+  claim every (number, taxon) in result { taxa.has(taxon) and is_placed(state, number, taxon, at) }
 
   claim every number: Text {
-    every species in taxa {
-      if is_placed(state, number, species, at) { result.has((number, species)) }
+    every taxon in taxa {
+      if is_placed(state, number, taxon, at) { result.has((number, taxon)) }
     }
   }
 
@@ -372,23 +365,23 @@ pub fn placed_in(state: State, taxa: Set<TaxonId>, at: Moment) -> List<(Text, Ta
   numbers =
     sources.keys().flat_map(source => state.specimens.identifications.specimens_of(source, at))
   prove every number: Text {
-    every species in taxa {
-      if is_placed(state, number, species, at) { numbers.has(number) }
+    every taxon in taxa {
+      if is_placed(state, number, taxon, at) { numbers.has(number) }
     }
   } by {
-    comes_from(state, sources, number, species, at)
+    comes_from(state, sources, number, taxon, at)
   }
 
   var found = List<(Text, TaxonId)>()
   for done, number in numbers {
     invariant every i in 0..done {
-      every species in taxa {
-        if is_placed(state, numbers[i], species, at) { found.has((numbers[i], species)) }
+      every taxon in taxa {
+        if is_placed(state, numbers[i], taxon, at) { found.has((numbers[i], taxon)) }
       }
     }
 
-    if place(state, number, at).species is some(species) and taxa.has(species) {
-      found.push((number, species))
+    if place(state, number, at).taxon is some(taxon) and taxa.has(taxon) {
+      found.push((number, taxon))
     }
   }
 

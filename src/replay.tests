@@ -50,7 +50,8 @@ fn Replay.send(self, action: Action, file: [u8]) -> Reply {
       @curator.post("/taxa/{@ids[kind]}/split", "\{\"into\":[{parts}]}")
     }
     :identify(number, kind, date) => @identify(number, @with_id("species", kind), date)
-    :label(number, name, date) => @identify(number, json.object().put("name", name), date)
+    :identify_by_name(number, name, date) =>
+      @identify(number, json.object().put("name", name), date)
     :locate(number, area) => {
       body = json.object().put("locality", area).finish()
       @curator.put("/specimens/{number.percent_encode()}/locality", body)
@@ -61,7 +62,7 @@ fn Replay.send(self, action: Action, file: [u8]) -> Reply {
     }
     :upload(shown) =>
       post_image(@curator, shown.map(number => number.percent_encode()).join(","), file)
-    :relabel(image, shown) => put_correction(@curator, image, shown)
+    :correct(image, shown) => put_correction(@curator, image, shown)
   }
 }
 
@@ -75,7 +76,12 @@ fn Replay.perform(edit self, action: Action, today: Date) {
   }
 
   expect reply.status()
-    == if action is :add(_) | :identify(_, _, _) | :label(_, _, _) | :upload(_) { 201 } else { 200 }
+    == if action is :add(_) | :identify(_, _, _) | :identify_by_name(_, _, _) | :upload(_) {
+      201
+    } else {
+      200
+    }
+
   match action {
     :add(_) => @ids.push(reply.text_at("id"))
     :split(_, _, _) => @ids.push(reply.text_at("successors.0.id"))
@@ -177,7 +183,7 @@ fn Replay.check_date(self, date: Date, count: Int, edit links: Map<Text, Text>) 
       (status, folder) = then.whereabouts(number)
       expect whereabouts(number, query) == "{status} {folder}"
       listed = decoded<SpecimenPage>(reply).identifications
-      expect listed.map(made => (made.determined_on, made.current)) == then.identifications(number)
+      expect listed.map(made => (made.determined_on, made.current)) == then.dates_shown(number)
     } else {
       expect reply.status() == 404
     }

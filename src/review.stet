@@ -32,7 +32,7 @@ pub fn page(
   each_candidate(state, reason, at, number => {
     placed = placement.place(state, number, at)
     if placed.status != reason.status { return }
-    if wanted is some(taxa) and not (placed.species is some(id) and taxa.has(id)) { return }
+    if wanted is some(taxa) and not (placed.taxon is some(id) and taxa.has(id)) { return }
     total += 1
     if number <= after { return }
     later += 1

@@ -8,11 +8,11 @@ import ./places { PlaceName }
 pub fn add_older_specimen(
   edit records: Specimens,
   number: Str,
-  species: TaxonId,
+  taxon: TaxonId,
   take locality: Locality,
   at: Moment,
 ) {
-  identifications.insert_undated(edit records.identifications, number, species, at)
+  identifications.insert_undated(edit records.identifications, number, taxon, at)
   records.localities.set(number, locality, at)
 }
 

@@ -58,20 +58,20 @@ with Service() as service:
     # These are about the longest names that fit in a URL and in a body.
     for name in ["x" * 32_000, "x+" * 16_000 + "p1"]:
         assert service.timed("GET", f"/names?name={name}")["matches"] == []
-    label = f"/specimens/{numbers[0]}/identifications"
+    identifications = f"/specimens/{numbers[0]}/identifications"
     for name in ["x" * 65_000, "x " * 32_500 + "p1"]:
-        assert service.timed("POST", label, {"name": name}, statuses=[409])["error"] == "unknown_name"
+        assert service.timed("POST", identifications, {"name": name}, statuses=[409])["error"] == "unknown_name"
     padded = "g" * 200 + " " * 65_000
-    assert service.timed("POST", label, {"name": padded})["identifications"][0]["as_written"] == padded
+    assert service.timed("POST", identifications, {"name": padded})["identifications"][0]["as_written"] == padded
     undetermined = service.timed("GET", "/review/undetermined")["specimens"][0]["folder"]
     assert service.timed("GET", f"/folders/{undetermined}")["total"] == 1
 
     # One specimen gets a label for each year, and is sent the longest date that fits in a body.
-    label = f"/specimens/{numbers[1]}/identifications"
-    service.timed("POST", label, {"species": species, "determined_on": "1" * 65_000}, statuses=[400])
+    identifications = f"/specimens/{numbers[1]}/identifications"
+    service.timed("POST", identifications, {"species": species, "determined_on": "1" * 65_000}, statuses=[400])
     years = [str(1700 + i * 7 % 300) for i in range(300)]
     for year in years:
-        service.call("POST", label, {"species": species, "determined_on": year, "note": "n" * 4000})
+        service.call("POST", identifications, {"species": species, "determined_on": year, "note": "n" * 4000})
     entries = service.timed("GET", f"/specimens/{numbers[1]}")["identifications"]
     assert [(entry["determined_on"], entry["current"]) for entry in entries] == [(year, year == "1999") for year in years]
 

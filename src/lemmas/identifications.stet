@@ -14,7 +14,7 @@ spec fn day_of(identification: Identification, recorded: Moment) -> Int {
 pub spec fn Identifications.standing(self, number: Text, since: Moment, at: Moment) -> Int? {
   identification = try @entry(number, since)
   is_withdrawn = any later: Moment {
-    since <= later <= at and @entry(number, later) is some(entry) and entry.species is none
+    since <= later <= at and @entry(number, later) is some(entry) and entry.taxon is none
   }
 
   if since <= at and not is_withdrawn { day_of(identification, since) } else { none }
@@ -48,7 +48,7 @@ spec fn are_ranked(
           any between: Moment {
             earlier <= between <= later
               and counted.row((number, between)) is some(entry)
-              and entry.species is none
+              and entry.taxon is none
           }
         }
       }
@@ -57,11 +57,11 @@ spec fn are_ranked(
     and every number: Text {
       every at: Moment {
         if outranked.row((number, at)) is some(older) {
-          older.species is not none
+          older.taxon is not none
             and history.last_recorded(counted, number, at) is some(since)
             and since < at
             and counted.row((number, since)) is some(newer)
-            and newer.species is not none
+            and newer.taxon is not none
             and day_of(older, at) < day_of(newer, since)
         }
       }
@@ -101,7 +101,7 @@ proof fn stays_ranked(before: Identifications, after: Identifications, number: T
           any between: Moment {
             earlier <= between <= since
               and after.counted.row((number, between)) is some(entry)
-              and entry.species is none
+              and entry.taxon is none
           }
         }
       }
@@ -117,10 +117,10 @@ spec fn is_in_right_table(
   at: Moment,
 ) -> Bool {
   new = after.entry(number, at) else return false
-  is_older = new.species is not none
+  is_older = new.taxon is not none
     and history.last_recorded(before.counted, number, at) is some(since)
     and before.counted.row((number, since)) is some(last)
-    and last.species is not none
+    and last.taxon is not none
     and day_of(new, at) < day_of(last, since)
   (after.outranked.row((number, at)) is not none) == is_older
     and (after.counted.row((number, at)) is none) == is_older
@@ -143,7 +143,7 @@ pub proof fn latest_counts(records: Identifications, number: Text, since: Moment
   }
 
   claim if records.counts(number, since, at) {
-    records.held_taxon(number, at) == records.entry(number, since)?.species
+    records.held_taxon(number, at) == records.entry(number, since)?.taxon
   }
 
   // It's unidentified exactly if none stands.
@@ -161,10 +161,10 @@ pub proof fn newest_counts(records: Identifications, number: Text, since: Moment
   require records.is_ranked(), since <= at
   claim if records.entry(number, since) is some(newest) and every other: Moment {
     if other <= at and records.entry(number, other) is some(entry) {
-      entry.species is not none and (other == since or day_of(entry, other) < day_of(newest, since))
+      entry.taxon is not none and (other == since or day_of(entry, other) < day_of(newest, since))
     }
   } {
-    records.held_taxon(number, at) == newest.species
+    records.held_taxon(number, at) == newest.taxon
   }
 }
 
@@ -183,6 +183,6 @@ pub proof fn last_undated_counts(
   }
 
   claim if records.entry(number, since) is some(last) {
-    records.held_taxon(number, at) == last.species
+    records.held_taxon(number, at) == last.taxon
   }
 }

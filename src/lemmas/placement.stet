@@ -27,16 +27,16 @@ pub proof fn comes_from(
   state: State,
   taxa: Set<TaxonId>,
   number: Text,
-  species: TaxonId,
+  taxon: TaxonId,
   at: Moment,
 ) {
   require every id in taxa { state.taxa.has_predecessors(taxa, id) }
-  require taxa.has(species), is_placed(state, number, species, at)
+  require taxa.has(taxon), is_placed(state, number, taxon, at)
   claim state.specimens.identifications.held_taxon(number, at) is some(first) and taxa.has(first)
 
   if state.specimens.identifications.held_taxon(number, at) is some(first) {
     prove every steps: Steps {
-      if followed(state, first, number, at, steps.count) == species { taxa.has(first) }
+      if followed(state, first, number, at, steps.count) == taxon { taxa.has(first) }
     } by {
       follows_from(state, taxa, first, number, at, steps.count)
     }
@@ -67,18 +67,18 @@ pub proof fn stays_among(
   state: State,
   taxa: Set<TaxonId>,
   number: Text,
-  species: TaxonId,
+  taxon: TaxonId,
   at: Moment,
 ) {
   require every id in taxa { state.taxa.has_successors(taxa, id, at) }
   require state.specimens.identifications.held_taxon(number, at) is some(first) and taxa.has(first)
-  require is_placed(state, number, species, at)
-  claim taxa.has(species) and state.taxa.fate_of(species, at) is not :merged(_)
+  require is_placed(state, number, taxon, at)
+  claim taxa.has(taxon) and state.taxa.fate_of(taxon, at) is not :merged(_)
 
   if state.specimens.identifications.held_taxon(number, at) is some(first) {
     prove every steps: Steps {
-      if followed(state, first, number, at, steps.count) == species {
-        taxa.has(species) and state.taxa.fate_of(species, at) is not :merged(_)
+      if followed(state, first, number, at, steps.count) == taxon {
+        taxa.has(taxon) and state.taxa.fate_of(taxon, at) is not :merged(_)
       }
     } by {
       follows_among(state, taxa, first, number, at, steps.count)

@@ -77,19 +77,19 @@ fn download(_: Anyone, edit out: http.Stream, request: Request, id: Str) {
   send(request, error.found(database.state().images.get(id)), edit out)
 }
 
-data Label is http.Query { specimen: NewNumbers = [], note: Note = "" }
+data UploadQuery is http.Query { specimen: NewNumbers = [], note: Note = "" }
 
-fn save(edit state: State, edit tx: Tx, take image: Image, label: Label) -> Response {
-  (id, at) = (tx.new_id(), state.sign(tx, label.note))
-  name = state.images.add(id, image, label.specimen, at)
+fn save(edit state: State, edit tx: Tx, take image: Image, query: UploadQuery) -> Response {
+  (id, at) = (tx.new_id(), state.sign(tx, query.note))
+  name = state.images.add(id, image, query.specimen, at)
   http.json_of(201, show(state, name, at, tx.now))
 }
 
 // The body is the image. Its first bytes decide its format, except that the library can't
 // recognize a TIFF, so that's taken on the word of the Content-Type.
-fn upload(photographer: Photographer, edit out: http.Stream, request: Request, label: Label) {
+fn upload(photographer: Photographer, edit out: http.Stream, request: Request, query: UploadQuery) {
   inputs.check_query(request, ["specimen", "note"])
-  if label.specimen.is_empty() {
+  if query.specimen.is_empty() {
     fail error.bad_request("an image needs a specimen number", code: "no_specimen")
   }
 
@@ -105,7 +105,7 @@ fn upload(photographer: Photographer, edit out: http.Stream, request: Request, l
       (_, tx) => tx.user_id,
       (state, tx, file) => {
         if file.blob.size == 0 { fail error.new(415, "the image is empty", code: "bad_type") }
-        save(edit state, edit tx, Image { file, format: :tiff }, label)
+        save(edit state, edit tx, Image { file, format: :tiff }, query)
       },
     )
   }
@@ -122,7 +122,7 @@ fn upload(photographer: Photographer, edit out: http.Stream, request: Request, l
     (state, tx, file, kind) => {
       format = Format.all.first_where(format => format.media_type == kind.media_type)
         else panic("each type that's allowed has a Format")
-      save(edit state, edit tx, Image { file, format }, label)
+      save(edit state, edit tx, Image { file, format }, query)
     },
   )
 }

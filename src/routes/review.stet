@@ -19,13 +19,14 @@ pub fn add_routes(edit router: http.Router<Text>) {
 
 data ReviewList is Json { total: Int, specimens: List<Entry>, next: Text? }
 
-// For an unresolved specimen, `species` is the one that was split, which lists the parts.
+// `species` is the placement's taxon, of any rank. For an unresolved specimen it's the one that was
+// split, which lists the parts.
 data Entry is Json { number: Text, folder: Text, species: TaxonId?, locality: Locality }
 
 fn show(state: State, number: Text) -> Entry {
   placed = placement.place(state, number, present)
   locality = state.specimens.localities.get(number, present) else []
-  Entry { number, folder: placed.path(state, present), species: placed.species, locality }
+  Entry { number, folder: placed.path(state, present), species: placed.taxon, locality }
 }
 
 data Within { taxon: TaxonId? }

@@ -1,4 +1,5 @@
-// The routes that read specimens, and record what curators find out about them.
+// The routes that read specimens, and record what curators find out about them. In their JSON,
+// `species` is a taxon of any rank.
 import error
 import json { Json }
 import time
@@ -44,9 +45,8 @@ fn show(state: State, number: Str, at: Moment) -> SpecimenView {
   current_since = state.specimens.identifications.current(number, at).map(((since, _)) => since)
   identifications = state.specimens.identifications.all_of(number, at)
     .map(((since, identification)) => {
-      species = identification.species.map(id => views.taxon_link(state, id, since))
       IdentificationView {
-        species,
+        species: identification.taxon.map(id => views.taxon_link(state, id, since)),
         as_written: identification.as_written,
         determined_on: identification.determined_on?.as_sent,
         current: since == current_since,
@@ -65,7 +65,7 @@ fn show(state: State, number: Str, at: Moment) -> SpecimenView {
     number,
     status: placed.status,
     folder: placed.path(state, at),
-    species: placed.species.map(id => views.taxon_link(state, id, at)),
+    species: placed.taxon.map(id => views.taxon_link(state, id, at)),
     locality: locality else [],
     images,
     identifications,
@@ -131,8 +131,7 @@ fn identify(
     date = new.determined_on.map(text => dates.read_label_date(text, time.date(tx.now)))
     check_if_new(state, specimen, at)
     match given {
-      :id(species) =>
-        state.specimens.record(state.taxa, :identification(specimen, species, date), at)
+      :id(taxon) => state.specimens.record(state.taxa, :identification(specimen, taxon, date), at)
       :name(name) =>
         state.specimens.record(state.taxa, :identification_by_name(specimen, name, date), at)
     }

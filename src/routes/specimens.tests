@@ -2,13 +2,13 @@ import tasks
 import server/scenarios { anonymous, day, wait }
 import /src/museum {
   add_taxon, collected_at, identify_as, in_january, in_march, photograph, post_identification,
-  post_label, post_merge, post_rule, post_split, rename, signed_in, split_in_two, whereabouts,
-  withdraw_identifications, withdraw_rule,
+  post_identification_by_name, post_merge, post_rule, post_split, rename, signed_in, split_in_two,
+  whereabouts, withdraw_identifications, withdraw_rule,
 }
 
 with scenarios
 
-test "a specimen follows a rename and a merge, and its label keeps the name that it was given" {
+test "a specimen follows a rename and a merge, and its identification keeps the old name" {
   in_march(() => {
     curator = signed_in("root")
     (alba, nigra) = (add_taxon(curator, "species", "alba"), add_taxon(curator, "species", "nigra"))
@@ -205,7 +205,7 @@ test "a number and a path have to match in how an accent is encoded, and a name 
     curator = signed_in("root")
     _ = add_taxon(curator, "species", "m\u{fc}lleri")
     _ = photograph(curator, "Go\u{308}teborg-1".percent_encode())
-    expect post_label(curator, "G\u{f6}teborg-1", "mu\u{308}lleri").status() == 201
+    expect post_identification_by_name(curator, "G\u{f6}teborg-1", "mu\u{308}lleri").status() == 201
     expect anonymous().get("/folders/m%C3%BClleri").int_at("total") == 0
     expect anonymous().get("/folders/~unidentified").int_at("total") == 1
     expect anonymous().get("/folders/mu%CC%88lleri").status() == 404

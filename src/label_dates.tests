@@ -1,4 +1,4 @@
-// Specimens that carry several determination labels, and which of those counts.
+// Specimens that carry several dated labels, and which of those counts.
 import json { Json }
 import tasks
 import server/scenarios { Reply, TestClient, anonymous, day, power_loss, start, wait }
@@ -31,7 +31,7 @@ fn post_dated(curator: TestClient, number: Str, field: Str, value: Str, date: St
 }
 
 // Returns the folder that the specimen is then in.
-fn determine(curator: TestClient, number: Str, species: Str, date: Str) -> Text {
+fn type_label(curator: TestClient, number: Str, species: Str, date: Str) -> Text {
   reply = post_dated(curator, number, "species", species, date)
   expect reply.status() == 201
   reply.text_at("folder")
@@ -69,9 +69,9 @@ fn total(path: Str) -> Int { anonymous().get("/folders/Bicyclus/{path}").int_at(
 test "the newest label counts, in whichever order they're typed" {
   with_bicyclus((curator, ids) => {
     _ = photograph(curator, "A,B")
-    _ = determine(curator, "A", ids.safitza, "1998-03-14")
-    for number in ["A", "B"] { _ = determine(curator, number, ids.evenus, "1957") }
-    _ = determine(curator, "B", ids.safitza, "1998-03-14")
+    _ = type_label(curator, "A", ids.safitza, "1998-03-14")
+    for number in ["A", "B"] { _ = type_label(curator, number, ids.evenus, "1957") }
+    _ = type_label(curator, "B", ids.safitza, "1998-03-14")
 
     for _ in 0..2 {
       for number in ["A", "B"] { expect whereabouts(number) == "identified Bicyclus/safitza" }
@@ -86,11 +86,11 @@ test "the newest label counts, in whichever order they're typed" {
 
 test "a year or a month counts as its first day, and a tie goes to the one recorded last" {
   with_bicyclus((curator, ids) => {
-    _ = determine(curator, "C", ids.safitza, "1957-01-01")
-    expect determine(curator, "C", ids.evenus, "1957") == "Bicyclus/evenus"
-    expect determine(curator, "C", ids.safitza, "1957-02") == "Bicyclus/safitza"
-    expect determine(curator, "C", ids.evenus, "1957-01-31") == "Bicyclus/safitza"
-    expect determine(curator, "C", ids.evenus, "1957-02-01") == "Bicyclus/evenus"
+    _ = type_label(curator, "C", ids.safitza, "1957-01-01")
+    expect type_label(curator, "C", ids.evenus, "1957") == "Bicyclus/evenus"
+    expect type_label(curator, "C", ids.safitza, "1957-02") == "Bicyclus/safitza"
+    expect type_label(curator, "C", ids.evenus, "1957-01-31") == "Bicyclus/safitza"
+    expect type_label(curator, "C", ids.evenus, "1957-02-01") == "Bicyclus/evenus"
     expect entries("C") == [
       "safitza 1957-01-01",
       "evenus 1957",
@@ -104,25 +104,25 @@ test "a year or a month counts as its first day, and a tie goes to the one recor
 test "an identification with no date counts as made on the day when it was recorded" {
   with_bicyclus((curator, ids) => {
     identify_as(curator, "D", ids.safitza)
-    expect determine(curator, "D", ids.evenus, "2027-01-07") == "Bicyclus/safitza"
+    expect type_label(curator, "D", ids.evenus, "2027-01-07") == "Bicyclus/safitza"
     expect entries("D") == ["safitza current", "evenus 2027-01-07"]
-    expect determine(curator, "D", ids.evenus, "2027-01-08") == "Bicyclus/evenus"
+    expect type_label(curator, "D", ids.evenus, "2027-01-08") == "Bicyclus/evenus"
     identify_as(curator, "D", ids.safitza)
     expect whereabouts("D") == "identified Bicyclus/safitza"
 
     wait(2 * day)
-    expect determine(curator, "D", ids.evenus, "2027-01-08") == "Bicyclus/evenus"
+    expect type_label(curator, "D", ids.evenus, "2027-01-08") == "Bicyclus/evenus"
   })
 }
 
 test "after a withdrawal, only the identifications that follow it can count" {
   with_bicyclus((curator, ids) => {
-    _ = determine(curator, "E", ids.safitza, "1985")
+    _ = type_label(curator, "E", ids.safitza, "1985")
     expect withdraw_identifications(curator, "E").status() == 201
     expect whereabouts("E") == "unidentified ~unidentified"
     expect entries("E") == ["safitza 1985", "withdrawn"]
-    expect determine(curator, "E", ids.evenus, "1958") == "Bicyclus/evenus"
-    expect determine(curator, "E", ids.safitza, "1950") == "Bicyclus/evenus"
+    expect type_label(curator, "E", ids.evenus, "1958") == "Bicyclus/evenus"
+    expect type_label(curator, "E", ids.safitza, "1950") == "Bicyclus/evenus"
     expect entries("E") == ["safitza 1985", "withdrawn", "evenus 1958 current", "safitza 1950"]
   })
 }
@@ -146,7 +146,7 @@ test "a date has to be a real year, month or day from 1700 to today" {
     expect send_identification(curator, "F", `{"species":null,"determined_on":"1957"}`).status()
       == 400
     expect anonymous().get("/specimens/F").status() == 404
-    for date in ["1700", "1956-02-29", "2027"] { _ = determine(curator, "F", ids.safitza, date) }
+    for date in ["1700", "1956-02-29", "2027"] { _ = type_label(curator, "F", ids.safitza, date) }
   })
 }
 
@@ -160,7 +160,7 @@ test "the status and the review lists follow the newest label, and a name ignore
   with_bicyclus((curator, ids) => {
     expect post_dated(curator, "G", "name", "Bicyclus safitza", "1998").status() == 201
     (_, aethiops) = split_in_two(curator, ids.safitza, "safitza", "aethiops")
-    _ = determine(curator, "G", aethiops, "1990")
+    _ = type_label(curator, "G", aethiops, "1990")
     expect whereabouts("G") == "unresolved Bicyclus/safitza~unresolved"
     expect review_lists(curator) == ["unresolved"]
 
@@ -169,7 +169,7 @@ test "the status and the review lists follow the newest label, and a name ignore
     expect post_dated(curator, "G", "name", "Bicyclus", "2005").text_at("status") == "undetermined"
     expect review_lists(curator) == ["undetermined"]
 
-    _ = determine(curator, "G", aethiops, "2026-11")
+    _ = type_label(curator, "G", aethiops, "2026-11")
     older = post_dated(curator, "G", "name", "bicyclus", "2006")
     expect older.status() == 201 and older.text_at("identifications.4.as_written") == "bicyclus"
     expect whereabouts("G") == "identified Bicyclus/aethiops" and review_lists(curator).is_empty()
@@ -179,12 +179,12 @@ test "the status and the review lists follow the newest label, and a name ignore
 test "a label's date changes no earlier day, and one that never counted gives no path" {
   with_bicyclus((curator, ids) => {
     image = photograph(curator, "A")
-    _ = determine(curator, "A", ids.evenus, "1957")
+    _ = type_label(curator, "A", ids.evenus, "1957")
     citation = anonymous().get("/folders/Bicyclus/evenus").text_at("files.0.citation")
     wait(day)
     seen = anonymous().get("/specimens/A?as_of=2027-01-08").body
 
-    expect determine(curator, "A", ids.safitza, "1998") == "Bicyclus/safitza"
+    expect type_label(curator, "A", ids.safitza, "1998") == "Bicyclus/safitza"
     expect post_dated(curator, "A", "name", "Bicyclus", "1950").status() == 201
     expect anonymous().get("/specimens/A?as_of=2027-01-08").body == seen
     expect anonymous().get("/specimens/A?as_of=1999-01-01").status() == 404
@@ -199,7 +199,7 @@ test "when the clock is set back, today is the clock's, and the last undated one
     identify_as(curator, "A", ids.safitza)
     set_clock(noon("2027-01-08"))
     expect post_dated(curator, "A", "species", ids.evenus, "2027-01-09").status() == 400
-    expect determine(curator, "A", ids.evenus, "2027-01-08") == "Bicyclus/safitza"
+    expect type_label(curator, "A", ids.evenus, "2027-01-08") == "Bicyclus/safitza"
     identify_as(curator, "A", ids.evenus)
     expect whereabouts("A") == "identified Bicyclus/evenus"
   })
@@ -210,7 +210,7 @@ test "of two labels that are typed at the same time, the newer counts" {
     labels = [(ids.safitza, "1998"), (ids.evenus, "1957")]
     _ = simulate(
       only: [],
-      () => tasks.map(labels, ((id, date)) => determine(curator, "A", id, date)),
+      () => tasks.map(labels, ((id, date)) => type_label(curator, "A", id, date)),
     )
     expect entries("A").sorted() == ["evenus 1957", "safitza 1998 current"]
   })
@@ -222,7 +222,7 @@ test "a later label of just the same year or month doesn't displace one with no 
     (alba, nigra) = (add_taxon(curator, "species", "alba"), add_taxon(curator, "species", "nigra"))
     identify_as(curator, "A", alba)
     wait(day)
-    for date in ["2027", "2027-01"] { expect determine(curator, "A", nigra, date) == "alba" }
-    expect determine(curator, "A", nigra, "2027-01-09") == "nigra"
+    for date in ["2027", "2027-01"] { expect type_label(curator, "A", nigra, date) == "alba" }
+    expect type_label(curator, "A", nigra, "2027-01-09") == "nigra"
   })
 }

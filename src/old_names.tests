@@ -1,11 +1,11 @@
-// One small classification, asked for by the names that labels and papers give.
+// One small classification, asked for by the names that its taxa have or once had.
 import json { Json }
 import tasks
 import server/scenarios { Reply, TestClient, anonymous, day, start, wait }
 import ./museum {
   add_taxon, collected_at, decoded, hire, identify_as, in_january, in_march, photograph, png,
-  post_label, post_merge, post_rule, post_taxon, rename, send_identification, signed_in,
-  split_in_two, whereabouts,
+  post_identification_by_name, post_merge, post_rule, post_taxon, rename, send_identification,
+  signed_in, split_in_two, whereabouts,
 }
 
 with scenarios
@@ -103,9 +103,9 @@ fn listed(page: Reply) -> List<Text> {
 // Uploads a drawer whose specimens are known to their genus, their family and their species.
 fn add_mixed_drawer(curator: TestClient, ids: Butterflies) {
   _ = photograph(curator, "D,E,F")
-  expect post_label(curator, "D", "Bicyclus").status() == 201
+  expect post_identification_by_name(curator, "D", "Bicyclus").status() == 201
   identify_as(curator, "E", ids.family)
-  expect post_label(curator, "F", "Bicyclus safitza").status() == 201
+  expect post_identification_by_name(curator, "F", "Bicyclus safitza").status() == 201
 }
 
 test "a specimen that's known only to a wider taxon is filed there, and its image counts once" {
@@ -149,7 +149,7 @@ test "the folder of the undetermined follows its taxon, and its old paths and ci
     moved = folder("Bicyclus/~undetermined")
     expect moved.status() == 307
     expect moved.header("location") == "/folders/Nymphalidae/Dichothyris/~undetermined"
-    expect post_label(curator, "D", "Bicyclus safitza").status() == 201
+    expect post_identification_by_name(curator, "D", "Bicyclus safitza").status() == 201
     expect listed(folder("Dichothyris")) == ["safitza"]
 
     start([])
@@ -170,7 +170,7 @@ fn is_conflict(reply: Reply, code: Str) -> Bool {
 test "a merged species' name identifies a specimen, and is kept as it was written" {
   written = each("mycalesis evenus", " Mycalesis\t\u{a0}EVENUS\n")
   with_butterflies((curator, ids) => {
-    reply = post_label(curator, "A", written)
+    reply = post_identification_by_name(curator, "A", written)
     expect reply.status() == 201 and reply.text_at("identifications.0.species.id") == ids.evenus
     identify_as(curator, "B", ids.evenus)
 
@@ -187,7 +187,7 @@ test "a merged species' name identifies a specimen, and is kept as it was writte
 test "an identification needs a curator, and either a full name or an id" {
   with_butterflies((curator, ids) => {
     for name in ["safitza", "Bicyclus anynana", "Bicyclus evenus"] {
-      expect is_conflict(post_label(curator, "A", name), "unknown_name")
+      expect is_conflict(post_identification_by_name(curator, "A", name), "unknown_name")
     }
 
     for body in [
@@ -201,7 +201,9 @@ test "an identification needs a curator, and either a full name or an id" {
       expect send_identification(curator, "A", body).status() == 400
     }
 
-    expect post_label(hire("pat", "photographer"), "A", "Bicyclus safitza").status() == 403
+    expect post_identification_by_name(hire("pat", "photographer"), "A", "Bicyclus safitza")
+        .status()
+      == 403
     expect anonymous().get("/specimens/A").status() == 404
   })
 }
@@ -217,9 +219,12 @@ test "after a split that keeps a name, the name finds both species and identifie
       found(narrow, "accepted", ["Bicyclus/safitza"]),
     ]
 
-    expect is_conflict(post_label(curator, "C", "Bicyclus safitza"), "ambiguous_name")
+    expect is_conflict(
+      post_identification_by_name(curator, "C", "Bicyclus safitza"),
+      "ambiguous_name",
+    )
     expect anonymous().get("/specimens/C").status() == 404
-    expect post_label(curator, "C", "Mycalesis evenus").status() == 201
+    expect post_identification_by_name(curator, "C", "Mycalesis evenus").status() == 201
     expect whereabouts("C") == "unresolved Nymphalidae/Bicyclus/safitza~unresolved"
     expect listed(curator.get("/review/unresolved")) == ["C"]
     collected_at(curator, "C", "Ethiopia")
@@ -233,7 +238,7 @@ test "after a split that keeps a name, the name finds both species and identifie
 
 test "an identification stays with its taxon when another takes the name" {
   with_butterflies((curator, ids) => {
-    expect post_label(curator, "G", "Bicyclus safitza").status() == 201
+    expect post_identification_by_name(curator, "G", "Bicyclus safitza").status() == 201
     rename(curator, ids.safitza, "injusta")
     namesake = add_taxon(curator, "species", "safitza", ids.bicyclus)
     expect whereabouts("G") == "identified Nymphalidae/Bicyclus/injusta"
@@ -253,19 +258,19 @@ test "a bare epithet identifies a species in no genus only until another has tha
     bicyclus = add_taxon(curator, "genus", "Bicyclus")
     for name in ["safitza", "evenus"] { _ = add_taxon(curator, "species", name, bicyclus) }
     _ = add_taxon(curator, "species", "alba")
-    expect post_label(curator, "H", "alba").status() == 201
+    expect post_identification_by_name(curator, "H", "alba").status() == 201
     namesake = add_taxon(curator, "species", "alba", bicyclus)
-    expect is_conflict(post_label(curator, "J", "alba"), "ambiguous_name")
+    expect is_conflict(post_identification_by_name(curator, "J", "alba"), "ambiguous_name")
     expect anonymous().get("/specimens/J").status() == 404
-    expect post_label(curator, "J", "Bicyclus alba").status() == 201
+    expect post_identification_by_name(curator, "J", "Bicyclus alba").status() == 201
     expect whereabouts("H") == "identified alba" and whereabouts("J") == "identified Bicyclus/alba"
 
     _ = add_taxon(curator, "species", "bicyclus", bicyclus)
-    expect post_label(curator, "K", "Bicyclus").status() == 201
+    expect post_identification_by_name(curator, "K", "Bicyclus").status() == 201
     expect whereabouts("K") == "undetermined Bicyclus/~undetermined"
 
     rename(curator, namesake, "albida")
-    expect is_conflict(post_label(curator, "L", " ALBA"), "ambiguous_name")
+    expect is_conflict(post_identification_by_name(curator, "L", " ALBA"), "ambiguous_name")
   })
 }
 
@@ -276,7 +281,8 @@ test "a name with its genus isn't made ambiguous by having been mistyped as an e
       rename(curator, id, if id == ids.safitza { "safitza" } else { "anynana" })
     }
 
-    expect post_label(curator, "A", "Bicyclus safitza").text_at("species.id") == ids.safitza
+    expect post_identification_by_name(curator, "A", "Bicyclus safitza").text_at("species.id")
+      == ids.safitza
   })
 }
 
@@ -286,7 +292,7 @@ test "a name that races its namesake is of the first taxon, or is refused" {
     rename(curator, add_taxon(curator, "genus", "Mycalesis"), "Culapa")
     statuses = simulate(only: [], () => tasks.map_index(2, i => {
       if i == 0 { return post_taxon(curator, "genus", "Mycalesis").status() }
-      post_label(curator, "A", "Mycalesis").status()
+      post_identification_by_name(curator, "A", "Mycalesis").status()
     }))
 
     if statuses == [201, 201] {
