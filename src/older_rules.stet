@@ -28,6 +28,10 @@ fn Rules.rows_during(self, split: TaxonId, area: [PlaceName], span: Span) -> Tim
 
 // Only the first call has an effect.
 pub fn Rules.upgrade(edit self, at: Moment) {
+  claim every key: (Text, Moment) {
+    if key.1 != at { identical(@rows.row(key), (old @rows).row(key)) }
+  }
+
   if @one_i_since is not none { return }
   @one_i_since = at
   for key, rule in carry_rules(@rows_in_force("", at)) {

@@ -39,6 +39,13 @@ pub type Record =
 // Every change to the parts goes through this.
 pub fn Specimens.record(edit self, taxa: Classification, new: Record, at: Moment) {
   claim if fails { identical(self, old self) }
+  claim every end: Moment {
+    if end < at { @keeps(old self, end) }
+  }
+
+  claim every span: Span {
+    if span.has(at) and (old self).is_within(span) { @is_within(span) }
+  }
 
   match new {
     :identification(number, taxon, date) => @identifications.identify(taxa, number, taxon, at, date)
