@@ -10,8 +10,7 @@ import /src/classification { Rank, TaxonId }
 import /src/folders { Folder }
 import /src/state { database, State }
 import ./days { AsOf }
-import ./inputs
-import ./views { Paging }
+import ./queries { Paging }
 
 pub fn add_routes(edit router: http.Router<Text>) {
   // A folder's totals read every specimen below it, which for a large one is slow work.
@@ -67,8 +66,8 @@ fn show(
   paging: Paging,
 ) -> FolderView {
   contents = folders.contents(state, folder, at)
-  rest = contents.files[contents.files.partition_point(file => file.image <= paging.after)..]
-  files = rest.first_items(paging.limit).map(file => FileView {
+  (page, next) = paging.cut(contents.files, file => file.image)
+  files = page.map(file => FileView {
     name: file.image,
     url: "/files/{citations.encode_path(path)}/{file.image}",
     citation: citations.url(cited, path, file.image),
@@ -87,7 +86,7 @@ fn show(
       total: subfolder.total,
     }),
     see_also: folders.see_also(state, path, at),
-    next: if rest.size > files.size { files.last()?.name } else { none },
+    next,
     files,
   }
 }
@@ -113,7 +112,7 @@ fn forward(request: Request, heirs: List<Text>) -> Response {
 data Question is Json { path: Text, micros: Int, cited: Date, after: Text, limit: Int }
 
 fn browse(request: Request, path: Str, as_of: AsOf, paging: Paging) -> Response {
-  inputs.check_query(request, ["as_of", "limit", "after"])
+  queries.refuse_unknown<(AsOf, Paging)>(request)
   now = Clock.now()
   asked = as_of.moment(now)
   latest = database.state().latest

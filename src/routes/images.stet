@@ -13,6 +13,7 @@ import /src/roles { Photographer }
 import /src/state { database, Note, State }
 import ./days { AsOf }
 import ./inputs { NewNumbers }
+import ./queries
 import ./views { Signed }
 
 const max_image_bytes = 1 << 30
@@ -63,7 +64,7 @@ fn show(state: State, name: ImageName, at: Moment, now: Moment) -> ImageView {
 }
 
 fn get(_: Anyone, request: Request, id: Str, as_of: AsOf) -> ImageView {
-  inputs.check_query(request, ["as_of"])
+  queries.refuse_unknown<AsOf>(request)
   now = Clock.now()
   at = as_of.moment(now)
   database.read(request, state => show(state, id, at, now))
@@ -88,7 +89,7 @@ fn save(edit state: State, edit tx: Tx, take image: Image, query: UploadQuery) -
 // The body is the image. Its first bytes decide its format, except that the library can't
 // recognize a TIFF, so that's taken on the word of the Content-Type.
 fn upload(photographer: Photographer, edit out: http.Stream, request: Request, query: UploadQuery) {
-  inputs.check_query(request, ["specimen", "note"])
+  queries.refuse_unknown<UploadQuery>(request)
   if query.specimen.is_empty() {
     fail error.bad_request("an image needs a specimen number", code: "no_specimen")
   }

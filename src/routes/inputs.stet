@@ -3,8 +3,6 @@
 // take in a URL. The stored types are looser, so that older records still load.
 import error
 import unicode
-import url
-import server/http { Request }
 import /src/classification { Name }
 import /src/images { Numbers }
 import /src/places { Locality }
@@ -42,15 +40,6 @@ pub fn check_spaces(text: Str) {
     fail error.bad_request(
       "a number or a place can't have two spaces in a row, or any other kind of white space"
     )
-  }
-}
-
-// The server ignores a parameter that no input reads, so a slip would ask for something else.
-pub fn check_query(request: Request, known: [Str]) {
-  for parameter in url.parse_query(request.target().cut('?').1 else "") {
-    if not known.has(parameter.name) {
-      fail error.with_field(error.bad_request("isn't a parameter of this route"), parameter.name)
-    }
   }
 }
 

@@ -8,7 +8,8 @@ import /src/names
 import /src/state { database, State }
 import ./days { AsOf }
 import ./inputs { WrittenName }
-import ./views { Paging, TaxonStatus }
+import ./queries { Paging }
+import ./views { TaxonStatus }
 
 pub fn add_routes(edit router: http.Router<Text>) {
   router.with(http.Options { slow: :cut }, group => group.read("GET /names", get))
@@ -38,17 +39,12 @@ fn get(
   as_of: AsOf,
   paging: Paging,
 ) -> MatchList {
-  inputs.check_query(request, ["name", "as_of", "limit", "after"])
+  queries.refuse_unknown<(Search, AsOf, Paging)>(request)
   name = search.read().name
   at = as_of.moment(Clock.now())
   database.read(request, state => {
     ids = names.find(state.taxa, name, at)
-    rest = ids[ids.partition_point(id => id <= paging.after)..]
-    page = rest.first_items(paging.limit)
-    MatchList {
-      total: ids.size,
-      matches: page.map(id => show(state, id, at)),
-      next: if rest.size > page.size { page.last() } else { none },
-    }
+    (page, next) = paging.cut(ids, id => id)
+    MatchList { total: ids.size, matches: page.map(id => show(state, id, at)), next }
   })
 }

@@ -10,8 +10,7 @@ import /src/places { Locality }
 import /src/review { Reason }
 import /src/roles { Curator }
 import /src/state { database, State }
-import ./inputs
-import ./views { Paging }
+import ./queries { Paging }
 
 pub fn add_routes(edit router: http.Router<Text>) {
   router.with(http.Options { slow: :cut }, group => group.read("GET /review/:reason", get))
@@ -33,7 +32,7 @@ data Within { taxon: TaxonId? }
 Within is http.Query { null_is_none = false }
 
 fn get(_: Curator, request: Request, reason: Reason, within: Within, paging: Paging) -> ReviewList {
-  inputs.check_query(request, ["taxon", "limit", "after"])
+  queries.refuse_unknown<(Within, Paging)>(request)
   database.read(request, state => {
     if within.taxon is some(id) {
       _ = error.check_field("taxon", state.taxa.taxon(id, present), "isn't a known taxon")

@@ -14,6 +14,7 @@ import /src/specimens { Number }
 import /src/state { database, Note, State }
 import ./days { AsOf }
 import ./inputs { NewLocality, WrittenName }
+import ./queries
 import ./views { Signed, TaxonLink }
 
 pub fn add_routes(edit router: http.Router<Text>) {
@@ -88,7 +89,7 @@ fn check_if_new(state: State, number: Number, at: Moment) {
 }
 
 fn get(_: Anyone, request: Request, number: WithSlashes, as_of: AsOf) -> SpecimenView {
-  inputs.check_query(request, ["as_of"])
+  queries.refuse_unknown<AsOf>(request)
   (specimen, at) = (read_number(number), as_of.moment(Clock.now()))
   database.read(request, state => show(state, specimen, at))
 }

@@ -10,6 +10,7 @@ import /src/roles { Curator }
 import /src/state { database, Note, State }
 import ./days { AsOf }
 import ./inputs { NewName }
+import ./queries
 import ./views { Signed, TaxonLink, TaxonStatus }
 
 pub fn add_routes(edit router: http.Router<Text>) {
@@ -65,7 +66,7 @@ fn show(state: State, id: TaxonId, at: Moment) -> TaxonView {
 }
 
 fn get(_: Anyone, request: Request, id: Str, as_of: AsOf) -> TaxonView {
-  inputs.check_query(request, ["as_of"])
+  queries.refuse_unknown<AsOf>(request)
   at = as_of.moment(Clock.now())
   database.read(request, state => show(state, id, at))
 }

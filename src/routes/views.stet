@@ -1,6 +1,5 @@
 // The parts that several routes' responses share.
 import json { Json }
-import server/http
 import /src/classification { Fate, Name, TaxonId }
 import /src/state { State }
 
@@ -26,8 +25,3 @@ pub table status_of(fate: Fate) -> TaxonStatus {
   :merged(_) => :merged
   :split(_)  => :split
 }
-
-pub type PageSize = Int where 1 <= it <= 1_000
-
-// `after` is the `next` of the page before.
-pub data Paging is http.Query { after: Text = "", limit: PageSize = 100 }
