@@ -78,11 +78,11 @@ fn download(_: Anyone, edit out: http.Stream, request: Request, id: Str) {
   send(request, error.found(database.state().images.get(id)), edit out)
 }
 
-data UploadQuery is http.Query { specimen: NewNumbers = [], note: Note = "" }
+data UploadQuery is http.Query { specimen: NewNumbers = NewNumbers { value: [] }, note: Note = "" }
 
 fn save(edit state: State, edit tx: Tx, take image: Image, query: UploadQuery) -> Response {
   (id, at) = (tx.new_id(), state.sign(tx, query.note))
-  name = state.images.add(id, image, query.specimen, at)
+  name = state.images.add(id, image, query.specimen.value, at)
   http.json_of(201, show(state, name, at, tx.now))
 }
 
@@ -90,7 +90,7 @@ fn save(edit state: State, edit tx: Tx, take image: Image, query: UploadQuery) -
 // recognize a TIFF, so that's taken on the word of the Content-Type.
 fn upload(photographer: Photographer, edit out: http.Stream, request: Request, query: UploadQuery) {
   queries.refuse_unknown<UploadQuery>(request)
-  if query.specimen.is_empty() {
+  if query.specimen.value.is_empty() {
     fail error.bad_request("an image needs a specimen number", code: "no_specimen")
   }
 
@@ -133,7 +133,7 @@ data NewList is Json { specimens: NewNumbers, note: Note = "" }
 fn set_specimens(photographer: Photographer, request: Request, id: Str, new: NewList) -> Response {
   database.write(request, photographer.caller, (state, tx) => {
     at = state.sign(tx, new.note)
-    state.images.set_specimens(id, new.specimens, at)
+    state.images.set_specimens(id, new.specimens.value, at)
     http.json_of(200, show(state, id, at, tx.now))
   })
 }

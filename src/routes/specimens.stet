@@ -10,10 +10,11 @@ import /src/dates
 import /src/placement { Status }
 import /src/places { Locality }
 import /src/roles { Curator }
-import /src/specimens { Number }
+import /src/specimens { Number, Record }
 import /src/state { database, Note, State }
 import ./days { AsOf }
 import ./inputs { NewLocality, WrittenName }
+import ./new_text
 import ./queries
 import ./views { Signed, TaxonLink }
 
@@ -73,25 +74,31 @@ fn show(state: State, number: Str, at: Moment) -> SpecimenView {
   }
 }
 
-fn read_number(segment: WithSlashes) -> Number {
-  Number.of(segment.text) else fail error.not_found("that can't be a specimen's number")
-}
-
-// Some white space, such as a tab, is in no stored number, and so is refused before `check_if_new`.
-fn number_to_record(segment: WithSlashes) -> Number {
-  if Number.of(segment.text) is none { inputs.check_spaces(segment.text) }
-  read_number(segment)
-}
-
-// An older specimen's identification can be changed or withdrawn, whatever is in its number.
-fn check_if_new(state: State, number: Number, at: Moment) {
-  if state.specimens.identifications.taxon_of(number, at) is none { inputs.check_new(number) }
-}
+fn not_a_number() -> error.Error { error.not_found("that can't be a specimen's number") }
 
 fn get(_: Anyone, request: Request, number: WithSlashes, as_of: AsOf) -> SpecimenView {
   queries.refuse_unknown<AsOf>(request)
-  (specimen, at) = (read_number(number), as_of.moment(Clock.now()))
+  specimen = Number.of(number.text) else fail not_a_number()
+  at = as_of.moment(Clock.now())
   database.read(request, state => show(state, specimen, at))
+}
+
+// A write to a number that no specimen could have gets 404, unless an odd space is to blame, which
+// gets 400 as it does anywhere else.
+fn number_to_record(segment: WithSlashes) -> Number {
+  if Number.of(segment.text) is some(number) { return number }
+  new_text.check_spaces(segment.text)
+  fail not_a_number()
+}
+
+// The rules for new text don't hold back an older specimen: while it's identified, anything can be
+// recorded about it, and its locality can always be emptied.
+fn save(edit state: State, number: Number, record: Record, at: Moment) -> SpecimenView {
+  is_identified = state.specimens.identifications.taxon_of(number, at) is not none
+  empties_locality = record is :locality(_, []) and state.specimens.localities.has(number, at)
+  if not is_identified and not empties_locality { new_text.check(number) }
+  state.specimens.record(state.taxa, record, at)
+  show(state, number, at)
 }
 
 // One of `species` and `name` has to be sent. A null species withdraws all the earlier ones.
@@ -130,14 +137,12 @@ fn identify(
   database.write(request, curator.caller, (state, tx) => {
     at = state.sign(tx, new.note)  // This comes first, since a clock on hold can't judge a date.
     date = new.determined_on.map(text => dates.read_label_date(text, time.date(tx.now)))
-    check_if_new(state, specimen, at)
-    match given {
-      :id(taxon) => state.specimens.record(state.taxa, :identification(specimen, taxon, date), at)
-      :name(name) =>
-        state.specimens.record(state.taxa, :identification_by_name(specimen, name, date), at)
+    record: Record = match given {
+      :id(taxon) => :identification(specimen, taxon, date)
+      :name(name) => :identification_by_name(specimen, name, date)
     }
 
-    http.json_of(201, show(state, specimen, at))
+    http.json_of(201, save(edit state, specimen, record, at))
   })
 }
 
@@ -147,9 +152,6 @@ fn set_locality(curator: Curator, request: Request, number: WithSlashes, new: Or
   specimen = number_to_record(number)
   database.write(request, curator.caller, (state, tx) => {
     at = state.sign(tx, new.note)
-    is_withdrawal = new.locality.is_empty() and state.specimens.localities.has(specimen, at)
-    if not is_withdrawal { check_if_new(state, specimen, at) }
-    state.specimens.record(state.taxa, :locality(specimen, new.locality), at)
-    http.json_of(200, show(state, specimen, at))
+    http.json_of(200, save(edit state, specimen, :locality(specimen, new.locality.value), at))
   })
 }

@@ -10,6 +10,7 @@ import /src/roles { Curator }
 import /src/state { database, Note, State }
 import ./days { AsOf }
 import ./inputs { NewName }
+import ./new_text
 import ./queries
 import ./views { Signed, TaxonLink, TaxonStatus }
 
@@ -76,7 +77,7 @@ data NewTaxon is Json { rank: Rank, name: NewName, parent: TaxonId?, note: Note 
 fn add(curator: Curator, request: Request, new: NewTaxon) -> Response {
   database.write(request, curator.caller, (state, tx) => {
     (id, at) = (tx.new_id(), state.sign(tx, new.note))
-    state.taxa.add(id, Taxon { rank: new.rank, name: new.name, parent: new.parent }, at)
+    state.taxa.add(id, Taxon { rank: new.rank, name: new.name.value, parent: new.parent }, at)
     http.json_of(201, show(state, id, at))
   })
 }
@@ -87,7 +88,7 @@ data Revision is Json { name: NewName?, parent: TaxonId??, note: Note = "" }
 fn revise(curator: Curator, request: Request, id: Str, revision: Revision) -> Response {
   database.write(request, curator.caller, (state, tx) => {
     at = state.sign(tx, revision.note)
-    state.taxa.revise(id, revision.name, revision.parent, at)
+    state.taxa.revise(id, revision.name?.value, revision.parent, at)
     http.json_of(200, show(state, id, at))
   })
 }
@@ -109,7 +110,7 @@ data Division is Json { into: List<Successor>, note: Note = "" }
 fn split(curator: Curator, request: Request, id: Str, division: Division) -> Response {
   database.write(request, curator.caller, (state, tx) => {
     parts = division.into.map(successor => match successor {
-      :name(name) => Part { id: tx.new_id(), new_name: name }
+      :name(name) => Part { id: tx.new_id(), new_name: name.value }
       :id(existing) => Part { id: existing }
     })
 
@@ -129,7 +130,7 @@ fn set_rule(curator: Curator, request: Request, id: Str, new: NewRule) -> Respon
 
     // An older rule can be changed or withdrawn, whatever is in its places' names.
     if state.specimens.rules.exact_match(id, new.locality, at) is none {
-      for place in new.locality { inputs.check_new(place) }
+      for place in new.locality { new_text.check(place) }
     }
 
     state.specimens.record(state.taxa, :rule(id, Rule { locality: new.locality, species }), at)
