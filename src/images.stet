@@ -215,15 +215,59 @@ fn Images.numbers_at(self, name: ImageName, at: Moment) -> List<Text> {
 
 // Goes through every image once, newest first, with the numbers that it showed at a moment.
 pub fn Images.all_lists(self, at: Moment) -> ListWalk {
-  claim identical(result.images, self) and result.at == at and result.reached is none
+  claim identical(result.images, self) and result.at == at
+  claim every name: ImageName { result.has_left(name) }
 
-  ListWalk { images: self, at, rows: @shown.all().reversed() }
+  ListWalk {
+    images: self,
+    at,
+    reader: ListReader { images: self, at, rows: @shown.all().reversed() },
+  }
 }
+
+// Callers look up each number in other tables, and going back and forth for every image is about a
+// tenth slower than reading a few lists together. This many of the longest still take little
+// memory.
+const lists_to_read_ahead = 32
 
 pub type ListWalk {
   pub readonly images: read Images,
   pub readonly at: Moment,
-  pub readonly reached: ImageName? = none,  // The images before this one are still to come.
+  reader: ListReader,
+  ahead: List<(ImageName, List<Text>)> = [],  // The next one is last.
+}
+  claim identical(@reader.images, @images) and @reader.at == @at
+  claim every (name, numbers) in @ahead {
+    every number: Text { numbers.has(number) == @images.shows(name, number, @at) }
+  }
+
+pub spec fn ListWalk.has_left(self, name: ImageName) -> Bool {
+  history.is_before(name, @reader.reached) or any (other, _) in @ahead { other == name }
+}
+
+pub ListWalk is Iterator {
+  fn next(edit self) -> (ImageName, List<Text>)? {
+    claim identical(@images, old @images) and @at == old @at
+    claim if result is some((name, numbers)) {
+      every number: Text { numbers.has(number) == @images.shows(name, number, @at) }
+    }
+
+    claim every other: ImageName {
+      if @images.was_uploaded(other, @at) and (old self).has_left(other) {
+        result is some((name, _)) and (other == name or @has_left(other))
+      }
+    }
+
+    if @ahead.is_empty() { @ahead = @reader.next_few() }
+    @ahead.pop()
+  }
+}
+
+// Reads the lists for a ListWalk, one at a time.
+type ListReader {
+  images: read Images,
+  at: Moment,
+  reached: ImageName? = none,  // The images before this one are still to come.
   rows: store.Iter<(ImageName, Moment), Numbers>,
 }
   // `rows` goes back through the whole lists.
@@ -244,45 +288,73 @@ pub type ListWalk {
     }
   }
 
-pub ListWalk is Iterator {
-  fn next(edit self) -> (ImageName, List<Text>)? {
-    claim identical(@images, old @images) and @at == old @at
-    claim if result is some((name, numbers)) {
-      @reached == name
-        and every number: Text { numbers.has(number) == @images.shows(name, number, @at) }
-    }
+// Returns the next few lists, last first.
+fn ListReader.next_few(edit self) -> List<(ImageName, List<Text>)> {
+  claim identical(@images, old @images) and @at == old @at
+  claim every (name, numbers) in result {
+    every number: Text { numbers.has(number) == @images.shows(name, number, @at) }
+  }
 
-    claim every other: ImageName {
+  claim every other: ImageName {
+    if @images.was_uploaded(other, @at) and history.is_before(other, old @reached) {
+      (any (name, _) in result { name == other })
+        or (not result.is_empty() and history.is_before(other, @reached))
+    }
+  }
+
+  var lists = List<(ImageName, List<Text>)>()
+  while lists.size < lists_to_read_ahead {
+    invariant identical(@images, old @images) and @at == old @at
+    invariant every other: ImageName {
       if @images.was_uploaded(other, @at) and history.is_before(other, old @reached) {
-        result is some((name, _)) and other <= name
+        (any (name, _) in lists { name == other }) or history.is_before(other, @reached)
       }
     }
 
-    loop {
-      row = try @rows.next()
-      (name, since) = row.key()
-      if name == @reached {
-        // One search skips this image's older lists, however many there are.
-        @rows = @images.shown.all().before(name).reversed()
-        continue
-      }
+    lists.push(@next() else break)
+  }
 
-      // Most images have never been amended, so their newest whole list is the answer from when it
-      // was recorded. That's this row, and using it saves searching for it again.
-      is_answer = since <= @at and @images.amended.count_under(name) == 0
-      prove every other: Moment {
-        if @images.shown.row((name, other)) is not none { other <= since }
-      }
+  lists.reverse()
+  lists
+}
 
-      prove if is_answer { history.last_recorded(@images.shown, name, @at) == since }
-      prove if is_answer {
-        every other: Moment { @images.amended.row((name, other)) is none }
-      }
+fn ListReader.next(edit self) -> (ImageName, List<Text>)? {
+  claim identical(@images, old @images) and @at == old @at
+  claim if result is some((name, numbers)) {
+    @reached == name
+      and every number: Text { numbers.has(number) == @images.shows(name, number, @at) }
+  }
 
-      numbers: List<Text> = if is_answer { row.value() } else { @images.numbers_at(name, @at) }
-      @reached = name
-      return (name, numbers)
+  claim every other: ImageName {
+    if @images.was_uploaded(other, @at) and history.is_before(other, old @reached) {
+      result is some((name, _)) and other <= name
     }
+  }
+
+  loop {
+    row = try @rows.next()
+    (name, since) = row.key()
+    if name == @reached {
+      // One search skips this image's older lists, however many there are.
+      @rows = @images.shown.all().before(name).reversed()
+      continue
+    }
+
+    // Most images have never been amended, so their newest whole list is the answer from when it
+    // was recorded. That's this row, and using it saves searching for it again.
+    is_answer = since <= @at and @images.amended.count_under(name) == 0
+    prove every other: Moment {
+      if @images.shown.row((name, other)) is not none { other <= since }
+    }
+
+    prove if is_answer { history.last_recorded(@images.shown, name, @at) == since }
+    prove if is_answer {
+      every other: Moment { @images.amended.row((name, other)) is none }
+    }
+
+    numbers: List<Text> = if is_answer { row.value() } else { @images.numbers_at(name, @at) }
+    @reached = name
+    return (name, numbers)
   }
 }
 

@@ -338,9 +338,7 @@ pub fn unidentified(state: State, at: Moment) -> Map<ImageName, List<Text>> {
     }
 
     invariant every other: ImageName {
-      if shows_unidentified(state, other, at) {
-        found.has(other) or history.is_before(other, _rest.reached)
-      }
+      if shows_unidentified(state, other, at) { found.has(other) or _rest.has_left(other) }
     }
 
     waiting = numbers.filter(number => state.specimens.identifications.taxon_of(number, at) is none)
